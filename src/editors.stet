@@ -1,0 +1,15 @@
+// Carries out the editors' commands.
+import server/rules
+import ./protocol { EditorCommand }
+import ./state { database }
+
+// Returns the reply.
+pub fn run(command: EditorCommand) -> Text {
+  match command {
+    :add_study(study) => {
+      database.change(rules.no_caller(), (state, _) => state.add_study(study))
+      "OK"
+    }
+    :list_studies => protocol.listing(database.state().all_studies().map(((name, _)) => "{name}"))
+  }
+}

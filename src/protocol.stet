@@ -1,0 +1,38 @@
+// Parses a line into a request, and words the replies. README.md lists the commands.
+import ./refusal { Refusal }
+import ./state { Name }
+
+pub type Request = editor(EditorCommand) | quit
+
+pub type EditorCommand = add_study(study: Name) | list_studies
+
+pub fn parse(line: [u8]) -> Request {
+  text = line.utf8() else fail Refusal(:unknown, "a line has to be UTF-8")
+  match text.words().list()[..] {
+    ["STUDY", study] => :editor(:add_study(parse_name(study)))
+    ["STUDIES"] => :editor(:list_studies)
+    ["QUIT"] => :quit
+    [word, ..] if usage(word) is some(form) => fail Refusal(:bad, "write {form}")
+    else => fail Refusal(:unknown, "that isn't a command")
+  }
+}
+
+table usage(command: Str) -> Str? {
+  "STUDY"   => "STUDY study"
+  "STUDIES" => "STUDIES"
+  "QUIT"    => "QUIT"
+  else      => none
+}
+
+fn parse_name(word: Str) -> Name {
+  Name.of(word) else fail Refusal(:bad, "a name is 1 to 64 letters, digits, '-', '_' or '.'")
+}
+
+// A reply of several lines begins with how many follow.
+pub fn listing(lines: [Text]) -> Text {
+  var reply = "OK {lines.size}"
+  for line in lines { reply.add("\n{line}") }
+  reply
+}
+
+pub fn refusal_line(refusal: Refusal) -> Text { "ERR {refusal.code.name} {refusal.explanation}" }
