@@ -1,7 +1,7 @@
 // analyses --listen HOST:PORT [--data DIR]
 //
 // Collects the steps of a study's runs, and reports where a rerun parts from the author's run.
-// README.md describes the protocol.
+// EDITOR_TOKENS and RUNNER_TOKENS say who may connect, and README.md describes the protocol.
 import cli
 import net
 import system
@@ -9,6 +9,7 @@ import tasks
 import server/listener
 import server/saved_state
 import server/saved_state_disk
+import ./access
 import ./state { database }
 import ./talk
 
@@ -17,13 +18,13 @@ data Options is cli.Cli {
   data: cli.File?,      // the folder that holds the studies (data by default)
 }
 
-fn run_listener(address: net.Address) {
+fn run_listener(address: net.Address, tokens: access.Tokens) {
   has_listened = listener.serve(
     address.host,
     address.port,
     talk.options,
     port => Console.line("listening on {address.line_with_port(port)}"),
-    connection => talk.handle_connection(edit connection),
+    connection => talk.handle_connection(edit connection, tokens),
     talk.send_goodbye,
   )
   if not has_listened { tasks.quit(1) }
@@ -34,8 +35,9 @@ fn run_listener(address: net.Address) {
 fn main() {
   system.private_file_modes()  // so that this machine's other users can't read unpublished results
   options = cli.read<Options>("analyses")
+  tokens = access.tokens_from_env()
   data: Path = options.data?.path() else "data"
   with saved_state.Store = saved_state_disk.open_in(database, data) {
-    database.upkeep().run(() => run_listener(options.listen))
+    database.upkeep().run(() => run_listener(options.listen, tokens))
   }
 }

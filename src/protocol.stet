@@ -1,17 +1,26 @@
 // Parses a line into a request, and words the replies. README.md lists the commands.
+import ./access { Role }
 import ./refusal { Refusal }
 import ./state { Name }
 
-pub type Request = editor(EditorCommand) | quit
+pub type Request = editor(EditorCommand)
 
 pub type EditorCommand = add_study(study: Name) | list_studies
+
+// Parses a connection's first line into a role and a token.
+pub fn parse_sign_in(line: [u8]) -> (Role, Text) {
+  match line.utf8_lossy().words().list()[..] {
+    ["EDITOR", token] => (:editor, token)
+    ["RUNNER", token] => (:runner, token)
+    else => fail Refusal(:denied, "begin with EDITOR token or RUNNER token")
+  }
+}
 
 pub fn parse(line: [u8]) -> Request {
   text = line.utf8() else fail Refusal(:unknown, "a line has to be UTF-8")
   match text.words().list()[..] {
     ["STUDY", study] => :editor(:add_study(parse_name(study)))
     ["STUDIES"] => :editor(:list_studies)
-    ["QUIT"] => :quit
     [word, ..] if usage(word) is some(form) => fail Refusal(:bad, "write {form}")
     else => fail Refusal(:unknown, "that isn't a command")
   }
@@ -20,7 +29,6 @@ pub fn parse(line: [u8]) -> Request {
 table usage(command: Str) -> Str? {
   "STUDY"   => "STUDY study"
   "STUDIES" => "STUDIES"
-  "QUIT"    => "QUIT"
   else      => none
 }
 
@@ -34,5 +42,3 @@ pub fn listing(lines: [Text]) -> Text {
   for line in lines { reply.add("\n{line}") }
   reply
 }
-
-pub fn refusal_line(refusal: Refusal) -> Text { "ERR {refusal.code.name} {refusal.explanation}" }

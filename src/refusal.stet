@@ -1,9 +1,15 @@
 // Why a request was refused. The client gets "ERR", the code's name and the explanation.
-pub type Code =
-  | unknown  // The line isn't a command.
-  | bad      // An argument is missing, malformed or out of range.
-  | exists   // The name is taken.
-  | full     // A quota is used up.
+
+// After a line that isn't a command, the client may be speaking another protocol, so its later
+// lines mustn't run as commands.
+pub table Code | closes_connection: Bool {
+  unknown      | true   // The line isn't a command.
+  denied       | true   // The caller hasn't signed in, or may not do this.
+  down         | true   // The server couldn't do it just now. A write may still have been saved.
+  bad          | false  // An argument is missing, malformed or out of range.
+  exists       | false  // The name is taken.
+  full         | false  // A quota is used up.
+}
 
 pub data Refusal { code: Code, explanation: Text }
 

@@ -1,12 +1,16 @@
 // Handles one connection. A write gets its reply only once it's safely on disk.
 import error
 import net
+import tasks
 import server/listener
+import ./access { Caller }
 import ./editors
-import ./protocol
+import ./protocol { Request }
 import ./refusal { Refusal }
 
 const max_line_size = 256 << 10
+const max_sign_in_size = 1 << 10
+const sign_in_timeout = 30s
 
 pub const options: listener.Options = listener.Options {
   idle_timeout: 24h,  // A script says nothing while it computes a step.
@@ -16,37 +20,54 @@ pub const options: listener.Options = listener.Options {
   memory_per_connection: 4 * max_line_size,
 }
 
-pub fn handle_connection(edit connection: listener.Connection) {
+pub fn handle_connection(edit connection: listener.Connection, tokens: access.Tokens) {
+  caller = sign_in(edit connection, tokens) catch Refusal(refusal) {
+    return refuse(edit connection, refusal)
+  }
+
+  connection.send("OK {caller.name}\n")
   loop {
     connection.mark_idle()  // A shutdown doesn't wait for a connection that is between requests.
     line = connection.read_line(max_line_size)
-    reply = {
-      match protocol.parse(line) {
-        :editor(command) => editors.run(command)
-        :quit => return connection.send("OK\n")
-      }
-    } catch e {
-      match e {
-        // The client may be speaking another protocol, so its later lines mustn't run as commands.
-        Refusal(refusal) if refusal.code is :unknown =>
-          return connection.send("{protocol.refusal_line(refusal)}\n")
-        Refusal(refusal) => protocol.refusal_line(refusal)
-        error.Error(failure) => {
-          Log.line("the store failed: {failure}")
-          return connection.send("ERR down the store failed, so connect again and retry\n")
-        }
-        listener.EndReason(reason) => fail reason
-      }
+    if line.trim() == "QUIT" { return connection.send("OK\n") }
+    reply = respond(caller, line) catch refusal {
+      refuse(edit connection, refusal)
+      if refusal.code.closes_connection { return }
+      continue
     }
 
     connection.send("{reply}\n")
   }
 }
 
+fn sign_in(edit connection: listener.Connection, tokens: access.Tokens) -> Caller {
+  connection.mark_idle()
+  line = tasks.limit_waits(sign_in_timeout, () => connection.read_line(max_sign_in_size))
+  (role, token) = protocol.parse_sign_in(line)
+  access.sign_in(connection.socket, tokens, role, token)
+}
+
+fn respond(caller: Caller, line: [u8]) -> Text {
+  run(caller, protocol.parse(line)) catch error.Error(failure) {
+    Log.line("the store failed: {failure}")
+    fail Refusal(:down, "the store failed, so connect again and retry")
+  }
+}
+
+fn run(caller: Caller, request: Request) -> Text {
+  match request {
+    :editor(command) => editors.run(caller.as_editor(), command)
+  }
+}
+
+fn refuse(edit connection: listener.Connection, refusal: Refusal) {
+  connection.send("ERR {refusal.code.name} {refusal.explanation}\n")
+}
+
 pub fn send_goodbye(socket: net.Conn, reason: listener.EndReason) {
   match reason {
     :full => _ = Net.write(socket, "ERR down the server is full, so connect again later\n")
-    :too_long => _ = Net.write(socket, "ERR long the line is too long\n")
+    :too_long => _ = Net.write(socket, "ERR unknown the line is too long\n")
     :draining | :idle | :stopped(_) | :closed | :aborted => {}
   }
 }
