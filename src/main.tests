@@ -39,13 +39,13 @@ fn sign_in_runner(connection: Str, name: Str) {
 
 test "nothing runs without a token of the right kind" {
   with_server(() => {
-    for i, first_line in ["STUDY wages", "EDITOR wrong", "EDITOR token-of-ann-0123456789", ""] {
-      reply = last_reply("stranger-{i}", "{first_line}\nSTUDY wages")
+    for i, first_line in ["STUDY wages 0 0", "EDITOR wrong", "EDITOR token-of-ann-0123456789", ""] {
+      reply = last_reply("stranger-{i}", "{first_line}\nSTUDY wages 0 0")
       expect reply.starts_with("ERR denied") and reply.lines().size == 1
     }
 
     sign_in_runner("runner", "ann")
-    expect last_reply("runner", "STUDY wages") == "ERR denied only an editor may do that"
+    expect last_reply("runner", "STUDY wages 0 0") == "ERR denied only an editor may do that"
 
     sign_in_editor("editor")
     expect send("editor", "STUDIES") == "OK 0"
@@ -65,8 +65,10 @@ test "a bad argument is explained, and a line that isn't a command closes the co
   with_server(() => {
     sign_in_editor("editor")
     expect send("editor", "STUDIES now") == "ERR bad write STUDIES"
-    expect send("editor", "STUDY a/b").starts_with("ERR bad a name is")
-    expect last_reply("editor", "HELLO\nSTUDY wages") == "ERR unknown that isn't a command"
+    expect send("editor", "STUDY a/b 0 0").starts_with("ERR bad a name is")
+    expect send("editor", "STUDY wages -1 0").starts_with("ERR bad a tolerance is")
+    expect send("editor", "TOLERANCE wages 0 0") == "ERR missing there is no study wages"
+    expect last_reply("editor", "HELLO\nSTUDY wages 0 0") == "ERR unknown that isn't a command"
 
     sign_in_editor("other")
     expect send("other", "STUDIES") == "OK 0"
@@ -79,18 +81,20 @@ test "a bad argument is explained, and a line that isn't a command closes the co
 test "a study is listed, even after a power failure" {
   with_server(() => {
     sign_in_editor("before")
-    expect send("before", "STUDY wages") == "OK"
+    expect send("before", "STUDY wages 0 0") == "OK"
+    expect send("before", "TOLERANCE wages 1e-9 0.001") == "OK"
     power_loss()
     start([])
     sign_in_editor("after")
-    expect send("after", "STUDIES") == "OK 1\nwages"
+    expect send("after", "STUDIES") == "OK 1\nwages: absolute 1e-9, relative 0.001"
   })
 }
 
 test "when two editors add the same study at once, only one succeeds" {
   with_server(() => {
     for i in 0..2 { sign_in_editor("editor-{i}") }
-    replies = simulate(only: [], () => tasks.map_index(2, i => send("editor-{i}", "STUDY wages")))
+    replies =
+      simulate(only: [], () => tasks.map_index(2, i => send("editor-{i}", "STUDY wages 0 0")))
     expect replies.sorted() == ["ERR exists there is already a study wages", "OK"]
   })
 }

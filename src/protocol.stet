@@ -1,11 +1,15 @@
 // Parses a line into a request, and words the replies. README.md lists the commands.
 import ./access { Role }
+import ./number { Tolerance }
 import ./refusal { Refusal }
 import ./state { Name }
 
 pub type Request = editor(EditorCommand)
 
-pub type EditorCommand = add_study(study: Name) | list_studies
+pub type EditorCommand =
+  | add_study(study: Name, tolerance: Tolerance)
+  | set_tolerance(study: Name, tolerance: Tolerance)
+  | list_studies
 
 // Parses a connection's first line into a role and a token.
 pub fn parse_sign_in(line: [u8]) -> (Role, Text) {
@@ -19,7 +23,10 @@ pub fn parse_sign_in(line: [u8]) -> (Role, Text) {
 pub fn parse(line: [u8]) -> Request {
   text = line.utf8() else fail Refusal(:unknown, "a line has to be UTF-8")
   match text.words().list()[..] {
-    ["STUDY", study] => :editor(:add_study(parse_name(study)))
+    ["STUDY", study, absolute, relative] =>
+      :editor(:add_study(parse_name(study), parse_tolerance(absolute, relative)))
+    ["TOLERANCE", study, absolute, relative] =>
+      :editor(:set_tolerance(parse_name(study), parse_tolerance(absolute, relative)))
     ["STUDIES"] => :editor(:list_studies)
     [word, ..] if usage(word) is some(form) => fail Refusal(:bad, "write {form}")
     else => fail Refusal(:unknown, "that isn't a command")
@@ -27,13 +34,19 @@ pub fn parse(line: [u8]) -> Request {
 }
 
 table usage(command: Str) -> Str? {
-  "STUDY"   => "STUDY study"
-  "STUDIES" => "STUDIES"
-  else      => none
+  "STUDY"     => "STUDY study absolute relative"
+  "TOLERANCE" => "TOLERANCE study absolute relative"
+  "STUDIES"   => "STUDIES"
+  else        => none
 }
 
 fn parse_name(word: Str) -> Name {
   Name.of(word) else fail Refusal(:bad, "a name is 1 to 64 letters, digits, '-', '_' or '.'")
+}
+
+fn parse_tolerance(absolute: Str, relative: Str) -> Tolerance {
+  Tolerance.of(absolute, relative)
+    else fail Refusal(:bad, "a tolerance is two decimals that are zero or more")
 }
 
 // A reply of several lines begins with how many follow.

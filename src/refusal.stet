@@ -7,6 +7,7 @@ pub table Code | closes_connection: Bool {
   denied       | true   // The caller hasn't signed in, or may not do this.
   down         | true   // The server couldn't do it just now. A write may still have been saved.
   bad          | false  // An argument is missing, malformed or out of range.
+  missing      | false  // There is no such study or run.
   exists       | false  // The name is taken.
   full         | false  // A quota is used up.
 }

@@ -1,0 +1,122 @@
+// Decimals as scripts print them, and the tolerance within which two of them match. The arithmetic
+// is exact, so the server adds no rounding noise of its own: in floats, 1.1 - 1 is more than 0.1.
+import big { Integer }
+import bytes { Bytes }
+
+// These leave room for any double, even one that's printed without an exponent.
+const max_size = 400
+const max_exponent = 999
+
+// A decimal as it was written, or else NaN, Inf, -Inf or NA.
+pub type Number { text: Text }
+
+pub Number is Shown, FromText {
+  fn text(self) -> Text { @text }
+
+  fn read(text: Str) -> Number? {
+    if special_value(text) is some(name) { return Number { text: name } }
+    _ = try split(text)
+    Number { text }
+  }
+}
+
+// Each language has its own spellings.
+table special_value(text: Str) -> Str? {
+  "NaN" or "nan"                  => "NaN"
+  "Inf" or "inf" or "Infinity"    => "Inf"
+  "-Inf" or "-inf" or "-Infinity" => "-Inf"
+  "NA" or "null" or "."           => "NA"
+  else                            => none
+}
+
+type Parts { is_negative: Bool, whole: Str, fraction: Str, exponent: Int }
+
+fn split(text: Str) -> Parts? {
+  if text.size > max_size { return none }
+  unsigned = text.strip_prefix("-") else text.strip_prefix("+") else text
+  (mantissa, exponent_text) = if unsigned.has('E') { unsigned.cut('E') } else { unsigned.cut('e') }
+  exponent = if exponent_text is some(written) { try written.to_int() } else { 0 }
+  if not (-max_exponent <= exponent <= max_exponent) { return none }
+
+  (whole, after_point) = mantissa.cut('.')
+  fraction = after_point else ""
+  if whole.is_empty() and fraction.is_empty() { return none }
+  if not is_digits(whole) or not is_digits(fraction) { return none }
+  Parts { is_negative: text.starts_with("-"), whole, fraction, exponent }
+}
+
+fn is_digits(text: Str) -> Bool { text.bytes.all(c => c.is_digit()) }
+
+// Its value is `digits` times ten to the power `exponent`.
+type Exact { digits: Integer, exponent: Int }
+
+// Returns none for NaN, the infinities and NA.
+fn Number.exact(self) -> Exact? {
+  parts = try split(@text)
+  digits = Integer.parse_decimal("{parts.whole}{parts.fraction}")
+    else panic("`split` has checked the digits")
+  Exact {
+    digits: if parts.is_negative { digits.neg() } else { digits },
+    exponent: parts.exponent - parts.fraction.size,
+  }
+}
+
+// Returns the digits of both numbers over the same exponent, and that exponent.
+fn line_up(a: Exact, b: Exact) -> (Integer, Integer, Int) {
+  exponent = min(a.exponent, b.exponent)
+  ten = Integer.from_int(10)
+  a_digits = a.digits.mul(ten.pow(a.exponent - exponent))
+  b_digits = b.digits.mul(ten.pow(b.exponent - exponent))
+  (a_digits, b_digits, exponent)
+}
+
+fn Exact.distance_to(self, other: Exact) -> Exact {
+  (a, b, exponent) = line_up(self, other)
+  Exact { digits: a.sub(b).abs(), exponent }
+}
+
+fn Exact.is_at_most(self, other: Exact) -> Bool {
+  (a, b, _) = line_up(self, other)
+  a.compare(b) <= 0
+}
+
+// ## Tolerances
+
+pub type Tolerance { pub readonly absolute: Number, pub readonly relative: Number }
+
+pub Tolerance is Bytes
+
+// Returns none unless both bounds are finite, and zero or more.
+pub fn Tolerance.of(absolute: Str, relative: Str) -> Tolerance? {
+  Tolerance { absolute: try read_bound(absolute), relative: try read_bound(relative) }
+}
+
+fn read_bound(text: Str) -> Number? {
+  bound = try Number.read(text)
+  if (try bound.exact()).digits.sign() < 0 { none } else { bound }
+}
+
+pub type Closeness = equal | within_tolerance | apart
+
+// Two decimals are within the tolerance if they're no further apart than the absolute bound, or
+// than the relative bound times the size of the author's value. NaN, an infinity or NA matches only
+// itself.
+pub fn Tolerance.closeness(self, author: Number, rerun: Number) -> Closeness {
+  if author == rerun { return :equal }
+  expected = author.exact() else return :apart
+  distance = expected.distance_to(rerun.exact() else return :apart)
+  if distance.digits.is_zero() { return :equal }
+
+  absolute = @absolute.exact() else panic("a tolerance is finite")
+  relative = @relative.exact() else panic("a tolerance is finite")
+  share = Exact {
+    digits: relative.digits.mul(expected.digits.abs()),
+    exponent: relative.exponent + expected.exponent,
+  }
+
+  if distance.is_at_most(absolute) or distance.is_at_most(share) {
+    :within_tolerance
+  } else {
+    :apart
+  }
+}
