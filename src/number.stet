@@ -11,6 +11,9 @@ const max_exponent = 999
 pub type Number { text: Text }
 
 pub Number is Shown, FromText {
+  is_number = true
+  misfit = "must be a decimal"
+
   fn text(self) -> Text { @text }
 
   fn read(text: Str) -> Number? {
@@ -19,6 +22,10 @@ pub Number is Shown, FromText {
     Number { text }
   }
 }
+
+pub Number is Equal
+
+pub fn Number.missing() -> Number { Number { text: "NA" } }
 
 // Each language has its own spellings.
 table special_value(text: Str) -> Str? {
