@@ -42,3 +42,13 @@ pub fn Caller.as_editor(self) -> Editor {
   if @role is not :editor { fail Refusal(:denied, "only an editor may do that") }
   Editor {}
 }
+
+pub check Runner { pub name: Text }
+
+pub fn Caller.as_runner(self) -> Runner {
+  claim succeeds == (@role is :runner)
+  claim if succeeds { result.name == @name }
+
+  if @role is not :runner { fail Refusal(:denied, "only a runner may do that") }
+  Runner { name: @name }
+}

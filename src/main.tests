@@ -98,3 +98,95 @@ test "when two editors add the same study at once, only one succeeds" {
     expect replies.sorted() == ["ERR exists there is already a study wages", "OK"]
   })
 }
+
+// ## Sending runs
+
+const load = `{"name":"load","rows":100}`
+const clean = `{"name":"clean","inputs":["load"],"rows":90}`
+
+// Signs in as a runner, opens a run of the study "wages", and returns the reply.
+fn open_run(connection: Str, runner: Str, run: Str) -> Text {
+  sign_in_runner(connection, runner)
+  send(connection, "RUN wages {run}")
+}
+
+// The connection "editor" is signed in, and has added the study "wages".
+fn with_study(scenario: fn()) {
+  with_server(() => {
+    sign_in_editor("editor")
+    expect send("editor", "STUDY wages 1e-9 1e-6") == "OK"
+    scenario()
+  })
+}
+
+test "steps have to come in order, and read only what earlier steps made" {
+  with_study(() => {
+    expect open_run("script", "ann", "linux") == "OK 0"
+    expect send("script", "STEP {each(0, 2)} {load}") == "ERR order the next step is 1"
+    expect send("script", "STEP 1 {clean}") == `ERR missing no earlier step made the input "load"`
+    expect send("script", "STEP 1 {load}\nSTEP 2 {clean}\nEND 2") == "OK 1\nOK 2\nOK"
+  })
+}
+
+test "a run with a refused step can't be ended" {
+  with_study(() => {
+    expect open_run("script", "ann", "linux") == "OK 0"
+    expect send("script", "STEP 1 {load}") == "OK 1"
+    expect send("script", `STEP 2 {"name":"clean","row":90}`).starts_with("ERR bad")
+    expect send("script", "END 2") == "ERR order 1 steps are saved, and not 2"
+  })
+}
+
+test "a run can be sent again, but not changed, and not extended once it has ended" {
+  with_study(() => {
+    for connection in ["first", "again"] {
+      expect open_run(connection, "ann", "linux")
+        == if connection == "first" { "OK 0" } else { "OK 1" }
+      expect send(connection, "STEP 1 {load}\nEND 1") == "OK 1\nOK"
+    }
+
+    expect last_reply("first", "STEP 2 {clean}") == "ERR conflict the run ended at step 1"
+    expect last_reply("again", `STEP 1 {"name":"load","rows":99}`)
+      == "ERR conflict step 1 was saved with other contents"
+  })
+}
+
+test "only the runner who began a run can add to it" {
+  with_study(() => {
+    expect open_run("ann", "ann", "linux") == "OK 0"
+    expect open_run("bo", "bo", "linux") == "ERR denied linux is another runner's run"
+    expect last_reply("editor", "RUN wages linux") == "ERR denied only a runner may do that"
+  })
+}
+
+test "after a refused RUN, steps don't go to the previous run" {
+  with_study(() => {
+    expect open_run("script", "ann", "linux") == "OK 0"
+    expect send("script", each("RUN prices linux", "RUN wages my mac", "RUN wages a/b"))
+      .starts_with("ERR")
+    expect send("script", "STEP 1 {load}") == "ERR order send RUN first"
+  })
+}
+
+test "when two machines send different steps under one name, only one carries on" {
+  with_study(() => {
+    for i in 0..2 { expect open_run("machine-{i}", "ann", "linux") == "OK 0" }
+    replies = simulate(only: [], () => tasks.map_index(2, i => {
+      send("machine-{i}", "STEP 1 \{\"name\":\"load\",\"rows\":{i}}\nSTEP 2 {clean}")
+    }))
+
+    expect replies.sorted() == ["ERR conflict step 1 was saved with other contents", "OK 1\nOK 2"]
+  })
+}
+
+// This runs many times, with a crash, a power loss, a full disk or a failed sync at each write.
+test "whatever fails, a confirmed step is kept, and the run can be finished" {
+  with_study(() => {
+    expect open_run("before", "ann", "linux") == "OK 0"
+    reply = simulate(() => send("before", "STEP 1 {load}"))
+
+    saved = open_run("after", "ann", "linux")
+    expect saved == "OK 1" or (saved == "OK 0" and reply != "OK 1")
+    expect send("after", "STEP 1 {load}\nSTEP 2 {clean}\nEND 2") == "OK 1\nOK 2\nOK"
+  })
+}

@@ -2,14 +2,20 @@
 import ./access { Role }
 import ./number { Tolerance }
 import ./refusal { Refusal }
-import ./state { Name }
+import ./state { Name, RunKey }
+import ./step { Step }
 
-pub type Request = editor(EditorCommand)
+pub type Request = editor(EditorCommand) | runner(RunnerCommand)
 
 pub type EditorCommand =
   | add_study(study: Name, tolerance: Tolerance)
   | set_tolerance(study: Name, tolerance: Tolerance)
   | list_studies
+
+pub type RunnerCommand =
+  | open_run(key: RunKey)
+  | add_step(number: Size, step: Step, size: Size)
+  | end_run(step_count: Size)
 
 // Parses a connection's first line into a role and a token.
 pub fn parse_sign_in(line: [u8]) -> (Role, Text) {
@@ -22,7 +28,13 @@ pub fn parse_sign_in(line: [u8]) -> (Role, Text) {
 
 pub fn parse(line: [u8]) -> Request {
   text = line.utf8() else fail Refusal(:unknown, "a line has to be UTF-8")
+  if text.words_n(3)[..] is ["STEP", number, contents] {
+    return :runner(:add_step(parse_count(number), step.parse(contents), contents.size))
+  }
+
   match text.words().list()[..] {
+    ["RUN", study, run] => :runner(:open_run(parse_key(study, run)))
+    ["END", step_count] => :runner(:end_run(parse_count(step_count)))
     ["STUDY", study, absolute, relative] =>
       :editor(:add_study(parse_name(study), parse_tolerance(absolute, relative)))
     ["TOLERANCE", study, absolute, relative] =>
@@ -34,6 +46,9 @@ pub fn parse(line: [u8]) -> Request {
 }
 
 table usage(command: Str) -> Str? {
+  "RUN"       => "RUN study run"
+  "STEP"      => "STEP number json"
+  "END"       => "END steps"
   "STUDY"     => "STUDY study absolute relative"
   "TOLERANCE" => "TOLERANCE study absolute relative"
   "STUDIES"   => "STUDIES"
@@ -42,6 +57,13 @@ table usage(command: Str) -> Str? {
 
 fn parse_name(word: Str) -> Name {
   Name.of(word) else fail Refusal(:bad, "a name is 1 to 64 letters, digits, '-', '_' or '.'")
+}
+
+fn parse_key(study: Str, run: Str) -> RunKey { (parse_name(study), parse_name(run)) }
+
+fn parse_count(word: Str) -> Size {
+  if word.parse_digits(10) is some(number) and Size.of(number) is some(count) { return count }
+  fail Refusal(:bad, "a number is written in digits")
 }
 
 fn parse_tolerance(absolute: Str, relative: Str) -> Tolerance {

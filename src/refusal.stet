@@ -3,12 +3,14 @@
 // After a line that isn't a command, the client may be speaking another protocol, so its later
 // lines mustn't run as commands.
 pub table Code | closes_connection: Bool {
-  unknown      | true   // The line isn't a command.
-  denied       | true   // The caller hasn't signed in, or may not do this.
-  down         | true   // The server couldn't do it just now. A write may still have been saved.
+  unknown      | true  // The line isn't a command.
+  denied       | true  // The caller hasn't signed in, or may not do this.
+  down         | true  // The server couldn't do it just now. A write may still have been saved.
+  conflict     | true  // The run was saved with other contents, so nothing more should be added to it.
   bad          | false  // An argument is missing, malformed or out of range.
-  missing      | false  // There is no such study or run.
+  missing      | false  // There is no such study, run or input.
   exists       | false  // The name is taken.
+  order        | false  // The command is out of order.
   full         | false  // A quota is used up.
 }
 

@@ -1,10 +1,16 @@
 // The stored data, and the rules that every change to it has to follow.
+import json
 import server/saved_state
 import server/store
+import ./access { Runner }
 import ./number { Tolerance }
 import ./refusal { Refusal }
+import ./step { Step }
 
 const max_studies = 100_000
+const max_runs = 100  // For each runner, in each study.
+const max_steps = 20_000
+const max_run_size = 16 << 20
 
 // The name of a study or of a run.
 pub type Name = Text where is_name(it)
@@ -16,7 +22,25 @@ fn is_name(text: Str) -> Bool {
 
 pub data Study { tolerance: Tolerance }
 
-pub type State { studies: store.Table<Name, Study> = store.Table(max_rows: max_studies) }
+pub type RunKey = (Name, Name)  // The study's name, and the run's.
+
+pub data RunHeader {
+  sender: Text,
+  step_count: Size = 0,
+  size: Size = 0,          // The total size of its steps as they were sent, in bytes.
+  is_ended: Bool = false,  // Whether the script said that it had finished.
+}
+
+data Output {}
+
+pub type State {
+  studies: store.Table<Name, Study> = store.Table(max_rows: max_studies),
+  runs: store.Table<RunKey, RunHeader> = store.Table(),
+  // A run's steps are numbered from 1.
+  steps: store.Table<(Name, Name, Int), Step, store.OnDisk> = store.Table(),
+  // The names of each run's results so far, which its later steps may read.
+  outputs: store.Table<(Name, Name, Text), Output, store.OnDisk> = store.Table(),
+}
 
 pub State is store.Tables
 
@@ -24,7 +48,13 @@ pub const database = saved_state.Database<State>.new()
 
 pub State is saved_state.Stored {
   // This runs after every change, and nothing is saved if a rule is broken.
-  fn rules(_before: State, _after: State, edit _tx: saved_state.Tx) {}
+  fn rules(before: State, after: State, edit tx: saved_state.Tx) {
+    steps_are_fixed = after.steps.all_old_rows(before.steps, _ => false)
+    tx.guard_rule("a step is never changed or removed", steps_are_fixed)
+
+    ended_runs_are_fixed = after.runs.all_old_rows(before.runs, header => not header.is_ended)
+    tx.guard_rule("a run never changes once it has ended", ended_runs_are_fixed)
+  }
 }
 
 // ## Studies
@@ -44,3 +74,82 @@ pub fn State.set_tolerance(edit self, name: Name, tolerance: Tolerance) {
 }
 
 pub fn State.all_studies(self) -> List<(Name, Study)> { @studies.all().to_list() }
+
+// ## Runs
+
+pub fn State.header(self, key: RunKey) -> RunHeader {
+  @runs.get(key) else fail Refusal(:missing, "there is no run {key.1} of {key.0}")
+}
+
+fn State.own_header(self, runner: Runner, key: RunKey) -> RunHeader {
+  header = @header(key)
+  if header.sender != runner.name { fail Refusal(:denied, "{key.1} is another runner's run") }
+  header
+}
+
+// Begins a run, or returns to it. Returns how many of its steps are saved.
+pub fn State.open_run(edit self, runner: Runner, key: RunKey) -> Size {
+  if @runs.has(key) { return @own_header(runner, key).step_count }
+
+  (study, _) = key
+  _ = @study(study)
+  if @runs.all().under(study).values().count(header => header.sender == runner.name) >= max_runs {
+    fail Refusal(:full, "a runner may send {max_runs} runs of a study")
+  }
+
+  @runs.insert(key, RunHeader { sender: runner.name })
+  0
+}
+
+// A step that's already saved may be sent again, so that a retry is safe.
+pub fn State.add_step(
+  edit self,
+  runner: Runner,
+  key: RunKey,
+  number: Size,
+  step: Step,
+  size: Size,
+) {
+  header = @own_header(runner, key)
+  (study, run) = key
+  if @steps.get((study, run, number)) is some(saved) {
+    if saved != step {
+      fail Refusal(:conflict, "step {number} was saved with other contents")
+    }
+
+    return
+  }
+
+  if header.is_ended {
+    fail Refusal(:conflict, "the run ended at step {header.step_count}")
+  }
+
+  if number != header.step_count + 1 {
+    fail Refusal(:order, "the next step is {header.step_count + 1}")
+  }
+
+  if number > max_steps { fail Refusal(:full, "a run may have {max_steps} steps") }
+  if size > max_run_size - header.size {
+    fail Refusal(:full, "a run may have {max_run_size} bytes of steps")
+  }
+
+  for input in step.inputs {
+    if not @outputs.has((study, run, input)) {
+      fail Refusal(:missing, "no earlier step made the input {json.quote(input)}")
+    }
+  }
+
+  @steps.insert((study, run, number), step)
+  @outputs.put((study, run, step.output), Output {})
+  @runs.put(key, RunHeader { ..header, step_count: number, size: header.size + size })
+}
+
+// The script says how many steps it sent, so that a run which lost one can't pass for complete.
+pub fn State.end_run(edit self, runner: Runner, key: RunKey, step_count: Size) {
+  header = @own_header(runner, key)
+  if step_count != header.step_count {
+    fail Refusal(:order, "{header.step_count} steps are saved, and not {step_count}")
+  }
+
+  if not header.is_ended { @runs.put(key, RunHeader { ..header, is_ended: true }) }
+}

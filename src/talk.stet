@@ -7,6 +7,8 @@ import ./access { Caller }
 import ./editors
 import ./protocol { Request }
 import ./refusal { Refusal }
+import ./runners
+import ./state { RunKey }
 
 const max_line_size = 256 << 10
 const max_sign_in_size = 1 << 10
@@ -26,11 +28,12 @@ pub fn handle_connection(edit connection: listener.Connection, tokens: access.To
   }
 
   connection.send("OK {caller.name}\n")
+  var current: RunKey? = none
   loop {
     connection.mark_idle()  // A shutdown doesn't wait for a connection that is between requests.
     line = connection.read_line(max_line_size)
     if line.trim() == "QUIT" { return connection.send("OK\n") }
-    reply = respond(caller, line) catch refusal {
+    reply = respond(caller, edit current, line) catch refusal {
       refuse(edit connection, refusal)
       if refusal.code.closes_connection { return }
       continue
@@ -47,16 +50,20 @@ fn sign_in(edit connection: listener.Connection, tokens: access.Tokens) -> Calle
   access.sign_in(connection.socket, tokens, role, token)
 }
 
-fn respond(caller: Caller, line: [u8]) -> Text {
-  run(caller, protocol.parse(line)) catch error.Error(failure) {
+fn respond(caller: Caller, edit current: RunKey?, line: [u8]) -> Text {
+  // If a RUN is refused, even as malformed, the steps that follow mustn't go to the previous run.
+  if line.words().first() is some(command) and command == "RUN" { current = none }
+
+  run(caller, edit current, protocol.parse(line)) catch error.Error(failure) {
     Log.line("the store failed: {failure}")
     fail Refusal(:down, "the store failed, so connect again and retry")
   }
 }
 
-fn run(caller: Caller, request: Request) -> Text {
+fn run(caller: Caller, edit current: RunKey?, request: Request) -> Text {
   match request {
     :editor(command) => editors.run(caller.as_editor(), command)
+    :runner(command) => runners.run(caller.as_runner(), edit current, command)
   }
 }
 
