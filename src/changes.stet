@@ -1,0 +1,94 @@
+// Lists what changed between two results, and tells the kinds of change apart.
+import json
+import ./number { Number, Tolerance }
+import ./summary { Label, Summary }
+
+pub table Kind   | title: Str {
+  lost_rows      | "lost rows"
+  added_rows     | "added rows"
+  other_rows     | "different rows"
+  ordering       | "changed ordering"
+  count          | "changed count"
+  text           | "changed text"
+  value          | "beyond tolerance"
+  printed_digits | "changed printed digits"
+  one_sided      | "reported by one run only"
+  noise          | "rounding noise"
+}
+
+// The subject and the values are ready to show, with any text from a script in quotes.
+pub data Change { kind: Kind, subject: Text, author: Text?, rerun: Text? }
+
+// The changes come in the order of their kinds.
+pub fn between(author: Summary, rerun: Summary, tolerance: Tolerance) -> List<Change> {
+  var found = row_changes(author, rerun)
+  found += exact_change(:printed_digits, "printed", quoted(author.printed), quoted(rerun.printed))
+  for name in names_in(author.counts, rerun.counts) {
+    (before, after) = (author.counts.get(name), rerun.counts.get(name))
+    found += exact_change(:count, json.quote(name), digits(before), digits(after))
+  }
+
+  for name in names_in(author.texts, rerun.texts) {
+    (before, after) = (author.texts.get(name), rerun.texts.get(name))
+    found += exact_change(:text, json.quote(name), quoted(before), quoted(after))
+  }
+
+  for name in names_in(author.decimals, rerun.decimals) {
+    found += decimal_change(name, author.decimals.get(name), rerun.decimals.get(name), tolerance)
+  }
+
+  found.sorted_by(change => Int(change.kind))
+}
+
+// Losing a row changes both digests, and replacing one changes the order's. So only the first of
+// the three that differs says what happened.
+fn row_changes(author: Summary, rerun: Summary) -> List<Change> {
+  if author.rows != rerun.rows {
+    kind: Kind = if (author.rows, rerun.rows) is (some(before), some(after)) and after < before {
+      :lost_rows
+    } else {
+      :added_rows
+    }
+
+    return exact_change(kind, "rows", digits(author.rows), digits(rerun.rows))
+  }
+
+  if author.members != rerun.members {
+    return exact_change(:other_rows, "members", quoted(author.members), quoted(rerun.members))
+  }
+
+  exact_change(:ordering, "order", quoted(author.order), quoted(rerun.order))
+}
+
+// Returns one change, or none if the values are the same.
+fn exact_change(kind: Kind, subject: Str, author: Text?, rerun: Text?) -> List<Change> {
+  if author == rerun { return [] }
+  is_one_sided = author is none or rerun is none
+  [Change { kind: if is_one_sided { :one_sided } else { kind }, subject, author, rerun }]
+}
+
+fn decimal_change(
+  name: Label,
+  author: Number?,
+  rerun: Number?,
+  tolerance: Tolerance,
+) -> List<Change> {
+  kind: Kind = match (author, rerun) {
+    (some(before), some(after)) => match tolerance.closeness(before, after) {
+      :equal => return []
+      :within_tolerance => :noise
+      :apart => :value
+    }
+    else => :one_sided
+  }
+
+  [Change { kind, subject: json.quote(name), author: written(author), rerun: written(rerun) }]
+}
+
+fn names_in<T>(author: Map<Label, T>, rerun: Map<Label, T>) -> List<Label> {
+  author.keys() + rerun.keys().filter(name => not author.has(name))
+}
+
+fn quoted(text: Text?) -> Text? { json.quote(try text) }
+fn digits(count: Int?) -> Text? { "{try count}" }
+fn written(number: Number?) -> Text? { "{try number}" }
