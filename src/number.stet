@@ -27,6 +27,15 @@ pub Number is Equal
 
 pub fn Number.missing() -> Number { Number { text: "NA" } }
 
+// Returns a text that's usually the same for numbers that share their first four digits or so.
+pub fn Number.rough(self) -> Text {
+  value = @text.to_float() else return @text
+  if value == 0 { return "0" }
+
+  // This rounds the float to the first 12 of its 52 bits of fraction.
+  "{((value.bits() >> 39) + 1) >> 1}"
+}
+
 // Each language has its own spellings.
 table special_value(text: Str) -> Str? {
   "NaN" or "nan"                  => "NaN"

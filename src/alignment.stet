@@ -1,0 +1,134 @@
+// Pairs each of the author's steps with the same step of a rerun, through loops and extra steps.
+//
+// Two steps can be partners only if they have the same name and iteration. Where that leaves a
+// choice, as in a loop whose turns aren't labeled, the pairs keep both runs' order and have the
+// greatest total weight. Of equally good choices, the earliest steps are paired.
+import ./step { Step }
+import ./summary { Summary }
+
+// Positions count from 0.
+pub data Pair { author: Size, rerun: Size }
+
+// No step is in two pairs.
+pub fn align(author: [Step], rerun: [Step]) -> List<Pair> {
+  var ids = Map<Text, Size>()
+  author_marks = author.map(step => mark(edit ids, step))
+  rerun_marks = rerun.map(step => mark(edit ids, step))
+  in_order = pair_in_order(author_marks, rerun_marks, usual_block_size)
+  in_order + pair_moved(author_marks, rerun_marks, in_order)
+}
+
+// ## Weights
+
+// A step as numbers that are quick to compare. Equal numbers stand for equal things.
+data Mark { identity: Size, output: Size, look: Size }
+
+fn mark(edit ids: Map<Text, Size>, step: Step) -> Mark {
+  Mark {
+    identity: id_of(edit ids, "{step.name.size} {step.name}{step.iteration else ""}"),
+    output: id_of(edit ids, step.output),
+    look: id_of(edit ids, rough_look(step.summary)),
+  }
+}
+
+fn id_of(edit ids: Map<Text, Size>, text: Str) -> Size { ids.get_or_insert(text, ids.size) }
+
+// Results that differ only by noise or ordering nearly always look the same. This only helps to
+// choose partners, and never decides whether they match.
+fn rough_look(summary: Summary) -> Text {
+  counts = summary.counts.map((name, count) => "{name}={count}")
+  texts = summary.texts.map((name, text) => "{name}={text}")
+  decimals = summary.decimals.map((name, number) => "{name}={number.rough()}")
+  columns = (counts + texts + decimals).sorted().join(" ")
+  "{summary.rows else -1} {summary.members else ""} {summary.printed else ""} {columns}"
+}
+
+// This is 0 for steps that can't be partners.
+fn weight(author: Mark, rerun: Mark) -> i32 {
+  if author.identity != rerun.identity { return 0 }
+  for_output: i32 = if author.output == rerun.output { 1 } else { 0 }
+  for_look: i32 = if author.look == rerun.look { 2 } else { 0 }
+  1 + for_output + for_look
+}
+
+// ## Steps that kept their order
+
+// Item j of row i is the greatest weight that pairs of `author[i..]` and `rerun[j..]` can have.
+type Row = List<i32>
+
+// All the rows for two long runs would take gigabytes. So only one row is kept for each block of
+// this many, and the block is worked out again when it's needed.
+const usual_block_size = 128
+
+fn pair_in_order(author: [Mark], rerun: [Mark], block_size: Size) -> List<Pair> {
+  // Most runs begin alike, and no other pairs could outweigh these.
+  start = author.common_prefix(rerun).size
+  var pairs = List.filled_by(start, at => Pair { author: at, rerun: at })
+
+  blocks = author[start..].chunks(block_size).list()
+  rest = rerun[start..]
+  var rows_below = List<Row>(), row: Row = List.filled(rest.size + 1, i32(0))
+  for block in reverse blocks {
+    rows_below.push(row)
+    for step in reverse block { row = row_above(row, step, rest) }
+  }
+
+  var next = 0
+  for index, block in blocks {
+    rows = rows_of_block(block, rest, rows_below.pop() else panic("each block has a row below"))
+    for i, step in block {
+      partner = first_best_partner(step, rest, next, rows[i][next], rows[i + 1]) else continue
+      pairs.push(Pair { author: start + index * block_size + i, rerun: start + partner })
+      next = partner + 1
+    }
+  }
+
+  pairs
+}
+
+fn row_above(below: [i32], step: Mark, rerun: [Mark]) -> Row {
+  var row = List.filled(below.size, i32(0)), best: i32 = 0
+  for j, other in reverse rerun {
+    best = max(best, max(below[j], below[j + 1] + weight(step, other)))
+    row[j] = best
+  }
+
+  row
+}
+
+// Returns a row for each step of the block, and then the row below it.
+fn rows_of_block(block: [Mark], rerun: [Mark], take below: Row) -> List<Row> {
+  var rows: List<Row> = [below]
+  for step in reverse block { rows.push(row_above(rows[rows.size - 1], step, rerun)) }
+  rows.reverse()
+  rows
+}
+
+// Returns the first partner, from `from` on, with which the total weight can still reach `best`.
+fn first_best_partner(step: Mark, rerun: [Mark], from: Size, best: i32, below: [i32]) -> Size? {
+  for j in from..rerun.size {
+    gain = weight(step, rerun[j])
+    if gain > 0 and gain + below[j + 1] == best { return j }
+  }
+
+  none
+}
+
+// ## Steps that moved
+
+// If both runs have steps of some name and iteration but none of them is paired, they ran at
+// another time, as when a loop lists its files in another order. They're paired first with first.
+fn pair_moved(author: [Mark], rerun: [Mark], in_order: [Pair]) -> List<Pair> {
+  paired = Set.of(in_order.map(pair => author[pair.author].identity))
+  var waiting = Map<Size, List<Size>>(), pairs = List<Pair>()
+  for at, step in reverse rerun {
+    if not paired.has(step.identity) { waiting.get_or_insert(step.identity, []).push(at) }
+  }
+
+  for at, step in author {
+    edit candidates = waiting.get(step.identity) else continue
+    pairs.push(Pair { author: at, rerun: candidates.pop() else continue })
+  }
+
+  pairs
+}
