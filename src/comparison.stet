@@ -1,0 +1,130 @@
+// A rerun set beside the author's run: which steps are partners, and whose results and inputs
+// match.
+import ./alignment { Pair }
+import ./number { Tolerance }
+import ./run { Run }
+import ./summary { Likeness }
+
+pub type Side = author | rerun
+
+// One step of one of the two runs.
+pub data Place { side: Side, at: Size }
+
+// How a step stands to the other run.
+pub data Standing {
+  partner: Size?,
+  // The step whose result the other run has in place of this one's. For a step with no partner,
+  // that's the counterpart of the result that it replaces, or else of its first input.
+  counterpart: Size?,
+  // Of its result and its counterpart's. It's :different if there's no counterpart.
+  likeness: Likeness,
+}
+
+pub type Comparison {
+  pub readonly author: Run,
+  pub readonly rerun: Run,
+  pub readonly tolerance: Tolerance,
+  pub readonly author_standings: List<Standing>,
+  pub readonly rerun_standings: List<Standing>,
+}
+
+pub fn Comparison.new(take author: Run, take rerun: Run, take tolerance: Tolerance) -> Comparison {
+  var author_partners = List<Size?>.filled(author.steps.size, none)
+  var rerun_partners = List<Size?>.filled(rerun.steps.size, none)
+  for pair in alignment.align(author.steps, rerun.steps) {
+    author_partners[pair.author] = pair.rerun
+    rerun_partners[pair.rerun] = pair.author
+  }
+
+  author_standings = standings(author, author_partners, (at, other) => {
+    summary.likeness(author.steps[at].summary, rerun.steps[other].summary, tolerance)
+  })
+
+  rerun_standings = standings(rerun, rerun_partners, (at, other) => {
+    summary.likeness(author.steps[other].summary, rerun.steps[at].summary, tolerance)
+  })
+
+  Comparison { author, rerun, tolerance, author_standings, rerun_standings }
+}
+
+fn standings(run: Run, partners: [Size?], compare: fn(Size, Size) -> Likeness) -> List<Standing> {
+  var found = List<Standing>()
+  for at, partner in partners {
+    earlier = run.links[at].replaces else run.links[at].sources.first()
+    counterpart = partner else if earlier is some(step) { found[step].counterpart } else { none }
+    likeness: Likeness = if counterpart is some(other) { compare(at, other) } else { :different }
+    found.push(Standing { partner, counterpart, likeness })
+  }
+
+  found
+}
+
+pub fn Comparison.run(self, side: Side) -> read Run {
+  match side {
+    :author => @author
+    :rerun => @rerun
+  }
+}
+
+pub fn Comparison.standing(self, place: Place) -> Standing {
+  match place.side {
+    :author => @author_standings[place.at]
+    :rerun => @rerun_standings[place.at]
+  }
+}
+
+pub fn Comparison.differs_at(self, place: Place) -> Bool { @standing(place).likeness is :different }
+
+pub fn Comparison.sources(self, place: Place) -> List<Place> {
+  @run(place.side).links[place.at].sources.map(at => Place { side: place.side, at })
+}
+
+// In the rerun's order.
+pub fn Comparison.pairs(self) -> List<Pair> {
+  var pairs = List<Pair>()
+  for at, standing in @rerun_standings {
+    if standing.partner is some(author) { pairs.push(Pair { author, rerun: at }) }
+  }
+
+  pairs
+}
+
+// ## Inputs
+
+// Returns the steps that made those inputs which differ between two partners. This compares what
+// each of them really read, so it sees through extra steps and extra turns of a loop.
+pub fn Comparison.differing_inputs(self, pair: Pair) -> List<Place> {
+  expected = sources_in_order(@author, pair.author, @rerun.steps[pair.rerun].inputs)
+  actual = sources_in_order(@rerun, pair.rerun, @author.steps[pair.author].inputs)
+  var differing = List<Place>()
+  for i in 0..max(expected.size, actual.size) {
+    if i < expected.size and i < actual.size and @results_match(expected[i], actual[i]) { continue }
+    if i < expected.size { differing.push(Place { side: :author, at: expected[i] }) }
+    if i < actual.size { differing.push(Place { side: :rerun, at: actual[i] }) }
+  }
+
+  differing
+}
+
+// Inputs that the partner also has come first, by name. The rest, such as temporary files with
+// random names, keep the order that the script gave them.
+fn sources_in_order(run: Run, at: Size, partner_inputs: [summary.Label]) -> List<Size> {
+  shared = Set.of(partner_inputs)
+  run.links[at].sources.sorted_by(source => {
+    name = run.steps[source].output
+    if shared.has(name) { (0, Text(name)) } else { (1, Text("")) }
+  })
+}
+
+// Thousands of steps may read one large result, so this uses the standings where it can.
+fn Comparison.results_match(self, author: Size, rerun: Size) -> Bool {
+  likeness = if @author_standings[author].counterpart == rerun {
+    @author_standings[author].likeness
+  } else if @rerun_standings[rerun].counterpart == author {
+    @rerun_standings[rerun].likeness
+  } else {
+    summary.likeness(@author.steps[author].summary, @rerun.steps[rerun].summary, @tolerance)
+  }
+
+  likeness is not :different
+}

@@ -1,0 +1,48 @@
+import ./samples { compare }
+
+// Lists the steps that made the differing inputs of the last pair.
+fn differing(author: Str, rerun: Str) -> Text {
+  runs = compare(author, rerun)
+  last = runs.pairs().last() else panic("there's a pair")
+  names = runs.differing_inputs(last).map(place => {
+    "{place.side.name}:{runs.run(place.side).steps[place.at].name}"
+  })
+
+  names.join(" ")
+}
+
+test "inputs differ only if their results do" {
+  author = "load mean=1; fit(load) mean=5"
+  expect differing(author, each(author, "load mean=1.01; fit(load) mean=9")) == ""
+  expect differing(author, "load mean=2; fit(load) mean=5") == "author:load rerun:load"
+}
+
+test "an input is the latest result of its name" {
+  author = "load>d rows=9; fit(d) mean=5"
+  expect differing(author, "load>d rows=9; recode(d)>d rows=9; fit(d) mean=5") == ""
+  expect differing(author, "load>d rows=9; drop(d)>d rows=8; fit(d) mean=5")
+    == "author:load rerun:drop"
+}
+
+test "inputs are matched by name, and then by position" {
+  author = "a rows=1; b>tmp1 rows=2; c>tmp2 rows=3; join(a,tmp1,tmp2) rows=6"
+  rerun = "a rows=1; b>tmp9 rows=2; c>tmp8 rows=3"
+  expect differing(author, "{rerun}; join(tmp9,tmp8,a) rows=6") == ""
+  expect differing(author, "{rerun}; join(a,tmp8,tmp9) rows=6")
+    == "author:b rerun:c author:c rerun:b"
+}
+
+test "an input that only one partner reads differs" {
+  both = "a rows=1; b rows=1"
+  expect differing("{both}; join(a,b) rows=1", "{both}; join(b) rows=1") == "author:a"
+  expect differing("{both}; join(a) rows=1", "{both}; join(a,b) rows=1") == "rerun:b"
+}
+
+test "an extra step is measured against what the author had in its place" {
+  runs = compare(
+    "load rows=9; fit(load) mean=1",
+    "load rows=9; fit(load) mean=1; fit(load) mean=1.001; drop(load) rows=8; lookup rows=9",
+  )
+  expect runs.rerun_standings[2..].map(it => (it.counterpart else -1, it.likeness.name))
+    == [(1, "noisy"), (0, "different"), (-1, "different")]
+}

@@ -1,0 +1,47 @@
+// Short ways for tests to write runs.
+import ./comparison { Comparison }
+import ./number { Number, Tolerance }
+import ./run { Run }
+import ./step { Step }
+import ./summary { Label, Summary }
+
+// A step is written as "name(input,input)>output field=value …", and ";" separates steps. The
+// fields are rows, order, mean, printed and turn. A script that ends in "…" was cut off.
+pub fn run_of(script: Str) -> Run {
+  lines = script.trim_suffix("…").split(';').filter(line => not line.is_blank())
+  Run(lines.map(line => step_of(line)), not script.ends_with("…"))
+}
+
+fn step_of(line: Str) -> Step {
+  words = line.words().list()
+  (call, output) = words[0].cut('>')
+  (name, inputs) = call.trim_suffix(")").cut('(')
+  var step = Step {
+    name,
+    iteration: none,
+    inputs: (inputs else "").split(',').filter(it => not it.is_empty()).map(it => Label(it)),
+    output: output else name,
+    summary: Summary {},
+  }
+
+  for word in words[1..] {
+    (field, some(value)) = word.cut('=') else panic("a field has a value")
+    match field {
+      "rows" => step.summary.rows = value.to_int() else panic("that's a count")
+      "order" => step.summary.order = value
+      "mean" => step.summary.decimals["mean"] = Number.read(value) else panic("that's a number")
+      "printed" => step.summary.printed = value
+      "turn" => step.iteration = value
+      else => panic("there's no such field")
+    }
+  }
+
+  step
+}
+
+// Decimals match if they're within 0.01.
+pub fn tolerance() -> Tolerance { Tolerance.of("0.01", "0") else panic("that's a tolerance") }
+
+pub fn compare(author: Str, rerun: Str) -> Comparison {
+  Comparison(run_of(author), run_of(rerun), tolerance())
+}
