@@ -79,6 +79,15 @@ pub fn Comparison.sources(self, place: Place) -> List<Place> {
   @run(place.side).links[place.at].sources.map(at => Place { side: place.side, at })
 }
 
+// Returns none for a step that has no partner.
+pub fn Comparison.pair_at(self, place: Place) -> Pair? {
+  partner = try @standing(place).partner
+  match place.side {
+    :author => Pair { author: place.at, rerun: partner }
+    :rerun => Pair { author: partner, rerun: place.at }
+  }
+}
+
 // In the rerun's order.
 pub fn Comparison.pairs(self) -> List<Pair> {
   var pairs = List<Pair>()

@@ -1,5 +1,5 @@
 // Short ways for tests to write runs.
-import ./comparison { Comparison }
+import ./comparison { Comparison, Side }
 import ./number { Number, Tolerance }
 import ./run { Run }
 import ./step { Step }
@@ -45,3 +45,31 @@ pub fn tolerance() -> Tolerance { Tolerance.of("0.01", "0") else panic("that's a
 pub fn compare(author: Str, rerun: Str) -> Comparison {
   Comparison(run_of(author), run_of(rerun), tolerance())
 }
+
+// ## Generated runs
+
+// There are few names and values, so that loops, extra steps and matching results are all common.
+pub type Few = Int where 0 <= it <= 2
+pub data SampleStep { name: Few, inputs: (Few?, Few?), output: Few, rows: Few, is_figure: Bool }
+pub type SampleLine = both(SampleStep) | changed(SampleStep, rows: Few) | only(Side, SampleStep)
+pub data Sample { lines: List<SampleLine> }
+
+pub fn Sample.script(self, side: Side) -> Text {
+  var script = "", made = Set<Int>()
+  for line in @lines {
+    step = match line {
+      :both(step) => step
+      :changed(step, rows) => if side is :rerun { SampleStep { ..step, rows } } else { step }
+      :only(owner, step) => if owner == side { step } else { continue }
+    }
+
+    inputs = [step.inputs.0, step.inputs.1].filter_map(it => it).filter(it => made.has(it))
+    script.add("s{step.name}({inputs.map(it => "d{it}").join(",")})>d{step.output}")
+    script.add(if step.is_figure { " printed={step.rows};" } else { " rows={step.rows};" })
+    made.add(step.output)
+  }
+
+  script
+}
+
+pub fn Sample.compare(self) -> Comparison { compare(@script(:author), @script(:rerun)) }

@@ -1,0 +1,133 @@
+import ./run
+import ./samples { compare }
+
+// Lists each beginning's kind, and its step's name and number.
+fn beginnings(author: Str, rerun: Str) -> Text {
+  runs = compare(author, rerun)
+  found = find(runs).map(beginning => {
+    place = beginning.places()[0]
+    kind = match beginning {
+      :changed(_) => "changed"
+      :rerouted(_) => "rerouted"
+      :unpaired(_) => if place.side is :author { "missing" } else { "extra" }
+    }
+
+    "{kind} {runs.run(place.side).steps[place.at].name} {place.at + 1}"
+  })
+
+  found.join(", ")
+}
+
+const study = "load>d rows=9; clean(d)>d rows=8; fit(d) mean=1; table(fit) printed=1.0"
+
+test "the first step that differs is the origin, and those that read it aren't" {
+  expect beginnings(study, study) == ""
+  rerun = "load>d rows=9; clean(d)>d rows=7; fit(d) mean=2; table(fit) printed=2.0"
+  expect beginnings(study, rerun) == "changed clean 2"
+}
+
+test "independent differences each have an origin, in the author's order" {
+  author = "a rows=1; b rows=1; join(a,b) rows=2"
+  expect beginnings(author, "b rows=2; a rows=2; join(a,b) rows=4") == "changed a 1, changed b 2"
+}
+
+test "noise isn't a difference until a step takes it past the tolerance" {
+  author = "load mean=1; scale(load) mean=1; invert(scale) mean=5"
+  rerun = "load mean=1.001; scale(load) mean=1.002; invert(scale) mean=6"
+  expect beginnings(author, rerun) == "changed invert 3"
+}
+
+test "once ordering has been put right, a later difference has its own origin" {
+  author = "merge order=a; sort(merge) order=s; filter(sort) rows=5"
+  rerun = "merge order=b; sort(merge) order=s; filter(sort) rows=4"
+  expect beginnings(author, rerun) == "changed merge 1, changed filter 3"
+}
+
+test "an extra step is an origin only if it changes what a later step reads" {
+  harmless = "load>d rows=9; peek(d) rows=1; recode(d)>d rows=9"
+  rest = "clean(d)>d rows=8; fit(d) mean=1; table(fit) printed=1.0"
+  expect beginnings(study, "{harmless}; {rest}") == ""
+  expect beginnings(study, "{harmless}; drop(d)>d rows=8; trim(d)>d rows=7; {rest}")
+    == "extra drop 4"
+}
+
+test "a step that the rerun skipped is an origin" {
+  rerun = "load>d rows=9; fit(d) mean=2; table(fit) printed=2.0"
+  expect beginnings(study, rerun) == "missing clean 2"
+}
+
+test "an extra step whose inputs already differ isn't an origin" {
+  rerun =
+    "load>d rows=9; clean(d)>d rows=7; drop(d)>d rows=6; fit(d) mean=2; table(fit) printed=2.0"
+  expect beginnings(study, rerun) == "changed clean 2"
+}
+
+test "a step that only has another name isn't a difference" {
+  expect beginnings(study, study.replace("clean", "tidy")) == ""
+}
+
+test "extra turns of a loop matter only if they move its result" {
+  loop_of_two = "start>b mean=0; turn(b)>b mean=0.9; turn(b)>b mean=1"
+  author = "{loop_of_two}; table(b) printed=1.0"
+  expect beginnings(author, "{loop_of_two}; turn(b)>b mean=1.001; table(b) printed=1.0") == ""
+  expect beginnings(author, "{loop_of_two}; turn(b)>b mean=1.2; table(b) printed=1.2")
+    == "extra turn 4"
+}
+
+test "a step that read another dataset isn't an origin, but is reported" {
+  both = "full rows=9; sample rows=3"
+  expect beginnings("{both}; fit(full) mean=1", "{both}; fit(sample) mean=2") == "rerouted fit 3"
+}
+
+test "turns that append in opposite orders don't explain each other" {
+  author = "new>all rows=0; add(all)>all turn=a rows=1; add(all)>all turn=b rows=3"
+  rerun = "new>all rows=0; add(all)>all turn=b rows=2; add(all)>all turn=a rows=3"
+  expect beginnings(author, rerun) == "rerouted add 3"
+}
+
+// This reads the two runs themselves, and uses nothing that the comparison worked out.
+fn inputs_have_twins(runs: Comparison, pair: Pair) -> Bool {
+  expected = runs.author.links[pair.author].sources.map(at => runs.author.steps[at].summary)
+  actual = runs.rerun.links[pair.rerun].sources.map(at => runs.rerun.steps[at].summary)
+  expected.all(it => actual.has(it)) and actual.all(it => expected.has(it))
+}
+
+test "every difference has a beginning, and no origin's inputs differ" (sample: samples.Sample) {
+  runs = sample.compare()
+  found = find(runs)
+  for beginning in found {
+    if beginning is :changed(pair) { expect inputs_have_twins(runs, pair) }
+    expect found.count(other => other == beginning) == 1
+  }
+
+  has_difference = runs.pairs().any(pair => {
+    runs.author.steps[pair.author].summary != runs.rerun.steps[pair.rerun].summary
+      or not inputs_have_twins(runs, pair)
+  })
+
+  if has_difference { expect not found.is_empty() }
+}
+
+test "a change that's planted in one step is traced to it" (sample: samples.Sample, seed: Size) {
+  author = samples.run_of(sample.script(:author))
+  if author.steps.is_empty() { return }
+
+  // The change spreads to every step that's computed from it.
+  planted = seed % author.steps.size
+  var steps = copy author.steps
+  for at, links in author.links {
+    if at == planted or links.sources.any(source => steps[source] != author.steps[source]) {
+      steps[at].summary.rows = 1000 + at
+    }
+  }
+
+  // Labels leave no doubt about which steps are partners.
+  var labeled = copy author.steps
+  for at in 0..steps.size {
+    labeled[at].iteration = "{at}"
+    steps[at].iteration = "{at}"
+  }
+
+  runs = Comparison(run.Run(labeled, true), run.Run(steps, true), samples.tolerance())
+  expect find(runs) == [:changed(Pair { author: planted, rerun: planted })]
+}
