@@ -88,6 +88,12 @@ pub fn Comparison.pair_at(self, place: Place) -> Pair? {
   }
 }
 
+// Returns the step and its partner, with the author's first, or just the step if it has none.
+pub fn Comparison.with_partner(self, place: Place) -> List<Place> {
+  pair = @pair_at(place) else return [place]
+  [Place { side: :author, at: pair.author }, Place { side: :rerun, at: pair.rerun }]
+}
+
 // In the rerun's order.
 pub fn Comparison.pairs(self) -> List<Pair> {
   var pairs = List<Pair>()

@@ -85,6 +85,11 @@ test "turns that append in opposite orders don't explain each other" {
   expect beginnings(author, rerun) == "rerouted add 3"
 }
 
+test "an input that's read twice doesn't explain itself" {
+  author = "a>d rows=1; a(d)>d rows=1; b(d,d) rows=1"
+  expect beginnings(author, "b rows=0; a(b) rows=0").contains("rerouted b 3")
+}
+
 // This reads the two runs themselves, and uses nothing that the comparison worked out.
 fn inputs_have_twins(runs: Comparison, pair: Pair) -> Bool {
   expected = runs.author.links[pair.author].sources.map(at => runs.author.steps[at].summary)

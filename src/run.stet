@@ -3,8 +3,9 @@ import ./step { Step }
 import ./summary { Label }
 
 pub data Links {
-  sources: List<Size>,  // The step that made each input.
-  replaces: Size?,      // The previous step with the same output.
+  sources: List<Size>,       // The step that made each input.
+  readers: List<Size> = [],  // The steps that read its result.
+  replaces: Size?,           // The previous step with the same output.
 }
 
 pub type Run {
@@ -20,6 +21,7 @@ pub fn Run.new(take steps: List<Step>, is_ended: Bool) -> Run {
       latest.get(input) else panic("a step is saved only if its inputs were made")
     })
 
+    for source in sources { links[source].readers.push(at) }
     links.push(Links { sources, replaces: latest.get(step.output) })
     latest[step.output] = at
   }
