@@ -1,10 +1,11 @@
 // Decides whether a rerun agrees with the author's run.
 import ./comparison { Comparison }
 
-pub type Verdict =
-  | agrees      // Both runs ended, and all of the author's results were reproduced.
-  | differs     // Some partners differ, in their results or their inputs.
-  | incomplete  // Nothing differs so far, but not everything could be compared.
+pub table Verdict | title: Str {
+  agrees          | "agrees in full"  // Both runs ended, and all of the author's results were reproduced.
+  differs         | "differs"  // Some partners differ, in their results or their inputs.
+  incomplete      | "incomplete"  // Nothing differs so far, but not everything could be compared.
+}
 
 pub fn of(runs: Comparison) -> Verdict {
   has_difference = runs.pairs().any(pair => {

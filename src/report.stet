@@ -1,0 +1,176 @@
+// Words a comparison for an editor. Steps go by their numbers in the author's run, and any text
+// from a script is quoted, so that it can't pass for a line of the report.
+import json
+import ./alignment { Pair }
+import ./changes { Change }
+import ./comparison { Comparison, Place }
+import ./lineage
+import ./origins { Beginning }
+import ./verdict
+
+// A page has whole differences, and ends with the one that reaches either of these.
+const differences_per_page = 100
+const lines_per_page = 5_000
+
+// Returns the lines of the page that begins at difference number `first`.
+pub fn page(runs: Comparison, first: Size) -> List<Text> {
+  require first >= 1
+
+  beginnings = origins.find(runs)
+  var lines = overview(runs)
+  for number in first..=beginnings.size {
+    if number - first >= differences_per_page or (number > first and lines.size >= lines_per_page) {
+      lines.push("More: ask again from difference {number}")
+      break
+    }
+
+    beginning = beginnings[number - 1]
+    lines.push("Difference {number} of {beginnings.size}: {title(runs, beginning)}")
+    lines += details(runs, beginning).map(line => "  {line}")
+  }
+
+  lines
+}
+
+// ## The whole run
+
+fn overview(runs: Comparison) -> List<Text> {
+  pairs = runs.pairs()
+  only_author = runs.author.steps.size - pairs.size
+  only_rerun = runs.rerun.steps.size - pairs.size
+  var lines: List<Text> = ["Verdict: {verdict.of(runs).title}"]
+  lines += unfinished("The author's run", runs.author.is_ended, runs.author.steps.size)
+  lines += unfinished("The rerun", runs.rerun.is_ended, runs.rerun.steps.size)
+  lines.push(
+    "Steps: {pairs.size} paired, {only_author} only the author's, {only_rerun} only the rerun's"
+  )
+
+  unchecked = verdict.unchecked_steps(runs)
+  if unchecked.first() is some(at) {
+    lines.push(
+      "Not rerun: {unchecked.size.with_noun("step", "steps")}, first {author_step(runs, at)}"
+    )
+  }
+
+  noisy = pairs.map(pair => pair.author).filter(at => runs.author_standings[at].likeness is :noisy)
+  if noisy.min() is some(at) {
+    lines.push(
+      "Rounding noise: {noisy.size.with_noun("step", "steps")}, first {author_step(runs, at)}"
+    )
+  }
+
+  var fates = List<Fate>()
+  for at, step in runs.author.steps {
+    if step.is_figure() { fates.push(fate(runs, at)) }
+  }
+
+  counts = Fate.all.map(kind => "{fates.count(it => it == kind)} {kind.title}")
+  lines + ["Figures: {counts.join(", ")}"]
+}
+
+fn unfinished(whose: Str, is_ended: Bool, step_count: Size) -> List<Text> {
+  if is_ended { return [] }
+  ["{whose} ended early or is still going, after {step_count.with_noun("step", "steps")}"]
+}
+
+// ## Figures
+
+table Fate  | title: Str {
+  changed   | "printed differently"
+  unchanged | "printed the same"
+  absent    | "not produced"
+}
+
+// What the rerun printed for one of the author's figures.
+fn reprinted(runs: Comparison, figure: Size) -> Text? {
+  runs.rerun.steps[try runs.author_standings[figure].partner].summary.printed
+}
+
+fn fate(runs: Comparison, figure: Size) -> Fate {
+  printed = reprinted(runs, figure) else return :absent
+  if runs.author.steps[figure].summary.printed == printed { :unchanged } else { :changed }
+}
+
+fn figure_line(runs: Comparison, figure: Size) -> Text {
+  printed = json.quote(runs.author.steps[figure].summary.printed else panic("it's a figure"))
+  outcome = match fate(runs, figure) {
+    :changed => {
+      instead = reprinted(runs, figure) else panic("it was produced")
+      "printed digits change, {printed} -> {json.quote(instead)}"
+    }
+    :unchanged => "printed digits don't change, {printed}"
+    :absent => "not produced by the rerun"
+  }
+
+  "{author_step(runs, figure)}: {outcome}"
+}
+
+// ## One difference
+
+fn title(runs: Comparison, beginning: Beginning) -> Text {
+  match beginning {
+    :changed(pair) => {
+      first = changes_of(runs, pair).first() else panic("results that differ have a change")
+      "{first.kind.title} at {author_step(runs, pair.author)}"
+    }
+    :unpaired(place) if place.side is :author => "skipped work at {step_name(runs, place)}"
+    :unpaired(place) => "extra work at {step_name(runs, place)}"
+    :rerouted(pair) => "other inputs at {author_step(runs, pair.author)}"
+  }
+}
+
+fn details(runs: Comparison, beginning: Beginning) -> List<Text> {
+  var lines = match beginning {
+    :changed(pair) => changed_lines(runs, pair)
+    :unpaired(place) => unpaired_lines(runs, place)
+    :rerouted(pair) => rerouted_lines(runs, pair)
+  }
+
+  figures = lineage.figures_reached(runs, beginning)
+  lines.push("Reaches {figures.size.with_noun("published figure", "published figures")}")
+  lines + figures.map(figure => "  {figure_line(runs, figure)}")
+}
+
+fn changed_lines(runs: Comparison, pair: Pair) -> List<Text> {
+  heading = "Origin: {author_step(runs, pair.author)}, which is the rerun's step {pair.rerun + 1}"
+  [heading] + changes_of(runs, pair).map(change => change_line(change))
+}
+
+fn unpaired_lines(runs: Comparison, place: Place) -> List<Text> {
+  heading = "Origin: {step_name(runs, place)}"
+  other = runs.standing(place).counterpart
+    else return ["{heading}, whose data the other run doesn't have"]
+  (pair, other_place) = match place.side {
+    :author => (Pair { author: place.at, rerun: other }, Place { side: :rerun, at: other })
+    :rerun => (Pair { author: other, rerun: place.at }, Place { side: :author, at: other })
+  }
+
+  ["{heading}, set against {step_name(runs, other_place)}"]
+    + changes_of(runs, pair).map(change => change_line(change))
+}
+
+fn rerouted_lines(runs: Comparison, pair: Pair) -> List<Text> {
+  inputs = runs.differing_inputs(pair).map(place => "  {step_name(runs, place)}")
+  ["No step is the origin. These inputs differ, and no earlier difference explains it:"] + inputs
+}
+
+fn changes_of(runs: Comparison, pair: Pair) -> List<Change> {
+  author = runs.author.steps[pair.author].summary
+  changes.between(author, runs.rerun.steps[pair.rerun].summary, runs.tolerance)
+}
+
+fn change_line(change: Change) -> Text {
+  values = "{change.author else "(absent)"} -> {change.rerun else "(absent)"}"
+  "  {change.kind.title}: {change.subject} {values}"
+}
+
+// ## Names
+
+fn author_step(runs: Comparison, at: Size) -> Text { step_name(runs, Place { side: :author, at }) }
+
+fn step_name(runs: Comparison, place: Place) -> Text {
+  step = runs.run(place.side).steps[place.at]
+  var name = "step {place.at + 1} {json.quote(step.name)}"
+  if step.iteration is some(iteration) { name.add(" (iteration {json.quote(iteration)})") }
+  if place.side is :rerun { "the rerun's {name}" } else { name }
+}

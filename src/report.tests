@@ -1,0 +1,82 @@
+import ./samples { compare }
+
+fn report(author: Str, rerun: Str) -> Text { page(compare(author, rerun), 1).join("\n") }
+
+const study = "load>d rows=9; clean(d)>d rows=8 mean=1; t1(d) printed=1.0; t2(d) printed=7"
+
+test "a rerun that agrees says where its noise began" {
+  expect report(study, study.replace("mean=1", "mean=1.001")) == """
+    Verdict: agrees in full
+    Steps: 4 paired, 0 only the author's, 0 only the rerun's
+    Rounding noise: 1 step, first step 2 "clean"
+    Figures: 0 printed differently, 2 printed the same, 0 not produced
+    """
+}
+
+test "a difference has its origin, its changes and its figures" {
+  rerun =
+    "hello rows=1; load>d rows=9; clean(d)>d rows=7 mean=2; t1(d) printed=2.0; t2(d) printed=7"
+  expect report(study, rerun) == """
+    Verdict: differs
+    Steps: 4 paired, 0 only the author's, 1 only the rerun's
+    Figures: 1 printed differently, 1 printed the same, 0 not produced
+    Difference 1 of 1: lost rows at step 2 "clean"
+      Origin: step 2 "clean", which is the rerun's step 3
+        lost rows: rows 8 -> 7
+        beyond tolerance: "mean" 1 -> 2
+      Reaches 2 published figures
+        step 3 "t1": printed digits change, "1.0" -> "2.0"
+        step 4 "t2": printed digits don't change, "7"
+    """
+}
+
+test "a rerun that was cut off says so" {
+  expect report(study, "load>d rows=9; drop(d)>d rows=5; clean(d)>d rows=5 mean=1…") == """
+    Verdict: differs
+    The rerun ended early or is still going, after 3 steps
+    Steps: 2 paired, 2 only the author's, 1 only the rerun's
+    Not rerun: 2 steps, first step 3 "t1"
+    Figures: 0 printed differently, 0 printed the same, 2 not produced
+    Difference 1 of 1: extra work at the rerun's step 2 "drop"
+      Origin: the rerun's step 2 "drop", set against step 1 "load"
+        lost rows: rows 9 -> 5
+      Reaches 2 published figures
+        step 3 "t1": not produced by the rerun
+        step 4 "t2": not produced by the rerun
+    """
+}
+
+test "a skipped step is set against what the rerun read instead" {
+  found = report("a rows=9; b(a)>a turn=x rows=8; c(a) rows=1", "a rows=9; c(a) rows=1")
+  expect found.ends_with("""
+    Difference 1 of 1: skipped work at step 2 "b" (iteration "x")
+      Origin: step 2 "b" (iteration "x"), set against the rerun's step 1 "a"
+        added rows: rows 8 -> 9
+      Reaches 0 published figures
+    """)
+}
+
+test "a step that was given other inputs isn't called an origin" {
+  found = report("a rows=9; b rows=3; fit(a) mean=1", "a rows=9; b rows=3; fit(b) mean=2")
+  expect found.ends_with("""
+    Difference 1 of 1: other inputs at step 3 "fit"
+      No step is the origin. These inputs differ, and no earlier difference explains it:
+        step 1 "a"
+        the rerun's step 2 "b"
+      Reaches 0 published figures
+    """)
+}
+
+test "many differences come in pages" {
+  runs = compare("a rows=1;".repeat(101), "a rows=2;".repeat(101))
+  expect page(runs, 1).count(line => line.starts_with("Difference")) == 100
+  expect page(runs, 1).last() == "More: ask again from difference 101"
+  expect page(runs, 101).filter(line => line.starts_with("Difference") or line.starts_with("More"))
+    == [`Difference 101 of 101: added rows at step 101 "a"`]
+  expect page(runs, 102) == overview(runs)
+}
+
+test "any two runs have a report, with a difference if they differ" (sample: samples.Sample) {
+  lines = page(sample.compare(), 1)
+  expect (lines[0] == "Verdict: differs") == lines.any(line => line.starts_with("Difference 1 of"))
+}
