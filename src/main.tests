@@ -1,6 +1,6 @@
 // These tests run the real main on a simulated network, disk and clock.
 import tasks
-import server/scenarios { power_loss, start, wait, write_bytes }
+import server/scenarios { close, power_loss, start, wait, write_bytes }
 
 with scenarios
 
@@ -188,5 +188,131 @@ test "whatever fails, a confirmed step is kept, and the run can be finished" {
     saved = open_run("after", "ann", "linux")
     expect saved == "OK 1" or (saved == "OK 0" and reply != "OK 1")
     expect send("after", "STEP 1 {load}\nSTEP 2 {clean}\nEND 2") == "OK 1\nOK 2\nOK"
+  })
+}
+
+// ## Reports
+
+const table_one = `{"name":"Table 1","inputs":["clean"],"printed":"0.12"}`
+
+// Sends the steps on a connection that has the run's name, and leaves the run open.
+fn send_steps(runner: Str, run: Str, steps: [Str]) {
+  expect open_run(run, runner, run) == "OK 0"
+  for i, step in steps { expect send(run, "STEP {i + 1} {step}") == "OK {i + 1}" }
+}
+
+fn send_run(runner: Str, run: Str, steps: [Str]) {
+  send_steps(runner, run, steps)
+  expect send(run, "END {steps.size}") == "OK"
+}
+
+// The author's run is "original".
+fn with_author_run(scenario: fn()) {
+  with_study(() => {
+    send_run("ann", "original", [load, clean, table_one])
+    expect send("editor", "AUTHOR wages original") == "OK"
+    scenario()
+  })
+}
+
+fn verdict_of(connection: Str, run: Str) -> Text {
+  send(connection, "REPORT wages {run}").lines()[3]
+}
+
+test "an editor reads where each rerun parted, even after a power failure" {
+  with_author_run(() => {
+    send_run("bo", "linux", [load, clean, table_one])
+    send_run("bo", "mac", [load, clean.replace("90", "88"), table_one.replace("0.12", "0.13")])
+    send_steps("bo", "windows", [load])
+    power_loss()
+    start([])
+
+    sign_in_editor("reader")
+    expect send("reader", "RUNS wages") == """
+      OK 4
+      linux (from "bo", 3 steps, ended): agrees in full
+      mac (from "bo", 3 steps, ended): differs, first by lost rows at step 2 "clean"; 1 figure printed differently
+      original (from "ann", 3 steps, ended): the author's run
+      windows (from "bo", 1 step, not ended): incomplete
+      """
+    expect send("reader", "REPORT wages mac") == """
+      OK 10
+      Study wages: absolute 1e-9, relative 1e-6
+      Rerun mac, against the author's run original
+      Verdict: differs
+      Steps: 3 paired, 0 only the author's, 0 only the rerun's
+      Figures: 1 printed differently, 0 printed the same, 0 not produced
+      Difference 1 of 1: lost rows at step 2 "clean"
+        Origin: step 2 "clean", which is the rerun's step 2
+          lost rows: rows 90 -> 88
+        Reaches 1 published figure
+          step 3 "Table 1": printed digits change, "0.12" -> "0.13"
+      """
+  })
+}
+
+test "a runner can't read results, or choose the author's run" {
+  with_author_run(() => {
+    request = each("REPORT wages original", "RUNS wages", "AUTHOR wages original", "STUDIES")
+    expect last_reply("original", request) == "ERR denied only an editor may do that"
+  })
+}
+
+test "a script that drops its connection doesn't agree until it comes back and ends" {
+  with_author_run(() => {
+    send_steps("bo", "linux", [load, clean, table_one])
+    _ = write_bytes("linux", "END 3", 1s)  // The line is cut off before its newline.
+    close("linux")
+    expect verdict_of("editor", "linux") == "Verdict: incomplete"
+
+    expect open_run("again", "bo", "linux") == "OK 3"
+    expect send("again", "END 3") == "OK"
+    expect verdict_of("editor", "linux") == "Verdict: agrees in full"
+  })
+}
+
+test "a report goes by the tolerance that is stated now" {
+  with_study(() => {
+    send_run("ann", "original", [`{"name":"fit","decimals":{"b":1}}`])
+    send_run("bo", "linux", [`{"name":"fit","decimals":{"b":1.001}}`])
+    expect send("editor", "AUTHOR wages original") == "OK"
+    expect verdict_of("editor", "linux") == "Verdict: differs"
+    expect send("editor", "TOLERANCE wages 0 0.001") == "OK"
+    expect verdict_of("editor", "linux") == "Verdict: agrees in full"
+  })
+}
+
+test "a report needs the author's run and a rerun" {
+  with_study(() => {
+    send_steps("ann", "original", [])
+    expect send("original", "END 0") == "ERR order a run needs a step before it can end"
+    expect send("editor", "REPORT wages linux")
+      == "ERR order mark the author's run with AUTHOR first"
+    expect send("editor", "RUNS wages").ends_with("no run is marked as the author's")
+    expect send("editor", "AUTHOR wages linux") == "ERR missing there is no run linux of wages"
+    expect send("editor", "AUTHOR wages original") == "OK"
+    expect send("editor", "REPORT wages linux") == "ERR missing there is no run linux of wages"
+    expect send("editor", "REPORT wages original").starts_with("ERR bad original is the author's")
+    expect send("editor", "REPORT wages linux 0") == "ERR bad differences are numbered from 1"
+  })
+}
+
+test "editors who read while a script sends never see it agree too soon" {
+  with_author_run(() => {
+    send_steps("bo", "linux", [load])
+    for i in 0..3 { sign_in_editor("reader-{i}") }
+    (_, reports) = simulate(
+      only: [],
+      () => tasks.all(
+        () => send("linux", "STEP 2 {clean}\nSTEP 3 {table_one}\nEND 3"),
+        () => tasks.map_index(3, i => send("reader-{i}", "REPORT wages linux")),
+      ),
+    )
+    for report in reports {
+      is_whole = report.contains("Steps: 3 paired") and not report.contains("ended early")
+      expect report.contains(
+        if is_whole { "Verdict: agrees in full" } else { "Verdict: incomplete" }
+      )
+    }
   })
 }

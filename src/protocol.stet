@@ -10,7 +10,10 @@ pub type Request = editor(EditorCommand) | runner(RunnerCommand)
 pub type EditorCommand =
   | add_study(study: Name, tolerance: Tolerance)
   | set_tolerance(study: Name, tolerance: Tolerance)
+  | set_author(key: RunKey)
   | list_studies
+  | list_runs(study: Name)
+  | report(key: RunKey, first_difference: Size)
 
 pub type RunnerCommand =
   | open_run(key: RunKey)
@@ -39,6 +42,10 @@ pub fn parse(line: [u8]) -> Request {
       :editor(:add_study(parse_name(study), parse_tolerance(absolute, relative)))
     ["TOLERANCE", study, absolute, relative] =>
       :editor(:set_tolerance(parse_name(study), parse_tolerance(absolute, relative)))
+    ["AUTHOR", study, run] => :editor(:set_author(parse_key(study, run)))
+    ["RUNS", study] => :editor(:list_runs(parse_name(study)))
+    ["REPORT", study, run] => :editor(:report(parse_key(study, run), 1))
+    ["REPORT", study, run, first] => :editor(:report(parse_key(study, run), parse_first(first)))
     ["STUDIES"] => :editor(:list_studies)
     [word, ..] if usage(word) is some(form) => fail Refusal(:bad, "write {form}")
     else => fail Refusal(:unknown, "that isn't a command")
@@ -51,6 +58,9 @@ table usage(command: Str) -> Str? {
   "END"       => "END steps"
   "STUDY"     => "STUDY study absolute relative"
   "TOLERANCE" => "TOLERANCE study absolute relative"
+  "AUTHOR"    => "AUTHOR study run"
+  "RUNS"      => "RUNS study"
+  "REPORT"    => "REPORT study run [first-difference]"
   "STUDIES"   => "STUDIES"
   else        => none
 }
@@ -64,6 +74,12 @@ fn parse_key(study: Str, run: Str) -> RunKey { (parse_name(study), parse_name(ru
 fn parse_count(word: Str) -> Size {
   if word.parse_digits(10) is some(number) and Size.of(number) is some(count) { return count }
   fail Refusal(:bad, "a number is written in digits")
+}
+
+fn parse_first(word: Str) -> Size {
+  first = parse_count(word)
+  if first == 0 { fail Refusal(:bad, "differences are numbered from 1") }
+  first
 }
 
 fn parse_tolerance(absolute: Str, relative: Str) -> Tolerance {

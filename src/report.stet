@@ -32,6 +32,18 @@ pub fn page(runs: Comparison, first: Size) -> List<Text> {
   lines
 }
 
+// The verdict and the first difference, in one line.
+pub fn headline(runs: Comparison) -> Text {
+  var line = Text(verdict.of(runs).title)
+  if origins.find(runs).first() is some(first) { line.add(", first by {title(runs, first)}") }
+  changed = fates(runs).count(it => it is :changed)
+  if changed > 0 {
+    line.add("; {changed.with_noun("figure", "figures")} printed differently")
+  }
+
+  line
+}
+
 // ## The whole run
 
 fn overview(runs: Comparison) -> List<Text> {
@@ -59,12 +71,8 @@ fn overview(runs: Comparison) -> List<Text> {
     )
   }
 
-  var fates = List<Fate>()
-  for at, step in runs.author.steps {
-    if step.is_figure() { fates.push(fate(runs, at)) }
-  }
-
-  counts = Fate.all.map(kind => "{fates.count(it => it == kind)} {kind.title}")
+  figures = fates(runs)
+  counts = Fate.all.map(kind => "{figures.count(it => it == kind)} {kind.title}")
   lines + ["Figures: {counts.join(", ")}"]
 }
 
@@ -89,6 +97,15 @@ fn reprinted(runs: Comparison, figure: Size) -> Text? {
 fn fate(runs: Comparison, figure: Size) -> Fate {
   printed = reprinted(runs, figure) else return :absent
   if runs.author.steps[figure].summary.printed == printed { :unchanged } else { :changed }
+}
+
+fn fates(runs: Comparison) -> List<Fate> {
+  var found = List<Fate>()
+  for at, step in runs.author.steps {
+    if step.is_figure() { found.push(fate(runs, at)) }
+  }
+
+  found
 }
 
 fn figure_line(runs: Comparison, figure: Size) -> Text {

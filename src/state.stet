@@ -5,6 +5,7 @@ import server/store
 import ./access { Runner }
 import ./number { Tolerance }
 import ./refusal { Refusal }
+import ./run { Run }
 import ./step { Step }
 
 const max_studies = 100_000
@@ -20,7 +21,7 @@ fn is_name(text: Str) -> Bool {
     and text.bytes.all(c => c.is_letter() or c.is_digit() or c is '-' | '_' | '.')
 }
 
-pub data Study { tolerance: Tolerance }
+pub data Study { tolerance: Tolerance, author_run: Name? = none }
 
 pub type RunKey = (Name, Name)  // The study's name, and the run's.
 
@@ -73,12 +74,32 @@ pub fn State.set_tolerance(edit self, name: Name, tolerance: Tolerance) {
   @studies.put(name, Study { ..@study(name), tolerance })
 }
 
+pub fn State.set_author(edit self, key: RunKey) {
+  (name, run) = key
+  _ = @header(key)
+  @studies.put(name, Study { ..@study(name), author_run: run })
+}
+
+pub fn State.author_run(self, name: Name) -> Name {
+  @study(name).author_run else fail Refusal(:order, "mark the author's run with AUTHOR first")
+}
+
 pub fn State.all_studies(self) -> List<(Name, Study)> { @studies.all().to_list() }
 
 // ## Runs
 
 pub fn State.header(self, key: RunKey) -> RunHeader {
   @runs.get(key) else fail Refusal(:missing, "there is no run {key.1} of {key.0}")
+}
+
+pub fn State.runs_of(self, study: Name) -> List<(Name, RunHeader)> {
+  @runs.all().under(study).to_list().map(((key, header)) => (key.1, header))
+}
+
+// This reads from the disk.
+pub fn State.run(self, key: RunKey) -> Run {
+  is_ended = @header(key).is_ended
+  Run(@steps.all().under(key).values(), is_ended)
 }
 
 fn State.own_header(self, runner: Runner, key: RunKey) -> RunHeader {
@@ -93,7 +114,7 @@ pub fn State.open_run(edit self, runner: Runner, key: RunKey) -> Size {
 
   (study, _) = key
   _ = @study(study)
-  if @runs.all().under(study).values().count(header => header.sender == runner.name) >= max_runs {
+  if @runs_of(study).count(((_, header)) => header.sender == runner.name) >= max_runs {
     fail Refusal(:full, "a runner may send {max_runs} runs of a study")
   }
 
@@ -151,5 +172,7 @@ pub fn State.end_run(edit self, runner: Runner, key: RunKey, step_count: Size) {
     fail Refusal(:order, "{header.step_count} steps are saved, and not {step_count}")
   }
 
+  // Every rerun would agree with it.
+  if step_count == 0 { fail Refusal(:order, "a run needs a step before it can end") }
   if not header.is_ended { @runs.put(key, RunHeader { ..header, is_ended: true }) }
 }
