@@ -2,7 +2,7 @@
 // from a script is quoted, so that it can't pass for a line of the report.
 import json
 import ./alignment { Pair }
-import ./changes { Change }
+import ./changes { Change, Kind }
 import ./comparison { Comparison, Place }
 import ./lineage
 import ./origins { Beginning }
@@ -17,6 +17,7 @@ pub fn page(runs: Comparison, first: Size) -> List<Text> {
   require first >= 1
 
   beginnings = origins.find(runs)
+  kinds = kinds_by_step(runs)
   var lines = overview(runs)
   for number in first..=beginnings.size {
     if number - first >= differences_per_page or (number > first and lines.size >= lines_per_page) {
@@ -26,7 +27,7 @@ pub fn page(runs: Comparison, first: Size) -> List<Text> {
 
     beginning = beginnings[number - 1]
     lines.push("Difference {number} of {beginnings.size}: {title(runs, beginning)}")
-    lines += details(runs, beginning).map(line => "  {line}")
+    lines += details(runs, kinds, beginning).map(line => "  {line}")
   }
 
   lines
@@ -136,13 +137,15 @@ fn title(runs: Comparison, beginning: Beginning) -> Text {
   }
 }
 
-fn details(runs: Comparison, beginning: Beginning) -> List<Text> {
+fn details(runs: Comparison, kinds: [List<Kind>], beginning: Beginning) -> List<Text> {
   var lines = match beginning {
     :changed(pair) => changed_lines(runs, pair)
     :unpaired(place) => unpaired_lines(runs, place)
     :rerouted(pair) => rerouted_lines(runs, pair)
   }
 
+  if beginning is not :rerouted(_) { lines += earlier_lines(runs, beginning.places()[0]) }
+  lines += later_lines(runs, kinds, beginning)
   figures = lineage.figures_reached(runs, beginning)
   lines.push("Reaches {figures.size.with_noun("published figure", "published figures")}")
   lines + figures.map(figure => "  {figure_line(runs, figure)}")
@@ -168,7 +171,51 @@ fn unpaired_lines(runs: Comparison, place: Place) -> List<Text> {
 
 fn rerouted_lines(runs: Comparison, pair: Pair) -> List<Text> {
   inputs = runs.differing_inputs(pair).map(place => "  {step_name(runs, place)}")
-  ["No step is the origin. These inputs differ, and no earlier difference explains it:"] + inputs
+  heading =
+    Text("No step is the origin. These inputs differ, and no earlier difference explains it:")
+  [heading] + inputs + changes_of(runs, pair).map(change => change_line(change))
+}
+
+// An origin's inputs match, but an editor should know if something had moved before them: a step
+// can magnify noise, and a summary can miss a difference.
+fn earlier_lines(runs: Comparison, origin: Place) -> List<Text> {
+  upstream = lineage.upstream(runs, origin)
+  var lines = List<Text>()
+  if upstream.first_where(at => runs.author_standings[at].likeness is :different) is some(at) {
+    lines.push(
+      "Earlier: its inputs match, but are computed from {author_step(runs, at)}, which differs"
+    )
+  }
+
+  if upstream.first_where(at => runs.author_standings[at].likeness is :noisy) is some(at) {
+    lines.push("Earlier: rounding noise on the way to it began at {author_step(runs, at)}")
+  }
+
+  lines
+}
+
+// Says where the difference first takes each new form, as when changed ordering leads to lost rows.
+fn later_lines(runs: Comparison, kinds: [List<Kind>], beginning: Beginning) -> List<Text> {
+  var seen = Set.of([Kind.noise, Kind.printed_digits]), lines = List<Text>()
+  if beginning is :changed(pair) | :rerouted(pair) { seen.extend(kinds[pair.author]) }
+  for at in lineage.spread(runs, beginning) {
+    for kind in kinds[at] {
+      if seen.add(kind) { lines.push("Later: {kind.title} at {author_step(runs, at)}") }
+    }
+  }
+
+  lines
+}
+
+// For each of the author's steps, the ways in which it differs from its partner.
+fn kinds_by_step(runs: Comparison) -> List<List<Kind>> {
+  var kinds = List.filled(runs.author.steps.size, List<Kind>())
+  for pair in runs.pairs() {
+    if runs.author_standings[pair.author].likeness is not :different { continue }
+    for change in changes_of(runs, pair) { kinds[pair.author].push_unique(change.kind) }
+  }
+
+  kinds
 }
 
 fn changes_of(runs: Comparison, pair: Pair) -> List<Change> {

@@ -40,6 +40,7 @@ test "a rerun that was cut off says so" {
     Difference 1 of 1: extra work at the rerun's step 2 "drop"
       Origin: the rerun's step 2 "drop", set against step 1 "load"
         lost rows: rows 9 -> 5
+      Later: lost rows at step 2 "clean"
       Reaches 2 published figures
         step 3 "t1": not produced by the rerun
         step 4 "t2": not produced by the rerun
@@ -63,8 +64,47 @@ test "a step that was given other inputs isn't called an origin" {
       No step is the origin. These inputs differ, and no earlier difference explains it:
         step 1 "a"
         the rerun's step 2 "b"
+        beyond tolerance: "mean" 1 -> 2
       Reaches 0 published figures
     """)
+}
+
+test "changed ordering stays the origin when it leads to lost rows" {
+  found = report(
+    "merge order=a; dedupe(merge) rows=5; fit(dedupe) rows=5 mean=1",
+    "merge order=b; dedupe(merge) rows=4; fit(dedupe) rows=4 mean=2",
+  )
+  expect found.ends_with("""
+    Difference 1 of 1: changed ordering at step 1 "merge"
+      Origin: step 1 "merge", which is the rerun's step 1
+        changed ordering: order "a" -> "b"
+      Later: lost rows at step 2 "dedupe"
+      Later: beyond tolerance at step 3 "fit"
+      Reaches 0 published figures
+    """)
+}
+
+test "a digit that noise changed is traced to the noise" {
+  found = report(
+    "other mean=1; fit mean=0.149; t1(fit) mean=0.149 printed=0.1",
+    "other mean=1.001; fit mean=0.151; t1(fit) mean=0.151 printed=0.2",
+  )
+  expect found.ends_with("""
+    Difference 1 of 1: changed printed digits at step 3 "t1"
+      Origin: step 3 "t1", which is the rerun's step 3
+        changed printed digits: printed "0.1" -> "0.2"
+        rounding noise: "mean" 0.149 -> 0.151
+      Earlier: rounding noise on the way to it began at step 2 "fit"
+      Reaches 1 published figure
+        step 3 "t1": printed digits change, "0.1" -> "0.2"
+    """)
+}
+
+test "an origin behind an earlier difference says so" {
+  found = report("a mean=1; b(a) rows=5; c(b) mean=1", "a mean=2; b(a) rows=5; c(b) mean=2")
+  expect found.contains(
+    `Earlier: its inputs match, but are computed from step 1 "a", which differs`
+  )
 }
 
 test "many differences come in pages" {

@@ -1,0 +1,70 @@
+"""Starts the built server for the scripts in this folder, and talks to it."""
+import contextlib
+import json
+import os
+import socket
+import subprocess
+import threading
+
+EDITOR = "EDITOR editor-token-0123456789"
+RUNNER = "RUNNER runner-token-0123456789"
+PORT = int(os.environ["PORT"])
+
+
+@contextlib.contextmanager
+def running():
+    """Runs the server on ./data. Unless the caller has killed it, it has to stop cleanly."""
+    tokens = {
+        "EDITOR_TOKENS": "eve:" + EDITOR.split()[1],
+        "RUNNER_TOKENS": "ann:" + RUNNER.split()[1],
+    }
+    command = [os.environ["PROGRAM"], "--listen", f"127.0.0.1:{PORT}"]
+    process = subprocess.Popen(command, env=os.environ | tokens, stdout=subprocess.PIPE)
+    try:
+        assert process.stdout.readline().startswith(b"listening"), "the server didn't start"
+        yield process
+        if process.poll() is None:
+            process.terminate()
+            assert process.wait(20) == 0, "the server didn't stop cleanly"
+    finally:
+        process.kill()
+        process.wait()
+
+
+class Client:
+    def __init__(self, sign_in):
+        self.socket = socket.create_connection(("127.0.0.1", PORT), timeout=300)
+        self.replies = self.socket.makefile(encoding="utf-8", newline="\n")
+        self.ok(sign_in)
+
+    def read(self):
+        return self.replies.readline().removesuffix("\n")
+
+    def ask(self, line):
+        self.socket.sendall(line.encode() + b"\n")
+        return self.read()
+
+    def ok(self, line):
+        reply = self.ask(line)
+        assert reply.startswith("OK"), f"{line[:80]} gave {reply!r}"
+        return reply
+
+    def listing(self, line):
+        return [self.read() for _ in range(int(self.ok(line).split()[1]))]
+
+    def send_run(self, study, run, steps, ends=True):
+        """Streams the steps without waiting for each reply."""
+        self.ok(f"RUN {study} {run}")
+        lines = "".join(f"STEP {n} {encode(step)}\n" for n, step in enumerate(steps, 1))
+        writer = threading.Thread(target=self.socket.sendall, args=[lines.encode()], daemon=True)
+        writer.start()
+        for n in range(1, len(steps) + 1):
+            reply = self.read()
+            assert reply == f"OK {n}", f"step {n} of {run} gave {reply!r}"
+        writer.join()
+        if ends:
+            self.ok(f"END {len(steps)}")
+
+
+def encode(step):
+    return json.dumps(step, separators=(",", ":"))
