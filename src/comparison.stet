@@ -21,14 +21,18 @@ pub data Standing {
 }
 
 pub type Comparison {
-  pub readonly author: Run,
-  pub readonly rerun: Run,
+  pub readonly author: Frozen<Run>,
+  pub readonly rerun: Frozen<Run>,
   pub readonly tolerance: Tolerance,
   pub readonly author_standings: List<Standing>,
   pub readonly rerun_standings: List<Standing>,
 }
 
-pub fn Comparison.new(take author: Run, take rerun: Run, take tolerance: Tolerance) -> Comparison {
+pub fn Comparison.new(
+  take author: Frozen<Run>,
+  take rerun: Frozen<Run>,
+  take tolerance: Tolerance,
+) -> Comparison {
   var author_partners = List<Size?>.filled(author.steps.size, none)
   var rerun_partners = List<Size?>.filled(rerun.steps.size, none)
   for pair in alignment.align(author.steps, rerun.steps) {

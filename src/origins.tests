@@ -1,4 +1,3 @@
-import ./run
 import ./samples { compare }
 
 // Lists each beginning's kind, and its step's name and number.
@@ -133,6 +132,6 @@ test "a change that's planted in one step is traced to it" (sample: samples.Samp
     steps[at].iteration = "{at}"
   }
 
-  runs = Comparison(run.Run(labeled, true), run.Run(steps, true), samples.tolerance())
+  runs = Comparison(samples.ended(labeled), samples.ended(steps), samples.tolerance())
   expect find(runs) == [:changed(Pair { author: planted, rerun: planted })]
 }

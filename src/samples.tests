@@ -7,10 +7,12 @@ import ./summary { Label, Summary }
 
 // A step is written as "name(input,input)>output field=value …", and ";" separates steps. The
 // fields are rows, order, mean, printed and turn. A script that ends in "…" was cut off.
-pub fn run_of(script: Str) -> Run {
+pub fn run_of(script: Str) -> Frozen<Run> {
   lines = script.trim_suffix("…").split(';').filter(line => not line.is_blank())
-  Run(lines.map(line => step_of(line)), not script.ends_with("…"))
+  Frozen.of(Run(lines.map(line => step_of(line)), not script.ends_with("…")))
 }
+
+pub fn ended(take steps: List<Step>) -> Frozen<Run> { Frozen.of(Run(steps, true)) }
 
 fn step_of(line: Str) -> Step {
   words = line.words().list()

@@ -96,10 +96,10 @@ pub fn State.runs_of(self, study: Name) -> List<(Name, RunHeader)> {
   @runs.all().under(study).to_list().map(((key, header)) => (key.1, header))
 }
 
-// This reads from the disk.
-pub fn State.run(self, key: RunKey) -> Run {
+// This reads from the disk. A run can be large, so it's shared from here on and not copied.
+pub fn State.run(self, key: RunKey) -> Frozen<Run> {
   is_ended = @header(key).is_ended
-  Run(@steps.all().under(key).values(), is_ended)
+  Frozen.of(Run(@steps.all().under(key).values(), is_ended))
 }
 
 fn State.own_header(self, runner: Runner, key: RunKey) -> RunHeader {

@@ -18,6 +18,7 @@ pub const options: listener.Options = listener.Options {
   idle_timeout: 24h,  // A script says nothing while it computes a step.
   request_read_timeout: 1m,
   shutdown_timeout: 4s,
+  limits: tasks.Limits { cpu: :per_slice(2m) },  // Comparing the largest runs takes seconds.
   files_per_connection: 0,
   memory_per_connection: 4 * max_line_size,
 }

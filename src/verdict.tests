@@ -1,5 +1,4 @@
 import ./origins
-import ./run { Run }
 import ./samples { compare, Sample }
 
 const study = "load mean=1; fit(load) mean=2; table(fit) printed=2.0"
@@ -45,7 +44,7 @@ test "nothing makes up for a missing figure" {
 test "a run agrees with itself, and no shorter part of it does" (sample: Sample) {
   author = samples.run_of(sample.script(:author))
   for size in 0..=author.steps.size {
-    runs = Comparison(author, Run(copy author.steps[..size], true), samples.tolerance())
+    runs = Comparison(author, samples.ended(copy author.steps[..size]), samples.tolerance())
     expect of(runs) == if size == author.steps.size { :agrees } else { :incomplete }
   }
 }
