@@ -13,10 +13,31 @@ pub type Run {
   pub readonly links: List<Links>,  // For each step.
   pub readonly is_ended: Bool,
 }
+  claim @links.size == @steps.size
+  claim every at, links in @links { are_sources(@steps, at, links.sources) }
+
+// Each source is the last step before `at` whose output has that input's name.
+spec fn are_sources(steps: [Step], at: Int, sources: [Size]) -> Bool {
+  0 <= at < steps.size
+    and sources.size == steps[at].inputs.size
+    and every i, source in sources { is_latest(steps, at, steps[at].inputs[i], source) }
+}
+
+spec fn is_latest(steps: [Step], before: Int, name: Label, at: Int) -> Bool {
+  0 <= at < before <= steps.size
+    and steps[at].output == name
+    and every later in at + 1..before { steps[later].output != name }
+}
 
 pub fn Run.new(take steps: List<Step>, is_ended: Bool) -> Run {
+  claim result.is_ended == is_ended
+
   var latest = Map<Label, Size>(), links = List<Links>()
   for at, step in steps {
+    invariant every name, maker in latest { is_latest(steps, at, name, maker) }
+    invariant links.size == at
+    invariant every i, done in links { are_sources(steps, i, done.sources) }
+
     sources = step.inputs.map(input => {
       latest.get(input) else panic("a step is saved only if its inputs were made")
     })

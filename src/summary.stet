@@ -14,10 +14,27 @@ pub data Summary {
   printed: Text? = none,  // For a published figure, exactly what the paper shows.
 }
 
+// Row counts and text must match exactly, while decimals use the tolerance.
+pub spec fn matches(author: Summary, rerun: Summary, tolerance: Tolerance) -> Bool {
+  author.rows == rerun.rows
+    and author.members == rerun.members
+    and author.order == rerun.order
+    and author.printed == rerun.printed
+    and author.counts == rerun.counts
+    and author.texts == rerun.texts
+    and every name, _ in rerun.decimals { author.decimals.has(name) }
+    and every name, expected in author.decimals {
+      rerun.decimals.get(name) is some(actual)
+        and tolerance.closeness(expected, actual) is not :apart
+    }
+}
+
 // A result is `noisy` if it matches, but a decimal in it has moved within the tolerance.
 pub type Likeness = same | noisy | different
 
 pub fn likeness(author: Summary, rerun: Summary, tolerance: Tolerance) -> Likeness {
+  claim (result is not :different) == matches(author, rerun, tolerance)
+
   exact_parts_match = author.rows == rerun.rows
     and author.members == rerun.members
     and author.order == rerun.order
