@@ -27,6 +27,48 @@ pub type Comparison {
   pub readonly author_standings: List<Standing>,
   pub readonly rerun_standings: List<Standing>,
 }
+  claim @author_standings.size == @author.steps.size and @rerun_standings.size == @rerun.steps.size
+  claim every at, standing in @author_standings {
+    (standing.likeness is not :different)
+      == (standing.counterpart is some(other)
+        and steps_match(@author, at, @rerun, other, @tolerance))
+  }
+  claim every at, standing in @rerun_standings {
+    (standing.likeness is not :different)
+      == (standing.counterpart is some(other)
+        and steps_match(@author, other, @rerun, at, @tolerance))
+  }
+  claim every standing in @author_standings {
+    standing.partner is none or standing.counterpart == standing.partner
+  }
+  claim every standing in @rerun_standings {
+    standing.partner is none or standing.counterpart == standing.partner
+  }
+
+spec fn steps_match(author: Run, at: Int, rerun: Run, other: Int, tolerance: Tolerance) -> Bool {
+  0 <= at < author.steps.size
+    and 0 <= other < rerun.steps.size
+    and summary.matches(author.steps[at].summary, rerun.steps[other].summary, tolerance)
+}
+
+// Whether these two steps' results match, going by the runs alone.
+pub spec fn Comparison.same_result(self, author: Int, rerun: Int) -> Bool {
+  steps_match(@author, author, @rerun, rerun, @tolerance)
+}
+
+// Whether everything that either step read has a match in what the other read.
+pub spec fn Comparison.same_inputs(self, pair: Pair) -> Bool {
+  if pair.author >= @author.links.size or pair.rerun >= @rerun.links.size { return false }
+  expected = @author.links[pair.author].sources
+  actual = @rerun.links[pair.rerun].sources
+  expected.size == actual.size
+    and every author in expected {
+      any rerun in actual { @same_result(author, rerun) }
+    }
+    and every rerun in actual {
+      any author in expected { @same_result(author, rerun) }
+    }
+}
 
 pub fn Comparison.new(
   take author: Frozen<Run>,
@@ -100,6 +142,10 @@ pub fn Comparison.with_partner(self, place: Place) -> List<Place> {
 
 // In the rerun's order.
 pub fn Comparison.pairs(self) -> List<Pair> {
+  claim every pair in result {
+    pair.rerun < @rerun_standings.size and @rerun_standings[pair.rerun].partner == pair.author
+  }
+
   var pairs = List<Pair>()
   for at, standing in @rerun_standings {
     if standing.partner is some(author) { pairs.push(Pair { author, rerun: at }) }
@@ -113,10 +159,18 @@ pub fn Comparison.pairs(self) -> List<Pair> {
 // Returns the steps that made those inputs which differ between two partners. This compares what
 // each of them really read, so it sees through extra steps and extra turns of a loop.
 pub fn Comparison.differing_inputs(self, pair: Pair) -> List<Place> {
+  claim if result.is_empty() { @same_inputs(pair) }
+
   expected = sources_in_order(@author, pair.author, @rerun.steps[pair.rerun].inputs)
   actual = sources_in_order(@rerun, pair.rerun, @author.steps[pair.author].inputs)
   var differing = List<Place>()
   for i in 0..max(expected.size, actual.size) {
+    invariant if differing.is_empty() {
+      i <= expected.size
+        and i <= actual.size
+        and every j in 0..i { @same_result(expected[j], actual[j]) }
+    }
+
     if i < expected.size and i < actual.size and @results_match(expected[i], actual[i]) { continue }
     if i < expected.size { differing.push(Place { side: :author, at: expected[i] }) }
     if i < actual.size { differing.push(Place { side: :rerun, at: actual[i] }) }
@@ -128,6 +182,8 @@ pub fn Comparison.differing_inputs(self, pair: Pair) -> List<Place> {
 // Inputs that the partner also has come first, by name. The rest, such as temporary files with
 // random names, keep the order that the script gave them.
 fn sources_in_order(run: Run, at: Size, partner_inputs: [summary.Label]) -> List<Size> {
+  claim at < run.links.size and is_permutation(result, run.links[at].sources)
+
   shared = Set.of(partner_inputs)
   run.links[at].sources.sorted_by(source => {
     name = run.steps[source].output
@@ -137,6 +193,8 @@ fn sources_in_order(run: Run, at: Size, partner_inputs: [summary.Label]) -> List
 
 // Thousands of steps may read one large result, so this uses the standings where it can.
 fn Comparison.results_match(self, author: Size, rerun: Size) -> Bool {
+  claim result == @same_result(author, rerun)
+
   likeness = if @author_standings[author].counterpart == rerun {
     @author_standings[author].likeness
   } else if @rerun_standings[rerun].counterpart == author {

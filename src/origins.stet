@@ -9,11 +9,39 @@ pub type Beginning =
   // when a script picks another dataset.
   | rerouted(Pair)
 
+spec fn is_sound(runs: Comparison, beginning: Beginning) -> Bool {
+  opaque
+  match beginning {
+    :changed(pair) => runs.same_inputs(pair) and not runs.same_result(pair.author, pair.rerun)
+    :unpaired(place) => has_matched_inputs(runs, place)
+    :rerouted(_) => true
+  }
+}
+
+// Whether each input of a step matches its counterpart in the other run.
+spec fn has_matched_inputs(runs: Comparison, place: Place) -> Bool {
+  match place.side {
+    :author => place.at < runs.author.links.size
+      and every source in runs.author.links[place.at].sources {
+        runs.author_standings[source].counterpart is some(other) and runs.same_result(source, other)
+      }
+    :rerun => place.at < runs.rerun.links.size
+      and every source in runs.rerun.links[place.at].sources {
+        runs.rerun_standings[source].counterpart is some(other) and runs.same_result(other, source)
+      }
+  }
+}
+
 // Returns them in the order of the author's run.
 pub fn find(runs: Comparison) -> List<Beginning> {
+  // A step whose inputs already differ is never named as the origin.
+  claim every beginning in result { is_sound(runs, beginning) }
+
   (author_causes, rerun_causes) = (earliest_causes(runs, :author), earliest_causes(runs, :rerun))
   var found = List<Beginning>(), suspects = Set<Place>()
   for pair in runs.pairs() {
+    invariant every beginning in found { is_sound(runs, beginning) }
+
     inputs = runs.differing_inputs(pair)
     if inputs.is_empty() {
       if runs.differs_at(Place { side: :rerun, at: pair.rerun }) { found.push(:changed(pair)) }
@@ -33,7 +61,11 @@ pub fn find(runs: Comparison) -> List<Beginning> {
 
   found += unpaired_origins(runs, :author, edit suspects)
   found += unpaired_origins(runs, :rerun, edit suspects)
-  found.sorted_by(beginning => position(runs, beginning))
+  prove every beginning in found { is_sound(runs, beginning) }
+  spec unsorted = found
+  in_order = found.sorted_by(beginning => position(runs, beginning))
+  prove every beginning in in_order { unsorted.has(beginning) }
+  in_order
 }
 
 // For each step whose result differs, returns the rerun's position of the earliest pair that
@@ -58,6 +90,8 @@ fn earliest_causes(runs: Comparison, side: Side) -> List<Int?> {
 // `suspects` made the inputs that differ between partners. This follows them back through steps
 // that have no partner, to the first that changed anything.
 fn unpaired_origins(runs: Comparison, side: Side, edit suspects: Set<Place>) -> List<Beginning> {
+  claim every beginning in result { is_sound(runs, beginning) }
+
   var found = List<Beginning>()
   for at in reverse 0..runs.run(side).steps.size {
     place = Place { side, at }
