@@ -7,13 +7,48 @@ pub table Verdict | title: Str {
   incomplete      | "incomplete"  // Nothing differs so far, but not everything could be compared.
 }
 
-pub fn of(runs: Comparison) -> Verdict {
-  has_difference = runs.pairs().any(pair => {
-    runs.author_standings[pair.author].likeness is :different
-      or not runs.differing_inputs(pair).is_empty()
-  })
+spec fn is_reproduced(runs: Comparison, at: Int) -> Bool {
+  0 <= at < runs.author_standings.size
+    and runs.author_standings[at].partner is some(partner)
+    and runs.same_result(at, partner)
+}
 
-  if has_difference { return :differs }
+// Whether a step is one that nothing can make up for, and the rerun doesn't have it.
+spec fn is_lacking(runs: Comparison, at: Int) -> Bool {
+  0 <= at < runs.author.steps.size
+    and runs.author_standings[at].partner is none
+    and (at == runs.author.steps.size - 1 or runs.author.steps[at].summary.printed is not none)
+}
+
+pub fn of(runs: Comparison) -> Verdict {
+  // A run that ended early never agrees in full, even if it says that it has finished.
+  claim if result is :agrees { runs.author.is_ended and runs.rerun.is_ended }
+  claim if result is :agrees and runs.author.steps.size > 0 {
+    is_reproduced(runs, runs.author.steps.size - 1)
+  }
+
+  // Nor does one that changes or leaves out a published figure, or changes any other result.
+  claim if result is :agrees {
+    every at, step in runs.author.steps {
+      if step.summary.printed is not none {
+        runs.author_standings[at].partner is some(partner)
+          and partner < runs.rerun.steps.size
+          and runs.rerun.steps[partner].summary.printed == step.summary.printed
+      }
+    }
+  }
+
+  claim if result is :agrees {
+    every at, standing in runs.author_standings {
+      standing.partner is none or is_reproduced(runs, at)
+    }
+  }
+
+  results_differ =
+    runs.author_standings.any(it => it.partner is not none and it.likeness is :different)
+  if results_differ or runs.pairs().any(pair => not runs.differing_inputs(pair).is_empty()) {
+    return :differs
+  }
 
   both_ended = runs.author.is_ended and runs.rerun.is_ended
   if both_ended and unchecked_steps(runs).is_empty() { :agrees } else { :incomplete }
@@ -23,8 +58,21 @@ pub fn of(runs: Comparison) -> Verdict {
 // a step, such as one more turn of a loop, by running a later step that's computed from it. So even
 // if a script that gave up says that it has finished, its missing steps are here.
 pub fn unchecked_steps(runs: Comparison) -> List<Size> {
+  claim if result.is_empty() {
+    every at in 0..runs.author.steps.size { not is_lacking(runs, at) }
+  }
+
   var is_read = List.filled(runs.author.steps.size, false), unchecked = List<Size>()
   for at, step in reverse runs.author.steps {
+    invariant is_read.size == runs.author.steps.size
+    invariant if at == is_read.size {
+      every flag in is_read { not flag }
+    }
+
+    invariant if unchecked.is_empty() {
+      every done in at..is_read.size { not is_lacking(runs, done) }
+    }
+
     if runs.author_standings[at].partner is not none or (is_read[at] and not step.is_figure()) {
       for source in runs.author.links[at].sources { is_read[source] = true }
     } else {
