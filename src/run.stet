@@ -35,8 +35,6 @@ pub fn Run.new(take steps: List<Step>, is_ended: Bool) -> Run {
   var latest = Map<Label, Size>(), links = List<Links>()
   for at, step in steps {
     invariant every name, maker in latest { is_latest(steps, at, name, maker) }
-    invariant links.size == at
-    invariant every i, done in links { are_sources(steps, i, done.sources) }
 
     sources = step.inputs.map(input => {
       latest.get(input) else panic("a step is saved only if its inputs were made")

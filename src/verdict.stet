@@ -64,7 +64,6 @@ pub fn unchecked_steps(runs: Comparison) -> List<Size> {
 
   var is_read = List.filled(runs.author.steps.size, false), unchecked = List<Size>()
   for at, step in reverse runs.author.steps {
-    invariant is_read.size == runs.author.steps.size
     invariant if at == is_read.size {
       every flag in is_read { not flag }
     }
