@@ -1,4 +1,125 @@
 # Where Two Analyses Part
 
-A server that collects the intermediate results of a study's reruns, and finds the first step where
-each one meaningfully differs from the author's run. SPEC.md describes it.
+A TCP server for a journal that reruns its papers' analyses. Instrumented scripts stream a summary of
+each step. The server aligns each rerun with the author's run, and tells editors where each
+difference began, which published figures it reaches and whether the printed digits change.
+
+## Running it
+Build it with `stet build`. Each list of tokens is `name:token,name:token`. Make real tokens from 16
+random bytes, and put a TLS tunnel in front of the server on a network that you don't trust.
+
+```bash
+export EDITOR_TOKENS=eve:example-editor-token RUNNER_TOKENS=ann:example-runner-token
+tmp/main --listen 127.0.0.1:9000 --data data
+```
+
+Then, in another Bash shell:
+
+```bash
+talk() { exec 3<> /dev/tcp/127.0.0.1/9000; { cat; echo QUIT; } >&3; cat <&3; }
+
+talk <<'DONE'
+EDITOR example-editor-token
+STUDY wages 1e-12 1e-6
+DONE
+
+talk <<'DONE'
+RUNNER example-runner-token
+RUN wages original
+STEP 1 {"name":"load","rows":1000}
+STEP 2 {"name":"clean","inputs":["load"],"rows":950,"decimals":{"wage.mean":21.374}}
+STEP 3 {"name":"Table 1, mean wage","inputs":["clean"],"printed":"21.37"}
+END 3
+RUN wages linux
+STEP 1 {"name":"load","rows":1000}
+STEP 2 {"name":"recode","inputs":["load"],"rows":1000}
+STEP 3 {"name":"clean","inputs":["recode"],"rows":948,"decimals":{"wage.mean":21.391}}
+STEP 4 {"name":"Table 1, mean wage","inputs":["clean"],"printed":"21.39"}
+END 4
+DONE
+
+talk <<'DONE'
+EDITOR example-editor-token
+AUTHOR wages original
+REPORT wages linux
+DONE
+```
+
+The report is:
+
+```text
+Study wages: absolute 1e-12, relative 1e-6
+Rerun linux, against the author's run original
+Verdict: differs
+Steps: 3 paired, 0 only the author's, 1 only the rerun's
+Figures: 1 printed differently, 0 printed the same, 0 not produced
+Difference 1 of 1: lost rows at step 2 "clean"
+  Origin: step 2 "clean", which is the rerun's step 3
+    lost rows: rows 950 -> 948
+    beyond tolerance: "wage.mean" 21.374 -> 21.391
+  Reaches 1 published figure
+    step 3 "Table 1, mean wage": printed digits change, "21.37" -> "21.39"
+```
+
+test/analysis.py instruments a small real analysis in Python.
+
+## The protocol
+A request is one line of UTF-8, and the first is `EDITOR token` or `RUNNER token`. The reply is `OK …`
+or `ERR code explanation` (src/refusal.stet lists the codes). A listing is `OK n` and then n lines.
+`QUIT` closes the connection, and so do the codes `unknown`, `denied`, `conflict` and `down`.
+
+| A runner sends | To |
+|-|-|
+| `RUN study run` | Begin a run, or return to it. The reply says how many steps are saved |
+| `STEP n json` | Add step n, counting from 1. It's on disk before the reply, and is safe to send again |
+| `END n` | Say that the script finished, after n steps |
+
+| An editor sends | To |
+|-|-|
+| `STUDY study absolute relative` | Add a study, with its tolerance |
+| `TOLERANCE study absolute relative` | State another tolerance |
+| `AUTHOR study run` | Mark which run is the author's |
+| `STUDIES`, `RUNS study` | List the studies, or a study's runs with their verdicts |
+| `REPORT study run [n]` | Read a report. A long one says from which difference n to go on |
+
+A step has a name, and at least one of the fields from `rows` down.
+
+| Field | Holds |
+|-|-|
+| `name` | What the step does |
+| `iteration` | A text that labels a loop's turn, such as `"1990"`. Labeled turns may run in any order |
+| `inputs` | The names of the earlier results that it read. Report reading a file as a step too |
+| `output` | The name of its result, if that isn't the step's name. It may replace an earlier one |
+| `rows` | The row count |
+| `members`, `order` | Digests of the rows' keys, sorted and as they stand. They tell different rows from changed ordering |
+| `counts`, `texts`, `decimals` | Column summaries by name, as in `{"wage.missing":3}`. A decimal may also be a string, `"NaN"`, `"Inf"`, `"-Inf"` or null |
+| `printed` | Exactly what the paper shows. This makes the step a published figure |
+
+Two decimals match if they're at most `absolute` apart, or at most `relative` times the size of the
+author's value. A gap within that is rounding noise. Everything else has to be exactly the same.
+
+A rerun **differs** if a step that both runs have has a different result or different inputs. If
+not, it's **incomplete** while either run hasn't ended, or if it left some of the author's results
+unchecked. Otherwise it **agrees in full**.
+
+A line may have 256 KiB, and a run 20,000 steps and 16 MiB. Each runner may send 100 runs of a study.
+Comparing the largest runs takes a few seconds and about 650 MB, and two comparisons run at a time.
+
+## What's proved
+These are about the functions that compare two runs. They hold however the steps were paired.
+- Two results match exactly when their row counts, digests, counts, texts and printed digits are the
+  same, and they have the same decimals, each within the tolerance. The arithmetic of the tolerance
+  is only tested.
+- Each input is traced to the latest earlier step that made a result of that name.
+- A step is named as an origin only if each of its inputs matches one that its partner read, and the
+  other way round. For a step that only one run has, each input matches its counterpart in the other
+  run. The choice of that counterpart is only tested.
+- A rerun agrees in full only if both runs ended, the author's last step and every published figure
+  have partners in it, those figures print the same, and each of the author's steps that has a
+  partner matches it.
+
+After every write, the server checks that no saved step or ended run has changed.
+
+The rest is only tested. That includes pairing the right steps, naming the kind of a change, that
+every difference has a beginning, the figures that it reaches, that a good rerun does agree, the
+wording of reports, who may do what, and that confirmed steps survive a crash.
