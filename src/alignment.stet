@@ -9,8 +9,44 @@ import ./summary { Summary }
 // Positions count from 0.
 pub data Pair { author: Size, rerun: Size }
 
+// Whether two steps are partners because of what they call their results, wherever they ran.
+pub spec fn are_tied(author: [Step], at: Int, rerun: [Step], other: Int) -> Bool {
+  is_only_writer(author, at)
+    and is_only_writer(rerun, other)
+    and are_namesakes(author[at], rerun[other])
+    and author[at].output == rerun[other].output
+    and (has_outputs_of(author, rerun, author[at]) or has_outputs_of(rerun, author, author[at]))
+}
+
+spec fn are_namesakes(a: Step, b: Step) -> Bool { a.name == b.name and a.iteration == b.iteration }
+
+// Whether none of a step's namesakes has the same output.
+spec fn is_only_writer(steps: [Step], at: Int) -> Bool {
+  0 <= at < steps.size
+    and every i, step in steps {
+      if are_namesakes(step, steps[at]) and step.output == steps[at].output { i == at }
+    }
+}
+
+// Whether each output of `like`'s namesakes in `part` is also that of a namesake in `whole`.
+spec fn has_outputs_of(whole: [Step], part: [Step], like: Step) -> Bool {
+  every step in part {
+    if are_namesakes(step, like) {
+      any other in whole { are_namesakes(other, like) and other.output == step.output }
+    }
+  }
+}
+
 // No step is in two pairs.
 pub fn align(author: [Step], rerun: [Step]) -> List<Pair> {
+  claim every at in 0..author.size {
+    every other in 0..rerun.size {
+      if are_tied(author, at, rerun, other) {
+        any pair in result { pair.author == at and pair.rerun == other }
+      }
+    }
+  }
+
   var ids = Map<Text, Size>()
   author_marks = author.map(step => mark(edit ids, step))
   rerun_marks = rerun.map(step => mark(edit ids, step))

@@ -1,4 +1,5 @@
 // Decides whether a rerun agrees with the author's run.
+import ./alignment
 import ./comparison { Comparison }
 
 pub table Verdict | title: Str {
@@ -41,6 +42,15 @@ pub fn of(runs: Comparison) -> Verdict {
   claim if result is :agrees {
     every at, standing in runs.author_standings {
       standing.partner is none or is_reproduced(runs, at)
+    }
+  }
+
+  // Steps that their outputs tie together are always compared, in whatever order they ran.
+  claim every at in 0..runs.author.steps.size {
+    every other in 0..runs.rerun.steps.size {
+      if alignment.are_tied(runs.author.steps, at, runs.rerun.steps, other) {
+        runs.same_result(at, other) or result is :differs
+      }
     }
   }
 

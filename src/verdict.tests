@@ -1,5 +1,10 @@
+import random
+import ./alignment { Pair }
 import ./origins
+import ./run { Run }
 import ./samples { compare, Sample }
+import ./step { Step }
+import ./summary { Label }
 
 const study = "load mean=1; fit(load) mean=2; table(fit) printed=2.0"
 
@@ -52,4 +57,43 @@ test "a run agrees with itself, and no shorter part of it does" (sample: Sample)
 test "a rerun differs exactly when a difference has a beginning" (sample: Sample) {
   runs = sample.compare()
   expect (of(runs) is :differs) == not origins.find(runs).is_empty()
+}
+
+// The same steps, each of which keeps its result under a name of its own.
+fn with_own_outputs(original: Run) -> List<Step> {
+  var steps = copy original.steps
+  for at, links in original.links {
+    steps[at].output = "result{at}"
+    steps[at].inputs = links.sources.map(source => Label("result{source}"))
+  }
+
+  steps
+}
+
+// Returns the steps' positions in any order in which each comes after its inputs.
+fn possible_order(original: Run, seed: u64) -> List<Size> {
+  var rng = random.new(seed), order = List<Size>()
+  while order.size < original.steps.size {
+    at = rng.below(original.steps.size)
+    if original.links[at].sources.all(source => order.has(source)) { order.push_unique(at) }
+  }
+
+  order
+}
+
+test "another order is never a difference, and never hides one" (sample: Sample, seed: u64) {
+  author = samples.ended(with_own_outputs(samples.run_of(sample.script(:author))))
+  order = possible_order(author, seed)
+  steps = order.map(at => author.steps[at])
+  unchanged = Comparison(author, samples.ended(steps), samples.tolerance())
+  expect of(unchanged) == :agrees
+  expect unchanged.pairs().map(pair => pair.author) == order
+
+  for planted, at in order {
+    var changed = copy steps
+    changed[planted].summary.rows = 1000
+    runs = Comparison(author, samples.ended(changed), samples.tolerance())
+    expect of(runs) == :differs
+    expect origins.find(runs) == [:changed(Pair { author: at, rerun: planted })]
+  }
 }
