@@ -1,10 +1,11 @@
 // Pairs each of the author's steps with the same step of a rerun, through loops and extra steps.
 //
-// Two steps can be partners only if they have the same name and iteration. Where that leaves a
-// choice, as in a loop whose turns aren't labeled, the pairs keep both runs' order and have the
-// greatest total weight. Of equally good choices, the earliest steps are paired.
+// Two steps can be partners only if they are namesakes, with the same name and iteration. Namesakes
+// whose outputs tell them apart are tied to each other, in whatever order they ran. Where that
+// leaves a choice, as in a loop whose turns aren't labeled, the pairs keep both runs' order and
+// have the greatest total weight. Of equally good choices, the earliest steps are paired.
 import ./step { Step }
-import ./summary { Summary }
+import ./summary { Label, Summary }
 
 // Positions count from 0.
 pub data Pair { author: Size, rerun: Size }
@@ -22,10 +23,9 @@ spec fn are_namesakes(a: Step, b: Step) -> Bool { a.name == b.name and a.iterati
 
 // Whether none of a step's namesakes has the same output.
 spec fn is_only_writer(steps: [Step], at: Int) -> Bool {
-  0 <= at < steps.size
-    and every i, step in steps {
-      if are_namesakes(step, steps[at]) and step.output == steps[at].output { i == at }
-    }
+  0 <= at < steps.size and every i, step in steps {
+    if are_namesakes(step, steps[at]) and step.output == steps[at].output { i == at }
+  }
 }
 
 // Whether each output of `like`'s namesakes in `part` is also that of a namesake in `whole`.
@@ -48,11 +48,53 @@ pub fn align(author: [Step], rerun: [Step]) -> List<Pair> {
   }
 
   var ids = Map<Text, Size>()
-  author_marks = author.map(step => mark(edit ids, step))
-  rerun_marks = rerun.map(step => mark(edit ids, step))
+  var author_marks = author.map(step => mark(edit ids, step))
+  var rerun_marks = rerun.map(step => mark(edit ids, step))
+
+  // Each tied pair gets an identity of its own, so its steps can only be paired with each other.
+  // They stay among the rest, since they show where one loop ends and the next begins.
+  for pair in tied_pairs(author, rerun) {
+    author_marks[pair.author].identity = ids.size + pair.author
+    rerun_marks[pair.rerun].identity = ids.size + pair.author
+  }
+
   in_order = pair_in_order(author_marks, rerun_marks, usual_block_size)
   in_order + pair_moved(author_marks, rerun_marks, in_order)
 }
+
+// ## Steps that their outputs tie together
+
+// The steps that write each output, among one run's steps of some name and iteration.
+type Writers = Map<Label, List<Size>>
+
+fn tied_pairs(author: [Step], rerun: [Step]) -> List<Pair> {
+  rerun_writers = writers_by_name(rerun)
+  var pairs = List<Pair>()
+  for name, expected in writers_by_name(author) {
+    actual = rerun_writers.get(name) else continue
+
+    // If each run has an output that the other lacks, they may be numbers that have shifted.
+    if not has_all(expected, actual) and not has_all(actual, expected) { continue }
+    for output, writers in expected {
+      if writers is [at] and actual.get(output) is some([other]) {
+        pairs.push(Pair { author: at, rerun: other })
+      }
+    }
+  }
+
+  pairs
+}
+
+fn writers_by_name(steps: [Step]) -> Map<(Label, Label?), Writers> {
+  var found = Map<(Label, Label?), Writers>()
+  for at, step in steps {
+    found.get_or_insert((step.name, step.iteration), Map()).get_or_insert(step.output, []).push(at)
+  }
+
+  found
+}
+
+fn has_all(whole: Writers, part: Writers) -> Bool { part.all((output, _) => whole.has(output)) }
 
 // ## Weights
 
@@ -152,8 +194,8 @@ fn first_best_partner(step: Mark, rerun: [Mark], from: Size, best: i32, below: [
 
 // ## Steps that moved
 
-// If both runs have steps of some name and iteration but none of them is paired, they ran at
-// another time, as when a loop lists its files in another order. They're paired first with first.
+// If both runs have steps of some identity but none of them is paired, they ran at another time, as
+// when a loop lists its files in another order. They're paired first with first.
 fn pair_moved(author: [Mark], rerun: [Mark], in_order: [Pair]) -> List<Pair> {
   paired = Set.of(in_order.map(pair => author[pair.author].identity))
   var waiting = Map<Size, List<Size>>(), pairs = List<Pair>()

@@ -57,6 +57,27 @@ test "labeled turns and independent steps are paired in any order" {
   expect partners("read@a ab@c", "read@b a@bc") == "- -"
 }
 
+test "steps with outputs of their own are paired by them, whatever their results" {
+  expect partners("read>a=1 read>b=2", "read>b=1 read>a=2") == "1 0"
+  expect partners("read>a read>b read>c", "read>c read>a") == "1 - 0"
+  expect partners("read>c read>a", "read>a read>b read>c") == "2 0"
+}
+
+test "each name and iteration has its own outputs" {
+  author = "fit@x>a=1 fit@x>b=2 fit@y>c=1 fit@y>d=2 plot>a"
+  expect partners(author, "fit@x>b=1 fit@x>a=2 fit@y>d=1 fit@y>e=2 plot>z") == "1 0 2 3 4"
+}
+
+test "an output that either run writes twice is paired in order" {
+  expect partners("fit>t=1 fit>a=2", "fit>t=5 fit>t=1 fit>a=2") == "1 2"
+  expect partners("fit>t=5 fit>t=1 fit>a=2", "fit>a=3 fit>t=1") == "- 1 0"
+}
+
+test "a loop that moved is paired, even if a tied namesake didn't move" {
+  author = "fit>a fit>b fit>c fit>t fit>t"
+  expect partners(author, "fit>t fit>t fit>a fit>b fit>c") == "2 3 4 0 1"
+}
+
 test "noise doesn't hide which turn was skipped" {
   author = ["1", "2", "3"].map(mean => draw(mean))
   rerun = ["1.9999999999", "3.0000000001"].map(mean => draw(mean))
