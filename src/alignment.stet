@@ -37,8 +37,13 @@ spec fn has_outputs_of(whole: [Step], part: [Step], like: Step) -> Bool {
   }
 }
 
-// No step is in two pairs.
+// Whether no step is in two pairs.
+spec fn are_disjoint(pairs: [Pair]) -> Bool {
+  pairs.all_distinct(pair => pair.author) and pairs.all_distinct(pair => pair.rerun)
+}
+
 pub fn align(author: [Step], rerun: [Step]) -> List<Pair> {
+  claim are_disjoint(result)
   claim every at in 0..author.size {
     every other in 0..rerun.size {
       if are_tied(author, at, rerun, other) {
@@ -101,6 +106,12 @@ fn has_all(whole: Writers, part: Writers) -> Bool { part.all((output, _) => whol
 // A step as numbers that are quick to compare. Equal numbers stand for equal things.
 data Mark { identity: Size, output: Size, look: Size }
 
+spec fn has_one_identity(author: [Mark], rerun: [Mark], pair: Pair) -> Bool {
+  pair.author < author.size
+    and pair.rerun < rerun.size
+    and author[pair.author].identity == rerun[pair.rerun].identity
+}
+
 fn mark(edit ids: Map<Text, Size>, step: Step) -> Mark {
   Mark {
     identity: id_of(edit ids, "{step.name.size} {step.name}{step.iteration else ""}"),
@@ -139,6 +150,9 @@ type Row = List<i32>
 const usual_block_size = 128
 
 fn pair_in_order(author: [Mark], rerun: [Mark], block_size: Size) -> List<Pair> {
+  claim are_disjoint(result)
+  claim every pair in result { has_one_identity(author, rerun, pair) }
+
   // Most runs begin alike, and no other pairs could outweigh these.
   start = author.common_prefix(rerun).size
   var pairs = List.filled_by(start, at => Pair { author: at, rerun: at })
@@ -153,8 +167,22 @@ fn pair_in_order(author: [Mark], rerun: [Mark], block_size: Size) -> List<Pair> 
 
   var next = 0
   for index, block in blocks {
+    invariant every pair in pairs {
+      pair.author < start + index * block_size and pair.rerun < start + next
+    }
+
+    invariant are_disjoint(pairs)
+    invariant every pair in pairs { has_one_identity(author, rerun, pair) }
+
     rows = rows_of_block(block, rest, rows_below.pop() else panic("each block has a row below"))
     for i, step in block {
+      invariant every pair in pairs {
+        pair.author < start + index * block_size + i and pair.rerun < start + next
+      }
+
+      invariant are_disjoint(pairs)
+      invariant every pair in pairs { has_one_identity(author, rerun, pair) }
+
       partner = first_best_partner(step, rest, next, rows[i][next], rows[i + 1]) else continue
       pairs.push(Pair { author: start + index * block_size + i, rerun: start + partner })
       next = partner + 1
@@ -184,6 +212,10 @@ fn rows_of_block(block: [Mark], rerun: [Mark], take below: Row) -> List<Row> {
 
 // Returns the first partner, from `from` on, with which the total weight can still reach `best`.
 fn first_best_partner(step: Mark, rerun: [Mark], from: Size, best: i32, below: [i32]) -> Size? {
+  claim if result is some(j) {
+    from <= j < rerun.size and rerun[j].identity == step.identity
+  }
+
   for j in from..rerun.size {
     gain = weight(step, rerun[j])
     if gain > 0 and gain + below[j + 1] == best { return j }
@@ -197,13 +229,42 @@ fn first_best_partner(step: Mark, rerun: [Mark], from: Size, best: i32, below: [
 // If both runs have steps of some identity but none of them is paired, they ran at another time, as
 // when a loop lists its files in another order. They're paired first with first.
 fn pair_moved(author: [Mark], rerun: [Mark], in_order: [Pair]) -> List<Pair> {
+  claim are_disjoint(result)
+  claim every pair in result { has_one_identity(author, rerun, pair) }
+  claim every pair in result {
+    every other in in_order {
+      author[other.author].identity != author[pair.author].identity
+    }
+  }
+
   paired = Set.of(in_order.map(pair => author[pair.author].identity))
   var waiting = Map<Size, List<Size>>(), pairs = List<Pair>()
   for at, step in reverse rerun {
+    invariant every identity, candidates in waiting {
+      not paired.has(identity)
+        and candidates.all_distinct(it => it)
+        and every it in candidates { at <= it < rerun.size and rerun[it].identity == identity }
+    }
+
     if not paired.has(step.identity) { waiting.get_or_insert(step.identity, []).push(at) }
   }
 
   for at, step in author {
+    invariant every identity, left in waiting {
+      not paired.has(identity) and left.all_distinct(it => it) and every it in left {
+        it < rerun.size
+          and rerun[it].identity == identity
+          and every pair in pairs { pair.rerun != it }
+      }
+    }
+
+    invariant are_disjoint(pairs)
+    invariant every pair in pairs {
+      pair.author < at
+        and has_one_identity(author, rerun, pair)
+        and not paired.has(author[pair.author].identity)
+    }
+
     edit candidates = waiting.get(step.identity) else continue
     pairs.push(Pair { author: at, rerun: candidates.pop() else continue })
   }

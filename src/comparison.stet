@@ -3,6 +3,7 @@
 import ./alignment { Pair }
 import ./number { Tolerance }
 import ./run { Run }
+import ./step { Step }
 import ./summary { Likeness }
 
 pub type Side = author | rerun
@@ -44,6 +45,15 @@ pub type Comparison {
   claim every standing in @rerun_standings {
     standing.partner is none or standing.counterpart == standing.partner
   }
+  // No step has two partners: a step's partner has that step as its own.
+  claim are_returned(@author_standings, @rerun_standings)
+  claim are_returned(@rerun_standings, @author_standings)
+
+spec fn are_returned(ours: [Standing], theirs: [Standing]) -> Bool {
+  every at, standing in ours {
+    if standing.partner is some(other) { other < theirs.size and theirs[other].partner == at }
+  }
+}
 
 spec fn steps_match(author: Run, at: Int, rerun: Run, other: Int, tolerance: Tolerance) -> Bool {
   0 <= at < author.steps.size
@@ -75,13 +85,7 @@ pub fn Comparison.new(
   take rerun: Frozen<Run>,
   take tolerance: Tolerance,
 ) -> Comparison {
-  var author_partners = List<Size?>.filled(author.steps.size, none)
-  var rerun_partners = List<Size?>.filled(rerun.steps.size, none)
-  for pair in alignment.align(author.steps, rerun.steps) {
-    author_partners[pair.author] = pair.rerun
-    rerun_partners[pair.rerun] = pair.author
-  }
-
+  (author_partners, rerun_partners) = find_partners(author.steps, rerun.steps)
   author_standings = standings(author, author_partners, (at, other) => {
     summary.likeness(author.steps[at].summary, rerun.steps[other].summary, tolerance)
   })
@@ -93,7 +97,51 @@ pub fn Comparison.new(
   Comparison { author, rerun, tolerance, author_standings, rerun_standings }
 }
 
+// Returns the partner of each of the author's steps, and of each of the rerun's.
+fn find_partners(author: [Step], rerun: [Step]) -> (List<Size?>, List<Size?>) {
+  claim result.0.size == author.size and result.1.size == rerun.size
+  claim every at, partner in result.0 {
+    if partner is some(other) { other < rerun.size and result.1[other] == at }
+  }
+
+  claim every at, partner in result.1 {
+    if partner is some(other) { other < author.size and result.0[other] == at }
+  }
+
+  var author_partners = List<Size?>.filled(author.size, none)
+  var rerun_partners = List<Size?>.filled(rerun.size, none)
+  pairs = alignment.align(author, rerun)
+  for done, pair in pairs {
+    invariant every it in pairs[..done] {
+      it.author < author_partners.size
+        and it.rerun < rerun_partners.size
+        and author_partners[it.author] == it.rerun
+        and rerun_partners[it.rerun] == it.author
+    }
+
+    invariant every at, partner in author_partners {
+      if partner is some(other) {
+        any it in pairs[..done] { it.author == at and it.rerun == other }
+      }
+    }
+
+    invariant every at, partner in rerun_partners {
+      if partner is some(other) {
+        any it in pairs[..done] { it.rerun == at and it.author == other }
+      }
+    }
+
+    author_partners[pair.author] = pair.rerun
+    rerun_partners[pair.rerun] = pair.author
+  }
+
+  (author_partners, rerun_partners)
+}
+
 fn standings(run: Run, partners: [Size?], compare: fn(Size, Size) -> Likeness) -> List<Standing> {
+  claim result.size == partners.size
+  claim every at, standing in result { standing.partner == partners[at] }
+
   var found = List<Standing>()
   for at, partner in partners {
     earlier = run.links[at].replaces else run.links[at].sources.first()
