@@ -5,37 +5,11 @@
 // leaves a choice, as in a loop whose turns aren't labeled, the pairs keep both runs' order and
 // have the greatest total weight. Of equally good choices, the earliest steps are paired.
 import ./step { Step }
-import ./summary { Label, Summary }
+import ./summary { Summary }
+import ./ties { are_tied }
 
 // Positions count from 0.
 pub data Pair { author: Size, rerun: Size }
-
-// Whether two steps are partners because of what they call their results, wherever they ran.
-pub spec fn are_tied(author: [Step], at: Int, rerun: [Step], other: Int) -> Bool {
-  is_only_writer(author, at)
-    and is_only_writer(rerun, other)
-    and are_namesakes(author[at], rerun[other])
-    and author[at].output == rerun[other].output
-    and (has_outputs_of(author, rerun, author[at]) or has_outputs_of(rerun, author, author[at]))
-}
-
-spec fn are_namesakes(a: Step, b: Step) -> Bool { a.name == b.name and a.iteration == b.iteration }
-
-// Whether none of a step's namesakes has the same output.
-spec fn is_only_writer(steps: [Step], at: Int) -> Bool {
-  0 <= at < steps.size and every i, step in steps {
-    if are_namesakes(step, steps[at]) and step.output == steps[at].output { i == at }
-  }
-}
-
-// Whether each output of `like`'s namesakes in `part` is also that of a namesake in `whole`.
-spec fn has_outputs_of(whole: [Step], part: [Step], like: Step) -> Bool {
-  every step in part {
-    if are_namesakes(step, like) {
-      any other in whole { are_namesakes(other, like) and other.output == step.output }
-    }
-  }
-}
 
 // Whether no step is in two pairs.
 spec fn are_disjoint(pairs: [Pair]) -> Bool {
@@ -52,64 +26,83 @@ pub fn align(author: [Step], rerun: [Step]) -> List<Pair> {
     }
   }
 
-  var ids = Map<Text, Size>()
-  var author_marks = author.map(step => mark(edit ids, step))
-  var rerun_marks = rerun.map(step => mark(edit ids, step))
-
-  // Each tied pair gets an identity of its own, so its steps can only be paired with each other.
-  // They stay among the rest, since they show where one loop ends and the next begins.
-  for pair in tied_pairs(author, rerun) {
-    author_marks[pair.author].identity = ids.size + pair.author
-    rerun_marks[pair.rerun].identity = ids.size + pair.author
-  }
-
+  (author_marks, rerun_marks) = mark_runs(author, rerun)
   in_order = pair_in_order(author_marks, rerun_marks, usual_block_size)
-  in_order + pair_moved(author_marks, rerun_marks, in_order)
-}
-
-// ## Steps that their outputs tie together
-
-// The steps that write each output, among one run's steps of some name and iteration.
-type Writers = Map<Label, List<Size>>
-
-fn tied_pairs(author: [Step], rerun: [Step]) -> List<Pair> {
-  rerun_writers = writers_by_name(rerun)
-  var pairs = List<Pair>()
-  for name, expected in writers_by_name(author) {
-    actual = rerun_writers.get(name) else continue
-
-    // If each run has an output that the other lacks, they may be numbers that have shifted.
-    if not has_all(expected, actual) and not has_all(actual, expected) { continue }
-    for output, writers in expected {
-      if writers is [at] and actual.get(output) is some([other]) {
-        pairs.push(Pair { author: at, rerun: other })
+  pairs = in_order + pair_moved(author_marks, rerun_marks, in_order)
+  prove every pair in pairs { has_one_identity(author_marks, rerun_marks, pair) }
+  prove every at in 0..author.size {
+    every other in 0..rerun.size {
+      if are_tied(author, at, rerun, other) {
+        author_marks[at].identity == rerun_marks[other].identity and any pair in pairs {
+          author_marks[pair.author].identity == author_marks[at].identity
+        }
       }
     }
+  }
+
+  prove every pair in pairs {
+    every other in 0..rerun.size {
+      if are_tied(author, pair.author, rerun, other) { pair.rerun == other }
+    }
+  } by {
+    ties.one_tie_each(author, pair.author, rerun, pair.rerun)
   }
 
   pairs
 }
 
-fn writers_by_name(steps: [Step]) -> Map<(Label, Label?), Writers> {
-  var found = Map<(Label, Label?), Writers>()
-  for at, step in steps {
-    found.get_or_insert((step.name, step.iteration), Map()).get_or_insert(step.output, []).push(at)
-  }
-
-  found
-}
-
-fn has_all(whole: Writers, part: Writers) -> Bool { part.all((output, _) => whole.has(output)) }
-
 // ## Weights
 
 // A step as numbers that are quick to compare. Equal numbers stand for equal things.
-data Mark { identity: Size, output: Size, look: Size }
+data Mark { identity: Int, output: Size, look: Size }
 
 spec fn has_one_identity(author: [Mark], rerun: [Mark], pair: Pair) -> Bool {
   pair.author < author.size
     and pair.rerun < rerun.size
     and author[pair.author].identity == rerun[pair.rerun].identity
+}
+
+// Each tied pair gets a negative identity of its own, so its steps can only be paired with each
+// other. They stay among the rest, since they show where one loop ends and the next begins.
+fn mark_runs(author: [Step], rerun: [Step]) -> (List<Mark>, List<Mark>) {
+  claim result.0.size == author.size and result.1.size == rerun.size
+  claim every at, it in result.0 { it.identity >= 0 or it.identity == -1 - at }
+  claim every other, it in result.1 {
+    it.identity >= 0 or are_tied(author, -1 - it.identity, rerun, other)
+  }
+
+  claim every at in 0..author.size {
+    every other in 0..rerun.size {
+      if are_tied(author, at, rerun, other) {
+        result.0[at].identity == -1 - at and result.1[other].identity == -1 - at
+      }
+    }
+  }
+
+  var ids = Map<Text, Size>()
+  var author_marks = author.map(step => mark(edit ids, step))
+  var rerun_marks = rerun.map(step => mark(edit ids, step))
+  for at, tie in ties.find(author, rerun) {
+    invariant every i, it in author_marks { it.identity >= 0 or it.identity == -1 - i }
+    invariant every j, it in rerun_marks {
+      it.identity >= 0 or are_tied(author, -1 - it.identity, rerun, j)
+    }
+
+    invariant every i in 0..at {
+      every j in 0..rerun.size {
+        if are_tied(author, i, rerun, j) {
+          author_marks[i].identity == -1 - i and rerun_marks[j].identity == -1 - i
+        }
+      }
+    }
+
+    other = tie else continue
+    proof ties.one_tie_each(author, at, rerun, other)
+    author_marks[at].identity = -1 - at
+    rerun_marks[other].identity = -1 - at
+  }
+
+  (author_marks, rerun_marks)
 }
 
 fn mark(edit ids: Map<Text, Size>, step: Step) -> Mark {
@@ -237,13 +230,24 @@ fn pair_moved(author: [Mark], rerun: [Mark], in_order: [Pair]) -> List<Pair> {
     }
   }
 
+  claim every step in author {
+    if rerun.any(other => other.identity == step.identity) {
+      any pair in in_order + result { author[pair.author].identity == step.identity }
+    }
+  }
+
   paired = Set.of(in_order.map(pair => author[pair.author].identity))
-  var waiting = Map<Size, List<Size>>(), pairs = List<Pair>()
+  var waiting = Map<Int, List<Size>>(), pairs = List<Pair>()
   for at, step in reverse rerun {
     invariant every identity, candidates in waiting {
       not paired.has(identity)
         and candidates.all_distinct(it => it)
         and every it in candidates { at <= it < rerun.size and rerun[it].identity == identity }
+    }
+
+    invariant every later in at..rerun.size {
+      paired.has(rerun[later].identity)
+        or (waiting.get(rerun[later].identity) is some(it) and it.size > 0)
     }
 
     if not paired.has(step.identity) { waiting.get_or_insert(step.identity, []).push(at) }
@@ -263,6 +267,19 @@ fn pair_moved(author: [Mark], rerun: [Mark], in_order: [Pair]) -> List<Pair> {
       pair.author < at
         and has_one_identity(author, rerun, pair)
         and not paired.has(author[pair.author].identity)
+    }
+
+    invariant every other in rerun {
+      paired.has(other.identity)
+        or (waiting.get(other.identity) is some(it) and it.size > 0)
+        or any pair in pairs { author[pair.author].identity == other.identity }
+    }
+
+    invariant every done in author[..at] {
+      if rerun.any(other => other.identity == done.identity) {
+        paired.has(done.identity)
+          or any pair in pairs { author[pair.author].identity == done.identity }
+      }
     }
 
     edit candidates = waiting.get(step.identity) else continue

@@ -5,6 +5,7 @@ import ./number { Tolerance }
 import ./run { Run }
 import ./step { Step }
 import ./summary { Likeness }
+import ./ties { are_tied }
 
 pub type Side = author | rerun
 
@@ -48,6 +49,12 @@ pub type Comparison {
   // No step has two partners: a step's partner has that step as its own.
   claim are_returned(@author_standings, @rerun_standings)
   claim are_returned(@rerun_standings, @author_standings)
+  // Steps that their outputs tie together are partners.
+  claim every at, standing in @author_standings {
+    every other in 0..@rerun.steps.size {
+      if are_tied(@author.steps, at, @rerun.steps, other) { standing.partner == other }
+    }
+  }
 
 spec fn are_returned(ours: [Standing], theirs: [Standing]) -> Bool {
   every at, standing in ours {
@@ -106,6 +113,12 @@ fn find_partners(author: [Step], rerun: [Step]) -> (List<Size?>, List<Size?>) {
 
   claim every at, partner in result.1 {
     if partner is some(other) { other < author.size and result.0[other] == at }
+  }
+
+  claim every at, partner in result.0 {
+    every other in 0..rerun.size {
+      if are_tied(author, at, rerun, other) { partner == other }
+    }
   }
 
   var author_partners = List<Size?>.filled(author.size, none)

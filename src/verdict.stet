@@ -1,6 +1,6 @@
 // Decides whether a rerun agrees with the author's run.
-import ./alignment
 import ./comparison { Comparison }
+import ./ties { are_tied }
 
 pub table Verdict | title: Str {
   agrees          | "agrees in full"  // Both runs ended, and all of the author's results were reproduced.
@@ -48,7 +48,7 @@ pub fn of(runs: Comparison) -> Verdict {
   // Steps that their outputs tie together are always compared, in whatever order they ran.
   claim every at in 0..runs.author.steps.size {
     every other in 0..runs.rerun.steps.size {
-      if alignment.are_tied(runs.author.steps, at, runs.rerun.steps, other) {
+      if are_tied(runs.author.steps, at, runs.rerun.steps, other) {
         runs.same_result(at, other) or result is :differs
       }
     }
