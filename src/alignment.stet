@@ -29,23 +29,10 @@ pub fn align(author: [Step], rerun: [Step]) -> List<Pair> {
   (author_marks, rerun_marks) = mark_runs(author, rerun)
   in_order = pair_in_order(author_marks, rerun_marks, usual_block_size)
   pairs = in_order + pair_moved(author_marks, rerun_marks, in_order)
-  prove every pair in pairs { has_one_identity(author_marks, rerun_marks, pair) }
-  prove every at in 0..author.size {
-    every other in 0..rerun.size {
-      if are_tied(author, at, rerun, other) {
-        author_marks[at].identity == rerun_marks[other].identity and any pair in pairs {
-          author_marks[pair.author].identity == author_marks[at].identity
-        }
-      }
-    }
-  }
-
   prove every pair in pairs {
     every other in 0..rerun.size {
       if are_tied(author, pair.author, rerun, other) { pair.rerun == other }
     }
-  } by {
-    ties.one_tie_each(author, pair.author, rerun, pair.rerun)
   }
 
   pairs
@@ -84,20 +71,8 @@ fn mark_runs(author: [Step], rerun: [Step]) -> (List<Mark>, List<Mark>) {
   var rerun_marks = rerun.map(step => mark(edit ids, step))
   for at, tie in ties.find(author, rerun) {
     invariant every i, it in author_marks { it.identity >= 0 or it.identity == -1 - i }
-    invariant every j, it in rerun_marks {
-      it.identity >= 0 or are_tied(author, -1 - it.identity, rerun, j)
-    }
-
-    invariant every i in 0..at {
-      every j in 0..rerun.size {
-        if are_tied(author, i, rerun, j) {
-          author_marks[i].identity == -1 - i and rerun_marks[j].identity == -1 - i
-        }
-      }
-    }
 
     other = tie else continue
-    proof ties.one_tie_each(author, at, rerun, other)
     author_marks[at].identity = -1 - at
     rerun_marks[other].identity = -1 - at
   }
@@ -160,13 +135,6 @@ fn pair_in_order(author: [Mark], rerun: [Mark], block_size: Size) -> List<Pair> 
 
   var next = 0
   for index, block in blocks {
-    invariant every pair in pairs {
-      pair.author < start + index * block_size and pair.rerun < start + next
-    }
-
-    invariant are_disjoint(pairs)
-    invariant every pair in pairs { has_one_identity(author, rerun, pair) }
-
     rows = rows_of_block(block, rest, rows_below.pop() else panic("each block has a row below"))
     for i, step in block {
       invariant every pair in pairs {

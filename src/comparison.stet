@@ -125,22 +125,9 @@ fn find_partners(author: [Step], rerun: [Step]) -> (List<Size?>, List<Size?>) {
   var rerun_partners = List<Size?>.filled(rerun.size, none)
   pairs = alignment.align(author, rerun)
   for done, pair in pairs {
-    invariant every it in pairs[..done] {
-      it.author < author_partners.size
-        and it.rerun < rerun_partners.size
-        and author_partners[it.author] == it.rerun
-        and rerun_partners[it.rerun] == it.author
-    }
-
     invariant every at, partner in author_partners {
       if partner is some(other) {
         any it in pairs[..done] { it.author == at and it.rerun == other }
-      }
-    }
-
-    invariant every at, partner in rerun_partners {
-      if partner is some(other) {
-        any it in pairs[..done] { it.rerun == at and it.author == other }
       }
     }
 

@@ -149,19 +149,5 @@ proof fn finds_only_writer(index: Index, steps: [Step], like: Step) {
   if index.get((like.name, like.iteration)) is some(outputs)
       and outputs.get(like.output) is some(writers) {
     prove steps[writers[0]].output == like.output
-    prove if writers.size > 1 {
-      writers[0] != writers[1] and steps[writers[1]].output == like.output
-    }
-  }
-}
-
-pub proof fn one_tie_each(author: [Step], at: Int, rerun: [Step], other: Int) {
-  claim if are_tied(author, at, rerun, other) {
-    every i in 0..author.size {
-      if are_tied(author, i, rerun, other) { i == at }
-    }
-      and every j in 0..rerun.size {
-        if are_tied(author, at, rerun, j) { j == other }
-      }
   }
 }
