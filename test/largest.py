@@ -29,6 +29,17 @@ def wide_run(is_rerun):
     return [step] * (MAX_RUN_SIZE // len(server.encode(step)))
 
 
+def reversed_run(is_rerun):
+    """Steps of one name with their own outputs, rerun in reverse. The first file loses a row."""
+    decimals = {f"column{i}.mean": "1.0" for i in range(28)}
+    steps = [dict(name="read", output=f"file{n}", rows=100 + n, decimals=decimals)
+             for n in range(MAX_STEPS)]
+    if is_rerun:
+        steps[0]["rows"] -= 1
+        steps.reverse()
+    return steps
+
+
 def send(job):
     study, run, steps = job
     client = server.Client(server.RUNNER)
@@ -47,7 +58,7 @@ def timed(editor, request):
 with server.running():
     editor = server.Client(server.EDITOR)
     jobs = []
-    for study, make in [("long", long_run), ("wide", wide_run)]:
+    for study, make in [("long", long_run), ("wide", wide_run), ("reversed", reversed_run)]:
         editor.ok(f"STUDY {study} 1e-12 1e-9")
         jobs += [(study, "original", make(False)), (study, "rerun", make(True))]
     with ThreadPoolExecutor(4) as machines:
@@ -61,6 +72,11 @@ with server.running():
 
     editor.ok("AUTHOR wide original")
     assert timed(editor, "REPORT wide rerun")[-1] == "More: ask again from difference 2"
+
+    editor.ok("AUTHOR reversed original")
+    report = timed(editor, "REPORT reversed rerun")
+    assert f"Steps: {MAX_STEPS} paired, 0 only the author's, 0 only the rerun's" in report
+    assert 'Difference 1 of 1: lost rows at step 1 "read"' in report
 
     runner = server.Client(server.RUNNER)
     for run in range(98):
