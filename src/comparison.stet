@@ -28,7 +28,12 @@ pub type Comparison {
   pub readonly tolerance: Tolerance,
   pub readonly author_standings: List<Standing>,
   pub readonly rerun_standings: List<Standing>,
+  // Whether two results match, for those that partners read in place of each other.
+  input_matches: Map<Pair, Bool> = Map(),
 }
+  claim every pair, is_match in @input_matches {
+    is_match == steps_match(@author, pair.author, @rerun, pair.rerun, @tolerance)
+  }
   claim @author_standings.size == @author.steps.size and @rerun_standings.size == @rerun.steps.size
   claim every at, standing in @author_standings {
     (standing.likeness is not :different)
@@ -101,7 +106,9 @@ pub fn Comparison.new(
     summary.likeness(author.steps[other].summary, rerun.steps[at].summary, tolerance)
   })
 
-  Comparison { author, rerun, tolerance, author_standings, rerun_standings }
+  var runs = Comparison { author, rerun, tolerance, author_standings, rerun_standings }
+  for pair in runs.pairs() { runs.remember_input_matches(pair) }
+  runs
 }
 
 // Returns the partner of each of the author's steps, and of each of the rerun's.
@@ -239,10 +246,21 @@ fn sources_in_order(run: Run, at: Size, partner_inputs: [summary.Label]) -> List
   })
 }
 
-// Thousands of steps may read one large result, so this uses the standings where it can.
+// Thousands of steps may read two large results that aren't partners, so those are compared once.
+fn Comparison.remember_input_matches(edit self, pair: Pair) {
+  expected = sources_in_order(@author, pair.author, @rerun.steps[pair.rerun].inputs)
+  actual = sources_in_order(@rerun, pair.rerun, @author.steps[pair.author].inputs)
+  for i in 0..min(expected.size, actual.size) {
+    is_match = @results_match(expected[i], actual[i])
+    @input_matches[Pair { author: expected[i], rerun: actual[i] }] = is_match
+  }
+}
+
+// This uses what's already known where it can.
 fn Comparison.results_match(self, author: Size, rerun: Size) -> Bool {
   claim result == @same_result(author, rerun)
 
+  if @input_matches.get(Pair { author, rerun }) is some(is_match) { return is_match }
   likeness = if @author_standings[author].counterpart == rerun {
     @author_standings[author].likeness
   } else if @rerun_standings[rerun].counterpart == author {

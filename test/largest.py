@@ -40,6 +40,15 @@ def reversed_run(is_rerun):
     return steps
 
 
+def crossed_run(is_rerun):
+    """Two large results whose names are swapped in the rerun. Every other step reads the first."""
+    names = ["t2", "t1"] if is_rerun else ["t1", "t2"]
+    decimals = {f"{i:x}": 1.0000000001 if is_rerun else 1 for i in range(MAX_LINE_SIZE // 21)}
+    steps = [dict(name="read", output=name, rows=n, decimals=decimals)
+             for n, name in enumerate(names)]
+    return steps + [dict(name="fit", inputs=names[:1], rows=1)] * (MAX_STEPS - 2)
+
+
 def send(job):
     study, run, steps = job
     client = server.Client(server.RUNNER)
@@ -51,14 +60,17 @@ def send(job):
 def timed(editor, request):
     start = time.monotonic()
     lines = editor.listing(request)
-    print(f"{request}: {len(lines)} lines in {time.monotonic() - start:.1f} s")
+    seconds = time.monotonic() - start
+    print(f"{request}: {len(lines)} lines in {seconds:.1f} s")
+    assert seconds < 60, "the largest runs should compare in seconds"
     return lines
 
 
 with server.running():
     editor = server.Client(server.EDITOR)
     jobs = []
-    for study, make in [("long", long_run), ("wide", wide_run), ("reversed", reversed_run)]:
+    studies = dict(long=long_run, wide=wide_run, reversed=reversed_run, crossed=crossed_run)
+    for study, make in studies.items():
         editor.ok(f"STUDY {study} 1e-12 1e-9")
         jobs += [(study, "original", make(False)), (study, "rerun", make(True))]
     with ThreadPoolExecutor(4) as machines:
@@ -77,6 +89,9 @@ with server.running():
     report = timed(editor, "REPORT reversed rerun")
     assert f"Steps: {MAX_STEPS} paired, 0 only the author's, 0 only the rerun's" in report
     assert 'Difference 1 of 1: lost rows at step 1 "read"' in report
+
+    editor.ok("AUTHOR crossed original")
+    assert 'Difference 1 of 2: added rows at step 1 "read"' in timed(editor, "REPORT crossed rerun")
 
     runner = server.Client(server.RUNNER)
     for run in range(98):
