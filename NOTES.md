@@ -1,17 +1,9 @@
 # Notes
 
 ## Open questions
-- **Do inputs "already differ" when they hold only rounding noise?** Taken as no, since decimals use
-  the tolerance. A step that magnifies noise past the tolerance is the origin, and the report also
-  says where the noise began.
-- **Is changed ordering a meaningful difference?** Taken as yes, since it can change what a later
-  step keeps. The report says whether it got as far as the printed digits.
-- **Does a rerun agree if noise within the tolerance changes a printed digit?** Taken as no. What is
-  printed is text, and text must match exactly.
-- **Can a step be an origin if its inputs match, but came from a step that differed?** Taken as
-  yes, as when a sort puts the order right and a later step loses rows. The server sees only
-  summaries, and a thin one can hide a difference, so the report names the earlier step too.
-- **Who states the tolerance, and which run is the author's?** Taken as an editor, for each study.
+- **Should shifted numbers be tied when one run still has all of the other's?** Taken as yes, as
+  rule 8 says. If an extra "draw" turns `t1 t2` into `t1 t2 t3`, or a rerun that's still going has
+  only `t2`, then each name is compared with itself, and a good rerun can be said to differ.
 
 ## What must always hold
 1. Row counts and text match only if they are exactly the same. Decimals match only if they are
@@ -22,10 +14,24 @@
 5. When a rerun differs, the report says where that began.
 6. A step that the server has confirmed is never lost or changed.
 7. Only editors read results, and nobody adds to a run that someone else began.
+8. Take the steps of one name and iteration. If all of their result names in one run, either one,
+   are among theirs in the other, each that they write just once in each run *ties* its two steps.
+   Tied steps are always partners. If their results differ, the rerun never agrees in full.
+9. No step has two partners.
 
 ## Other rules
-- Steps are partners only if they have the same name and iteration. Unlabeled turns of a loop are
-  paired in order, preferring turns with the same output and like results, and then the earliest.
+- Inputs that hold only rounding noise don't "already differ". A step that magnifies noise past the
+  tolerance is the origin, and the report also says where the noise began.
+- Changed ordering is a meaningful difference. The report says whether it got as far as the printed
+  digits.
+- A rerun differs if noise within the tolerance changes a printed digit.
+- A step whose inputs match can be an origin, even if they came from a step that differed. The
+  report names the earlier step too.
+- An editor states each study's tolerance, and which run is the author's.
+- Steps are partners only if they have the same name and iteration. Those that aren't tied, such as
+  a loop's unlabeled turns, are paired in order, preferring turns with the same output and like
+  results, and then the earliest. If none of them is paired that way, they're paired first with
+  first, wherever the tied steps of that name ran.
 - Partners' inputs are matched by name, and any that are left by position.
 - A step that only one run has is an origin only if it changes what a step of both runs reads. It's
   measured against the result that it replaces, or else against its first input.

@@ -105,8 +105,22 @@ unchecked. Otherwise it **agrees in full**.
 A line may have 256 KiB, and a run 20,000 steps and 16 MiB. Each runner may send 100 runs of a study.
 Comparing the largest runs takes a few seconds and about 650 MB, and two comparisons run at a time.
 
+## Steps that share a name
+Take the steps of one name and iteration, and the names of the results that they write. If all of
+those names in one run, either one, are among those in the other, then each name that's written just
+once in each run *ties* its two steps. Tied steps are partners, in whatever order they ran and
+whatever their results are. Other steps of one name and iteration are paired in order.
+
+**The server can't know that a loop's turns ran in another order if they have neither labels nor
+result names of their own.** It may then compare the wrong turns or leave some out, and so report a
+difference that isn't there, or miss one that is. To avoid that, give each turn an `iteration` or an
+`output` that says what it works on, such as its file's name. Don't use a counter, which gives the
+same name to different data when the order changes.
+
 ## What's proved
-These are about the functions that compare two runs. They hold however the steps were paired.
+These are about the functions that compare two runs.
+- Tied steps are always partners, and if their results don't match, the rerun differs.
+- No step has two partners.
 - Two results match exactly when their row counts, digests, counts, texts and printed digits are the
   same, and they have the same decimals, each within the tolerance. The arithmetic of the tolerance
   is only tested.
@@ -120,6 +134,6 @@ These are about the functions that compare two runs. They hold however the steps
 
 After every write, the server checks that no saved step or ended run has changed.
 
-The rest is only tested. That includes pairing the right steps, naming the kind of a change, that
-every difference has a beginning, the figures that it reaches, that a good rerun does agree, the
-wording of reports, who may do what, and that confirmed steps survive a crash.
+The rest is only tested. That includes pairing the steps that aren't tied, naming the kind of a
+change, that every difference has a beginning, the figures that it reaches, that a good rerun does
+agree, the wording of reports, who may do what, and that confirmed steps survive a crash.

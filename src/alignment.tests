@@ -73,6 +73,11 @@ test "an output that either run writes twice is paired in order" {
   expect partners("fit>t=5 fit>t=1 fit>a=2", "fit>a=3 fit>t=1") == "- 1 0"
 }
 
+test "numbered outputs that have shifted are tied if one run has all of the other's" {
+  expect partners("draw>t1=1 draw>t2=2", "draw>t1=9 draw>t2=1 draw>t3=2") == "0 1"
+  expect partners("draw>t1=1 draw>t2=2", "peek>t1 draw>t2=1") == "- 1"
+}
+
 test "a loop that moved is paired, even if a tied namesake didn't move" {
   author = "fit>a fit>b fit>c fit>t fit>t"
   expect partners(author, "fit>t fit>t fit>a fit>b fit>c") == "2 3 4 0 1"
