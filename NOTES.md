@@ -1,6 +1,9 @@
 # Notes
 
 ## Open questions
+- **May a rerun that agrees in full end with a harmless extra step?** Taken as no. The server can't
+  tell that from an author's run that stopped short and said `END`, which rule 3 forbids. So a rerun
+  that ends by logging its versions is incomplete, unless the author's run has that step too.
 - **Should shifted numbers be tied when one run still has all of the other's?** Taken as yes, as
   rule 8 says. If an extra "draw" turns `t1 t2` into `t1 t2 t3`, or a rerun that's still going has
   only `t2`, then each name is compared with itself, and a good rerun can be said to differ.
@@ -9,7 +12,8 @@
 1. Row counts and text match only if they are exactly the same. Decimals match only if they are
    within the stated tolerance.
 2. A step whose inputs already differ is never named as the origin.
-3. A run that ended early is never reported as agreeing in full.
+3. A run that ended early is never reported as agreeing in full, whether it's the rerun or the
+   author's run.
 4. A rerun that changes or leaves out a published figure is never reported as agreeing in full.
 5. When a rerun differs, the report says where that began.
 6. A step that the server has confirmed is never lost or changed.
@@ -39,6 +43,8 @@
   inputs and names no origin.
 - An author's step that the rerun lacks is unchecked, unless the rerun has a later step that's
   computed from it. A figure that it lacks is always unchecked. Either holds even after `END`.
+- The rerun's figures that have no partner, and its steps after the last that has one, are "beyond
+  the author's run". The report counts them, and names the first.
 - A difference reaches every figure that's computed from it, even through steps that match.
 - A summary that only one of two partners reports is a difference.
 - If row counts differ, the digests aren't reported too. If `members` differs, `order` isn't.

@@ -100,7 +100,8 @@ author's value. A gap within that is rounding noise. Everything else has to be e
 
 A rerun **differs** if a step that both runs have has a different result or different inputs. If
 not, it's **incomplete** while either run hasn't ended, or if it left some of the author's results
-unchecked. Otherwise it **agrees in full**.
+unchecked. It's also incomplete if the author's run lacks its last step or one of its figures, since
+that run may have stopped short. Otherwise it **agrees in full**.
 
 A line may have 256 KiB, and a run 20,000 steps and 16 MiB. Each runner may send 100 runs of a study.
 Comparing the largest runs takes a few seconds and about 650 MB, and two comparisons run at a time.

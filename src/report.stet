@@ -65,6 +65,12 @@ fn overview(runs: Comparison) -> List<Text> {
     )
   }
 
+  beyond = verdict.steps_beyond(runs)
+  if beyond.first() is some(at) {
+    first = step_name(runs, Place { side: :rerun, at })
+    lines.push("Beyond the author's run: {beyond.size.with_noun("step", "steps")}, first {first}")
+  }
+
   noisy = pairs.map(pair => pair.author).filter(at => runs.author_standings[at].likeness is :noisy)
   if noisy.min() is some(at) {
     lines.push(
@@ -73,7 +79,9 @@ fn overview(runs: Comparison) -> List<Text> {
   }
 
   figures = fates(runs)
-  counts = Fate.all.map(kind => "{figures.count(it => it == kind)} {kind.title}")
+  var counts = Fate.all.map(kind => "{figures.count(it => it == kind)} {kind.title}")
+  new_figures = beyond.count(at => runs.rerun.steps[at].is_figure())
+  if new_figures > 0 { counts.push("{new_figures} only the rerun's") }
   lines + ["Figures: {counts.join(", ")}"]
 }
 

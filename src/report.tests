@@ -47,6 +47,15 @@ test "a rerun that was cut off says so" {
     """
 }
 
+test "an author's run that stopped short leaves the rerun's figure unchecked" {
+  expect report("load rows=100", "load rows=100; fit(load) mean=1; t1(fit) printed=1.0") == """
+    Verdict: incomplete
+    Steps: 1 paired, 0 only the author's, 2 only the rerun's
+    Beyond the author's run: 2 steps, first the rerun's step 2 "fit"
+    Figures: 0 printed differently, 0 printed the same, 0 not produced, 1 only the rerun's
+    """
+}
+
 test "a skipped step is set against what the rerun read instead" {
   found = report("a rows=9; b(a)>a turn=x rows=8; c(a) rows=1", "a rows=9; c(a) rows=1")
   expect found.ends_with("""

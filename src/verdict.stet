@@ -21,6 +21,13 @@ spec fn is_lacking(runs: Comparison, at: Int) -> Bool {
     and (at == runs.author.steps.size - 1 or runs.author.steps[at].summary.printed is not none)
 }
 
+// The same, for a step of the rerun that the author's run doesn't have.
+spec fn is_surplus(runs: Comparison, at: Int) -> Bool {
+  0 <= at < runs.rerun.steps.size
+    and runs.rerun_standings[at].partner is none
+    and (at == runs.rerun.steps.size - 1 or runs.rerun.steps[at].summary.printed is not none)
+}
+
 pub fn of(runs: Comparison) -> Verdict {
   // A run that ended early never agrees in full, even if it says that it has finished.
   claim if result is :agrees { runs.author.is_ended and runs.rerun.is_ended }
@@ -28,7 +35,12 @@ pub fn of(runs: Comparison) -> Verdict {
     is_reproduced(runs, runs.author.steps.size - 1)
   }
 
-  // Nor does one that changes or leaves out a published figure, or changes any other result.
+  // That goes for the author's run too: it has the rerun's last step, and each of its figures.
+  claim if result is :agrees {
+    every at in 0..runs.rerun.steps.size { not is_surplus(runs, at) }
+  }
+
+  // A rerun never agrees if it changes or leaves out a figure, or changes any other result.
   claim if result is :agrees {
     every at, step in runs.author.steps {
       if step.summary.printed is not none {
@@ -61,7 +73,8 @@ pub fn of(runs: Comparison) -> Verdict {
   }
 
   both_ended = runs.author.is_ended and runs.rerun.is_ended
-  if both_ended and unchecked_steps(runs).is_empty() { :agrees } else { :incomplete }
+  is_all_checked = unchecked_steps(runs).is_empty() and steps_beyond(runs).is_empty()
+  if both_ended and is_all_checked { :agrees } else { :incomplete }
 }
 
 // Returns the author's steps that the rerun neither ran nor made up for, in order. It makes up for
@@ -90,4 +103,22 @@ pub fn unchecked_steps(runs: Comparison) -> List<Size> {
   }
 
   unchecked.reversed()
+}
+
+// Returns the rerun's steps which suggest that the author's run stopped short, in order: its
+// figures that have no partner, and whatever it ran after its last step that has one.
+pub fn steps_beyond(runs: Comparison) -> List<Size> {
+  claim if result.is_empty() {
+    every at in 0..runs.rerun.steps.size { not is_surplus(runs, at) }
+  }
+
+  last_paired = runs.rerun_standings.find_last_where(it => it.partner is not none) else -1
+  var beyond = List<Size>()
+  for at, step in runs.rerun.steps {
+    if runs.rerun_standings[at].partner is none and (step.is_figure() or at > last_paired) {
+      beyond.push(at)
+    }
+  }
+
+  beyond
 }

@@ -35,6 +35,16 @@ test "a run that says it has finished doesn't agree if it stopped short" {
   expect verdict("x turn=a rows=1; x turn=b rows=2", "x turn=b rows=2") == :incomplete
 }
 
+test "nor does a rerun that goes on after the author's run says it has finished" {
+  expect verdict(each("load mean=1", "load mean=1; fit(load) mean=2"), study) == :incomplete
+  expect verdict("load mean=1", "load mean=1; fit(load) mean=2") == :incomplete
+}
+
+test "a figure that only the rerun has is unchecked, wherever it is" {
+  expect verdict("load rows=1; close rows=0", "load rows=1; t1(load) printed=1; close rows=0")
+    == :incomplete
+}
+
 test "a loop may reach the same result in fewer turns" {
   turns = "start>b mean=0; turn(b)>b mean=1"
   expect verdict("{turns}; turn(b)>b mean=1.001; table(b) printed=1", "{turns}; table(b) printed=1")
@@ -49,8 +59,10 @@ test "nothing makes up for a missing figure" {
 test "a run agrees with itself, and no shorter part of it does" (sample: Sample) {
   author = samples.run_of(sample.script(:author))
   for size in 0..=author.steps.size {
-    runs = Comparison(author, samples.ended(copy author.steps[..size]), samples.tolerance())
-    expect of(runs) == if size == author.steps.size { :agrees } else { :incomplete }
+    part = samples.ended(copy author.steps[..size])
+    expected: Verdict = if size == author.steps.size { :agrees } else { :incomplete }
+    expect of(Comparison(author, part, samples.tolerance())) == expected
+    expect of(Comparison(part, author, samples.tolerance())) == expected
   }
 }
 
