@@ -1,5 +1,7 @@
 // Decimals as scripts print them, and the tolerance within which two of them match. The arithmetic
 // is exact, so the server adds no rounding noise of its own: in floats, 1.1 - 1 is more than 0.1.
+part proofs/number
+
 import big { Integer }
 import bytes { Bytes }
 
@@ -77,8 +79,15 @@ fn Number.exact(self) -> Exact? {
   }
 }
 
+// The number as a count of units, each of which is ten to the power `unit`. That's exact if `unit`
+// is at most its exponent.
+spec fn Exact.in_units(self, unit: Int) -> Int { @digits.value() * big.power(10, @exponent - unit) }
+
 // Returns the digits of both numbers over the same exponent, and that exponent.
 fn line_up(a: Exact, b: Exact) -> (Integer, Integer, Int) {
+  claim result.2 == min(a.exponent, b.exponent)
+  claim result.0.value() == a.in_units(result.2) and result.1.value() == b.in_units(result.2)
+
   exponent = min(a.exponent, b.exponent)
   ten = Integer.from_int(10)
   a_digits = a.digits.mul(ten.pow(a.exponent - exponent))
@@ -87,11 +96,22 @@ fn line_up(a: Exact, b: Exact) -> (Integer, Integer, Int) {
 }
 
 fn Exact.distance_to(self, other: Exact) -> Exact {
+  claim result.exponent == min(@exponent, other.exponent)
+  claim result.digits.value()
+    == size_of(@in_units(result.exponent) - other.in_units(result.exponent))
+
   (a, b, exponent) = line_up(self, other)
   Exact { digits: a.sub(b).abs(), exponent }
 }
 
+spec fn is_no_more(a: Exact, b: Exact) -> Bool {
+  unit = min(a.exponent, b.exponent)
+  a.in_units(unit) <= b.in_units(unit)
+}
+
 fn Exact.is_at_most(self, other: Exact) -> Bool {
+  claim result == is_no_more(self, other)
+
   (a, b, _) = line_up(self, other)
   a.compare(b) <= 0
 }
@@ -114,13 +134,51 @@ fn read_bound(text: Str) -> Number? {
 
 pub type Closeness = equal | within_tolerance | apart
 
-// Two decimals are within the tolerance if they're no further apart than the absolute bound, or
-// than the relative bound times the size of the author's value. NaN, an infinity or NA matches only
-// itself.
+// Two decimals match if they're no further apart than the absolute bound, or than the relative
+// bound times the size of the author's value. NaN, an infinity or NA matches only itself.
+pub spec fn Tolerance.allows(self, author: Number, rerun: Number) -> Bool {
+  opaque
+  are_equal(author, rerun)
+    or (author.exact() is some(expected)
+      and rerun.exact() is some(actual)
+      and @absolute.exact() is some(absolute)
+      and @relative.exact() is some(relative)
+      and is_within(expected, actual, absolute, relative))
+}
+
+// Whether they have the same value, however they're written.
+spec fn are_equal(a: Number, b: Number) -> Bool {
+  a == b or (a.exact() is some(x) and b.exact() is some(y) and is_same_value(x, y))
+}
+
+spec fn is_same_value(a: Exact, b: Exact) -> Bool {
+  unit = min(a.exponent, b.exponent)
+  a.in_units(unit) == b.in_units(unit)
+}
+
+// This counts everything in one unit, which is small enough to leave no fractions.
+spec fn is_within(author: Exact, rerun: Exact, absolute: Exact, relative: Exact) -> Bool {
+  unit = finest_unit(author, rerun, absolute, relative)
+  one = big.power(10, -unit)
+  gap = size_of(author.in_units(unit) - rerun.in_units(unit))
+  gap <= absolute.in_units(unit)
+    or gap * one <= relative.in_units(unit) * size_of(author.in_units(unit))
+}
+
+spec fn finest_unit(a: Exact, b: Exact, c: Exact, d: Exact) -> Int {
+  min(0, min(min(a.exponent, b.exponent), min(c.exponent, d.exponent)))
+}
+
+spec fn size_of(n: Int) -> Int { max(n, -n) }
+
 pub fn Tolerance.closeness(self, author: Number, rerun: Number) -> Closeness {
+  claim (result is not :apart) == @allows(author, rerun)
+  claim (result is :equal) == are_equal(author, rerun)
+
   if author == rerun { return :equal }
   expected = author.exact() else return :apart
-  distance = expected.distance_to(rerun.exact() else return :apart)
+  actual = rerun.exact() else return :apart
+  distance = expected.distance_to(actual)
   if distance.digits.is_zero() { return :equal }
 
   absolute = @absolute.exact() else panic("a tolerance is finite")
@@ -130,6 +188,7 @@ pub fn Tolerance.closeness(self, author: Number, rerun: Number) -> Closeness {
     exponent: relative.exponent + expected.exponent,
   }
 
+  proof bounds_in_one_unit(expected, actual, absolute, relative, distance, share)
   if distance.is_at_most(absolute) or distance.is_at_most(share) {
     :within_tolerance
   } else {

@@ -24,8 +24,7 @@ pub spec fn matches(author: Summary, rerun: Summary, tolerance: Tolerance) -> Bo
     and author.texts == rerun.texts
     and every name, _ in rerun.decimals { author.decimals.has(name) }
     and every name, expected in author.decimals {
-      rerun.decimals.get(name) is some(actual)
-        and tolerance.closeness(expected, actual) is not :apart
+      rerun.decimals.get(name) is some(actual) and tolerance.allows(expected, actual)
     }
 }
 
