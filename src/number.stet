@@ -2,7 +2,7 @@
 // is exact, so the server adds no rounding noise of its own: in floats, 1.1 - 1 is more than 0.1.
 part proofs/number
 
-import big { Integer }
+import big { Integer, Nat }
 import bytes { Bytes }
 
 // These leave room for any double, even one that's printed without an exponent.
@@ -49,7 +49,26 @@ table special_value(text: Str) -> Str? {
 
 type Parts { is_negative: Bool, whole: Str, fraction: Str, exponent: Int }
 
+// Whether the text is a sign, the whole digits, a point and a fraction, and an exponent, with
+// nothing left over. Only the digits have to be there.
+spec fn spells(text: [u8], parts: Parts) -> Bool {
+  start = Int(text.starts_with("-") or text.starts_with("+"))
+  point = start + parts.whole.size
+  has_point = point < text.size and text[point] == '.'
+  end = if has_point { point + 1 + parts.fraction.size } else { point }
+  parts.is_negative == text.starts_with("-")
+    and appears_at(text, parts.whole, start)
+    and (if has_point { appears_at(text, parts.fraction, point + 1) } else { parts.fraction == "" })
+    and (if end < text.size {
+      text[end] is 'e' | 'E' and parsed_int(text[end + 1..]) == parts.exponent
+    } else {
+      parts.exponent == 0
+    })
+}
+
 fn split(text: Str) -> Parts? {
+  claim if result is some(parts) { spells(text, parts) }
+
   if text.size > max_size { return none }
   unsigned = text.strip_prefix("-") else text.strip_prefix("+") else text
   (mantissa, exponent_text) = if unsigned.has('E') { unsigned.cut('E') } else { unsigned.cut('e') }
@@ -70,11 +89,18 @@ type Exact { digits: Integer, exponent: Int }
 
 // Returns none for NaN, the infinities and NA.
 fn Number.exact(self) -> Exact? {
+  claim (result is none) == (split(@text) is none)
+  claim if result is some(number) and split(@text) is some(parts) {
+    size = value_of_digits(parts.whole + parts.fraction, 10)
+    number.digits.value() == (if parts.is_negative { -size } else { size })
+      and number.exponent == parts.exponent - parts.fraction.size
+  }
+
   parts = try split(@text)
-  digits = Integer.parse_decimal("{parts.whole}{parts.fraction}")
-    else panic("`split` has checked the digits")
+  size =
+    Nat.parse_decimal("{parts.whole}{parts.fraction}") else panic("`split` has checked the digits")
   Exact {
-    digits: if parts.is_negative { digits.neg() } else { digits },
+    digits: Integer.from_sign_and_magnitude(parts.is_negative, size),
     exponent: parts.exponent - parts.fraction.size,
   }
 }
