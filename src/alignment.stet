@@ -6,7 +6,7 @@
 // have the greatest total weight. Of equally good choices, the earliest steps are paired.
 import ./step { Step }
 import ./summary { Summary }
-import ./ties { are_tied }
+import ./ties { are_namesakes, are_tied }
 
 // Positions count from 0.
 pub data Pair { author: Size, rerun: Size }
@@ -18,6 +18,12 @@ spec fn are_disjoint(pairs: [Pair]) -> Bool {
 
 pub fn align(author: [Step], rerun: [Step]) -> List<Pair> {
   claim are_disjoint(result)
+  claim every pair in result {
+    pair.author < author.size
+      and pair.rerun < rerun.size
+      and are_namesakes(author[pair.author], rerun[pair.rerun])
+  }
+
   claim every at in 0..author.size {
     every other in 0..rerun.size {
       if are_tied(author, at, rerun, other) {
@@ -66,9 +72,13 @@ fn mark_runs(author: [Step], rerun: [Step]) -> (List<Mark>, List<Mark>) {
     }
   }
 
-  var ids = Map<Text, Size>()
-  var author_marks = author.map(step => mark(edit ids, step))
-  var rerun_marks = rerun.map(step => mark(edit ids, step))
+  claim every at, ours in result.0 {
+    every other, theirs in result.1 {
+      if ours.identity == theirs.identity { are_namesakes(author[at], rerun[other]) }
+    }
+  }
+
+  var (author_marks, rerun_marks) = marks_before_ties(author, rerun)
   for at, tie in ties.find(author, rerun) {
     invariant every i, it in author_marks { it.identity >= 0 or it.identity == -1 - i }
 
@@ -80,15 +90,57 @@ fn mark_runs(author: [Step], rerun: [Step]) -> (List<Mark>, List<Mark>) {
   (author_marks, rerun_marks)
 }
 
-fn mark(edit ids: Map<Text, Size>, step: Step) -> Mark {
-  Mark {
-    identity: id_of(edit ids, "{step.name.size} {step.name}{step.iteration else ""}"),
-    output: id_of(edit ids, step.output),
-    look: id_of(edit ids, rough_look(step.summary)),
+fn marks_before_ties(author: [Step], rerun: [Step]) -> (List<Mark>, List<Mark>) {
+  claim result.0.size == author.size and result.1.size == rerun.size
+  claim every it in result.0 { it.identity >= 0 }
+  claim every it in result.1 { it.identity >= 0 }
+  claim every at, ours in result.0 {
+    every other, theirs in result.1 {
+      (ours.identity == theirs.identity) == are_namesakes(author[at], rerun[other])
+    }
   }
+
+  identities = ids_by(author, rerun, step => (step.name, step.iteration))
+  outputs = ids_by(author, rerun, step => step.output)
+  looks = ids_by(author, rerun, step => rough_look(step.summary))
+  var marks = List.filled_by(identities.size, i => {
+    Mark { identity: identities[i], output: outputs[i], look: looks[i] }
+  })
+
+  rerun_marks = marks.split_off(author.size)
+  (marks, rerun_marks)
 }
 
-fn id_of(edit ids: Map<Text, Size>, text: Str) -> Size { ids.get_or_insert(text, ids.size) }
+// Returns a number for each of the author's steps, and then for each of the rerun's.
+fn ids_by<K: Key + Copy>(author: [Step], rerun: [Step], key: pure fn(Step) -> K) -> List<Size> {
+  claim result.size == author.size + rerun.size
+  claim every at, ours in author {
+    every other, theirs in rerun {
+      (result[at] == result[author.size + other]) == (key(ours) == key(theirs))
+    }
+  }
+
+  ids_of(author.map(step => key(step)) + rerun.map(step => key(step)))
+}
+
+// A key's number is the position where it first appears.
+fn ids_of<K: Key + Copy>(keys: [K]) -> List<Size> {
+  claim result.size == keys.size
+  claim every i in 0..keys.size {
+    every j in 0..keys.size { (result[i] == result[j]) == (keys[i] == keys[j]) }
+  }
+
+  var first = Map<K, Size>(), ids = List<Size>()
+  for at, key in keys {
+    invariant ids.size == at
+    invariant every seen, id in first { id < at and keys[id] == seen }
+    invariant every i, id in ids { first.get(keys[i]) == id }
+
+    ids.push(first.get_or_insert(key, at))
+  }
+
+  ids
+}
 
 // Results that differ only by noise or ordering nearly always look the same. This only helps to
 // choose partners, and never decides whether they match.

@@ -5,7 +5,7 @@ import ./number { Tolerance }
 import ./run { Run }
 import ./step { Step }
 import ./summary { Likeness }
-import ./ties { are_tied }
+import ./ties { are_namesakes, are_tied }
 
 pub type Side = author | rerun
 
@@ -54,6 +54,10 @@ pub type Comparison {
   // No step has two partners: a step's partner has that step as its own.
   claim are_returned(@author_standings, @rerun_standings)
   claim are_returned(@rerun_standings, @author_standings)
+  // Partners have the same name and iteration.
+  claim every at, standing in @author_standings {
+    if standing.partner is some(other) { are_namesakes(@author.steps[at], @rerun.steps[other]) }
+  }
   // Steps that their outputs tie together are partners.
   claim every at, standing in @author_standings {
     every other in 0..@rerun.steps.size {
@@ -120,6 +124,10 @@ fn find_partners(author: [Step], rerun: [Step]) -> (List<Size?>, List<Size?>) {
 
   claim every at, partner in result.1 {
     if partner is some(other) { other < author.size and result.0[other] == at }
+  }
+
+  claim every at, partner in result.0 {
+    if partner is some(other) { are_namesakes(author[at], rerun[other]) }
   }
 
   claim every at, partner in result.0 {

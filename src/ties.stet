@@ -14,7 +14,9 @@ pub spec fn are_tied(author: [Step], at: Int, rerun: [Step], other: Int) -> Bool
     and (has_outputs_of(author, rerun, author[at]) or has_outputs_of(rerun, author, author[at]))
 }
 
-spec fn are_namesakes(a: Step, b: Step) -> Bool { a.name == b.name and a.iteration == b.iteration }
+pub spec fn are_namesakes(a: Step, b: Step) -> Bool {
+  a.name == b.name and a.iteration == b.iteration
+}
 
 // Whether none of a step's namesakes has the same output.
 spec fn is_only_writer(steps: [Step], at: Int) -> Bool {
