@@ -4,7 +4,7 @@ import ./alignment { Pair }
 import ./number { Tolerance }
 import ./run { Run }
 import ./step { Step }
-import ./summary { Likeness }
+import ./summary { Label, Likeness }
 import ./ties { are_namesakes, are_tied }
 
 pub type Side = author | rerun
@@ -93,6 +93,16 @@ pub spec fn Comparison.same_inputs(self, pair: Pair) -> Bool {
     }
     and every rerun in actual {
       any author in expected { @same_result(author, rerun) }
+    }
+}
+
+// Whether the two steps list the same inputs, and each of those has matching results.
+pub spec fn Comparison.read_alike(self, pair: Pair) -> Bool {
+  pair.author < @author.steps.size
+    and pair.rerun < @rerun.steps.size
+    and @author.steps[pair.author].inputs == @rerun.steps[pair.rerun].inputs
+    and every i, source in @author.links[pair.author].sources {
+      @same_result(source, @rerun.links[pair.rerun].sources[i])
     }
 }
 
@@ -209,6 +219,10 @@ pub fn Comparison.pairs(self) -> List<Pair> {
     pair.rerun < @rerun_standings.size and @rerun_standings[pair.rerun].partner == pair.author
   }
 
+  claim every at, standing in @rerun_standings {
+    if standing.partner is some(author) { result.has(Pair { author, rerun: at }) }
+  }
+
   var pairs = List<Pair>()
   for at, standing in @rerun_standings {
     if standing.partner is some(author) { pairs.push(Pair { author, rerun: at }) }
@@ -223,9 +237,9 @@ pub fn Comparison.pairs(self) -> List<Pair> {
 // each of them really read, so it sees through extra steps and extra turns of a loop.
 pub fn Comparison.differing_inputs(self, pair: Pair) -> List<Place> {
   claim if result.is_empty() { @same_inputs(pair) }
+  claim if @read_alike(pair) { result.is_empty() }
 
-  expected = sources_in_order(@author, pair.author, @rerun.steps[pair.rerun].inputs)
-  actual = sources_in_order(@rerun, pair.rerun, @author.steps[pair.author].inputs)
+  (expected, actual) = @lined_up_sources(pair)
   var differing = List<Place>()
   for i in 0..max(expected.size, actual.size) {
     invariant if differing.is_empty() {
@@ -242,22 +256,40 @@ pub fn Comparison.differing_inputs(self, pair: Pair) -> List<Place> {
   differing
 }
 
+// Returns the steps that made each partner's inputs, in the order in which they're compared.
+fn Comparison.lined_up_sources(self, pair: Pair) -> (List<Size>, List<Size>) {
+  claim pair.author < @author.links.size and pair.rerun < @rerun.links.size
+  claim has_same_items(result.0, @author.links[pair.author].sources)
+  claim has_same_items(result.1, @rerun.links[pair.rerun].sources)
+  claim if @read_alike(pair) {
+    every i, source in result.0 { @same_result(source, result.1[i]) }
+  }
+
+  (ours, theirs) = (@author.steps[pair.author].inputs, @rerun.steps[pair.rerun].inputs)
+  expected = input_order(ours, theirs).map(i => @author.links[pair.author].sources[i])
+  actual = input_order(theirs, ours).map(i => @rerun.links[pair.rerun].sources[i])
+  (expected, actual)
+}
+
+spec fn has_same_items(a: [Size], b: [Size]) -> Bool {
+  a.size == b.size and (every item in a { b.has(item) }) and (every item in b { a.has(item) })
+}
+
 // Inputs that the partner also has come first, by name. The rest, such as temporary files with
 // random names, keep the order that the script gave them.
-fn sources_in_order(run: Run, at: Size, partner_inputs: [summary.Label]) -> List<Size> {
-  claim at < run.links.size and is_permutation(result, run.links[at].sources)
+fn input_order(inputs: [Label], partner_inputs: [Label]) -> List<Size> {
+  claim result.size == inputs.size
+  claim every i in result { i < inputs.size }
+  claim every i in 0..inputs.size { result.has(i) }
 
   shared = Set.of(partner_inputs)
-  run.links[at].sources.sorted_by(source => {
-    name = run.steps[source].output
-    if shared.has(name) { (0, Text(name)) } else { (1, Text("")) }
-  })
+  positions: List<Size> = List.filled_by(inputs.size, i => i)
+  positions.sorted_by(i => if shared.has(inputs[i]) { (0, Text(inputs[i])) } else { (1, Text("")) })
 }
 
 // Thousands of steps may read two large results that aren't partners, so those are compared once.
 fn Comparison.remember_input_matches(edit self, pair: Pair) {
-  expected = sources_in_order(@author, pair.author, @rerun.steps[pair.rerun].inputs)
-  actual = sources_in_order(@rerun, pair.rerun, @author.steps[pair.author].inputs)
+  (expected, actual) = @lined_up_sources(pair)
   for i in 0..min(expected.size, actual.size) {
     is_match = @results_match(expected[i], actual[i])
     @input_matches[Pair { author: expected[i], rerun: actual[i] }] = is_match

@@ -1,4 +1,5 @@
 // Decides whether a rerun agrees with the author's run.
+import ./alignment { Pair }
 import ./comparison { Comparison }
 import ./ties { are_tied }
 
@@ -54,6 +55,20 @@ pub fn of(runs: Comparison) -> Verdict {
   claim if result is :agrees {
     every at, standing in runs.author_standings {
       standing.partner is none or is_reproduced(runs, at)
+    }
+  }
+
+  // Nor if partners read inputs that don't match.
+  claim if result is not :differs {
+    every at, standing in runs.rerun_standings {
+      if standing.partner is some(author) { runs.same_inputs(Pair { author, rerun: at }) }
+    }
+  }
+
+  // A rerun isn't said to differ if all partners read alike and got matching results.
+  claim if result is :differs {
+    any pair in runs.pairs() {
+      not runs.read_alike(pair) or not runs.same_result(pair.author, pair.rerun)
     }
   }
 

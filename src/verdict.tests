@@ -1,5 +1,4 @@
 import random
-import ./alignment { Pair }
 import ./origins
 import ./run { Run }
 import ./samples { compare, Sample }
