@@ -223,12 +223,21 @@ pub fn Comparison.pairs(self) -> List<Pair> {
     if standing.partner is some(author) { result.has(Pair { author, rerun: at }) }
   }
 
+  claim every i in 0..result.size {
+    every j in i + 1..result.size { result[i].rerun < result[j].rerun }
+  }
+
   var pairs = List<Pair>()
   for at, standing in @rerun_standings {
     if standing.partner is some(author) { pairs.push(Pair { author, rerun: at }) }
   }
 
   pairs
+}
+
+// Whether two partners differ, in their results or in their inputs.
+pub fn Comparison.pair_differs(self, pair: Pair) -> Bool {
+  @differs_at(Place { side: :rerun, at: pair.rerun }) or not @differing_inputs(pair).is_empty()
 }
 
 // ## Inputs

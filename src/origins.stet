@@ -37,10 +37,32 @@ pub fn find(runs: Comparison) -> List<Beginning> {
   // A step whose inputs already differ is never named as the origin.
   claim every beginning in result { is_sound(runs, beginning) }
 
+  // If any partners differ, some difference has a beginning.
+  claim if result.is_empty() {
+    every pair in runs.pairs() { not runs.pair_differs(pair) }
+  }
+
+  // Partners that read alike and got different results are always named.
+  claim every pair in runs.pairs() {
+    if runs.read_alike(pair) and not runs.same_result(pair.author, pair.rerun) {
+      result.has(:changed(pair))
+    }
+  }
+
   (author_causes, rerun_causes) = (earliest_causes(runs, :author), earliest_causes(runs, :rerun))
   var found = List<Beginning>(), suspects = Set<Place>()
-  for pair in runs.pairs() {
+  pairs = runs.pairs()
+  for done, pair in pairs {
     invariant every beginning in found { is_sound(runs, beginning) }
+    invariant every it in pairs[..done] {
+      if runs.read_alike(it) and not runs.same_result(it.author, it.rerun) {
+        found.has(:changed(it))
+      }
+    }
+
+    invariant not found.is_empty()
+      or (any place in suspects { has_unpaired_cause(runs, place.side, place.at) })
+      or every it in pairs[..done] { not runs.pair_differs(it) }
 
     inputs = runs.differing_inputs(pair)
     if inputs.is_empty() {
@@ -68,12 +90,39 @@ pub fn find(runs: Comparison) -> List<Beginning> {
   in_order
 }
 
+// Whether a step has no partner and differs, and that goes back through such steps to one whose
+// inputs don't differ.
+spec fn has_unpaired_cause(runs: Comparison, side: Side, at: Int) -> Bool {
+  decreases at
+
+  if not (0 <= at < runs.run(side).steps.size) { return false }
+  sources = runs.run(side).links[at].sources
+  runs.standing(Place { side, at }).partner is none
+    and runs.differs_at(Place { side, at })
+    and ((every source in sources { not runs.differs_at(Place { side, at: source }) })
+      or any source in sources { source < at and has_unpaired_cause(runs, side, source) })
+}
+
+spec fn is_cause(runs: Comparison, place: Place, cause: Int?) -> Bool {
+  at = cause else return not runs.differs_at(place)
+  if at == -1 { return has_unpaired_cause(runs, place.side, place.at) }
+  0 <= at < runs.rerun_standings.size
+    and runs.rerun_standings[at].partner is not none
+    and runs.rerun_standings[at].likeness is :different
+}
+
 // For each step whose result differs, returns the rerun's position of the earliest pair that
 // accounts for it. For a step that has a partner, that's its own pair. Any other step takes it from
 // its inputs, and if none of those differs, it's a cause itself and gets -1.
 fn earliest_causes(runs: Comparison, side: Side) -> List<Int?> {
+  claim result.size == runs.run(side).steps.size
+  claim every at, cause in result { is_cause(runs, Place { side, at }, cause) }
+
   var causes = List<Int?>()
   for at, links in runs.run(side).links {
+    invariant causes.size == at
+    invariant every i, cause in causes { is_cause(runs, Place { side, at: i }, cause) }
+
     place = Place { side, at }
     if not runs.differs_at(place) {
       causes.push(none)
@@ -91,9 +140,22 @@ fn earliest_causes(runs: Comparison, side: Side) -> List<Int?> {
 // that have no partner, to the first that changed anything.
 fn unpaired_origins(runs: Comparison, side: Side, edit suspects: Set<Place>) -> List<Beginning> {
   claim every beginning in result { is_sound(runs, beginning) }
+  claim every place in old suspects {
+    suspects.has(place)
+      and (place.side != side or not has_unpaired_cause(runs, side, place.at) or result.size > 0)
+  }
 
   var found = List<Beginning>()
   for at in reverse 0..runs.run(side).steps.size {
+    invariant every place in old suspects { suspects.has(place) }
+    invariant found.size > 0 or every place in suspects {
+      if place.side == side and place.at >= at and has_unpaired_cause(runs, side, place.at) {
+        any earlier in suspects {
+          earlier.side == side and earlier.at < at and has_unpaired_cause(runs, side, earlier.at)
+        }
+      }
+    }
+
     place = Place { side, at }
     if not suspects.has(place) or not runs.differs_at(place) { continue }
     if runs.standing(place).partner is not none { continue }

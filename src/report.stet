@@ -15,18 +15,30 @@ const lines_per_page = 5_000
 // Returns the lines of the page that begins at difference number `first`.
 pub fn page(runs: Comparison, first: Size) -> List<Text> {
   require first >= 1
+  claim result.first() == "Verdict: {verdict.of(runs).title}"
+
+  // When a rerun differs, the report says where that began.
+  claim if first == 1 and verdict.of(runs) is :differs {
+    origins.find(runs).first() is some(beginning)
+      and result.has(heading(runs, beginning, 1, origins.find(runs).size))
+  }
 
   beginnings = origins.find(runs)
   kinds = kinds_by_step(runs)
   var lines = overview(runs)
   for number in first..=beginnings.size {
+    invariant lines.first() == "Verdict: {verdict.of(runs).title}"
+    invariant if first == 1 and number > 1 {
+      lines.has(heading(runs, beginnings[0], 1, beginnings.size))
+    }
+
     if number - first >= differences_per_page or (number > first and lines.size >= lines_per_page) {
       lines.push("More: ask again from difference {number}")
       break
     }
 
     beginning = beginnings[number - 1]
-    lines.push("Difference {number} of {beginnings.size}: {title(runs, beginning)}")
+    lines.push(heading(runs, beginning, number, beginnings.size))
     lines += details(runs, kinds, beginning).map(line => "  {line}")
   }
 
@@ -35,6 +47,8 @@ pub fn page(runs: Comparison, first: Size) -> List<Text> {
 
 // The verdict and the first difference, in one line.
 pub fn headline(runs: Comparison) -> Text {
+  claim result.starts_with(verdict.of(runs).title)
+
   var line = Text(verdict.of(runs).title)
   if origins.find(runs).first() is some(first) { line.add(", first by {title(runs, first)}") }
   changed = fates(runs).count(it => it is :changed)
@@ -48,6 +62,8 @@ pub fn headline(runs: Comparison) -> Text {
 // ## The whole run
 
 fn overview(runs: Comparison) -> List<Text> {
+  claim result.first() == "Verdict: {verdict.of(runs).title}"
+
   pairs = runs.pairs()
   only_author = runs.author.steps.size - pairs.size
   only_rerun = runs.rerun.steps.size - pairs.size
@@ -133,6 +149,10 @@ fn figure_line(runs: Comparison, figure: Size) -> Text {
 
 // ## One difference
 
+fn heading(runs: Comparison, beginning: Beginning, number: Size, count: Size) -> Text {
+  "Difference {number} of {count}: {title(runs, beginning)}"
+}
+
 fn title(runs: Comparison, beginning: Beginning) -> Text {
   match beginning {
     :changed(pair) => {
@@ -160,28 +180,28 @@ fn details(runs: Comparison, kinds: [List<Kind>], beginning: Beginning) -> List<
 }
 
 fn changed_lines(runs: Comparison, pair: Pair) -> List<Text> {
-  heading = "Origin: {author_step(runs, pair.author)}, which is the rerun's step {pair.rerun + 1}"
-  [heading] + changes_of(runs, pair).map(change => change_line(change))
+  origin = "Origin: {author_step(runs, pair.author)}, which is the rerun's step {pair.rerun + 1}"
+  [origin] + changes_of(runs, pair).map(change => change_line(change))
 }
 
 fn unpaired_lines(runs: Comparison, place: Place) -> List<Text> {
-  heading = "Origin: {step_name(runs, place)}"
-  other = runs.standing(place).counterpart
-    else return ["{heading}, whose data the other run doesn't have"]
+  origin = "Origin: {step_name(runs, place)}"
+  other =
+    runs.standing(place).counterpart else return ["{origin}, whose data the other run doesn't have"]
   (pair, other_place) = match place.side {
     :author => (Pair { author: place.at, rerun: other }, Place { side: :rerun, at: other })
     :rerun => (Pair { author: other, rerun: place.at }, Place { side: :author, at: other })
   }
 
-  ["{heading}, set against {step_name(runs, other_place)}"]
+  ["{origin}, set against {step_name(runs, other_place)}"]
     + changes_of(runs, pair).map(change => change_line(change))
 }
 
 fn rerouted_lines(runs: Comparison, pair: Pair) -> List<Text> {
   inputs = runs.differing_inputs(pair).map(place => "  {step_name(runs, place)}")
-  heading =
+  notice =
     Text("No step is the origin. These inputs differ, and no earlier difference explains it:")
-  [heading] + inputs + changes_of(runs, pair).map(change => change_line(change))
+  [notice] + inputs + changes_of(runs, pair).map(change => change_line(change))
 }
 
 // An origin's inputs match, but an editor should know if something had moved before them: a step

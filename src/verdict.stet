@@ -81,12 +81,9 @@ pub fn of(runs: Comparison) -> Verdict {
     }
   }
 
-  results_differ =
-    runs.author_standings.any(it => it.partner is not none and it.likeness is :different)
-  if results_differ or runs.pairs().any(pair => not runs.differing_inputs(pair).is_empty()) {
-    return :differs
-  }
+  claim (result is :differs) == runs.pairs().any(pair => runs.pair_differs(pair))
 
+  if runs.pairs().any(pair => runs.pair_differs(pair)) { return :differs }
   both_ended = runs.author.is_ended and runs.rerun.is_ended
   is_all_checked = unchecked_steps(runs).is_empty() and steps_beyond(runs).is_empty()
   if both_ended and is_all_checked { :agrees } else { :incomplete }
