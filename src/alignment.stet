@@ -16,6 +16,11 @@ spec fn are_disjoint(pairs: [Pair]) -> Bool {
   pairs.all_distinct(pair => pair.author) and pairs.all_distinct(pair => pair.rerun)
 }
 
+// Whether the two runs have the very same steps, for as long as both go on.
+pub spec fn are_in_step(author: [Step], rerun: [Step]) -> Bool {
+  every at in 0..min(author.size, rerun.size) { identical(author[at], rerun[at]) }
+}
+
 pub fn align(author: [Step], rerun: [Step]) -> List<Pair> {
   claim are_disjoint(result)
   claim every pair in result {
@@ -30,6 +35,10 @@ pub fn align(author: [Step], rerun: [Step]) -> List<Pair> {
         any pair in result { pair.author == at and pair.rerun == other }
       }
     }
+  }
+
+  claim if are_in_step(author, rerun) {
+    every at in 0..min(author.size, rerun.size) { result.has(Pair { author: at, rerun: at }) }
   }
 
   (author_marks, rerun_marks) = mark_runs(author, rerun)
@@ -48,6 +57,10 @@ pub fn align(author: [Step], rerun: [Step]) -> List<Pair> {
 
 // A step as numbers that are quick to compare. Equal numbers stand for equal things.
 data Mark { identity: Int, output: Size, look: Size }
+
+spec fn are_marked_alike(author: [Mark], rerun: [Mark]) -> Bool {
+  every at in 0..min(author.size, rerun.size) { author[at] == rerun[at] }
+}
 
 spec fn has_one_identity(author: [Mark], rerun: [Mark], pair: Pair) -> Bool {
   pair.author < author.size
@@ -78,6 +91,8 @@ fn mark_runs(author: [Step], rerun: [Step]) -> (List<Mark>, List<Mark>) {
     }
   }
 
+  claim if are_in_step(author, rerun) { are_marked_alike(result.0, result.1) }
+
   var (author_marks, rerun_marks) = marks_before_ties(author, rerun)
   for at, tie in ties.find(author, rerun) {
     invariant every i, it in author_marks { it.identity >= 0 or it.identity == -1 - i }
@@ -99,6 +114,8 @@ fn marks_before_ties(author: [Step], rerun: [Step]) -> (List<Mark>, List<Mark>) 
       (ours.identity == theirs.identity) == are_namesakes(author[at], rerun[other])
     }
   }
+
+  claim if are_in_step(author, rerun) { are_marked_alike(result.0, result.1) }
 
   identities = ids_by(author, rerun, step => (step.name, step.iteration))
   outputs = ids_by(author, rerun, step => step.output)
@@ -172,6 +189,9 @@ const usual_block_size = 128
 fn pair_in_order(author: [Mark], rerun: [Mark], block_size: Size) -> List<Pair> {
   claim are_disjoint(result)
   claim every pair in result { has_one_identity(author, rerun, pair) }
+  claim if are_marked_alike(author, rerun) {
+    every at in 0..min(author.size, rerun.size) { result.has(Pair { author: at, rerun: at }) }
+  }
 
   // Most runs begin alike, and no other pairs could outweigh these.
   start = author.common_prefix(rerun).size

@@ -1,6 +1,6 @@
 // A rerun set beside the author's run: which steps are partners, and whose results and inputs
 // match.
-import ./alignment { Pair }
+import ./alignment { are_in_step, Pair }
 import ./number { Tolerance }
 import ./run { Run }
 import ./step { Step }
@@ -57,6 +57,12 @@ pub type Comparison {
   // Partners have the same name and iteration.
   claim every at, standing in @author_standings {
     if standing.partner is some(other) { are_namesakes(@author.steps[at], @rerun.steps[other]) }
+  }
+  // If one run is a copy of the other, or of its beginning, each step's partner is its copy.
+  claim if are_in_step(@author.steps, @rerun.steps) {
+    every at in 0..min(@author.steps.size, @rerun.steps.size) {
+      @author_standings[at].partner == at
+    }
   }
   // Steps that their outputs tie together are partners.
   claim every at, standing in @author_standings {
@@ -144,6 +150,10 @@ fn find_partners(author: [Step], rerun: [Step]) -> (List<Size?>, List<Size?>) {
     every other in 0..rerun.size {
       if are_tied(author, at, rerun, other) { partner == other }
     }
+  }
+
+  claim if are_in_step(author, rerun) {
+    every at in 0..min(author.size, rerun.size) { result.0[at] == at }
   }
 
   var author_partners = List<Size?>.filled(author.size, none)

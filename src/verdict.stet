@@ -1,5 +1,5 @@
 // Decides whether a rerun agrees with the author's run.
-import ./alignment { Pair }
+import ./alignment { are_in_step, Pair }
 import ./comparison { Comparison }
 import ./ties { are_tied }
 
@@ -72,6 +72,17 @@ pub fn of(runs: Comparison) -> Verdict {
     }
   }
 
+  // An exact copy of a finished run agrees in full. If either run is just the beginning of the
+  // other, or hasn't ended, the rerun is incomplete.
+  claim if are_in_step(runs.author.steps, runs.rerun.steps) {
+    is_whole = runs.author.steps.size == runs.rerun.steps.size
+    if is_whole and runs.author.is_ended and runs.rerun.is_ended {
+      result is :agrees
+    } else {
+      result is :incomplete
+    }
+  }
+
   // Steps that their outputs tie together are always compared, in whatever order they ran.
   claim every at in 0..runs.author.steps.size {
     every other in 0..runs.rerun.steps.size {
@@ -95,6 +106,10 @@ pub fn of(runs: Comparison) -> Verdict {
 pub fn unchecked_steps(runs: Comparison) -> List<Size> {
   claim if result.is_empty() {
     every at in 0..runs.author.steps.size { not is_lacking(runs, at) }
+  }
+
+  claim every at in result {
+    at < runs.author.steps.size and runs.author_standings[at].partner is none
   }
 
   var is_read = List.filled(runs.author.steps.size, false), unchecked = List<Size>()
@@ -122,6 +137,10 @@ pub fn unchecked_steps(runs: Comparison) -> List<Size> {
 pub fn steps_beyond(runs: Comparison) -> List<Size> {
   claim if result.is_empty() {
     every at in 0..runs.rerun.steps.size { not is_surplus(runs, at) }
+  }
+
+  claim every at in result {
+    at < runs.rerun.steps.size and runs.rerun_standings[at].partner is none
   }
 
   last_paired = runs.rerun_standings.find_last_where(it => it.partner is not none) else -1
