@@ -183,13 +183,10 @@ fn position(runs: Comparison, beginning: Beginning) -> (Int, Int) {
   }
 }
 
-// The steps at which it began: both partners, or the step that has none.
-pub fn Beginning.places(self) -> List<Place> {
+// The step at which it began. For partners, that's the author's.
+pub fn Beginning.place(self) -> Place {
   match self {
-    :changed(pair) | :rerouted(pair) => [
-      Place { side: :author, at: pair.author },
-      Place { side: :rerun, at: pair.rerun },
-    ]
-    :unpaired(place) => [place]
+    :changed(pair) | :rerouted(pair) => Place { side: :author, at: pair.author }
+    :unpaired(place) => place
   }
 }

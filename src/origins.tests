@@ -4,7 +4,7 @@ import ./samples { compare }
 fn beginnings(author: Str, rerun: Str) -> Text {
   runs = compare(author, rerun)
   found = find(runs).map(beginning => {
-    place = beginning.places()[0]
+    place = beginning.place()
     kind = match beginning {
       :changed(_) => "changed"
       :rerouted(_) => "rerouted"

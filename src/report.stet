@@ -172,7 +172,7 @@ fn details(runs: Comparison, kinds: [List<Kind>], beginning: Beginning) -> List<
     :rerouted(pair) => rerouted_lines(runs, pair)
   }
 
-  if beginning is not :rerouted(_) { lines += earlier_lines(runs, beginning.places()[0]) }
+  if beginning is not :rerouted(_) { lines += earlier_lines(runs, beginning.place()) }
   lines += later_lines(runs, kinds, beginning)
   figures = lineage.figures_reached(runs, beginning)
   lines.push("Reaches {figures.size.with_noun("published figure", "published figures")}")

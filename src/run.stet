@@ -15,6 +15,7 @@ pub type Run {
 }
   claim @links.size == @steps.size
   claim every at, links in @links { are_sources(@steps, at, links.sources) }
+  claim are_readers(@links)
 
 // Each source is the last step before `at` whose output has that input's name.
 spec fn are_sources(steps: [Step], at: Int, sources: [Size]) -> Bool {
@@ -29,18 +30,38 @@ spec fn is_latest(steps: [Step], before: Int, name: Label, at: Int) -> Bool {
     and every later in at + 1..before { steps[later].output != name }
 }
 
+// A step's readers are just the steps that have it as a source.
+spec fn are_readers(links: [Links]) -> Bool {
+  every at, it in links {
+    (every reader in it.readers { reader < links.size and links[reader].sources.has(at) })
+      and every source in it.sources { source < links.size and links[source].readers.has(at) }
+  }
+}
+
 pub fn Run.new(take steps: List<Step>, is_ended: Bool) -> Run {
   claim result.is_ended == is_ended
 
   var latest = Map<Label, Size>(), links = List<Links>()
   for at, step in steps {
     invariant every name, maker in latest { is_latest(steps, at, name, maker) }
+    invariant are_readers(links)
 
     sources = step.inputs.map(input => {
       latest.get(input) else panic("a step is saved only if its inputs were made")
     })
 
-    for source in sources { links[source].readers.push(at) }
+    spec before = links
+    for done, source in sources {
+      invariant links.size == at and every i, it in links {
+        it.sources == before[i].sources and every reader: Size {
+          it.readers.has(reader)
+            == (before[i].readers.has(reader) or (reader == at and sources[..done].has(i)))
+        }
+      }
+
+      links[source].readers.push(at)
+    }
+
     links.push(Links { sources, replaces: latest.get(step.output) })
     latest[step.output] = at
   }
