@@ -43,6 +43,18 @@ pub fn between(author: Summary, rerun: Summary, tolerance: Tolerance) -> List<Ch
 // Losing a row changes both digests, and replacing one changes the order's. So only the first of
 // the three that differs says what happened.
 fn row_changes(author: Summary, rerun: Summary) -> List<Change> {
+  claim result.is_empty()
+    == (author.rows == rerun.rows
+      and author.members == rerun.members
+      and author.order == rerun.order)
+  claim every change in result {
+    change.kind is not :noise
+      and (change.kind is :lost_rows)
+        == (author.rows is some(before) and rerun.rows is some(after) and after < before)
+      and (change.kind is not :ordering
+        or (author.rows == rerun.rows and author.members == rerun.members))
+  }
+
   if author.rows != rerun.rows {
     kind: Kind = if (author.rows, rerun.rows) is (some(before), some(after)) and after < before {
       :lost_rows

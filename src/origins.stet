@@ -12,10 +12,18 @@ pub type Beginning =
 spec fn is_sound(runs: Comparison, beginning: Beginning) -> Bool {
   opaque
   match beginning {
-    :changed(pair) => runs.same_inputs(pair) and not runs.same_result(pair.author, pair.rerun)
+    :changed(pair) => are_partners(runs, pair)
+      and runs.same_inputs(pair)
+      and not runs.same_result(pair.author, pair.rerun)
     :unpaired(place) => has_matched_inputs(runs, place)
-    :rerouted(_) => true
+      and runs.standing(place).partner is none
+      and runs.differs_at(place)
+    :rerouted(pair) => are_partners(runs, pair) and not runs.read_alike(pair)
   }
+}
+
+spec fn are_partners(runs: Comparison, pair: Pair) -> Bool {
+  pair.rerun < runs.rerun_standings.size and runs.rerun_standings[pair.rerun].partner == pair.author
 }
 
 // Whether each input of a step matches its counterpart in the other run.

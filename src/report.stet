@@ -120,6 +120,18 @@ fn reprinted(runs: Comparison, figure: Size) -> Text? {
 }
 
 fn fate(runs: Comparison, figure: Size) -> Fate {
+  claim if runs.author_standings[figure].partner is some(partner)
+      and runs.rerun.steps[partner].summary.printed is some(digits) {
+    result
+      == if runs.author.steps[figure].summary.printed == digits {
+        Fate.unchanged
+      } else {
+        Fate.changed
+      }
+  } else {
+    result is :absent
+  }
+
   printed = reprinted(runs, figure) else return :absent
   if runs.author.steps[figure].summary.printed == printed { :unchanged } else { :changed }
 }
