@@ -51,12 +51,37 @@ pub State is saved_state.Stored {
   // This runs after every change, and nothing is saved if a rule is broken.
   fn rules(before: State, after: State, edit tx: saved_state.Tx) {
     steps_are_fixed = after.steps.all_old_rows(before.steps, _ => false)
-    tx.guard_rule("a step is never changed or removed", steps_are_fixed)
+    kept_steps = tx.keeps_rule("a step is never changed or removed", steps_are_fixed)
+    proved require kept_steps
 
     ended_runs_are_fixed = after.runs.all_old_rows(before.runs, header => not header.is_ended)
-    tx.guard_rule("a run never changes once it has ended", ended_runs_are_fixed)
+    kept_ended_runs = tx.keeps_rule("a run never changes once it has ended", ended_runs_are_fixed)
+    proved require kept_ended_runs
+
+    runs_only_grow = after.runs.all_changes(before.runs, (_, was, now) => {
+      earlier = was else return true
+      now is some(later)
+        and later.sender == earlier.sender
+        and later.step_count >= earlier.step_count
+    })
+
+    kept_runs = tx.keeps_rule("a run keeps its sender and its steps", runs_only_grow)
+    proved require kept_runs
+
+    if not tx.skips_proof {
+      proved require if before.is_valid() { after.is_valid() }
+    }
   }
 }
+
+// Whether each run has just the steps that its header counts, so that a comparison misses none.
+spec fn State.is_valid(self) -> Bool {
+  every key: (Name, Name, Int) {
+    (@steps.row(key) is not none) == (1 <= key.2 <= (@runs.row((key.0, key.1))?.step_count else 0))
+  }
+}
+
+pub proof fn new_state_is_valid() { claim State {}.is_valid() }
 
 // ## Studies
 
