@@ -117,6 +117,9 @@ pub fn Comparison.new(
   take rerun: Frozen<Run>,
   take tolerance: Tolerance,
 ) -> Comparison {
+  claim identical(result.author, old author) and identical(result.rerun, old rerun)
+  claim result.tolerance == old tolerance
+
   (author_partners, rerun_partners) = find_partners(author.steps, rerun.steps)
   author_standings = standings(author, author_partners, (at, other) => {
     summary.likeness(author.steps[at].summary, rerun.steps[other].summary, tolerance)

@@ -17,6 +17,12 @@ const comparison_queue_timeout = 2m
 
 // Returns the reply.
 pub fn run(_editor: Editor, command: EditorCommand) -> Text {
+  // A reply is about the run that was asked for.
+  claim before with_comparison(_, study, run, _) {
+    (command is :report(key, _) and key == (study, run))
+      or (command is :list_runs(name) and name == study)
+  }
+
   match command {
     :add_study(study, tolerance) => change(state => state.add_study(study, tolerance))
     :set_tolerance(study, tolerance) => change(state => state.set_tolerance(study, tolerance))
@@ -76,6 +82,10 @@ fn with_comparison<T: Copy + Owned>(
   run: Name,
   describe: pure fn(Comparison) -> T uses nothing,
 ) -> T {
+  claim before Comparison.new(author, rerun, tolerance) {
+    snapshot.has_runs((study, run), author, rerun, tolerance)
+  }
+
   description = slots.run_when_free(
     "comparisons",
     () => max_comparisons_at_once,

@@ -10,8 +10,13 @@ import server/listener
 import server/saved_state
 import server/saved_state_disk
 import ./access
+import ./comparison
+import ./editors
 import ./state { database }
 import ./talk
+
+// Every comparison is of saved runs, by the claim on this function.
+claim never uses comparison.Comparison.new except [editors.with_comparison]
 
 data Options is cli.Cli {
   listen: net.Address,  // where scripts and editors connect

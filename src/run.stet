@@ -39,7 +39,7 @@ spec fn are_readers(links: [Links]) -> Bool {
 }
 
 pub fn Run.new(take steps: List<Step>, is_ended: Bool) -> Run {
-  claim result.is_ended == is_ended
+  claim identical(result.steps, old steps) and result.is_ended == is_ended
 
   var latest = Map<Label, Size>(), links = List<Links>()
   for at, step in steps {
