@@ -1,29 +1,51 @@
 // Carries out the commands of the scripts that send runs.
 import server/rules
+import server/saved_state
 import ./access { Runner }
 import ./protocol { RunnerCommand }
 import ./refusal { Refusal }
-import ./state { database, RunKey }
+import ./state { database, RunKey, State }
 
 // Returns the reply. `current` is the run that this connection is sending.
 pub fn run(runner: Runner, edit current: RunKey?, command: RunnerCommand) -> Text {
-  match command {
-    :open_run(key) => {
-      step_count = database.change(rules.no_caller(), (state, _) => state.open_run(runner, key))
-      current = key
-      "OK {step_count}"
-    }
-    :add_step(number, step, size) => {
-      key = required(current)
-      database.change(rules.no_caller(), (state, _) => {
-        state.add_step(runner, key, number, step, size)
-      })
+  // A runner is told only what `apply` replied, and only once its change is on disk.
+  claim if succeeds {
+    any saved_state.Database<State>.change<Text>(_, _) returned reply { reply == result }
+  }
 
+  key = if command is :open_run(opened) { opened } else { required(current) }
+  reply = database.change(rules.no_caller(), (state, _) => apply(edit state, runner, key, command))
+  current = key
+  reply
+}
+
+fn apply(edit state: State, runner: Runner, key: RunKey, command: RunnerCommand) -> Text {
+  // A runner changes just one run, and never one that someone else began.
+  claim state.differs_only_in(old state, key)
+  claim if succeeds { state.saved_header(key)?.sender == runner.name }
+  claim if (old state).saved_header(key) is some(header) and header.sender != runner.name {
+    fails and identical(state, old state)
+  }
+
+  // What's confirmed is saved, and only END ends a run.
+  claim if succeeds and command is :add_step(number, step, _) {
+    state.saved_step(key, number) == step
+  }
+
+  claim if succeeds and command is :end_run(step_count) {
+    state.has_ended(key) and state.saved_header(key)?.step_count == step_count
+  }
+
+  claim command is :end_run(_) or state.has_ended(key) == (old state).has_ended(key)
+
+  match command {
+    :open_run(_) => "OK {state.open_run(runner, key)}"
+    :add_step(number, step, size) => {
+      state.add_step(runner, key, number, step, size)
       "OK {number}"
     }
     :end_run(step_count) => {
-      key = required(current)
-      database.change(rules.no_caller(), (state, _) => state.end_run(runner, key, step_count))
+      state.end_run(runner, key, step_count)
       "OK"
     }
   }

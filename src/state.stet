@@ -113,6 +113,26 @@ pub fn State.all_studies(self) -> List<(Name, Study)> { @studies.all().to_list()
 
 // ## Runs
 
+pub spec fn State.saved_header(self, key: RunKey) -> RunHeader? { @runs.row(key) }
+
+pub spec fn State.saved_step(self, key: RunKey, number: Size) -> Step? {
+  @steps.row((key.0, key.1, number))
+}
+
+pub spec fn State.has_ended(self, key: RunKey) -> Bool { @runs.row(key)?.is_ended == true }
+
+// Whether the studies, and every run but this one, are as they were.
+pub spec fn State.differs_only_in(self, before: State, key: RunKey) -> Bool {
+  identical(@studies, before.studies)
+    and (every it: RunKey { it == key or identical(@runs.row(it), before.runs.row(it)) })
+    and (every it: (Name, Name, Int) {
+      (it.0, it.1) == key or identical(@steps.row(it), before.steps.row(it))
+    })
+    and every it: (Name, Name, Text) {
+      (it.0, it.1) == key or identical(@outputs.row(it), before.outputs.row(it))
+    }
+}
+
 pub fn State.header(self, key: RunKey) -> RunHeader {
   @runs.get(key) else fail Refusal(:missing, "there is no run {key.1} of {key.0}")
 }
@@ -186,6 +206,17 @@ pub fn State.add_step(
   step: Step,
   size: Size,
 ) {
+  // The sender's next step is accepted, if there's room and its inputs were made.
+  claim if (old self).is_valid() and (old @runs).row(key) is some(header) {
+    is_next = not header.is_ended and number == header.step_count + 1
+    has_room = number <= max_steps and header.size + size <= max_run_size
+    has_inputs = every input in step.inputs {
+      (old @outputs).row((key.0, key.1, input)) is not none
+    }
+
+    if header.sender == runner.name and is_next and has_room and has_inputs { succeeds }
+  }
+
   header = @own_header(runner, key)
   (study, run) = key
   if @steps.get((study, run, number)) is some(saved) {
@@ -222,6 +253,11 @@ pub fn State.add_step(
 
 // The script says how many steps it sent, so that a run which lost one can't pass for complete.
 pub fn State.end_run(edit self, runner: Runner, key: RunKey, step_count: Size) {
+  claim succeeds
+    == ((old @runs).row(key) is some(header)
+      and header.sender == runner.name
+      and 1 <= step_count == header.step_count)
+
   header = @own_header(runner, key)
   if step_count != header.step_count {
     fail Refusal(:order, "{header.step_count} steps are saved, and not {step_count}")
