@@ -22,6 +22,15 @@ pub type Role = editor | runner
 pub type Caller { pub readonly role: Role, pub readonly name: Text }
 
 pub fn sign_in(socket: net.Conn, tokens: Tokens, role: Role, token: Str) -> Caller {
+  // The token was found in the list for that role, under the caller's name.
+  claim if succeeds {
+    result.role == role and any auth_throttle.verify_token_text(_, checked, list) returned outcome {
+      checked == token
+        and identical(list, if role is :editor { tokens.editors } else { tokens.runners })
+        and outcome == :valid(result.name)
+    }
+  }
+
   accepted = match role {
     :editor => tokens.editors
     :runner => tokens.runners

@@ -12,8 +12,13 @@ import server/saved_state_disk
 import ./access
 import ./comparison
 import ./editors
+import ./runners
 import ./state { database }
 import ./talk
+
+// Nothing else reads or changes the saved state.
+claim never uses saved_state.Database.state except [editors.run]
+claim never uses saved_state.Database.change except [editors.change, runners.run]
 
 // Every comparison is of saved runs, by the claim on this function.
 claim never uses comparison.Comparison.new except [editors.with_comparison]

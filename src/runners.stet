@@ -9,8 +9,15 @@ import ./state { database, RunKey, State }
 // Returns the reply. `current` is the run that this connection is sending.
 pub fn run(runner: Runner, edit current: RunKey?, command: RunnerCommand) -> Text {
   // A runner is told only what `apply` replied, and only once its change is on disk.
+  claim never uses saved_state.Store except [saved_state.Database.change]
   claim if succeeds {
     any saved_state.Database<State>.change<Text>(_, _) returned reply { reply == result }
+  }
+
+  claim before apply(_, who, key, what) {
+    who.name == runner.name
+      and identical(what, command)
+      and if command is :open_run(opened) { key == opened } else { old current == key }
   }
 
   key = if command is :open_run(opened) { opened } else { required(current) }

@@ -3,6 +3,7 @@ import error
 import net
 import tasks
 import server/listener
+import server/saved_state
 import ./access { Caller }
 import ./editors
 import ./protocol { Request }
@@ -24,6 +25,18 @@ pub const options: listener.Options = listener.Options {
 }
 
 pub fn handle_connection(edit connection: listener.Connection, tokens: access.Tokens) {
+  // The store is reached only for someone who signed in on this connection, and in that role.
+  claim never uses saved_state.Store except [editors.run, runners.run]
+  claim before editors.run(_, _) {
+    any access.sign_in(_, _, _, _) returned caller { caller.role is :editor }
+  }
+
+  claim before runners.run(runner, _, _) {
+    any access.sign_in(_, _, _, _) returned caller {
+      caller.role is :runner and caller.name == runner.name
+    }
+  }
+
   caller = sign_in(edit connection, tokens) catch Refusal(refusal) {
     return refuse(edit connection, refusal)
   }
