@@ -59,3 +59,27 @@ fn apply(edit state: State, runner: Runner, key: RunKey, command: RunnerCommand)
 }
 
 fn required(current: RunKey?) -> RunKey { current else fail Refusal(:order, "send RUN first") }
+
+// ## What a runner can't learn
+
+// Whatever is in other runners' steps, a runner's command gets the same reply or the same refusal.
+// Nothing calls this, but it's proved.
+pub fn keeps_results_secret(
+  edit one: State,
+  edit other: State,
+  runner: Runner,
+  key: RunKey,
+  command: RunnerCommand,
+) -> ProofOnly<Bool> fails nothing {
+  claim result
+
+  spec are_alike = one.is_alike_for(runner, other)
+  is_same = outcome(edit one, runner, key, command) == outcome(edit other, runner, key, command)
+  proof_only(is_same or not are_alike)
+}
+
+type Outcome = replied(Text) | refused(Refusal)
+
+fn outcome(edit state: State, runner: Runner, key: RunKey, command: RunnerCommand) -> Outcome {
+  :replied(apply(edit state, runner, key, command) catch refusal { return :refused(refusal) })
+}

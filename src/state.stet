@@ -7,6 +7,7 @@ import ./number { Tolerance }
 import ./refusal { Refusal }
 import ./run { Run }
 import ./step { Step }
+import ./summary { Label }
 
 const max_studies = 100_000
 const max_runs = 100  // For each runner, in each study.
@@ -121,16 +122,29 @@ pub spec fn State.saved_step(self, key: RunKey, number: Size) -> Step? {
 
 pub spec fn State.has_ended(self, key: RunKey) -> Bool { @runs.row(key)?.is_ended == true }
 
+spec fn State.has_same_steps(self, other: State, key: RunKey) -> Bool {
+  (study, run) = key
+  (every n: Int {
+    identical(@steps.row((study, run, n)), other.steps.row((study, run, n)))
+  }) and every name: Text { @has_output(key, name) == other.has_output(key, name) }
+}
+
+spec fn State.has_output(self, key: RunKey, name: Text) -> Bool {
+  @outputs.row((key.0, key.1, name)) is not none
+}
+
 // Whether the studies, and every run but this one, are as they were.
 pub spec fn State.differs_only_in(self, before: State, key: RunKey) -> Bool {
-  identical(@studies, before.studies)
-    and (every it: RunKey { it == key or identical(@runs.row(it), before.runs.row(it)) })
-    and (every it: (Name, Name, Int) {
-      (it.0, it.1) == key or identical(@steps.row(it), before.steps.row(it))
-    })
-    and every it: (Name, Name, Text) {
-      (it.0, it.1) == key or identical(@outputs.row(it), before.outputs.row(it))
-    }
+  identical(@studies, before.studies) and every it: RunKey {
+    it == key or (@runs.row(it) == before.runs.row(it) and @has_same_steps(before, it))
+  }
+}
+
+// Whether two states differ only in the steps that other runners sent.
+pub spec fn State.is_alike_for(self, runner: Runner, other: State) -> Bool {
+  identical(@studies, other.studies) and identical(@runs, other.runs) and every key: RunKey {
+    @runs.row(key)?.sender != runner.name or @has_same_steps(other, key)
+  }
 }
 
 pub fn State.header(self, key: RunKey) -> RunHeader {
@@ -210,10 +224,7 @@ pub fn State.add_step(
   claim if (old self).is_valid() and (old @runs).row(key) is some(header) {
     is_next = not header.is_ended and number == header.step_count + 1
     has_room = number <= max_steps and header.size + size <= max_run_size
-    has_inputs = every input in step.inputs {
-      (old @outputs).row((key.0, key.1, input)) is not none
-    }
-
+    has_inputs = every input in step.inputs { (old self).has_output(key, input) }
     if header.sender == runner.name and is_next and has_room and has_inputs { succeeds }
   }
 
@@ -240,15 +251,24 @@ pub fn State.add_step(
     fail Refusal(:full, "a run may have {max_run_size} bytes of steps")
   }
 
-  for input in step.inputs {
-    if not @outputs.has((study, run, input)) {
-      fail Refusal(:missing, "no earlier step made the input {json.quote(input)}")
-    }
+  if @first_missing(key, step.inputs) is some(input) {
+    fail Refusal(:missing, "no earlier step made the input {json.quote(input)}")
   }
 
   @steps.insert((study, run, number), step)
   @outputs.put((study, run, step.output), Output {})
   @runs.put(key, RunHeader { ..header, step_count: number, size: header.size + size })
+}
+
+// Returns the first of the inputs that none of the run's steps made.
+fn State.first_missing(self, key: RunKey, inputs: [Label]) -> Label? {
+  claim result == inputs.first_where(input => not @has_output(key, input))
+
+  for input in inputs {
+    if not @outputs.has((key.0, key.1, input)) { return input }
+  }
+
+  none
 }
 
 // The script says how many steps it sent, so that a run which lost one can't pass for complete.
