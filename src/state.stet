@@ -86,7 +86,18 @@ pub proof fn new_state_is_valid() { claim State {}.is_valid() }
 
 // ## Studies
 
+// Whether the study is now as given, and all else is as it was.
+spec fn State.has_only_set(self, before: State, name: Name, study: Study) -> Bool {
+  @studies.row(name) == study
+    and @studies.differs_only_at(before.studies, name)
+    and identical(self, State { ..before, studies: @studies })
+}
+
 pub fn State.add_study(edit self, name: Name, tolerance: Tolerance) {
+  claim if succeeds {
+    (old @studies).row(name) is none and @has_only_set(old self, name, Study { tolerance })
+  }
+
   if @studies.has(name) { fail Refusal(:exists, "there is already a study {name}") }
   if @studies.size() >= max_studies { fail Refusal(:full, "there are {max_studies} studies") }
   @studies.insert(name, Study { tolerance })
@@ -97,10 +108,23 @@ pub fn State.study(self, name: Name) -> Study {
 }
 
 pub fn State.set_tolerance(edit self, name: Name, tolerance: Tolerance) {
+  claim if (old @studies).row(name) is some(was) {
+    succeeds and @has_only_set(old self, name, Study { tolerance, author_run: was.author_run })
+  } else {
+    fails
+  }
+
   @studies.put(name, Study { ..@study(name), tolerance })
 }
 
 pub fn State.set_author(edit self, key: RunKey) {
+  claim if (old @studies).row(key.0) is some(was) and (old @runs).row(key) is not none {
+    succeeds
+      and @has_only_set(old self, key.0, Study { tolerance: was.tolerance, author_run: key.1 })
+  } else {
+    fails
+  }
+
   (name, run) = key
   _ = @header(key)
   @studies.put(name, Study { ..@study(name), author_run: run })
