@@ -45,12 +45,8 @@ pub type Comparison {
       == (standing.counterpart is some(other)
         and steps_match(@author, other, @rerun, at, @tolerance))
   }
-  claim every standing in @author_standings {
-    standing.partner is none or standing.counterpart == standing.partner
-  }
-  claim every standing in @rerun_standings {
-    standing.partner is none or standing.counterpart == standing.partner
-  }
+  claim are_counterparts(@author, @author_standings)
+  claim are_counterparts(@rerun, @rerun_standings)
   // No step has two partners: a step's partner has that step as its own.
   claim are_returned(@author_standings, @rerun_standings)
   claim are_returned(@rerun_standings, @author_standings)
@@ -70,6 +66,20 @@ pub type Comparison {
       if are_tied(@author.steps, at, @rerun.steps, other) { standing.partner == other }
     }
   }
+
+spec fn are_counterparts(run: Run, standings: [Standing]) -> Bool {
+  standings.size <= run.links.size and every at, standing in standings {
+    if standing.partner is not none {
+      standing.counterpart == standing.partner
+    } else if run.links[at].replaces is some(replaced) {
+      standing.counterpart == standings[replaced].counterpart
+    } else if run.links[at].sources is [first, ..] {
+      standing.counterpart == standings[first].counterpart
+    } else {
+      standing.counterpart is none
+    }
+  }
+}
 
 spec fn are_returned(ours: [Standing], theirs: [Standing]) -> Bool {
   every at, standing in ours {
@@ -179,6 +189,7 @@ fn find_partners(author: [Step], rerun: [Step]) -> (List<Size?>, List<Size?>) {
 fn standings(run: Run, partners: [Size?], compare: fn(Size, Size) -> Likeness) -> List<Standing> {
   claim result.size == partners.size
   claim every at, standing in result { standing.partner == partners[at] }
+  claim are_counterparts(run, result)
 
   var found = List<Standing>()
   for at, partner in partners {

@@ -16,6 +16,7 @@ pub type Run {
   claim @links.size == @steps.size
   claim every at, links in @links { are_sources(@steps, at, links.sources) }
   claim are_readers(@links)
+  claim every at, links in @links { is_replaced(@steps, at, links.replaces) }
 
 // Each source is the last step before `at` whose output has that input's name.
 spec fn are_sources(steps: [Step], at: Int, sources: [Size]) -> Bool {
@@ -28,6 +29,14 @@ spec fn is_latest(steps: [Step], before: Int, name: Label, at: Int) -> Bool {
   0 <= at < before <= steps.size
     and steps[at].output == name
     and every later in at + 1..before { steps[later].output != name }
+}
+
+// Whether `replaced` is the last step before `at` with the same output, or none if there isn't one.
+spec fn is_replaced(steps: [Step], at: Int, replaced: Size?) -> Bool {
+  0 <= at < steps.size and match replaced {
+    some(earlier) => is_latest(steps, at, steps[at].output, earlier)
+    none => every earlier in 0..at { steps[earlier].output != steps[at].output }
+  }
 }
 
 // A step's readers are just the steps that have it as a source.
@@ -44,7 +53,9 @@ pub fn Run.new(take steps: List<Step>, is_ended: Bool) -> Run {
   var latest = Map<Label, Size>(), links = List<Links>()
   for at, step in steps {
     invariant every name, maker in latest { is_latest(steps, at, name, maker) }
+    invariant every earlier in 0..at { latest.has(steps[earlier].output) }
     invariant are_readers(links)
+    invariant every i, it in links { is_replaced(steps, i, it.replaces) }
 
     sources = step.inputs.map(input => {
       latest.get(input) else panic("a step is saved only if its inputs were made")
@@ -53,10 +64,12 @@ pub fn Run.new(take steps: List<Step>, is_ended: Bool) -> Run {
     spec before = links
     for done, source in sources {
       invariant links.size == at and every i, it in links {
-        it.sources == before[i].sources and every reader: Size {
-          it.readers.has(reader)
-            == (before[i].readers.has(reader) or (reader == at and sources[..done].has(i)))
-        }
+        it.sources == before[i].sources
+          and it.replaces == before[i].replaces
+          and every reader: Size {
+            it.readers.has(reader)
+              == (before[i].readers.has(reader) or (reader == at and sources[..done].has(i)))
+          }
       }
 
       links[source].readers.push(at)

@@ -19,10 +19,11 @@ spec fn is_reproduced(runs: Comparison, at: Int) -> Bool {
 spec fn is_lacking(runs: Comparison, at: Int) -> Bool {
   0 <= at < runs.author.steps.size
     and runs.author_standings[at].partner is none
-    and (at == runs.author.steps.size - 1 or runs.author.steps[at].summary.printed is not none)
+    and (runs.author.links[at].readers.is_empty()
+      or runs.author.steps[at].summary.printed is not none)
 }
 
-// The same, for a step of the rerun that the author's run doesn't have.
+// Whether a step is the rerun's last or one of its figures, and the author's run doesn't have it.
 spec fn is_surplus(runs: Comparison, at: Int) -> Bool {
   0 <= at < runs.rerun.steps.size
     and runs.rerun_standings[at].partner is none
@@ -36,7 +37,15 @@ pub fn of(runs: Comparison) -> Verdict {
     is_reproduced(runs, runs.author.steps.size - 1)
   }
 
-  // That goes for the author's run too: it has the rerun's last step, and each of its figures.
+  // The rerun may lack a step only if that isn't where one of the author's branches ends.
+  claim if result is :agrees {
+    every at, standing in runs.author_standings {
+      standing.partner is not none or not runs.author.links[at].readers.is_empty()
+    }
+  }
+
+  // Nor may the author's run have ended early: it has the rerun's last step, and each of its
+  // figures.
   claim if result is :agrees {
     every at in 0..runs.rerun.steps.size { not is_surplus(runs, at) }
   }
@@ -114,9 +123,7 @@ pub fn unchecked_steps(runs: Comparison) -> List<Size> {
 
   var is_read = List.filled(runs.author.steps.size, false), unchecked = List<Size>()
   for at, step in reverse runs.author.steps {
-    invariant if at == is_read.size {
-      every flag in is_read { not flag }
-    }
+    invariant every i, flag in is_read { not flag or not runs.author.links[i].readers.is_empty() }
 
     invariant if unchecked.is_empty() {
       every done in at..is_read.size { not is_lacking(runs, done) }
