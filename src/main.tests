@@ -316,3 +316,139 @@ test "editors who read while a script sends never see it agree too soon" {
     }
   })
 }
+
+test "a rerun doesn't agree with an author's run that said END too soon" {
+  with_study(() => {
+    send_run("ann", "original", [load])
+    send_run("bo", "linux", [load, clean, table_one])
+    expect send("editor", "AUTHOR wages original") == "OK"
+    expect send("editor", "RUNS wages").contains(`linux (from "bo", 3 steps, ended): incomplete`)
+    expect send("editor", "REPORT wages linux").ends_with("0 not produced, 1 only the rerun's")
+  })
+}
+
+test "when two runners begin the same run at once, only one can add to it" {
+  with_study(() => {
+    names = ["ann", "bo"]
+    for name in names { sign_in_runner(name, name) }
+    replies =
+      simulate(only: [], () => tasks.map(names, name => send(name, "RUN wages x\nSTEP 1 {load}")))
+    expect replies.sorted() == ["ERR denied x is another runner's run", "OK 0\nOK 1"]
+
+    winner = if replies[0].starts_with("OK") { "ann" } else { "bo" }
+    expect send("editor", "RUNS wages").contains("x (from \"{winner}\", 1 step, not ended)")
+  })
+}
+
+// ## Against a plain model
+
+type Sender = ann | bo
+type RunName = a | ab  // One begins the other, as do the keys under which their steps are saved.
+type Value = Int where 1 <= it <= 2
+type Sent = next_step(Value) | first_step(Value) | end
+type Action = script(Sender, RunName, Sent) | mark_author(RunName) | tolerate(Bool) | lose_power
+type Actions = List<Action> where it.size <= 12
+
+data ModelRun { sender: Sender, values: List<Value>, is_ended: Bool = false }
+data Model { runs: List<ModelRun>, author: RunName = :a, is_tolerant: Bool = false }
+
+fn step_line(number: Int, value: Value) -> Text {
+  "STEP {number} \{\"name\":\"s{number}\",\"decimals\":\{\"b\":{value}}}"
+}
+
+// Returns the request, and the replies that it and the RUN before it should get.
+fn ModelRun.receive(edit self, sent: Sent) -> (Text, Text) {
+  count = @values.size
+  (request, reply): (Text, Text) = match sent {
+    :next_step(value) if @is_ended =>
+      (step_line(count + 1, value), "ERR conflict the run ended at step {count}")
+    :next_step(value) => {
+      @values.push(value)
+      (step_line(count + 1, value), "OK {count + 1}")
+    }
+    :first_step(value) if value == @values[0] => (step_line(1, value), "OK 1")
+    :first_step(value) => (step_line(1, value), "ERR conflict step 1 was saved with other contents")
+    :end => {
+      @is_ended = true
+      ("END {count}", "OK")
+    }
+  }
+
+  (request, "OK {count}\n{reply}")
+}
+
+// The tolerant bound is half of the author's value, so it allows 2 -> 1 but not 1 -> 2.
+fn Model.verdict(self, name: RunName) -> Text {
+  if name == @author { return "the author's run" }
+  (author, rerun) = (@runs[Int(@author)], @runs[Int(name)])
+  for at, expected in author.values {
+    actual = rerun.values.get(at) else break
+    if actual > expected or (actual < expected and not @is_tolerant) { return "differs" }
+  }
+
+  is_whole = author.is_ended and rerun.is_ended and author.values.size == rerun.values.size
+  if is_whole { "agrees in full" } else { "incomplete" }
+}
+
+fn Model.expect_listed(self) {
+  lines = send("editor", "RUNS wages").lines().map(line => Text(line))
+  for name in RunName.all {
+    run = @runs[Int(name)]
+    steps = run.values.size.with_noun("step", "steps")
+    progress = if run.is_ended { "ended" } else { "not ended" }
+    expect lines[Int(name) + 1].cut_text(", first by").0
+      == "{name.name} (from \"{run.sender.name}\", {steps}, {progress}): {@verdict(name)}"
+  }
+}
+
+fn Model.act(edit self, action: Action) {
+  match action {
+    :script(sender, name, sent) => {
+      var run = copy @runs[Int(name)]
+      (request, replies) = run.receive(sent)
+      sign_in_runner("script", sender.name)
+      found = send("script", "RUN wages {name.name}\n{request}")
+      close("script")
+      if sender == run.sender {
+        expect found == replies
+        @runs[Int(name)] = run
+      } else {
+        expect found == "ERR denied {name.name} is another runner's run"
+      }
+    }
+    :mark_author(name) => {
+      expect send("editor", "AUTHOR wages {name.name}") == "OK"
+      @author = name
+    }
+    :tolerate(is_tolerant) => {
+      expect send("editor", "TOLERANCE wages 0 {if is_tolerant { "0.5" } else { "0" }}") == "OK"
+      @is_tolerant = is_tolerant
+    }
+    :lose_power => {
+      power_loss()
+      start([])
+      close("editor")
+      sign_in_editor("editor")
+    }
+  }
+}
+
+test "the server agrees with a plain list of runs" (first: (Value, Value), actions: Actions) {
+  with_study(() => {
+    expect open_run("a", "ann", "a") == "OK 0" and send("a", step_line(1, first.0)) == "OK 1"
+    expect open_run("ab", "bo", "ab") == "OK 0" and send("ab", step_line(1, first.1)) == "OK 1"
+    var model = Model {
+      runs: [
+        ModelRun { sender: :ann, values: [first.0] },
+        ModelRun { sender: :bo, values: [first.1] },
+      ],
+    }
+
+    endings: List<Action> = [:script(:ann, :a, :end), :script(:bo, :ab, :end)]
+    model.act(:mark_author(:a))
+    for action in actions + endings {
+      model.act(action)
+      model.expect_listed()
+    }
+  })
+}
