@@ -52,6 +52,16 @@ test "nothing runs without a token of the right kind" {
   })
 }
 
+test "the server doesn't start if a runner's token is also an editor's" {
+  settings = [
+    "EDITOR_TOKENS=eve:token-of-eve-0123456789", "RUNNER_TOKENS=ann:token-of-eve-0123456789",
+  ]
+  scenarios.run(main, autostart: false, settings: settings, () => {
+    ended = scenarios.run_command("--listen 127.0.0.1:8090")
+    expect ended.exit_code == 2 and ended.stderr.contains("have a token in common")
+  })
+}
+
 test "a stranger can't stay silent for long, but someone who has signed in can" {
   with_server(() => {
     sign_in_editor("editor")
@@ -125,6 +135,15 @@ test "steps have to come in order, and read only what earlier steps made" {
     expect send("script", "STEP {each(0, 2)} {load}") == "ERR order the next step is 1"
     expect send("script", "STEP 1 {clean}") == `ERR missing no earlier step made the input "load"`
     expect send("script", "STEP 1 {load}\nSTEP 2 {clean}\nEND 2") == "OK 1\nOK 2\nOK"
+  })
+}
+
+test "an input goes by the name of a result of the same run" {
+  with_study(() => {
+    send_steps("ann", "mac", [load])
+    send_steps("ann", "linux", [`{"name":"load","output":"raw","rows":100}`])
+    expect send("linux", "STEP 2 {clean}") == `ERR missing no earlier step made the input "load"`
+    expect send("linux", "STEP 2 {clean.replace("load", "raw")}") == "OK 2"
   })
 }
 
@@ -247,6 +266,29 @@ test "an editor reads where each rerun parted, even after a power failure" {
           lost rows: rows 90 -> 88
         Reaches 1 published figure
           step 3 "Table 1": printed digits change, "0.12" -> "0.13"
+      """
+  })
+}
+
+test "each study has its own runs, author and tolerance" {
+  with_author_run(() => {
+    send_run("bo", "linux", [load, clean, table_one])
+    expect send("editor", "STUDY wages2 1 0") == "OK"
+    for run, b in Map.of_pairs([("linux", 1), ("mac", 2)]) {
+      step = "\{\"name\":\"fit\",\"decimals\":\{\"b\":{b}}}"
+      expect send("original", "RUN wages2 {run}\nSTEP 1 {step}\nEND 1") == "OK 0\nOK 1\nOK"
+    }
+
+    expect send("editor", "AUTHOR wages2 linux") == "OK"
+    expect send("editor", "RUNS wages2") == """
+      OK 2
+      linux (from "ann", 1 step, ended): the author's run
+      mac (from "ann", 1 step, ended): agrees in full
+      """
+    expect send("editor", "RUNS wages") == """
+      OK 2
+      linux (from "bo", 3 steps, ended): agrees in full
+      original (from "ann", 3 steps, ended): the author's run
       """
   })
 }

@@ -30,6 +30,14 @@ test "independent differences each have an origin, in the author's order" {
   expect beginnings(author, "b rows=2; a rows=2; join(a,b) rows=4") == "changed a 1, changed b 2"
 }
 
+test "no kind of beginning hides another" {
+  author = "a rows=1; b rows=9; trim(b)>b rows=8; c rows=9; x(b) rows=1; y(c) rows=1; z(b) rows=1"
+  rerun = "a rows=2; b rows=9; c rows=9; drop(c)>c rows=7; x(b) rows=1; y(c) rows=1; z rows=1"
+  expect beginnings(author, rerun) == "changed a 1, missing trim 3, extra drop 4"
+  expect beginnings("{author}; w(x) rows=1", "{rerun}; w rows=1")
+    == "changed a 1, missing trim 3, extra drop 4, rerouted w 8"
+}
+
 test "noise isn't a difference until a step takes it past the tolerance" {
   author = "load mean=1; scale(load) mean=1; invert(scale) mean=5"
   rerun = "load mean=1.001; scale(load) mean=1.002; invert(scale) mean=6"

@@ -47,6 +47,15 @@ test "a rerun that was cut off says so" {
     """
 }
 
+test "an author's run that was cut off says so, and each of its figures is counted" {
+  expect report("t1 printed=1; t2 printed=2…", "t1 printed=1; t2 printed=2") == """
+    Verdict: incomplete
+    The author's run ended early or is still going, after 2 steps
+    Steps: 2 paired, 0 only the author's, 0 only the rerun's
+    Figures: 0 printed differently, 2 printed the same, 0 not produced
+    """
+}
+
 test "an author's run that stopped short leaves the rerun's figure unchecked" {
   expect report("load rows=100", "load rows=100; fit(load) mean=1; t1(fit) printed=1.0") == """
     Verdict: incomplete

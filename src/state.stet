@@ -252,6 +252,16 @@ pub fn State.add_step(
     if header.sender == runner.name and is_next and has_room and has_inputs { succeeds }
   }
 
+  // A new step counts against the run's quota, and adds just its own result to what can be read.
+  claim if succeeds and (old self).saved_step(key, number) is none {
+    (old @runs).row(key) is some(was)
+      and @runs.row(key)?.size == was.size + size
+      and (every input in step.inputs { (old self).has_output(key, input) })
+      and every name: Text {
+        @has_output(key, name) == (name == step.output or (old self).has_output(key, name))
+      }
+  }
+
   header = @own_header(runner, key)
   (study, run) = key
   if @steps.get((study, run, number)) is some(saved) {
