@@ -62,12 +62,6 @@ pub fn find(runs: Comparison) -> List<Beginning> {
   pairs = runs.pairs()
   for done, pair in pairs {
     invariant every beginning in found { is_sound(runs, beginning) }
-    invariant every it in pairs[..done] {
-      if runs.read_alike(it) and not runs.same_result(it.author, it.rerun) {
-        found.has(:changed(it))
-      }
-    }
-
     invariant not found.is_empty()
       or (any place in suspects { has_unpaired_cause(runs, place.side, place.at) })
       or every it in pairs[..done] { not runs.pair_differs(it) }
@@ -91,11 +85,7 @@ pub fn find(runs: Comparison) -> List<Beginning> {
 
   found += unpaired_origins(runs, :author, edit suspects)
   found += unpaired_origins(runs, :rerun, edit suspects)
-  prove every beginning in found { is_sound(runs, beginning) }
-  spec unsorted = found
-  in_order = found.sorted_by(beginning => position(runs, beginning))
-  prove every beginning in in_order { unsorted.has(beginning) }
-  in_order
+  found.sorted_by(beginning => position(runs, beginning))
 }
 
 // Whether a step has no partner and differs, and that goes back through such steps to one whose

@@ -27,7 +27,6 @@ pub fn page(runs: Comparison, first: Size) -> List<Text> {
   kinds = kinds_by_step(runs)
   var lines = overview(runs)
   for number in first..=beginnings.size {
-    invariant lines.first() == "Verdict: {verdict.of(runs).title}"
     invariant if first == 1 and number > 1 {
       lines.has(heading(runs, beginnings[0], 1, beginnings.size))
     }

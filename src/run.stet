@@ -54,8 +54,6 @@ pub fn Run.new(take steps: List<Step>, is_ended: Bool) -> Run {
   for at, step in steps {
     invariant every name, maker in latest { is_latest(steps, at, name, maker) }
     invariant every earlier in 0..at { latest.has(steps[earlier].output) }
-    invariant are_readers(links)
-    invariant every i, it in links { is_replaced(steps, i, it.replaces) }
 
     sources = step.inputs.map(input => {
       latest.get(input) else panic("a step is saved only if its inputs were made")

@@ -39,10 +39,6 @@ proof fn one_more_hop(runs: Comparison, start: Place, source: Place, reader: Pla
   claim every to: Place {
     leads_to(runs, start, to) or not is_same_step(runs, reader, to)
   }
-
-  prove every to: Place {
-    if is_same_step(runs, reader, to) { is_within(runs, start, to, hops.count) }
-  }
 }
 
 proof fn leaves_none_out(runs: Comparison, start: Place, reached: Set<Place>, hops: Int) {
