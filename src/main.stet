@@ -16,7 +16,7 @@ import ./runners
 import ./state { database }
 import ./talk
 
-// Nothing else reads or changes the saved state.
+// Only the editors' and the runners' commands take a snapshot of the saved state, or change it.
 claim never uses saved_state.Database.state except [editors.run]
 claim never uses saved_state.Database.change except [editors.change, runners.run]
 

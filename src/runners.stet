@@ -14,6 +14,10 @@ pub fn run(runner: Runner, edit current: RunKey?, command: RunnerCommand) -> Tex
     any saved_state.Database<State>.change<Text>(_, _) returned reply { reply == result }
   }
 
+  claim if succeeds {
+    any apply(_, _, _, _) returned reply { reply == result }
+  }
+
   claim before apply(_, who, key, what) {
     who.name == runner.name
       and identical(what, command)

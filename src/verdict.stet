@@ -37,7 +37,7 @@ pub fn of(runs: Comparison) -> Verdict {
     is_reproduced(runs, runs.author.steps.size - 1)
   }
 
-  // The rerun may lack a step only if that isn't where one of the author's branches ends.
+  // The rerun has each of the author's steps whose result nothing reads.
   claim if result is :agrees {
     every at, standing in runs.author_standings {
       standing.partner is not none or not runs.author.links[at].readers.is_empty()
@@ -67,7 +67,7 @@ pub fn of(runs: Comparison) -> Verdict {
     }
   }
 
-  // Nor if partners read inputs that don't match.
+  // A rerun differs if partners read inputs that don't match.
   claim if result is not :differs {
     every at, standing in runs.rerun_standings {
       if standing.partner is some(author) { runs.same_inputs(Pair { author, rerun: at }) }
@@ -101,6 +101,7 @@ pub fn of(runs: Comparison) -> Verdict {
     }
   }
 
+  // This is how the report's claim gets from the verdict to a beginning.
   claim (result is :differs) == runs.pairs().any(pair => runs.pair_differs(pair))
 
   if runs.pairs().any(pair => runs.pair_differs(pair)) { return :differs }
