@@ -101,7 +101,8 @@ author's value. A gap within that is rounding noise. Everything else has to be e
 A rerun **differs** if a step that both runs have has a different result or different inputs. If
 not, it's **incomplete** while either run hasn't ended, or if it left some of the author's results
 unchecked. It's also incomplete if the author's run lacks its last step or one of its figures, since
-that run may have stopped short. Otherwise it **agrees in full**.
+that run may have stopped short. Otherwise it **agrees in full**. Any other step that only the rerun
+has is taken for an extra one, even if the author's script gave up before it got there.
 
 A line may have 256 KiB, and a run 20,000 steps and 16 MiB. Each runner may send 100 runs of a study.
 Comparing the largest runs takes a few seconds and about 650 MB, and two comparisons run at a time.
@@ -119,22 +120,64 @@ difference that isn't there, or miss one that is. To avoid that, give each turn 
 same name to different data when the order changes.
 
 ## What's proved
-These are about the functions that compare two runs.
-- Tied steps are always partners, and if their results don't match, the rerun differs.
-- No step has two partners.
+The proofs begin at a parsed command, and end at a report's verdict and its list of differences. They
+trust Stet's libraries, including the store and the check of a token. A claim about a result covers
+the calls that return.
+
+**Matching**
 - Two results match exactly when their row counts, digests, counts, texts and printed digits are the
-  same, and they have the same decimals, each within the tolerance. The arithmetic of the tolerance
-  is only tested.
+  same, and they have the same decimals, each within the tolerance.
+- A decimal has the value that its text spells, and the tolerance's arithmetic is exact. Which texts
+  are accepted, and the spellings of NaN, the infinities and a missing value, are only tested.
+- Between two results, rows are called lost exactly when the rerun's count is lower. Ordering is
+  called changed only if the count and the members are the same. Other kinds of change are only tested.
+
+**Pairing**
+- Partners have the same name and iteration, and no step has two. Tied steps are always partners.
+  Which of the other steps are paired is only tested, unless one run is a copy of the other or of its
+  beginning.
 - Each input is traced to the latest earlier step that made a result of that name.
+
+**Verdicts**
+- A rerun differs if two partners' results don't match, or if one read an input that matches none of
+  the other's. It doesn't differ if all partners list the same inputs, and those and their results
+  match. How inputs are lined up when the lists aren't the same is only tested.
+- A rerun agrees in full only if both runs ended, and each run's last step and every figure of
+  either have partners. So must each of the author's steps whose result nothing reads.
+- An exact copy of a finished run agrees in full. If either run is just the beginning of the other,
+  the rerun is incomplete. That a rerun with noise or extra steps agrees is only tested.
+
+**Differences**
 - A step is named as an origin only if each of its inputs matches one that its partner read, and the
   other way round. For a step that only one run has, each input matches its counterpart in the other
-  run. The choice of that counterpart is only tested.
-- A rerun agrees in full only if both runs ended, the author's last step and every published figure
-  have partners in it, those figures print the same, and each of the author's steps that has a
-  partner matches it.
+  run, as NOTES.md chooses it.
+- If a rerun differs, the first page of its report has a difference. Partners whose results differ
+  are always origins if they list the same inputs and those match. That no other beginning is left
+  out is only tested.
+- A difference reaches exactly the author's figures to which a chain of inputs leads from it, through
+  either run. A figure's digits count as unchanged exactly when its partner printed the same.
 
-After every write, the server checks that no saved step or ended run has changed.
+**Saved runs**
+- Each comparison gets the author's run and the rerun, each in its own place, with their saved steps
+  in order, their endings and their study's tolerance, all from one snapshot.
+- A step or an ending is confirmed only after it's saved, and only `END` ends a run. A sender's next
+  step is accepted if there's room and its inputs were made, and so is an `END` with the right count.
+- No command changes or removes a saved step, a run that has ended or a run's sender. These three are
+  also checked at each write.
+- Each run has just the steps that it counts, if that was so when the server started.
 
-The rest is only tested. That includes pairing the steps that aren't tied, naming the kind of a
-change, that every difference has a beginning, the figures that it reaches, that a good rerun does
-agree, the wording of reports, who may do what, and that confirmed steps survive a crash.
+**Access**
+- An editor's command runs only on a connection that gave an editor's token, and a runner's only
+  under the name that goes with its token. A connection has no other way to the store.
+- A runner changes only the run that it has open, and only if it began that run. Adding a study, or
+  setting its tolerance or its author's run, changes nothing else.
+- No reply or refusal that a runner gets depends on what's in another runner's steps. A runner can
+  tell that a study exists, or that a run's name is taken. That it can't see how far another's run
+  has got is only tested, and how long a reply takes isn't covered.
+
+## What's only tested
+Besides what's named above, that's reading a line into a command and a step, reading the lists of
+tokens, the quotas, the wording and paging of reports, and that confirmed steps survive a crash.
+src/main.tests runs the whole server beside a plain model, through power failures, and has callers
+act at the same time. The scripts in test/ run the built server on a real analysis and on the
+largest runs.
