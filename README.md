@@ -129,8 +129,9 @@ the calls that return.
   same, and they have the same decimals, each within the tolerance.
 - A decimal has the value that its text spells, and the tolerance's arithmetic is exact. Which texts
   are accepted, and the spellings of NaN, the infinities and a missing value, are only tested.
-- Between two results, rows are called lost exactly when the rerun's count is lower. Ordering is
-  called changed only if the count and the members are the same. Other kinds of change are only tested.
+- Rows are called lost exactly when the rerun's count is lower, and ordering is called changed only
+  if the count and the members are the same. The rest of a list of changes, and putting that list
+  together, is only tested.
 
 **Pairing**
 - Partners have the same name and iteration, and no step has two. Tied steps are always partners.
