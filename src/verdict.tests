@@ -50,6 +50,20 @@ test "a loop may reach the same result in fewer turns" {
     == :agrees
 }
 
+fn turns(means: Str) -> Text {
+  "start>b mean=5; {means.words().map(mean => "turn(b)>b mean={mean};").join(" ")}"
+}
+
+test "noise doesn't let a loop that stopped short pass for the whole" {
+  (whole, short) = (turns("0.5 0.999 1 1.001"), turns("0.5 0.999 1.001"))
+  expect verdict(whole, short) == :incomplete
+  expect verdict(short, whole) == :incomplete
+}
+
+test "noise that makes each turn look like the next isn't a difference" {
+  expect verdict(turns("1e-16 0 2e-16 3e-16"), turns("0 2e-16 3e-16 1e-16")) == :agrees
+}
+
 test "nothing makes up for a missing figure" {
   expect verdict("fit printed=1; sum(fit) rows=1", "other>fit printed=1; sum(fit) rows=1")
     == :incomplete
