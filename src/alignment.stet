@@ -4,6 +4,7 @@
 // whose outputs tell them apart are tied to each other, in whatever order they ran. Where that
 // leaves a choice, as in a loop whose turns aren't labeled, the pairs keep both runs' order and
 // have the greatest total weight. Of equally good choices, the earliest steps are paired.
+import ./number { Tolerance }
 import ./step { Step }
 import ./summary { Summary }
 import ./ties { are_namesakes, are_tied }
@@ -19,6 +20,16 @@ spec fn are_disjoint(pairs: [Pair]) -> Bool {
 // Whether the two runs have the very same steps, for as long as both go on.
 pub spec fn are_in_step(author: [Step], rerun: [Step]) -> Bool {
   every at in 0..min(author.size, rerun.size) { identical(author[at], rerun[at]) }
+}
+
+// Whether the two runs take the same steps and get matching results, for as long as both go on.
+pub spec fn are_in_step_within(author: [Step], rerun: [Step], tolerance: Tolerance) -> Bool {
+  every at in 0..min(author.size, rerun.size) {
+    are_namesakes(author[at], rerun[at])
+      and author[at].inputs == rerun[at].inputs
+      and author[at].output == rerun[at].output
+      and summary.matches(author[at].summary, rerun[at].summary, tolerance)
+  }
 }
 
 pub fn align(author: [Step], rerun: [Step]) -> List<Pair> {

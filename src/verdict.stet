@@ -92,6 +92,16 @@ pub fn of(runs: Comparison) -> Verdict {
     }
   }
 
+  // Rounding noise changes none of that.
+  claim if alignment.are_in_step_within(runs.author.steps, runs.rerun.steps, runs.tolerance) {
+    is_whole = runs.author.steps.size == runs.rerun.steps.size
+    if is_whole and runs.author.is_ended and runs.rerun.is_ended {
+      result is :agrees
+    } else {
+      result is :incomplete
+    }
+  }
+
   // Steps that their outputs tie together are always compared, in whatever order they ran.
   claim every at in 0..runs.author.steps.size {
     every other in 0..runs.rerun.steps.size {

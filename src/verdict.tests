@@ -1,7 +1,7 @@
 import random
 import ./origins
 import ./run { Run }
-import ./samples { compare, Sample }
+import ./samples { compare, Few, Sample }
 import ./step { Step }
 import ./summary { Label }
 
@@ -77,6 +77,20 @@ test "a run agrees with itself, and no shorter part of it does" (sample: Sample)
     expect of(Comparison(author, part, samples.tolerance())) == expected
     expect of(Comparison(part, author, samples.tolerance())) == expected
   }
+}
+
+// Each value is within the tolerance of the other two, and doesn't have their digits.
+type Noise = List<(Few, Few)> where it.size <= 12
+
+test "noise doesn't matter after a loop that took more turns" (noise: Noise, more: Few) {
+  draws = [noise.map(it => it.0), noise.map(it => it.1)].map(values => {
+    values.map(value => "draw(b) mean=1.00{value};").join(" ")
+  })
+
+  search = "start>b mean=0; draw(b)>b mean=1;"
+  author = "{search} keep(b)>b mean=1; {draws[0]}"
+  rerun = "{search} {"draw(b)>b mean=1;".repeat(more)} keep(b)>b mean=1; {draws[1]}"
+  expect verdict(author, rerun) == :agrees
 }
 
 test "a rerun differs exactly when a difference has a beginning" (sample: Sample) {
