@@ -17,13 +17,8 @@ spec fn are_disjoint(pairs: [Pair]) -> Bool {
   pairs.all_distinct(pair => pair.author) and pairs.all_distinct(pair => pair.rerun)
 }
 
-// Whether the two runs have the very same steps, for as long as both go on.
-pub spec fn are_in_step(author: [Step], rerun: [Step]) -> Bool {
-  every at in 0..min(author.size, rerun.size) { identical(author[at], rerun[at]) }
-}
-
 // Whether the two runs take the same steps and get matching results, for as long as both go on.
-pub spec fn are_in_step_within(author: [Step], rerun: [Step], tolerance: Tolerance) -> Bool {
+pub spec fn are_in_step(author: [Step], rerun: [Step], tolerance: Tolerance) -> Bool {
   every at in 0..min(author.size, rerun.size) {
     are_namesakes(author[at], rerun[at])
       and author[at].inputs == rerun[at].inputs
@@ -32,7 +27,12 @@ pub spec fn are_in_step_within(author: [Step], rerun: [Step], tolerance: Toleran
   }
 }
 
-pub fn align(author: [Step], rerun: [Step]) -> List<Pair> {
+pub proof fn copy_is_in_step(author: [Step], rerun: [Step], tolerance: Tolerance) {
+  require every at in 0..min(author.size, rerun.size) { identical(author[at], rerun[at]) }
+  claim are_in_step(author, rerun, tolerance)
+}
+
+pub fn align(author: [Step], rerun: [Step], tolerance: Tolerance) -> List<Pair> {
   claim are_disjoint(result)
   claim every pair in result {
     pair.author < author.size
@@ -48,11 +48,15 @@ pub fn align(author: [Step], rerun: [Step]) -> List<Pair> {
     }
   }
 
-  claim if are_in_step(author, rerun) {
+  claim if are_in_step(author, rerun, tolerance) {
     every at in 0..min(author.size, rerun.size) { result.has(Pair { author: at, rerun: at }) }
   }
 
-  (author_marks, rerun_marks) = mark_runs(author, rerun)
+  (author_names, rerun_names) = mark_runs(author, rerun)
+  by_name = pair_in_order(author_names, rerun_names, usual_block_size)
+  (author_looks, rerun_looks) = find_looks(author, rerun, by_name, tolerance)
+  author_marks = with_looks(author_names, author_looks)
+  rerun_marks = with_looks(rerun_names, rerun_looks)
   in_order = pair_in_order(author_marks, rerun_marks, usual_block_size)
   pairs = in_order + pair_moved(author_marks, rerun_marks, in_order)
   prove every pair in pairs {
@@ -67,7 +71,13 @@ pub fn align(author: [Step], rerun: [Step]) -> List<Pair> {
 // ## Weights
 
 // A step as numbers that are quick to compare. Equal numbers stand for equal things.
-data Mark { identity: Int, output: Size, look: Size }
+data Mark { identity: Int, output: Size, look: Size = 0 }
+
+spec fn are_named_alike(author: [Step], rerun: [Step]) -> Bool {
+  every at in 0..min(author.size, rerun.size) {
+    are_namesakes(author[at], rerun[at]) and author[at].output == rerun[at].output
+  }
+}
 
 spec fn are_marked_alike(author: [Mark], rerun: [Mark]) -> Bool {
   every at in 0..min(author.size, rerun.size) { author[at] == rerun[at] }
@@ -102,7 +112,7 @@ fn mark_runs(author: [Step], rerun: [Step]) -> (List<Mark>, List<Mark>) {
     }
   }
 
-  claim if are_in_step(author, rerun) { are_marked_alike(result.0, result.1) }
+  claim if are_named_alike(author, rerun) { are_marked_alike(result.0, result.1) }
 
   var (author_marks, rerun_marks) = marks_before_ties(author, rerun)
   for at, tie in ties.find(author, rerun) {
@@ -126,17 +136,46 @@ fn marks_before_ties(author: [Step], rerun: [Step]) -> (List<Mark>, List<Mark>) 
     }
   }
 
-  claim if are_in_step(author, rerun) { are_marked_alike(result.0, result.1) }
+  claim if are_named_alike(author, rerun) { are_marked_alike(result.0, result.1) }
 
   identities = ids_by(author, rerun, step => (step.name, step.iteration))
   outputs = ids_by(author, rerun, step => step.output)
-  looks = ids_by(author, rerun, step => rough_look(step.summary))
-  var marks = List.filled_by(identities.size, i => {
-    Mark { identity: identities[i], output: outputs[i], look: looks[i] }
-  })
-
+  var marks =
+    List.filled_by(identities.size, i => Mark { identity: identities[i], output: outputs[i] })
   rerun_marks = marks.split_off(author.size)
   (marks, rerun_marks)
+}
+
+// Returns a number for how each step's result looks, in each run. Noise can change that, and make a
+// turn look more like its neighbor. So steps that are paired by their names alone look the same if
+// their results match.
+fn find_looks(
+  author: [Step],
+  rerun: [Step],
+  by_name: [Pair],
+  tolerance: Tolerance,
+) -> (List<Size>, List<Size>) {
+  claim result.0.size == author.size and result.1.size == rerun.size
+  claim if are_disjoint(by_name) {
+    every pair in by_name {
+      if summary.matches(author[pair.author].summary, rerun[pair.rerun].summary, tolerance) {
+        result.0[pair.author] == result.1[pair.rerun]
+      }
+    }
+  }
+
+  var author_looks = ids_by(author, rerun, step => rough_look(step.summary))
+  var rerun_looks = author_looks.split_off(author.size)
+  for pair in by_name {
+    likeness = summary.likeness(author[pair.author].summary, rerun[pair.rerun].summary, tolerance)
+    if likeness is not :different { rerun_looks[pair.rerun] = author_looks[pair.author] }
+  }
+
+  (author_looks, rerun_looks)
+}
+
+fn with_looks(marks: [Mark], looks: [Size]) -> List<Mark> {
+  List.filled_by(marks.size, at => Mark { ..marks[at], look: looks[at] })
 }
 
 // Returns a number for each of the author's steps, and then for each of the rerun's.
@@ -170,7 +209,7 @@ fn ids_of<K: Key + Copy>(keys: [K]) -> List<Size> {
   ids
 }
 
-// Results that differ only by noise or ordering nearly always look the same. This only helps to
+// Results that differ only by noise or ordering usually look the same. This only helps to
 // choose partners, and never decides whether they match.
 fn rough_look(summary: Summary) -> Text {
   counts = summary.counts.map((name, count) => "{name}={count}")

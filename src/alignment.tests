@@ -1,3 +1,5 @@
+import ./samples { tolerance }
+
 // Each word is a step's name, with its iteration after "@", its output after ">", and its row count
 // after "=".
 fn steps(script: Str) -> List<Step> {
@@ -18,7 +20,10 @@ fn steps(script: Str) -> List<Step> {
 // Returns the position of each of the author's steps in the rerun, or "-" if it has no partner.
 fn partners(author: Str, rerun: Str) -> Text {
   var found = steps(author).map(_ => Text("-"))
-  for pair in align(steps(author), steps(rerun)) { found[pair.author] = "{pair.rerun}" }
+  for pair in align(steps(author), steps(rerun), tolerance()) {
+    found[pair.author] = "{pair.rerun}"
+  }
+
   found.join(" ")
 }
 
@@ -86,7 +91,8 @@ test "a loop that moved is paired, even if a tied namesake didn't move" {
 test "noise doesn't hide which turn was skipped" {
   author = ["1", "2", "3"].map(mean => draw(mean))
   rerun = ["1.9999999999", "3.0000000001"].map(mean => draw(mean))
-  expect align(author, rerun) == [Pair { author: 1, rerun: 0 }, Pair { author: 2, rerun: 1 }]
+  expect align(author, rerun, tolerance())
+    == [Pair { author: 1, rerun: 0 }, Pair { author: 2, rerun: 1 }]
 }
 
 fn draw(mean: Str) -> Step {

@@ -54,8 +54,9 @@ pub type Comparison {
   claim every at, standing in @author_standings {
     if standing.partner is some(other) { are_namesakes(@author.steps[at], @rerun.steps[other]) }
   }
-  // If one run is a copy of the other, or of its beginning, each step's partner is its copy.
-  claim if are_in_step(@author.steps, @rerun.steps) {
+  // If one run is a copy of the other, or of its beginning, each step's partner is its copy,
+  // whatever the rounding noise.
+  claim if are_in_step(@author.steps, @rerun.steps, @tolerance) {
     every at in 0..min(@author.steps.size, @rerun.steps.size) {
       @author_standings[at].partner == at
     }
@@ -130,7 +131,7 @@ pub fn Comparison.new(
   claim identical(result.author, old author) and identical(result.rerun, old rerun)
   claim result.tolerance == old tolerance
 
-  (author_partners, rerun_partners) = find_partners(author.steps, rerun.steps)
+  (author_partners, rerun_partners) = find_partners(author.steps, rerun.steps, tolerance)
   author_standings = standings(author, author_partners, (at, other) => {
     summary.likeness(author.steps[at].summary, rerun.steps[other].summary, tolerance)
   })
@@ -145,7 +146,11 @@ pub fn Comparison.new(
 }
 
 // Returns the partner of each of the author's steps, and of each of the rerun's.
-fn find_partners(author: [Step], rerun: [Step]) -> (List<Size?>, List<Size?>) {
+fn find_partners(
+  author: [Step],
+  rerun: [Step],
+  tolerance: Tolerance,
+) -> (List<Size?>, List<Size?>) {
   claim result.0.size == author.size and result.1.size == rerun.size
   claim every at, partner in result.0 {
     if partner is some(other) { other < rerun.size and result.1[other] == at }
@@ -165,13 +170,13 @@ fn find_partners(author: [Step], rerun: [Step]) -> (List<Size?>, List<Size?>) {
     }
   }
 
-  claim if are_in_step(author, rerun) {
+  claim if are_in_step(author, rerun, tolerance) {
     every at in 0..min(author.size, rerun.size) { result.0[at] == at }
   }
 
   var author_partners = List<Size?>.filled(author.size, none)
   var rerun_partners = List<Size?>.filled(rerun.size, none)
-  pairs = alignment.align(author, rerun)
+  pairs = alignment.align(author, rerun, tolerance)
   for done, pair in pairs {
     invariant every at, partner in author_partners {
       if partner is some(other) {

@@ -81,19 +81,9 @@ pub fn of(runs: Comparison) -> Verdict {
     }
   }
 
-  // An exact copy of a finished run agrees in full. If either run is just the beginning of the
-  // other, or hasn't ended, the rerun is incomplete.
-  claim if are_in_step(runs.author.steps, runs.rerun.steps) {
-    is_whole = runs.author.steps.size == runs.rerun.steps.size
-    if is_whole and runs.author.is_ended and runs.rerun.is_ended {
-      result is :agrees
-    } else {
-      result is :incomplete
-    }
-  }
-
-  // Rounding noise changes none of that.
-  claim if alignment.are_in_step_within(runs.author.steps, runs.rerun.steps, runs.tolerance) {
+  // A copy of a finished run agrees in full, even with rounding noise. If either run is just the
+  // beginning of the other, or hasn't ended, the rerun is incomplete.
+  claim if are_in_step(runs.author.steps, runs.rerun.steps, runs.tolerance) {
     is_whole = runs.author.steps.size == runs.rerun.steps.size
     if is_whole and runs.author.is_ended and runs.rerun.is_ended {
       result is :agrees
