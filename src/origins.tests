@@ -92,6 +92,18 @@ test "turns that append in opposite orders don't explain each other" {
   expect beginnings(author, rerun) == "rerouted add 3"
 }
 
+test "temporary names that have shifted don't mix up a step's inputs" {
+  author = "x>t1 rows=1; y>t2 rows=2; join(t1,t2) rows=3"
+  rerun = "peek>t1 rows=1; x>t2 rows=1; y>t3 rows=2; join(t2,t3) rows=3"
+  expect beginnings(author, rerun) == ""
+}
+
+test "nor do they make an origin of a step whose inputs differ" {
+  author = "x>t1 rows=1; y>t2 rows=2; join(t1,t2) rows=3"
+  rerun = "peek>t1 rows=1; x>t2 rows=2; y>t3 rows=1; join(t2,t3) rows=4"
+  expect beginnings(author, rerun) == "changed x 1, changed y 2"
+}
+
 test "an input that's read twice doesn't explain itself" {
   author = "a>d rows=1; a(d)>d rows=1; b(d,d) rows=1"
   expect beginnings(author, "b rows=0; a(b) rows=0").contains("rerouted b 3")
