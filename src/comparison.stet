@@ -113,14 +113,22 @@ pub spec fn Comparison.same_inputs(self, pair: Pair) -> Bool {
     }
 }
 
-// Whether the two steps list the same inputs, and each of those has matching results.
+// Whether there's no doubt about which input goes with which: the two steps list the same names, or
+// else the results of partners, in the same order.
+pub spec fn Comparison.list_alike(self, pair: Pair) -> Bool {
+  if pair.author >= @author.links.size or pair.rerun >= @rerun.links.size { return false }
+  expected = @author.links[pair.author].sources
+  actual = @rerun.links[pair.rerun].sources
+  expected.size == actual.size
+    and (@author.steps[pair.author].inputs == @rerun.steps[pair.rerun].inputs
+      or every i, source in expected { @author_standings[source].partner == actual[i] })
+}
+
+// Whether the two steps list their inputs alike, and each of those has matching results.
 pub spec fn Comparison.read_alike(self, pair: Pair) -> Bool {
-  pair.author < @author.steps.size
-    and pair.rerun < @rerun.steps.size
-    and @author.steps[pair.author].inputs == @rerun.steps[pair.rerun].inputs
-    and every i, source in @author.links[pair.author].sources {
-      @same_result(source, @rerun.links[pair.rerun].sources[i])
-    }
+  @list_alike(pair) and every i, source in @author.links[pair.author].sources {
+    @same_result(source, @rerun.links[pair.rerun].sources[i])
+  }
 }
 
 pub fn Comparison.new(
@@ -275,7 +283,7 @@ pub fn Comparison.pair_differs(self, pair: Pair) -> Bool {
 // each of them really read, so it sees through extra steps and extra turns of a loop.
 pub fn Comparison.differing_inputs(self, pair: Pair) -> List<Place> {
   claim if result.is_empty() { @same_inputs(pair) }
-  claim if @read_alike(pair) { result.is_empty() }
+  claim if @list_alike(pair) { result.is_empty() == @read_alike(pair) }
 
   (expected, actual) = @lined_up_sources(pair)
   var differing = List<Place>()
@@ -299,8 +307,8 @@ fn Comparison.lined_up_sources(self, pair: Pair) -> (List<Size>, List<Size>) {
   claim pair.author < @author.links.size and pair.rerun < @rerun.links.size
   claim has_same_items(result.0, @author.links[pair.author].sources)
   claim has_same_items(result.1, @rerun.links[pair.rerun].sources)
-  claim if @read_alike(pair) {
-    every i, source in result.0 { @same_result(source, result.1[i]) }
+  claim if @list_alike(pair) {
+    @read_alike(pair) == every i, source in result.0 { @same_result(source, result.1[i]) }
   }
 
   (ours, theirs) = (@author.steps[pair.author].inputs, @rerun.steps[pair.rerun].inputs)

@@ -14,6 +14,7 @@ spec fn is_sound(runs: Comparison, beginning: Beginning) -> Bool {
   match beginning {
     :changed(pair) => are_partners(runs, pair)
       and runs.same_inputs(pair)
+      and (runs.read_alike(pair) or not runs.list_alike(pair))
       and not runs.same_result(pair.author, pair.rerun)
     :unpaired(place) => has_matched_inputs(runs, place)
       and runs.standing(place).partner is none
