@@ -36,7 +36,8 @@
   a loop's unlabeled turns, are paired in order, preferring turns with the same output and like
   results, and then the earliest. If none of them is paired that way, they're paired first with
   first, wherever the tied steps of that name ran.
-- Partners' inputs are matched by name, and any that are left by position.
+- Two inputs of partners go together if they're at the same position and partners made them, even
+  if an extra step passed one on unchanged. The others are matched by name, and then by position.
 - A step that only one run has is an origin only if it changes what a step of both runs reads. It's
   measured against the result that it replaces, or else against its first input.
 - If partners read different inputs and no earlier difference explains it, the report shows those

@@ -312,25 +312,53 @@ fn Comparison.lined_up_sources(self, pair: Pair) -> (List<Size>, List<Size>) {
   }
 
   (ours, theirs) = (@author.steps[pair.author].inputs, @rerun.steps[pair.rerun].inputs)
-  expected = input_order(ours, theirs).map(i => @author.links[pair.author].sources[i])
-  actual = input_order(theirs, ours).map(i => @rerun.links[pair.rerun].sources[i])
-  (expected, actual)
+  (expected, actual) = (@author.links[pair.author].sources, @rerun.links[pair.rerun].sources)
+  in_place = List.filled_by(min(ours.size, theirs.size), i => {
+    @author_standings[expected[i]].stands_for(actual[i])
+      or @rerun_standings[actual[i]].stands_for(expected[i])
+  })
+
+  (
+    input_order(ours, theirs, in_place).map(i => expected[i]),
+    input_order(theirs, ours, in_place).map(i => actual[i]),
+  )
+}
+
+// Whether a step is the partner of `other`, or has none and just passes that result on.
+fn Standing.stands_for(self, other: Size) -> Bool {
+  @partner == other or (@counterpart == other and @likeness is not :different)
 }
 
 spec fn has_same_items(a: [Size], b: [Size]) -> Bool {
   a.size == b.size and (every item in a { b.has(item) }) and (every item in b { a.has(item) })
 }
 
-// Inputs that the partner also has come first, by name. The rest, such as temporary files with
-// random names, keep the order that the script gave them.
-fn input_order(inputs: [Label], partner_inputs: [Label]) -> List<Size> {
+// First come the inputs that are `in_place`, since the partner has the same step's result at that
+// position. Their names don't count, as they may be numbers that have shifted. Then come those that
+// the partner also has, by name. The rest keep the order that the script gave them.
+fn input_order(inputs: [Label], partner_inputs: [Label], in_place: [Bool]) -> List<Size> {
   claim result.size == inputs.size
   claim every i in result { i < inputs.size }
   claim every i in 0..inputs.size { result.has(i) }
+  claim if in_place.size == inputs.size and in_place.all(it => it) {
+    every at, i in result { i == at }
+  }
 
-  shared = Set.of(partner_inputs)
+  var shared = Set<Label>()
+  for i, name in partner_inputs {
+    if in_place.get(i) != true { shared.add(name) }
+  }
+
   positions: List<Size> = List.filled_by(inputs.size, i => i)
-  positions.sorted_by(i => if shared.has(inputs[i]) { (0, Text(inputs[i])) } else { (1, Text("")) })
+  positions.sorted_by(i => {
+    if in_place.get(i) == true {
+      (0, Text(""), i)
+    } else if shared.has(inputs[i]) {
+      (1, Text(inputs[i]), i)
+    } else {
+      (2, Text(""), i)
+    }
+  })
 }
 
 // Thousands of steps may read two large results that aren't partners, so those are compared once.

@@ -32,6 +32,18 @@ test "inputs are matched by name, and then by position" {
     == "author:b rerun:c author:c rerun:b"
 }
 
+test "shifted names are passed over, even where extra steps have copied the inputs" {
+  author = "x>t1 rows=1; y>t2 rows=2; join(t1,t2) rows=3"
+  rerun = "x>t1 rows=1; keep(t1)>t2 rows=1; y>t3 rows=2; keep(t3)>t4 rows=2; join(t2,t4) rows=3"
+  expect differing(author, rerun) == "" and differing(rerun, author) == ""
+}
+
+test "results that trade values differ, even if they're listed the other way round" {
+  author = "a rows=1; b rows=2; join(a,b) rows=3"
+  expect differing(author, "a rows=2; b rows=1; join(b,a) rows=3")
+    == "author:a rerun:a author:b rerun:b"
+}
+
 test "an input that only one partner reads differs" {
   both = "a rows=1; b rows=1"
   expect differing("{both}; join(a,b) rows=1", "{both}; join(b) rows=1") == "author:a"
