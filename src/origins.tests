@@ -86,6 +86,19 @@ test "a step that read another dataset isn't an origin, but is reported" {
   expect beginnings("{both}; fit(full) mean=1", "{both}; fit(sample) mean=2") == "rerouted fit 3"
 }
 
+test "a difference in one input doesn't explain why another was switched" {
+  both = "full rows=9; sample rows=3"
+  author = "a rows=1; {both}; fit(a,full) mean=1"
+  expect beginnings(author, "a rows=2; {both}; fit(a,sample) mean=2")
+    == "changed a 1, rerouted fit 4"
+}
+
+test "nor does a difference in the dataset that a step was switched to" {
+  author = "full rows=9; sample rows=3; fit(full) mean=1"
+  expect beginnings(author, "full rows=9; sample rows=4; fit(sample) mean=2")
+    == "changed sample 2, rerouted fit 3"
+}
+
 test "turns that append in opposite orders don't explain each other" {
   author = "new>all rows=0; add(all)>all turn=a rows=1; add(all)>all turn=b rows=3"
   rerun = "new>all rows=0; add(all)>all turn=b rows=2; add(all)>all turn=a rows=3"
