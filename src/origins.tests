@@ -1,3 +1,4 @@
+import random
 import ./samples { compare }
 
 // Lists each beginning's kind, and its step's name and number.
@@ -167,4 +168,35 @@ test "a change that's planted in one step is traced to it" (sample: samples.Samp
 
   runs = Comparison(samples.ended(labeled), samples.ended(steps), samples.tolerance())
   expect find(runs) == [:changed(Pair { author: planted, rerun: planted })]
+}
+
+test "a changed result and a switched input never hide each other" (
+  sample: samples.Sample,
+  seed: u64,
+) {
+  var steps = samples.with_own_outputs(samples.run_of(sample.script(:author)))
+  for at in 0..steps.size { steps[at].summary.rows = at }
+  author = samples.ended(steps)
+
+  var rng = random.new(seed)
+  readers = List.filled_by(steps.size, at => at).filter(at => not steps[at].inputs.is_empty())
+  switched = rng.choice(readers) else return
+  (input, planted) = (rng.below(steps[switched].inputs.size), rng.below(steps.size))
+  steps[switched].inputs[input] = steps[rng.below(switched)].output
+  if steps == author.steps { return }
+
+  // Both faults spread to every step that's computed from them.
+  var expected = List<Beginning>()
+  for at, links in samples.ended(steps).links {
+    pair = Pair { author: at, rerun: at }
+    is_spoiled = links.sources.any(source => steps[source] != author.steps[source])
+    if at == switched or at == planted or is_spoiled { steps[at].summary.rows = 1000 + at }
+    if at == switched {
+      expected.push(:rerouted(pair))
+    } else if at == planted and not is_spoiled {
+      expected.push(:changed(pair))
+    }
+  }
+
+  expect find(Comparison(author, samples.ended(steps), samples.tolerance())) == expected
 }

@@ -75,3 +75,14 @@ pub fn Sample.script(self, side: Side) -> Text {
 }
 
 pub fn Sample.compare(self) -> Comparison { compare(@script(:author), @script(:rerun)) }
+
+// The same steps, each of which keeps its result under a name of its own.
+pub fn with_own_outputs(original: Run) -> List<Step> {
+  var steps = copy original.steps
+  for at, links in original.links {
+    steps[at].output = "result{at}"
+    steps[at].inputs = links.sources.map(source => Label("result{source}"))
+  }
+
+  steps
+}

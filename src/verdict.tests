@@ -2,8 +2,6 @@ import random
 import ./origins
 import ./run { Run }
 import ./samples { compare, Few, Sample }
-import ./step { Step }
-import ./summary { Label }
 
 const study = "load mean=1; fit(load) mean=2; table(fit) printed=2.0"
 
@@ -98,17 +96,6 @@ test "a rerun differs exactly when a difference has a beginning" (sample: Sample
   expect (of(runs) is :differs) == not origins.find(runs).is_empty()
 }
 
-// The same steps, each of which keeps its result under a name of its own.
-fn with_own_outputs(original: Run) -> List<Step> {
-  var steps = copy original.steps
-  for at, links in original.links {
-    steps[at].output = "result{at}"
-    steps[at].inputs = links.sources.map(source => Label("result{source}"))
-  }
-
-  steps
-}
-
 // Returns the steps' positions in any order in which each comes after its inputs.
 fn possible_order(original: Run, seed: u64) -> List<Size> {
   var rng = random.new(seed), order = List<Size>()
@@ -121,7 +108,7 @@ fn possible_order(original: Run, seed: u64) -> List<Size> {
 }
 
 test "another order is never a difference, and never hides one" (sample: Sample, seed: u64) {
-  author = samples.ended(with_own_outputs(samples.run_of(sample.script(:author))))
+  author = samples.ended(samples.with_own_outputs(samples.run_of(sample.script(:author))))
   order = possible_order(author, seed)
   steps = order.map(at => author.steps[at])
   unchanged = Comparison(author, samples.ended(steps), samples.tolerance())
