@@ -40,8 +40,9 @@
   if an extra step passed one on unchanged. The others are matched by name, and then by position.
 - A step that only one run has is an origin only if it changes what a step of both runs reads. It's
   measured against the result that it replaces, or else against its first input.
-- If partners read different inputs and no earlier difference explains it, the report shows those
-  inputs and names no origin.
+- If partners read different inputs and earlier differences don't explain each of them, the report
+  shows those inputs and names no origin. Nothing explains a script's choosing another of the results
+  that both runs have.
 - An author's step that the rerun lacks is unchecked, unless the rerun has a later step that's
   computed from it. A figure that it lacks is always unchecked. Either holds even after `END`.
 - The rerun's figures that have no partner, and its steps after the last that has one, are "beyond

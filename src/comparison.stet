@@ -279,14 +279,24 @@ pub fn Comparison.pair_differs(self, pair: Pair) -> Bool {
 
 // ## Inputs
 
-// Returns the steps that made those inputs which differ between two partners. This compares what
-// each of them really read, so it sees through extra steps and extra turns of a loop.
-pub fn Comparison.differing_inputs(self, pair: Pair) -> List<Place> {
+// The steps that made one input of two partners. It's none for a partner that has no such input.
+pub data Input { author: Size?, rerun: Size? }
+
+pub fn Input.places(self) -> List<Place> {
+  var places = List<Place>()
+  if @author is some(at) { places.push(Place { side: :author, at }) }
+  if @rerun is some(at) { places.push(Place { side: :rerun, at }) }
+  places
+}
+
+// Returns the inputs that differ between two partners. This compares what each of them really read,
+// so it sees through extra steps and extra turns of a loop.
+pub fn Comparison.differing_inputs(self, pair: Pair) -> List<Input> {
   claim if result.is_empty() { @same_inputs(pair) }
   claim if @list_alike(pair) { result.is_empty() == @read_alike(pair) }
 
   (expected, actual) = @lined_up_sources(pair)
-  var differing = List<Place>()
+  var differing = List<Input>()
   for i in 0..max(expected.size, actual.size) {
     invariant if differing.is_empty() {
       i <= expected.size
@@ -295,8 +305,7 @@ pub fn Comparison.differing_inputs(self, pair: Pair) -> List<Place> {
     }
 
     if i < expected.size and i < actual.size and @results_match(expected[i], actual[i]) { continue }
-    if i < expected.size { differing.push(Place { side: :author, at: expected[i] }) }
-    if i < actual.size { differing.push(Place { side: :rerun, at: actual[i] }) }
+    differing.push(Input { author: expected.get(i), rerun: actual.get(i) })
   }
 
   differing

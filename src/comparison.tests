@@ -4,7 +4,7 @@ import ./samples { compare }
 fn differing(author: Str, rerun: Str) -> Text {
   runs = compare(author, rerun)
   last = runs.pairs().last() else panic("there's a pair")
-  names = runs.differing_inputs(last).map(place => {
+  names = runs.differing_inputs(last).flat_map(input => input.places()).map(place => {
     "{place.side.name}:{runs.run(place.side).steps[place.at].name}"
   })
 

@@ -34,7 +34,9 @@ test "a difference reaches figures that the rerun never got to" {
 
 test "a difference is followed through a link that only the other run has" {
   author = "a rows=1; b(a) rows=1; t1 printed=1"
-  expect reached(author, "b rows=2; t1(b) printed=2") == ["t1"]
+
+  // The first difference is the skipped step, and the second is the link itself.
+  expect reached(author, "b rows=2; t1(b) printed=2") == ["t1", "t1"]
 }
 
 test "a step that matches stops the spread, but not the reach" {

@@ -1,6 +1,6 @@
 // Finds where each difference began.
 import ./alignment { Pair }
-import ./comparison { Comparison, Place, Side }
+import ./comparison { Comparison, Input, Place, Side }
 
 pub type Beginning =
   | changed(Pair)    // An origin: these partners read matching inputs, and their results differ.
@@ -75,18 +75,36 @@ pub fn find(runs: Comparison) -> List<Beginning> {
 
     // Only an earlier cause counts, or two steps that ran in opposite orders could each be
     // explained by the other.
-    is_explained = inputs.any(input => {
-      cause = if input.side is :author { author_causes[input.at] } else { rerun_causes[input.at] }
-      cause is some(at) and at < pair.rerun
+    is_explained = inputs.all(input => {
+      not is_switched(runs, input) and input.places().any(place => {
+        cause = if place.side is :author { author_causes[place.at] } else { rerun_causes[place.at] }
+        cause is some(at) and at < pair.rerun
+      })
     })
 
     if not is_explained { found.push(:rerouted(pair)) }
-    suspects.extend(inputs)
+    suspects.extend(inputs.flat_map(input => input.places()))
+    prove every place in inputs[0].places() { suspects.has(place) }
+    prove every at in 0..pair.rerun {
+      if runs.rerun_standings[at].partner is not none
+          and runs.rerun_standings[at].likeness is :different {
+        any it in pairs[..done] { runs.pair_differs(it) }
+      }
+    }
   }
 
   found += unpaired_origins(runs, :author, edit suspects)
   found += unpaired_origins(runs, :rerun, edit suspects)
   found.sorted_by(beginning => position(runs, beginning))
+}
+
+// Whether the scripts chose differently among results that both runs have. Nothing that happened to
+// those results explains that.
+fn is_switched(runs: Comparison, input: Input) -> Bool {
+  if input.places().any(place => runs.standing(place).partner is none) { return false }
+  (some(author), some(rerun)) = (input.author, input.rerun) else return true
+  runs.author_standings[author].partner != rerun
+    and runs.author.steps[author].output != runs.rerun.steps[rerun].output
 }
 
 // Whether a step has no partner and differs, and that goes back through such steps to one whose

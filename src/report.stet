@@ -209,7 +209,9 @@ fn unpaired_lines(runs: Comparison, place: Place) -> List<Text> {
 }
 
 fn rerouted_lines(runs: Comparison, pair: Pair) -> List<Text> {
-  inputs = runs.differing_inputs(pair).map(place => "  {step_name(runs, place)}")
+  inputs = runs.differing_inputs(pair)
+    .flat_map(input => input.places())
+    .map(place => "  {step_name(runs, place)}")
   notice =
     Text("No step is the origin. These inputs differ, and no earlier difference explains it:")
   [notice] + inputs + changes_of(runs, pair).map(change => change_line(change))
