@@ -70,6 +70,12 @@ test "an extra step whose inputs already differ isn't an origin" {
   expect beginnings(study, rerun) == "changed clean 2"
 }
 
+test "an extra step isn't an origin for feeding one that changes nothing" {
+  rerun = "load>d rows=9; clean(d)>d rows=7; options rows=1; recode(d,options)>d rows=7; "
+    + "fit(d) mean=2; table(fit) printed=2.0"
+  expect beginnings(study, rerun) == "changed clean 2"
+}
+
 test "a step that only has another name isn't a difference" {
   expect beginnings(study, study.replace("clean", "tidy")) == ""
 }
