@@ -1,5 +1,6 @@
 import random
 import ./samples { compare }
+import ./step { Step }
 
 // Lists each beginning's kind, and its step's name and number.
 fn beginnings(author: Str, rerun: Str) -> Text {
@@ -205,4 +206,38 @@ test "a changed result and a switched input never hide each other" (
   }
 
   expect find(Comparison(author, samples.ended(steps), samples.tolerance())) == expected
+}
+
+// After each step comes an extra one with new data, and one that reads both and changes nothing.
+fn with_harmless_steps(steps: [Step], lists_options_first: Bool) -> List<Step> {
+  options = samples.run_of("options rows=7").steps[0]
+  var longer = List<Step>()
+  for step in steps {
+    var recode = Step { ..step, name: "recode", inputs: [step.output, "options"] }
+    if lists_options_first { recode.inputs.reverse() }
+    longer.extend([step, options, recode])
+  }
+
+  longer
+}
+
+fn origin_names(author: [Step], rerun: [Step]) -> List<Text> {
+  runs = Comparison(samples.ended(author), samples.ended(rerun), samples.tolerance())
+  find(runs).map(it => Text(runs.run(it.place().side).steps[it.place().at].output))
+}
+
+test "harmless extra steps in either run never change the origins" (
+  sample: samples.Sample,
+  changed: List<Bool>,
+  lists_options_first: Bool,
+) {
+  author = samples.with_own_outputs(samples.run_of(sample.script(:author)))
+  var rerun = copy author
+  for at in 0..min(rerun.size, changed.size) {
+    if changed[at] { rerun[at].summary.rows = 1000 }
+  }
+
+  expected = origin_names(author, rerun)
+  expect origin_names(author, with_harmless_steps(rerun, lists_options_first)) == expected
+  expect origin_names(with_harmless_steps(author, lists_options_first), rerun) == expected
 }
