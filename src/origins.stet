@@ -107,6 +107,17 @@ fn is_switched(runs: Comparison, input: Input) -> Bool {
     and runs.author.steps[author].output != runs.rerun.steps[rerun].output
 }
 
+// If a step's result is just an input that already differed, this returns the step that made that.
+// The step's other inputs then played no part. Only the result that it replaces is tried, or else
+// its first input, since a step may have thousands.
+fn passed_on(runs: Comparison, place: Place) -> Size? {
+  run = runs.run(place.side)
+  links = run.links[place.at]
+  source = try (links.sources.first_where(it => it == links.replaces) else links.sources.first())
+  is_copy = run.steps[source].summary == run.steps[place.at].summary
+  if is_copy and runs.differs_at(Place { side: place.side, at: source }) { source } else { none }
+}
+
 // Whether a step has no partner and differs, and that goes back through such steps to one whose
 // inputs don't differ.
 spec fn has_unpaired_cause(runs: Comparison, side: Side, at: Int) -> Bool {
@@ -117,7 +128,11 @@ spec fn has_unpaired_cause(runs: Comparison, side: Side, at: Int) -> Bool {
   runs.standing(Place { side, at }).partner is none
     and runs.differs_at(Place { side, at })
     and ((every source in sources { not runs.differs_at(Place { side, at: source }) })
-      or any source in sources { source < at and has_unpaired_cause(runs, side, source) })
+      or any source in sources {
+        source < at
+          and (passed_on(runs, Place { side, at }) else source) == source
+          and has_unpaired_cause(runs, side, source)
+      })
 }
 
 spec fn is_cause(runs: Comparison, place: Place, cause: Int?) -> Bool {
@@ -145,6 +160,8 @@ fn earliest_causes(runs: Comparison, side: Side) -> List<Int?> {
       causes.push(none)
     } else if runs.pair_at(place) is some(pair) {
       causes.push(pair.rerun)
+    } else if passed_on(runs, place) is some(source) {
+      causes.push(causes[source])
     } else {
       causes.push(links.sources.filter_map(source => causes[source]).min() else -1)
     }
@@ -178,7 +195,9 @@ fn unpaired_origins(runs: Comparison, side: Side, edit suspects: Set<Place>) -> 
     if runs.standing(place).partner is not none { continue }
 
     sources = runs.sources(place)
-    if sources.any(source => runs.differs_at(source)) {
+    if passed_on(runs, place) is some(source) {
+      suspects.add(Place { side, at: source })
+    } else if sources.any(source => runs.differs_at(source)) {
       suspects.extend(sources)
     } else {
       found.push(:unpaired(place))
