@@ -125,6 +125,21 @@ test "an origin behind an earlier difference says so" {
   )
 }
 
+test "noise that began at a step of only one run is traced to it" {
+  plain = "fit>b mean=0.149; t1(b) printed=0.1"
+  longer = "fit>b mean=0.149; cast(b)>b mean=0.151; t1(b) printed=0.2"
+  expect report(plain, longer).contains(`noise on the way to it began at the rerun's step 2 "cast"`)
+  expect report(longer, plain).contains(`noise on the way to it began at step 2 "cast"`)
+}
+
+test "an origin behind an extra step's difference says so" {
+  found = report(
+    "load>d rows=9; fit(d) rows=1; t1(fit) printed=1",
+    "load>d rows=9; drop(d)>d rows=8; fit(d) rows=1; t1(fit) printed=2",
+  )
+  expect found.contains(`are computed from the rerun's step 2 "drop", which differs`)
+}
+
 test "many differences come in pages" {
   runs = compare("a rows=1;".repeat(101), "a rows=2;".repeat(101))
   expect page(runs, 1).count(line => line.starts_with("Difference")) == 100
