@@ -1,3 +1,4 @@
+import ./comparison { Side }
 import ./samples { compare }
 
 fn report(author: Str, rerun: Str) -> Text { page(compare(author, rerun), 1).join("\n") }
@@ -152,6 +153,49 @@ test "many differences come in pages" {
 test "any two runs have a report, with a difference if they differ" (sample: samples.Sample) {
   lines = page(sample.compare(), 1)
   expect (lines[0] == "Verdict: differs") == lines.any(line => line.starts_with("Difference 1 of"))
+}
+
+// A step in a chain, which hands on what it read unless it adds noise or a difference.
+type Link = both | extra(Side) | noisy(Side) | different(Side)
+type Chain = List<Link> where it.size <= 6
+
+fn chain_script(chain: Chain, side: Side, printed: Int) -> Text {
+  var script = "load>d mean=1;", mean = "1"
+  for i, link in chain {
+    match link {
+      :both => mean = "1"
+      :extra(owner) | :noisy(owner) | :different(owner) if owner != side => continue
+      :extra(_) => {}
+      :noisy(_) => mean = "{mean.cut('.').0}.001"
+      :different(_) => mean = "{i + 2}"
+    }
+
+    script.add("s{i}(d)>d mean={mean};")
+  }
+
+  "{script} count(d) rows=1; t1(count) printed={printed}"
+}
+
+test "a changed figure's origin names the first trouble before it" (chain: Chain) {
+  lines = page(compare(chain_script(chain, :author, 1), chain_script(chain, :rerun, 2)), 1)
+  figure = lines.find_last_where(line => line.starts_with("Difference")) else panic("t1 differs")
+  hints = lines[figure..].filter(line => line.starts_with("  Earlier:"))
+
+  earlier = hints.first_where(hint => hint.ends_with("which differs"))
+  if lines[..figure].first_where(line => line.starts_with("Difference")) is some(first) {
+    step = first.cut_text(" at ").1 else panic("a heading names its step")
+    expect earlier?.ends_with("from {step}, which differs") == true
+  } else {
+    expect earlier is none
+  }
+
+  if chain.first_where(link => link is :noisy(_) | :different(_)) is some(:noisy(_)) {
+    expect hints.any(hint => hint.contains("rounding noise"))
+  }
+
+  if not chain.any(link => link is :noisy(_)) {
+    expect not hints.any(hint => hint.contains("rounding noise"))
+  }
 }
 
 // ## Steps that share a name
