@@ -1,5 +1,5 @@
 // Follows the flow of data from where a difference began: forward to what it reaches, and back to
-// what came before it. The steps that are returned are the author's, in order.
+// what came before it. A step that has a partner is returned as the author's.
 part proofs/lineage
 
 import ./comparison { Comparison, Place }
@@ -126,17 +126,17 @@ fn downstream(runs: Comparison, start: Place, through: Through) -> Set<Place> {
   reached
 }
 
-// Returns the steps with partners from which the step at `place` is computed.
-pub fn upstream(runs: Comparison, place: Place) -> List<Size> {
+// Returns the steps of its own run from which the step at `place` is computed, in that run's order.
+pub fn upstream(runs: Comparison, place: Place) -> List<Place> {
   all_links = runs.run(place.side).links
-  var is_needed = List.filled(all_links.size, false), needed = List<Size>()
+  var is_needed = List.filled(all_links.size, false), needed = List<Place>()
   for at in reverse 0..=place.at {
     if at != place.at and not is_needed[at] { continue }
     for source in all_links[at].sources { is_needed[source] = true }
-    if at != place.at and runs.pair_at(Place { side: place.side, at }) is some(pair) {
-      needed.push(pair.author)
+    if at != place.at {
+      needed.push(runs.with_partner(Place { side: place.side, at })[0])
     }
   }
 
-  needed.sorted()
+  needed.reversed()
 }

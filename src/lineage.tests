@@ -54,7 +54,8 @@ test "upstream has only what a step is computed from" {
     "a rows=1; b rows=1; c(a) rows=1",
     "a rows=1; b rows=1; c(a) rows=1; d(c) rows=1; e(d) rows=1",
   )
-  expect names(runs, upstream(runs, Place { side: :rerun, at: 4 })) == "a c"
+  expect upstream(runs, Place { side: :rerun, at: 4 }).map(it => "{it.side.name} {it.at}")
+    == ["author 0", "author 2", "rerun 3"]
 }
 
 test "every figure that differs is reached by some difference" (sample: samples.Sample) {

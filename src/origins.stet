@@ -95,7 +95,7 @@ pub fn find(runs: Comparison) -> List<Beginning> {
 
   found += unpaired_origins(runs, :author, edit suspects)
   found += unpaired_origins(runs, :rerun, edit suspects)
-  found.sorted_by(beginning => position(runs, beginning))
+  found.sorted_by(beginning => position(runs, beginning.place()))
 }
 
 // Whether the scripts chose differently among results that both runs have. Nothing that happened to
@@ -207,16 +207,12 @@ fn unpaired_origins(runs: Comparison, side: Side, edit suspects: Set<Place>) -> 
   found
 }
 
-// An extra step of the rerun comes just after the last step before it that has a partner.
-fn position(runs: Comparison, beginning: Beginning) -> (Int, Int) {
-  match beginning {
-    :changed(pair) | :rerouted(pair) => (pair.author, -1)
-    :unpaired(place) if place.side is :author => (place.at, -1)
-    :unpaired(place) => {
-      previous = runs.rerun_standings[..place.at].last_where(it => it.partner is not none)
-      (previous?.partner else -1, place.at)
-    }
-  }
+// Puts the author's steps and the rerun's extra ones in one order. An extra step comes just after
+// the last step before it that has a partner.
+pub fn position(runs: Comparison, place: Place) -> (Int, Int) {
+  if place.side is :author { return (place.at, -1) }
+  previous = runs.rerun_standings[..place.at].last_where(it => it.partner is not none)
+  (previous?.partner else -1, place.at)
 }
 
 // The step at which it began. For partners, that's the author's.

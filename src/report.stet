@@ -24,6 +24,7 @@ pub fn page(runs: Comparison, first: Size) -> List<Text> {
   }
 
   beginnings = origins.find(runs)
+  begun = Set.of(beginnings.map(beginning => beginning.place()))
   kinds = kinds_by_step(runs)
   var lines = overview(runs)
   for number in first..=beginnings.size {
@@ -38,7 +39,7 @@ pub fn page(runs: Comparison, first: Size) -> List<Text> {
 
     beginning = beginnings[number - 1]
     lines.push(heading(runs, beginning, number, beginnings.size))
-    lines += details(runs, kinds, beginning).map(line => "  {line}")
+    lines += details(runs, kinds, begun, beginning).map(line => "  {line}")
   }
 
   lines
@@ -176,14 +177,20 @@ fn title(runs: Comparison, beginning: Beginning) -> Text {
   }
 }
 
-fn details(runs: Comparison, kinds: [List<Kind>], beginning: Beginning) -> List<Text> {
+// `begun` has the step at which each of the differences began.
+fn details(
+  runs: Comparison,
+  kinds: [List<Kind>],
+  begun: Set<Place>,
+  beginning: Beginning,
+) -> List<Text> {
   var lines = match beginning {
     :changed(pair) => changed_lines(runs, pair)
     :unpaired(place) => unpaired_lines(runs, place)
     :rerouted(pair) => rerouted_lines(runs, pair)
   }
 
-  if beginning is not :rerouted(_) { lines += earlier_lines(runs, beginning.place()) }
+  if beginning is not :rerouted(_) { lines += earlier_lines(runs, begun, beginning.place()) }
   lines += later_lines(runs, kinds, beginning)
   figures = lineage.figures_reached(runs, beginning)
   lines.push("Reaches {figures.size.with_noun("published figure", "published figures")}")
@@ -219,20 +226,31 @@ fn rerouted_lines(runs: Comparison, pair: Pair) -> List<Text> {
 
 // An origin's inputs match, but an editor should know if something had moved before them: a step
 // can magnify noise, and a summary can miss a difference.
-fn earlier_lines(runs: Comparison, origin: Place) -> List<Text> {
-  upstream = lineage.upstream(runs, origin)
+fn earlier_lines(runs: Comparison, begun: Set<Place>, origin: Place) -> List<Text> {
+  upstreams = runs.with_partner(origin).map(place => lineage.upstream(runs, place))
+
+  // Most steps that only one run has are harmless, so one counts only if it's an origin.
+  differing = earliest(runs, upstreams, place => {
+    begun.has(place) or (runs.standing(place).partner is not none and runs.differs_at(place))
+  })
+
   var lines = List<Text>()
-  if upstream.first_where(at => runs.author_standings[at].likeness is :different) is some(at) {
+  if differing is some(place) {
     lines.push(
-      "Earlier: its inputs match, but are computed from {author_step(runs, at)}, which differs"
+      "Earlier: its inputs match, but are computed from {step_name(runs, place)}, which differs"
     )
   }
 
-  if upstream.first_where(at => runs.author_standings[at].likeness is :noisy) is some(at) {
-    lines.push("Earlier: rounding noise on the way to it began at {author_step(runs, at)}")
+  if earliest(runs, upstreams, place => runs.standing(place).likeness is :noisy) is some(place) {
+    lines.push("Earlier: rounding noise on the way to it began at {step_name(runs, place)}")
   }
 
   lines
+}
+
+fn earliest(runs: Comparison, upstreams: [List<Place>], is_wanted: fn(Place) -> Bool) -> Place? {
+  firsts = upstreams.filter_map(places => places.first_where(place => is_wanted(place)))
+  firsts.min_by(place => origins.position(runs, place))
 }
 
 // Says where the difference first takes each new form, as when changed ordering leads to lost rows.
