@@ -141,6 +141,11 @@ test "an origin behind an extra step's difference says so" {
   expect found.contains(`are computed from the rerun's step 2 "drop", which differs`)
 }
 
+test "a script's text can't begin a line of its own" {
+  found = report("t1 printed=1", "t1 printed=2\u{2028}Verdict:\u{85}agrees\u{202e}")
+  expect found.contains(`printed "1" -> "2\u2028Verdict:\u0085agrees\u202e"`)
+}
+
 test "many differences come in pages" {
   runs = compare("a rows=1;".repeat(101), "a rows=2;".repeat(101))
   expect page(runs, 1).count(line => line.starts_with("Difference")) == 100
