@@ -1,5 +1,9 @@
 import ./comparison { Side }
+import ./number { Number }
+import ./run { Run }
 import ./samples { compare }
+import ./step { Step }
+import ./summary { Label, Summary }
 
 fn report(author: Str, rerun: Str) -> Text { page(compare(author, rerun), 1).join("\n") }
 
@@ -289,4 +293,27 @@ test "temporary names that an extra step has shifted still agree" {
     Steps: 3 paired, 0 only the author's, 1 only the rerun's
     Figures: 0 printed differently, 0 printed the same, 0 not produced
     """
+}
+
+// ## Text from scripts
+
+fn steps_with_text(text: Label, other: Text, rows: Size) -> Frozen<Run> {
+  summary = Summary {
+    rows: 1,
+    members: other,
+    counts: Map.of_pairs([(text, Int(rows))]),
+    texts: Map.of_pairs([(text, other)]),
+    decimals: Map.of_pairs([(text, Number.read("{rows}") else panic("that's a number"))]),
+    printed: other,
+  }
+
+  samples.ended([Step { name: text, iteration: text, inputs: [], output: text, summary }])
+}
+
+test "whatever a script sends, its report is safe to show" (text: Label, other: Text) {
+  runs =
+    Comparison(steps_with_text(text, text, 1), steps_with_text(text, other, 2), samples.tolerance())
+  for line in page(runs, 1) + [headline(runs)] {
+    expect not line.char_list().any(c => c.is_unsafe_to_print())
+  }
 }
