@@ -1,6 +1,6 @@
 // Lists what changed between two results, and tells the kinds of change apart.
-import json
 import ./number { Number, Tolerance }
+import ./quoting { quote }
 import ./summary { Label, Summary }
 
 pub table Kind   | title: Str {
@@ -22,15 +22,15 @@ pub data Change { kind: Kind, subject: Text, author: Text?, rerun: Text? }
 // The changes come in the order of their kinds.
 pub fn between(author: Summary, rerun: Summary, tolerance: Tolerance) -> List<Change> {
   var found = row_changes(author, rerun)
-  found += exact_change(:printed_digits, "printed", quoted(author.printed), quoted(rerun.printed))
+  found += exact_change(:printed_digits, "printed", author.printed, rerun.printed, quote)
   for name in names_in(author.counts, rerun.counts) {
     (before, after) = (author.counts.get(name), rerun.counts.get(name))
-    found += exact_change(:count, json.quote(name), digits(before), digits(after))
+    found += exact_change(:count, quote(name), before, after, digits)
   }
 
   for name in names_in(author.texts, rerun.texts) {
     (before, after) = (author.texts.get(name), rerun.texts.get(name))
-    found += exact_change(:text, json.quote(name), quoted(before), quoted(after))
+    found += exact_change(:text, quote(name), before, after, quote)
   }
 
   for name in names_in(author.decimals, rerun.decimals) {
@@ -62,21 +62,33 @@ fn row_changes(author: Summary, rerun: Summary) -> List<Change> {
       :added_rows
     }
 
-    return exact_change(kind, "rows", digits(author.rows), digits(rerun.rows))
+    return exact_change(kind, "rows", author.rows, rerun.rows, digits)
   }
 
   if author.members != rerun.members {
-    return exact_change(:other_rows, "members", quoted(author.members), quoted(rerun.members))
+    return exact_change(:other_rows, "members", author.members, rerun.members, quote)
   }
 
-  exact_change(:ordering, "order", quoted(author.order), quoted(rerun.order))
+  exact_change(:ordering, "order", author.order, rerun.order, quote)
 }
 
 // Returns one change, or none if the values are the same.
-fn exact_change(kind: Kind, subject: Str, author: Text?, rerun: Text?) -> List<Change> {
+fn exact_change<T: Equal>(
+  kind: Kind,
+  subject: Str,
+  author: T?,
+  rerun: T?,
+  show: pure fn(T) -> Text,
+) -> List<Change> {
   if author == rerun { return [] }
-  is_one_sided = author is none or rerun is none
-  [Change { kind: if is_one_sided { :one_sided } else { kind }, subject, author, rerun }]
+  change = Change {
+    kind: if author is none or rerun is none { :one_sided } else { kind },
+    subject,
+    author: author.map(it => show(it)),
+    rerun: rerun.map(it => show(it)),
+  }
+
+  [change]
 }
 
 fn decimal_change(
@@ -94,13 +106,12 @@ fn decimal_change(
     else => :one_sided
   }
 
-  [Change { kind, subject: json.quote(name), author: written(author), rerun: written(rerun) }]
+  [Change { kind, subject: quote(name), author: written(author), rerun: written(rerun) }]
 }
 
 fn names_in<T>(author: Map<Label, T>, rerun: Map<Label, T>) -> List<Label> {
   author.keys() + rerun.keys().filter(name => not author.has(name))
 }
 
-fn quoted(text: Text?) -> Text? { json.quote(try text) }
-fn digits(count: Int?) -> Text? { "{try count}" }
+fn digits(count: Int) -> Text { "{count}" }
 fn written(number: Number?) -> Text? { "{try number}" }

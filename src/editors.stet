@@ -1,12 +1,12 @@
 // Carries out the editors' commands.
 import cores
-import json
 import server/rules
 import server/slots
 import server/store
 import ./access { Editor }
 import ./comparison { Comparison }
 import ./protocol { EditorCommand }
+import ./quoting { quote }
 import ./refusal { Refusal }
 import ./report
 import ./state { database, Name, State, Study }
@@ -56,7 +56,7 @@ fn run_lines(snapshot: Frozen<State>, study: Name) -> List<Text> {
 
     steps = header.step_count.with_noun("step", "steps")
     progress = if header.is_ended { "ended" } else { "not ended" }
-    lines.push("{run} (from {json.quote(header.sender)}, {steps}, {progress}): {outcome}")
+    lines.push("{run} (from {quote(header.sender)}, {steps}, {progress}): {outcome}")
   }
 
   lines

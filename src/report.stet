@@ -1,11 +1,11 @@
 // Words a comparison for an editor. Steps go by their numbers in the author's run, and any text
 // from a script is quoted, so that it can't pass for a line of the report.
-import json
 import ./alignment { Pair }
 import ./changes { Change, Kind }
 import ./comparison { Comparison, Place }
 import ./lineage
 import ./origins { Beginning }
+import ./quoting { quote }
 import ./verdict
 
 // A page has whole differences, and ends with the one that reaches either of these.
@@ -146,11 +146,11 @@ fn fates(runs: Comparison) -> List<Fate> {
 }
 
 fn figure_line(runs: Comparison, figure: Size) -> Text {
-  printed = json.quote(runs.author.steps[figure].summary.printed else panic("it's a figure"))
+  printed = quote(runs.author.steps[figure].summary.printed else panic("it's a figure"))
   outcome = match fate(runs, figure) {
     :changed => {
       instead = reprinted(runs, figure) else panic("it was produced")
-      "printed digits change, {printed} -> {json.quote(instead)}"
+      "printed digits change, {printed} -> {quote(instead)}"
     }
     :unchanged => "printed digits don't change, {printed}"
     :absent => "not produced by the rerun"
@@ -293,7 +293,7 @@ fn author_step(runs: Comparison, at: Size) -> Text { step_name(runs, Place { sid
 
 fn step_name(runs: Comparison, place: Place) -> Text {
   step = runs.run(place.side).steps[place.at]
-  var name = "step {place.at + 1} {json.quote(step.name)}"
-  if step.iteration is some(iteration) { name.add(" (iteration {json.quote(iteration)})") }
+  var name = "step {place.at + 1} {quote(step.name)}"
+  if step.iteration is some(iteration) { name.add(" (iteration {quote(iteration)})") }
   if place.side is :rerun { "the rerun's {name}" } else { name }
 }

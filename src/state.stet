@@ -1,9 +1,9 @@
 // The stored data, and the rules that every change to it has to follow.
-import json
 import server/saved_state
 import server/store
 import ./access { Runner }
 import ./number { Tolerance }
+import ./quoting { quote }
 import ./refusal { Refusal }
 import ./run { Run }
 import ./step { Step }
@@ -286,7 +286,7 @@ pub fn State.add_step(
   }
 
   if @first_missing(key, step.inputs) is some(input) {
-    fail Refusal(:missing, "no earlier step made the input {json.quote(input)}")
+    fail Refusal(:missing, "no earlier step made the input {quote(input)}")
   }
 
   @steps.insert((study, run, number), step)
