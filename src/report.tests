@@ -159,6 +159,19 @@ test "many differences come in pages" {
   expect page(runs, 102) == overview(runs)
 }
 
+test "long figures that many differences reach don't fill one page" {
+  script =
+    "a>d rows=N; keep(d)>e rows=1; {"b(e)>d rows=N; keep(d)>e rows=1;".repeat(50)} t1(e) printed="
+  runs = compare(script.replace("N", "1") + "1", script.replace("N", "2") + "9".repeat(250_000))
+  expect page(runs, 1).join("\n").size < (2 << 20)
+}
+
+test "an input that's listed many times is shown once" {
+  both = "a rows=9; b rows=3"
+  expect report("{both}; fit(a) rows=1", "{both}; fit({"b,".repeat(1000)}) rows=1")
+    == report("{both}; fit(a) rows=1", "{both}; fit(b) rows=1")
+}
+
 test "any two runs have a report, with a difference if they differ" (sample: samples.Sample) {
   lines = page(sample.compare(), 1)
   expect (lines[0] == "Verdict: differs") == lines.any(line => line.starts_with("Difference 1 of"))
