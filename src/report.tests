@@ -330,3 +330,29 @@ test "whatever a script sends, its report is safe to show" (text: Label, other: 
     expect not line.char_list().any(c => c.is_unsafe_to_print())
   }
 }
+
+// Returns the run with the longest names, many repeats of each input and figures of that size, and
+// about how many bytes its script sent.
+fn inflated(script: Str, figure_size: Size) -> (Frozen<Run>, Int) {
+  var steps = copy samples.run_of(script).steps, size = 0
+  for edit step in steps {
+    step.name = step.name.pad_end(200)
+    step.inputs = step.inputs.flat_map(input => List.filled(100, input))
+    if step.summary.printed is some(digits) { step.summary.printed = digits.repeat(figure_size) }
+    size += 200 + 5 * step.inputs.size + (step.summary.printed?.size else 0)
+  }
+
+  (samples.ended(steps), size)
+}
+
+test "a page is 1 MiB and one difference, which is never much larger than the runs" (
+  sample: samples.Sample,
+) {
+  figure_size = each(1, 100_000)
+  (author, author_size) = inflated(sample.script(:author), figure_size)
+  (rerun, rerun_size) = inflated(sample.script(:rerun), figure_size)
+  lines = page(Comparison(author, rerun, samples.tolerance()), 1)
+  last = lines.find_last_where(line => line.starts_with("Difference")) else return
+  expect lines[..last].sum(line => line.size) < (1 << 20)
+  expect lines[last..].sum(line => line.size) <= 3 * (author_size + rerun_size)
+}
