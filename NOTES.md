@@ -56,5 +56,5 @@
   is 1 to 200 bytes. There may be 100,000 studies, and nothing is ever deleted.
 - A step with an unknown field or an input that no step made is refused, as is `END 0`.
 - A report shows a script's text as a JSON string, and escapes whatever is unsafe for a terminal.
-- A report page ends after 100 differences, or with the one that takes it to 5,000 lines.
+- A report page ends after 100 differences, or with the one that takes it to 5,000 lines or 1 MiB.
 - A client has 30 seconds to sign in, and may then be silent for 24 hours.

@@ -8,9 +8,10 @@ import ./origins { Beginning }
 import ./quoting { quote }
 import ./verdict
 
-// A page has whole differences, and ends with the one that reaches either of these.
+// A page has whole differences, and ends with the one that reaches any of these.
 const differences_per_page = 100
 const lines_per_page = 5_000
+const bytes_per_page = 1 << 20
 
 // Returns the lines of the page that begins at difference number `first`.
 pub fn page(runs: Comparison, first: Size) -> List<Text> {
@@ -32,7 +33,8 @@ pub fn page(runs: Comparison, first: Size) -> List<Text> {
       lines.has(heading(runs, beginnings[0], 1, beginnings.size))
     }
 
-    if number - first >= differences_per_page or (number > first and lines.size >= lines_per_page) {
+    is_full = lines.size >= lines_per_page or lines.sum(line => line.size) >= bytes_per_page
+    if number - first >= differences_per_page or (number > first and is_full) {
       lines.push("More: ask again from difference {number}")
       break
     }
@@ -216,9 +218,8 @@ fn unpaired_lines(runs: Comparison, place: Place) -> List<Text> {
 }
 
 fn rerouted_lines(runs: Comparison, pair: Pair) -> List<Text> {
-  inputs = runs.differing_inputs(pair)
-    .flat_map(input => input.places())
-    .map(place => "  {step_name(runs, place)}")
+  places = Set.of(runs.differing_inputs(pair).flat_map(input => input.places()))
+  inputs = places.map(place => "  {step_name(runs, place)}")
   notice =
     Text("No step is the origin. These inputs differ, and no earlier difference explains it:")
   [notice] + inputs + changes_of(runs, pair).map(change => change_line(change))
