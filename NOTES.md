@@ -1,12 +1,25 @@
 # Notes
 
 ## Open questions
+- **Should the author's run say which figures the paper has?** It doesn't now, so rule 3 has a hole.
+  An author's script that gives up, runs its closing step and says `END`, as in `load; close`, agrees
+  in full with `load; fit; close`, since `fit` looks like an extra step. Only a figure gives it away.
 - **May a rerun that agrees in full end with a harmless extra step?** Taken as no. The server can't
   tell that from an author's run that stopped short and said `END`, which rule 3 forbids. So a rerun
   that ends by logging its versions is incomplete, unless the author's run has that step too.
 - **Should shifted numbers be tied when one run still has all of the other's?** Taken as yes, as
   rule 8 says. If an extra "draw" turns `t1 t2` into `t1 t2 t3`, or a rerun that's still going has
   only `t2`, then each name is compared with itself, and a good rerun can be said to differ.
+- **Should a step that repeats need a label?** Taken as no, so unlabeled turns are paired by their
+  results, which can mislead. Cells that print `1 2 3` and then `2 3 4` are reported as one missing,
+  two unchanged and one new. Turns in another order can be said to differ, and so can a loop that
+  skips a turn while its noise is above about 1 part in 10,000. None of these agrees in full.
+- **Is it enough to measure an extra step against the result that it replaces?** Taken as yes. But
+  if the rerun renames `clean` to `tidy` and then drops rows, those two are named as the origins, and
+  the drop isn't. A harmless copy into a reused name, such as `tmp`, can take the blame in that way too.
+- **Should there be a limit on a run's inputs?** There's none but its size. If both runs have 600
+  wide results, and 600 steps that each read them all in another order, comparing takes 80 seconds,
+  and it grows with the square of that number. Two such comparisons hold up all the others.
 
 ## What must always hold
 1. Row counts and text match only if they are exactly the same. Decimals match only if they are
@@ -34,8 +47,9 @@
 - An editor states each study's tolerance, and which run is the author's.
 - Steps are partners only if they have the same name and iteration. Those that aren't tied, such as
   a loop's unlabeled turns, are paired in order, preferring turns with the same output and like
-  results, and then the earliest. If none of them is paired that way, they're paired first with
-  first, wherever the tied steps of that name ran.
+  results, and then the earliest. Turns that names alone would pair count as alike if their results
+  match. If none of them is paired that way, they're paired first with first, wherever the tied steps
+  of that name ran.
 - Two inputs of partners go together if they're at the same position and partners made them, even
   if an extra step passed one on unchanged. The others are matched by name, and then by position.
 - A step that only one run has is an origin only if it changes what a step of both runs reads. It's
@@ -49,7 +63,8 @@
   the author's run". The report counts them, and names the first.
 - A difference reaches every figure that's computed from it, even through steps that match.
 - A summary that only one of two partners reports is a difference.
-- If row counts differ, the digests aren't reported too. If `members` differs, `order` isn't.
+- If row counts differ, the digests aren't reported too. If `members` differs, `order` isn't. So
+  without `members`, different rows are reported as changed ordering.
 - NaN, each infinity and a missing value match only themselves. A decimal may have 400 characters,
   and an exponent up to 999 either way.
 - A study's or a run's name is 1 to 64 ASCII letters, digits, `-`, `_` or `.`. A name inside a step
@@ -57,4 +72,5 @@
 - A step with an unknown field or an input that no step made is refused, as is `END 0`.
 - A report shows a script's text as a JSON string, and escapes whatever is unsafe for a terminal.
 - A report page ends after 100 differences, or with the one that takes it to 5,000 lines or 1 MiB.
-- A client has 30 seconds to sign in, and may then be silent for 24 hours.
+- A client has 30 seconds to sign in, and may then be silent for 24 hours. A line has to arrive
+  within a minute of its first byte, so a script should flush each one.

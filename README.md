@@ -105,7 +105,8 @@ that run may have stopped short. Otherwise it **agrees in full**. Any other step
 has is taken for an extra one, even if the author's script gave up before it got there.
 
 A line may have 256 KiB, and a run 20,000 steps and 16 MiB. Each runner may send 100 runs of a study.
-Comparing the largest runs takes a few seconds and about 650 MB, and two comparisons run at a time.
+Comparing the largest runs takes a few seconds and about 700 MB, and two comparisons run at a time.
+It can take minutes if hundreds of steps each read hundreds of wide results, as NOTES.md says.
 
 ## Steps that share a name
 Take the steps of one name and iteration, and the names of the results that they write. If all of
@@ -136,25 +137,27 @@ the calls that return.
 **Pairing**
 - Partners have the same name and iteration, and no step has two. Tied steps are always partners.
   Which of the other steps are paired is only tested, unless one run is a copy of the other or of its
-  beginning.
+  beginning, with or without rounding noise.
 - Each input is traced to the latest earlier step that made a result of that name.
 
 **Verdicts**
 - A rerun differs if two partners' results don't match, or if one read an input that matches none of
-  the other's. It doesn't differ if all partners list the same inputs, and those and their results
-  match. How inputs are lined up when the lists aren't the same is only tested.
+  the other's. It doesn't differ if all partners *list their inputs alike*, and those and their
+  results match. Two lists are alike if they have the same names, or the results of partners, in the
+  same order. How other lists are lined up is only tested.
 - A rerun agrees in full only if both runs ended, and each run's last step and every figure of
   either have partners. So must each of the author's steps whose result nothing reads.
-- An exact copy of a finished run agrees in full. If either run is just the beginning of the other,
-  the rerun is incomplete. That a rerun with noise or extra steps agrees is only tested.
+- A copy of a finished run agrees in full, even with rounding noise. If either run is just the
+  beginning of the other, with or without noise, the rerun is incomplete. That a rerun with extra
+  steps agrees is only tested.
 
 **Differences**
 - A step is named as an origin only if each of its inputs matches one that its partner read, and the
-  other way round. For a step that only one run has, each input matches its counterpart in the other
-  run, as NOTES.md chooses it.
+  other way round. If they list their inputs alike, each matches the one in its place. For a step
+  that only one run has, each input matches its counterpart in the other run, as NOTES.md chooses it.
 - If a rerun differs, the first page of its report has a difference. Partners whose results differ
-  are always origins if they list the same inputs and those match. That no other beginning is left
-  out is only tested.
+  are always origins if they list their inputs alike and those match. That no other beginning is left
+  out, and that a harmless extra step isn't named, is only tested.
 - A difference reaches exactly the author's figures to which a chain of inputs leads from it, through
   either run. A figure's digits count as unchanged exactly when its partner printed the same.
 
@@ -178,7 +181,7 @@ the calls that return.
 
 ## What's only tested
 Besides what's named above, that's reading a line into a command and a step, reading the lists of
-tokens, the quotas, the wording and paging of reports, and that confirmed steps survive a crash.
-src/main.tests runs the whole server beside a plain model, through power failures, and has callers
-act at the same time. The scripts in test/ run the built server on a real analysis and on the
-largest runs.
+tokens, the quotas, the wording, quoting and paging of reports, the "Earlier" and "Later" lines, and
+that confirmed steps survive a crash. src/main.tests runs the whole server beside a plain model,
+through power failures, and has callers act at the same time. The scripts in test/ run the built
+server on a real analysis and on the largest runs.
