@@ -13,10 +13,10 @@
 - **Should a step that repeats need a label?** Taken as no, so unlabeled turns are paired by their
   results, which can mislead. Cells that print `1 2 3` and then `2 3 4` are reported as one missing,
   two unchanged and one new. Turns in another order can be said to differ, and so can a loop that
-  skips a turn while its noise is above about 1 part in 10,000. None of these agrees in full.
+  skips a turn while its noise is above about 1 part in 10,000.
 - **Is it enough to measure an extra step against the result that it replaces?** Taken as yes. But
   if the rerun renames `clean` to `tidy` and then drops rows, those two are named as the origins, and
-  the drop isn't. A harmless copy into a reused name, such as `tmp`, can take the blame in that way too.
+  the drop isn't. A harmless copy into a reused name, such as `tmp`, can take the blame too.
 - **Should there be a limit on a run's inputs?** There's none but its size. If both runs have 600
   wide results, and 600 steps that each read them all in another order, comparing takes 80 seconds,
   and it grows with the square of that number. Two such comparisons hold up all the others.
