@@ -220,6 +220,85 @@ test "a changed figure's origin names the first trouble before it" (chain: Chain
   }
 }
 
+// ## Harmless steps before a difference
+
+// Fits a model to `input`, and publishes the estimate.
+fn fitted(script: Str, input: Str, estimate: Int) -> Text {
+  "{script}; fit({input}) mean={estimate}; T1(fit) printed={estimate}"
+}
+
+// Expects one difference, which changes T1. Returns its title, its origin and what changed there.
+fn sole_difference(author: Str, rerun: Str, digits: Str = `"1" -> "2"`) -> Text {
+  lines = page(compare(author, rerun), 1)
+  expect lines[0] == "Verdict: differs"
+  expect lines[lines.size - 1].ends_with("\"T1\": printed digits change, {digits}")
+  first = lines.find_where(line => line.starts_with("Difference")) else panic("they differ")
+  lines[first..first + 3].join("\n")
+}
+
+const peeked = "load>d rows=100; peek(d)>tmp rows=5"
+const cleaned = "load>d rows=100; clean(d)>d rows=90"
+
+test "a copy into a reused name isn't blamed for a later drop, in either run" {
+  plain = fitted(peeked, "d", 1)
+  longer = fitted("{peeked}; copy(d)>tmp rows=100; drop(tmp)>d rows=90", "d", 2)
+  expect sole_difference(plain, longer) == """
+    Difference 1 of 1: extra work at the rerun's step 4 "drop"
+      Origin: the rerun's step 4 "drop", set against step 1 "load"
+        lost rows: rows 100 -> 90
+    """
+  expect sole_difference(longer, plain, `"2" -> "1"`) == """
+    Difference 1 of 1: skipped work at step 4 "drop"
+      Origin: step 4 "drop", set against the rerun's step 1 "load"
+        added rows: rows 90 -> 100
+    """
+}
+
+test "a renamed step isn't blamed for a later drop" {
+  rerun = "load>d rows=100; tidy(d)>d rows=90; drop(d)>d rows=85"
+  expect sole_difference(fitted(cleaned, "d", 1), fitted(rerun, "d", 2)) == """
+    Difference 1 of 1: extra work at the rerun's step 3 "drop"
+      Origin: the rerun's step 3 "drop", set against step 2 "clean"
+        lost rows: rows 90 -> 85
+    """
+}
+
+test "nor is reading the same data from another kind of file" {
+  rerun = "read_csv>d rows=100; drop(d)>d rows=90"
+  expect sole_difference(fitted("read_dta>d rows=100", "d", 1), fitted(rerun, "d", 2)) == """
+    Difference 1 of 1: extra work at the rerun's step 2 "drop"
+      Origin: the rerun's step 2 "drop", set against step 1 "read_dta"
+        lost rows: rows 100 -> 90
+    """
+}
+
+test "a filter into a reused name is set against what the author's step read" {
+  rerun = "{peeked}; filter(d)>tmp rows=90"
+  expect sole_difference(fitted(peeked, "d", 1), fitted(rerun, "tmp", 2)) == """
+    Difference 1 of 1: extra work at the rerun's step 3 "filter"
+      Origin: the rerun's step 3 "filter", set against step 1 "load"
+        lost rows: rows 100 -> 90
+    """
+}
+
+test "a copy is the origin if it overwrites what the author's step read" {
+  rerun = "{peeked}; copy(d)>tmp rows=100"
+  expect sole_difference(fitted(peeked, "tmp", 1), fitted(rerun, "tmp", 2)) == """
+    Difference 1 of 1: extra work at the rerun's step 3 "copy"
+      Origin: the rerun's step 3 "copy", set against step 2 "peek"
+        added rows: rows 5 -> 100
+    """
+}
+
+test "a step that differs from its partner stays the origin, whatever else it matches" {
+  rerun = "load>d rows=90; drop(d)>d rows=85"
+  expect sole_difference(fitted(cleaned, "d", 1), fitted(rerun, "d", 2)) == """
+    Difference 1 of 1: lost rows at step 1 "load"
+      Origin: step 1 "load", which is the rerun's step 1
+        lost rows: rows 100 -> 90
+    """
+}
+
 // ## Steps that share a name
 
 // Returns those steps of a script, counting from 1, in the order given.
