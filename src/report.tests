@@ -1,7 +1,7 @@
 import ./comparison { Side }
 import ./number { Number }
 import ./run { Run }
-import ./samples { compare }
+import ./samples { compare, Few }
 import ./step { Step }
 import ./summary { Label, Summary }
 
@@ -297,6 +297,55 @@ test "a step that differs from its partner stays the origin, whatever else it ma
       Origin: step 1 "load", which is the rerun's step 1
         lost rows: rows 100 -> 90
     """
+}
+
+// Each of these leaves both runs with the same data, and writes it to one of a few names.
+type Harmless = shared(Few) | renamed(Few) | copied(Side, Few)
+type Preparation = List<Harmless> where it.size <= 6
+type Copies = List<(Side, Few)> where it.size <= 3
+
+// One run's script so far, with the step that made its data, that data's name and its row count.
+data Draft { script: Text, maker: Text, name: Text = "t0", rows: Int = 100 }
+
+fn Draft.add(edit self, step: Str, output: Few, lost_rows: Int) {
+  @rows -= lost_rows
+  @script.add("; {step}({@name})>t{output} rows={@rows}")
+  @maker = step
+  @name = "t{output}"
+}
+
+fn prepared(side: Side, is_read_renamed: Bool, preparation: Preparation) -> Draft {
+  maker: Text = if is_read_renamed { "read_{side.name}" } else { "read" }
+  var draft = Draft { script: "{maker}>t0 rows=100; peek(t0)>t1 rows=5", maker }
+  for i, step in preparation {
+    match step {
+      :shared(output) => draft.add("clean{i}", output, 1)
+      :renamed(output) => draft.add("clean{i}_{side.name}", output, 1)
+      :copied(owner, output) => if owner == side { draft.add("copy{i}", output, 0) }
+    }
+  }
+
+  draft
+}
+
+test "whatever is copied or renamed around a drop, only the drop is blamed" (
+  is_read_renamed: Bool,
+  preparation: Preparation,
+  dropper: Side,
+  output: Few,
+  copies: Copies,
+) {
+  var drafts = Side.all.map(side => prepared(side, is_read_renamed, preparation))
+  drafts[Int(dropper)].add("drop", output, 10)
+  for i, (side, name) in copies { drafts[Int(side)].add("save{i}", name, 0) }
+
+  (author, rerun) = (drafts[0], drafts[1])
+  found =
+    sole_difference(fitted(author.script, author.name, 1), fitted(rerun.script, rerun.name, 2))
+  [title, origin, change] = found.lines() else panic("there are three lines")
+  expect title.starts_with("Difference 1 of 1") and title.ends_with(`"drop"`)
+  expect origin.ends_with("\"{drafts[1 - Int(dropper)].maker}\"")
+  expect change.ends_with("rows {author.rows} -> {rerun.rows}")
 }
 
 // ## Steps that share a name
