@@ -14,9 +14,6 @@
   results, which can mislead. Cells that print `1 2 3` and then `2 3 4` are reported as one missing,
   two unchanged and one new. Turns in another order can be said to differ, and so can a loop that
   skips a turn while its noise is above about 1 part in 10,000.
-- **Is it enough to measure an extra step against the result that it replaces?** Taken as yes. But
-  if the rerun renames `clean` to `tidy` and then drops rows, those two are named as the origins, and
-  the drop isn't. A harmless copy into a reused name, such as `tmp`, can take the blame too.
 - **Should there be a limit on a run's inputs?** There's none but its size. If both runs have 600
   wide results, and 600 steps that each read them all in another order, comparing takes 80 seconds,
   and it grows with the square of that number. Two such comparisons hold up all the others.
@@ -52,8 +49,19 @@
   of that name ran.
 - Two inputs of partners go together if they're at the same position and partners made them, even
   if an extra step passed one on unchanged. The others are matched by name, and then by position.
-- A step that only one run has is an origin only if it changes what a step of both runs reads. It's
-  measured against the result that it replaces, or else against its first input.
+- A step that only one run has is an origin only if it changes what a step of both runs reads.
+- If partners' inputs differ and such a step made one, the server goes back from it, each time to
+  the result that it both reads and replaces, or else to its first input. It stops at the first
+  result that matches what the other partner read, or at a step that has a partner. A step whose
+  result differs from its own partner's isn't a match. If there's a match, the step that it came back
+  from is the origin, set against what the other partner read, and nothing else is blamed for that
+  input. If both runs have a match, the rerun's is used.
+- If there's no match, or another input of that step already differs, each step that only one run
+  has is measured against its *counterpart*. That's the partner or counterpart of the result that it
+  replaces, or else of its first input. An input "already differs" unless it matches its partner or
+  its counterpart.
+- A step that's the origin of several inputs is named once, for the first in the rerun's order that
+  has a match.
 - If partners read different inputs and earlier differences don't explain each of them, the report
   shows those inputs and names no origin. Nothing explains a script's choosing another of the results
   that both runs have.

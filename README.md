@@ -120,6 +120,15 @@ difference that isn't there, or miss one that is. To avoid that, give each turn 
 `output` that says what it works on, such as its file's name. Don't use a counter, which gives the
 same name to different data when the order changes.
 
+## Steps that only one run has
+If partners read different data, the server follows it back through the steps that only one run has,
+to the last result that matched what the other partner read. The step after that is the origin, so a
+copy or a renamed step before it isn't blamed. NOTES.md has the whole rule.
+
+**The server can't always tell a renamed step from one that was skipped and another that was added.**
+If `clean` becomes `tidy` and its result changes too, it may name both. So scripts should keep their
+steps' names from run to run.
+
 ## What's proved
 The proofs begin at a parsed command, and end at a report's verdict and its list of differences. They
 trust Stet's libraries, including the store and the check of a token. A claim about a result covers

@@ -12,6 +12,14 @@ pub type Side = author | rerun
 // One step of one of the two runs.
 pub data Place { side: Side, at: Size }
 
+// This step and the other run's step at `other`.
+pub fn Place.beside(self, other: Size) -> Pair {
+  match @side {
+    :author => Pair { author: @at, rerun: other }
+    :rerun => Pair { author: other, rerun: @at }
+  }
+}
+
 // How a step stands to the other run.
 pub data Standing {
   partner: Size?,
@@ -97,6 +105,18 @@ spec fn steps_match(author: Run, at: Int, rerun: Run, other: Int, tolerance: Tol
 // Whether these two steps' results match, going by the runs alone.
 pub spec fn Comparison.same_result(self, author: Int, rerun: Int) -> Bool {
   steps_match(@author, author, @rerun, rerun, @tolerance)
+}
+
+// Whether a step's result matches that of the other run's step at `other`.
+pub spec fn Comparison.same_across(self, place: Place, other: Int) -> Bool {
+  if place.side is :author { @same_result(place.at, other) } else { @same_result(other, place.at) }
+}
+
+pub spec fn Comparison.same_as_counterpart(self, place: Place) -> Bool {
+  standings = if place.side is :author { @author_standings } else { @rerun_standings }
+  place.at < standings.size
+    and standings[place.at].counterpart is some(other)
+    and @same_across(place, other)
 }
 
 // Whether everything that either step read has a match in what the other read.
@@ -237,11 +257,7 @@ pub fn Comparison.sources(self, place: Place) -> List<Place> {
 
 // Returns none for a step that has no partner.
 pub fn Comparison.pair_at(self, place: Place) -> Pair? {
-  partner = try @standing(place).partner
-  match place.side {
-    :author => Pair { author: place.at, rerun: partner }
-    :rerun => Pair { author: partner, rerun: place.at }
-  }
+  place.beside(try @standing(place).partner)
 }
 
 // Returns the step and its partner, with the author's first, or just the step if it has none.
@@ -377,6 +393,13 @@ fn Comparison.remember_input_matches(edit self, pair: Pair) {
     is_match = @results_match(expected[i], actual[i])
     @input_matches[Pair { author: expected[i], rerun: actual[i] }] = is_match
   }
+}
+
+pub fn Comparison.matches_across(self, place: Place, other: Size) -> Bool {
+  claim result == @same_across(place, other)
+
+  pair = place.beside(other)
+  @results_match(pair.author, pair.rerun)
 }
 
 // This uses what's already known where it can.

@@ -1,10 +1,14 @@
 // Finds where each difference began.
 import ./alignment { Pair }
 import ./comparison { Comparison, Input, Place, Side }
+import ./departures
 
 pub type Beginning =
-  | changed(Pair)    // An origin: these partners read matching inputs, and their results differ.
-  | unpaired(Place)  // An origin: only one run has this step, and it changed what a partner read.
+  // An origin: these partners read matching inputs, and their results differ.
+  | changed(Pair)
+  // An origin: only one run has this step, and it changed what a partner read. It's set against a
+  // step of the other run, if that has such data.
+  | unpaired(Place, against: Size?)
   // Not an origin. These partners read different inputs, and no earlier difference explains it, as
   // when a script picks another dataset.
   | rerouted(Pair)
@@ -16,9 +20,12 @@ spec fn is_sound(runs: Comparison, beginning: Beginning) -> Bool {
       and runs.same_inputs(pair)
       and (runs.read_alike(pair) or not runs.list_alike(pair))
       and not runs.same_result(pair.author, pair.rerun)
-    :unpaired(place) => has_matched_inputs(runs, place)
-      and runs.standing(place).partner is none
-      and runs.differs_at(place)
+    :unpaired(place, against) => (against is some(other)
+        and departures.is_origin(runs, place, other))
+      or (has_matched_inputs(runs, place)
+        and runs.standing(place).partner is none
+        and runs.standing(place).counterpart == against
+        and runs.differs_at(place))
     :rerouted(pair) => are_partners(runs, pair) and not runs.read_alike(pair)
   }
 }
@@ -58,8 +65,15 @@ pub fn find(runs: Comparison) -> List<Beginning> {
     }
   }
 
+  // A step may be the origin of several inputs, and is named for the first.
+  departed = departures.find(runs)
+  var found = List<Beginning>(), named = Set<Place>()
+  for _, it in departed {
+    if named.add(it.place) { found.push(:unpaired(it.place, it.against)) }
+  }
+
   (author_causes, rerun_causes) = (earliest_causes(runs, :author), earliest_causes(runs, :rerun))
-  var found = List<Beginning>(), suspects = Set<Place>()
+  var suspects = Set<Place>()
   pairs = runs.pairs()
   for done, pair in pairs {
     invariant every beginning in found { is_sound(runs, beginning) }
@@ -73,9 +87,12 @@ pub fn find(runs: Comparison) -> List<Beginning> {
       continue
     }
 
+    // Nothing else is blamed for an input that has its origin.
+    untraced = inputs.filter(input => not departed.has(input))
+
     // Only an earlier cause counts, or two steps that ran in opposite orders could each be
     // explained by the other.
-    is_explained = inputs.all(input => {
+    is_explained = untraced.all(input => {
       not is_switched(runs, input) and input.places().any(place => {
         cause = if place.side is :author { author_causes[place.at] } else { rerun_causes[place.at] }
         cause is some(at) and at < pair.rerun
@@ -83,7 +100,7 @@ pub fn find(runs: Comparison) -> List<Beginning> {
     })
 
     if not is_explained { found.push(:rerouted(pair)) }
-    suspects.extend(inputs.flat_map(input => input.places()))
+    suspects.extend(untraced.flat_map(input => input.places()))
     prove every place in inputs[0].places() { suspects.has(place) }
     prove every at in 0..pair.rerun {
       if runs.rerun_standings[at].partner is not none
@@ -93,8 +110,9 @@ pub fn find(runs: Comparison) -> List<Beginning> {
     }
   }
 
-  found += unpaired_origins(runs, :author, edit suspects)
-  found += unpaired_origins(runs, :rerun, edit suspects)
+  var others = unpaired_origins(runs, :author, edit suspects)
+  others += unpaired_origins(runs, :rerun, edit suspects)
+  found += others.filter(beginning => not named.has(beginning.place()))
   found.sorted_by(beginning => position(runs, beginning.place()))
 }
 
@@ -108,12 +126,11 @@ fn is_switched(runs: Comparison, input: Input) -> Bool {
 }
 
 // If a step's result is just an input that already differed, this returns the step that made that.
-// The step's other inputs then played no part. Only the result that it replaces is tried, or else
-// its first input, since a step may have thousands.
+// The step's other inputs then played no part. Only its basis is tried, since a step may have
+// thousands.
 fn passed_on(runs: Comparison, place: Place) -> Size? {
   run = runs.run(place.side)
-  links = run.links[place.at]
-  source = try (links.sources.first_where(it => it == links.replaces) else links.sources.first())
+  source = try run.links[place.at].basis()
   is_copy = run.steps[source].summary == run.steps[place.at].summary
   if is_copy and runs.differs_at(Place { side: place.side, at: source }) { source } else { none }
 }
@@ -200,7 +217,7 @@ fn unpaired_origins(runs: Comparison, side: Side, edit suspects: Set<Place>) -> 
     } else if sources.any(source => runs.differs_at(source)) {
       suspects.extend(sources)
     } else {
-      found.push(:unpaired(place))
+      found.push(:unpaired(place, runs.standing(place).counterpart))
     }
   }
 
@@ -219,6 +236,6 @@ pub fn position(runs: Comparison, place: Place) -> (Int, Int) {
 pub fn Beginning.place(self) -> Place {
   match self {
     :changed(pair) | :rerouted(pair) => Place { side: :author, at: pair.author }
-    :unpaired(place) => place
+    :unpaired(place, _) => place
   }
 }

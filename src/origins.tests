@@ -10,7 +10,7 @@ fn beginnings(author: Str, rerun: Str) -> Text {
     kind = match beginning {
       :changed(_) => "changed"
       :rerouted(_) => "rerouted"
-      :unpaired(_) => if place.side is :author { "missing" } else { "extra" }
+      :unpaired(_, _) => if place.side is :author { "missing" } else { "extra" }
     }
 
     "{kind} {runs.run(place.side).steps[place.at].name} {place.at + 1}"
@@ -79,6 +79,56 @@ test "an extra step isn't an origin for feeding one that changes nothing" {
 
 test "a step that only has another name isn't a difference" {
   expect beginnings(study, study.replace("clean", "tidy")) == ""
+}
+
+const cleaned = "load>d rows=9; clean(d)>d rows=8"
+const tidied = "load>d rows=9; tidy(d)>d rows=8"
+
+test "an input is followed back through the result that a step replaces, or else its first" {
+  (author, both) = ("keys rows=2; {cleaned}; fit(d) rows=1", "keys rows=2; {tidied}")
+  expect beginnings(author, "{both}; drop(keys,d)>d rows=7; fit(d) rows=1") == "extra drop 4"
+  expect beginnings(author, "{both}; drop(d,keys,d)>e rows=7; fit(e) rows=1") == "extra drop 4"
+  expect beginnings(author, "{both}; drop(keys,d)>e rows=7; fit(e) rows=1")
+    == "extra tidy 3, missing clean 3"
+}
+
+test "it's the last step to leave the other run's data that's blamed" {
+  rerun = "{tidied}; pad(d)>d rows=20; undo(d)>d rows=8; drop(d)>d rows=7; trim(d)>d rows=6"
+  expect beginnings("{cleaned}; fit(d) rows=1", "{rerun}; fit(d) rows=1") == "extra drop 5"
+}
+
+test "if each run had the data that the other ends with, the rerun's step is blamed" {
+  author = "{cleaned}; pad(d)>d rows=9; fit(d) rows=1"
+  expect beginnings(author, "{tidied}; fit(d) rows=1") == "extra tidy 2"
+}
+
+test "a step that left the other run's data isn't an origin if another of its inputs differs" {
+  rerun = "keys rows=3; load>d rows=9; drop(d,keys)>d rows=7; fit(d) rows=1"
+  expect beginnings("keys rows=2; load>d rows=9; fit(d) rows=1", rerun) == "changed keys 1"
+}
+
+test "nor is the author's step blamed in its place" {
+  author = "keys rows=2; {cleaned}; pad(d)>d rows=9; fit(d) rows=1"
+  rerun = "keys rows=3; load>d rows=9; tidy(d,keys)>d rows=8; fit(d) rows=1"
+  expect beginnings(author, rerun) == "changed keys 1"
+}
+
+test "an origin for one input doesn't explain another, or hide its origin" {
+  (author, rerun) =
+    ("a rows=1; b rows=2; {cleaned}", "a rows=1; b rows=2; {tidied}; drop(d)>d rows=7")
+  expect beginnings("{author}; fit(d,a) rows=1", "{rerun}; fit(d,b) rows=1")
+    == "extra drop 5, rerouted fit 5"
+  expect beginnings("{author}; fit(d,a) rows=1", "{rerun}; new>a rows=5; fit(d,a) rows=1")
+    == "extra drop 5, extra new 6"
+}
+
+test "a step that's the origin of several inputs is named once" {
+  both = "load>d rows=9; keep(d)>e rows=9; peek(d)>t rows=5"
+  runs = compare(
+    "{both}; plot(t) rows=1; f(e) rows=1; g(d) rows=1",
+    "{both}; drop(d)>t rows=7; plot(t) rows=1; f(t) rows=1; g(t) rows=1",
+  )
+  expect find(runs) == [:unpaired(Place { side: :rerun, at: 3 }, 1)]
 }
 
 test "extra turns of a loop matter only if they move its result" {

@@ -173,8 +173,8 @@ fn title(runs: Comparison, beginning: Beginning) -> Text {
       first = changes_of(runs, pair).first() else panic("results that differ have a change")
       "{first.kind.title} at {author_step(runs, pair.author)}"
     }
-    :unpaired(place) if place.side is :author => "skipped work at {step_name(runs, place)}"
-    :unpaired(place) => "extra work at {step_name(runs, place)}"
+    :unpaired(place, _) if place.side is :author => "skipped work at {step_name(runs, place)}"
+    :unpaired(place, _) => "extra work at {step_name(runs, place)}"
     :rerouted(pair) => "other inputs at {author_step(runs, pair.author)}"
   }
 }
@@ -188,7 +188,7 @@ fn details(
 ) -> List<Text> {
   var lines = match beginning {
     :changed(pair) => changed_lines(runs, pair)
-    :unpaired(place) => unpaired_lines(runs, place)
+    :unpaired(place, against) => unpaired_lines(runs, place, against)
     :rerouted(pair) => rerouted_lines(runs, pair)
   }
 
@@ -204,17 +204,12 @@ fn changed_lines(runs: Comparison, pair: Pair) -> List<Text> {
   [origin] + changes_of(runs, pair).map(change => change_line(change))
 }
 
-fn unpaired_lines(runs: Comparison, place: Place) -> List<Text> {
+fn unpaired_lines(runs: Comparison, place: Place, against: Size?) -> List<Text> {
   origin = "Origin: {step_name(runs, place)}"
-  other =
-    runs.standing(place).counterpart else return ["{origin}, whose data the other run doesn't have"]
-  (pair, other_place) = match place.side {
-    :author => (Pair { author: place.at, rerun: other }, Place { side: :rerun, at: other })
-    :rerun => (Pair { author: other, rerun: place.at }, Place { side: :author, at: other })
-  }
-
+  other = against else return ["{origin}, whose data the other run doesn't have"]
+  other_place = Place { side: if place.side is :author { :rerun } else { :author }, at: other }
   ["{origin}, set against {step_name(runs, other_place)}"]
-    + changes_of(runs, pair).map(change => change_line(change))
+    + changes_of(runs, place.beside(other)).map(change => change_line(change))
 }
 
 fn rerouted_lines(runs: Comparison, pair: Pair) -> List<Text> {

@@ -8,6 +8,12 @@ pub data Links {
   replaces: Size?,           // The previous step with the same output.
 }
 
+// The result that a step works on: the one that it both reads and replaces, or else its first
+// input.
+pub fn Links.basis(self) -> Size? {
+  @sources.first_where(it => it == @replaces) else @sources.first()
+}
+
 pub type Run {
   pub readonly steps: List<Step>,
   pub readonly links: List<Links>,  // For each step.
