@@ -29,6 +29,12 @@ pub Number is Equal
 
 pub fn Number.missing() -> Number { Number { text: "NA" } }
 
+// Returns none for a value such as NaN, and for one that's too large.
+pub fn Number.nearest_float(self) -> F64? { @text.to_float() }
+
+// Returns NaN, Inf, -Inf or NA, if it's one of those.
+pub fn Number.special(self) -> Str? { special_value(@text) }
+
 // Returns a text that's usually the same for numbers that share their first four digits or so.
 pub fn Number.rough(self) -> Text {
   value = @text.to_float() else return @text
