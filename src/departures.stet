@@ -1,54 +1,113 @@
 // Follows an input that differs back through the steps that only its run has, to the one at which
 // it departed from what the other partner read. Copies and renamed steps before that are harmless.
-import ./comparison { Comparison, Input, Place }
+import ./comparison { Comparison, Input, Place, Side }
+import ./sieve { Sieve }
 
 // `against` is the step of the other run that made what the other partner read.
 pub data Departure { place: Place, against: Size }
 
-// Whether a step of only one run began from a match of the other run's result, and changed it.
-spec fn departs(runs: Comparison, place: Place, against: Size) -> Bool {
+// Whether a step of only one run began from a match of the other run's result.
+spec fn begins_from_match(runs: Comparison, place: Place, against: Size) -> Bool {
   place.at < runs.run(place.side).links.size
     and runs.standing(place).partner is none
-    and not runs.same_across(place, against)
     and runs.run(place.side).links[place.at].basis() is some(at)
     and runs.same_across(Place { side: place.side, at }, against)
     and (runs.standing(Place { side: place.side, at }).partner is none
       or runs.same_as_counterpart(Place { side: place.side, at }))
 }
 
-// Whether it departs, and none of its other inputs already differs.
-pub spec fn is_origin(runs: Comparison, place: Place, against: Size) -> Bool {
-  departs(runs, place, against) and every at in runs.run(place.side).links[place.at].sources {
-    runs.run(place.side).links[place.at].basis() == at
-      or runs.same_as_counterpart(Place { side: place.side, at })
-  }
+// Whether it began from a match, and none of its other inputs already differs.
+pub spec fn has_matched_inputs(runs: Comparison, place: Place, against: Size) -> Bool {
+  begins_from_match(runs, place, against)
+    and every at in runs.run(place.side).links[place.at].sources {
+      runs.run(place.side).links[place.at].basis() == at
+        or runs.same_as_counterpart(Place { side: place.side, at })
+    }
 }
 
 // Returns the origin of each differing input that has one of this kind, in the rerun's order.
 pub fn find(runs: Comparison) -> Map<Input, Departure> {
-  claim every _, it in result { is_origin(runs, it.place, it.against) }
+  claim every _, it in result { has_matched_inputs(runs, it.place, it.against) }
 
-  var found = Map<Input, Departure>()
-  for input in Set.of(runs.pairs().flat_map(pair => runs.differing_inputs(pair))) {
-    (some(author), some(rerun)) = (input.author, input.rerun) else continue
-    departure = go_back(runs, Place { side: :rerun, at: rerun }, author)
-      else go_back(runs, Place { side: :author, at: author }, rerun)
-    if departure is some(it) and not other_input_differs(runs, it.place) { found[input] = it }
+  var inputs = Set<Input>()
+  for pair in runs.pairs() {
+    inputs.extend(runs.differing_inputs(pair).filter(input => has_way_back(runs, input)))
+  }
+
+  var sieve = Sieve(runs)
+  by_rerun = go_back(runs, :rerun, inputs.keys(), edit sieve)
+  unmatched = inputs.keys().filter(input => not by_rerun.has(input))
+  by_author = go_back(runs, :author, unmatched, edit sieve)
+
+  var found = Map<Input, Departure>(), is_spoiled = Map<Place, Bool>()
+  for input in inputs {
+    it = by_rerun.get(input) else by_author.get(input) else continue
+    if not is_spoiled.get_or_insert_by(it.place, () => other_input_differs(runs, it.place)) {
+      found[input] = it
+    }
   }
 
   found
 }
 
-fn go_back(runs: Comparison, start: Place, against: Size) -> Departure? {
-  var place = start
-  while runs.standing(place).partner is none {
-    basis = Place { side: place.side, at: try runs.run(place.side).links[place.at].basis() }
-    if runs.standing(basis).partner is not none and runs.differs_at(basis) { return none }
-    if runs.matches_across(basis, against) { return Departure { place, against } }
-    place = basis
+// Whether both partners have this input, and a step that only one run has made either's.
+fn has_way_back(runs: Comparison, input: Input) -> Bool {
+  (some(author), some(rerun)) = (input.author, input.rerun) else return false
+  runs.author_standings[author].partner is none or runs.rerun_standings[rerun].partner is none
+}
+
+// Returns the step that made one run's side of an input, and the step that made the other's.
+fn ends(input: Input, side: Side) -> (Size, Size) {
+  (some(author), some(rerun)) = (input.author, input.rerun) else panic("both partners have it")
+  if side is :author { (author, rerun) } else { (rerun, author) }
+}
+
+// Returns the result to try after this step's, or none if the search ends here.
+fn step_back(runs: Comparison, place: Place) -> Size? {
+  if runs.standing(place).partner is not none { return none }
+  basis = Place { side: place.side, at: try runs.run(place.side).links[place.at].basis() }
+  if runs.standing(basis).partner is not none and runs.differs_at(basis) { none } else { basis.at }
+}
+
+// A result was tried against this step of the other run, for the input with this number.
+data Visit { against: Size, number: Size }
+
+// Follows each input back through one run. Thousands may lead into one long chain of steps, so
+// those that look for the same result take their turns together, and none tries a step again.
+fn go_back(
+  runs: Comparison,
+  side: Side,
+  take inputs: List<Input>,
+  edit sieve: Sieve,
+) -> Map<Input, Departure> {
+  claim every _, it in result { begins_from_match(runs, it.place, it.against) }
+
+  inputs.sort_by_int(input => ends(input, side).1)
+  back = List.filled_by(runs.run(side).steps.size, at => step_back(runs, Place { side, at }))
+  var found = Map<Input, Departure>(), visits = List<Visit?>.filled(back.size, none)
+  for number, input in inputs {
+    (start, against) = ends(input, side)
+    var from = start
+    while back[from] is some(at) {
+      if visits[at] is some(visit) and visit.against == against {
+        known = found.get(inputs[visit.number]) else break
+        place = if back[known.place.at] == at { Place { side, at: from } } else { known.place }
+        found[input] = Departure { ..known, place }
+        break
+      }
+
+      visits[at] = Visit { against, number }
+      tried = Place { side, at }
+      if not sieve.rules_out(runs, tried.beside(against)) and runs.matches_across(tried, against) {
+        found[input] = Departure { place: Place { side, at: from }, against }
+        break
+      }
+
+      from = at
+    }
   }
 
-  none
+  found
 }
 
 fn other_input_differs(runs: Comparison, place: Place) -> Bool {

@@ -20,12 +20,9 @@ spec fn is_sound(runs: Comparison, beginning: Beginning) -> Bool {
       and runs.same_inputs(pair)
       and (runs.read_alike(pair) or not runs.list_alike(pair))
       and not runs.same_result(pair.author, pair.rerun)
-    :unpaired(place, against) => (against is some(other)
-        and departures.is_origin(runs, place, other))
-      or (has_matched_inputs(runs, place)
-        and runs.standing(place).partner is none
-        and runs.standing(place).counterpart == against
-        and runs.differs_at(place))
+    :unpaired(place, against) => has_matched_inputs(runs, place, against)
+      and runs.standing(place).partner is none
+      and not (against is some(other) and runs.same_across(place, other))
     :rerouted(pair) => are_partners(runs, pair) and not runs.read_alike(pair)
   }
 }
@@ -34,18 +31,15 @@ spec fn are_partners(runs: Comparison, pair: Pair) -> Bool {
   pair.rerun < runs.rerun_standings.size and runs.rerun_standings[pair.rerun].partner == pair.author
 }
 
-// Whether each input of a step matches its counterpart in the other run.
-spec fn has_matched_inputs(runs: Comparison, place: Place) -> Bool {
-  match place.side {
-    :author => place.at < runs.author.links.size
-      and every source in runs.author.links[place.at].sources {
-        runs.author_standings[source].counterpart is some(other) and runs.same_result(source, other)
-      }
-    :rerun => place.at < runs.rerun.links.size
-      and every source in runs.rerun.links[place.at].sources {
-        runs.rerun_standings[source].counterpart is some(other) and runs.same_result(other, source)
-      }
-  }
+// Whether each input of a step matches its counterpart in the other run. The one that it works on
+// may instead match the result that the step is set against.
+spec fn has_matched_inputs(runs: Comparison, place: Place, against: Size?) -> Bool {
+  (against is some(other) and departures.has_matched_inputs(runs, place, other))
+    or (place.at < runs.run(place.side).links.size
+      and runs.standing(place).counterpart == against
+      and every at in runs.run(place.side).links[place.at].sources {
+        runs.same_as_counterpart(Place { side: place.side, at })
+      })
 }
 
 // Returns them in the order of the author's run.
@@ -69,7 +63,9 @@ pub fn find(runs: Comparison) -> List<Beginning> {
   departed = departures.find(runs)
   var found = List<Beginning>(), named = Set<Place>()
   for _, it in departed {
-    if named.add(it.place) { found.push(:unpaired(it.place, it.against)) }
+    if not named.add(it.place) { continue }
+    if runs.matches_across(it.place, it.against) { panic("the search stops at the first match") }
+    found.push(:unpaired(it.place, it.against))
   }
 
   (author_causes, rerun_causes) = (earliest_causes(runs, :author), earliest_causes(runs, :rerun))

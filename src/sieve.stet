@@ -32,7 +32,7 @@ pub fn Sieve.new(runs: Comparison) -> Sieve {
   }
 }
 
-pub fn Sieve.rules_out(edit self, runs: Comparison, pair: Pair) -> Bool {
+pub inline fn Sieve.rules_out(edit self, runs: Comparison, pair: Pair) -> Bool {
   if @author[pair.author] is none {
     @author[pair.author] = sketch(runs.author.steps[pair.author].summary, edit @shapes)
   }

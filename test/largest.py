@@ -1,13 +1,12 @@
 #!/usr/bin/env python3
 """Sends the largest runs that the quotas allow, and compares them in the slowest way."""
 import sys
-import time
 from concurrent.futures import ThreadPoolExecutor
 
 sys.dont_write_bytecode = True
 import server
+from server import MAX_STEPS, timed
 
-MAX_STEPS = 20_000
 MAX_RUN_SIZE = 16 << 20
 MAX_LINE_SIZE = 256 << 10
 
@@ -55,15 +54,6 @@ def send(job):
     client.send_run(study, run, steps, ends=False)
     assert client.ask(f"STEP {len(steps) + 1} {server.encode(steps[-1])}").startswith("ERR full")
     client.ok(f"END {len(steps)}")
-
-
-def timed(editor, request):
-    start = time.monotonic()
-    lines = editor.listing(request)
-    seconds = time.monotonic() - start
-    print(f"{request}: {len(lines)} lines in {seconds:.1f} s")
-    assert seconds < 60, "the largest runs should compare in seconds"
-    return lines
 
 
 with server.running():

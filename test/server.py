@@ -5,10 +5,12 @@ import os
 import socket
 import subprocess
 import threading
+import time
 
 EDITOR = "EDITOR editor-token-0123456789"
 RUNNER = "RUNNER runner-token-0123456789"
 PORT = int(os.environ["PORT"])
+MAX_STEPS = 20_000
 
 
 @contextlib.contextmanager
@@ -64,6 +66,15 @@ class Client:
         writer.join()
         if ends:
             self.ok(f"END {len(steps)}")
+
+
+def timed(editor, request):
+    start = time.monotonic()
+    lines = editor.listing(request)
+    seconds = time.monotonic() - start
+    print(f"{request}: {len(lines)} lines in {seconds:.1f} s")
+    assert seconds < 60, "the largest runs should compare in seconds"
+    return lines
 
 
 def encode(step):

@@ -1,0 +1,58 @@
+#!/usr/bin/env python3
+"""Compares the longest runs, in which thousands of inputs lead into steps that only one run has."""
+import sys
+from concurrent.futures import ThreadPoolExecutor
+
+sys.dont_write_bytecode = True
+import server
+from server import MAX_STEPS, timed
+
+
+def parted_run(is_rerun):
+    """Each run has a long loop of its own, and the fits read every turn.
+
+    No turn matches any of the other run's, and only its last decimal shows that.
+    """
+    turns, fits = MAX_STEPS - 200, 200
+    same = {f"column{i}.mean": "1.0" for i in range(27)}
+    steps = [dict(name="step" if is_rerun else "turn", inputs=[f"x{n - 1}"] if n else [],
+                  output=f"x{n}", decimals=same | dict(last=-1 - n if is_rerun else n))
+             for n in range(turns)]
+    return steps + [dict(name="fit", inputs=[f"x{n}" for n in range(first, turns, fits)], rows=1)
+                    for first in range(fits)]
+
+
+def branched_run(is_rerun):
+    """The rerun drops rows, copies the rest over and over, and makes one more copy for each fit."""
+    third = MAX_STEPS // 3
+    steps = [dict(name="load", output="x", rows=100)]
+    if not is_rerun:
+        return steps + [dict(name="fit", inputs=["x"], rows=1)] * third
+    steps += [dict(name="drop", inputs=["x"], output="x", rows=90)]
+    steps += [dict(name="copy", inputs=["x"], output="x", rows=90)] * third
+    steps += [dict(name="copy", inputs=["x"], output=f"x{n}", rows=90) for n in range(third)]
+    return steps + [dict(name="fit", inputs=[f"x{n}"], rows=1) for n in range(third)]
+
+
+def differences(editor, study):
+    editor.ok(f"AUTHOR {study} original")
+    report = timed(editor, f"REPORT {study} rerun")
+    return [line for line in report if line.startswith("Difference")]
+
+
+with server.running():
+    editor = server.Client(server.EDITOR)
+    jobs = []
+    for study, make in dict(parted=parted_run, branched=branched_run).items():
+        editor.ok(f"STUDY {study} 1e-12 1e-9")
+        jobs += [(study, "original", make(False)), (study, "rerun", make(True))]
+    with ThreadPoolExecutor(4) as machines:
+        list(machines.map(lambda job: server.Client(server.RUNNER).send_run(*job), jobs))
+
+    assert differences(editor, "parted") == [
+        'Difference 1 of 2: extra work at the rerun\'s step 1 "step"',
+        'Difference 2 of 2: skipped work at step 1 "turn"',
+    ]
+    assert differences(editor, "branched") == [
+        'Difference 1 of 1: extra work at the rerun\'s step 2 "drop"',
+    ]
