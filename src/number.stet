@@ -29,8 +29,10 @@ pub Number is Equal
 
 pub fn Number.missing() -> Number { Number { text: "NA" } }
 
-// Returns none for a value such as NaN, and for one that's too large.
-pub fn Number.nearest_float(self) -> F64? { @text.to_float() }
+// Returns an infinity if it's too large for a float, or is a value such as NaN.
+pub fn Number.nearest_float(self) -> F64 {
+  @text.to_float() else if @text.starts_with("-") { -F64.infinity() } else { F64.infinity() }
+}
 
 // Returns NaN, Inf, -Inf or NA, if it's one of those.
 pub fn Number.special(self) -> Str? { special_value(@text) }

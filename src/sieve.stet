@@ -25,8 +25,8 @@ pub type Sieve {
 
 pub fn Sieve.new(runs: Comparison) -> Sieve {
   Sieve {
-    absolute: runs.tolerance.absolute.nearest_float() else F64.infinity(),
-    relative: runs.tolerance.relative.nearest_float() else F64.infinity(),
+    absolute: runs.tolerance.absolute.nearest_float(),
+    relative: runs.tolerance.relative.nearest_float(),
     author: List.filled(runs.author.steps.size, none),
     rerun: List.filled(runs.rerun.steps.size, none),
   }
@@ -59,10 +59,11 @@ pub inline fn Sieve.rules_out(edit self, runs: Comparison, pair: Pair) -> Bool {
 }
 
 // The margins are wider than all the rounding on the way here, including that of a value too small
-// for a float. A NaN is never apart from anything.
+// for a float. If the author's value is an infinity, nothing is apart from it.
 fn Sieve.are_apart(self, author: F64, rerun: F64) -> Bool {
   size = author.abs() + 1e-290
-  gap = (author - rerun).abs() * (1 - 2e-15) - size * 2e-15
+  distance = (author - rerun.clamp(-F64.max_value(), F64.max_value())).abs()
+  gap = distance * (1 - 2e-15) - size * 2e-15
   gap.is_finite() and gap > @absolute and gap > @relative * size
 }
 
@@ -77,7 +78,7 @@ fn sketch(result: Summary, edit shapes: Map<Shape, Size>) -> Sketch {
 
   Sketch {
     shape: shapes.get_or_insert(shape, shapes.size),
-    values: decimals.map(((_, value)) => value.nearest_float() else F64.nan()),
+    values: decimals.map(((_, value)) => value.nearest_float()),
   }
 }
 

@@ -32,10 +32,16 @@ test "a match isn't ruled out, whatever floats make of it" {
     decimals("1e308", "-1e308", "0", "2"),
     decimals("1e308", "1e400", "1e400", "0"),
     decimals("1e999", "1", "0", "1"),
+    decimals("1e999", "-1e999", "0", "2"),
+    decimals("-1.7e308", "-1.8e308", "1e307", "0"),
     decimals("Inf", "Infinity", "0", "0"),
   ] {
     expect is_match(runs) and not is_ruled_out(runs)
   }
+}
+
+test "a rerun can't slow the search with values that are too large for a float" {
+  expect is_ruled_out(decimals("1", each("1e999", "-1e999"), "0.01", "0.01"))
 }
 
 type Exponent = Int where -345 <= it <= 310
