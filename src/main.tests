@@ -369,6 +369,24 @@ test "a rerun doesn't agree with an author's run that said END too soon" {
   })
 }
 
+test "nor with a saved one that gave up before any figure, and ran its closing step" {
+  with_study(() => {
+    closing = `{"name":"close","rows":0}`
+    send_run("ann", "original", [load, closing])
+    send_run("bo", "linux", [load, clean, closing])
+    expect send("editor", "AUTHOR wages original") == "OK"
+    power_loss()
+    start([])
+
+    sign_in_editor("reader")
+    expect send("reader", "RUNS wages").contains(`linux (from "bo", 3 steps, ended): incomplete`)
+    expect send("reader", "REPORT wages linux").contains("""
+      Verdict: incomplete
+      The author's run has no published figure, so it may have stopped short
+      """)
+  })
+}
+
 test "when two runners begin the same run at once, only one can add to it" {
   with_study(() => {
     names = ["ann", "bo"]

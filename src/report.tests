@@ -70,6 +70,36 @@ test "an author's run that stopped short leaves the rerun's figure unchecked" {
     """
 }
 
+const gave_up = "load rows=100; close rows=0"
+const no_figure = "The author's run has no published figure, so it may have stopped short"
+
+test "no rerun agrees with an author's run that has no figure, and the report says why" {
+  runs = compare(gave_up, each(gave_up, "load rows=100; fit(load) mean=1; close rows=0"))
+  expect page(runs, 1)[..2] == ["Verdict: incomplete", no_figure]
+  expect headline(runs) == "incomplete"
+}
+
+test "a rerun can still differ from an author's run that has no figure" {
+  expect report(gave_up, "load rows=99; close rows=0") == """
+    Verdict: differs
+    Steps: 2 paired, 0 only the author's, 0 only the rerun's
+    Figures: 0 printed differently, 0 printed the same, 0 not produced
+    Difference 1 of 1: lost rows at step 1 "load"
+      Origin: step 1 "load", which is the rerun's step 1
+        lost rows: rows 100 -> 99
+      Reaches 0 published figures
+    """
+}
+
+test "once the author's run has a figure, a step before the closing one is just an extra step" {
+  both = "load rows=100; T1(load) printed=100"
+  expect report("{both}; close rows=0", "{both}; fit(load) mean=1; close rows=0") == """
+    Verdict: agrees in full
+    Steps: 3 paired, 0 only the author's, 1 only the rerun's
+    Figures: 0 printed differently, 1 printed the same, 0 not produced
+    """
+}
+
 test "a skipped step is set against what the rerun read instead" {
   found = report("a rows=9; b(a)>a turn=x rows=8; c(a) rows=1", "a rows=9; c(a) rows=1")
   expect found.ends_with("""
