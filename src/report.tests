@@ -207,6 +207,18 @@ test "any two runs have a report, with a difference if they differ" (sample: sam
   expect (lines[0] == "Verdict: differs") == lines.any(line => line.starts_with("Difference 1 of"))
 }
 
+test "an incomplete report, and no other, says so if the author's run ended with no figure" (
+  sample: samples.Sample,
+) {
+  (author, rerun) = (sample.script(:author) + each("", "…"), sample.script(:rerun) + each("", "…"))
+  lines = page(compare(author, rerun), 1)
+  has_figure = author.contains("printed=")
+  if not has_figure { expect lines[0] != "Verdict: agrees in full" }
+
+  is_due = lines[0] == "Verdict: incomplete" and not has_figure and not author.ends_with("…")
+  expect lines.find(no_figure) == if is_due { 1 } else { none }
+}
+
 // A step in a chain, which hands on what it read unless it adds noise or a difference.
 type Link = both | extra(Side) | noisy(Side) | different(Side)
 type Chain = List<Link> where it.size <= 6

@@ -37,6 +37,11 @@ pub fn of(runs: Comparison) -> Verdict {
     is_reproduced(runs, runs.author.steps.size - 1)
   }
 
+  // Every paper has a figure, so a rerun agrees only if it has reproduced at least one.
+  claim if result is :agrees {
+    any at, step in runs.author.steps { step.summary.printed is not none and is_reproduced(runs, at) }
+  }
+
   // The rerun has each of the author's steps whose result nothing reads.
   claim if result is :agrees {
     every at, standing in runs.author_standings {
