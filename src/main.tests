@@ -275,7 +275,7 @@ test "each study has its own runs, author and tolerance" {
     send_run("bo", "linux", [load, clean, table_one])
     expect send("editor", "STUDY wages2 1 0") == "OK"
     for run, b in Map.of_pairs([("linux", 1), ("mac", 2)]) {
-      step = "\{\"name\":\"fit\",\"decimals\":\{\"b\":{b}}}"
+      step = "\{\"name\":\"fit\",\"decimals\":\{\"b\":{b}},\"printed\":\"1\"}"
       expect send("original", "RUN wages2 {run}\nSTEP 1 {step}\nEND 1") == "OK 0\nOK 1\nOK"
     }
 
@@ -315,8 +315,8 @@ test "a script that drops its connection doesn't agree until it comes back and e
 
 test "a report goes by the tolerance that is stated now" {
   with_study(() => {
-    send_run("ann", "original", [`{"name":"fit","decimals":{"b":1}}`])
-    send_run("bo", "linux", [`{"name":"fit","decimals":{"b":1.001}}`])
+    send_run("ann", "original", [`{"name":"fit","decimals":{"b":1},"printed":"1.0"}`])
+    send_run("bo", "linux", [`{"name":"fit","decimals":{"b":1.001},"printed":"1.0"}`])
     expect send("editor", "AUTHOR wages original") == "OK"
     expect verdict_of("editor", "linux") == "Verdict: differs"
     expect send("editor", "TOLERANCE wages 0 0.001") == "OK"
@@ -361,8 +361,9 @@ test "editors who read while a script sends never see it agree too soon" {
 
 test "a rerun doesn't agree with an author's run that said END too soon" {
   with_study(() => {
-    send_run("ann", "original", [load])
-    send_run("bo", "linux", [load, clean, table_one])
+    counted = `{"name":"load","rows":100,"printed":"100"}`
+    send_run("ann", "original", [counted])
+    send_run("bo", "linux", [counted, clean, table_one])
     expect send("editor", "AUTHOR wages original") == "OK"
     expect send("editor", "RUNS wages").contains(`linux (from "bo", 3 steps, ended): incomplete`)
     expect send("editor", "REPORT wages linux").ends_with("0 not produced, 1 only the rerun's")
@@ -413,7 +414,7 @@ data ModelRun { sender: Sender, values: List<Value>, is_ended: Bool = false }
 data Model { runs: List<ModelRun>, author: RunName = :a, is_tolerant: Bool = false }
 
 fn step_line(number: Int, value: Value) -> Text {
-  "STEP {number} \{\"name\":\"s{number}\",\"decimals\":\{\"b\":{value}}}"
+  "STEP {number} \{\"name\":\"s{number}\",\"decimals\":\{\"b\":{value}},\"printed\":\"1\"}"
 }
 
 // Returns the request, and the replies that it and the RUN before it should get.

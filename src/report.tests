@@ -62,11 +62,12 @@ test "an author's run that was cut off says so, and each of its figures is count
 }
 
 test "an author's run that stopped short leaves the rerun's figure unchecked" {
-  expect report("load rows=100", "load rows=100; fit(load) mean=1; t1(fit) printed=1.0") == """
+  author = "load rows=100 printed=100"
+  expect report(author, "{author}; fit(load) mean=1; t1(fit) printed=1.0") == """
     Verdict: incomplete
     Steps: 1 paired, 0 only the author's, 2 only the rerun's
     Beyond the author's run: 2 steps, first the rerun's step 2 "fit"
-    Figures: 0 printed differently, 0 printed the same, 0 not produced, 1 only the rerun's
+    Figures: 0 printed differently, 1 printed the same, 0 not produced, 1 only the rerun's
     """
 }
 
@@ -471,10 +472,10 @@ test "a step that ran a little earlier counts as rerun" {
 test "temporary names that an extra step has shifted still agree" {
   author = "load rows=100; draw(load)>t1 mean=1; draw(load)>t2 mean=2"
   rerun = "load rows=100; peek(load)>t1 rows=100; draw(load)>t2 mean=1; draw(load)>t3 mean=2"
-  expect report(author, rerun) == """
+  expect report("{author}; T1(load) printed=1", "{rerun}; T1(load) printed=1") == """
     Verdict: agrees in full
-    Steps: 3 paired, 0 only the author's, 1 only the rerun's
-    Figures: 0 printed differently, 0 printed the same, 0 not produced
+    Steps: 4 paired, 0 only the author's, 1 only the rerun's
+    Figures: 0 printed differently, 1 printed the same, 0 not produced
     """
 }
 

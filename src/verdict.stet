@@ -39,7 +39,9 @@ pub fn of(runs: Comparison) -> Verdict {
 
   // Every paper has a figure, so a rerun agrees only if it has reproduced at least one.
   claim if result is :agrees {
-    any at, step in runs.author.steps { step.summary.printed is not none and is_reproduced(runs, at) }
+    any at, step in runs.author.steps {
+      step.summary.printed is not none and is_reproduced(runs, at)
+    }
   }
 
   // The rerun has each of the author's steps whose result nothing reads.

@@ -7,6 +7,9 @@ const study = "load mean=1; fit(load) mean=2; table(fit) printed=2.0"
 
 fn verdict(author: Str, rerun: Str) -> Verdict { of(compare(author, rerun)) }
 
+// No rerun agrees unless the author's run has a figure, so a test of any other rule needs one.
+fn after_figure(script: Str) -> Text { "t0 printed=0; {script}" }
+
 test "noise and harmless extra steps still agree" {
   expect verdict(study, study) == :agrees
   expect verdict(study, "about rows=1; {study.replace("mean=2", "mean=2.01")}") == :agrees
@@ -29,16 +32,19 @@ test "a run that was cut off can already differ" {
 
 test "a run that says it has finished doesn't agree if it stopped short" {
   expect verdict(study, "load mean=1; fit(load) mean=2") == :incomplete
-  expect verdict("x turn=a rows=1; x turn=b rows=2", "x turn=b rows=2") == :incomplete
+  expect verdict(after_figure("x turn=a rows=1; x turn=b rows=2"), after_figure("x turn=b rows=2"))
+    == :incomplete
 }
 
 test "nor does a rerun that goes on after the author's run says it has finished" {
-  expect verdict(each("load mean=1", "load mean=1; fit(load) mean=2"), study) == :incomplete
-  expect verdict("load mean=1", "load mean=1; fit(load) mean=2") == :incomplete
+  (loaded, fitted) = (after_figure("load mean=1"), after_figure("load mean=1; fit(load) mean=2"))
+  expect verdict(each(loaded, fitted), after_figure(study)) == :incomplete
+  expect verdict(loaded, fitted) == :incomplete
 }
 
 test "a figure that only the rerun has is unchecked, wherever it is" {
-  expect verdict("load rows=1; close rows=0", "load rows=1; t1(load) printed=1; close rows=0")
+  loaded = after_figure("load rows=1")
+  expect verdict("{loaded}; close rows=0", "{loaded}; t1(load) printed=1; close rows=0")
     == :incomplete
 }
 
@@ -49,7 +55,7 @@ test "a loop may reach the same result in fewer turns" {
 }
 
 fn turns(means: Str) -> Text {
-  "start>b mean=5; {means.words().map(mean => "turn(b)>b mean={mean};").join(" ")}"
+  after_figure("start>b mean=5; {means.words().map(mean => "turn(b)>b mean={mean};").join(" ")}")
 }
 
 test "noise doesn't let a loop that stopped short pass for the whole" {
@@ -68,7 +74,7 @@ test "nothing makes up for a missing figure" {
 }
 
 test "a run agrees with itself, and no shorter part of it does" (sample: Sample) {
-  author = samples.run_of(sample.script(:author))
+  author = samples.run_of(after_figure(sample.script(:author)))
   for size in 0..=author.steps.size {
     part = samples.ended(copy author.steps[..size])
     expected: Verdict = if size == author.steps.size { :agrees } else { :incomplete }
@@ -85,7 +91,7 @@ test "noise doesn't matter after a loop that took more turns" (noise: Noise, mor
     values.map(value => "draw(b) mean=1.00{value};").join(" ")
   })
 
-  search = "start>b mean=0; draw(b)>b mean=1;"
+  search = after_figure("start>b mean=0; draw(b)>b mean=1;")
   author = "{search} keep(b)>b mean=1; {draws[0]}"
   rerun = "{search} {"draw(b)>b mean=1;".repeat(more)} keep(b)>b mean=1; {draws[1]}"
   expect verdict(author, rerun) == :agrees
@@ -108,7 +114,8 @@ fn possible_order(original: Run, seed: u64) -> List<Size> {
 }
 
 test "another order is never a difference, and never hides one" (sample: Sample, seed: u64) {
-  author = samples.ended(samples.with_own_outputs(samples.run_of(sample.script(:author))))
+  original = samples.run_of(after_figure(sample.script(:author)))
+  author = samples.ended(samples.with_own_outputs(original))
   order = possible_order(author, seed)
   steps = order.map(at => author.steps[at])
   unchanged = Comparison(author, samples.ended(steps), samples.tolerance())
