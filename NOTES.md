@@ -1,9 +1,6 @@
 # Notes
 
 ## Open questions
-- **Should the author's run say which figures the paper has?** It doesn't now, so rule 3 has a hole.
-  An author's script that gives up, runs its closing step and says `END`, as in `load; close`, agrees
-  in full with `load; fit; close`, since `fit` looks like an extra step. Only a figure gives it away.
 - **May a rerun that agrees in full end with a harmless extra step?** Taken as no. The server can't
   tell that from an author's run that stopped short and said `END`, which rule 3 forbids. So a rerun
   that ends by logging its versions is incomplete, unless the author's run has that step too.
@@ -32,6 +29,7 @@
    are among theirs in the other, each that they write just once in each run *ties* its two steps.
    Tied steps are always partners. If their results differ, the rerun never agrees in full.
 9. No step has two partners.
+10. If the author's run has no published figure, no rerun agrees in full.
 
 ## Other rules
 - Inputs that hold only rounding noise don't "already differ". A step that magnifies noise past the
@@ -69,6 +67,8 @@
   computed from it. A figure that it lacks is always unchecked. Either holds even after `END`.
 - The rerun's figures that have no partner, and its steps after the last that has one, are "beyond
   the author's run". The report counts them, and names the first.
+- If the verdict is incomplete and the author's run has ended with no figure, the line after the
+  verdict says "The author's run has no published figure, so it may have stopped short".
 - A difference reaches every figure that's computed from it, even through steps that match.
 - A summary that only one of two partners reports is a difference.
 - If row counts differ, the digests aren't reported too. If `members` differs, `order` isn't. So

@@ -100,9 +100,12 @@ author's value. A gap within that is rounding noise. Everything else has to be e
 
 A rerun **differs** if a step that both runs have has a different result or different inputs. If
 not, it's **incomplete** while either run hasn't ended, or if it left some of the author's results
-unchecked. It's also incomplete if the author's run lacks its last step or one of its figures, since
-that run may have stopped short. Otherwise it **agrees in full**. Any other step that only the rerun
-has is taken for an extra one, even if the author's script gave up before it got there.
+unchecked. It's also incomplete if the author's run has no figure at all, or lacks the rerun's last
+step or one of its figures, since that run may have stopped short. Otherwise it **agrees in full**.
+
+**The server can't know that an author's script gave up after a figure, if the rerun prints no
+further one.** The steps that only the rerun has are then taken for extra ones. So editors should
+check the report's count of figures against the paper.
 
 A line may have 256 KiB, and a run 20,000 steps and 16 MiB. Each runner may send 100 runs of a study.
 Comparing the largest runs takes a few seconds and about 700 MB, and two comparisons run at a time.
@@ -154,11 +157,12 @@ the calls that return.
   the other's. It doesn't differ if all partners *list their inputs alike*, and those and their
   results match. Two lists are alike if they have the same names, or the results of partners, in the
   same order. How other lists are lined up is only tested.
-- A rerun agrees in full only if both runs ended, and each run's last step and every figure of
-  either have partners. So must each of the author's steps whose result nothing reads.
-- A copy of a finished run agrees in full, even with rounding noise. If either run is just the
-  beginning of the other, with or without noise, the rerun is incomplete. That a rerun with extra
-  steps agrees is only tested.
+- A rerun agrees in full only if both runs ended, the author's run has a figure, and each run's last
+  step and every figure of either have partners. So must each of the author's steps whose result
+  nothing reads.
+- A copy of a finished run agrees in full if it has a figure, even with rounding noise. If it has
+  none, or either run is just the beginning of the other, with or without noise, the rerun is
+  incomplete. That a rerun with extra steps agrees is only tested.
 
 **Differences**
 - A step is named as an origin only if each of its inputs matches one that its partner read, and the

@@ -410,11 +410,12 @@ type Sent = next_step(Value) | first_step(Value) | end
 type Action = script(Sender, RunName, Sent) | mark_author(RunName) | tolerate(Bool) | lose_power
 type Actions = List<Action> where it.size <= 12
 
-data ModelRun { sender: Sender, values: List<Value>, is_ended: Bool = false }
+data ModelRun { sender: Sender, values: List<Value>, has_figures: Bool, is_ended: Bool = false }
 data Model { runs: List<ModelRun>, author: RunName = :a, is_tolerant: Bool = false }
 
-fn step_line(number: Int, value: Value) -> Text {
-  "STEP {number} \{\"name\":\"s{number}\",\"decimals\":\{\"b\":{value}},\"printed\":\"1\"}"
+fn ModelRun.step_line(self, number: Int, value: Value) -> Text {
+  printed = if @has_figures { `,"printed":"1"` } else { "" }
+  "STEP {number} \{\"name\":\"s{number}\",\"decimals\":\{\"b\":{value}}{printed}}"
 }
 
 // Returns the request, and the replies that it and the RUN before it should get.
@@ -422,13 +423,14 @@ fn ModelRun.receive(edit self, sent: Sent) -> (Text, Text) {
   count = @values.size
   (request, reply): (Text, Text) = match sent {
     :next_step(value) if @is_ended =>
-      (step_line(count + 1, value), "ERR conflict the run ended at step {count}")
+      (@step_line(count + 1, value), "ERR conflict the run ended at step {count}")
     :next_step(value) => {
       @values.push(value)
-      (step_line(count + 1, value), "OK {count + 1}")
+      (@step_line(count + 1, value), "OK {count + 1}")
     }
-    :first_step(value) if value == @values[0] => (step_line(1, value), "OK 1")
-    :first_step(value) => (step_line(1, value), "ERR conflict step 1 was saved with other contents")
+    :first_step(value) if value == @values[0] => (@step_line(1, value), "OK 1")
+    :first_step(value) =>
+      (@step_line(1, value), "ERR conflict step 1 was saved with other contents")
     :end => {
       @is_ended = true
       ("END {count}", "OK")
@@ -448,7 +450,7 @@ fn Model.verdict(self, name: RunName) -> Text {
   }
 
   is_whole = author.is_ended and rerun.is_ended and author.values.size == rerun.values.size
-  if is_whole { "agrees in full" } else { "incomplete" }
+  if is_whole and author.has_figures { "agrees in full" } else { "incomplete" }
 }
 
 fn Model.expect_listed(self) {
@@ -495,15 +497,13 @@ fn Model.act(edit self, action: Action) {
 }
 
 test "the server agrees with a plain list of runs" (first: (Value, Value), actions: Actions) {
+  has_figures = each(true, false)
   with_study(() => {
-    expect open_run("a", "ann", "a") == "OK 0" and send("a", step_line(1, first.0)) == "OK 1"
-    expect open_run("ab", "bo", "ab") == "OK 0" and send("ab", step_line(1, first.1)) == "OK 1"
-    var model = Model {
-      runs: [
-        ModelRun { sender: :ann, values: [first.0] },
-        ModelRun { sender: :bo, values: [first.1] },
-      ],
-    }
+    a = ModelRun { sender: :ann, values: [first.0], has_figures }
+    ab = ModelRun { sender: :bo, values: [first.1], has_figures }
+    expect open_run("a", "ann", "a") == "OK 0" and send("a", a.step_line(1, first.0)) == "OK 1"
+    expect open_run("ab", "bo", "ab") == "OK 0" and send("ab", ab.step_line(1, first.1)) == "OK 1"
+    var model = Model { runs: [a, ab] }
 
     endings: List<Action> = [:script(:ann, :a, :end), :script(:bo, :ab, :end)]
     model.act(:mark_author(:a))

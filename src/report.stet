@@ -69,7 +69,12 @@ fn overview(runs: Comparison) -> List<Text> {
   pairs = runs.pairs()
   only_author = runs.author.steps.size - pairs.size
   only_rerun = runs.rerun.steps.size - pairs.size
-  var lines: List<Text> = ["Verdict: {verdict.of(runs).title}"]
+  outcome = verdict.of(runs)
+  var lines: List<Text> = ["Verdict: {outcome.title}"]
+  if outcome is :incomplete and runs.author.is_ended and not runs.author.has_figure() {
+    lines.push("The author's run has no published figure, so it may have stopped short")
+  }
+
   lines += unfinished("The author's run", runs.author.is_ended, runs.author.steps.size)
   lines += unfinished("The rerun", runs.rerun.is_ended, runs.rerun.steps.size)
   lines.push(

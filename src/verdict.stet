@@ -88,11 +88,12 @@ pub fn of(runs: Comparison) -> Verdict {
     }
   }
 
-  // A copy of a finished run agrees in full, even with rounding noise. If either run is just the
-  // beginning of the other, or hasn't ended, the rerun is incomplete.
+  // A copy of a finished run that has a figure agrees in full, even with rounding noise. If there's
+  // no figure, or either run is just the beginning of the other, or hasn't ended, it's incomplete.
   claim if are_in_step(runs.author.steps, runs.rerun.steps, runs.tolerance) {
     is_whole = runs.author.steps.size == runs.rerun.steps.size
-    if is_whole and runs.author.is_ended and runs.rerun.is_ended {
+    has_figure = any step in runs.author.steps { step.summary.printed is not none }
+    if is_whole and has_figure and runs.author.is_ended and runs.rerun.is_ended {
       result is :agrees
     } else {
       result is :incomplete
@@ -114,7 +115,7 @@ pub fn of(runs: Comparison) -> Verdict {
   if runs.pairs().any(pair => runs.pair_differs(pair)) { return :differs }
   both_ended = runs.author.is_ended and runs.rerun.is_ended
   is_all_checked = unchecked_steps(runs).is_empty() and steps_beyond(runs).is_empty()
-  if both_ended and is_all_checked { :agrees } else { :incomplete }
+  if both_ended and is_all_checked and runs.author.has_figure() { :agrees } else { :incomplete }
 }
 
 // Returns the author's steps that the rerun neither ran nor made up for, in order. It makes up for
