@@ -16,13 +16,16 @@ spec fn begins_from_match(runs: Comparison, place: Place, against: Size) -> Bool
       or runs.same_as_counterpart(Place { side: place.side, at }))
 }
 
-// Whether it began from a match, and none of its other inputs already differs.
+// Whether each input but the one that the step works on matches its counterpart.
+spec fn has_other_inputs_matched(runs: Comparison, place: Place) -> Bool {
+  links = runs.run(place.side).links
+  place.at < links.size and every at in links[place.at].sources {
+    links[place.at].basis() == at or runs.same_as_counterpart(Place { side: place.side, at })
+  }
+}
+
 pub spec fn has_matched_inputs(runs: Comparison, place: Place, against: Size) -> Bool {
-  begins_from_match(runs, place, against)
-    and every at in runs.run(place.side).links[place.at].sources {
-      runs.run(place.side).links[place.at].basis() == at
-        or runs.same_as_counterpart(Place { side: place.side, at })
-    }
+  begins_from_match(runs, place, against) and has_other_inputs_matched(runs, place)
 }
 
 // Returns the origin of each differing input that has one of this kind, in the rerun's order.
@@ -41,6 +44,9 @@ pub fn find(runs: Comparison) -> Map<Input, Departure> {
 
   var found = Map<Input, Departure>(), is_spoiled = Map<Place, Bool>()
   for input in inputs {
+    invariant every _, it in found { has_matched_inputs(runs, it.place, it.against) }
+    invariant every place, it in is_spoiled { it or has_other_inputs_matched(runs, place) }
+
     it = by_rerun.get(input) else by_author.get(input) else continue
     if not is_spoiled.get_or_insert_by(it.place, () => other_input_differs(runs, it.place)) {
       found[input] = it
@@ -86,6 +92,10 @@ fn go_back(
   back = List.filled_by(runs.run(side).steps.size, at => step_back(runs, Place { side, at }))
   var found = Map<Input, Departure>(), visits = List<Visit?>.filled(back.size, none)
   for number, input in inputs {
+    invariant every _, it in found {
+      it.place.side == side and begins_from_match(runs, it.place, it.against)
+    }
+
     (start, against) = ends(input, side)
     var from = start
     while back[from] is some(at) {
@@ -111,6 +121,8 @@ fn go_back(
 }
 
 fn other_input_differs(runs: Comparison, place: Place) -> Bool {
+  claim result or has_other_inputs_matched(runs, place)
+
   basis = runs.run(place.side).links[place.at].basis()
   runs.sources(place).any(source => basis != source.at and runs.differs_at(source))
 }

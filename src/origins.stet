@@ -63,6 +63,9 @@ pub fn find(runs: Comparison) -> List<Beginning> {
   departed = departures.find(runs)
   var found = List<Beginning>(), named = Set<Place>()
   for _, it in departed {
+    invariant every beginning in found { is_sound(runs, beginning) }
+    invariant found.is_empty() == named.is_empty()
+
     if not named.add(it.place) { continue }
     if runs.matches_across(it.place, it.against) { panic("the search stops at the first match") }
     found.push(:unpaired(it.place, it.against))
@@ -73,6 +76,7 @@ pub fn find(runs: Comparison) -> List<Beginning> {
   pairs = runs.pairs()
   for done, pair in pairs {
     invariant every beginning in found { is_sound(runs, beginning) }
+    invariant not found.is_empty() or (departed.is_empty() and named.is_empty())
     invariant not found.is_empty()
       or (any place in suspects { has_unpaired_cause(runs, place.side, place.at) })
       or every it in pairs[..done] { not runs.pair_differs(it) }
@@ -97,7 +101,10 @@ pub fn find(runs: Comparison) -> List<Beginning> {
 
     if not is_explained { found.push(:rerouted(pair)) }
     suspects.extend(untraced.flat_map(input => input.places()))
-    prove every place in inputs[0].places() { suspects.has(place) }
+    prove if found.is_empty() {
+      untraced == inputs and every place in inputs[0].places() { suspects.has(place) }
+    }
+
     prove every at in 0..pair.rerun {
       if runs.rerun_standings[at].partner is not none
           and runs.rerun_standings[at].likeness is :different {

@@ -53,7 +53,11 @@ spec fn are_readers(links: [Links]) -> Bool {
   }
 }
 
-pub fn Run.has_figure(self) -> Bool { @steps.any(step => step.is_figure()) }
+pub fn Run.has_figure(self) -> Bool {
+  claim result == any step in @steps { step.summary.printed is not none }
+
+  @steps.any(step => step.is_figure())
+}
 
 pub fn Run.new(take steps: List<Step>, is_ended: Bool) -> Run {
   claim identical(result.steps, old steps) and result.is_ended == is_ended

@@ -115,6 +115,10 @@ pub fn of(runs: Comparison) -> Verdict {
   if runs.pairs().any(pair => runs.pair_differs(pair)) { return :differs }
   both_ended = runs.author.is_ended and runs.rerun.is_ended
   is_all_checked = unchecked_steps(runs).is_empty() and steps_beyond(runs).is_empty()
+  prove if is_all_checked and are_in_step(runs.author.steps, runs.rerun.steps, runs.tolerance) {
+    runs.author.steps.size == runs.rerun.steps.size
+  }
+
   if both_ended and is_all_checked and runs.author.has_figure() { :agrees } else { :incomplete }
 }
 
