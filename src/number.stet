@@ -30,8 +30,10 @@ pub Number is Equal
 pub fn Number.missing() -> Number { Number { text: "NA" } }
 
 // Returns an infinity if it's too large for a float, or is a value such as NaN.
-pub fn Number.nearest_float(self) -> F64 {
-  @text.to_float() else if @text.starts_with("-") { -F64.infinity() } else { F64.infinity() }
+pub fn Number.nearest_float(self) -> F64 { float_of(@text) }
+
+fn float_of(text: Str) -> F64 {
+  text.to_float() else if text.starts_with("-") { -F64.infinity() } else { F64.infinity() }
 }
 
 // Returns NaN, Inf, -Inf or NA, if it's one of those.
@@ -138,6 +140,10 @@ fn Exact.distance_to(self, other: Exact) -> Exact {
   Exact { digits: a.sub(b).abs(), exponent }
 }
 
+fn Exact.share_of(self, whole: Exact) -> Exact {
+  Exact { digits: @digits.mul(whole.digits.abs()), exponent: @exponent + whole.exponent }
+}
+
 spec fn is_no_more(a: Exact, b: Exact) -> Bool {
   unit = min(a.exponent, b.exponent)
   a.in_units(unit) <= b.in_units(unit)
@@ -217,15 +223,22 @@ pub fn Tolerance.closeness(self, author: Number, rerun: Number) -> Closeness {
 
   absolute = @absolute.exact() else panic("a tolerance is finite")
   relative = @relative.exact() else panic("a tolerance is finite")
-  share = Exact {
-    digits: relative.digits.mul(expected.digits.abs()),
-    exponent: relative.exponent + expected.exponent,
-  }
-
+  share = relative.share_of(expected)
   proof bounds_in_one_unit(expected, actual, absolute, relative, distance, share)
   if distance.is_at_most(absolute) or distance.is_at_most(share) {
     :within_tolerance
   } else {
     :apart
   }
+}
+
+// Returns the floats that are nearest to the least and the greatest value that match the author's.
+// Rounding keeps numbers in order, so the float of any value that matches is in this range.
+pub fn Tolerance.float_range(self, author: Number) -> (F64, F64) {
+  expected = author.exact() else return (author.nearest_float(), author.nearest_float())
+  absolute = @absolute.exact() else panic("a tolerance is finite")
+  share = (@relative.exact() else panic("a tolerance is finite")).share_of(expected)
+  (middle, gap, exponent) =
+    line_up(expected, if share.is_at_most(absolute) { absolute } else { share })
+  (float_of("{middle.sub(gap)}e{exponent}"), float_of("{middle.add(gap)}e{exponent}"))
 }

@@ -2,6 +2,7 @@
 // one run against every step of the other. It never decides that two results do match.
 import ./alignment { Pair }
 import ./comparison { Comparison }
+import ./number { Number }
 import ./summary { Label, Summary }
 
 // What has to be exactly the same: rows, digests and printed digits, counts, texts, and the
@@ -9,24 +10,20 @@ import ./summary { Label, Summary }
 type Shape =
   ((Size?, Text?, Text?, Text?), List<(Label, Int)>, List<(Label, Text)>, List<(Label, Text)>)
 
-// A result's shape by number, and its decimals as floats, in the shape's order.
-data Sketch { shape: Size, values: List<F64> }
+// A result's shape by number, and what floats can say of its decimals, in the shape's order.
+data Sketch<T> { shape: Size, decimals: List<T> }
 
 pub type Sieve {
-  absolute: F64,
-  relative: F64,
   shapes: Map<Shape, Size> = Map(),
-  // A step is sketched when it's first tried.
-  author: List<Sketch?>,
-  rerun: List<Sketch?>,
+  // A step is sketched when it's first tried. The author's decimals are the ranges that match them.
+  author: List<Sketch<(F64, F64)>?>,
+  rerun: List<Sketch<F64>?>,
   // The decimal that last told two results apart, which usually tells the next two apart as well.
   telling: Size = 0,
 }
 
 pub fn Sieve.new(runs: Comparison) -> Sieve {
   Sieve {
-    absolute: runs.tolerance.absolute.nearest_float(),
-    relative: runs.tolerance.relative.nearest_float(),
     author: List.filled(runs.author.steps.size, none),
     rerun: List.filled(runs.rerun.steps.size, none),
   }
@@ -34,22 +31,23 @@ pub fn Sieve.new(runs: Comparison) -> Sieve {
 
 pub inline fn Sieve.rules_out(edit self, runs: Comparison, pair: Pair) -> Bool {
   if @author[pair.author] is none {
-    @author[pair.author] = sketch(runs.author.steps[pair.author].summary, edit @shapes)
+    result = runs.author.steps[pair.author].summary
+    @author[pair.author] = sketch(result, edit @shapes, it => runs.tolerance.float_range(it))
   }
 
   if @rerun[pair.rerun] is none {
-    @rerun[pair.rerun] = sketch(runs.rerun.steps[pair.rerun].summary, edit @shapes)
+    result = runs.rerun.steps[pair.rerun].summary
+    @rerun[pair.rerun] = sketch(result, edit @shapes, it => it.nearest_float())
   }
 
   author = @author[pair.author] else panic("it was just sketched")
   rerun = @rerun[pair.rerun] else panic("it was just sketched")
   if author.shape != rerun.shape { return true }
-  if @telling < author.values.size and @are_apart(author.values[@telling], rerun.values[@telling]) {
-    return true
-  }
 
-  for i, value in author.values {
-    if @are_apart(value, rerun.values[i]) {
+  (ranges, values) = (author.decimals, rerun.decimals)
+  if @telling < values.size and is_outside(values[@telling], ranges[@telling]) { return true }
+  for i, value in values {
+    if is_outside(value, ranges[i]) {
       @telling = i
       return true
     }
@@ -58,16 +56,13 @@ pub inline fn Sieve.rules_out(edit self, runs: Comparison, pair: Pair) -> Bool {
   false
 }
 
-// The margins are wider than all the rounding on the way here, including that of a value too small
-// for a float. If the author's value is an infinity, nothing is apart from it.
-fn Sieve.are_apart(self, author: F64, rerun: F64) -> Bool {
-  size = author.abs() + 1e-290
-  distance = (author - rerun.clamp(-F64.max_value(), F64.max_value())).abs()
-  gap = distance * (1 - 2e-15) - size * 2e-15
-  gap.is_finite() and gap > @absolute and gap > @relative * size
-}
+fn is_outside(value: F64, range: (F64, F64)) -> Bool { value < range.0 or value > range.1 }
 
-fn sketch(result: Summary, edit shapes: Map<Shape, Size>) -> Sketch {
+fn sketch<T: Owned>(
+  result: Summary,
+  edit shapes: Map<Shape, Size>,
+  round: fn(Number) -> T,
+) -> Sketch<T> {
   decimals = by_name(result.decimals)
   shape: Shape = (
     (result.rows, result.members, result.order, result.printed),
@@ -78,7 +73,7 @@ fn sketch(result: Summary, edit shapes: Map<Shape, Size>) -> Sketch {
 
   Sketch {
     shape: shapes.get_or_insert(shape, shapes.size),
-    values: decimals.map(((_, value)) => value.nearest_float()),
+    decimals: decimals.map(((_, value)) => round(value)),
   }
 }
 

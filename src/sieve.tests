@@ -1,4 +1,4 @@
-import ./number { Number, Tolerance }
+import ./number { Tolerance }
 import ./samples { Few }
 import ./step { Step }
 
@@ -42,6 +42,11 @@ test "a match isn't ruled out, whatever floats make of it" {
 
 test "a rerun can't slow the search with values that are too large for a float" {
   expect is_ruled_out(decimals("1", each("1e999", "-1e999"), "0.01", "0.01"))
+}
+
+test "a decimal that's only one float too far is ruled out" {
+  expect is_ruled_out(decimals("1", each("1.0000000000000002", "0.9999999999999999"), "0", "0"))
+  expect is_ruled_out(decimals("1", "1.0100000000000002", "0.01", "0"))
 }
 
 type Exponent = Int where -345 <= it <= 310
