@@ -42,6 +42,7 @@ pub fn find(runs: Comparison) -> Map<Input, Departure> {
   unmatched = inputs.keys().filter(input => not by_rerun.has(input))
   by_author = go_back(runs, :author, unmatched, edit sieve)
 
+  // One step may have thousands of inputs, and be the origin of thousands, so it's checked once.
   var found = Map<Input, Departure>(), is_spoiled = Map<Place, Bool>()
   for input in inputs {
     invariant every _, it in found { has_matched_inputs(runs, it.place, it.against) }
@@ -101,6 +102,8 @@ fn go_back(
     while back[from] is some(at) {
       if visits[at] is some(visit) and visit.against == against {
         known = found.get(inputs[visit.number]) else break
+
+        // If this result is the match itself, that input may have come to it from another step.
         place = if back[known.place.at] == at { Place { side, at: from } } else { known.place }
         found[input] = Departure { ..known, place }
         break

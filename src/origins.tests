@@ -113,6 +113,14 @@ test "nor is the author's step blamed in its place" {
   expect beginnings(author, rerun) == "changed keys 1"
 }
 
+test "only a step's own partner can keep it from being a match" {
+  rerun = "load>d rows=8; copy(d)>d rows=8; drop(d)>d rows=7; fit(d) rows=1"
+  expect beginnings("{cleaned}; fit(d) rows=1", rerun) == "changed load 1, extra drop 3"
+
+  author = "{cleaned}; drop(d)>d rows=7; fit(d) rows=1"
+  expect beginnings(author, "load>d rows=8; fit(d) rows=1") == "changed load 1, missing drop 3"
+}
+
 test "an origin for one input doesn't explain another, or hide its origin" {
   (author, rerun) =
     ("a rows=1; b rows=2; {cleaned}", "a rows=1; b rows=2; {tidied}; drop(d)>d rows=7")
