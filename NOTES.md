@@ -1,26 +1,16 @@
 # Notes
 
 ## Open questions
-- **May a rerun that agrees in full end with a harmless extra step?** Taken as no. The server can't
-  tell that from an author's run that stopped short and said `END`, which rule 3 forbids. So a rerun
-  that ends by logging its versions is incomplete, unless the author's run has that step too.
-- **Should shifted numbers be tied when one run still has all of the other's?** Taken as yes, as
-  rule 8 says. If an extra "draw" turns `t1 t2` into `t1 t2 t3`, or a rerun that's still going has
-  only `t2`, then each name is compared with itself, and a good rerun can be said to differ.
-- **Should a step that repeats need a label?** Taken as no, so unlabeled turns are paired by their
-  results, which can mislead. Cells that print `1 2 3` and then `2 3 4` are reported as one missing,
-  two unchanged and one new. Turns in another order can be said to differ, and so can a loop that
-  skips a turn while its noise is above about 1 part in 10,000.
-- **Should there be a limit on a run's inputs?** There's none but its size. If both runs have 600
-  wide results, and 600 steps that each read them all in another order, comparing takes 80 seconds,
-  and it grows with the square of that number. Two such comparisons hold up all the others.
+- **Should a copy of a step that differs from its partner count as a match?** Taken as yes, since
+  the copy has no partner. Say the author loads 100 rows and cleans them to 90. A rerun that loads 90
+  and drops 5 has only its load named. If it copies the 90 rows first, the drop is named as well.
 
 ## What must always hold
 1. Row counts and text match only if they are exactly the same. Decimals match only if they are
    within the stated tolerance.
 2. A step whose inputs already differ is never named as the origin.
 3. A run that ended early is never reported as agreeing in full, whether it's the rerun or the
-   author's run.
+   author's run. README.md gives the one case that the server can't see.
 4. A rerun that changes or leaves out a published figure is never reported as agreeing in full.
 5. When a rerun differs, the report says where that began.
 6. A step that the server has confirmed is never lost or changed.
@@ -45,6 +35,7 @@
   results, and then the earliest. Turns that names alone would pair count as alike if their results
   match. If none of them is paired that way, they're paired first with first, wherever the tied steps
   of that name ran.
+- A step that repeats needs no label, and numbered names are tied by rule 8 even if they've shifted.
 - Two inputs of partners go together if they're at the same position and partners made them, even
   if an extra step passed one on unchanged. The others are matched by name, and then by position.
 - A step that only one run has is an origin only if it changes what a step of both runs reads.
@@ -66,7 +57,8 @@
 - An author's step that the rerun lacks is unchecked, unless the rerun has a later step that's
   computed from it. A figure that it lacks is always unchecked. Either holds even after `END`.
 - The rerun's figures that have no partner, and its steps after the last that has one, are "beyond
-  the author's run". The report counts them, and names the first.
+  the author's run". The report counts them, and names the first. Even a harmless one makes a rerun
+  that doesn't differ incomplete.
 - If the verdict is incomplete and the author's run has ended with no figure, the line after the
   verdict says "The author's run has no published figure, so it may have stopped short".
 - A difference reaches every figure that's computed from it, even through steps that match.
@@ -77,6 +69,7 @@
   and an exponent up to 999 either way.
 - A study's or a run's name is 1 to 64 ASCII letters, digits, `-`, `_` or `.`. A name inside a step
   is 1 to 200 bytes. There may be 100,000 studies, and nothing is ever deleted.
+- There's no limit on a run's inputs but its size.
 - A step with an unknown field or an input that no step made is refused, as is `END 0`.
 - A report shows a script's text as a JSON string, and escapes whatever is unsafe for a terminal.
 - A report page ends after 100 differences, or with the one that takes it to 5,000 lines or 1 MiB.

@@ -107,9 +107,17 @@ step or one of its figures, since that run may have stopped short. Otherwise it 
 further one.** The steps that only the rerun has are then taken for extra ones. So editors should
 check the report's count of figures against the paper.
 
+Nor can it tell a harmless last step from one that the author's script never got to. So a rerun that
+ends by logging its versions is incomplete, unless the author's run has that step too.
+
 A line may have 256 KiB, and a run 20,000 steps and 16 MiB. Each runner may send 100 runs of a study.
 Comparing the largest runs takes a few seconds and about 700 MB, and two comparisons run at a time.
-It can take minutes if hundreds of steps each read hundreds of wide results, as NOTES.md says.
+It can take 20 seconds if nearly all of each run is a chain of steps that the other lacks.
+
+**There's no limit on inputs, so some comparisons take minutes,** and two of those hold up all the
+others. If both runs have 600 wide results, and 600 steps that each read them all in another order,
+it takes 80 seconds, and that grows with the square of the number. It's also slow if thousands of
+steps that only one run has miss thousands of the other's results by less than a double can show.
 
 ## Steps that share a name
 Take the steps of one name and iteration, and the names of the results that they write. If all of
@@ -122,6 +130,13 @@ result names of their own.** It may then compare the wrong turns or leave some o
 difference that isn't there, or miss one that is. To avoid that, give each turn an `iteration` or an
 `output` that says what it works on, such as its file's name. Don't use a counter, which gives the
 same name to different data when the order changes.
+
+No label is required, though, and numbered names are tied like any others:
+- Unlabeled turns are paired by their results. Cells that print `1 2 3` and then `2 3 4` are reported
+  as one missing, two unchanged and one new. A loop that skips a turn can be said to differ if its
+  noise is above about 1 part in 10,000.
+- If an extra turn makes `t1 t2` into `t1 t2 t3`, or a rerun that's still going has only `t2`, each
+  name is compared with itself. A good rerun can then be said to differ.
 
 ## Steps that only one run has
 If partners read different data, the server follows it back through the steps that only one run has,
@@ -167,7 +182,12 @@ the calls that return.
 **Differences**
 - A step is named as an origin only if each of its inputs matches one that its partner read, and the
   other way round. If they list their inputs alike, each matches the one in its place. For a step
-  that only one run has, each input matches its counterpart in the other run, as NOTES.md chooses it.
+  that only one run has, each input matches its counterpart in the other run, as NOTES.md chooses it,
+  except that the input that it works on may instead match the result that it's set against. That
+  input then doesn't differ from a partner of its own.
+- Such a step never matches the result that it's set against. Where an input was followed back to it,
+  that's checked on every call. That it's the right step, and is set against what the other partner
+  read, is only tested, against a plain model.
 - If a rerun differs, the first page of its report has a difference. Partners whose results differ
   are always origins if they list their inputs alike and those match. That no other beginning is left
   out, and that a harmless extra step isn't named, is only tested.
