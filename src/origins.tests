@@ -130,6 +130,11 @@ test "an origin for one input doesn't explain another, or hide its origin" {
     == "extra drop 5, extra new 6"
 }
 
+test "two steps that leave the same result are each an origin" {
+  rerun = "{tidied}; drop(d)>a rows=7; trim(d)>b rows=6; f(a) rows=1; g(b) rows=1"
+  expect beginnings("{cleaned}; f(d) rows=1; g(d) rows=1", rerun) == "extra drop 3, extra trim 4"
+}
+
 test "a step that's the origin of several inputs is named once" {
   both = "load>d rows=9; keep(d)>e rows=9; peek(d)>t rows=5"
   runs = compare(
