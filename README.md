@@ -183,11 +183,11 @@ the calls that return.
 - A step is named as an origin only if each of its inputs matches one that its partner read, and the
   other way round. If they list their inputs alike, each matches the one in its place. For a step
   that only one run has, each input matches its counterpart in the other run, as NOTES.md chooses it,
-  except that the input that it works on may instead match the result that it's set against. That
-  input then doesn't differ from a partner of its own.
-- Such a step never matches the result that it's set against. Where an input was followed back to it,
-  that's checked on every call. That it's the right step, and is set against what the other partner
-  read, is only tested, against a plain model.
+  except that one input may instead match the result that the step is set against. The step that made
+  that input then has no partner, or matches its partner.
+- An origin that only one run has never matches the result that it's set against. If an input was
+  followed back to it, that's checked on every call. The way back is only tested, beside a plain model:
+  which inputs it takes, where it stops, and that it looks for what the other partner read.
 - If a rerun differs, the first page of its report has a difference. Partners whose results differ
   are always origins if they list their inputs alike and those match. That no other beginning is left
   out, and that a harmless extra step isn't named, is only tested.
