@@ -1,9 +1,9 @@
 # Notes
 
 ## Open questions
-- **Should a copy of a step that differs from its partner count as a match?** Taken as yes, since
-  the copy has no partner. Say the author loads 100 rows and cleans them to 90. A rerun that loads 90
-  and drops 5 has only its load named. If it copies the 90 rows first, the drop is named as well.
+- **Is a figure that only the rerun prints "beyond the author's run" if its step has a partner?**
+  Taken as no, as before. It's a difference, "reported by one run only", and once that's accepted the
+  rerun can be accepted with differences. The other way round, it's incomplete.
 
 ## What must always hold
 1. Row counts and text match only if they are exactly the same. Decimals match only if they are
@@ -12,7 +12,7 @@
 3. A run that ended early is never reported as agreeing in full, whether it's the rerun or the
    author's run. README.md gives the one case that the server can't see.
 4. A rerun that changes or leaves out a published figure is never reported as agreeing in full.
-5. When a rerun differs, the report says where that began.
+5. When a rerun differs, the report says where an open difference began.
 6. A step that the server has confirmed is never lost or changed.
 7. Only editors read results, and nobody adds to a run that someone else began.
 8. Take the steps of one name and iteration. If all of their result names in one run, either one,
@@ -20,13 +20,20 @@
    Tied steps are always partners. If their results differ, the rerun never agrees in full.
 9. No step has two partners.
 10. If the author's run has no published figure, no rerun agrees in full.
+11. An acceptance covers only the rerun, the author's run and the tolerance that it was made for.
+12. A rerun is accepted with differences only if both runs ended, and each of the author's figures is
+    printed the same or has its own acceptance in force.
+13. Accepting never makes a rerun agree in full.
+14. An acceptance or a withdrawal that the server has confirmed is never lost. An acceptance changes
+    only by being withdrawn, once.
 
 ## Other rules
 - Inputs that hold only rounding noise don't "already differ". A step that magnifies noise past the
   tolerance is the origin, and the report also says where the noise began.
 - Changed ordering is a meaningful difference. The report says whether it got as far as the printed
   digits.
-- A rerun differs if noise within the tolerance changes a printed digit.
+- A rerun differs if noise within the tolerance changes a printed digit. Like any difference at a
+  figure whose digits change, that's accepted only once both it and the figure are covered.
 - A step whose inputs match can be an origin, even if they came from a step that differed. The
   report names the earlier step too.
 - An editor states each study's tolerance, and which run is the author's.
@@ -45,6 +52,9 @@
   result differs from its own partner's isn't a match. If there's a match, the step that it came back
   from is the origin, set against what the other partner read, and nothing else is blamed for that
   input. If both runs have a match, the rerun's is used.
+- A copy that has no partner can be that match, even if it copies a step that differs from its own
+  partner. Say the author loads 100 rows and cleans them to 90. A rerun that loads 90 and drops 5 has
+  only its load named. If it copies the 90 rows first, the drop is named as well.
 - If there's no match, or another input of that step already differs, each step that only one run
   has is measured against its *counterpart*. That's the partner or counterpart of the result that it
   replaces, or else of its first input. An input "already differs" unless it matches its partner or
@@ -73,5 +83,17 @@
 - A step with an unknown field or an input that no step made is refused, as is `END 0`.
 - A report shows a script's text as a JSON string, and escapes whatever is unsafe for a terminal.
 - A report page ends after 100 differences, or with the one that takes it to 5,000 lines or 1 MiB.
+  Those that it leaves out as accepted don't count, and "More" names the next that it would show.
+- A rerun with an open difference differs, even if something else would make it incomplete.
+- Only a difference's heading decides what covers it, whatever other changes are listed under it.
+- ACCEPT gives the first refusal that applies: a bad reason, those of REPORT, and then `order`,
+  `missing`, `exists` and `full`. Its number 0 is `missing`, as is WITHDRAW's.
+- What only a suspended or a withdrawn acceptance names can be accepted again.
+- An acceptance is made for the author's run and the tolerance that the study had when ACCEPT arrived.
+  If either changes before the reply, it's saved as suspended, and the reply counts as if it weren't.
+- WITHDRAW and ACCEPTANCES work on any run that exists, even one that's now the author's, and a
+  suspended acceptance can be withdrawn. An unknown study or run is `missing`.
+- A reason is trimmed of ASCII spaces, tabs and the like, and is otherwise kept as it was sent.
+- The "Accepted" line writes thousands with commas, and ACCEPT's reply doesn't.
 - A client has 30 seconds to sign in, and may then be silent for 24 hours. A line has to arrive
   within a minute of its first byte, so a script should flush each one.
