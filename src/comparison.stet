@@ -1,6 +1,7 @@
 // A rerun set beside the author's run: which steps are partners, and whose results and inputs
 // match.
 import ./alignment { are_in_step, Pair }
+import ./changes { Change }
 import ./number { Tolerance }
 import ./run { Run }
 import ./step { Step }
@@ -291,6 +292,10 @@ pub fn Comparison.pairs(self) -> List<Pair> {
 // Whether two partners differ, in their results or in their inputs.
 pub fn Comparison.pair_differs(self, pair: Pair) -> Bool {
   @differs_at(Place { side: :rerun, at: pair.rerun }) or not @differing_inputs(pair).is_empty()
+}
+
+pub fn Comparison.changes_of(self, pair: Pair) -> List<Change> {
+  changes.between(@author.steps[pair.author].summary, @rerun.steps[pair.rerun].summary, @tolerance)
 }
 
 // ## Inputs

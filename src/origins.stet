@@ -1,5 +1,6 @@
 // Finds where each difference began.
 import ./alignment { Pair }
+import ./changes { Kind }
 import ./comparison { Comparison, Input, Place, Side }
 import ./departures
 
@@ -240,5 +241,28 @@ pub fn Beginning.place(self) -> Place {
   match self {
     :changed(pair) | :rerouted(pair) => Place { side: :author, at: pair.author }
     :unpaired(place, _) => place
+  }
+}
+
+// The kind of difference that a heading names.
+pub type Form = changed(kind: Kind) | skipped_work | extra_work | other_inputs
+
+pub fn Beginning.form(self, runs: Comparison) -> Form {
+  match self {
+    :changed(pair) => {
+      first = runs.changes_of(pair).first() else panic("results that differ have a change")
+      :changed(first.kind)
+    }
+    :unpaired(place, _) => if place.side is :author { :skipped_work } else { :extra_work }
+    :rerouted(_) => :other_inputs
+  }
+}
+
+pub fn Form.title(self) -> Str {
+  match self {
+    :changed(kind) => kind.title
+    :skipped_work => "skipped work"
+    :extra_work => "extra work"
+    :other_inputs => "other inputs"
   }
 }

@@ -3,6 +3,7 @@
 import ./alignment { Pair }
 import ./changes { Change, Kind }
 import ./comparison { Comparison, Place }
+import ./figures { Fate, fate, fates, reprinted }
 import ./lineage
 import ./origins { Beginning }
 import ./quoting { quote }
@@ -101,8 +102,8 @@ fn overview(runs: Comparison) -> List<Text> {
     )
   }
 
-  figures = fates(runs)
-  var counts = Fate.all.map(kind => "{figures.count(it => it == kind)} {kind.title}")
+  all_fates = fates(runs)
+  var counts = Fate.all.map(kind => "{all_fates.count(it => it == kind)} {kind.title}")
   new_figures = beyond.count(at => runs.rerun.steps[at].is_figure())
   if new_figures > 0 { counts.push("{new_figures} only the rerun's") }
   lines + ["Figures: {counts.join(", ")}"]
@@ -114,43 +115,6 @@ fn unfinished(whose: Str, is_ended: Bool, step_count: Size) -> List<Text> {
 }
 
 // ## Figures
-
-table Fate  | title: Str {
-  changed   | "printed differently"
-  unchanged | "printed the same"
-  absent    | "not produced"
-}
-
-// What the rerun printed for one of the author's figures.
-fn reprinted(runs: Comparison, figure: Size) -> Text? {
-  runs.rerun.steps[try runs.author_standings[figure].partner].summary.printed
-}
-
-fn fate(runs: Comparison, figure: Size) -> Fate {
-  claim if runs.author_standings[figure].partner is some(partner)
-      and runs.rerun.steps[partner].summary.printed is some(digits) {
-    result
-      == if runs.author.steps[figure].summary.printed == digits {
-        Fate.unchanged
-      } else {
-        Fate.changed
-      }
-  } else {
-    result is :absent
-  }
-
-  printed = reprinted(runs, figure) else return :absent
-  if runs.author.steps[figure].summary.printed == printed { :unchanged } else { :changed }
-}
-
-fn fates(runs: Comparison) -> List<Fate> {
-  var found = List<Fate>()
-  for at, step in runs.author.steps {
-    if step.is_figure() { found.push(fate(runs, at)) }
-  }
-
-  found
-}
 
 fn figure_line(runs: Comparison, figure: Size) -> Text {
   printed = quote(runs.author.steps[figure].summary.printed else panic("it's a figure"))
@@ -173,15 +137,7 @@ fn heading(runs: Comparison, beginning: Beginning, number: Size, count: Size) ->
 }
 
 fn title(runs: Comparison, beginning: Beginning) -> Text {
-  match beginning {
-    :changed(pair) => {
-      first = changes_of(runs, pair).first() else panic("results that differ have a change")
-      "{first.kind.title} at {author_step(runs, pair.author)}"
-    }
-    :unpaired(place, _) if place.side is :author => "skipped work at {step_name(runs, place)}"
-    :unpaired(place, _) => "extra work at {step_name(runs, place)}"
-    :rerouted(pair) => "other inputs at {author_step(runs, pair.author)}"
-  }
+  "{beginning.form(runs).title()} at {step_name(runs, beginning.place())}"
 }
 
 // `begun` has the step at which each of the differences began.
@@ -199,14 +155,14 @@ fn details(
 
   if beginning is not :rerouted(_) { lines += earlier_lines(runs, begun, beginning.place()) }
   lines += later_lines(runs, kinds, beginning)
-  figures = lineage.figures_reached(runs, beginning)
-  lines.push("Reaches {figures.size.with_noun("published figure", "published figures")}")
-  lines + figures.map(figure => "  {figure_line(runs, figure)}")
+  reached = lineage.figures_reached(runs, beginning)
+  lines.push("Reaches {reached.size.with_noun("published figure", "published figures")}")
+  lines + reached.map(figure => "  {figure_line(runs, figure)}")
 }
 
 fn changed_lines(runs: Comparison, pair: Pair) -> List<Text> {
   origin = "Origin: {author_step(runs, pair.author)}, which is the rerun's step {pair.rerun + 1}"
-  [origin] + changes_of(runs, pair).map(change => change_line(change))
+  [origin] + runs.changes_of(pair).map(change => change_line(change))
 }
 
 fn unpaired_lines(runs: Comparison, place: Place, against: Size?) -> List<Text> {
@@ -214,7 +170,7 @@ fn unpaired_lines(runs: Comparison, place: Place, against: Size?) -> List<Text> 
   other = against else return ["{origin}, whose data the other run doesn't have"]
   other_place = Place { side: if place.side is :author { :rerun } else { :author }, at: other }
   ["{origin}, set against {step_name(runs, other_place)}"]
-    + changes_of(runs, place.beside(other)).map(change => change_line(change))
+    + runs.changes_of(place.beside(other)).map(change => change_line(change))
 }
 
 fn rerouted_lines(runs: Comparison, pair: Pair) -> List<Text> {
@@ -222,7 +178,7 @@ fn rerouted_lines(runs: Comparison, pair: Pair) -> List<Text> {
   inputs = places.map(place => "  {step_name(runs, place)}")
   notice =
     Text("No step is the origin. These inputs differ, and no earlier difference explains it:")
-  [notice] + inputs + changes_of(runs, pair).map(change => change_line(change))
+  [notice] + inputs + runs.changes_of(pair).map(change => change_line(change))
 }
 
 // An origin's inputs match, but an editor should know if something had moved before them: a step
@@ -272,15 +228,10 @@ fn kinds_by_step(runs: Comparison) -> List<List<Kind>> {
   var kinds = List.filled(runs.author.steps.size, List<Kind>())
   for pair in runs.pairs() {
     if runs.author_standings[pair.author].likeness is not :different { continue }
-    for change in changes_of(runs, pair) { kinds[pair.author].push_unique(change.kind) }
+    for change in runs.changes_of(pair) { kinds[pair.author].push_unique(change.kind) }
   }
 
   kinds
-}
-
-fn changes_of(runs: Comparison, pair: Pair) -> List<Change> {
-  author = runs.author.steps[pair.author].summary
-  changes.between(author, runs.rerun.steps[pair.rerun].summary, runs.tolerance)
 }
 
 fn change_line(change: Change) -> Text {
