@@ -126,6 +126,25 @@ fn downstream(runs: Comparison, start: Place, through: Through) -> Set<Place> {
   reached
 }
 
+// Returns the steps of both runs from which any of these figures is computed, and the figures too.
+// There may be thousands of beginnings, so this is much quicker than searching forward from each.
+pub fn leading_to(runs: Comparison, figures: [Size]) -> Set<Place> {
+  var waiting = figures.flat_map(at => runs.with_partner(Place { side: :author, at }))
+  var found = Set.of(waiting)
+  while waiting.pop() is some(place) {
+    for at in runs.run(place.side).links[place.at].sources {
+      source = Place { side: place.side, at }
+      if found.has(source) { continue }
+
+      both = runs.with_partner(source)
+      found.extend(both)
+      waiting += both
+    }
+  }
+
+  found
+}
+
 // Returns the steps of its own run from which the step at `place` is computed, in that run's order.
 pub fn upstream(runs: Comparison, place: Place) -> List<Place> {
   all_links = runs.run(place.side).links

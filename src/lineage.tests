@@ -68,3 +68,25 @@ test "every figure that differs is reached by some difference" (sample: samples.
     }
   }
 }
+
+test "the search back from a figure crosses a link that only the rerun has" {
+  runs = compare("a rows=1; b rows=1; t1 printed=1", "a rows=1; b rows=1; t1(b) printed=1")
+  found = leading_to(runs, [2])
+  expect found.has(Place { side: :author, at: 1 }) and not found.has(Place { side: :author, at: 0 })
+}
+
+test "the search back from some figures finds just the differences that reach one" (
+  sample: samples.Sample,
+) {
+  runs = sample.compare()
+  (stride, last) = (each(1, 2), each(0, 3, 1000))
+  chosen = runs.pairs().map(pair => pair.author).filter(at => {
+    runs.author.steps[at].is_figure() and at % stride == 0 and at <= last
+  })
+
+  found = leading_to(runs, chosen)
+  for beginning in origins.find(runs) {
+    expect found.has(beginning.place())
+      == figures_reached(runs, beginning).any(at => chosen.has(at))
+  }
+}
