@@ -1,6 +1,8 @@
 // Short ways for tests to write runs.
 import ./comparison { Comparison, Side }
 import ./number { Number, Tolerance }
+import ./origins
+import ./review { Subject }
 import ./run { Run }
 import ./step { Step }
 import ./summary { Label, Summary }
@@ -48,6 +50,10 @@ pub fn compare(author: Str, rerun: Str) -> Comparison {
   Comparison(run_of(author), run_of(rerun), tolerance())
 }
 
+pub const drawn: Subject = :difference(:changed(:value), "draw")
+
+pub fn figure(number: Size) -> Subject { :figure(number) }
+
 // ## Generated runs
 
 // There are few names and values, so that loops, extra steps and matching results are all common.
@@ -85,4 +91,21 @@ pub fn with_own_outputs(original: Run) -> List<Step> {
   }
 
   steps
+}
+
+// Covers every difference and every figure, but for a few. Each skip counts on from the one before.
+pub fn all_but(runs: Comparison, skipped: [Few]) -> Set<Subject> {
+  subjects = origins.find(runs).map(beginning => review.subject_of(runs, beginning))
+  var covered = Set.of(subjects)
+  for at, step in runs.author.steps {
+    if step.is_figure() { covered.add(figure(at + 1)) }
+  }
+
+  var kept = covered.keys(), at = 0
+  for skip in skipped {
+    at += skip
+    if at < kept.size { _ = kept.remove(at) }
+  }
+
+  Set.of(kept)
 }

@@ -1,0 +1,68 @@
+// Sets a rerun's differences against what its acceptances cover.
+import ./comparison { Comparison }
+import ./figures { fate }
+import ./lineage
+import ./origins { Beginning, Form }
+import ./summary { Label }
+
+// What an acceptance covers.
+pub type Subject =
+  // Every difference whose heading has this kind and this step's name, in any iteration.
+  | difference(form: Form, step_name: Label)
+  // The changed digits of the figure at this step of the author's run, counting from 1.
+  | figure(number: Size)
+
+// A difference is `held_open` if it's covered, but a changed figure that it reaches isn't.
+pub type Status = uncovered | held_open | accepted
+
+pub type Review {
+  pub readonly runs: Frozen<Comparison>,
+  pub readonly covered: Set<Subject>,  // By the acceptances that are in force.
+  pub readonly beginnings: List<Beginning>,
+  pub readonly statuses: List<Status>,  // For each beginning.
+}
+
+pub fn Review.new(take runs: Comparison, take covered: Set<Subject>) -> Review {
+  beginnings = origins.find(runs)
+  statuses = statuses_of(runs, covered, beginnings)
+  Review { runs: Frozen.of(runs), covered, beginnings, statuses }
+}
+
+fn statuses_of(runs: Comparison, covered: Set<Subject>, beginnings: [Beginning]) -> List<Status> {
+  // Telling the kinds of the largest runs' differences takes seconds.
+  if covered.is_empty() { return List.filled(beginnings.size, Status.uncovered) }
+
+  held = lineage.leading_to(runs, open_figures(runs, covered))
+  var statuses = List<Status>()
+  for beginning in beginnings {
+    if not covered.has(subject_of(runs, beginning)) {
+      statuses.push(:uncovered)
+    } else {
+      statuses.push(if held.has(beginning.place()) { :held_open } else { :accepted })
+    }
+  }
+
+  statuses
+}
+
+pub fn subject_of(runs: Comparison, beginning: Beginning) -> Subject {
+  place = beginning.place()
+  :difference(beginning.form(runs), runs.run(place.side).steps[place.at].name)
+}
+
+// Returns the author's figures whose digits change, and that aren't covered.
+pub fn open_figures(runs: Comparison, covered: Set<Subject>) -> List<Size> {
+  var found = List<Size>()
+  for at, step in runs.author.steps {
+    if step.is_figure() and fate(runs, at) is :changed and not covered.has(:figure(at + 1)) {
+      found.push(at)
+    }
+  }
+
+  found
+}
+
+pub fn Review.accepted_count(self) -> Size { @statuses.count(it => it is :accepted) }
+
+// Returns its position among the beginnings.
+pub fn Review.first_open(self) -> Size? { @statuses.find_where(it => it is not :accepted) }
