@@ -1,12 +1,19 @@
 // Decides whether a rerun agrees with the author's run.
 import ./alignment { are_in_step, Pair }
 import ./comparison { Comparison }
+import ./figures { fates }
+import ./review { Review }
 import ./ties { are_tied }
 
 pub table Verdict | title: Str {
-  agrees          | "agrees in full"  // Both runs ended, and all of the author's results were reproduced.
-  differs         | "differs"  // Some partners differ, in their results or their inputs.
-  incomplete      | "incomplete"  // Nothing differs so far, but not everything could be compared.
+  // Both runs ended, and all of the author's results were reproduced.
+  agrees          | "agrees in full"
+  // Everything was compared, and editors have accepted each difference.
+  accepted        | "accepted with differences"
+  // Some partners differ, in their results or their inputs, and that isn't accepted.
+  differs         | "differs"
+  // No difference is open so far, but not everything could be compared.
+  incomplete      | "incomplete"
 }
 
 spec fn is_reproduced(runs: Comparison, at: Int) -> Bool {
@@ -30,6 +37,7 @@ spec fn is_surplus(runs: Comparison, at: Int) -> Bool {
     and (at == runs.rerun.steps.size - 1 or runs.rerun.steps[at].summary.printed is not none)
 }
 
+// The verdict before anything is accepted.
 pub fn of(runs: Comparison) -> Verdict {
   // A run that ended early never agrees in full, even if it says that it has finished.
   claim if result is :agrees { runs.author.is_ended and runs.rerun.is_ended }
@@ -113,13 +121,30 @@ pub fn of(runs: Comparison) -> Verdict {
   claim (result is :differs) == runs.pairs().any(pair => runs.pair_differs(pair))
 
   if runs.pairs().any(pair => runs.pair_differs(pair)) { return :differs }
-  both_ended = runs.author.is_ended and runs.rerun.is_ended
-  is_all_checked = unchecked_steps(runs).is_empty() and steps_beyond(runs).is_empty()
-  prove if is_all_checked and are_in_step(runs.author.steps, runs.rerun.steps, runs.tolerance) {
+  is_whole = is_complete(runs)
+  prove if is_whole and are_in_step(runs.author.steps, runs.rerun.steps, runs.tolerance) {
     runs.author.steps.size == runs.rerun.steps.size
   }
 
-  if both_ended and is_all_checked and runs.author.has_figure() { :agrees } else { :incomplete }
+  if is_whole { :agrees } else { :incomplete }
+}
+
+// The verdict that editors are given.
+pub fn reviewed(it: Review) -> Verdict {
+  plain = of(it.runs)
+  if plain is not :differs or it.first_open() is not none { return plain }
+
+  if not review.open_figures(it.runs, it.covered).is_empty() {
+    panic("each changed figure is reached by a difference, which it holds open")
+  }
+
+  if is_complete(it.runs) and not fates(it.runs).has(:absent) { :accepted } else { :incomplete }
+}
+
+fn is_complete(runs: Comparison) -> Bool {
+  both_ended = runs.author.is_ended and runs.rerun.is_ended
+  is_all_checked = unchecked_steps(runs).is_empty() and steps_beyond(runs).is_empty()
+  both_ended and is_all_checked and runs.author.has_figure()
 }
 
 // Returns the author's steps that the rerun neither ran nor made up for, in order. It makes up for

@@ -1,7 +1,8 @@
 import random
 import ./origins
+import ./review { Subject }
 import ./run { Run }
-import ./samples { compare, Few, Sample }
+import ./samples { compare, drawn, Few, figure, Sample }
 
 const study = "load mean=1; fit(load) mean=2; table(fit) printed=2.0"
 
@@ -128,5 +129,78 @@ test "another order is never a difference, and never hides one" (sample: Sample,
     runs = Comparison(author, samples.ended(changed), samples.tolerance())
     expect of(runs) == :differs
     expect origins.find(runs) == [:changed(Pair { author: at, rerun: planted })]
+  }
+}
+
+// ## With acceptances
+
+fn verdict_with(author: Str, rerun: Str, covered: [Subject]) -> Verdict {
+  reviewed(Review(compare(author, rerun), Set.of(covered)))
+}
+
+const bootstrap = "draw mean=1; t1(draw) printed=1"
+const redrawn = "draw mean=2; t1(draw) printed=1"
+
+test "a rerun is accepted with differences once none is open" {
+  expect verdict_with(bootstrap, redrawn, []) == :differs
+  expect verdict_with(bootstrap, redrawn, [drawn]) == :accepted
+
+  reprinted = "draw mean=2; t1(draw) printed=2"
+  expect verdict_with(bootstrap, reprinted, [each(drawn, figure(2))]) == :differs
+  expect verdict_with(bootstrap, reprinted, [drawn, figure(2)]) == :accepted
+}
+
+test "a figure that's an origin itself needs both acceptances" {
+  digits: Subject = :difference(:changed(:printed_digits), "t1")
+  expect verdict_with("t1 printed=1", "t1 printed=2", [each(digits, figure(1))]) == :differs
+  expect verdict_with("t1 printed=1", "t1 printed=2", [digits, figure(1)]) == :accepted
+}
+
+test "whatever makes a rerun incomplete still does once its differences are accepted" {
+  (author, rerun) = each(
+    ("{bootstrap}…", Text(redrawn)),
+    (Text(bootstrap), "{redrawn}…"),
+    ("{bootstrap}; log rows=1", Text(redrawn)),
+    (Text(bootstrap), "{redrawn}; log rows=1"),
+    (Text(bootstrap), "t0 printed=0; {redrawn}"),
+    (Text("draw mean=1"), Text("draw mean=2")),
+  )
+  expect verdict_with(author, rerun, []) == :differs
+  expect verdict_with(author, rerun, [drawn]) == :incomplete
+}
+
+test "a figure whose partner prints nothing is never accepted" {
+  one_sided: Subject = :difference(:changed(:one_sided), "t1")
+  expect verdict_with("t1 printed=1", "t1 rows=1", [one_sided, figure(1)]) == :incomplete
+  expect verdict_with(after_figure("t1 rows=1"), after_figure("t1 printed=1"), [one_sided])
+    == :accepted
+}
+
+test "accepting never makes a rerun agree, and never passes over a figure" (
+  sample: Sample,
+  skipped: List<Few>,
+) {
+  runs = compare(after_figure(sample.script(:author)), after_figure(sample.script(:rerun)))
+  expect reviewed(Review(runs, Set())) == of(runs)
+
+  covered = samples.all_but(runs, skipped)
+  found = reviewed(Review(runs, covered))
+  if of(runs) is :differs { expect found is not :agrees } else { expect found == of(runs) }
+  if found is not :accepted { return }
+
+  for at, step in runs.author.steps {
+    digits = step.summary.printed else continue
+    partner = runs.author_standings[at].partner else panic("the figure was produced")
+    expect runs.rerun.steps[partner].summary.printed is some(reprinted)
+      and (reprinted == digits or covered.has(figure(at + 1)))
+  }
+}
+
+test "any one changed figure that isn't covered leaves a difference open" (sample: Sample) {
+  runs = sample.compare()
+  for at in review.open_figures(runs, Set()) {
+    var covered = samples.all_but(runs, [])
+    covered.swap_remove(figure(at + 1))
+    expect reviewed(Review(runs, covered)) == :differs
   }
 }
