@@ -9,6 +9,7 @@ import ./protocol { EditorCommand }
 import ./quoting { quote }
 import ./refusal { Refusal }
 import ./report
+import ./review { Review }
 import ./state { database, Name, State, Study }
 
 // Each comparison holds two whole runs in memory.
@@ -51,7 +52,7 @@ fn run_lines(snapshot: Frozen<State>, study: Name) -> List<Text> {
     outcome = match author_run {
       none => "not compared, since no run is marked as the author's"
       some(name) if name == run => "the author's run"
-      some(_) => with_comparison(snapshot, study, run, runs => report.headline(runs))
+      some(_) => with_comparison(snapshot, study, run, runs => report.headline(Review(runs, Set())))
     }
 
     steps = header.step_count.with_noun("step", "steps")
@@ -72,7 +73,8 @@ fn report_lines(snapshot: Frozen<State>, study: Name, run: Name, first: Size) ->
     "Study {study_line(study, snapshot.study(study))}",
     "Rerun {run}, against the author's run {author_run}",
   ]
-  heading + with_comparison(snapshot, study, run, runs => report.page(runs, first))
+  heading
+    + with_comparison(snapshot, study, run, runs => report.page(Review(runs, Set()), :open, first))
 }
 
 // Compares a rerun with the author's run on another thread, so that scripts can go on sending.

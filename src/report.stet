@@ -7,6 +7,7 @@ import ./figures { Fate, fate, fates, reprinted }
 import ./lineage
 import ./origins { Beginning }
 import ./quoting { quote }
+import ./review { Review }
 import ./verdict
 
 // A page has whole differences, and ends with the one that reaches any of these.
@@ -14,47 +15,52 @@ const differences_per_page = 100
 const lines_per_page = 5_000
 const bytes_per_page = 1 << 20
 
+// Which differences a report shows.
+pub type Scope = open | all
+
 // Returns the lines of the page that begins at difference number `first`.
-pub fn page(runs: Comparison, first: Size) -> List<Text> {
+pub fn page(review: Review, scope: Scope, first: Size) -> List<Text> {
   require first >= 1
-  claim result.first() == "Verdict: {verdict.of(runs).title}"
+  claim result.first() == "Verdict: {verdict.reviewed(review).title}"
 
   // When a rerun differs, the report says where that began.
-  claim if first == 1 and verdict.of(runs) is :differs {
-    origins.find(runs).first() is some(beginning)
-      and result.has(heading(runs, beginning, 1, origins.find(runs).size))
+  claim if first == 1 and scope is :open and verdict.reviewed(review) is :differs {
+    review.first_open() is some(at) and result.has(heading(review, at))
   }
 
-  beginnings = origins.find(runs)
-  begun = Set.of(beginnings.map(beginning => beginning.place()))
+  runs = review.runs
+  begun = Set.of(review.beginnings.map(beginning => beginning.place()))
   kinds = kinds_by_step(runs)
-  var lines = overview(runs)
-  for number in first..=beginnings.size {
-    invariant if first == 1 and number > 1 {
-      lines.has(heading(runs, beginnings[0], 1, beginnings.size))
-    }
+  var lines = overview(review), shown = 0
+  for at in first - 1..review.beginnings.size {
+    status = review.statuses[at]
+    if status is :accepted and scope is :open { continue }
 
     is_full = lines.size >= lines_per_page or lines.sum(line => line.size) >= bytes_per_page
-    if number - first >= differences_per_page or (number > first and is_full) {
-      lines.push("More: ask again from difference {number}")
+    if shown >= differences_per_page or (shown > 0 and is_full) {
+      lines.push("More: ask again from difference {at + 1}")
       break
     }
 
-    beginning = beginnings[number - 1]
-    lines.push(heading(runs, beginning, number, beginnings.size))
-    lines += details(runs, kinds, begun, beginning).map(line => "  {line}")
+    lines.push(heading(review, at))
+    if status is :held_open { lines.push("  Open until its changed figures are accepted") }
+    lines += details(runs, kinds, begun, review.beginnings[at]).map(line => "  {line}")
+    shown += 1
   }
 
   lines
 }
 
-// The verdict and the first difference, in one line.
-pub fn headline(runs: Comparison) -> Text {
-  claim result.starts_with(verdict.of(runs).title)
+// The verdict and the first open difference, in one line.
+pub fn headline(review: Review) -> Text {
+  claim result.starts_with(verdict.reviewed(review).title)
 
-  var line = Text(verdict.of(runs).title)
-  if origins.find(runs).first() is some(first) { line.add(", first by {title(runs, first)}") }
-  changed = fates(runs).count(it => it is :changed)
+  var line = Text(verdict.reviewed(review).title)
+  if review.first_open() is some(at) {
+    line.add(", first by {title(review.runs, review.beginnings[at])}")
+  }
+
+  changed = fates(review.runs).count(it => it is :changed)
   if changed > 0 {
     line.add("; {changed.with_noun("figure", "figures")} printed differently")
   }
@@ -64,13 +70,14 @@ pub fn headline(runs: Comparison) -> Text {
 
 // ## The whole run
 
-fn overview(runs: Comparison) -> List<Text> {
-  claim result.first() == "Verdict: {verdict.of(runs).title}"
+fn overview(review: Review) -> List<Text> {
+  claim result.first() == "Verdict: {verdict.reviewed(review).title}"
 
+  runs = review.runs
   pairs = runs.pairs()
   only_author = runs.author.steps.size - pairs.size
   only_rerun = runs.rerun.steps.size - pairs.size
-  outcome = verdict.of(runs)
+  outcome = verdict.reviewed(review)
   var lines: List<Text> = ["Verdict: {outcome.title}"]
   if outcome is :incomplete and runs.author.is_ended and not runs.author.has_figure() {
     lines.push("The author's run has no published figure, so it may have stopped short")
@@ -106,7 +113,17 @@ fn overview(runs: Comparison) -> List<Text> {
   var counts = Fate.all.map(kind => "{all_fates.count(it => it == kind)} {kind.title}")
   new_figures = beyond.count(at => runs.rerun.steps[at].is_figure())
   if new_figures > 0 { counts.push("{new_figures} only the rerun's") }
-  lines + ["Figures: {counts.join(", ")}"]
+  lines.push("Figures: {counts.join(", ")}")
+  if not review.covered.is_empty() { lines.push(accepted_line(review)) }
+  lines
+}
+
+fn accepted_line(review: Review) -> Text {
+  differences = review.beginnings.size.with_noun("difference", "differences")
+  changed = fates(review.runs).count(it => it is :changed)
+  covered = changed - review.open_figures().size
+  "Accepted: {review.accepted_count().with_commas()} of {differences}, "
+    + "{covered.with_commas()} of {changed.with_noun("changed figure", "changed figures")}"
 }
 
 fn unfinished(whose: Str, is_ended: Bool, step_count: Size) -> List<Text> {
@@ -132,8 +149,10 @@ fn figure_line(runs: Comparison, figure: Size) -> Text {
 
 // ## One difference
 
-fn heading(runs: Comparison, beginning: Beginning, number: Size, count: Size) -> Text {
-  "Difference {number} of {count}: {title(runs, beginning)}"
+fn heading(review: Review, at: Size) -> Text {
+  mark = if review.statuses[at] is :accepted { " (accepted)" } else { "" }
+  count = review.beginnings.size
+  "Difference {at + 1} of {count}: {title(review.runs, review.beginnings[at])}{mark}"
 }
 
 fn title(runs: Comparison, beginning: Beginning) -> Text {

@@ -1,11 +1,17 @@
 import ./comparison { Side }
 import ./number { Number }
+import ./review { Subject }
 import ./run { Run }
-import ./samples { compare, Few }
+import ./samples { compare, drawn, Few, figure }
 import ./step { Step }
 import ./summary { Label, Summary }
 
-fn report(author: Str, rerun: Str) -> Text { page(compare(author, rerun), 1).join("\n") }
+// A page of a rerun that has no acceptances.
+fn plain_page(runs: Comparison, first: Size) -> List<Text> {
+  page(Review(runs, Set()), :open, first)
+}
+
+fn report(author: Str, rerun: Str) -> Text { plain_page(compare(author, rerun), 1).join("\n") }
 
 const study = "load>d rows=9; clean(d)>d rows=8 mean=1; t1(d) printed=1.0; t2(d) printed=7"
 
@@ -76,8 +82,8 @@ const no_figure = "The author's run has no published figure, so it may have stop
 
 test "no rerun agrees with an author's run that has no figure, and the report says why" {
   runs = compare(gave_up, each(gave_up, "load rows=100; fit(load) mean=1; close rows=0"))
-  expect page(runs, 1)[..2] == ["Verdict: incomplete", no_figure]
-  expect headline(runs) == "incomplete"
+  expect plain_page(runs, 1)[..2] == ["Verdict: incomplete", no_figure]
+  expect headline(Review(runs, Set())) == "incomplete"
 }
 
 test "a rerun can still differ from an author's run that has no figure" {
@@ -183,18 +189,19 @@ test "a script's text can't begin a line of its own" {
 
 test "many differences come in pages" {
   runs = compare("a rows=1;".repeat(101), "a rows=2;".repeat(101))
-  expect page(runs, 1).count(line => line.starts_with("Difference")) == 100
-  expect page(runs, 1).last() == "More: ask again from difference 101"
-  expect page(runs, 101).filter(line => line.starts_with("Difference") or line.starts_with("More"))
+  expect plain_page(runs, 1).count(line => line.starts_with("Difference")) == 100
+  expect plain_page(runs, 1).last() == "More: ask again from difference 101"
+  expect plain_page(runs, 101)
+      .filter(line => line.starts_with("Difference") or line.starts_with("More"))
     == [`Difference 101 of 101: added rows at step 101 "a"`]
-  expect page(runs, 102) == overview(runs)
+  expect plain_page(runs, 102) == overview(Review(runs, Set()))
 }
 
 test "long figures that many differences reach don't fill one page" {
   script =
     "a>d rows=N; keep(d)>e rows=1; {"b(e)>d rows=N; keep(d)>e rows=1;".repeat(50)} t1(e) printed="
   runs = compare(script.replace("N", "1") + "1", script.replace("N", "2") + "9".repeat(250_000))
-  expect page(runs, 1).join("\n").size < (2 << 20)
+  expect plain_page(runs, 1).join("\n").size < (2 << 20)
 }
 
 test "an input that's listed many times is shown once" {
@@ -204,7 +211,7 @@ test "an input that's listed many times is shown once" {
 }
 
 test "any two runs have a report, with a difference if they differ" (sample: samples.Sample) {
-  lines = page(sample.compare(), 1)
+  lines = plain_page(sample.compare(), 1)
   expect (lines[0] == "Verdict: differs") == lines.any(line => line.starts_with("Difference 1 of"))
 }
 
@@ -212,7 +219,7 @@ test "an incomplete report, and no other, says so if the author's run ended with
   sample: samples.Sample,
 ) {
   (author, rerun) = (sample.script(:author) + each("", "…"), sample.script(:rerun) + each("", "…"))
-  lines = page(compare(author, rerun), 1)
+  lines = plain_page(compare(author, rerun), 1)
   has_figure = author.contains("printed=")
   if not has_figure { expect lines[0] != "Verdict: agrees in full" }
 
@@ -242,7 +249,7 @@ fn chain_script(chain: Chain, side: Side, printed: Int) -> Text {
 }
 
 test "a changed figure's origin names the first trouble before it" (chain: Chain) {
-  lines = page(compare(chain_script(chain, :author, 1), chain_script(chain, :rerun, 2)), 1)
+  lines = plain_page(compare(chain_script(chain, :author, 1), chain_script(chain, :rerun, 2)), 1)
   figure = lines.find_last_where(line => line.starts_with("Difference")) else panic("t1 differs")
   hints = lines[figure..].filter(line => line.starts_with("  Earlier:"))
 
@@ -272,7 +279,7 @@ fn fitted(script: Str, input: Str, estimate: Int) -> Text {
 
 // Expects one difference, which changes T1. Returns its title, its origin and what changed there.
 fn sole_difference(author: Str, rerun: Str, digits: Str = `"1" -> "2"`) -> Text {
-  lines = page(compare(author, rerun), 1)
+  lines = plain_page(compare(author, rerun), 1)
   expect lines[0] == "Verdict: differs"
   expect lines[lines.size - 1].ends_with("\"T1\": printed digits change, {digits}")
   first = lines.find_where(line => line.starts_with("Difference")) else panic("they differ")
@@ -479,6 +486,81 @@ test "temporary names that an extra step has shifted still agree" {
     """
 }
 
+// ## Acceptances
+
+// N stands for 1 in the author's run, and for 2 in the rerun.
+fn reviewed(script: Str, covered: [Subject]) -> Review {
+  Review(compare(script.replace("N", "1"), script.replace("N", "2")), Set.of(covered))
+}
+
+fn headings(lines: [Text]) -> List<Text> {
+  lines.filter(line => line.starts_with("Difference") or line.starts_with("More"))
+}
+
+test "an accepted difference is left out, and one that a figure holds open says so" {
+  review = reviewed("draw>a mean=N; draw>b mean=N; t1(b) printed=N", [drawn])
+  expect page(review, :open, 1).join("\n") == """
+    Verdict: differs
+    Steps: 3 paired, 0 only the author's, 0 only the rerun's
+    Figures: 1 printed differently, 0 printed the same, 0 not produced
+    Accepted: 1 of 2 differences, 0 of 1 changed figure
+    Difference 2 of 2: beyond tolerance at step 2 "draw"
+      Open until its changed figures are accepted
+      Origin: step 2 "draw", which is the rerun's step 2
+        beyond tolerance: "mean" 1 -> 2
+      Reaches 1 published figure
+        step 3 "t1": printed digits change, "1" -> "2"
+    """
+  expect headings(page(review, :all, 1)) == [
+    `Difference 1 of 2: beyond tolerance at step 1 "draw" (accepted)`,
+    `Difference 2 of 2: beyond tolerance at step 2 "draw"`,
+  ]
+  expect headline(review)
+    == `differs, first by beyond tolerance at step 2 "draw"; 1 figure printed differently`
+}
+
+test "an accepted rerun still counts its changed figures" {
+  review = reviewed("draw mean=N; t1(draw) printed=N", [drawn, figure(2)])
+  expect headline(review) == "accepted with differences; 1 figure printed differently"
+  expect page(review, :open, 1).last() == "Accepted: 1 of 1 difference, 1 of 1 changed figure"
+}
+
+test "an accepted rerun of a run with no figure says why it's incomplete" {
+  review = reviewed("draw mean=N", [drawn])
+  expect page(review, :open, 1)[..2] == ["Verdict: incomplete", no_figure]
+  expect headline(review) == "incomplete"
+}
+
+test "accepted differences take no room on a page" {
+  review = reviewed("a rows=N; draw mean=N;".repeat(101), [drawn])
+  first = headings(page(review, :open, 1))
+  expect first.size == 101 and first[99].starts_with("Difference 199 of 202")
+  expect first[100] == "More: ask again from difference 201"
+  expect headings(page(review, :open, each(200, 201)))
+    == [`Difference 201 of 202: added rows at step 201 "a"`]
+  expect headings(page(review, :open, 3)).last()
+    == `Difference 201 of 202: added rows at step 201 "a"`
+  expect headings(page(review, :all, 1)).last() == "More: ask again from difference 101"
+}
+
+test "thousands of accepted differences are written with commas" {
+  expect page(reviewed("draw mean=N;".repeat(1000), [drawn]), :open, 1).last()
+    == "Accepted: 1,000 of 1,000 differences, 0 of 0 changed figures"
+}
+
+test "with ALL, each difference reads as it did before anything was accepted" (
+  sample: samples.Sample,
+  skipped: List<Few>,
+) {
+  runs = sample.compare()
+  (plain, all) = (plain_page(runs, 1), page(Review(runs, samples.all_but(runs, skipped)), :all, 1))
+  start = plain.find_where(line => line.starts_with("Difference")) else return
+  shown = all[
+    all.find_where(line => line.starts_with("Difference")) else panic("it has one")..
+  ].filter(line => line != "  Open until its changed figures are accepted")
+  expect shown.map(line => Text(line.trim_suffix(" (accepted)"))) == plain[start..]
+}
+
 // ## Text from scripts
 
 fn steps_with_text(text: Label, other: Text, rows: Size) -> Frozen<Run> {
@@ -497,7 +579,7 @@ fn steps_with_text(text: Label, other: Text, rows: Size) -> Frozen<Run> {
 test "whatever a script sends, its report is safe to show" (text: Label, other: Text) {
   runs =
     Comparison(steps_with_text(text, text, 1), steps_with_text(text, other, 2), samples.tolerance())
-  for line in page(runs, 1) + [headline(runs)] {
+  for line in plain_page(runs, 1) + [headline(Review(runs, Set()))] {
     expect not line.char_list().any(c => c.is_unsafe_to_print())
   }
 }
@@ -522,7 +604,7 @@ test "a page is 1 MiB and one difference, which is never much larger than the ru
   figure_size = each(1, 100_000)
   (author, author_size) = inflated(sample.script(:author), figure_size)
   (rerun, rerun_size) = inflated(sample.script(:rerun), figure_size)
-  lines = page(Comparison(author, rerun, samples.tolerance()), 1)
+  lines = plain_page(Comparison(author, rerun, samples.tolerance()), 1)
   last = lines.find_last_where(line => line.starts_with("Difference")) else return
   expect lines[..last].sum(line => line.size) < (1 << 20)
   expect lines[last..].sum(line => line.size) <= 3 * (author_size + rerun_size)

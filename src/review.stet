@@ -32,7 +32,7 @@ fn statuses_of(runs: Comparison, covered: Set<Subject>, beginnings: [Beginning])
   // Telling the kinds of the largest runs' differences takes seconds.
   if covered.is_empty() { return List.filled(beginnings.size, Status.uncovered) }
 
-  held = lineage.leading_to(runs, open_figures(runs, covered))
+  held = lineage.leading_to(runs, uncovered_figures(runs, covered))
   var statuses = List<Status>()
   for beginning in beginnings {
     if not covered.has(subject_of(runs, beginning)) {
@@ -51,7 +51,7 @@ pub fn subject_of(runs: Comparison, beginning: Beginning) -> Subject {
 }
 
 // Returns the author's figures whose digits change, and that aren't covered.
-pub fn open_figures(runs: Comparison, covered: Set<Subject>) -> List<Size> {
+fn uncovered_figures(runs: Comparison, covered: Set<Subject>) -> List<Size> {
   var found = List<Size>()
   for at, step in runs.author.steps {
     if step.is_figure() and fate(runs, at) is :changed and not covered.has(:figure(at + 1)) {
@@ -61,6 +61,8 @@ pub fn open_figures(runs: Comparison, covered: Set<Subject>) -> List<Size> {
 
   found
 }
+
+pub fn Review.open_figures(self) -> List<Size> { uncovered_figures(@runs, @covered) }
 
 pub fn Review.accepted_count(self) -> Size { @statuses.count(it => it is :accepted) }
 

@@ -130,15 +130,19 @@ pub fn of(runs: Comparison) -> Verdict {
 }
 
 // The verdict that editors are given.
-pub fn reviewed(it: Review) -> Verdict {
-  plain = of(it.runs)
-  if plain is not :differs or it.first_open() is not none { return plain }
+pub fn reviewed(review: Review) -> Verdict {
+  plain = of(review.runs)
+  if plain is not :differs or review.first_open() is not none { return plain }
 
-  if not review.open_figures(it.runs, it.covered).is_empty() {
+  if not review.open_figures().is_empty() {
     panic("each changed figure is reached by a difference, which it holds open")
   }
 
-  if is_complete(it.runs) and not fates(it.runs).has(:absent) { :accepted } else { :incomplete }
+  if is_complete(review.runs) and not fates(review.runs).has(:absent) {
+    :accepted
+  } else {
+    :incomplete
+  }
 }
 
 fn is_complete(runs: Comparison) -> Bool {

@@ -198,7 +198,7 @@ test "accepting never makes a rerun agree, and never passes over a figure" (
 
 test "any one changed figure that isn't covered leaves a difference open" (sample: Sample) {
   runs = sample.compare()
-  for at in review.open_figures(runs, Set()) {
+  for at in Review(runs, Set()).open_figures() {
     var covered = samples.all_but(runs, [])
     covered.swap_remove(figure(at + 1))
     expect reviewed(Review(runs, covered)) == :differs
