@@ -172,6 +172,13 @@ fn read_bound(text: Str) -> Number? {
   if (try bound.exact()).digits.sign() < 0 { none } else { bound }
 }
 
+pub fn Tolerance.has_same_value(self, other: Tolerance) -> Bool {
+  claim result == (are_equal(@absolute, other.absolute) and are_equal(@relative, other.relative))
+
+  @closeness(@absolute, other.absolute) is :equal
+    and @closeness(@relative, other.relative) is :equal
+}
+
 pub type Closeness = equal | within_tolerance | apart
 
 // Two decimals match if they're no further apart than the absolute bound, or than the relative

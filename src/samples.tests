@@ -1,9 +1,11 @@
 // Short ways for tests to write runs.
+import ./acceptance { Acceptance, Terms }
 import ./comparison { Comparison, Side }
 import ./number { Number, Tolerance }
 import ./origins
 import ./review { Subject }
 import ./run { Run }
+import ./state { Name }
 import ./step { Step }
 import ./summary { Label, Summary }
 
@@ -53,6 +55,14 @@ pub fn compare(author: Str, rerun: Str) -> Comparison {
 pub const drawn: Subject = :difference(:changed(:value), "draw")
 
 pub fn figure(number: Size) -> Subject { :figure(number) }
+
+pub fn terms(author_run: Name, absolute: Str, relative: Str) -> Terms {
+  Terms { author_run, tolerance: Tolerance.of(absolute, relative) else panic("that's a tolerance") }
+}
+
+pub fn accepted(subject: Subject) -> Acceptance {
+  Acceptance { subject, terms: terms("a", "0.01", "0"), editor: "eve", reason: "Seed" }
+}
 
 // ## Generated runs
 

@@ -1,10 +1,12 @@
 // The stored data, and the rules that every change to it has to follow.
 import server/saved_state
 import server/store
+import ./acceptance { Acceptance, Terms }
 import ./access { Runner }
 import ./number { Tolerance }
 import ./quoting { quote }
 import ./refusal { Refusal }
+import ./review { Subject }
 import ./run { Run }
 import ./step { Step }
 import ./summary { Label }
@@ -13,6 +15,7 @@ const max_studies = 100_000
 const max_runs = 100  // For each runner, in each study.
 const max_steps = 20_000
 const max_run_size = 16 << 20
+const max_acceptances = 1_000  // For each rerun, counting withdrawn ones.
 
 // The name of a study or of a run.
 pub type Name = Text where is_name(it)
@@ -42,6 +45,8 @@ pub type State {
   steps: store.Table<(Name, Name, Int), Step, store.OnDisk> = store.Table(),
   // The names of each run's results so far, which its later steps may read.
   outputs: store.Table<(Name, Name, Text), Output, store.OnDisk> = store.Table(),
+  // A rerun's acceptances are numbered from 1.
+  acceptances: store.Table<(Name, Name, Int), Acceptance> = store.Table(),
 }
 
 pub State is store.Tables
@@ -68,6 +73,17 @@ pub State is saved_state.Stored {
 
     kept_runs = tx.keeps_rule("a run keeps its sender and its steps", runs_only_grow)
     proved require kept_runs
+
+    only_withdrawn = after.acceptances.all_changes(before.acceptances, (_, was, now) => {
+      earlier = was else return true
+      earlier.withdrawn_by is none
+        and now is some(later)
+        and later == Acceptance { ..earlier, withdrawn_by: later.withdrawn_by }
+    })
+
+    kept_acceptances =
+      tx.keeps_rule("an acceptance changes only by being withdrawn", only_withdrawn)
+    proved require kept_acceptances
 
     if not tx.skips_proof {
       proved require if before.is_valid() { after.is_valid() }
@@ -320,4 +336,48 @@ pub fn State.end_run(edit self, runner: Runner, key: RunKey, step_count: Size) {
   // Every rerun would agree with it.
   if step_count == 0 { fail Refusal(:order, "a run needs a step before it can end") }
   if not header.is_ended { @runs.put(key, RunHeader { ..header, is_ended: true }) }
+}
+
+// ## Acceptances
+
+pub fn State.terms(self, study: Name) -> Terms {
+  Terms { author_run: @author_run(study), tolerance: @study(study).tolerance }
+}
+
+// Returns each with its number, oldest first.
+pub fn State.acceptances_of(self, key: RunKey) -> List<(Int, Acceptance)> {
+  @acceptances.all().under(key).to_list().map(((at, acceptance)) => (at.2, acceptance))
+}
+
+// Returns what a rerun's acceptances cover under these terms.
+pub fn State.covered(self, key: RunKey, terms: Terms) -> Set<Subject> {
+  var covered = Set<Subject>()
+  for acceptance in @acceptances.all().under(key).values() {
+    if acceptance.is_in_force(terms) { covered.add(acceptance.subject) }
+  }
+
+  covered
+}
+
+// Returns its number.
+pub fn State.accept(edit self, key: RunKey, acceptance: Acceptance) -> Int {
+  if @covered(key, acceptance.terms).has(acceptance.subject) {
+    fail Refusal(:exists, "an acceptance already covers that")
+  }
+
+  count = @acceptances.count_under(key)
+  if count >= max_acceptances {
+    fail Refusal(:full, "a rerun may have {max_acceptances} acceptances")
+  }
+
+  @acceptances.insert((key.0, key.1, count + 1), acceptance)
+  count + 1
+}
+
+pub fn State.withdraw(edit self, key: RunKey, number: Size, editor: Str) {
+  acceptance = @acceptances.get((key.0, key.1, number))
+    else fail Refusal(:missing, "there is no acceptance {number} of {key.1} in {key.0}")
+  if acceptance.withdrawn_by is none {
+    @acceptances.put((key.0, key.1, number), Acceptance { ..acceptance, withdrawn_by: editor })
+  }
 }
