@@ -43,13 +43,14 @@ pub fn sign_in(socket: net.Conn, tokens: Tokens, role: Role, token: Str) -> Call
   }
 }
 
-pub check Editor {}
+pub check Editor { pub name: Text }
 
 pub fn Caller.as_editor(self) -> Editor {
   claim succeeds == (@role is :editor)
+  claim if succeeds { result.name == @name }
 
   if @role is not :editor { fail Refusal(:denied, "only an editor may do that") }
-  Editor {}
+  Editor { name: @name }
 }
 
 pub check Runner { pub name: Text }

@@ -3,24 +3,26 @@ import cores
 import server/rules
 import server/slots
 import server/store
+import ./acceptance { Acceptance, Reason }
 import ./access { Editor }
 import ./comparison { Comparison }
 import ./protocol { EditorCommand }
 import ./quoting { quote }
 import ./refusal { Refusal }
-import ./report
-import ./review { Review }
-import ./state { database, Name, State, Study }
+import ./report { Scope }
+import ./review { Review, Target }
+import ./state { database, Name, RunKey, State, Study }
 
 // Each comparison holds two whole runs in memory.
 const max_comparisons_at_once = 2
 const comparison_queue_timeout = 2m
 
 // Returns the reply.
-pub fn run(_editor: Editor, command: EditorCommand) -> Text {
+pub fn run(editor: Editor, command: EditorCommand) -> Text {
   // A reply is about the run that was asked for.
-  claim before with_comparison(_, study, run, _) {
-    (command is :report(key, _) and key == (study, run))
+  claim before with_review(_, study, run, _) {
+    (command is :report(key, _, _) and key == (study, run))
+      or (command is :accept(key, _, _) and key == (study, run))
       or (command is :list_runs(name) and name == study)
   }
 
@@ -31,14 +33,19 @@ pub fn run(_editor: Editor, command: EditorCommand) -> Text {
     :list_studies =>
       protocol.listing(database.state().all_studies().map(((name, it)) => study_line(name, it)))
     :list_runs(study) => protocol.listing(run_lines(database.state(), study))
-    :report((study, run), first) =>
-      protocol.listing(report_lines(database.state(), study, run, first))
+    :report((study, run), scope, first) =>
+      protocol.listing(report_lines(database.state(), study, run, scope, first))
+    :accept(key, target, reason) => accept(database.state(), editor, key, target, reason)
   }
 }
 
 fn change(apply: pure fn(edit State) fails Refusal uses nothing) -> Text {
-  database.change(rules.no_caller(), (state, _) => apply(edit state))
+  save(state => apply(edit state))
   "OK"
+}
+
+fn save<T: Copy + Owned>(apply: pure fn(edit State) -> T fails Refusal uses nothing) -> T {
+  database.change(rules.no_caller(), (state, _) => apply(edit state))
 }
 
 fn study_line(name: Name, study: Study) -> Text {
@@ -52,7 +59,7 @@ fn run_lines(snapshot: Frozen<State>, study: Name) -> List<Text> {
     outcome = match author_run {
       none => "not compared, since no run is marked as the author's"
       some(name) if name == run => "the author's run"
-      some(_) => with_comparison(snapshot, study, run, runs => report.headline(Review(runs, Set())))
+      some(_) => with_review(snapshot, study, run, it => compute(() => report.headline(it)))
     }
 
     steps = header.step_count.with_noun("step", "steps")
@@ -63,43 +70,92 @@ fn run_lines(snapshot: Frozen<State>, study: Name) -> List<Text> {
   lines
 }
 
-fn report_lines(snapshot: Frozen<State>, study: Name, run: Name, first: Size) -> List<Text> {
-  author_run = snapshot.author_run(study)
-  if run == author_run {
-    fail Refusal(:bad, "{run} is the author's run, so name a rerun")
-  }
-
+fn report_lines(
+  snapshot: Frozen<State>,
+  study: Name,
+  run: Name,
+  scope: Scope,
+  first: Size,
+) -> List<Text> {
+  author_run = author_run_for(snapshot, study, run)
   heading: List<Text> = [
     "Study {study_line(study, snapshot.study(study))}",
     "Rerun {run}, against the author's run {author_run}",
   ]
-  heading
-    + with_comparison(snapshot, study, run, runs => report.page(Review(runs, Set()), :open, first))
+  heading + with_review(snapshot, study, run, it => compute(() => report.page(it, scope, first)))
 }
 
-// Compares a rerun with the author's run on another thread, so that scripts can go on sending.
-fn with_comparison<T: Copy + Owned>(
+fn author_run_for(state: State, study: Name, rerun: Name) -> Name {
+  author_run = state.author_run(study)
+  if rerun == author_run {
+    fail Refusal(:bad, "{rerun} is the author's run, so name a rerun")
+  }
+
+  author_run
+}
+
+// Other editors may act while the runs are compared. So the acceptance keeps the terms under which
+// its target was looked up, and the counts go by the acceptances as they stood when it was saved.
+fn accept(
+  snapshot: Frozen<State>,
+  editor: Editor,
+  key: RunKey,
+  target: Target,
+  reason: Reason,
+) -> Text {
+  (study, run) = key
+  author = snapshot.header((study, author_run_for(snapshot, study, run)))
+  rerun = snapshot.header(key)
+  if not (author.is_ended and rerun.is_ended) {
+    fail Refusal(:order, "both runs have to end first")
+  }
+
+  terms = snapshot.terms(study)
+  with_review(snapshot, study, run, review => {
+    subject = compute(() => review.subject(target)) else fail no_such(target)
+    made = Acceptance { subject, terms, editor: editor.name, reason }
+    (number, covered) = save(state => (state.accept(key, made), state.covered(key, terms)))
+    accepted = compute(() => review.covering(covered).accepted_count())
+    "OK {number}: {accepted} accepted, {review.beginnings.size - accepted} open"
+  })
+}
+
+fn no_such(target: Target) -> Refusal {
+  match target {
+    :difference(number) => Refusal(:missing, "there is no difference {number}")
+    :figure(number) => Refusal(:missing, "step {number} isn't a figure whose digits change")
+  }
+}
+
+// Compares a rerun with the author's run, and holds its turn for as long as `respond` has them.
+fn with_review<T: Owned, E>(
   snapshot: Frozen<State>,
   study: Name,
   run: Name,
-  describe: pure fn(Comparison) -> T uses nothing,
+  respond: fn(Frozen<Review>) -> T fails E,
 ) -> T {
   claim before Comparison.new(author, rerun, tolerance) {
     snapshot.has_runs((study, run), author, rerun, tolerance)
   }
 
-  description = slots.run_when_free(
+  response = slots.run_when_free(
     "comparisons",
     () => max_comparisons_at_once,
     comparison_queue_timeout,
     () => {
-      author = store.read_state(copy snapshot, state => state.run((study, state.author_run(study))))
+      terms = snapshot.terms(study)
+      author = store.read_state(copy snapshot, state => state.run((study, terms.author_run)))
       rerun = store.read_state(copy snapshot, state => state.run((study, run)))
-      tolerance = snapshot.study(study).tolerance
-      cores.compute(() => describe(Comparison(author, rerun, tolerance))) else fail busy()
+      covered = snapshot.covered((study, run), terms)
+      respond(compute(() => Frozen.of(Review(Comparison(author, rerun, terms.tolerance), covered))))
     },
   )
-  description else fail busy()
+  response else fail busy()
+}
+
+// Does long work on another thread, so that scripts can go on sending.
+fn compute<T: Copy + Owned>(work: pure fn() -> T uses nothing) -> T {
+  cores.compute(() => work()) else fail busy()
 }
 
 fn busy() -> Refusal { Refusal(:down, "the server is busy, so connect again later") }

@@ -18,10 +18,10 @@ import ./talk
 
 // Only the editors' and the runners' commands take a snapshot of the saved state, or change it.
 claim never uses saved_state.Database.state except [editors.run]
-claim never uses saved_state.Database.change except [editors.change, runners.run]
+claim never uses saved_state.Database.change except [editors.save, runners.run]
 
 // Every comparison is of saved runs, by the claim on this function.
-claim never uses comparison.Comparison.new except [editors.with_comparison]
+claim never uses comparison.Comparison.new except [editors.with_review]
 
 data Options is cli.Cli {
   listen: net.Address,  // where scripts and editors connect

@@ -1,6 +1,6 @@
 // These tests run the real main on a simulated network, disk and clock.
 import tasks
-import server/scenarios { close, power_loss, start, wait, write_bytes }
+import server/scenarios { close, kill, power_loss, start, wait, write_bytes, write_bytes_until }
 
 with scenarios
 
@@ -8,7 +8,7 @@ fn with_server(scenario: fn()) {
   settings = [
     "--listen",
     "127.0.0.1:8090",
-    "EDITOR_TOKENS=eve:token-of-eve-0123456789",
+    "EDITOR_TOKENS=eve:token-of-eve-0123456789,max:token-of-max-0123456789",
     "RUNNER_TOKENS=ann:token-of-ann-0123456789,bo:token-of-bo-0123456789",
   ]
   scenarios.run(main, settings: settings, scenario)
@@ -27,8 +27,8 @@ fn last_reply(connection: Str, request: Str) -> Text {
   reply.bytes().utf8_lossy().trim_end()
 }
 
-fn sign_in_editor(connection: Str) {
-  expect send(connection, "EDITOR token-of-eve-0123456789") == "OK eve"
+fn sign_in_editor(connection: Str, name: Str = "eve") {
+  expect send(connection, "EDITOR token-of-{name}-0123456789") == "OK {name}"
 }
 
 fn sign_in_runner(connection: Str, name: Str) {
@@ -398,6 +398,230 @@ test "when two runners begin the same run at once, only one can add to it" {
 
     winner = if replies[0].starts_with("OK") { "ann" } else { "bo" }
     expect send("editor", "RUNS wages").contains("x (from \"{winner}\", 1 step, not ended)")
+  })
+}
+
+// ## Accepting differences
+
+// A bootstrap, in which each draw has the mean of its number followed by `fraction`.
+fn bootstrap(fraction: Str, draws: Size = 3) -> List<Text> {
+  numbers = List.filled_by(draws, i => "{i + 1}")
+  draw = `{"name":"draw","iteration":"#","inputs":["load"],"output":"b#","rows":100,`
+    + `"decimals":{"m":#~}}`
+  se = `{"name":"se","inputs":[#],"decimals":{"s":0.41}}`
+  [Text(load)] + numbers.map(n => draw.replace("#", n).replace("~", fraction)) + [
+    se.replace("#", numbers.map(n => "\"b{n}\"").join(",")),
+    Text(`{"name":"T1","inputs":["se"],"printed":"0.4"}`),
+    Text(`{"name":"T2","inputs":["load"],"printed":"100"}`),
+  ]
+}
+
+fn plain_rerun() -> List<Text> { bootstrap(".5") }
+
+// Its standard error moves far enough to change a printed digit.
+fn reprinted_rerun() -> List<Text> {
+  plain_rerun().map(step => step.replace("0.41", "0.46").replace(`"0.4"`, `"0.5"`))
+}
+
+// Sends a run of the study "s", on a connection that has the run's name.
+fn send_to_s(run: Str, steps: [Text], ends: Bool = true) {
+  sign_in_runner(run, "ann")
+  lines = List.filled_by(steps.size, i => "STEP {i + 1} {steps[i]}")
+
+  // The server holds its replies back while it has more steps to save.
+  (request, last) = ("RUN s {run}\n{lines.join("\n")}\n", "OK {steps.size}\n")
+  expect write_bytes_until(run, request, 1m, it => it.bytes().ends_with(last))
+    .bytes()
+    .ends_with(last)
+  if ends { expect send(run, "END {steps.size}") == "OK" }
+}
+
+// The study "s" has the author's run "a", and the editors are signed in as "eve" and "max".
+fn with_s(author: [Text], scenario: fn()) {
+  with_server(() => {
+    for name in ["eve", "max"] { sign_in_editor(name, name) }
+    expect send("eve", "STUDY s 0.01 0") == "OK"
+    send_to_s("a", author)
+    expect send("eve", "AUTHOR s a") == "OK"
+    scenario()
+  })
+}
+
+fn with_rerun(steps: [Text], scenario: fn()) {
+  with_s(bootstrap(""), () => {
+    send_to_s("r", steps)
+    scenario()
+  })
+}
+
+// Returns the lines of a report of "s" that come after its heading.
+fn report_of(arguments: Str) -> List<Text> {
+  send("eve", "REPORT s {arguments}").lines()[3..].map(line => Text(line))
+}
+
+fn headings(report: [Text]) -> List<Text> {
+  report.filter(line => line.starts_with("Difference") or line.starts_with("More"))
+}
+
+// Returns what RUNS says of a run, after its name and its progress.
+fn outcome_of(run: Str) -> Text {
+  listed = send("eve", "RUNS s")
+  line = listed.lines().first_where(it => it.starts_with("{run} (")) else panic("it's listed")
+  Text(line.cut_text("): ").1 else panic("it has an outcome"))
+}
+
+const held_open = "  Open until its changed figures are accepted"
+
+test "one acceptance covers a bootstrap, in that rerun alone, even after the server is killed" {
+  with_rerun(plain_rerun(), () => {
+    before = report_of("r")
+    expect report_of("r ALL") == before
+    expect send("eve", "ACCEPT s r DIFFERENCE 2 Other seed") == "OK 1: 3 accepted, 0 open"
+    send_to_s("r2", plain_rerun())
+    if each(false, true) {
+      kill()
+      start([])
+      close("eve")
+      sign_in_editor("eve")
+    }
+
+    expect report_of("r").join("\n") == """
+      Verdict: accepted with differences
+      Steps: 7 paired, 0 only the author's, 0 only the rerun's
+      Figures: 0 printed differently, 2 printed the same, 0 not produced
+      Accepted: 3 of 3 differences, 0 of 0 changed figures
+      """
+    all = report_of("r ALL")
+    expect all[4]
+      == `Difference 1 of 3: beyond tolerance at step 2 "draw" (iteration "1") (accepted)`
+    expect all
+      == report_of("r") + before[3..].map(line => {
+        if line.starts_with("Difference") { "{line} (accepted)" } else { line }
+      })
+
+    expect outcome_of("r") == "accepted with differences"
+    expect report_of("r2") == before and outcome_of("r2").starts_with("differs")
+  })
+}
+
+test "a draw that also lost a row stays open" {
+  var steps = plain_rerun()
+  steps[2] = steps[2].replace("100", "99")
+  with_rerun(steps, () => {
+    expect send("eve", "ACCEPT s r DIFFERENCE 1 Other seed") == "OK 1: 2 accepted, 1 open"
+    report = report_of("r")
+    expect report[0] == "Verdict: differs"
+    expect report[3] == "Accepted: 2 of 3 differences, 0 of 0 changed figures"
+    expect headings(report) == [`Difference 2 of 3: lost rows at step 3 "draw" (iteration "2")`]
+    expect outcome_of("r") == `differs, first by lost rows at step 3 "draw" (iteration "2")`
+  })
+}
+
+test "a changed figure needs an acceptance of its own" {
+  with_rerun(reprinted_rerun(), () => {
+    expect send("eve", "ACCEPT s r DIFFERENCE 1 Other seed") == "OK 1: 0 accepted, 3 open"
+    report = report_of("r")
+    expect report[0] == "Verdict: differs" and report.count(line => line == held_open) == 3
+
+    expect send("eve", "ACCEPT s r FIGURE 6 Last digit") == "OK 2: 3 accepted, 0 open"
+    expect report_of("r").has("Accepted: 3 of 3 differences, 1 of 1 changed figure")
+    expect outcome_of("r") == "accepted with differences; 1 figure printed differently"
+    expect send("eve", "ACCEPT s r FIGURE 6 Again").starts_with("ERR exists")
+  })
+}
+
+test "an acceptance is suspended while the tolerance or the author's run is another" {
+  with_rerun(plain_rerun(), () => {
+    before = report_of("r")
+    expect send("eve", "ACCEPT s r DIFFERENCE 2 Other seed") == "OK 1: 3 accepted, 0 open"
+    send_to_s("a2", bootstrap(""))
+    for (away, back) in [
+      ("TOLERANCE s 0.02 0", "TOLERANCE s 1e-2 0.0"),
+      ("AUTHOR s a2", "AUTHOR s a"),
+    ] {
+      expect send("eve", away) == "OK"
+      expect report_of("r") == before and outcome_of("r").starts_with("differs")
+      expect send("eve", back) == "OK"
+      expect report_of("r")[0] == "Verdict: accepted with differences"
+    }
+  })
+}
+
+test "a figure that the rerun left out can't be accepted" {
+  with_rerun(plain_rerun()[..6], () => {
+    expect send("eve", "ACCEPT s r DIFFERENCE 1 Other seed") == "OK 1: 3 accepted, 0 open"
+    report = report_of("r")
+    expect report[0] == "Verdict: incomplete" and report.has(`Not rerun: 1 step, first step 7 "T2"`)
+    expect send("eve", "ACCEPT s r FIGURE 7 Skip it").starts_with("ERR missing")
+  })
+}
+
+test "nor can one whose step printed nothing" {
+  var steps = plain_rerun()
+  steps[6] = `{"name":"T2","inputs":["load"],"rows":1}`
+  with_rerun(steps, () => {
+    expect send("eve", "ACCEPT s r DIFFERENCE 1 Other seed") == "OK 1: 3 accepted, 1 open"
+    expect headings(report_of("r"))
+      == [`Difference 4 of 4: reported by one run only at step 7 "T2"`]
+    expect send("eve", "ACCEPT s r DIFFERENCE 4 Not needed") == "OK 2: 4 accepted, 0 open"
+    expect report_of("r")[0] == "Verdict: incomplete" and outcome_of("r") == "incomplete"
+    expect send("eve", "ACCEPT s r FIGURE 7 Skip it").starts_with("ERR missing")
+  })
+}
+
+fn code_for(request: Str) -> Text { send("eve", request).words_n(3)[..2].join(" ") }
+
+test "ACCEPT needs two ended runs, something to accept and a reason" {
+  with_s(bootstrap(""), () => {
+    send_to_s("r", plain_rerun(), ends: false)
+    expect code_for("ACCEPT s r DIFFERENCE 1 x") == "ERR order"
+    expect send("eve", "AUTHOR s r") == "OK"
+      and code_for("ACCEPT s a DIFFERENCE 1 x") == "ERR order"
+    expect code_for("ACCEPT s other DIFFERENCE 1 x") == "ERR missing"
+    expect send("eve", "AUTHOR s a") == "OK" and send("r", "END 7") == "OK"
+
+    for target in ["DIFFERENCE 4", "DIFFERENCE 0", "FIGURE 6", "FIGURE 0", "FIGURE 2", "FIGURE 8"] {
+      expect code_for("ACCEPT s r {target} x") == "ERR missing"
+    }
+
+    for rest in ["DIFFERENCE 1", "DIFFERENCE 1 \t ", "DIFFERENCE one x", "STEP 1 x"] {
+      expect code_for("ACCEPT s r {rest}") == "ERR bad"
+    }
+
+    expect code_for("ACCEPT s r DIFFERENCE 1 x{"é".repeat(250)}") == "ERR bad"
+    expect code_for("ACCEPT s a DIFFERENCE 1 x") == "ERR bad"
+    expect code_for("REPORT s r ALL 0") == "ERR bad" and code_for("REPORT s r 1 ALL") == "ERR bad"
+    expect code_for("ACCEPT t r DIFFERENCE 1 x") == "ERR missing"
+    expect send("eve", "STUDY t 0 0") == "OK"
+      and code_for("ACCEPT t r DIFFERENCE 1 x") == "ERR order"
+
+    expect send("eve", "ACCEPT s r DIFFERENCE 1  {"é".repeat(250)} ") == "OK 1: 3 accepted, 0 open"
+    expect code_for("ACCEPT s r DIFFERENCE 3 y") == "ERR exists"
+  })
+}
+
+test "a runner can't accept anything, or read what was accepted" {
+  with_rerun(plain_rerun(), () => {
+    request = each("ACCEPT s r DIFFERENCE 1 x", "ACCEPT s r FIGURE 6 x", "REPORT s r ALL")
+    expect last_reply("r", request) == "ERR denied only an editor may do that"
+  })
+}
+
+test "998 accepted draws don't bury the difference that matters" {
+  trim = `{"name":"trim","inputs":["load"],"rows":95}`
+  with_s(bootstrap("", 998) + [Text(trim)], () => {
+    send_to_s("r", bootstrap(".5", 998) + [trim.replace("95", "94")])
+    expect send("eve", "ACCEPT s r DIFFERENCE 1 Other seed") == "OK 1: 998 accepted, 1 open"
+    last = `Difference 999 of 999: lost rows at step 1003 "trim"`
+    expect headings(report_of("r")) == [last]
+
+    all = headings(report_of("r ALL"))
+    expect all.size == 101 and all[100] == "More: ask again from difference 101"
+    for i in 0..100 { expect all[i].starts_with("Difference {i + 1} of 999") }
+    expect headings(report_of("r ALL 998")) == [
+      `Difference 998 of 999: beyond tolerance at step 999 "draw" (iteration "998") (accepted)`,
+      last,
+    ]
   })
 }
 

@@ -1,7 +1,10 @@
 // Parses a line into a request, and words the replies. README.md lists the commands.
+import ./acceptance { max_reason_size, Reason }
 import ./access { Role }
 import ./number { Tolerance }
 import ./refusal { Refusal }
+import ./report { Scope }
+import ./review { Target }
 import ./state { Name, RunKey }
 import ./step { Step }
 
@@ -13,7 +16,8 @@ pub type EditorCommand =
   | set_author(key: RunKey)
   | list_studies
   | list_runs(study: Name)
-  | report(key: RunKey, first_difference: Size)
+  | report(key: RunKey, scope: Scope, first_difference: Size)
+  | accept(key: RunKey, target: Target, reason: Reason)
 
 pub type RunnerCommand =
   | open_run(key: RunKey)
@@ -35,7 +39,8 @@ pub fn parse(line: [u8]) -> Request {
     return :runner(:add_step(parse_count(number), step.parse(contents), contents.size))
   }
 
-  match text.words().list()[..] {
+  // The sixth word is the rest of the line.
+  match text.words_n(6)[..] {
     ["RUN", study, run] => :runner(:open_run(parse_key(study, run)))
     ["END", step_count] => :runner(:end_run(parse_count(step_count)))
     ["STUDY", study, absolute, relative] =>
@@ -44,8 +49,17 @@ pub fn parse(line: [u8]) -> Request {
       :editor(:set_tolerance(parse_name(study), parse_tolerance(absolute, relative)))
     ["AUTHOR", study, run] => :editor(:set_author(parse_key(study, run)))
     ["RUNS", study] => :editor(:list_runs(parse_name(study)))
-    ["REPORT", study, run] => :editor(:report(parse_key(study, run), 1))
-    ["REPORT", study, run, first] => :editor(:report(parse_key(study, run), parse_first(first)))
+    ["REPORT", study, run] => :editor(:report(parse_key(study, run), :open, 1))
+    ["REPORT", study, run, "ALL"] => :editor(:report(parse_key(study, run), :all, 1))
+    ["REPORT", study, run, first] =>
+      :editor(:report(parse_key(study, run), :open, parse_first(first)))
+    ["REPORT", study, run, "ALL", first] =>
+      :editor(:report(parse_key(study, run), :all, parse_first(first)))
+    ["ACCEPT", study, run, "DIFFERENCE", number, reason] => :editor(
+      :accept(parse_key(study, run), :difference(parse_count(number)), parse_reason(reason))
+    )
+    ["ACCEPT", study, run, "FIGURE", number, reason] =>
+      :editor(:accept(parse_key(study, run), :figure(parse_count(number)), parse_reason(reason)))
     ["STUDIES"] => :editor(:list_studies)
     [word, ..] if usage(word) is some(form) => fail Refusal(:bad, "write {form}")
     else => fail Refusal(:unknown, "that isn't a command")
@@ -60,7 +74,8 @@ table usage(command: Str) -> Str? {
   "TOLERANCE" => "TOLERANCE study absolute relative"
   "AUTHOR"    => "AUTHOR study run"
   "RUNS"      => "RUNS study"
-  "REPORT"    => "REPORT study run [first-difference]"
+  "REPORT"    => "REPORT study run [ALL] [first-difference]"
+  "ACCEPT"    => "ACCEPT study run DIFFERENCE|FIGURE number reason"
   "STUDIES"   => "STUDIES"
   else        => none
 }
@@ -85,6 +100,10 @@ fn parse_first(word: Str) -> Size {
 fn parse_tolerance(absolute: Str, relative: Str) -> Tolerance {
   Tolerance.of(absolute, relative)
     else fail Refusal(:bad, "a tolerance is two decimals that are zero or more")
+}
+
+fn parse_reason(text: Str) -> Reason {
+  Reason.of(text) else fail Refusal(:bad, "a reason is 1 to {max_reason_size} bytes")
 }
 
 // A reply of several lines begins with how many follow.

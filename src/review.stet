@@ -12,6 +12,9 @@ pub type Subject =
   // The changed digits of the figure at this step of the author's run, counting from 1.
   | figure(number: Size)
 
+// What an editor points at: a difference by its number in the report, or a figure by its step's.
+pub type Target = difference(Size) | figure(Size)
+
 // A difference is `held_open` if it's covered, but a changed figure that it reaches isn't.
 pub type Status = uncovered | held_open | accepted
 
@@ -26,6 +29,23 @@ pub fn Review.new(take runs: Comparison, take covered: Set<Subject>) -> Review {
   beginnings = origins.find(runs)
   statuses = statuses_of(runs, covered, beginnings)
   Review { runs: Frozen.of(runs), covered, beginnings, statuses }
+}
+
+// The same differences, with other acceptances.
+pub fn Review.covering(self, take covered: Set<Subject>) -> Review {
+  statuses = statuses_of(@runs, covered, @beginnings)
+  Review { ..self, covered, statuses }
+}
+
+// Returns none unless the target is a difference, or a figure whose digits change.
+pub fn Review.subject(self, target: Target) -> Subject? {
+  match target {
+    :difference(number) => subject_of(@runs, try @beginnings.get(number - 1))
+    :figure(number) => {
+      step = try @runs.author.steps.get(number - 1)
+      if step.is_figure() and fate(@runs, number - 1) is :changed { :figure(number) } else { none }
+    }
+  }
 }
 
 fn statuses_of(runs: Comparison, covered: Set<Subject>, beginnings: [Beginning]) -> List<Status> {

@@ -27,8 +27,10 @@ pub const options: listener.Options = listener.Options {
 pub fn handle_connection(edit connection: listener.Connection, tokens: access.Tokens) {
   // The store is reached only for someone who signed in on this connection, and in that role.
   claim never uses saved_state.Store except [editors.run, runners.run]
-  claim before editors.run(_, _) {
-    any access.sign_in(_, _, _, _) returned caller { caller.role is :editor }
+  claim before editors.run(editor, _) {
+    any access.sign_in(_, _, _, _) returned caller {
+      caller.role is :editor and caller.name == editor.name
+    }
   }
 
   claim before runners.run(runner, _, _) {
