@@ -36,6 +36,8 @@ pub fn run(editor: Editor, command: EditorCommand) -> Text {
     :report((study, run), scope, first) =>
       protocol.listing(report_lines(database.state(), study, run, scope, first))
     :accept(key, target, reason) => accept(database.state(), editor, key, target, reason)
+    :withdraw(key, number) => change(state => state.withdraw(key, number, editor.name))
+    :list_acceptances(key) => protocol.listing(acceptance_lines(database.state(), key))
   }
 }
 
@@ -125,6 +127,11 @@ fn no_such(target: Target) -> Refusal {
     :difference(number) => Refusal(:missing, "there is no difference {number}")
     :figure(number) => Refusal(:missing, "step {number} isn't a figure whose digits change")
   }
+}
+
+fn acceptance_lines(state: State, key: RunKey) -> List<Text> {
+  _ = state.header(key)
+  state.acceptances_of(key).map(((number, it)) => "{number}: {it.describe(state.terms(key.0))}")
 }
 
 // Compares a rerun with the author's run, and holds its turn for as long as `respond` has them.

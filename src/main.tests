@@ -517,7 +517,7 @@ test "a draw that also lost a row stays open" {
   })
 }
 
-test "a changed figure needs an acceptance of its own" {
+test "a changed figure needs an acceptance of its own, and each is withdrawn by itself" {
   with_rerun(reprinted_rerun(), () => {
     expect send("eve", "ACCEPT s r DIFFERENCE 1 Other seed") == "OK 1: 0 accepted, 3 open"
     report = report_of("r")
@@ -527,6 +527,17 @@ test "a changed figure needs an acceptance of its own" {
     expect report_of("r").has("Accepted: 3 of 3 differences, 1 of 1 changed figure")
     expect outcome_of("r") == "accepted with differences; 1 figure printed differently"
     expect send("eve", "ACCEPT s r FIGURE 6 Again").starts_with("ERR exists")
+
+    expect send("max", "WITHDRAW s r 1") == "OK" and send("eve", "WITHDRAW s r 1") == "OK"
+    after = report_of("r")
+    expect after[0] == "Verdict: differs"
+    expect after[3] == "Accepted: 0 of 3 differences, 1 of 1 changed figure"
+    expect headings(after).size == 3 and not after.has(held_open)
+    expect send("eve", "ACCEPTANCES s r") == """
+      OK 2
+      1: beyond tolerance at "draw", by "eve", withdrawn by "max": "Other seed"
+      2: figure at step 6, by "eve", in force: "Last digit"
+      """
   })
 }
 
@@ -541,6 +552,8 @@ test "an acceptance is suspended while the tolerance or the author's run is anot
     ] {
       expect send("eve", away) == "OK"
       expect report_of("r") == before and outcome_of("r").starts_with("differs")
+      expect send("eve", "ACCEPTANCES s r")
+        == "OK 1\n" + `1: beyond tolerance at "draw", by "eve", suspended: "Other seed"`
       expect send("eve", back) == "OK"
       expect report_of("r")[0] == "Verdict: accepted with differences"
     }
@@ -590,6 +603,7 @@ test "ACCEPT needs two ended runs, something to accept and a reason" {
 
     expect code_for("ACCEPT s r DIFFERENCE 1 x{"é".repeat(250)}") == "ERR bad"
     expect code_for("ACCEPT s a DIFFERENCE 1 x") == "ERR bad"
+    expect code_for("WITHDRAW s r 1") == "ERR missing"
     expect code_for("REPORT s r ALL 0") == "ERR bad" and code_for("REPORT s r 1 ALL") == "ERR bad"
     expect code_for("ACCEPT t r DIFFERENCE 1 x") == "ERR missing"
     expect send("eve", "STUDY t 0 0") == "OK"
@@ -597,12 +611,44 @@ test "ACCEPT needs two ended runs, something to accept and a reason" {
 
     expect send("eve", "ACCEPT s r DIFFERENCE 1  {"é".repeat(250)} ") == "OK 1: 3 accepted, 0 open"
     expect code_for("ACCEPT s r DIFFERENCE 3 y") == "ERR exists"
+    expect send("eve", "WITHDRAW s r 1") == "OK"
+    expect send("eve", "ACCEPT s r DIFFERENCE 3 y") == "OK 2: 3 accepted, 0 open"
+  })
+}
+
+test "a reason is the rest of the line, and is quoted" {
+  with_rerun(plain_rerun(), () => {
+    expect send("max", "ACCEPT s r DIFFERENCE 1 \t a  \"b\"\tc\u{202e} \r").starts_with("OK 1")
+    expect send("eve", "ACCEPTANCES s r").ends_with(`by "max", in force: "a  \"b\"\tc\u202e"`)
+  })
+}
+
+test "any run that exists has its acceptances listed and withdrawn" {
+  with_rerun(plain_rerun(), () => {
+    expect send("eve", "ACCEPT s r DIFFERENCE 1 x").starts_with("OK 1")
+    for request in ["ACCEPTANCES s q", "ACCEPTANCES t r", "WITHDRAW s a 1", "WITHDRAW s r 0"] {
+      expect code_for(request) == "ERR missing"
+    }
+
+    expect send("eve", "STUDY t 0 0") == "OK" and send("r", "RUN t r") == "OK 0"
+    expect send("eve", "ACCEPTANCES t r") == "OK 0" and send("eve", "ACCEPTANCES s a") == "OK 0"
+
+    expect send("eve", "AUTHOR s r") == "OK"
+    expect send("eve", "ACCEPTANCES s r").contains("suspended")
+    expect send("eve", "WITHDRAW s r 1") == "OK" and send("eve", "AUTHOR s a") == "OK"
+    expect report_of("r")[0] == "Verdict: differs"
   })
 }
 
 test "a runner can't accept anything, or read what was accepted" {
   with_rerun(plain_rerun(), () => {
-    request = each("ACCEPT s r DIFFERENCE 1 x", "ACCEPT s r FIGURE 6 x", "REPORT s r ALL")
+    request = each(
+      "ACCEPT s r DIFFERENCE 1 x",
+      "ACCEPT s r FIGURE 6 x",
+      "REPORT s r ALL",
+      "WITHDRAW s r 1",
+      "ACCEPTANCES s r",
+    )
     expect last_reply("r", request) == "ERR denied only an editor may do that"
   })
 }

@@ -18,6 +18,8 @@ pub type EditorCommand =
   | list_runs(study: Name)
   | report(key: RunKey, scope: Scope, first_difference: Size)
   | accept(key: RunKey, target: Target, reason: Reason)
+  | withdraw(key: RunKey, number: Size)
+  | list_acceptances(key: RunKey)
 
 pub type RunnerCommand =
   | open_run(key: RunKey)
@@ -60,6 +62,9 @@ pub fn parse(line: [u8]) -> Request {
     )
     ["ACCEPT", study, run, "FIGURE", number, reason] =>
       :editor(:accept(parse_key(study, run), :figure(parse_count(number)), parse_reason(reason)))
+    ["WITHDRAW", study, run, number] =>
+      :editor(:withdraw(parse_key(study, run), parse_count(number)))
+    ["ACCEPTANCES", study, run] => :editor(:list_acceptances(parse_key(study, run)))
     ["STUDIES"] => :editor(:list_studies)
     [word, ..] if usage(word) is some(form) => fail Refusal(:bad, "write {form}")
     else => fail Refusal(:unknown, "that isn't a command")
@@ -67,17 +72,19 @@ pub fn parse(line: [u8]) -> Request {
 }
 
 table usage(command: Str) -> Str? {
-  "RUN"       => "RUN study run"
-  "STEP"      => "STEP number json"
-  "END"       => "END steps"
-  "STUDY"     => "STUDY study absolute relative"
-  "TOLERANCE" => "TOLERANCE study absolute relative"
-  "AUTHOR"    => "AUTHOR study run"
-  "RUNS"      => "RUNS study"
-  "REPORT"    => "REPORT study run [ALL] [first-difference]"
-  "ACCEPT"    => "ACCEPT study run DIFFERENCE|FIGURE number reason"
-  "STUDIES"   => "STUDIES"
-  else        => none
+  "RUN"         => "RUN study run"
+  "STEP"        => "STEP number json"
+  "END"         => "END steps"
+  "STUDY"       => "STUDY study absolute relative"
+  "TOLERANCE"   => "TOLERANCE study absolute relative"
+  "AUTHOR"      => "AUTHOR study run"
+  "RUNS"        => "RUNS study"
+  "REPORT"      => "REPORT study run [ALL] [first-difference]"
+  "ACCEPT"      => "ACCEPT study run DIFFERENCE|FIGURE number reason"
+  "WITHDRAW"    => "WITHDRAW study run number"
+  "ACCEPTANCES" => "ACCEPTANCES study run"
+  "STUDIES"     => "STUDIES"
+  else          => none
 }
 
 fn parse_name(word: Str) -> Name {
