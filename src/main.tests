@@ -671,6 +671,56 @@ test "998 accepted draws don't bury the difference that matters" {
   })
 }
 
+// Has eve and max each send a request at the same time, and returns their replies.
+fn at_once(by_eve: Str, by_max: Str) -> (Text, Text) {
+  simulate(only: [], () => tasks.all(() => send("eve", by_eve), () => send("max", by_max)))
+}
+
+test "when two editors accept the same differences at once, only one succeeds" {
+  with_rerun(plain_rerun(), () => {
+    (eve, max) = at_once("ACCEPT s r DIFFERENCE 1 x", "ACCEPT s r DIFFERENCE 3 y")
+    expect [eve, max].sorted()
+      == ["ERR exists an acceptance already covers that", "OK 1: 3 accepted, 0 open"]
+  })
+}
+
+test "when two editors accept different things at once, the second reply counts both" {
+  with_rerun(reprinted_rerun(), () => {
+    (eve, max) = at_once("ACCEPT s r DIFFERENCE 1 x", "ACCEPT s r FIGURE 6 y")
+    expect [eve, max].sorted() == ["OK 1: 0 accepted, 3 open", "OK 2: 3 accepted, 0 open"]
+  })
+}
+
+test "an acceptance that races a new tolerance covers what was looked up under its own" {
+  var steps = plain_rerun()
+  steps[2] = steps[2].replace("100", "99")
+  with_rerun(steps, () => {
+    // Under the wider tolerance, difference 1 is the lost row and no other is left.
+    (reply, _) = at_once("ACCEPT s r DIFFERENCE 1 x", "TOLERANCE s 1 0")
+    expect (reply, send("eve", "ACCEPTANCES s r")) is (
+      "OK 1: 2 accepted, 1 open",
+      "OK 1\n1: beyond tolerance at \"draw\", by \"eve\", suspended: \"x\"",
+    ) | ("OK 1: 1 accepted, 0 open", "OK 1\n1: lost rows at \"draw\", by \"eve\", in force: \"x\"")
+  })
+}
+
+// This runs many times, with a crash, a power loss, a full disk or a failed sync at each write.
+test "whatever fails, a confirmed acceptance or withdrawal is kept" {
+  with_rerun(plain_rerun()[..2], () => {
+    is_withdrawal = each(false, true)
+    (accept, withdraw) = ("ACCEPT s r DIFFERENCE 1 x", "WITHDRAW s r 1")
+    if is_withdrawal { expect send("eve", accept).starts_with("OK 1") }
+    before = send("eve", "ACCEPTANCES s r")
+    reply = simulate(() => send("eve", if is_withdrawal { withdraw } else { accept }))
+
+    sign_in_editor("after")
+    standing = if is_withdrawal { `withdrawn by "eve"` } else { "in force" }
+    found = send("after", "ACCEPTANCES s r")
+    expect found == "OK 1\n1: beyond tolerance at \"draw\", by \"eve\", {standing}: \"x\""
+      or (found == before and not reply.starts_with("OK"))
+  })
+}
+
 // ## Against a plain model
 
 type Sender = ann | bo
@@ -780,6 +830,142 @@ test "the server agrees with a plain list of runs" (first: (Value, Value), actio
     for action in actions + endings {
       model.act(action)
       model.expect_listed()
+    }
+  })
+}
+
+// ## Acceptances against a plain model
+
+// Each rerun has two differences. The first reaches a changed figure, and the second reaches none.
+table Topic | target: Str    | subject: Str {
+  draw      | "DIFFERENCE 1" | `beyond tolerance at "draw"`
+  trim      | "DIFFERENCE 2" | `lost rows at "trim"`
+  digits    | "FIGURE 3"     | "figure at step 3"
+}
+
+table Bound | written: Str | hundredths: Int {
+  usual     | "0.01 0"     | 1
+  respelled | "1e-2 0.0"   | 1
+  wider     | "0.02 0"     | 2
+}
+
+type Rerun = r | r2
+type Author = a | a2
+type EditorName = eve | max
+type AcceptanceNumber = Int where 1 <= it <= 3
+
+type Decision =
+  | accept(EditorName, Rerun, Topic)
+  | withdraw(EditorName, Rerun, AcceptanceNumber)
+  | tolerate(Bound)
+  | mark_author(Author)
+  | lose_power
+
+type Decisions = List<Decision> where it.size <= 10
+
+data Entry {
+  topic: Topic,
+  editor: EditorName,
+  terms: (Author, Int),
+  withdrawer: EditorName? = none,
+}
+
+data Ledger { entries: List<List<Entry>> = [[], []], terms: (Author, Int) = (:a, 1) }
+
+fn Ledger.covers(self, rerun: Rerun, topic: Topic) -> Bool {
+  @entries[Int(rerun)].any(it => it.topic == topic and it.withdrawer is none and it.terms == @terms)
+}
+
+fn Ledger.accepted(self, rerun: Rerun) -> Int {
+  Int(@covers(rerun, :draw) and @covers(rerun, :digits)) + Int(@covers(rerun, :trim))
+}
+
+fn Ledger.decide(edit self, decision: Decision) {
+  match decision {
+    :accept(editor, rerun, topic) => {
+      reply = send(editor.name, "ACCEPT s {rerun.name} {topic.target} x")
+      if @covers(rerun, topic) {
+        expect reply.starts_with("ERR exists")
+        return
+      }
+
+      @entries[Int(rerun)].push(Entry { topic, editor, terms: @terms })
+      (number, accepted) = (@entries[Int(rerun)].size, @accepted(rerun))
+      expect reply == "OK {number}: {accepted} accepted, {2 - accepted} open"
+    }
+    :withdraw(editor, rerun, number) => {
+      reply = send(editor.name, "WITHDRAW s {rerun.name} {number}")
+      if number > @entries[Int(rerun)].size {
+        expect reply.starts_with("ERR missing")
+        return
+      }
+
+      expect reply == "OK"
+      edit entry = @entries[Int(rerun)][number - 1]
+      entry.withdrawer = entry.withdrawer else editor
+    }
+    :tolerate(bound) => {
+      expect send("eve", "TOLERANCE s {bound.written}") == "OK"
+      @terms = (@terms.0, bound.hundredths)
+    }
+    :mark_author(author) => {
+      expect send("eve", "AUTHOR s {author.name}") == "OK"
+      @terms = (author, @terms.1)
+    }
+    :lose_power => {
+      power_loss()
+      start([])
+      for editor in EditorName.all {
+        close(editor.name)
+        sign_in_editor(editor.name, editor.name)
+      }
+    }
+  }
+}
+
+fn Ledger.expect_shown(self, rerun: Rerun) {
+  var listed = "OK {@entries[Int(rerun)].size}"
+  for i, entry in @entries[Int(rerun)] {
+    standing: Text = match entry.withdrawer {
+      some(editor) => "withdrawn by \"{editor.name}\""
+      none => if entry.terms == @terms { "in force" } else { "suspended" }
+    }
+
+    listed.add("\n{i + 1}: {entry.topic.subject}, by \"{entry.editor.name}\", {standing}: \"x\"")
+  }
+
+  expect send("eve", "ACCEPTANCES s {rerun.name}") == listed
+
+  (report, accepted) = (report_of(rerun.name), @accepted(rerun))
+  verdict = if accepted == 2 { "accepted with differences" } else { "differs" }
+  expect report[0] == "Verdict: {verdict}" and outcome_of(rerun.name).starts_with(verdict)
+  expect headings(report).size == 2 - accepted
+  expect report.has(held_open) == (@covers(rerun, :draw) and not @covers(rerun, :digits))
+  figures = Int(@covers(rerun, :digits))
+  expect report.has("Accepted: {accepted} of 2 differences, {figures} of 1 changed figure")
+    == Topic.all.any(topic => @covers(rerun, topic))
+}
+
+fn small_run(value: Int) -> List<Text> {
+  steps = [
+    `{"name":"draw","decimals":{"m":#}}`,
+    `{"name":"trim","rows":#}`,
+    `{"name":"T1","inputs":["draw"],"printed":"#"}`,
+  ]
+  steps.map(step => step.replace("#", "{value}"))
+}
+
+test "the server agrees with a plain list of acceptances" (before: Decisions, after: Decisions) {
+  with_s(small_run(2), () => {
+    send_to_s("a2", small_run(2))
+    for rerun in Rerun.all { send_to_s(rerun.name, small_run(1)) }
+
+    // Chance alone would seldom accept all of a rerun.
+    everything: List<Decision> = Topic.all.map(topic => Decision.accept(:eve, :r, topic))
+    var ledger = Ledger {}
+    for decision in before + everything + after {
+      ledger.decide(decision)
+      for rerun in Rerun.all { ledger.expect_shown(rerun) }
     }
   })
 }
