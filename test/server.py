@@ -68,13 +68,17 @@ class Client:
             self.ok(f"END {len(steps)}")
 
 
-def timed(editor, request):
+def timed_reply(editor, request):
     start = time.monotonic()
-    lines = editor.listing(request)
+    reply = editor.ok(request)
     seconds = time.monotonic() - start
-    print(f"{request}: {len(lines)} lines in {seconds:.1f} s")
+    print(f"{request}: {reply} in {seconds:.1f} s")
     assert seconds < 60, "the largest runs should compare in seconds"
-    return lines
+    return reply
+
+
+def timed(editor, request):
+    return [editor.read() for _ in range(int(timed_reply(editor, request).split()[1]))]
 
 
 def encode(step):
