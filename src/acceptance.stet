@@ -19,7 +19,16 @@ pub data Acceptance {
   withdrawn_by: Text? = none,
 }
 
+// Whether it was made for this author's run and this tolerance, and hasn't been withdrawn.
+pub spec fn Acceptance.holds_under(self, terms: Terms) -> Bool {
+  @withdrawn_by is none
+    and @terms.author_run == terms.author_run
+    and @terms.tolerance.is_equal_to(terms.tolerance)
+}
+
 pub fn Acceptance.is_in_force(self, terms: Terms) -> Bool {
+  claim result == @holds_under(terms)
+
   @withdrawn_by is none
     and @terms.author_run == terms.author_run
     and @terms.tolerance.has_same_value(terms.tolerance)

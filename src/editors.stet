@@ -105,6 +105,17 @@ fn accept(
   target: Target,
   reason: Reason,
 ) -> Text {
+  // It's saved for this rerun, under this editor's name and the terms of the comparison.
+  claim before with_review(compared, _, _, _) { identical(compared, snapshot) }
+  claim before State.accept(_, saved_key, made) {
+    saved_key == key and snapshot.has_terms(key.0, made.terms) and made.editor == editor.name
+  }
+
+  // Neither run can change any more, so it can never cover a difference that turns up later.
+  claim before State.accept(_, _, made) {
+    snapshot.has_ended(key) and snapshot.has_ended((key.0, made.terms.author_run))
+  }
+
   (study, run) = key
   author = snapshot.header((study, author_run_for(snapshot, study, run)))
   rerun = snapshot.header(key)
@@ -143,6 +154,13 @@ fn with_review<T: Owned, E>(
 ) -> T {
   claim before Comparison.new(author, rerun, tolerance) {
     snapshot.has_runs((study, run), author, rerun, tolerance)
+  }
+
+  // Just this rerun's acceptances count, and just those that are in force.
+  claim before Review.new(_, covered) {
+    any State.terms(_, _) returned terms {
+      snapshot.has_terms(study, terms) and snapshot.covers_just((study, run), terms, covered)
+    }
   }
 
   response = slots.run_when_free(

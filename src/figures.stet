@@ -30,6 +30,10 @@ pub fn fate(runs: Comparison, figure: Size) -> Fate {
 }
 
 pub fn fates(runs: Comparison) -> List<Fate> {
+  claim every at, step in runs.author.steps {
+    if step.summary.printed is not none { result.has(fate(runs, at)) }
+  }
+
   var found = List<Fate>()
   for at, step in runs.author.steps {
     if step.is_figure() { found.push(fate(runs, at)) }

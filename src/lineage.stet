@@ -37,8 +37,12 @@ spec fn is_within(runs: Comparison, start: Place, place: Place, hops: Int) -> Bo
 
 // Whether a chain of inputs leads from `start` to `place`. It may cross between the runs at each
 // pair, since either may have steps and links that the other lacks.
-spec fn leads_to(runs: Comparison, start: Place, place: Place) -> Bool {
+pub spec fn leads_to(runs: Comparison, start: Place, place: Place) -> Bool {
   any hops: Hops { is_within(runs, start, place, hops.count) }
+}
+
+spec fn leads_to_any(runs: Comparison, start: Place, figures: [Size]) -> Bool {
+  any at in figures { leads_to(runs, start, Place { side: :author, at }) }
 }
 
 // ## Following the data
@@ -129,16 +133,50 @@ fn downstream(runs: Comparison, start: Place, through: Through) -> Set<Place> {
 // Returns the steps of both runs from which any of these figures is computed, and the figures too.
 // There may be thousands of beginnings, so this is much quicker than searching forward from each.
 pub fn leading_to(runs: Comparison, figures: [Size]) -> Set<Place> {
+  claim every place: Place { result.has(place) == leads_to_any(runs, place, figures) }
+
   var waiting = figures.flat_map(at => runs.with_partner(Place { side: :author, at }))
   var found = Set.of(waiting)
+  prove every place in found { leads_to_any(runs, place, figures) } by {
+    prove every at in figures {
+      leads_to(runs, place, Place { side: :author, at })
+        or not is_same_step(runs, place, Place { side: :author, at })
+    } by {
+      in_no_hops(runs, place, Place { side: :author, at }, Hops { count: 0 })
+    }
+  }
+
   while waiting.pop() is some(place) {
-    for at in runs.run(place.side).links[place.at].sources {
+    invariant is_sound_back(runs, figures, found)
+    invariant every it in waiting { found.has(it) }
+    invariant every it in found { waiting.has(it) or is_traced(runs, it, found) }
+
+    sources = runs.run(place.side).links[place.at].sources
+    for done, at in sources {
+      invariant is_sound_back(runs, figures, found) and found.has(place)
+      invariant every it in waiting { found.has(it) }
+      invariant every it in found { it == place or waiting.has(it) or is_traced(runs, it, found) }
+      invariant every it in sources[..done] { found.has(Place { side: place.side, at: it }) }
+
       source = Place { side: place.side, at }
       if found.has(source) { continue }
 
+      proof leads_back(runs, source, place, figures)
       both = runs.with_partner(source)
       found.extend(both)
       waiting += both
+    }
+  }
+
+  prove every start: Place { found.has(start) or not leads_to_any(runs, start, figures) } by {
+    prove every at in figures {
+      found.has(start) or not leads_to(runs, start, Place { side: :author, at })
+    } by {
+      prove every hops: Hops {
+        found.has(start) or not is_within(runs, start, Place { side: :author, at }, hops.count)
+      } by {
+        leaves_no_start_out(runs, figures, found, start, hops.count)
+      }
     }
   }
 

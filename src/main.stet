@@ -12,6 +12,7 @@ import server/saved_state_disk
 import ./access
 import ./comparison
 import ./editors
+import ./review
 import ./runners
 import ./state { database }
 import ./talk
@@ -22,6 +23,11 @@ claim never uses saved_state.Database.change except [editors.save, runners.run]
 
 // Every comparison is of saved runs, by the claim on this function.
 claim never uses comparison.Comparison.new except [editors.with_review]
+claim never uses review.Review.new except [editors.with_review]
+
+// Only ACCEPT makes an acceptance, or counts by acceptances that are newer than its snapshot.
+claim never uses state.State.accept except [editors.accept]
+claim never uses review.Review.covering except [editors.accept]
 
 data Options is cli.Cli {
   listen: net.Address,  // where scripts and editors connect

@@ -172,8 +172,13 @@ fn read_bound(text: Str) -> Number? {
   if (try bound.exact()).digits.sign() < 0 { none } else { bound }
 }
 
+pub spec fn Tolerance.is_equal_to(self, other: Tolerance) -> Bool {
+  opaque
+  are_equal(@absolute, other.absolute) and are_equal(@relative, other.relative)
+}
+
 pub fn Tolerance.has_same_value(self, other: Tolerance) -> Bool {
-  claim result == (are_equal(@absolute, other.absolute) and are_equal(@relative, other.relative))
+  claim result == @is_equal_to(other)
 
   @closeness(@absolute, other.absolute) is :equal
     and @closeness(@relative, other.relative) is :equal

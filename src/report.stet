@@ -28,11 +28,23 @@ pub fn page(review: Review, scope: Scope, first: Size) -> List<Text> {
     review.first_open() is some(at) and result.has(heading(review, at))
   }
 
+  claim if first == 1 and scope is :all and verdict.reviewed(review) is :differs {
+    result.has(heading(review, 0))
+  }
+
   runs = review.runs
   begun = Set.of(review.beginnings.map(beginning => beginning.place()))
   kinds = kinds_by_step(runs)
   var lines = overview(review), shown = 0
   for at in first - 1..review.beginnings.size {
+    invariant if first == 1 and scope is :open and review.first_open() is some(open) {
+      if at > open { lines.has(heading(review, open)) } else { shown == 0 }
+    }
+
+    invariant if first == 1 and scope is :all {
+      if at > 0 { lines.has(heading(review, 0)) } else { shown == 0 }
+    }
+
     status = review.statuses[at]
     if status is :accepted and scope is :open { continue }
 

@@ -1,5 +1,5 @@
 // Sets a rerun's differences against what its acceptances cover.
-import ./comparison { Comparison }
+import ./comparison { Comparison, Place }
 import ./figures { fate }
 import ./lineage
 import ./origins { Beginning, Form }
@@ -24,8 +24,47 @@ pub type Review {
   pub readonly beginnings: List<Beginning>,
   pub readonly statuses: List<Status>,  // For each beginning.
 }
+  claim @beginnings == origins.find(@runs)
+  claim if @beginnings.is_empty() { not @runs.pairs().any(pair => @runs.pair_differs(pair)) }
+  claim are_statuses(@runs, @covered, @beginnings, @statuses)
+
+// Whether a step is one of the author's figures, and its partner printed something else, which
+// isn't covered.
+pub spec fn is_open_figure(runs: Comparison, covered: Set<Subject>, at: Int) -> Bool {
+  0 <= at < runs.author.steps.size
+    and runs.author.steps[at].summary.printed is some(expected)
+    and runs.author_standings[at].partner is some(partner)
+    and runs.rerun.steps[partner].summary.printed is some(actual)
+    and actual != expected
+    and not covered.has(:figure(at + 1))
+}
+
+// Whether a difference reaches a figure whose digits change, and that isn't covered.
+spec fn is_held(runs: Comparison, covered: Set<Subject>, beginning: Beginning) -> Bool {
+  any at in 0..runs.author.steps.size {
+    is_open_figure(runs, covered, at)
+      and lineage.leads_to(runs, beginning.place(), Place { side: :author, at })
+  }
+}
+
+spec fn are_statuses(
+  runs: Comparison,
+  covered: Set<Subject>,
+  beginnings: [Beginning],
+  statuses: [Status],
+) -> Bool {
+  statuses.size == beginnings.size and every i, status in statuses {
+    if not covered.is_empty() and covered.has(subject_of(runs, beginnings[i])) {
+      if is_held(runs, covered, beginnings[i]) { status is :held_open } else { status is :accepted }
+    } else {
+      status is :uncovered
+    }
+  }
+}
 
 pub fn Review.new(take runs: Comparison, take covered: Set<Subject>) -> Review {
+  claim identical(result.runs, Frozen.of(old runs)) and result.covered == old covered
+
   beginnings = origins.find(runs)
   statuses = statuses_of(runs, covered, beginnings)
   Review { runs: Frozen.of(runs), covered, beginnings, statuses }
@@ -49,6 +88,8 @@ pub fn Review.subject(self, target: Target) -> Subject? {
 }
 
 fn statuses_of(runs: Comparison, covered: Set<Subject>, beginnings: [Beginning]) -> List<Status> {
+  claim are_statuses(runs, covered, beginnings, result)
+
   // Telling the kinds of the largest runs' differences takes seconds.
   if covered.is_empty() { return List.filled(beginnings.size, Status.uncovered) }
 
@@ -72,8 +113,14 @@ pub fn subject_of(runs: Comparison, beginning: Beginning) -> Subject {
 
 // Returns the author's figures whose digits change, and that aren't covered.
 fn uncovered_figures(runs: Comparison, covered: Set<Subject>) -> List<Size> {
+  claim every at: Size { result.has(at) == is_open_figure(runs, covered, at) }
+
   var found = List<Size>()
   for at, step in runs.author.steps {
+    invariant every it: Size {
+      found.has(it) == (it < at and is_open_figure(runs, covered, it))
+    }
+
     if step.is_figure() and fate(runs, at) is :changed and not covered.has(:figure(at + 1)) {
       found.push(at)
     }

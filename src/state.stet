@@ -173,14 +173,16 @@ spec fn State.has_output(self, key: RunKey, name: Text) -> Bool {
   @outputs.row((key.0, key.1, name)) is not none
 }
 
-// Whether the studies, and every run but this one, are as they were.
+// Whether the studies, the acceptances and every run but this one, are as they were.
 pub spec fn State.differs_only_in(self, before: State, key: RunKey) -> Bool {
-  identical(@studies, before.studies) and every it: RunKey {
-    it == key or (@runs.row(it) == before.runs.row(it) and @has_same_steps(before, it))
-  }
+  identical(@studies, before.studies)
+    and identical(@acceptances, before.acceptances)
+    and every it: RunKey {
+      it == key or (@runs.row(it) == before.runs.row(it) and @has_same_steps(before, it))
+    }
 }
 
-// Whether two states differ only in the steps that other runners sent.
+// Whether two states differ only in their acceptances, and in the steps that other runners sent.
 pub spec fn State.is_alike_for(self, runner: Runner, other: State) -> Bool {
   identical(@studies, other.studies) and identical(@runs, other.runs) and every key: RunKey {
     @runs.row(key)?.sender != runner.name or @has_same_steps(other, key)
@@ -341,6 +343,8 @@ pub fn State.end_run(edit self, runner: Runner, key: RunKey, step_count: Size) {
 // ## Acceptances
 
 pub fn State.terms(self, study: Name) -> Terms {
+  claim if succeeds { @has_terms(study, result) }
+
   Terms { author_run: @author_run(study), tolerance: @study(study).tolerance }
 }
 
@@ -349,11 +353,54 @@ pub fn State.acceptances_of(self, key: RunKey) -> List<(Int, Acceptance)> {
   @acceptances.all().under(key).to_list().map(((at, acceptance)) => (at.2, acceptance))
 }
 
+// Whether this rerun has an acceptance of the subject that's in force under these terms.
+spec fn State.covers(self, key: RunKey, terms: Terms, subject: Subject) -> Bool {
+  any number: Int {
+    @acceptances.row((key.0, key.1, number)) is some(it)
+      and it.subject == subject
+      and it.holds_under(terms)
+  }
+}
+
+// Whether these are the author's run and the tolerance that the study has.
+pub spec fn State.has_terms(self, name: Name, terms: Terms) -> Bool {
+  @studies.row(name) == Study { tolerance: terms.tolerance, author_run: terms.author_run }
+}
+
+pub spec fn State.covers_just(self, key: RunKey, terms: Terms, covered: Set<Subject>) -> Bool {
+  every subject: Subject { covered.has(subject) == @covers(key, terms, subject) }
+}
+
+// Whether one acceptance is now as given, and all else is as it was.
+spec fn State.has_only_put(self, before: State, at: (Name, Name, Int), it: Acceptance) -> Bool {
+  @acceptances.row(at) == it
+    and @acceptances.differs_only_at(before.acceptances, at)
+    and identical(self, State { ..before, acceptances: @acceptances })
+}
+
 // Returns what a rerun's acceptances cover under these terms.
 pub fn State.covered(self, key: RunKey, terms: Terms) -> Set<Subject> {
+  claim @covers_just(key, terms, result)
+
+  rows = @acceptances.all().under(key).to_list()
+  prove every row in rows {
+    (row.0.0, row.0.1) == key and @acceptances.row(row.0) == row.1
+  }
+
+  prove every number: Int {
+    if @acceptances.row((key.0, key.1, number)) is some(it) {
+      rows.has(((key.0, key.1, number), it))
+    }
+  }
+
   var covered = Set<Subject>()
-  for acceptance in @acceptances.all().under(key).values() {
-    if acceptance.is_in_force(terms) { covered.add(acceptance.subject) }
+  for done, (_, it) in rows {
+    invariant every subject in covered { @covers(key, terms, subject) }
+    invariant every row in rows[..done] {
+      covered.has(row.1.subject) or not row.1.holds_under(terms)
+    }
+
+    if it.is_in_force(terms) { covered.add(it.subject) }
   }
 
   covered
@@ -361,6 +408,12 @@ pub fn State.covered(self, key: RunKey, terms: Terms) -> Set<Subject> {
 
 // Returns its number.
 pub fn State.accept(edit self, key: RunKey, acceptance: Acceptance) -> Int {
+  claim if succeeds {
+    not (old self).covers(key, acceptance.terms, acceptance.subject)
+      and (old @acceptances).row((key.0, key.1, result)) is none
+      and @has_only_put(old self, (key.0, key.1, result), acceptance)
+  }
+
   if @covered(key, acceptance.terms).has(acceptance.subject) {
     fail Refusal(:exists, "an acceptance already covers that")
   }
@@ -374,7 +427,14 @@ pub fn State.accept(edit self, key: RunKey, acceptance: Acceptance) -> Int {
   count + 1
 }
 
-pub fn State.withdraw(edit self, key: RunKey, number: Size, editor: Str) {
+pub fn State.withdraw(edit self, key: RunKey, number: Size, editor: Text) {
+  claim if (old @acceptances).row((key.0, key.1, number)) is some(was) {
+    withdrawn = Acceptance { ..was, withdrawn_by: was.withdrawn_by else editor }
+    succeeds and @has_only_put(old self, (key.0, key.1, number), withdrawn)
+  } else {
+    fails
+  }
+
   acceptance = @acceptances.get((key.0, key.1, number))
     else fail Refusal(:missing, "there is no acceptance {number} of {key.1} in {key.0}")
   if acceptance.withdrawn_by is none {

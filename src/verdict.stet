@@ -39,6 +39,8 @@ spec fn is_surplus(runs: Comparison, at: Int) -> Bool {
 
 // The verdict before anything is accepted.
 pub fn of(runs: Comparison) -> Verdict {
+  claim result is not :accepted
+
   // A run that ended early never agrees in full, even if it says that it has finished.
   claim if result is :agrees { runs.author.is_ended and runs.rerun.is_ended }
   claim if result is :agrees and runs.author.steps.size > 0 {
@@ -121,17 +123,43 @@ pub fn of(runs: Comparison) -> Verdict {
   claim (result is :differs) == runs.pairs().any(pair => runs.pair_differs(pair))
 
   if runs.pairs().any(pair => runs.pair_differs(pair)) { return :differs }
-  is_whole = is_complete(runs)
-  prove if is_whole and are_in_step(runs.author.steps, runs.rerun.steps, runs.tolerance) {
-    runs.author.steps.size == runs.rerun.steps.size
-  }
-
-  if is_whole { :agrees } else { :incomplete }
+  if is_complete(runs) { :agrees } else { :incomplete }
 }
 
 // The verdict that editors are given.
 pub fn reviewed(review: Review) -> Verdict {
+  // Accepting never makes a rerun agree in full, and until it's done it changes nothing.
+  claim (result is :agrees) == (of(review.runs) is :agrees)
+  claim if review.covered.is_empty() or of(review.runs) is not :differs {
+    result == of(review.runs)
+  }
+
+  // A rerun that differed goes on differing for just as long as a difference is open.
+  claim (result is :differs)
+    == (of(review.runs) is :differs and any it in review.statuses { it is not :accepted })
+
+  // Both runs ended, and no figure has changed or gone missing without an editor's knowing.
+  claim if result is :accepted { review.runs.author.is_ended and review.runs.rerun.is_ended }
+  claim if result is :accepted {
+    every at, step in review.runs.author.steps {
+      if step.summary.printed is some(expected) {
+        review.runs.author_standings[at].partner is some(partner)
+          and review.runs.rerun.steps[partner].summary.printed is some(actual)
+          and (actual == expected or review.covered.has(:figure(at + 1)))
+      }
+    }
+  }
+
+  // Neither run stopped short, by the same signs as for a rerun that agrees.
+  claim if result is :accepted {
+    (any step in review.runs.author.steps { step.summary.printed is not none })
+      and (every at in 0..review.runs.author.steps.size { not is_lacking(review.runs, at) })
+      and every at in 0..review.runs.rerun.steps.size { not is_surplus(review.runs, at) }
+  }
+
   plain = of(review.runs)
+  prove if plain is :differs { review.statuses.size > 0 }
+  prove if plain is :differs and review.covered.is_empty() { review.statuses[0] is :uncovered }
   if plain is not :differs or review.first_open() is not none { return plain }
 
   if not review.open_figures().is_empty() {
@@ -146,8 +174,26 @@ pub fn reviewed(review: Review) -> Verdict {
 }
 
 fn is_complete(runs: Comparison) -> Bool {
+  claim if result {
+    runs.author.is_ended
+      and runs.rerun.is_ended
+      and (any step in runs.author.steps { step.summary.printed is not none })
+      and (every at in 0..runs.author.steps.size { not is_lacking(runs, at) })
+      and every at in 0..runs.rerun.steps.size { not is_surplus(runs, at) }
+  }
+
+  claim if are_in_step(runs.author.steps, runs.rerun.steps, runs.tolerance) {
+    is_whole = runs.author.steps.size == runs.rerun.steps.size
+    has_figure = any step in runs.author.steps { step.summary.printed is not none }
+    result == (is_whole and has_figure and runs.author.is_ended and runs.rerun.is_ended)
+  }
+
   both_ended = runs.author.is_ended and runs.rerun.is_ended
   is_all_checked = unchecked_steps(runs).is_empty() and steps_beyond(runs).is_empty()
+  prove if is_all_checked and are_in_step(runs.author.steps, runs.rerun.steps, runs.tolerance) {
+    runs.author.steps.size == runs.rerun.steps.size
+  }
+
   both_ended and is_all_checked and runs.author.has_figure()
 }
 
