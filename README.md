@@ -80,7 +80,11 @@ or `ERR code explanation` (src/refusal.stet lists the codes). A listing is `OK n
 | `TOLERANCE study absolute relative` | State another tolerance |
 | `AUTHOR study run` | Mark which run is the author's |
 | `STUDIES`, `RUNS study` | List the studies, or a study's runs with their verdicts |
-| `REPORT study run [n]` | Read a report. A long one says from which difference n to go on |
+| `REPORT study run [ALL] [n]` | Read a report, with the accepted differences too if it says `ALL`. A long one says from which difference n to go on |
+| `ACCEPT study run DIFFERENCE n reason` | Cover difference n, and every other whose heading has the same kind and step name, in any iteration |
+| `ACCEPT study run FIGURE n reason` | Cover the changed digits of the figure at the author's step n |
+| `WITHDRAW study run k` | Withdraw acceptance k. A repeat changes nothing |
+| `ACCEPTANCES study run` | List a rerun's acceptances, oldest first |
 
 A step has a name, and at least one of the fields from `rows` down.
 
@@ -102,6 +106,7 @@ A rerun **differs** if a step that both runs have has a different result or diff
 not, it's **incomplete** while either run hasn't ended, or if it left some of the author's results
 unchecked. It's also incomplete if the author's run has no figure at all, or lacks the rerun's last
 step or one of its figures, since that run may have stopped short. Otherwise it **agrees in full**.
+Editors can accept a rerun's differences, as below, and it's then **accepted with differences**.
 
 **The server can't know that an author's script gave up after a figure, if the rerun prints no
 further one.** The steps that only the rerun has are then taken for extra ones. So editors should
@@ -118,6 +123,55 @@ It can take 20 seconds if nearly all of each run is a chain of steps that the ot
 others. If both runs have 600 wide results, and 600 steps that each read them all in another order,
 it takes 80 seconds, and that grows with the square of the number. It's also slow if thousands of
 steps that only one run has miss thousands of the other's results by less than a double can show.
+
+## Accepting differences
+Once both runs have ended, an editor can record that a difference is harmless. For the rerun above:
+
+```bash
+talk <<'DONE'
+EDITOR example-editor-token
+ACCEPT wages linux DIFFERENCE 1 Two duplicates, which the author confirmed
+ACCEPT wages linux FIGURE 3 The paper will be corrected
+ACCEPTANCES wages linux
+REPORT wages linux
+DONE
+```
+
+```text
+OK eve
+OK 1: 0 accepted, 1 open
+OK 2: 1 accepted, 0 open
+OK 2
+1: lost rows at "clean", by "eve", in force: "Two duplicates, which the author confirmed"
+2: figure at step 3, by "eve", in force: "The paper will be corrected"
+OK 6
+Study wages: absolute 1e-12, relative 1e-6
+Rerun linux, against the author's run original
+Verdict: accepted with differences
+Steps: 3 paired, 0 only the author's, 1 only the rerun's
+Figures: 1 printed differently, 0 printed the same, 0 not produced
+Accepted: 1 of 1 difference, 1 of 1 changed figure
+OK
+```
+
+A difference is **accepted** if it's covered, and so is each figure that it reaches whose digits
+change. Otherwise it's **open**, and the rerun differs. A report leaves accepted differences out
+unless it's asked for `ALL`, and the others keep their numbers. A rerun whose differences are all
+accepted is still incomplete if a figure isn't produced, or for any of the reasons above.
+
+**Accepting a difference also accepts whatever follows from it, short of the figures.** A step whose
+inputs already differ is never an origin, so if it goes wrong too, it has no difference of its own.
+Accept a bootstrap's draws, and rows that are lost in pooling them are accepted as well. So are the
+other changes under a covered heading. Read the "Later" lines first, and check that the differences
+of that kind and name are all harmless. Only a changed figure needs an acceptance of its own.
+
+An acceptance covers only its own rerun, and only while it's **in force**: it isn't withdrawn, and
+the study has the author's run and the tolerance, by value, under which it was made. If either
+changes, it's **suspended** until both are back.
+
+A reason is the rest of the line, trimmed, and has 1 to 500 bytes. A rerun may have 1,000
+acceptances, counting withdrawn ones. They and their withdrawals are on disk before the reply.
+ACCEPT compares the runs, so it takes about as long as a report.
 
 ## Steps that share a name
 Take the steps of one name and iteration, and the names of the results that they write. If all of
@@ -167,7 +221,7 @@ the calls that return.
   beginning, with or without rounding noise.
 - Each input is traced to the latest earlier step that made a result of that name.
 
-**Verdicts**
+**Verdicts,** for a rerun with no acceptance in force
 - A rerun differs if two partners' results don't match, or if one read an input that matches none of
   the other's. It doesn't differ if all partners *list their inputs alike*, and those and their
   results match. Two lists are alike if they have the same names, or the results of partners, in the
@@ -188,11 +242,30 @@ the calls that return.
 - An origin that only one run has never matches the result that it's set against. If an input was
   followed back to it, that's checked on every call. The way back is only tested, beside a plain model:
   which inputs it takes, where it stops, and that it looks for what the other partner read.
-- If a rerun differs, the first page of its report has a difference. Partners whose results differ
-  are always origins if they list their inputs alike and those match. That no other beginning is left
-  out, and that a harmless extra step isn't named, is only tested.
+- If a rerun differs, the first page of its report has its first open difference, or with `ALL` its
+  first of any. Partners whose results differ are always origins if they list their inputs alike and
+  those match. That no other beginning is left out, and that a harmless extra step isn't named, is
+  only tested.
 - A difference reaches exactly the author's figures to which a chain of inputs leads from it, through
   either run. A figure's digits count as unchanged exactly when its partner printed the same.
+
+**Acceptances**
+- A report or a line of RUNS goes by just that rerun's acceptances that aren't withdrawn, and that
+  were made for the author's run and the tolerance, by value, that it's compared under.
+- An acceptance is saved only if both runs have ended and it isn't covered already. It has its editor's
+  name, and the author's run and the tolerance of the comparison in which its number was looked up.
+  That it's of the difference or the figure with that number, and the reply's counts, are only tested.
+- A difference is accepted exactly when it's covered, and so is each changed figure that it reaches.
+  Telling a difference's kind and its step's name, by which it's covered, is only tested.
+- Accepting never makes a rerun agree in full, and changes no verdict but "differs". That one stays
+  for just as long as a difference is open.
+- A rerun is accepted with differences only if both runs ended, the author's run has a figure, and
+  each of its figures is printed the same or has its own acceptance in force. That no changed figure
+  was passed over is checked on every call. The same steps need partners as for agreeing in full.
+  That a rerun does get this verdict when it's due, and isn't called incomplete, is only tested.
+- No command removes an acceptance, or changes one except to withdraw it, once. That's also checked at
+  each write. Accepting or withdrawing changes nothing else, and a runner's command neither changes
+  acceptances nor gets a reply that depends on them.
 
 **Saved runs**
 - Each comparison gets the author's run and the rerun, each in its own place, with their saved steps
@@ -215,6 +288,6 @@ the calls that return.
 ## What's only tested
 Besides what's named above, that's reading a line into a command and a step, reading the lists of
 tokens, the quotas, the wording, quoting and paging of reports, the "Earlier" and "Later" lines, and
-that confirmed steps survive a crash. src/main.tests runs the whole server beside a plain model,
-through power failures, and has callers act at the same time. The scripts in test/ run the built
-server on a real analysis and on the largest runs.
+that confirmed steps, acceptances and withdrawals survive a crash. src/main.tests runs the whole
+server beside plain models, through power failures, and has callers act at the same time. The scripts
+in test/ run the built server on a real analysis and on the largest runs.

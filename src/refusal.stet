@@ -8,8 +8,8 @@ pub table Code | closes_connection: Bool {
   down         | true  // The server couldn't do it just now. A write may still have been saved.
   conflict     | true  // The run was saved with other contents, so nothing more should be added to it.
   bad          | false  // An argument is missing, malformed or out of range.
-  missing      | false  // There is no such study, run or input.
-  exists       | false  // The name is taken.
+  missing      | false  // There is no such study, run, input, difference, changed figure or acceptance.
+  exists       | false  // The name is taken, or an acceptance already covers that.
   order        | false  // The command is out of order.
   full         | false  // A quota is used up.
 }

@@ -90,7 +90,7 @@ pub fn Review.subject(self, target: Target) -> Subject? {
 fn statuses_of(runs: Comparison, covered: Set<Subject>, beginnings: [Beginning]) -> List<Status> {
   claim are_statuses(runs, covered, beginnings, result)
 
-  // Telling the kinds of the largest runs' differences takes seconds.
+  // Most reruns have no acceptance, and telling a difference's kind compares its results again.
   if covered.is_empty() { return List.filled(beginnings.size, Status.uncovered) }
 
   held = lineage.leading_to(runs, uncovered_figures(runs, covered))

@@ -12,11 +12,12 @@ MAX_ACCEPTANCES = 1_000
 
 
 def drawn_run(is_rerun):
-    """Every draw differs, and reaches each of a long chain of figures. The last of those changes."""
+    """Every draw differs, and reaches each of a long chain of figures, whose last changes."""
     same = {f"column{i}.mean": "1.0" for i in range(27)}
     steps = [dict(name="draw", iteration=str(n), output=f"b{n}",
                   decimals=same | dict(last=n + is_rerun)) for n in range(DRAWS)]
-    steps += [dict(name="pool", inputs=[f"b{n}" for n in range(DRAWS)], output="x", rows=1 + is_rerun)]
+    draws = [step["output"] for step in steps]
+    steps += [dict(name="pool", inputs=draws, output="x", rows=1 + is_rerun)]
     figure = dict(name="figure", inputs=["x"], output="x", rows=1 + is_rerun, printed="1")
     steps += [figure | dict(iteration=str(n)) for n in range(MAX_STEPS - DRAWS - 2)]
     return steps + [figure | dict(printed=str(1 + is_rerun))]
