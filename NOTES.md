@@ -1,16 +1,18 @@
 # Notes
 
 ## Open questions
-- **Is a figure that only the rerun prints "beyond the author's run" if its step has a partner?**
-  Taken as no, as before. It's a difference, "reported by one run only", and once that's accepted the
-  rerun can be accepted with differences. The other way round, it's incomplete.
+- **Can a rerun agree in full if it or the author's run was closed?** Taken as no. The ticket for
+  CLOSE treats a closed run like any that has ended, but its script never said that it had finished,
+  so rule 3 and SPEC.md forbid that verdict. Even if every step matches, the rerun is incomplete.
+  Nothing forbids "accepted with differences", so a closed rerun that differs can get that, while one
+  that doesn't differ stays incomplete.
 
 ## What must always hold
 1. Row counts and text match only if they are exactly the same. Decimals match only if they are
    within the stated tolerance.
 2. A step whose inputs already differ is never named as the origin.
 3. A run that ended early is never reported as agreeing in full, whether it's the rerun or the
-   author's run. README.md gives the one case that the server can't see.
+   author's run. A closed run ended early. README.md gives the one case that the server can't see.
 4. A rerun that changes or leaves out a published figure is never reported as agreeing in full.
 5. When a rerun differs, the report says where an open difference began.
 6. A step that the server has confirmed is never lost or changed.
@@ -21,11 +23,14 @@
 9. No step has two partners.
 10. If the author's run has no published figure, no rerun agrees in full.
 11. An acceptance covers only the rerun, the author's run and the tolerance that it was made for.
-12. A rerun is accepted with differences only if both runs ended, and each of the author's figures is
-    printed the same or has its own acceptance in force.
+12. A rerun is accepted with differences only if both runs ended, by END or CLOSE, and each of the
+    author's figures is printed the same or has its own acceptance in force.
 13. Accepting never makes a rerun agree in full.
 14. An acceptance or a withdrawal that the server has confirmed is never lost. An acceptance changes
     only by being withdrawn, once.
+15. Once CLOSE has replied `OK n`, the run has those n steps for good, even if its script was sending
+    at that moment.
+16. Closing changes no other run, and no acceptance.
 
 ## Other rules
 - Inputs that hold only rounding noise don't "already differ". A step that magnifies noise past the
@@ -69,8 +74,14 @@
 - The rerun's figures that have no partner, and its steps after the last that has one, are "beyond
   the author's run". The report counts them, and names the first. Even a harmless one makes a rerun
   that doesn't differ incomplete.
-- If the verdict is incomplete and the author's run has ended with no figure, the line after the
-  verdict says "The author's run has no published figure, so it may have stopped short".
+- A figure that only the rerun prints isn't beyond the author's run if its step has a partner. It's a
+  difference, "reported by one run only", and once that's accepted the rerun can be accepted with
+  differences. The other way round, it's incomplete.
+- If the verdict is incomplete and the author's run has ended or been closed with no figure, the line
+  after the verdict says "The author's run has no published figure, so it may have stopped short".
+- RUNS says `closed by` and the name of the first editor to close the run. A report says that a run
+  "was closed after" so many steps, where it would say "ended early or is still going".
+- On a closed run, a step that isn't saved and an END are `conflict`, whatever their numbers.
 - A difference reaches every figure that's computed from it, even through steps that match.
 - A summary that only one of two partners reports is a difference.
 - If row counts differ, the digests aren't reported too. If `members` differs, `order` isn't. So
