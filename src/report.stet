@@ -8,6 +8,7 @@ import ./lineage
 import ./origins { Beginning }
 import ./quoting { quote }
 import ./review { Review }
+import ./run { Run }
 import ./verdict
 
 // A page has whole differences, and ends with the one that reaches any of these.
@@ -91,12 +92,12 @@ fn overview(review: Review) -> List<Text> {
   only_rerun = runs.rerun.steps.size - pairs.size
   outcome = verdict.reviewed(review)
   var lines: List<Text> = ["Verdict: {outcome.title}"]
-  if outcome is :incomplete and runs.author.is_ended and not runs.author.has_figure() {
+  if outcome is :incomplete and runs.author.is_ended() and not runs.author.has_figure() {
     lines.push("The author's run has no published figure, so it may have stopped short")
   }
 
-  lines += unfinished("The author's run", runs.author.is_ended, runs.author.steps.size)
-  lines += unfinished("The rerun", runs.rerun.is_ended, runs.rerun.steps.size)
+  lines += unfinished("The author's run", runs.author)
+  lines += unfinished("The rerun", runs.rerun)
   lines.push(
     "Steps: {pairs.size} paired, {only_author} only the author's, {only_rerun} only the rerun's"
   )
@@ -138,9 +139,13 @@ fn accepted_line(review: Review) -> Text {
     + "{covered.with_commas()} of {changed.with_noun("changed figure", "changed figures")}"
 }
 
-fn unfinished(whose: Str, is_ended: Bool, step_count: Size) -> List<Text> {
-  if is_ended { return [] }
-  ["{whose} ended early or is still going, after {step_count.with_noun("step", "steps")}"]
+fn unfinished(whose: Str, run: Run) -> List<Text> {
+  steps = run.steps.size.with_noun("step", "steps")
+  match run.ending {
+    :open => ["{whose} ended early or is still going, after {steps}"]
+    :closed => ["{whose} was closed after {steps}"]
+    :finished => []
+  }
 }
 
 // ## Figures

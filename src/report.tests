@@ -67,6 +67,17 @@ test "an author's run that was cut off says so, and each of its figures is count
     """
 }
 
+test "each run that was closed says so" {
+  expect report("t1 printed=1†", "†") == """
+    Verdict: incomplete
+    The author's run was closed after 1 step
+    The rerun was closed after 0 steps
+    Steps: 0 paired, 1 only the author's, 0 only the rerun's
+    Not rerun: 1 step, first step 1 "t1"
+    Figures: 0 printed differently, 0 printed the same, 1 not produced
+    """
+}
+
 test "an author's run that stopped short leaves the rerun's figure unchecked" {
   author = "load rows=100 printed=100"
   expect report(author, "{author}; fit(load) mean=1; t1(fit) printed=1.0") == """
@@ -218,7 +229,8 @@ test "any two runs have a report, with a difference if they differ" (sample: sam
 test "an incomplete report, and no other, says so if the author's run ended with no figure" (
   sample: samples.Sample,
 ) {
-  (author, rerun) = (sample.script(:author) + each("", "…"), sample.script(:rerun) + each("", "…"))
+  author = sample.script(:author) + each("", "…", "†")
+  rerun = sample.script(:rerun) + each("", "…", "†")
   lines = plain_page(compare(author, rerun), 1)
   has_figure = author.contains("printed=")
   if not has_figure { expect lines[0] != "Verdict: agrees in full" }

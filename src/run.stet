@@ -14,10 +14,15 @@ pub fn Links.basis(self) -> Size? {
   @sources.first_where(it => it == @replaces) else @sources.first()
 }
 
+pub type Ending =
+  | open      // The script is still going, or has died.
+  | finished  // The script said that it had finished.
+  | closed    // An editor ended the run, so its script may have had more to do.
+
 pub type Run {
   pub readonly steps: List<Step>,
   pub readonly links: List<Links>,  // For each step.
-  pub readonly is_ended: Bool,
+  pub readonly ending: Ending,
 }
   claim @links.size == @steps.size
   claim every at, links in @links { are_sources(@steps, at, links.sources) }
@@ -53,14 +58,16 @@ spec fn are_readers(links: [Links]) -> Bool {
   }
 }
 
+pub fn Run.is_ended(self) -> Bool { @ending is not :open }
+
 pub fn Run.has_figure(self) -> Bool {
   claim result == any step in @steps { step.summary.printed is not none }
 
   @steps.any(step => step.is_figure())
 }
 
-pub fn Run.new(take steps: List<Step>, is_ended: Bool) -> Run {
-  claim identical(result.steps, old steps) and result.is_ended == is_ended
+pub fn Run.new(take steps: List<Step>, ending: Ending) -> Run {
+  claim identical(result.steps, old steps) and result.ending == ending
 
   var latest = Map<Label, Size>(), links = List<Links>()
   for at, step in steps {
@@ -89,5 +96,5 @@ pub fn Run.new(take steps: List<Step>, is_ended: Bool) -> Run {
     latest[step.output] = at
   }
 
-  Run { steps, links, is_ended }
+  Run { steps, links, ending }
 }

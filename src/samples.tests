@@ -4,19 +4,28 @@ import ./comparison { Comparison, Side }
 import ./number { Number, Tolerance }
 import ./origins
 import ./review { Subject }
-import ./run { Run }
+import ./run { Ending, Run }
 import ./state { Name }
 import ./step { Step }
 import ./summary { Label, Summary }
 
 // A step is written as "name(input,input)>output field=value …", and ";" separates steps. The
-// fields are rows, order, mean, printed and turn. A script that ends in "…" was cut off.
+// fields are rows, order, mean, printed and turn. A script that ends in "…" was cut off, and one
+// that ends in "†" was then closed.
 pub fn run_of(script: Str) -> Frozen<Run> {
-  lines = script.trim_suffix("…").split(';').filter(line => not line.is_blank())
-  Frozen.of(Run(lines.map(line => step_of(line)), not script.ends_with("…")))
+  lines = script.trim_suffix("…").trim_suffix("†").split(';').filter(line => not line.is_blank())
+  ending: Ending = if script.ends_with("…") {
+    :open
+  } else if script.ends_with("†") {
+    :closed
+  } else {
+    :finished
+  }
+
+  Frozen.of(Run(lines.map(line => step_of(line)), ending))
 }
 
-pub fn ended(take steps: List<Step>) -> Frozen<Run> { Frozen.of(Run(steps, true)) }
+pub fn ended(take steps: List<Step>) -> Frozen<Run> { Frozen.of(Run(steps, :finished)) }
 
 fn step_of(line: Str) -> Step {
   words = line.words().list()

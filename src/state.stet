@@ -7,7 +7,7 @@ import ./number { Tolerance }
 import ./quoting { quote }
 import ./refusal { Refusal }
 import ./review { Subject }
-import ./run { Run }
+import ./run { Ending, Run }
 import ./step { Step }
 import ./summary { Label }
 
@@ -34,6 +34,10 @@ pub data RunHeader {
   step_count: Size = 0,
   size: Size = 0,          // The total size of its steps as they were sent, in bytes.
   is_ended: Bool = false,  // Whether the script said that it had finished.
+}
+
+pub fn RunHeader.ending(self) -> Ending {
+  if @is_ended { :finished } else { :open }
 }
 
 data Output {}
@@ -200,7 +204,7 @@ pub fn State.runs_of(self, study: Name) -> List<(Name, RunHeader)> {
 // Whether `run` has the steps that are saved under `key`, in order, and that run's ending.
 spec fn State.has_run(self, key: RunKey, run: Run) -> Bool {
   @runs.row(key) is some(header)
-    and run.is_ended == header.is_ended
+    and run.ending == header.ending()
     and run.steps.size == header.step_count
     and every at, step in run.steps { identical(@steps.row((key.0, key.1, at + 1)), some(step)) }
 }
@@ -230,7 +234,7 @@ pub fn State.run(self, key: RunKey) -> Frozen<Run> {
     steps.push(@steps.get((key.0, key.1, number)) else panic("a run has each step that it counts"))
   }
 
-  Frozen.of(Run(steps, header.is_ended))
+  Frozen.of(Run(steps, header.ending()))
 }
 
 fn State.own_header(self, runner: Runner, key: RunKey) -> RunHeader {

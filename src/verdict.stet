@@ -6,13 +6,13 @@ import ./review { Review }
 import ./ties { are_tied }
 
 pub table Verdict | title: Str {
-  // Both runs ended, and all of the author's results were reproduced.
+  // Both scripts finished, and all of the author's results were reproduced.
   agrees          | "agrees in full"
   // Everything was compared, and editors have accepted each difference.
   accepted        | "accepted with differences"
   // Some partners differ, in their results or their inputs, and that isn't accepted.
   differs         | "differs"
-  // No difference is open so far, but not everything could be compared.
+  // No difference is open so far, but there may be more than could be compared.
   incomplete      | "incomplete"
 }
 
@@ -41,8 +41,12 @@ spec fn is_surplus(runs: Comparison, at: Int) -> Bool {
 pub fn of(runs: Comparison) -> Verdict {
   claim result is not :accepted
 
-  // A run that ended early never agrees in full, even if it says that it has finished.
-  claim if result is :agrees { runs.author.is_ended and runs.rerun.is_ended }
+  // A run that ended early never agrees in full, even if it was closed or says that it has
+  // finished.
+  claim if result is :agrees {
+    runs.author.ending is :finished and runs.rerun.ending is :finished
+  }
+
   claim if result is :agrees and runs.author.steps.size > 0 {
     is_reproduced(runs, runs.author.steps.size - 1)
   }
@@ -99,15 +103,13 @@ pub fn of(runs: Comparison) -> Verdict {
   }
 
   // A copy of a finished run that has a figure agrees in full, even with rounding noise. If there's
-  // no figure, or either run is just the beginning of the other, or hasn't ended, it's incomplete.
+  // no figure, or either run is just the beginning of the other, or isn't finished, it's
+  // incomplete.
   claim if are_in_step(runs.author.steps, runs.rerun.steps, runs.tolerance) {
     is_whole = runs.author.steps.size == runs.rerun.steps.size
     has_figure = any step in runs.author.steps { step.summary.printed is not none }
-    if is_whole and has_figure and runs.author.is_ended and runs.rerun.is_ended {
-      result is :agrees
-    } else {
-      result is :incomplete
-    }
+    are_finished = runs.author.ending is :finished and runs.rerun.ending is :finished
+    if is_whole and has_figure and are_finished { result is :agrees } else { result is :incomplete }
   }
 
   // Steps that their outputs tie together are always compared, in whatever order they ran.
@@ -123,7 +125,10 @@ pub fn of(runs: Comparison) -> Verdict {
   claim (result is :differs) == runs.pairs().any(pair => runs.pair_differs(pair))
 
   if runs.pairs().any(pair => runs.pair_differs(pair)) { return :differs }
-  if is_complete(runs) { :agrees } else { :incomplete }
+
+  // A closed run ended early, however many steps it has.
+  was_closed = runs.author.ending is :closed or runs.rerun.ending is :closed
+  if is_complete(runs) and not was_closed { :agrees } else { :incomplete }
 }
 
 // The verdict that editors are given.
@@ -139,7 +144,10 @@ pub fn reviewed(review: Review) -> Verdict {
     == (of(review.runs) is :differs and any it in review.statuses { it is not :accepted })
 
   // Both runs ended, and no figure has changed or gone missing without an editor's knowing.
-  claim if result is :accepted { review.runs.author.is_ended and review.runs.rerun.is_ended }
+  claim if result is :accepted {
+    review.runs.author.is_ended() and review.runs.rerun.is_ended()
+  }
+
   claim if result is :accepted {
     every at, step in review.runs.author.steps {
       if step.summary.printed is some(expected) {
@@ -175,8 +183,8 @@ pub fn reviewed(review: Review) -> Verdict {
 
 fn is_complete(runs: Comparison) -> Bool {
   claim if result {
-    runs.author.is_ended
-      and runs.rerun.is_ended
+    runs.author.is_ended()
+      and runs.rerun.is_ended()
       and (any step in runs.author.steps { step.summary.printed is not none })
       and (every at in 0..runs.author.steps.size { not is_lacking(runs, at) })
       and every at in 0..runs.rerun.steps.size { not is_surplus(runs, at) }
@@ -185,10 +193,10 @@ fn is_complete(runs: Comparison) -> Bool {
   claim if are_in_step(runs.author.steps, runs.rerun.steps, runs.tolerance) {
     is_whole = runs.author.steps.size == runs.rerun.steps.size
     has_figure = any step in runs.author.steps { step.summary.printed is not none }
-    result == (is_whole and has_figure and runs.author.is_ended and runs.rerun.is_ended)
+    result == (is_whole and has_figure and runs.author.is_ended() and runs.rerun.is_ended())
   }
 
-  both_ended = runs.author.is_ended and runs.rerun.is_ended
+  both_ended = runs.author.is_ended() and runs.rerun.is_ended()
   is_all_checked = unchecked_steps(runs).is_empty() and steps_beyond(runs).is_empty()
   prove if is_all_checked and are_in_step(runs.author.steps, runs.rerun.steps, runs.tolerance) {
     runs.author.steps.size == runs.rerun.steps.size

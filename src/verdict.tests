@@ -31,6 +31,12 @@ test "a run that was cut off can already differ" {
   expect verdict(study, "load mean=7…") == :differs
 }
 
+test "if either run was closed, even after its last step, they don't agree" {
+  (author, rerun) = each(("", "†"), ("†", ""), ("†", "†"))
+  expect verdict("{study}{author}", "{study}{rerun}") == :incomplete
+  expect verdict("{study}{author}", "load mean=7{rerun}") == :differs
+}
+
 test "a run that says it has finished doesn't agree if it stopped short" {
   expect verdict(study, "load mean=1; fit(load) mean=2") == :incomplete
   expect verdict(after_figure("x turn=a rows=1; x turn=b rows=2"), after_figure("x turn=b rows=2"))
@@ -167,6 +173,19 @@ test "whatever makes a rerun incomplete still does once its differences are acce
   )
   expect verdict_with(author, rerun, []) == :differs
   expect verdict_with(author, rerun, [drawn]) == :incomplete
+}
+
+test "closing a run takes away agreeing in full, and no other verdict that END would give" (
+  sample: Sample,
+  skipped: List<Few>,
+) {
+  (author, rerun) = (after_figure(sample.script(:author)), after_figure(sample.script(:rerun)))
+  covered = samples.all_but(compare(author, rerun), skipped).keys()
+  if_finished = verdict_with(author, rerun, covered)
+
+  endings = each(("", "†"), ("†", ""), ("†", "†"))
+  expect verdict_with(author + endings.0, rerun + endings.1, covered)
+    == if if_finished is :agrees { :incomplete } else { if_finished }
 }
 
 test "a figure whose partner prints nothing is never accepted" {
