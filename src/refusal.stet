@@ -6,7 +6,7 @@ pub table Code | closes_connection: Bool {
   unknown      | true  // The line isn't a command.
   denied       | true  // The caller hasn't signed in, or may not do this.
   down         | true  // The server couldn't do it just now. A write may still have been saved.
-  conflict     | true  // The run was saved with other contents, so nothing more should be added to it.
+  conflict     | true  // The run has other contents or has ended, so nothing more should be sent to it.
   bad          | false  // An argument is missing, malformed or out of range.
   missing      | false  // There is no such study, run, input, difference, changed figure or acceptance.
   exists       | false  // The name is taken, or an acceptance already covers that.

@@ -32,12 +32,14 @@ pub type RunKey = (Name, Name)  // The study's name, and the run's.
 pub data RunHeader {
   sender: Text,
   step_count: Size = 0,
-  size: Size = 0,          // The total size of its steps as they were sent, in bytes.
-  is_ended: Bool = false,  // Whether the script said that it had finished.
+  size: Size = 0,           // The total size of its steps as they were sent, in bytes.
+  is_ended: Bool = false,   // Whether the script said that it had finished, or the run was closed.
+  closed_by: Text? = none,  // The editor who ended it, if its script didn't.
 }
 
 pub fn RunHeader.ending(self) -> Ending {
-  if @is_ended { :finished } else { :open }
+  if not @is_ended { return :open }
+  if @closed_by is none { :finished } else { :closed }
 }
 
 data Output {}
@@ -243,6 +245,12 @@ fn State.own_header(self, runner: Runner, key: RunKey) -> RunHeader {
   header
 }
 
+fn RunHeader.refuse_if_closed(self) {
+  if @ending() is :closed {
+    fail Refusal(:conflict, "an editor closed the run at step {@step_count}")
+  }
+}
+
 // Begins a run, or returns to it. Returns how many of its steps are saved.
 pub fn State.open_run(edit self, runner: Runner, key: RunKey) -> Size {
   if @runs.has(key) { return @own_header(runner, key).step_count }
@@ -294,6 +302,7 @@ pub fn State.add_step(
     return
   }
 
+  header.refuse_if_closed()
   if header.is_ended {
     fail Refusal(:conflict, "the run ended at step {header.step_count}")
   }
@@ -332,9 +341,11 @@ pub fn State.end_run(edit self, runner: Runner, key: RunKey, step_count: Size) {
   claim succeeds
     == ((old @runs).row(key) is some(header)
       and header.sender == runner.name
+      and header.ending() is not :closed
       and 1 <= step_count == header.step_count)
 
   header = @own_header(runner, key)
+  header.refuse_if_closed()
   if step_count != header.step_count {
     fail Refusal(:order, "{header.step_count} steps are saved, and not {step_count}")
   }
@@ -342,6 +353,16 @@ pub fn State.end_run(edit self, runner: Runner, key: RunKey, step_count: Size) {
   // Every rerun would agree with it.
   if step_count == 0 { fail Refusal(:order, "a run needs a step before it can end") }
   if not header.is_ended { @runs.put(key, RunHeader { ..header, is_ended: true }) }
+}
+
+// Ends a run at the steps that are saved, unless it has already ended. Returns how many there are.
+pub fn State.close_run(edit self, key: RunKey, editor: Text) -> Size {
+  header = @header(key)
+  if not header.is_ended {
+    @runs.put(key, RunHeader { ..header, is_ended: true, closed_by: editor })
+  }
+
+  header.step_count
 }
 
 // ## Acceptances

@@ -33,6 +33,11 @@ test "a run that has ended can't be reopened" {
   expect not is_allowed(state => state.runs.put(key, RunHeader { sender: "ann", step_count: 1 }))
 }
 
+test "a run that has ended can't become a closed one" {
+  closed = RunHeader { sender: "ann", step_count: 1, is_ended: true, closed_by: "eve" }
+  expect not is_allowed(state => state.runs.put(key, closed))
+}
+
 test "an open run can grow, but can't shrink, change hands or be removed" {
   expect is_allowed(state => state.runs.put(open_key, RunHeader { sender: "ann", step_count: 3 }))
   header =
@@ -51,6 +56,23 @@ test "an acceptance can be withdrawn once, but not changed, restored or removed"
   )
   expect not is_allowed(state => state.acceptances.put(("wages", "linux", number), changed))
   expect not is_allowed(state => state.acceptances.remove(("wages", "linux", number)))
+}
+
+// ## Closing
+
+test "a run is closed once, and only if it hasn't ended" {
+  var state = State {}
+  (finished, open) =
+    (RunHeader { sender: "ann", step_count: 1, is_ended: true }, RunHeader { sender: "bo" })
+  state.runs.put(key, finished)
+  state.runs.put(open_key, open)
+  expect state.close_run(key, "eve") == 1
+  expect state.header(key) == finished and state.header(open_key) == open
+
+  for editor in ["eve", "max"] { expect state.close_run(open_key, editor) == 0 }
+  expect state.header(open_key) == RunHeader { ..open, is_ended: true, closed_by: "eve" }
+  expect state.run(open_key).ending is :closed
+  expect state.close_run(("wages", "mac"), "eve") fails Refusal { code: :missing, .. }
 }
 
 // ## Acceptances
