@@ -11,7 +11,7 @@ import ./quoting { quote }
 import ./refusal { Refusal }
 import ./report { Scope }
 import ./review { Review, Target }
-import ./state { database, Name, RunKey, State, Study }
+import ./state { database, Name, RunHeader, RunKey, State, Study }
 
 // Each comparison holds two whole runs in memory.
 const max_comparisons_at_once = 2
@@ -30,6 +30,7 @@ pub fn run(editor: Editor, command: EditorCommand) -> Text {
     :add_study(study, tolerance) => change(state => state.add_study(study, tolerance))
     :set_tolerance(study, tolerance) => change(state => state.set_tolerance(study, tolerance))
     :set_author(key) => change(state => state.set_author(key))
+    :close_run(key) => "OK {save(state => state.close_run(key, editor.name))}"
     :list_studies =>
       protocol.listing(database.state().all_studies().map(((name, it)) => study_line(name, it)))
     :list_runs(study) => protocol.listing(run_lines(database.state(), study))
@@ -65,11 +66,15 @@ fn run_lines(snapshot: Frozen<State>, study: Name) -> List<Text> {
     }
 
     steps = header.step_count.with_noun("step", "steps")
-    progress = if header.is_ended { "ended" } else { "not ended" }
-    lines.push("{run} (from {quote(header.sender)}, {steps}, {progress}): {outcome}")
+    lines.push("{run} (from {quote(header.sender)}, {steps}, {progress(header)}): {outcome}")
   }
 
   lines
+}
+
+fn progress(header: RunHeader) -> Text {
+  if header.closed_by is some(editor) { return "closed by {quote(editor)}" }
+  if header.is_ended { "ended" } else { "not ended" }
 }
 
 fn report_lines(

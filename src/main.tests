@@ -437,11 +437,11 @@ fn send_to_s(run: Str, steps: [Text], ends: Bool = true) {
 }
 
 // The study "s" has the author's run "a", and the editors are signed in as "eve" and "max".
-fn with_s(author: [Text], scenario: fn()) {
+fn with_s(author: [Text], ends: Bool = true, scenario: fn()) {
   with_server(() => {
     for name in ["eve", "max"] { sign_in_editor(name, name) }
     expect send("eve", "STUDY s 0.01 0") == "OK"
-    send_to_s("a", author)
+    send_to_s("a", author, ends)
     expect send("eve", "AUTHOR s a") == "OK"
     scenario()
   })
@@ -463,11 +463,15 @@ fn headings(report: [Text]) -> List<Text> {
   report.filter(line => line.starts_with("Difference") or line.starts_with("More"))
 }
 
+// Returns a run's line in RUNS.
+fn line_of(run: Str) -> Text {
+  listed = send("eve", "RUNS s")
+  Text(listed.lines().first_where(it => it.starts_with("{run} (")) else panic("it's listed"))
+}
+
 // Returns what RUNS says of a run, after its name and its progress.
 fn outcome_of(run: Str) -> Text {
-  listed = send("eve", "RUNS s")
-  line = listed.lines().first_where(it => it.starts_with("{run} (")) else panic("it's listed")
-  Text(line.cut_text("): ").1 else panic("it has an outcome"))
+  Text(line_of(run).cut_text("): ").1 else panic("it has an outcome"))
 }
 
 const held_open = "  Open until its changed figures are accepted"
@@ -718,6 +722,153 @@ test "whatever fails, a confirmed acceptance or withdrawal is kept" {
     found = send("after", "ACCEPTANCES s r")
     expect found == "OK 1\n1: beyond tolerance at \"draw\", by \"eve\", {standing}: \"x\""
       or (found == before and not reply.starts_with("OK"))
+  })
+}
+
+// ## Closing a run
+
+const five_steps: List<Text> = [
+  `{"name":"load","rows":100}`,
+  `{"name":"clean","inputs":["load"],"rows":90}`,
+  `{"name":"T1","inputs":["clean"],"printed":"90"}`,
+  `{"name":"fit","inputs":["clean"],"decimals":{"b":1.5}}`,
+  `{"name":"T2","inputs":["fit"],"printed":"1.5"}`,
+]
+
+// The author's run has the five steps, and the rerun "r" has sent these and no END.
+fn with_open_rerun(steps: [Text], scenario: fn()) {
+  with_s(five_steps, () => {
+    send_to_s("r", steps, ends: false)
+    scenario()
+  })
+}
+
+const closed_after_three = `r (from "ann", 3 steps, closed by "eve"): incomplete`
+
+test "a run is closed at its saved steps by the first editor, even after the server is killed" {
+  with_open_rerun(five_steps[..3], () => {
+    expect send("eve", "CLOSE s r") == "OK 3"
+    for is_restarted in [false, true] {
+      if is_restarted {
+        kill()
+        start([])
+        for name in ["eve", "max"] {
+          close(name)
+          sign_in_editor(name, name)
+        }
+      }
+
+      expect line_of("r") == closed_after_three
+      expect report_of("r").join("\n") == """
+        Verdict: incomplete
+        The rerun was closed after 3 steps
+        Steps: 3 paired, 2 only the author's, 0 only the rerun's
+        Not rerun: 2 steps, first step 4 "fit"
+        Figures: 0 printed differently, 1 printed the same, 1 not produced
+        """
+      expect send("max", "CLOSE s r") == "OK 3" and line_of("r") == closed_after_three
+    }
+  })
+}
+
+test "a closed run's script may send a saved step again, but no new one and no END" {
+  with_open_rerun(five_steps[..3], () => {
+    refusal = "ERR conflict an editor closed the run at step 3"
+    expect send("eve", "CLOSE s r") == "OK 3"
+    expect send("r", "STEP 3 {five_steps[2]}") == "OK 3"
+    expect last_reply("r", "STEP {each(4, 5, 0)} {five_steps[3]}") == refusal
+
+    sign_in_runner("again", "ann")
+    expect send("again", "RUN s r") == "OK 3"
+    expect last_reply("again", "END {each(3, 5, 0)}") == refusal
+    expect line_of("r") == closed_after_three
+  })
+}
+
+test "a closed run's differences can be accepted" {
+  with_open_rerun([five_steps[0], five_steps[1].replace("90", "88")], () => {
+    accept = "ACCEPT s r DIFFERENCE 1 Two duplicates"
+    expect code_for(accept) == "ERR order"
+    expect send("eve", "CLOSE s r") == "OK 2"
+    expect line_of("r")
+      == `r (from "ann", 2 steps, closed by "eve"): differs, first by lost rows at step 2 "clean"`
+    expect send("eve", accept) == "OK 1: 1 accepted, 0 open"
+    report = report_of("r")
+    expect report[0] == "Verdict: incomplete"
+    expect report.has(`Not rerun: 3 steps, first step 3 "T1"`)
+  })
+}
+
+test "a run that has ended is left as it is" {
+  with_open_rerun(five_steps, () => {
+    expect send("r", "END 5") == "OK"
+    expect send("eve", "CLOSE s r") == "OK 5"
+    expect line_of("r") == `r (from "ann", 5 steps, ended): agrees in full`
+    expect send("r", "END 5") == "OK"
+  })
+}
+
+test "the author's run can be closed" {
+  with_s(five_steps[..3], ends: false, () => {
+    send_to_s("r", five_steps)
+    expect send("eve", "CLOSE s a") == "OK 3"
+    expect line_of("a") == `a (from "ann", 3 steps, closed by "eve"): the author's run`
+    report = report_of("r")
+    expect report[..2] == ["Verdict: incomplete", "The author's run was closed after 3 steps"]
+    expect report.has(`Beyond the author's run: 2 steps, first the rerun's step 4 "fit"`)
+  })
+}
+
+test "CLOSE needs an editor and a run, which may have no steps" {
+  with_s(five_steps, () => {
+    sign_in_runner("r", "ann")
+    expect send("r", "RUN s r") == "OK 0"
+    for request in ["CLOSE s nope", "CLOSE nope r"] { expect code_for(request) == "ERR missing" }
+    expect send("eve", "CLOSE s") == "ERR bad write CLOSE study run"
+    expect last_reply("r", "CLOSE s r") == "ERR denied only an editor may do that"
+    expect send("eve", "CLOSE s r") == "OK 0"
+    expect line_of("r") == `r (from "ann", 0 steps, closed by "eve"): incomplete`
+
+    // Nor does anything agree with it.
+    expect send("eve", "AUTHOR s r") == "OK" and outcome_of("a") == "incomplete"
+    expect code_for("ACCEPT s a DIFFERENCE 1 x") == "ERR missing"
+  })
+}
+
+test "closing runs whose scripts died never makes them agree in full" {
+  steps = five_steps[..each(3, 5)]
+  (author_ends, rerun_ends) = each((true, false), (false, true), (false, false))
+  with_s(steps, ends: author_ends, () => {
+    send_to_s("r", steps, ends: rerun_ends)
+    for run in ["a", "r"] { expect send("eve", "CLOSE s {run}") == "OK {steps.size}" }
+    expect report_of("r")[0] == "Verdict: incomplete" and outcome_of("r") == "incomplete"
+  })
+}
+
+test "closed runs that have every figure can be accepted with differences" {
+  with_s(bootstrap(""), ends: false, () => {
+    send_to_s("r", plain_rerun(), ends: false)
+    for run in ["a", "r"] { expect send("eve", "CLOSE s {run}") == "OK 7" }
+    expect send("eve", "ACCEPT s r DIFFERENCE 1 Other seed") == "OK 1: 3 accepted, 0 open"
+    expect report_of("r")[..3] == [
+      "Verdict: accepted with differences",
+      "The author's run was closed after 7 steps",
+      "The rerun was closed after 7 steps",
+    ]
+  })
+}
+
+test "closing changes no other run, and no acceptance" {
+  with_rerun(plain_rerun(), () => {
+    send_to_s("r2", plain_rerun()[..2], ends: false)
+    send_to_s("r22", plain_rerun()[..2], ends: false)
+    expect send("eve", "STUDY t 0 0") == "OK" and send("a", "RUN t r2") == "OK 0"
+    expect send("eve", "ACCEPT s r DIFFERENCE 1 x") == "OK 1: 3 accepted, 0 open"
+    requests = ["ACCEPTANCES s r", "REPORT s r ALL", "REPORT s r22", "RUNS t"]
+    before = requests.map(request => send("eve", request))
+
+    expect send("eve", "CLOSE s r2\nCLOSE s r\nCLOSE s a") == "OK 2\nOK 7\nOK 7"
+    expect requests.map(request => send("eve", request)) == before
   })
 }
 

@@ -14,6 +14,7 @@ pub type EditorCommand =
   | add_study(study: Name, tolerance: Tolerance)
   | set_tolerance(study: Name, tolerance: Tolerance)
   | set_author(key: RunKey)
+  | close_run(key: RunKey)
   | list_studies
   | list_runs(study: Name)
   | report(key: RunKey, scope: Scope, first_difference: Size)
@@ -50,6 +51,7 @@ pub fn parse(line: [u8]) -> Request {
     ["TOLERANCE", study, absolute, relative] =>
       :editor(:set_tolerance(parse_name(study), parse_tolerance(absolute, relative)))
     ["AUTHOR", study, run] => :editor(:set_author(parse_key(study, run)))
+    ["CLOSE", study, run] => :editor(:close_run(parse_key(study, run)))
     ["RUNS", study] => :editor(:list_runs(parse_name(study)))
     ["REPORT", study, run] => :editor(:report(parse_key(study, run), :open, 1))
     ["REPORT", study, run, "ALL"] => :editor(:report(parse_key(study, run), :all, 1))
@@ -78,6 +80,7 @@ table usage(command: Str) -> Str? {
   "STUDY"       => "STUDY study absolute relative"
   "TOLERANCE"   => "TOLERANCE study absolute relative"
   "AUTHOR"      => "AUTHOR study run"
+  "CLOSE"       => "CLOSE study run"
   "RUNS"        => "RUNS study"
   "REPORT"      => "REPORT study run [ALL] [first-difference]"
   "ACCEPT"      => "ACCEPT study run DIFFERENCE|FIGURE number reason"
