@@ -872,16 +872,75 @@ test "closing changes no other run, and no acceptance" {
   })
 }
 
+test "a run that's closed while its script is sending keeps just the steps that CLOSE counted" {
+  with_open_rerun(five_steps[..3], () => {
+    rest = "STEP 4 {five_steps[3]}\nSTEP 5 {five_steps[4]}\nEND 5"
+    (sent, closed) =
+      simulate(only: [], () => tasks.all(() => send("r", rest), () => send("eve", "CLOSE s r")))
+
+    refusal = "ERR conflict an editor closed the run at step"
+    outcomes: List<(Text, Text, Text)> = [
+      ("{refusal} 3", "OK 3", closed_after_three),
+      ("OK 4\n{refusal} 4", "OK 4", closed_after_three.replace("3", "4")),
+      ("OK 4\nOK 5\n{refusal} 5", "OK 5", closed_after_three.replace("3", "5")),
+      ("OK 4\nOK 5\nOK", "OK 5", `r (from "ann", 5 steps, ended): agrees in full`),
+    ]
+    expect outcomes.has((sent, closed, line_of("r")))
+  })
+}
+
+test "when two editors close a run at once, both get its count, and one is named" {
+  with_open_rerun(five_steps[..3], () => {
+    expect at_once("CLOSE s r", "CLOSE s r") == ("OK 3", "OK 3")
+    expect ["eve", "max"].any(name => line_of("r") == closed_after_three.replace("eve", name))
+  })
+}
+
+// This runs many times, with a crash, a power loss, a full disk or a failed sync at each write.
+test "whatever fails, a run has the steps that either editor was told, and takes no more" {
+  with_open_rerun(five_steps[..3], () => {
+    (sent, eve, max) = simulate(
+      () => tasks.all(
+        () => send("r", "STEP 4 {five_steps[3]}"),
+        () => send("eve", "CLOSE s r"),
+        () => send("max", "CLOSE s r"),
+      )
+    )
+
+    sign_in_runner("after", "ann")
+    saved = send("after", "RUN s r")
+    expect saved == "OK 4" or (saved == "OK 3" and sent != "OK 4")
+    for reply in [eve, max].filter(it => it.starts_with("OK")) { expect reply == saved }
+    if eve == saved or max == saved {
+      expect last_reply("after", "STEP 5 {five_steps[4]}").starts_with("ERR conflict")
+    }
+  })
+}
+
 // ## Against a plain model
 
 type Sender = ann | bo
 type RunName = a | ab  // One begins the other, as do the keys under which their steps are saved.
 type Value = Int where 1 <= it <= 2
 type Sent = next_step(Value) | first_step(Value) | end
-type Action = script(Sender, RunName, Sent) | mark_author(RunName) | tolerate(Bool) | lose_power
+
+type Action =
+  | script(Sender, RunName, Sent)
+  | close_run(RunName)
+  | mark_author(RunName)
+  | tolerate(Bool)
+  | lose_power
+
 type Actions = List<Action> where it.size <= 12
 
-data ModelRun { sender: Sender, values: List<Value>, has_figures: Bool, is_ended: Bool = false }
+data ModelRun {
+  sender: Sender,
+  values: List<Value>,
+  has_figures: Bool,
+  is_ended: Bool = false,  // By its script.
+  is_closed: Bool = false,
+}
+
 data Model { runs: List<ModelRun>, author: RunName = :a, is_tolerant: Bool = false }
 
 fn ModelRun.step_line(self, number: Int, value: Value) -> Text {
@@ -892,7 +951,9 @@ fn ModelRun.step_line(self, number: Int, value: Value) -> Text {
 // Returns the request, and the replies that it and the RUN before it should get.
 fn ModelRun.receive(edit self, sent: Sent) -> (Text, Text) {
   count = @values.size
+  closed = "ERR conflict an editor closed the run at step {count}"
   (request, reply): (Text, Text) = match sent {
+    :next_step(value) if @is_closed => (@step_line(count + 1, value), closed)
     :next_step(value) if @is_ended =>
       (@step_line(count + 1, value), "ERR conflict the run ended at step {count}")
     :next_step(value) => {
@@ -902,6 +963,7 @@ fn ModelRun.receive(edit self, sent: Sent) -> (Text, Text) {
     :first_step(value) if value == @values[0] => (@step_line(1, value), "OK 1")
     :first_step(value) =>
       (@step_line(1, value), "ERR conflict step 1 was saved with other contents")
+    :end if @is_closed => ("END {count}", closed)
     :end => {
       @is_ended = true
       ("END {count}", "OK")
@@ -929,7 +991,8 @@ fn Model.expect_listed(self) {
   for name in RunName.all {
     run = @runs[Int(name)]
     steps = run.values.size.with_noun("step", "steps")
-    progress = if run.is_ended { "ended" } else { "not ended" }
+    unended = if run.is_closed { `closed by "eve"` } else { "not ended" }
+    progress = if run.is_ended { "ended" } else { unended }
     expect lines[Int(name) + 1].cut_text(", first by").0
       == "{name.name} (from \"{run.sender.name}\", {steps}, {progress}): {@verdict(name)}"
   }
@@ -949,6 +1012,11 @@ fn Model.act(edit self, action: Action) {
       } else {
         expect found == "ERR denied {name.name} is another runner's run"
       }
+    }
+    :close_run(name) => {
+      edit run = @runs[Int(name)]
+      expect send("editor", "CLOSE wages {name.name}") == "OK {run.values.size}"
+      if not run.is_ended { run.is_closed = true }
     }
     :mark_author(name) => {
       expect send("editor", "AUTHOR wages {name.name}") == "OK"
