@@ -889,6 +889,20 @@ test "a run that's closed while its script is sending keeps just the steps that 
   })
 }
 
+test "when END and CLOSE come at once, the run either ends or is closed" {
+  with_open_rerun(five_steps, () => {
+    (sent, closed) =
+      simulate(only: [], () => tasks.all(() => send("r", "END 5"), () => send("eve", "CLOSE s r")))
+
+    expect closed == "OK 5"
+    expect (sent, line_of("r")) is ("OK", `r (from "ann", 5 steps, ended): agrees in full`)
+      | (
+        "ERR conflict an editor closed the run at step 5",
+        `r (from "ann", 5 steps, closed by "eve"): incomplete`,
+      )
+  })
+}
+
 test "when two editors close a run at once, both get its count, and one is named" {
   with_open_rerun(five_steps[..3], () => {
     expect at_once("CLOSE s r", "CLOSE s r") == ("OK 3", "OK 3")
