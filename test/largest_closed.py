@@ -1,0 +1,51 @@
+#!/usr/bin/env python3
+"""Closes the longest run, and runs whose scripts are sending at that moment."""
+import sys
+from concurrent.futures import ThreadPoolExecutor
+
+sys.dont_write_bytecode = True
+import server
+from server import MAX_STEPS, timed, timed_reply
+
+SCRIPTS = 8
+STEP = dict(name="turn", decimals={f"column{i}.mean": "1.0" for i in range(36)}, printed="1")
+
+
+def close_while_sending(n):
+    """Returns the count that CLOSE gave, which has to be that of the script's confirmed steps."""
+    editor, script = server.Client(server.EDITOR), server.Client(server.RUNNER)
+    script.send_run("racing", f"r{n}", [STEP] * n, ends=False)
+    with ThreadPoolExecutor(1) as other:
+        closing = other.submit(editor.ask, f"CLOSE racing r{n}")
+        count = n
+        while (reply := script.ask(f"STEP {count + 1} {server.encode(STEP)}")).startswith("OK"):
+            count += 1
+    assert reply == f"ERR conflict an editor closed the run at step {count}", reply
+    assert closing.result() == f"OK {count}"
+    return count
+
+
+with server.running() as process:
+    editor = server.Client(server.EDITOR)
+    for study in ["long", "racing"]:
+        editor.ok(f"STUDY {study} 0 0")
+    with ThreadPoolExecutor(SCRIPTS + 2) as machines:
+        sending = [machines.submit(server.Client(server.RUNNER).send_run,
+                                   "long", run, [STEP] * MAX_STEPS, ends=run == "original")
+                   for run in ["original", "rerun"]]
+        counts = list(machines.map(close_while_sending, range(SCRIPTS)))
+        for run in sending:
+            run.result()
+
+    editor.ok("AUTHOR long original")
+    assert timed_reply(editor, "CLOSE long rerun") == f"OK {MAX_STEPS}"
+    process.kill()
+    process.wait()
+
+with server.running():
+    editor, script = server.Client(server.EDITOR), server.Client(server.RUNNER)
+    report = timed(editor, "REPORT long rerun")
+    assert report[2:4] == ["Verdict: incomplete", "The rerun was closed after 20,000 steps"]
+    assert [script.ask(f"RUN racing r{n}") for n in range(SCRIPTS)] == [f"OK {n}" for n in counts]
+    assert sum('closed by "eve"' in line for line in editor.listing("RUNS racing")) == SCRIPTS
+    print(f"closed at {counts}")
