@@ -26,6 +26,18 @@ pub fn run(editor: Editor, command: EditorCommand) -> Text {
       or (command is :list_runs(name) and name == study)
   }
 
+  // Only CLOSE closes a run, under this editor's name, and it replies with the count once it's
+  // saved.
+  claim before State.close_run(_, closed, name) {
+    command is :close_run(key) and key == closed and name == editor.name
+  }
+
+  claim if succeeds and command is :close_run(_) {
+    any save<Size>(_) returned count {
+      result == "OK {count}" and any State.close_run(_, _, _) returned closed { closed == count }
+    }
+  }
+
   match command {
     :add_study(study, tolerance) => change(state => state.add_study(study, tolerance))
     :set_tolerance(study, tolerance) => change(state => state.set_tolerance(study, tolerance))

@@ -38,7 +38,7 @@ fn apply(edit state: State, runner: Runner, key: RunKey, command: RunnerCommand)
     fails and identical(state, old state)
   }
 
-  // What's confirmed is saved, and only END ends a run.
+  // What's confirmed is saved, and of a runner's commands only END ends a run.
   claim if succeeds and command is :add_step(number, step, _) {
     state.saved_step(key, number) == step
   }
@@ -48,6 +48,11 @@ fn apply(edit state: State, runner: Runner, key: RunKey, command: RunnerCommand)
   }
 
   claim command is :end_run(_) or state.has_ended(key) == (old state).has_ended(key)
+
+  // A runner can't close a run, add to a closed one or be told that it has finished.
+  claim state.is_closed(key) == (old state).is_closed(key)
+  claim if (old state).is_closed(key) { identical(state, old state) }
+  claim if (old state).is_closed(key) and command is :end_run(_) { fails }
 
   match command {
     :open_run(_) => "OK {state.open_run(runner, key)}"

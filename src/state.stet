@@ -35,7 +35,7 @@ pub data RunHeader {
   size: Size = 0,           // The total size of its steps as they were sent, in bytes.
   is_ended: Bool = false,   // Whether the script said that it had finished, or the run was closed.
   closed_by: Text? = none,  // The editor who ended it, if its script didn't.
-}
+} where is_ended or closed_by is none
 
 pub fn RunHeader.ending(self) -> Ending {
   if not @is_ended { return :open }
@@ -167,6 +167,8 @@ pub spec fn State.saved_step(self, key: RunKey, number: Size) -> Step? {
 }
 
 pub spec fn State.has_ended(self, key: RunKey) -> Bool { @runs.row(key)?.is_ended == true }
+
+pub spec fn State.is_closed(self, key: RunKey) -> Bool { @runs.row(key)?.closed_by is not none }
 
 spec fn State.has_same_steps(self, other: State, key: RunKey) -> Bool {
   (study, run) = key
@@ -357,6 +359,19 @@ pub fn State.end_run(edit self, runner: Runner, key: RunKey, step_count: Size) {
 
 // Ends a run at the steps that are saved, unless it has already ended. Returns how many there are.
 pub fn State.close_run(edit self, key: RunKey, editor: Text) -> Size {
+  // The run has ended with the steps that it had, and one that had already ended is as it was.
+  claim if (old @runs).row(key) is some(was) {
+    closed = RunHeader { ..was, is_ended: true, closed_by: editor }
+    succeeds
+      and result == was.step_count
+      and @runs.row(key) == if was.is_ended { was } else { closed }
+  } else {
+    fails and identical(self, old self)
+  }
+
+  // Closing changes no other run, and no step, study or acceptance.
+  claim @runs.differs_only_at(old @runs, key) and identical(self, State { ..old self, runs: @runs })
+
   header = @header(key)
   if not header.is_ended {
     @runs.put(key, RunHeader { ..header, is_ended: true, closed_by: editor })
