@@ -79,6 +79,7 @@ or `ERR code explanation` (src/refusal.stet lists the codes). A listing is `OK n
 | `STUDY study absolute relative` | Add a study, with its tolerance |
 | `TOLERANCE study absolute relative` | State another tolerance |
 | `AUTHOR study run` | Mark which run is the author's |
+| `CLOSE study run` | End a run whose script has died, at the steps that are saved. The reply says how many |
 | `STUDIES`, `RUNS study` | List the studies, or a study's runs with their verdicts |
 | `REPORT study run [ALL] [n]` | Read a report, with the accepted differences too if it says `ALL`. A long one says from which difference n to go on |
 | `ACCEPT study run DIFFERENCE n reason` | Cover difference n, and every other whose heading has the same kind and step name, in any iteration |
@@ -103,7 +104,7 @@ Two decimals match if they're at most `absolute` apart, or at most `relative` ti
 author's value. A gap within that is rounding noise. Everything else has to be exactly the same.
 
 A rerun **differs** if a step that both runs have has a different result or different inputs. If
-not, it's **incomplete** while either run hasn't ended, or if it left some of the author's results
+not, it's **incomplete** unless both scripts sent `END`, or if it left some of the author's results
 unchecked. It's also incomplete if the author's run has no figure at all, or lacks the rerun's last
 step or one of its figures, since that run may have stopped short. Otherwise it **agrees in full**.
 Editors can accept a rerun's differences, as below, and it's then **accepted with differences**.
@@ -124,8 +125,21 @@ others. If both runs have 600 wide results, and 600 steps that each read them al
 it takes 80 seconds, and that grows with the square of the number. It's also slow if thousands of
 steps that only one run has miss thousands of the other's results by less than a double can show.
 
+## Closing a run
+If a script crashes or its machine is lost, an editor can `CLOSE` its run, even the author's or one
+with no steps. That's on disk before the reply, and **can't be undone**. A run that has already ended
+or been closed is left as it is. RUNS then says who closed the run, and a report after how many steps.
+
+If the script turns out to be alive, it can still return to the run and send a saved step again. A
+new step or an `END` is refused as `conflict`.
+
+A closed run counts as ended, with one exception: **a rerun never agrees in full if either run was
+closed,** since that script may have had more to do. If nothing differs, it's incomplete. So if a
+script has sent every step, have it come back and send `END` where you can.
+
 ## Accepting differences
-Once both runs have ended, an editor can record that a difference is harmless. For the rerun above:
+Once both runs have ended or been closed, an editor can record that a difference is harmless. For the
+rerun above:
 
 ```bash
 talk <<'DONE'
@@ -157,7 +171,8 @@ OK
 A difference is **accepted** if it's covered, and so is each figure that it reaches whose digits
 change. Otherwise it's **open**, and the rerun differs. A report leaves accepted differences out
 unless it's asked for `ALL`, and the others keep their numbers. A rerun whose differences are all
-accepted is still incomplete if a figure isn't produced, or for any of the reasons above.
+accepted is still incomplete if a figure isn't produced, or for any of the reasons above, except that
+a closed run counts as ended.
 
 **Accepting a difference also accepts whatever follows from it, short of the figures.** A step whose
 inputs already differ is never an origin, so if it goes wrong too, it has no difference of its own.
@@ -204,7 +219,7 @@ steps' names from run to run.
 ## What's proved
 The proofs begin at a parsed command, and end at a report's verdict and its list of differences. They
 trust Stet's libraries, including the store and the check of a token. A claim about a result covers
-the calls that return.
+the calls that return. A run that was closed counts as ended.
 
 **Matching**
 - Two results match exactly when their row counts, digests, counts, texts and printed digits are the
@@ -226,9 +241,9 @@ the calls that return.
   the other's. It doesn't differ if all partners *list their inputs alike*, and those and their
   results match. Two lists are alike if they have the same names, or the results of partners, in the
   same order. How other lists are lined up is only tested.
-- A rerun agrees in full only if both runs ended, the author's run has a figure, and each run's last
-  step and every figure of either have partners. So must each of the author's steps whose result
-  nothing reads.
+- A rerun agrees in full only if both runs ended and neither was closed, the author's run has a
+  figure, and each run's last step and every figure of either have partners. So must each of the
+  author's steps whose result nothing reads.
 - A copy of a finished run agrees in full if it has a figure, even with rounding noise. If it has
   none, or either run is just the beginning of the other, with or without noise, the rerun is
   incomplete. That a rerun with extra steps agrees is only tested.
@@ -270,8 +285,13 @@ the calls that return.
 **Saved runs**
 - Each comparison gets the author's run and the rerun, each in its own place, with their saved steps
   in order, their endings and their study's tolerance, all from one snapshot.
-- A step or an ending is confirmed only after it's saved, and only `END` ends a run. A sender's next
-  step is accepted if there's room and its inputs were made, and so is an `END` with the right count.
+- A step or an ending is confirmed only after it's saved, and only `END` or `CLOSE` ends a run. A
+  sender's next step is accepted if the run is open, there's room and its inputs were made. So is an
+  `END` with the right count, unless the run was closed.
+- `CLOSE` ends just the run that it names, under its editor's name, and leaves one that has ended as it
+  is. It replies with the count of that run's saved steps, and changes no step, study or acceptance.
+  No runner's command changes a closed run, and its `END` is refused. The refusals' codes, and that a
+  saved step can still be sent again, are only tested.
 - No command changes or removes a saved step, a run that has ended or a run's sender. These three are
   also checked at each write.
 - Each run has just the steps that it counts, if that was so when the server started.
@@ -288,6 +308,6 @@ the calls that return.
 ## What's only tested
 Besides what's named above, that's reading a line into a command and a step, reading the lists of
 tokens, the quotas, the wording, quoting and paging of reports, the "Earlier" and "Later" lines, and
-that confirmed steps, acceptances and withdrawals survive a crash. src/main.tests runs the whole
-server beside plain models, through power failures, and has callers act at the same time. The scripts
-in test/ run the built server on a real analysis and on the largest runs.
+that confirmed steps, closings, acceptances and withdrawals survive a crash. src/main.tests runs the
+whole server beside plain models, through power failures, and has callers act at the same time. The
+scripts in test/ run the built server on a real analysis and on the largest runs.
