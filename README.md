@@ -244,9 +244,9 @@ the calls that return. A run that was closed counts as ended.
 - A rerun agrees in full only if both runs ended and neither was closed, the author's run has a
   figure, and each run's last step and every figure of either have partners. So must each of the
   author's steps whose result nothing reads.
-- A copy of a finished run agrees in full if it has a figure, even with rounding noise. If it has
-  none, or either run is just the beginning of the other, with or without noise, the rerun is
-  incomplete. That a rerun with extra steps agrees is only tested.
+- A copy of a run agrees in full if both were ended by `END` and it has a figure, even with rounding
+  noise. Otherwise, or if either run is just the beginning of the other, with or without noise, the
+  rerun is incomplete. That a rerun with extra steps agrees is only tested.
 
 **Differences**
 - A step is named as an origin only if each of its inputs matches one that its partner read, and the

@@ -208,7 +208,8 @@ pub fn State.runs_of(self, study: Name) -> List<(Name, RunHeader)> {
 // Whether `run` has the steps that are saved under `key`, in order, and that run's ending.
 spec fn State.has_run(self, key: RunKey, run: Run) -> Bool {
   @runs.row(key) is some(header)
-    and run.ending == header.ending()
+    and (run.ending is :open) == not header.is_ended
+    and (run.ending is :closed) == (header.closed_by is not none)
     and run.steps.size == header.step_count
     and every at, step in run.steps { identical(@steps.row((key.0, key.1, at + 1)), some(step)) }
 }
@@ -343,7 +344,7 @@ pub fn State.end_run(edit self, runner: Runner, key: RunKey, step_count: Size) {
   claim succeeds
     == ((old @runs).row(key) is some(header)
       and header.sender == runner.name
-      and header.ending() is not :closed
+      and header.closed_by is none
       and 1 <= step_count == header.step_count)
 
   header = @own_header(runner, key)

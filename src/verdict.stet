@@ -145,7 +145,7 @@ pub fn reviewed(review: Review) -> Verdict {
 
   // Both runs ended, and no figure has changed or gone missing without an editor's knowing.
   claim if result is :accepted {
-    review.runs.author.is_ended() and review.runs.rerun.is_ended()
+    review.runs.author.ending is not :open and review.runs.rerun.ending is not :open
   }
 
   claim if result is :accepted {
