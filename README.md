@@ -217,9 +217,15 @@ If `clean` becomes `tidy` and its result changes too, it may name both. So scrip
 steps' names from run to run.
 
 ## What's proved
-The proofs begin at a parsed command, and end at a report's verdict and its list of differences. They
-trust Stet's libraries, including the store and the check of a token. A claim about a result covers
-the calls that return. A run that was closed counts as ended.
+The proofs cover what's saved, and the verdict and the differences that are worked out from it. They
+trust Stet's libraries, including the store and the check of a token. They don't show that every
+comparison finishes. A run that was closed counts as ended.
+
+Two links are only tested, and the rules below depend on them:
+- that `STUDY`, `TOLERANCE`, `AUTHOR`, `ACCEPT` and `WITHDRAW` make the change that was asked for, and
+  no other. What each kind of change does to the saved data is proved.
+- that an editor is sent the verdict that was worked out, and that each line of `RUNS` has its own
+  run's.
 
 **Matching**
 - Two results match exactly when their row counts, digests, counts, texts and printed digits are the
@@ -227,8 +233,8 @@ the calls that return. A run that was closed counts as ended.
 - A decimal has the value that its text spells, and the tolerance's arithmetic is exact. Which texts
   are accepted, and the spellings of NaN, the infinities and a missing value, are only tested.
 - Rows are called lost exactly when the rerun's count is lower, and ordering is called changed only
-  if the count and the members are the same. The rest of a list of changes, and putting that list
-  together, is only tested.
+  if the count and the members are the same. That a report lists each change in a result, including
+  changed ordering and different rows, is only tested.
 
 **Pairing**
 - Partners have the same name and iteration, and no step has two. Tied steps are always partners.
@@ -249,31 +255,30 @@ the calls that return. A run that was closed counts as ended.
   rerun is incomplete. That a rerun with extra steps agrees is only tested.
 
 **Differences**
-- A step is named as an origin only if each of its inputs matches one that its partner read, and the
-  other way round. If they list their inputs alike, each matches the one in its place. For a step
-  that only one run has, each input matches its counterpart in the other run, as NOTES.md chooses it,
-  except that one input may instead match the result that the step is set against. The step that made
-  that input then has no partner, or matches its partner.
-- An origin that only one run has never matches the result that it's set against. If an input was
-  followed back to it, that's checked on every call. The way back is only tested, beside a plain model:
-  which inputs it takes, where it stops, and that it looks for what the other partner read.
-- If a rerun differs, the first page of its report has its first open difference, or with `ALL` its
-  first of any. Partners whose results differ are always origins if they list their inputs alike and
-  those match. That no other beginning is left out, and that a harmless extra step isn't named, is
-  only tested.
+- A step with a partner is named as an origin only if each of its inputs matches one that its partner
+  read, and the other way round. If they list their inputs alike, each matches the one in its place.
+- A step that only one run has is named only if each of its inputs matches a result of the other run.
+  That's the input's counterpart (see NOTES.md), or for one input the result that the report sets the
+  step against. An input that differs from its own partner never counts as a match.
+- Such an origin's own result never matches the one that it's set against. If it was found by following
+  an input back, that's checked on every call. Following an input back to the right step is only tested.
+- Partners whose results differ are always origins if they list their inputs alike and those match.
+  **It isn't proved that every other difference is found,** such as a switch to another dataset, and
+  REVIEWS.md has a case that's missed. That a harmless extra step isn't named is only tested.
+- If a rerun differs, the first page of its report shows an open difference, or with `ALL` one
+  that may be accepted. That differences come in the order of the author's run is only tested.
 - A difference reaches exactly the author's figures to which a chain of inputs leads from it, through
   either run. A figure's digits count as unchanged exactly when its partner printed the same.
 
 **Acceptances**
-- A report or a line of RUNS goes by just that rerun's acceptances that aren't withdrawn, and that
-  were made for the author's run and the tolerance, by value, that it's compared under.
+- A comparison goes by just that rerun's acceptances that are in force.
 - An acceptance is saved only if both runs have ended and it isn't covered already. It has its editor's
   name, and the author's run and the tolerance of the comparison in which its number was looked up.
-  That it's of the difference or the figure with that number, and the reply's counts, are only tested.
+  Looking that number up, and the reply's counts, are only tested.
 - A difference is accepted exactly when it's covered, and so is each changed figure that it reaches.
   Telling a difference's kind and its step's name, by which it's covered, is only tested.
 - Accepting never makes a rerun agree in full, and changes no verdict but "differs". That one stays
-  for just as long as a difference is open.
+  for just as long as a difference that was found is open.
 - A rerun is accepted with differences only if both runs ended, the author's run has a figure, and
   each of its figures is printed the same or has its own acceptance in force. That no changed figure
   was passed over is checked on every call. The same steps need partners as for agreeing in full.
@@ -299,15 +304,17 @@ the calls that return. A run that was closed counts as ended.
 **Access**
 - An editor's command runs only on a connection that gave an editor's token, and a runner's only
   under the name that goes with its token. A connection has no other way to the store.
-- A runner changes only the run that it has open, and only if it began that run. Adding a study, or
-  setting its tolerance or its author's run, changes nothing else.
+- A runner's command changes just one run, and only if that runner began it. That it's the run which
+  the last `RUN` named is only tested.
+- Adding a study, or setting its tolerance or its author's run, changes nothing else.
 - No reply or refusal that a runner gets depends on what's in another runner's steps. A runner can
   tell that a study exists, or that a run's name is taken. That it can't see how far another's run
   has got is only tested, and how long a reply takes isn't covered.
 
 ## What's only tested
 Besides what's named above, that's reading a line into a command and a step, reading the lists of
-tokens, the quotas, the wording, quoting and paging of reports, the "Earlier" and "Later" lines, and
-that confirmed steps, closings, acceptances and withdrawals survive a crash. src/main.tests runs the
-whole server beside plain models, through power failures, and has callers act at the same time. The
-scripts in test/ run the built server on a real analysis and on the largest runs.
+tokens, the quotas, the wording, counts, quoting and paging of reports, what they say of rounding
+noise, the "Earlier" and "Later" lines, and that confirmed steps, closings, acceptances and
+withdrawals survive a crash. src/main.tests runs the whole server beside plain models, through power
+failures, and has callers act at the same time. The scripts in test/ run the built server on a real
+analysis and on the largest runs.
