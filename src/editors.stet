@@ -1,6 +1,7 @@
 // Carries out the editors' commands.
 import cores
 import server/rules
+import server/saved_state
 import server/slots
 import server/store
 import ./acceptance { Acceptance, Reason }
@@ -11,6 +12,7 @@ import ./quoting { quote }
 import ./refusal { Refusal }
 import ./report { Scope }
 import ./review { Review, Target }
+import ./run { Run }
 import ./state { database, Name, RunHeader, RunKey, State, Study }
 
 // Each comparison holds two whole runs in memory.
@@ -186,13 +188,23 @@ fn with_review<T: Owned, E>(
     comparison_queue_timeout,
     () => {
       terms = snapshot.terms(study)
-      author = store.read_state(copy snapshot, state => state.run((study, terms.author_run)))
-      rerun = store.read_state(copy snapshot, state => state.run((study, run)))
+      author = read_run(snapshot, (study, terms.author_run))
+      rerun = read_run(snapshot, (study, run))
       covered = snapshot.covered((study, run), terms)
       respond(compute(() => Frozen.of(Review(Comparison(author, rerun, terms.tolerance), covered))))
     },
   )
   response else fail busy()
+}
+
+fn read_run(snapshot: Frozen<State>, key: RunKey) -> Frozen<Run> {
+  // The store soon stops reading the disk for a state that has been replaced. So each read takes
+  // the latest, and not one that its caller may have held for minutes.
+  claim before store.read_state<State>(state, _) {
+    last saved_state.Database<State>.state returned latest and identical(state, latest)
+  }
+
+  store.read_state(copy snapshot, state => state.run(key))
 }
 
 // Does long work on another thread, so that scripts can go on sending.

@@ -9,6 +9,7 @@ import tasks
 import server/listener
 import server/saved_state
 import server/saved_state_disk
+import server/store
 import ./access
 import ./comparison
 import ./editors
@@ -20,6 +21,9 @@ import ./talk
 // Only the editors' and the runners' commands take a snapshot of the saved state, or change it.
 claim never uses saved_state.Database.state except [editors.run]
 claim never uses saved_state.Database.change except [editors.save, runners.run]
+
+// Outside a change, the disk is only read through the latest state, by the claim on this function.
+claim never uses store.read_state except [editors.read_run]
 
 // Every comparison is of saved runs, by the claim on this function.
 claim never uses comparison.Comparison.new except [editors.with_review]
