@@ -31,6 +31,8 @@
 15. Once CLOSE has replied `OK n`, the run has those n steps for good, even if its script was sending
     at that moment.
 16. Closing changes no other run, and no acceptance.
+17. RUNS, REPORT and ACCEPT never say that a sound store failed, however long they take and whoever
+    is sending meanwhile.
 
 ## Other rules
 - Inputs that hold only rounding noise don't "already differ". A step that magnifies noise past the
@@ -106,5 +108,7 @@
   suspended acceptance can be withdrawn. An unknown study or run is `missing`.
 - A reason is trimmed of ASCII spaces, tabs and the like, and is otherwise kept as it was sent.
 - The "Accepted" line writes thousands with commas, and ACCEPT's reply doesn't.
+- RUNS and REPORT show a study as it was when they arrived. A comparison that waits 2 minutes for its
+  turn is refused as `down`, with "the server is busy".
 - A client has 30 seconds to sign in, and may then be silent for 24 hours. A line has to arrive
   within a minute of its first byte, so a script should flush each one.

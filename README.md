@@ -289,7 +289,9 @@ Two links are only tested, and the rules below depend on them:
 
 **Saved runs**
 - Each comparison gets the author's run and the rerun, each in its own place, with their saved steps
-  in order, their endings and their study's tolerance, all from one snapshot.
+  in order. Their counts of steps, their endings and their study's tolerance are from one snapshot.
+- Each read of those steps takes the store's latest state, and never one that a command has been
+  holding. That a long command therefore gets its reply is only tested.
 - A step or an ending is confirmed only after it's saved, and only `END` or `CLOSE` ends a run. A
   sender's next step is accepted if the run is open, there's room and its inputs were made. So is an
   `END` with the right count, unless the run was closed.
@@ -317,4 +319,4 @@ tokens, the quotas, the wording, counts, quoting and paging of reports, what the
 noise, the "Earlier" and "Later" lines, and that confirmed steps, closings, acceptances and
 withdrawals survive a crash. src/main.tests runs the whole server beside plain models, through power
 failures, and has callers act at the same time. The scripts in test/ run the built server on a real
-analysis and on the largest runs.
+analysis and on the largest runs, and the one in slow/ on a RUNS that takes minutes.

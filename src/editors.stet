@@ -1,4 +1,5 @@
 // Carries out the editors' commands.
+import backoff
 import cores
 import server/rules
 import server/saved_state
@@ -14,10 +15,14 @@ import ./report { Scope }
 import ./review { Review, Target }
 import ./run { Run }
 import ./state { database, Name, RunHeader, RunKey, State, Study }
+import ./step { Step }
 
 // Each comparison holds two whole runs in memory.
 const max_comparisons_at_once = 2
 const comparison_queue_timeout = 2m
+
+// While it compacts, the store gives a read only seconds. This many steps are 8 MiB at most.
+const steps_per_read = 32
 
 // Returns the reply.
 pub fn run(editor: Editor, command: EditorCommand) -> Text {
@@ -172,7 +177,12 @@ fn with_review<T: Owned, E>(
   respond: fn(Frozen<Review>) -> T fails E,
 ) -> T {
   claim before Comparison.new(author, rerun, tolerance) {
-    snapshot.has_runs((study, run), author, rerun, tolerance)
+    any State.terms(_, _) returned terms {
+      snapshot.has_terms(study, terms)
+        and tolerance == terms.tolerance
+        and is_run(snapshot, (study, terms.author_run), author)
+        and is_run(snapshot, (study, run), rerun)
+    }
   }
 
   // Just this rerun's acceptances count, and just those that are in force.
@@ -197,14 +207,47 @@ fn with_review<T: Owned, E>(
   response else fail busy()
 }
 
-fn read_run(snapshot: Frozen<State>, key: RunKey) -> Frozen<Run> {
+// Returns a run as it was in the snapshot. Its steps are read from later states, which have the
+// same ones, since a step never changes. A run can be large, so it's shared from here on and not
+// copied.
+fn read_run(snapshot: State, key: RunKey) -> Frozen<Run> {
+  claim if succeeds { is_run(snapshot, key, result) }
+
+  header = snapshot.header(key)
+  var steps = List<Step>()
+  while steps.size < header.step_count {
+    invariant steps.size <= header.step_count and are_saved(key, steps)
+
+    count = min(header.step_count - steps.size, steps_per_read)
+
+    // Even the latest state can be dropped before it's read, if the process is held up.
+    more = backoff.retry(() => read_steps(key, steps.size, count))
+    steps.append(more)
+  }
+
+  Frozen.of(Run(steps, header.ending()))
+}
+
+// Whether `run` has the ending and the count of steps that the snapshot has, and the saved steps.
+spec fn is_run(snapshot: State, key: RunKey, run: Run) -> Bool {
+  snapshot.has_header_of(key, run) and are_saved(key, run.steps)
+}
+
+// Whether the store has had each of these steps, in its place in the run.
+spec fn are_saved(key: RunKey, steps: [Step]) -> Bool {
+  every at, step in steps {
+    any saved_state.Database<State>.state returned saved { saved.has_step(key, at + 1, step) }
+  }
+}
+
+fn read_steps(key: RunKey, skipped: Size, count: Size) -> List<Step> {
   // The store soon stops reading the disk for a state that has been replaced. So each read takes
   // the latest, and not one that its caller may have held for minutes.
   claim before store.read_state<State>(state, _) {
     last saved_state.Database<State>.state returned latest and identical(state, latest)
   }
 
-  store.read_state(copy snapshot, state => state.run(key))
+  store.read_state(database.state(), state => state.steps_after(key, skipped, count))
 }
 
 // Does long work on another thread, so that scripts can go on sending.

@@ -1,5 +1,6 @@
 // A scene's comparisons take no time. So these tests take a command's snapshot, let it age on the
 // real store, and then carry the command out.
+import error
 import fake_net
 import system { FakeDisk, FakeEnv }
 import tasks
@@ -75,5 +76,17 @@ test "a command that took minutes while a script was sending still gets its repl
         }
       }
     })
+  }
+}
+
+test "a disk that can't be read still fails the command" {
+  with saved_state.Store = saved_state_disk.open_in(database, "data") {
+    database.upkeep().run(send_study)
+  }
+
+  var reopened = saved_state_disk.open_in(database, "data")
+  reopened.fail_reads("unfinished")
+  with saved_state.Store = edit reopened {
+    expect run_lines(database.state(), "s") fails error.Error { status: 503, .. }
   }
 }

@@ -23,7 +23,7 @@ claim never uses saved_state.Database.state except [editors.run]
 claim never uses saved_state.Database.change except [editors.save, runners.run]
 
 // Outside a change, the disk is only read through the latest state, by the claim on this function.
-claim never uses store.read_state except [editors.read_run]
+claim never uses store.read_state except [editors.read_steps]
 
 // Every comparison is of saved runs, by the claim on this function.
 claim never uses comparison.Comparison.new except [editors.with_review]

@@ -205,41 +205,28 @@ pub fn State.runs_of(self, study: Name) -> List<(Name, RunHeader)> {
   @runs.all().under(study).to_list().map(((key, header)) => (key.1, header))
 }
 
-// Whether `run` has the steps that are saved under `key`, in order, and that run's ending.
-spec fn State.has_run(self, key: RunKey, run: Run) -> Bool {
+// Whether `run` has the ending and the count of steps that are saved under `key`.
+pub spec fn State.has_header_of(self, key: RunKey, run: Run) -> Bool {
   @runs.row(key) is some(header)
     and (run.ending is :open) == not header.is_ended
     and (run.ending is :closed) == (header.closed_by is not none)
     and run.steps.size == header.step_count
-    and every at, step in run.steps { identical(@steps.row((key.0, key.1, at + 1)), some(step)) }
 }
 
-// Whether these are the author's run, the rerun `key` and their study's tolerance, as saved.
-pub spec fn State.has_runs(
-  self,
-  key: RunKey,
-  author: Run,
-  rerun: Run,
-  tolerance: Tolerance,
-) -> Bool {
-  @studies.row(key.0) is some(study)
-    and study.author_run is some(author_run)
-    and @has_run((key.0, author_run), author)
-    and @has_run(key, rerun)
-    and tolerance == study.tolerance
+pub spec fn State.has_step(self, key: RunKey, number: Int, step: Step) -> Bool {
+  identical(@steps.row((key.0, key.1, number)), some(step))
 }
 
-// This reads from the disk. A run can be large, so it's shared from here on and not copied.
-pub fn State.run(self, key: RunKey) -> Frozen<Run> {
-  claim if succeeds { @has_run(key, result) }
+// Returns the `count` steps that follow the first `skipped`. This reads from the disk.
+pub fn State.steps_after(self, key: RunKey, skipped: Size, count: Size) -> List<Step> {
+  claim result.size == count and every at, step in result { @has_step(key, skipped + at + 1, step) }
 
-  header = @header(key)
   var steps = List<Step>()
-  for number in 1..header.step_count + 1 {
+  for number in skipped + 1..skipped + count + 1 {
     steps.push(@steps.get((key.0, key.1, number)) else panic("a run has each step that it counts"))
   }
 
-  Frozen.of(Run(steps, header.ending()))
+  steps
 }
 
 fn State.own_header(self, runner: Runner, key: RunKey) -> RunHeader {

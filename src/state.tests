@@ -71,7 +71,7 @@ test "a run is closed once, and only if it hasn't ended" {
 
   for editor in ["eve", "max"] { expect state.close_run(open_key, editor) == 0 }
   expect state.header(open_key) == RunHeader { ..open, is_ended: true, closed_by: "eve" }
-  expect state.run(open_key).ending is :closed
+  expect state.header(open_key).ending() is :closed
   expect state.close_run(("wages", "mac"), "eve") fails Refusal { code: :missing, .. }
 }
 
