@@ -521,6 +521,25 @@ test "a draw that also lost a row stays open" {
   })
 }
 
+test "accepting a lost row doesn't accept a fit on data that wasn't cleaned" {
+  author: List<Text> = [
+    `{"name":"load","output":"d","rows":1000}`,
+    `{"name":"clean","inputs":["d"],"output":"d","rows":500}`,
+    `{"name":"fit","inputs":["d"],"decimals":{"b":1.5}}`,
+    `{"name":"T","inputs":["fit"],"printed":"1.5"}`,
+  ]
+  with_s(author, () => {
+    send_to_s("r", [
+      author[0].replace("1000", "999"),
+      author[2].replace("1.5", "1.52"),
+      author[1].replace("500", "499"),
+      author[3],
+    ])
+    expect send("eve", "ACCEPT s r DIFFERENCE 1 ok") == "OK 1: 1 accepted, 1 open"
+    expect outcome_of("r") == `differs, first by other inputs at step 3 "fit"`
+  })
+}
+
 test "a changed figure needs an acceptance of its own, and each is withdrawn by itself" {
   with_rerun(reprinted_rerun(), () => {
     expect send("eve", "ACCEPT s r DIFFERENCE 1 Other seed") == "OK 1: 0 accepted, 3 open"
