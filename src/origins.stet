@@ -3,6 +3,7 @@ import ./alignment { Pair }
 import ./changes { Kind }
 import ./comparison { Comparison, Input, Place, Side }
 import ./departures
+import ./switches
 
 pub type Beginning =
   // An origin: these partners read matching inputs, and their results differ.
@@ -43,6 +44,13 @@ spec fn has_matched_inputs(runs: Comparison, place: Place, against: Size?) -> Bo
       })
 }
 
+spec fn is_accounted_for(runs: Comparison, beginnings: [Beginning], input: Input) -> Bool {
+  any beginning in beginnings {
+    beginning is :unpaired(origin, some(against))
+      and switches.accounts_for(runs, origin, against, input)
+  }
+}
+
 // Returns them in the order of the author's run.
 pub fn find(runs: Comparison) -> List<Beginning> {
   // A step whose inputs already differ is never named as the origin.
@@ -57,6 +65,13 @@ pub fn find(runs: Comparison) -> List<Beginning> {
   claim every pair in runs.pairs() {
     if runs.read_alike(pair) and not runs.same_result(pair.author, pair.rerun) {
       result.has(:changed(pair))
+    }
+  }
+
+  // An earlier difference never hides a switch of data.
+  claim every pair in runs.pairs() {
+    result.has(:rerouted(pair)) or every input in runs.differing_inputs(pair) {
+      not switches.is_switched(runs, input) or is_accounted_for(runs, result, input)
     }
   }
 
