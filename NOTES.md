@@ -6,6 +6,9 @@
   so rule 3 and SPEC.md forbid that verdict. Even if every step matches, the rerun is incomplete.
   Nothing forbids "accepted with differences", so a closed rerun that differs can get that, while one
   that doesn't differ stays incomplete.
+- **Does a step that's the origin of several inputs excuse a switch in each?** Taken as no. It's named
+  once, and excuses only the inputs for which the other partner read the step that the report sets it
+  against. Any other switch through it is reported as `other inputs`.
 
 ## What must always hold
 1. Row counts and text match only if they are exactly the same. Decimals match only if they are
@@ -33,6 +36,7 @@
 16. Closing changes no other run, and no acceptance.
 17. RUNS, REPORT and ACCEPT never say that a sound store failed, however long they take and whoever
     is sending meanwhile.
+18. An earlier difference never hides a switch of data, as README.md defines it.
 
 ## Other rules
 - Inputs that hold only rounding noise don't "already differ". A step that magnifies noise past the
@@ -69,8 +73,10 @@
 - A step that's the origin of several inputs is named once, for the first in the rerun's order that
   has a match.
 - If partners read different inputs and earlier differences don't explain each of them, the report
-  shows those inputs and names no origin. Nothing explains a script's choosing another of the results
-  that both runs have.
+  shows those inputs and names no origin. Nothing explains a switch of data, or that just one partner
+  reads a result that both runs have.
+- To look for a switch, the server goes back by the same results as it does for an origin, but
+  doesn't stop at a match.
 - An author's step that the rerun lacks is unchecked, unless the rerun has a later step that's
   computed from it. A figure that it lacks is always unchecked. Either holds even after `END`.
 - The rerun's figures that have no partner, and its steps after the last that has one, are "beyond

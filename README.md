@@ -216,6 +216,17 @@ copy or a renamed step before it isn't blamed. NOTES.md has the whole rule.
 If `clean` becomes `tidy` and its result changes too, it may name both. So scripts should keep their
 steps' names from run to run.
 
+## Switches of data
+If an input of two partners differs, the server goes back in each run from the step that made it,
+through the steps that only that run has, to a step that has a partner. If both runs reach one, and
+those two aren't each other's partners, the scripts worked on different data. The report then has
+`other inputs` at the step that read it, whatever else differs and whatever the results are named.
+The exception is where a step on the way is already an origin, set against what the other partner read.
+
+**This can flag a harmless change.** Two steps that each rewrite a dataset may trade places without
+harm, or an extra step may list a lookup table before its data. Editors can accept that like any other
+difference.
+
 ## What's proved
 The proofs cover what's saved, and the verdict and the differences that are worked out from it. They
 trust Stet's libraries, including the store and the check of a token. They don't show that every
@@ -263,8 +274,11 @@ Two links are only tested, and the rules below depend on them:
 - Such an origin's own result never matches the one that it's set against. If it was found by following
   an input back, that's checked on every call. Following an input back to the right step is only tested.
 - Partners whose results differ are always origins if they list their inputs alike and those match.
-  **It isn't proved that every other difference is found,** such as a switch to another dataset, and
-  REVIEWS.md has a case that's missed. That a harmless extra step isn't named is only tested.
+  **It isn't proved that every other difference is found,** and REVIEWS.md has cases that are missed,
+  such as a step that's skipped after an earlier difference. That a harmless extra step isn't named is
+  only tested.
+- Each switch of data, as defined above, is reported for an input that was found to differ. Finding
+  each such input is only tested, and so is finding no switch where there's none.
 - If a rerun differs, the first page of its report shows an open difference, or with `ALL` one
   that may be accepted. That differences come in the order of the author's run is only tested.
 - A difference reaches exactly the author's figures to which a chain of inputs leads from it, through

@@ -64,7 +64,7 @@ fn has_way_back(runs: Comparison, input: Input) -> Bool {
 }
 
 // Returns the step that made one run's side of an input, and the step that made the other's.
-fn ends(input: Input, side: Side) -> (Size, Size) {
+pub fn ends(input: Input, side: Side) -> (Size, Size) {
   (some(author), some(rerun)) = (input.author, input.rerun) else panic("both partners have it")
   if side is :author { (author, rerun) } else { (rerun, author) }
 }

@@ -2,7 +2,7 @@
 import ./alignment { Pair }
 import ./changes { Kind }
 import ./comparison { Comparison, Input, Place, Side }
-import ./departures
+import ./departures { Departure }
 import ./switches
 
 pub type Beginning =
@@ -75,6 +75,34 @@ pub fn find(runs: Comparison) -> List<Beginning> {
     }
   }
 
+  // An earlier cause explains why an input differs, but not why it's other data.
+  found = unexplained(runs)
+  departed = found.filter_map(beginning => beginning.departure())
+  switched = switches.find(runs, departed)
+  distinct = Set.of(found + switched.map(pair => Beginning.rerouted(pair)))
+  all = distinct.keys().sorted_by(beginning => position(runs, beginning.place()))
+  prove every it in departed { all.has(:unpaired(it.place, it.against)) }
+  prove every input: Input {
+    is_accounted_for(runs, all, input) or not switches.is_accounted_for(runs, departed, input)
+  }
+
+  prove every pair in switched { all.has(:rerouted(pair)) }
+  all
+}
+
+// Returns the differences that no earlier one explains.
+fn unexplained(runs: Comparison) -> List<Beginning> {
+  claim every beginning in result { is_sound(runs, beginning) }
+  claim if result.is_empty() {
+    every pair in runs.pairs() { not runs.pair_differs(pair) }
+  }
+
+  claim every pair in runs.pairs() {
+    if runs.read_alike(pair) and not runs.same_result(pair.author, pair.rerun) {
+      result.has(:changed(pair))
+    }
+  }
+
   // A step may be the origin of several inputs, and is named for the first.
   departed = departures.find(runs)
   var found = List<Beginning>(), named = Set<Place>()
@@ -109,7 +137,7 @@ pub fn find(runs: Comparison) -> List<Beginning> {
     // Only an earlier cause counts, or two steps that ran in opposite orders could each be
     // explained by the other.
     is_explained = untraced.all(input => {
-      not is_switched(runs, input) and input.places().any(place => {
+      not is_added_or_dropped(runs, input) and input.places().any(place => {
         cause = if place.side is :author { author_causes[place.at] } else { rerun_causes[place.at] }
         cause is some(at) and at < pair.rerun
       })
@@ -131,17 +159,13 @@ pub fn find(runs: Comparison) -> List<Beginning> {
 
   var others = unpaired_origins(runs, :author, edit suspects)
   others += unpaired_origins(runs, :rerun, edit suspects)
-  found += others.filter(beginning => not named.has(beginning.place()))
-  found.sorted_by(beginning => position(runs, beginning.place()))
+  found + others.filter(beginning => not named.has(beginning.place()))
 }
 
-// Whether the scripts chose differently among results that both runs have. Nothing that happened to
-// those results explains that.
-fn is_switched(runs: Comparison, input: Input) -> Bool {
-  if input.places().any(place => runs.standing(place).partner is none) { return false }
-  (some(author), some(rerun)) = (input.author, input.rerun) else return true
-  runs.author_standings[author].partner != rerun
-    and runs.author.steps[author].output != runs.rerun.steps[rerun].output
+// Whether just one of the partners read a result that both runs have. Nothing that happened to that
+// result explains that.
+fn is_added_or_dropped(runs: Comparison, input: Input) -> Bool {
+  input.places() is [place] and runs.standing(place).partner is not none
 }
 
 // If a step's result is just an input that already differed, this returns the step that made that.
@@ -257,6 +281,12 @@ pub fn Beginning.place(self) -> Place {
     :changed(pair) | :rerouted(pair) => Place { side: :author, at: pair.author }
     :unpaired(place, _) => place
   }
+}
+
+// Returns none unless it's a step of only one run, and is set against one of the other's.
+pub fn Beginning.departure(self) -> Departure? {
+  :unpaired(place, some(against)) = self else return none
+  Departure { place, against }
 }
 
 // The kind of difference that a heading names.

@@ -89,7 +89,7 @@ test "an input is followed back through the result that a step replaces, or else
   expect beginnings(author, "{both}; drop(keys,d)>d rows=7; fit(d) rows=1") == "extra drop 4"
   expect beginnings(author, "{both}; drop(d,keys,d)>e rows=7; fit(e) rows=1") == "extra drop 4"
   expect beginnings(author, "{both}; drop(keys,d)>e rows=7; fit(e) rows=1")
-    == "extra tidy 3, missing clean 3"
+    == "extra tidy 3, missing clean 3, rerouted fit 4"
 }
 
 test "it's the last step to leave the other run's data that's blamed" {
@@ -141,7 +141,10 @@ test "a step that's the origin of several inputs is named once" {
     "{both}; plot(t) rows=1; f(e) rows=1; g(d) rows=1",
     "{both}; drop(d)>t rows=7; plot(t) rows=1; f(t) rows=1; g(t) rows=1",
   )
-  expect find(runs) == [:unpaired(Place { side: :rerun, at: 3 }, 1)]
+
+  // It's set against "keep", so it doesn't account for the plot's not reading "peek".
+  expect find(runs)
+    == [:unpaired(Place { side: :rerun, at: 3 }, 1), :rerouted(Pair { author: 3, rerun: 4 })]
 }
 
 test "extra turns of a loop matter only if they move its result" {
@@ -173,7 +176,7 @@ test "nor does a difference in the dataset that a step was switched to" {
 test "turns that append in opposite orders don't explain each other" {
   author = "new>all rows=0; add(all)>all turn=a rows=1; add(all)>all turn=b rows=3"
   rerun = "new>all rows=0; add(all)>all turn=b rows=2; add(all)>all turn=a rows=3"
-  expect beginnings(author, rerun) == "rerouted add 3"
+  expect beginnings(author, rerun) == "rerouted add 2, rerouted add 3"
 }
 
 test "temporary names that have shifted don't mix up a step's inputs" {

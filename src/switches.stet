@@ -1,7 +1,9 @@
 // Finds the partners that worked on different data, whatever else happened to that data. From the
 // step that made an input, the *way back* leads through the steps that only its run has, and ends
 // at a step that has a partner.
+import ./alignment { Pair }
 import ./comparison { Comparison, Input, Place, Side }
+import ./departures { Departure }
 
 // ## The rule
 
@@ -48,5 +50,117 @@ pub spec fn accounts_for(runs: Comparison, origin: Place, against: Size, input: 
   (input.author, input.rerun) is (some(author), some(rerun)) and match origin.side {
     :author => against == rerun and is_on_way(runs, origin, author)
     :rerun => against == author and is_on_way(runs, origin, rerun)
+  }
+}
+
+pub spec fn is_accounted_for(runs: Comparison, origins: [Departure], input: Input) -> Bool {
+  any it in origins { accounts_for(runs, it.place, it.against, input) }
+}
+
+// ## The search
+
+// Returns the partners that read a switched input, for which none of the origins accounts.
+pub fn find(runs: Comparison, origins: [Departure]) -> List<Pair> {
+  claim every pair in result {
+    runs.pairs().has(pair) and not runs.differing_inputs(pair).is_empty()
+  }
+
+  claim every pair in runs.pairs() {
+    result.has(pair) or every input in runs.differing_inputs(pair) {
+      not is_switched(runs, input) or is_accounted_for(runs, origins, input)
+    }
+  }
+
+  (author_ends, rerun_ends) = (way_ends(runs, :author), way_ends(runs, :rerun))
+  pairs = runs.pairs()
+  var switched = Set<Input>()
+  for done, pair in pairs {
+    invariant every it in pairs[..done] {
+      every input in runs.differing_inputs(it) {
+        switched.has(input) or not is_switched(runs, input)
+      }
+    }
+
+    switched.extend(runs.differing_inputs(pair).filter(input => {
+      (input.author, input.rerun) is (some(author), some(rerun))
+        and author_ends[author] is some(ours)
+        and rerun_ends[rerun] is some(theirs)
+        and runs.author_standings[ours].partner != theirs
+    }))
+  }
+
+  if switched.is_empty() { return [] }
+
+  by_author = accounted_for(runs, :author, origins, switched.keys())
+  by_rerun = accounted_for(runs, :rerun, origins, switched.keys())
+  pairs.filter(pair => runs.differing_inputs(pair).any(input => {
+    switched.has(input) and not by_author.has(input) and not by_rerun.has(input)
+  }))
+}
+
+fn step_back(runs: Comparison, place: Place) -> Size? {
+  claim result == next_back(runs, place.side, place.at)
+
+  if runs.standing(place).partner is not none { return none }
+  runs.run(place.side).links[place.at].basis()
+}
+
+// Returns where the way back from each step ends.
+fn way_ends(runs: Comparison, side: Side) -> List<Size?> {
+  claim result.size == runs.run(side).steps.size
+  claim every at, end in result { end == way_end(runs, side, at) }
+
+  var ends = List<Size?>()
+  for at in 0..runs.run(side).steps.size {
+    if step_back(runs, Place { side, at }) is some(next) {
+      ends.push(ends[next])
+    } else {
+      ends.push(if runs.standing(Place { side, at }).partner is none { none } else { at })
+    }
+  }
+
+  ends
+}
+
+// Returns the inputs for which one run's origins account. A million inputs may lead into one long
+// chain of steps, so those that the other partner read from one step are settled together.
+fn accounted_for(
+  runs: Comparison,
+  side: Side,
+  origins: [Departure],
+  inputs: [Input],
+) -> Set<Input> {
+  claim every input in result { is_accounted_for(runs, origins, input) }
+
+  back = List.filled_by(runs.run(side).steps.size, at => step_back(runs, Place { side, at }))
+  set_against = origins.filter(it => it.place.side == side).group_by(it => it.against)
+  var found = Set<Input>()
+  for against, group in inputs.group_by(input => departures.ends(input, side).1) {
+    invariant every input in found { is_accounted_for(runs, origins, input) }
+
+    named = set_against.get(against) else continue
+    var meets_one = List.filled(back.size, false)
+    for it in named {
+      invariant meets_one.size == back.size and are_met(runs, side, named, meets_one)
+
+      meets_one[it.place.at] = true
+    }
+
+    for at, earlier in back {
+      invariant meets_one.size == back.size and are_met(runs, side, named, meets_one)
+
+      if earlier is some(next) and meets_one[next] { meets_one[at] = true }
+    }
+
+    found.extend(group.filter(input => meets_one[departures.ends(input, side).0]))
+  }
+
+  found
+}
+
+// Whether the way back from each step that's marked has one of the origins.
+spec fn are_met(runs: Comparison, side: Side, origins: [Departure], marks: [Bool]) -> Bool {
+  every at, is_marked in marks {
+    not is_marked or any it in origins { it.place.side == side and is_on_way(runs, it.place, at) }
   }
 }

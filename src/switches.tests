@@ -44,14 +44,12 @@ fn Script.text(self, side: Side, reads: [Few]) -> Text {
 
 fn expect_switches_found(runs: Comparison) {
   found = origins.find(runs)
-  for pair in runs.pairs() {
-    if runs.differing_inputs(pair).any(input => is_due(runs, found, input)) {
-      expect found.count(it => it == :rerouted(pair)) == 1
-    }
-  }
+  due = runs.pairs().filter(pair => runs.differing_inputs(pair).any(it => is_due(runs, found, it)))
+  for pair in due { expect found.count(it => it == :rerouted(pair)) == 1 }
+  expect find(runs, found.filter_map(it => it.departure())) == due
 }
 
-test "each switch that the plain model finds is reported, whatever else differs" (
+test "each switch that the plain model finds is reported, and the search finds no other" (
   author: Script,
   rerun: Script,
   reads: (Reads, Reads),

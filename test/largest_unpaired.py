@@ -7,6 +7,9 @@ sys.dont_write_bytecode = True
 import server
 from server import MAX_STEPS, timed
 
+TURNS = MAX_STEPS // 3 - 1
+READS = 90
+
 
 def parted_run(is_rerun):
     """Each run has a long loop of its own, and the fits read every turn.
@@ -34,6 +37,22 @@ def branched_run(is_rerun):
     return steps + [dict(name="fit", inputs=[f"x{n}"], rows=1) for n in range(third)]
 
 
+def switched_run(is_rerun):
+    """The fits read 600,000 turns of a loop that only the rerun has, and that began from other data.
+
+    Each turn but the first is an origin, set against what the author's fit of that number read. That
+    accounts for all of a fit's inputs, unless they wrap round to earlier turns.
+    """
+    steps = [dict(name="men", rows=1), dict(name="women", output="x0", rows=2)]
+    for n in range(TURNS):
+        turn = dict(name="step", inputs=[f"x{n}"]) if is_rerun else dict(name="turn", inputs=["men"])
+        steps.append(turn | dict(output=f"x{n + 1}", rows=10 + n + is_rerun))
+    for n in range(TURNS):
+        inputs = [f"x{(n + k * is_rerun) % TURNS + 1}" for k in range(READS)]
+        steps.append(dict(name="fit", iteration=str(n), inputs=inputs, rows=1))
+    return steps
+
+
 def differences(editor, study):
     editor.ok(f"AUTHOR {study} original")
     report = timed(editor, f"REPORT {study} rerun")
@@ -43,7 +62,7 @@ def differences(editor, study):
 with server.running():
     editor = server.Client(server.EDITOR)
     jobs = []
-    for study, make in dict(parted=parted_run, branched=branched_run).items():
+    for study, make in dict(parted=parted_run, branched=branched_run, switched=switched_run).items():
         editor.ok(f"STUDY {study} 1e-12 1e-9")
         jobs += [(study, "original", make(False)), (study, "rerun", make(True))]
     with ThreadPoolExecutor(4) as machines:
@@ -56,3 +75,10 @@ with server.running():
     assert differences(editor, "branched") == [
         'Difference 1 of 1: extra work at the rerun\'s step 2 "drop"',
     ]
+
+    count = int(differences(editor, "switched")[0].split()[3].removesuffix(":"))
+    last = timed(editor, f"REPORT switched rerun {count - 99}")
+    while last[-1].startswith("More"):
+        last += timed(editor, f"REPORT switched rerun {last[-1].split()[-1]}")
+    fits = [int(line.split('"')[-2]) for line in last if "other inputs at" in line]
+    assert fits == [0] + list(range(TURNS - READS + 1, TURNS)), fits
