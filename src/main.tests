@@ -864,16 +864,19 @@ test "closing runs whose scripts died never makes them agree in full" {
   })
 }
 
-test "closed runs that have every figure can be accepted with differences" {
-  with_s(bootstrap(""), ends: false, () => {
-    send_to_s("r", plain_rerun(), ends: false)
-    for run in ["a", "r"] { expect send("eve", "CLOSE s {run}") == "OK 7" }
-    expect send("eve", "ACCEPT s r DIFFERENCE 1 Other seed") == "OK 1: 3 accepted, 0 open"
-    expect report_of("r")[..3] == [
-      "Verdict: accepted with differences",
-      "The author's run was closed after 7 steps",
-      "The rerun was closed after 7 steps",
-    ]
+test "accepting leaves a rerun incomplete if either run was closed, even after its last figure" {
+  (author_ends, rerun_ends) = (each(false, true), each(false, true))
+  steps = five_steps[..3]
+  with_s(steps, ends: author_ends, () => {
+    send_to_s("r", [steps[0], steps[1].replace("90", "88"), steps[2]], ends: rerun_ends)
+    for run in ["a", "r"] { expect send("eve", "CLOSE s {run}") == "OK 3" }
+    expect send("eve", "ACCEPT s r DIFFERENCE 1 ok") == "OK 1: 1 accepted, 0 open"
+
+    verdict = if author_ends and rerun_ends { "accepted with differences" } else { "incomplete" }
+    report = report_of("r")
+    expect report[0] == "Verdict: {verdict}" and outcome_of("r") == verdict
+    expect report.has("The author's run was closed after 3 steps") == not author_ends
+    expect report.has("The rerun was closed after 3 steps") == not rerun_ends
   })
 }
 
