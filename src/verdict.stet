@@ -143,11 +143,12 @@ pub fn reviewed(review: Review) -> Verdict {
   claim (result is :differs)
     == (of(review.runs) is :differs and any it in review.statuses { it is not :accepted })
 
-  // Both runs ended, and no figure has changed or gone missing without an editor's knowing.
-  claim if result is :accepted {
-    review.runs.author.ending is not :open and review.runs.rerun.ending is not :open
+  // A rerun passes only if both scripts said that they had finished.
+  claim if result is :agrees | :accepted {
+    review.runs.author.ending is :finished and review.runs.rerun.ending is :finished
   }
 
+  // No figure has changed or gone missing without an editor's knowing.
   claim if result is :accepted {
     every at, step in review.runs.author.steps {
       if step.summary.printed is some(expected) {

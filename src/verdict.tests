@@ -175,7 +175,7 @@ test "whatever makes a rerun incomplete still does once its differences are acce
   expect verdict_with(author, rerun, [drawn]) == :incomplete
 }
 
-test "closing a run takes away agreeing in full, and no other verdict that END would give" (
+test "closing a run makes a rerun incomplete, unless a difference is open" (
   sample: Sample,
   skipped: List<Few>,
 ) {
@@ -185,7 +185,7 @@ test "closing a run takes away agreeing in full, and no other verdict that END w
 
   endings = each(("", "†"), ("†", ""), ("†", "†"))
   expect verdict_with(author + endings.0, rerun + endings.1, covered)
-    == if if_finished is :agrees { :incomplete } else { if_finished }
+    == if if_finished is :differs { Verdict.differs } else { :incomplete }
 }
 
 test "a figure whose partner prints nothing is never accepted" {
