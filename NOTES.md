@@ -1,11 +1,6 @@
 # Notes
 
 ## Open questions
-- **Can a rerun agree in full if it or the author's run was closed?** Taken as no. The ticket for
-  CLOSE treats a closed run like any that has ended, but its script never said that it had finished,
-  so rule 3 and SPEC.md forbid that verdict. Even if every step matches, the rerun is incomplete.
-  Nothing forbids "accepted with differences", so a closed rerun that differs can get that, while one
-  that doesn't differ stays incomplete.
 - **Does a step that's the origin of several inputs excuse a switch in each?** Taken as no. It's named
   once, and excuses only the inputs for which the other partner read the step that the report sets it
   against. Any other switch through it is reported as `other inputs`.
@@ -26,8 +21,8 @@
 9. No step has two partners.
 10. If the author's run has no published figure, no rerun agrees in full.
 11. An acceptance covers only the rerun, the author's run and the tolerance that it was made for.
-12. A rerun is accepted with differences only if both runs ended, by END or CLOSE, and each of the
-    author's figures is printed the same or has its own acceptance in force.
+12. A rerun is accepted with differences only if both runs ended by END, so never if either was
+    closed, and each of the author's figures is printed the same or has its own acceptance in force.
 13. Accepting never makes a rerun agree in full.
 14. An acceptance or a withdrawal that the server has confirmed is never lost. An acceptance changes
     only by being withdrawn, once.

@@ -133,9 +133,10 @@ or been closed is left as it is. RUNS then says who closed the run, and a report
 If the script turns out to be alive, it can still return to the run and send a saved step again. A
 new step or an `END` is refused as `conflict`.
 
-A closed run counts as ended, with one exception: **a rerun never agrees in full if either run was
-closed,** since that script may have had more to do. If nothing differs, it's incomplete. So if a
-script has sent every step, have it come back and send `END` where you can.
+A closed run counts as ended, with one exception: **if either run was closed, a rerun never agrees in
+full and is never accepted with differences,** since that script may have had more to do. If nothing
+differs, or its differences are all accepted, it's incomplete. So if a script has sent every step,
+have it come back and send `END` where you can.
 
 ## Accepting differences
 Once both runs have ended or been closed, an editor can record that a difference is harmless. For the
@@ -171,8 +172,8 @@ OK
 A difference is **accepted** if it's covered, and so is each figure that it reaches whose digits
 change. Otherwise it's **open**, and the rerun differs. A report leaves accepted differences out
 unless it's asked for `ALL`, and the others keep their numbers. A rerun whose differences are all
-accepted is still incomplete if a figure isn't produced, or for any of the reasons above, except that
-a closed run counts as ended.
+accepted is still incomplete if a figure isn't produced, or for any of the reasons above, such as that
+either run was closed.
 
 **Accepting a difference also accepts whatever follows from it, short of the figures.** A step whose
 inputs already differ is never an origin, so if it goes wrong too, it has no difference of its own.
@@ -293,10 +294,11 @@ Two links are only tested, and the rules below depend on them:
   Telling a difference's kind and its step's name, by which it's covered, is only tested.
 - Accepting never makes a rerun agree in full, and changes no verdict but "differs". That one stays
   for just as long as a difference that was found is open.
-- A rerun is accepted with differences only if both runs ended, the author's run has a figure, and
-  each of its figures is printed the same or has its own acceptance in force. That no changed figure
-  was passed over is checked on every call. The same steps need partners as for agreeing in full.
-  That a rerun does get this verdict when it's due, and isn't called incomplete, is only tested.
+- A rerun is accepted with differences only if both runs ended and neither was closed, the author's
+  run has a figure, and each of its figures is printed the same or has its own acceptance in force.
+  That no changed figure was passed over is checked on every call. The same steps need partners as
+  for agreeing in full. That a rerun does get this verdict when it's due, and isn't called
+  incomplete, is only tested.
 - No command removes an acceptance, or changes one except to withdraw it, once. That's also checked at
   each write. Accepting or withdrawing changes nothing else, and a runner's command neither changes
   acceptances nor gets a reply that depends on them.

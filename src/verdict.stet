@@ -8,7 +8,7 @@ import ./ties { are_tied }
 pub table Verdict | title: Str {
   // Both scripts finished, and all of the author's results were reproduced.
   agrees          | "agrees in full"
-  // Everything was compared, and editors have accepted each difference.
+  // Both scripts finished, everything was compared, and editors have accepted each difference.
   accepted        | "accepted with differences"
   // Some partners differ, in their results or their inputs, and that isn't accepted.
   differs         | "differs"
@@ -125,10 +125,7 @@ pub fn of(runs: Comparison) -> Verdict {
   claim (result is :differs) == runs.pairs().any(pair => runs.pair_differs(pair))
 
   if runs.pairs().any(pair => runs.pair_differs(pair)) { return :differs }
-
-  // A closed run ended early, however many steps it has.
-  was_closed = runs.author.ending is :closed or runs.rerun.ending is :closed
-  if is_complete(runs) and not was_closed { :agrees } else { :incomplete }
+  if is_complete(runs) { :agrees } else { :incomplete }
 }
 
 // The verdict that editors are given.
@@ -184,8 +181,8 @@ pub fn reviewed(review: Review) -> Verdict {
 
 fn is_complete(runs: Comparison) -> Bool {
   claim if result {
-    runs.author.is_ended()
-      and runs.rerun.is_ended()
+    runs.author.ending is :finished
+      and runs.rerun.ending is :finished
       and (any step in runs.author.steps { step.summary.printed is not none })
       and (every at in 0..runs.author.steps.size { not is_lacking(runs, at) })
       and every at in 0..runs.rerun.steps.size { not is_surplus(runs, at) }
@@ -194,16 +191,18 @@ fn is_complete(runs: Comparison) -> Bool {
   claim if are_in_step(runs.author.steps, runs.rerun.steps, runs.tolerance) {
     is_whole = runs.author.steps.size == runs.rerun.steps.size
     has_figure = any step in runs.author.steps { step.summary.printed is not none }
-    result == (is_whole and has_figure and runs.author.is_ended() and runs.rerun.is_ended())
+    are_finished = runs.author.ending is :finished and runs.rerun.ending is :finished
+    result == (is_whole and has_figure and are_finished)
   }
 
-  both_ended = runs.author.is_ended() and runs.rerun.is_ended()
+  // A closed run ended early, however many steps it has.
+  both_finished = runs.author.ending is :finished and runs.rerun.ending is :finished
   is_all_checked = unchecked_steps(runs).is_empty() and steps_beyond(runs).is_empty()
   prove if is_all_checked and are_in_step(runs.author.steps, runs.rerun.steps, runs.tolerance) {
     runs.author.steps.size == runs.rerun.steps.size
   }
 
-  both_ended and is_all_checked and runs.author.has_figure()
+  both_finished and is_all_checked and runs.author.has_figure()
 }
 
 // Returns the author's steps that the rerun neither ran nor made up for, in order. It makes up for
