@@ -155,6 +155,29 @@ test "changed ordering stays the origin when it leads to lost rows" {
     """)
 }
 
+// Returns the heading and the changes of the one difference between two loads.
+fn load_changes(author: Str, rerun: Str) -> Text {
+  lines = report("load {author}; T(load) printed=1", "load {rerun}; T(load) printed=1").lines()
+  lines.filter(line => line.starts_with("Difference") or line.contains(" -> ")).join("\n")
+}
+
+test "a field that only one run sent doesn't hide a digest that differs" {
+  expect load_changes("members=m1", "rows=100 members=m2") == """
+    Difference 1 of 1: different rows at step 1 "load"
+        different rows: members "m1" -> "m2"
+        reported by one run only: rows (absent) -> 100
+    """
+  expect load_changes("rows=100 order=o1", "rows=100 members=m order=o2") == """
+    Difference 1 of 1: changed ordering at step 1 "load"
+        changed ordering: order "o1" -> "o2"
+        reported by one run only: members (absent) -> "m"
+    """
+  expect load_changes("rows=100 members=m1", "rows=99 members=m2") == """
+    Difference 1 of 1: lost rows at step 1 "load"
+        lost rows: rows 100 -> 99
+    """
+}
+
 test "a digit that noise changed is traced to the noise" {
   found = report(
     "other mean=1; fit mean=0.149; t1(fit) mean=0.149 printed=0.1",

@@ -10,8 +10,8 @@ import ./step { Step }
 import ./summary { Label, Summary }
 
 // A step is written as "name(input,input)>output field=value …", and ";" separates steps. The
-// fields are rows, order, mean, printed and turn. A script that ends in "…" was cut off, and one
-// that ends in "†" was then closed.
+// fields are rows, members, order, mean, printed and turn. A script that ends in "…" was cut off,
+// and one that ends in "†" was then closed.
 pub fn run_of(script: Str) -> Frozen<Run> {
   lines = script.trim_suffix("…").trim_suffix("†").split(';').filter(line => not line.is_blank())
   ending: Ending = if script.ends_with("…") {
@@ -43,6 +43,7 @@ fn step_of(line: Str) -> Step {
     (field, some(value)) = word.cut('=') else panic("a field has a value")
     match field {
       "rows" => step.summary.rows = value.to_int() else panic("that's a count")
+      "members" => step.summary.members = value
       "order" => step.summary.order = value
       "mean" => step.summary.decimals["mean"] = Number.read(value) else panic("that's a number")
       "printed" => step.summary.printed = value
