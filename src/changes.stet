@@ -19,8 +19,21 @@ pub table Kind   | title: Str {
 // The subject and the values are ready to show, with any text from a script in quotes.
 pub data Change { kind: Kind, subject: Text, author: Text?, rerun: Text? }
 
+// Whether both runs sent a field, with different values.
+spec fn clash<T: Exact>(author: T?, rerun: T?) -> Bool {
+  author is some(before) and rerun is some(after) and before != after
+}
+
 // The changes come in the order of their kinds.
 pub fn between(author: Summary, rerun: Summary, tolerance: Tolerance) -> List<Change> {
+  // A digest that differs is listed, unless a field before it that both runs sent differs too.
+  claim (any change in result { change.kind is :other_rows })
+    == (clash(author.members, rerun.members) and not clash(author.rows, rerun.rows))
+  claim (any change in result { change.kind is :ordering })
+    == (clash(author.order, rerun.order)
+      and not clash(author.members, rerun.members)
+      and not clash(author.rows, rerun.rows))
+
   var found = row_changes(author, rerun)
   found += exact_change(:printed_digits, "printed", author.printed, rerun.printed, quote)
   for name in names_in(author.counts, rerun.counts) {

@@ -17,6 +17,31 @@ test "lost rows, other rows and changed ordering are told apart" {
   expect kinds(author, `"rows":1000,"members":"m","order":"x"`) == [:ordering]
 }
 
+test "a field is left out only after one that both runs sent, and that differs" {
+  var author = Summary {}, rerun = Summary {}, expected = Set<Text>(), is_settled = false
+  for field in [Field.rows, :members, :order] {
+    (before, after) = (each<Choice?>(none, 0), each<Choice?>(none, 0, 1))
+    if before is some(choice) {
+      author.apply(Setting { field, is_first_column: true, choice })
+    }
+
+    if after is some(choice) {
+      rerun.apply(Setting { field, is_first_column: true, choice })
+    }
+
+    if before == after or is_settled { continue }
+
+    expected.add(field.name)
+    is_settled = before is not none and after is not none
+  }
+
+  for found in [between(author, rerun, one_percent()), between(rerun, author, one_percent())] {
+    expect Set.of(found.map(change => change.subject)) == expected
+    expect found.any(change => change.kind is not :one_sided) == is_settled
+    if is_settled { expect found[0].kind is not :one_sided }
+  }
+}
+
 test "the tolerance applies to decimals, and to nothing else" {
   expect kinds(`"decimals":{"a":1000}`, `"decimals":{"a":1000.0}`) == []
   expect kinds(`"decimals":{"a":1000}`, `"decimals":{"a":1001}`) == [:noise]
