@@ -4,6 +4,9 @@
 - **Does a step that's the origin of several inputs excuse a switch in each?** Taken as no. It's named
   once, and excuses only the inputs for which the other partner read the step that the report sets it
   against. Any other switch through it is reported as `other inputs`.
+- **Is a digest that only one run sent listed, where it would be left out if both had?** Taken as no.
+  With 100 rows against 99, only the lost row is listed, whoever sent digests. The heading is the same
+  either way.
 
 ## What must always hold
 1. Row counts and text match only if they are exactly the same. Decimals match only if they are
@@ -87,8 +90,11 @@
 - On a closed run, a step that isn't saved and an END are `conflict`, whatever their numbers.
 - A difference reaches every figure that's computed from it, even through steps that match.
 - A summary that only one of two partners reports is a difference.
-- If row counts differ, the digests aren't reported too. If `members` differs, `order` isn't. So
-  without `members`, different rows are reported as changed ordering.
+- If both runs sent row counts and those differ, the digests aren't reported too. If both sent
+  `members` and those differ, `order` isn't. Otherwise a field that only one run sent is listed, and it
+  never hides another. So unless both sent `members`, different rows are reported as changed ordering.
+- A heading has the first kind that applies: lost rows, added rows, different rows, changed ordering, a
+  count, a text, a decimal, printed digits, and last a summary that only one run reports.
 - NaN, each infinity and a missing value match only themselves. A decimal may have 400 characters,
   and an exponent up to 999 either way.
 - A study's or a run's name is 1 to 64 ASCII letters, digits, `-`, `_` or `.`. A name inside a step

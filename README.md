@@ -244,9 +244,11 @@ Two links are only tested, and the rules below depend on them:
   same, and they have the same decimals, each within the tolerance.
 - A decimal has the value that its text spells, and the tolerance's arithmetic is exact. Which texts
   are accepted, and the spellings of NaN, the infinities and a missing value, are only tested.
-- Rows are called lost exactly when the rerun's count is lower, and ordering is called changed only
-  if the count and the members are the same. That a report lists each change in a result, including
-  changed ordering and different rows, is only tested.
+- Rows are called lost exactly when the rerun's count is lower. They're called different exactly when
+  the runs sent different `members`, and didn't send different counts. Ordering is called changed
+  exactly when they sent a different `order`, and neither different counts nor different `members`. A
+  field that only one run sent isn't "different" here. That the other changes in a result are found,
+  and that a report prints them all, is only tested.
 
 **Pairing**
 - Partners have the same name and iteration, and no step has two. Tied steps are always partners.

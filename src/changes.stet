@@ -53,8 +53,8 @@ pub fn between(author: Summary, rerun: Summary, tolerance: Tolerance) -> List<Ch
   found.sorted_by(change => Int(change.kind))
 }
 
-// Losing a row changes both digests, and replacing one changes the order's. So only the first of
-// the three that differs says what happened.
+// Losing a row changes both digests, and replacing one changes the order's. So the first of the
+// three that both runs sent, and that differs, says what happened, and those after it are left out.
 fn row_changes(author: Summary, rerun: Summary) -> List<Change> {
   claim result.is_empty()
     == (author.rows == rerun.rows
@@ -64,25 +64,24 @@ fn row_changes(author: Summary, rerun: Summary) -> List<Change> {
     change.kind is not :noise
       and (change.kind is :lost_rows)
         == (author.rows is some(before) and rerun.rows is some(after) and after < before)
-      and (change.kind is not :ordering
-        or (author.rows == rerun.rows and author.members == rerun.members))
   }
 
-  if author.rows != rerun.rows {
-    kind: Kind = if (author.rows, rerun.rows) is (some(before), some(after)) and after < before {
-      :lost_rows
-    } else {
-      :added_rows
-    }
-
-    return exact_change(kind, "rows", author.rows, rerun.rows, digits)
+  kind: Kind = if (author.rows, rerun.rows) is (some(before), some(after)) and after < before {
+    :lost_rows
+  } else {
+    :added_rows
   }
 
-  if author.members != rerun.members {
-    return exact_change(:other_rows, "members", author.members, rerun.members, quote)
+  var found = exact_change(kind, "rows", author.rows, rerun.rows, digits)
+  if found.all(change => change.kind is :one_sided) {
+    found += exact_change(:other_rows, "members", author.members, rerun.members, quote)
   }
 
-  exact_change(:ordering, "order", author.order, rerun.order, quote)
+  if found.all(change => change.kind is :one_sided) {
+    found += exact_change(:ordering, "order", author.order, rerun.order, quote)
+  }
+
+  found
 }
 
 // Returns one change, or none if the values are the same.
