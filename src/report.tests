@@ -305,6 +305,42 @@ test "a changed figure's origin names the first trouble before it" (chain: Chain
   }
 }
 
+// ## Noise at renamed steps
+
+// Returns the headings, and whatever the report says of noise.
+fn noise_lines(author: Str, rerun: Str) -> Text {
+  lines = report(author, rerun).lines().map(line => Text(line))
+  lines.filter(line => line.starts_with("Difference") or line.contains("noise")).join("\n")
+}
+
+test "a renamed step whose numbers are the same isn't where noise began" {
+  load = "load rows=100 mean=1.5"
+  rerun = fitted("{load}; tidy(load)>d rows=100 mean=1.505", "d", 2)
+  expect noise_lines(fitted("{load}; clean(load)>d rows=100 mean=1.505", "d", 1), rerun)
+    == `Difference 1 of 1: beyond tolerance at step 3 "fit"`
+  expect noise_lines(fitted(load, "load", 1), rerun) == """
+    Difference 1 of 1: beyond tolerance at step 2 "fit"
+      Earlier: rounding noise on the way to it began at the rerun's step 2 "tidy"
+    """
+}
+
+test "noise that began at a renamed step is traced to the rerun's" {
+  expect noise_lines(
+    "load rows=100; clean(load)>d rows=90 mean=1.249; T(d) printed=1.2",
+    "load rows=100; tidy(load)>d rows=90 mean=1.251; T(d) printed=1.3",
+  ) == """
+    Difference 1 of 1: changed printed digits at step 3 "T"
+      Earlier: rounding noise on the way to it began at the rerun's step 2 "tidy"
+    """
+  expect noise_lines(
+    fitted("read_dta>d rows=100 mean=5", "d", 1),
+    fitted("read_csv>d rows=100 mean=5.001", "d", 2),
+  ) == """
+    Difference 1 of 1: beyond tolerance at step 2 "fit"
+      Earlier: rounding noise on the way to it began at the rerun's step 1 "read_csv"
+    """
+}
+
 // ## Harmless steps before a difference
 
 // Fits a model to `input`, and publishes the estimate.
