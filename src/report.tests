@@ -341,6 +341,64 @@ test "noise that began at a renamed step is traced to the rerun's" {
     """
 }
 
+// One stage of preparing the data. It moves the mean by less than the tolerance or by more, may
+// drop a row, and may be followed by copies that only one run makes.
+data Stage { is_renamed: Bool, moves_far: Bool, drops_row: Bool, copies: Copies }
+type Stages = List<Stage> where 1 <= it.size <= 5
+
+// From this stage on, one run's mean is off in its last digit.
+data Drift { stage: u8, side: Side }
+
+// Returns the script, and the number of the step that each stage has in it.
+fn staged(stages: Stages, drift: Drift?, side: Side) -> (Text, List<Int>) {
+  var steps = List<Text>(), numbers = List<Int>(), whole = 1, rows = 100
+  for i, stage in stages {
+    whole += Int(stage.moves_far)
+    rows -= Int(stage.drops_row)
+    is_off = drift is some(it) and it.side == side and i >= Int(it.stage) % stages.size
+    result = "rows={rows} mean={whole}.00{i}{Int(is_off)}{if side is :rerun { "0" } else { "" }}"
+    name = if stage.is_renamed { "s{i}_{side.name}" } else { "s{i}" }
+    steps.push("{name}({if i > 0 { "d" } else { "" }})>d {result}")
+    numbers.push(steps.size)
+    for (owner, _) in stage.copies {
+      if owner == side { steps.push("copy_{side.name}(d)>d {result}") }
+    }
+  }
+
+  (steps.join(";"), numbers)
+}
+
+test "whatever is renamed or copied, noise is traced to where it began, and only if there is some" (
+  stages: Stages,
+  drift: Drift?,
+) {
+  ((author, ours), (rerun, theirs)) =
+    (staged(stages, drift, :author), staged(stages, drift, :rerun))
+
+  // The origin is a step of both runs, or of only one.
+  (before, after) = each(("", ""), ("", "; drop(d)>d rows=1"), ("; drop(d)>d rows=1", ""))
+  lines = report(fitted(author + before, "d", 1), fitted(rerun + after, "d", 2)).lines()
+  expect lines.count(line => line.starts_with("Difference")) == 1
+
+  hints = lines.filter_map(line => line.strip_prefix("  Earlier: rounding noise on the way to it "))
+  counted = lines.first_where(line => line.starts_with("Rounding noise"))
+  some(Drift { stage, .. }) = drift else {
+    expect hints.is_empty() and counted is none
+    return
+  }
+
+  first = Int(stage) % stages.size
+  expected = if stages[first].is_renamed {
+    "began at the rerun's step {theirs[first]} \"s{first}_rerun\""
+  } else {
+    "began at step {ours[first]} \"s{first}\""
+  }
+
+  expect hints.size == 1 and hints[0] == expected
+  partners = stages[first..].count(it => not it.is_renamed)
+  expect if counted is some(line) { line.contains(": {partners} step") } else { partners == 0 }
+}
+
 // ## Harmless steps before a difference
 
 // Fits a model to `input`, and publishes the estimate.
