@@ -7,6 +7,10 @@
 - **Is a digest that only one run sent listed, where it would be left out if both had?** Taken as no.
   With 100 rows against 99, only the lost row is listed, whoever sent digests. The heading is the same
   either way.
+- **Does the rule on a noisy input cover an origin that only one run has?** Taken as yes, with the step
+  that it's set against as the other partner's input. But there's no line on noise if the two look
+  like one renamed step with a fault: they have the same decimals, or they work on the same data and
+  differ only in their decimals.
 
 ## What must always hold
 1. Row counts and text match only if they are exactly the same. Decimals match only if they are
@@ -39,6 +43,12 @@
 ## Other rules
 - Inputs that hold only rounding noise don't "already differ". A step that magnifies noise past the
   tolerance is the origin, and the report also says where the noise began.
+- The "Earlier" line on noise appears only if a number on the way really differs between the runs, and
+  always if an origin's input matches its partner's only within the tolerance. The "Rounding noise"
+  line counts only partners.
+- A step that only one run has counts as noisy if it's within the tolerance of its counterpart, or of
+  the other run's result at that point on the way, but not if any step of the other run has just the
+  same decimals. Where each run has such a step, it's taken as renamed, and the rerun's is named.
 - Changed ordering is a meaningful difference. The report says whether it got as far as the printed
   digits.
 - A rerun differs if noise within the tolerance changes a printed digit. Like any difference at a

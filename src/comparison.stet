@@ -10,6 +10,10 @@ import ./ties { are_namesakes, are_tied }
 
 pub type Side = author | rerun
 
+pub fn Side.other(self) -> Side {
+  if self is :author { :rerun } else { :author }
+}
+
 // One step of one of the two runs.
 pub data Place { side: Side, at: Size }
 
@@ -37,11 +41,12 @@ pub type Comparison {
   pub readonly tolerance: Tolerance,
   pub readonly author_standings: List<Standing>,
   pub readonly rerun_standings: List<Standing>,
-  // Whether two results match, for those that partners read in place of each other.
-  input_matches: Map<Pair, Bool> = Map(),
+  // Of the results that partners read in place of each other.
+  pub readonly input_likenesses: Map<Pair, Likeness> = Map(),
 }
-  claim every pair, is_match in @input_matches {
-    is_match == steps_match(@author, pair.author, @rerun, pair.rerun, @tolerance)
+  claim every pair, likeness in @input_likenesses {
+    (likeness is not :different)
+      == steps_match(@author, pair.author, @rerun, pair.rerun, @tolerance)
   }
   claim @author_standings.size == @author.steps.size and @rerun_standings.size == @rerun.steps.size
   claim every at, standing in @author_standings {
@@ -170,7 +175,7 @@ pub fn Comparison.new(
   })
 
   var runs = Comparison { author, rerun, tolerance, author_standings, rerun_standings }
-  for pair in runs.pairs() { runs.remember_input_matches(pair) }
+  for pair in runs.pairs() { runs.remember_inputs(pair) }
   runs
 }
 
@@ -391,34 +396,43 @@ fn input_order(inputs: [Label], partner_inputs: [Label], in_place: [Bool]) -> Li
   })
 }
 
-// Thousands of steps may read two large results that aren't partners, so those are compared once.
-fn Comparison.remember_input_matches(edit self, pair: Pair) {
+// Returns the steps that made each input that both partners have.
+pub fn Comparison.lined_up_inputs(self, pair: Pair) -> List<Pair> {
   (expected, actual) = @lined_up_sources(pair)
-  for i in 0..min(expected.size, actual.size) {
-    is_match = @results_match(expected[i], actual[i])
-    @input_matches[Pair { author: expected[i], rerun: actual[i] }] = is_match
-  }
+  List.filled_by(min(expected.size, actual.size), i => Pair {
+    author: expected[i],
+    rerun: actual[i],
+  })
+}
+
+// Thousands of steps may read two large results that aren't partners, so those are compared once.
+fn Comparison.remember_inputs(edit self, pair: Pair) {
+  for input in @lined_up_inputs(pair) { @input_likenesses[input] = @likeness(input) }
 }
 
 pub fn Comparison.matches_across(self, place: Place, other: Size) -> Bool {
   claim result == @same_across(place, other)
 
-  pair = place.beside(other)
-  @results_match(pair.author, pair.rerun)
+  @likeness(place.beside(other)) is not :different
 }
 
-// This uses what's already known where it can.
 fn Comparison.results_match(self, author: Size, rerun: Size) -> Bool {
   claim result == @same_result(author, rerun)
 
-  if @input_matches.get(Pair { author, rerun }) is some(is_match) { return is_match }
-  likeness = if @author_standings[author].counterpart == rerun {
+  @likeness(Pair { author, rerun }) is not :different
+}
+
+// Of any two steps' results. This uses what's already known where it can.
+pub fn Comparison.likeness(self, pair: Pair) -> Likeness {
+  claim (result is not :different) == @same_result(pair.author, pair.rerun)
+
+  Pair { author, rerun } = pair
+  if @input_likenesses.get(pair) is some(known) { return known }
+  if @author_standings[author].counterpart == rerun {
     @author_standings[author].likeness
   } else if @rerun_standings[rerun].counterpart == author {
     @rerun_standings[rerun].likeness
   } else {
     summary.likeness(@author.steps[author].summary, @rerun.steps[rerun].summary, @tolerance)
   }
-
-  likeness is not :different
 }

@@ -5,6 +5,7 @@ import ./changes { Change, Kind }
 import ./comparison { Comparison, Place }
 import ./figures { Fate, fate, fates, reprinted }
 import ./lineage
+import ./noise { Noise }
 import ./origins { Beginning }
 import ./quoting { quote }
 import ./review { Review }
@@ -36,6 +37,7 @@ pub fn page(review: Review, scope: Scope, first: Size) -> List<Text> {
   runs = review.runs
   begun = Set.of(review.beginnings.map(beginning => beginning.place()))
   kinds = kinds_by_step(runs)
+  noise = Noise(runs, review.beginnings)
   var lines = overview(review), shown = 0
   for at in first - 1..review.beginnings.size {
     invariant if first == 1 and scope is :open and review.first_open() is some(open) {
@@ -57,7 +59,7 @@ pub fn page(review: Review, scope: Scope, first: Size) -> List<Text> {
 
     lines.push(heading(review, at))
     if status is :held_open { lines.push("  Open until its changed figures are accepted") }
-    lines += details(runs, kinds, begun, review.beginnings[at]).map(line => "  {line}")
+    lines += details(runs, kinds, begun, noise, review.beginnings[at]).map(line => "  {line}")
     shown += 1
   }
 
@@ -181,6 +183,7 @@ fn details(
   runs: Comparison,
   kinds: [List<Kind>],
   begun: Set<Place>,
+  noise: Noise,
   beginning: Beginning,
 ) -> List<Text> {
   var lines = match beginning {
@@ -189,7 +192,7 @@ fn details(
     :rerouted(pair) => rerouted_lines(runs, pair)
   }
 
-  if beginning is not :rerouted(_) { lines += earlier_lines(runs, begun, beginning.place()) }
+  if beginning is not :rerouted(_) { lines += earlier_lines(runs, begun, noise, beginning) }
   lines += later_lines(runs, kinds, beginning)
   reached = lineage.figures_reached(runs, beginning)
   lines.push("Reaches {reached.size.with_noun("published figure", "published figures")}")
@@ -204,7 +207,7 @@ fn changed_lines(runs: Comparison, pair: Pair) -> List<Text> {
 fn unpaired_lines(runs: Comparison, place: Place, against: Size?) -> List<Text> {
   origin = "Origin: {step_name(runs, place)}"
   other = against else return ["{origin}, whose data the other run doesn't have"]
-  other_place = Place { side: if place.side is :author { :rerun } else { :author }, at: other }
+  other_place = Place { side: place.side.other(), at: other }
   ["{origin}, set against {step_name(runs, other_place)}"]
     + runs.changes_of(place.beside(other)).map(change => change_line(change))
 }
@@ -219,8 +222,13 @@ fn rerouted_lines(runs: Comparison, pair: Pair) -> List<Text> {
 
 // An origin's inputs match, but an editor should know if something had moved before them: a step
 // can magnify noise, and a summary can miss a difference.
-fn earlier_lines(runs: Comparison, begun: Set<Place>, origin: Place) -> List<Text> {
-  upstreams = runs.with_partner(origin).map(place => lineage.upstream(runs, place))
+fn earlier_lines(
+  runs: Comparison,
+  begun: Set<Place>,
+  noise: Noise,
+  origin: Beginning,
+) -> List<Text> {
+  upstreams = runs.with_partner(origin.place()).map(place => lineage.upstream(runs, place))
 
   // Most steps that only one run has are harmless, so one counts only if it's an origin.
   differing = earliest(runs, upstreams, place => {
@@ -234,7 +242,7 @@ fn earlier_lines(runs: Comparison, begun: Set<Place>, origin: Place) -> List<Tex
     )
   }
 
-  if earliest(runs, upstreams, place => runs.standing(place).likeness is :noisy) is some(place) {
+  if noise.start(runs, origin, upstreams) is some(place) {
     lines.push("Earlier: rounding noise on the way to it began at {step_name(runs, place)}")
   }
 

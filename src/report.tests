@@ -273,7 +273,7 @@ fn chain_script(chain: Chain, side: Side, printed: Int) -> Text {
       :both => mean = "1"
       :extra(owner) | :noisy(owner) | :different(owner) if owner != side => continue
       :extra(_) => {}
-      :noisy(_) => mean = "{mean.cut('.').0}.001"
+      :noisy(_) => mean = "{mean.cut('.').0}.00{1 + Int(side)}"
       :different(_) => mean = "{i + 2}"
     }
 
@@ -339,6 +339,79 @@ test "noise that began at a renamed step is traced to the rerun's" {
     Difference 1 of 1: beyond tolerance at step 2 "fit"
       Earlier: rounding noise on the way to it began at the rerun's step 1 "read_csv"
     """
+}
+
+test "a step that adds noise after a renamed one is named, in either run" {
+  (ours, theirs) = ("read_dta>d mean=5", "read_csv>d mean=5")
+  cast = "cast(d)>d mean=5.001; copy(d)>d mean=5.001"
+  expect noise_lines(fitted("{ours}; {cast}", "d", 1), fitted(theirs, "d", 2))
+    .ends_with(`began at step 2 "cast"`)
+  expect noise_lines(fitted(ours, "d", 1), fitted("{theirs}; {cast}", "d", 2))
+    .ends_with(`began at the rerun's step 2 "cast"`)
+}
+
+test "the rerun's step is named even if it's the author's that moved the number" {
+  expect noise_lines(
+    fitted("load mean=5; clean(load)>d mean=5.001", "d", 1),
+    fitted("load mean=5; tidy(load)>d mean=5", "d", 2),
+  ).ends_with(`began at the rerun's step 2 "tidy"`)
+}
+
+test "a copy between two renamed steps doesn't move the start of the noise" {
+  expect noise_lines(
+    fitted("a>d mean=1.0001; copy(d)>d mean=1.0001; b(d)>d mean=1.0011", "d", 1),
+    fitted("x>d mean=1; y(d)>d mean=1.001", "d", 2),
+  ).ends_with(`began at the rerun's step 1 "x"`)
+}
+
+test "noise is followed into each input of a renamed step" {
+  script = "load rows=9; read#>k rows=2 mean=5.00#; merge#(load,k)>d rows=9 mean=7.00#"
+  expect noise_lines(
+    fitted(script.replace("#", "1"), "d", 1),
+    fitted(script.replace("#", "2"), "d", 2),
+  ).ends_with(`began at the rerun's step 2 "read2"`)
+}
+
+test "an extra step's input may match what the author's step read only by noise" {
+  expect noise_lines(
+    fitted("load rows=9 mean=5; cast(load)>d rows=9 mean=5.001", "d", 1),
+    fitted("load rows=9 mean=5; drop(load)>d rows=8 mean=5", "d", 2),
+  ).ends_with(`began at step 2 "cast"`)
+}
+
+test "a fault in a renamed step isn't put down to noise" {
+  fault = each("rows=8 mean=5.001", "rows=9 mean=6")
+  expect noise_lines(
+    fitted("load rows=9 mean=5; clean(load)>d rows=9 mean=5.001", "d", 1),
+    fitted("load rows=9 mean=5; tidy(load)>d {fault}", "d", 2),
+  ) == `Difference 1 of 1: extra work at the rerun's step 2 "tidy"`
+}
+
+test "reading a close match is noise, even if each run has both results" {
+  both = "a mean=5; b mean=5.001"
+  expect noise_lines(fitted(both, "a", 1), fitted(both, "b", 2)).ends_with(`began at step 2 "b"`)
+}
+
+test "an origin whose input matches only within the tolerance always has a line on noise" (
+  sample: samples.Sample,
+) {
+  [author, rerun] = Side.all.map(side => {
+    sample.script(side).replace("rows=2", "mean=2").replace("rows=", "mean=1.00")
+  }) else panic("there are two sides")
+
+  runs = compare(author, rerun)
+  review = Review(runs, Set())
+  for at, beginning in review.beginnings {
+    :changed(pair) = beginning else continue
+    lines = page(review, :open, at + 1).join("\n").split_text("\nDifference").list()[1].lines()
+    is_noisy = runs.lined_up_inputs(pair).any(input => {
+      runs.author.steps[input.author].summary != runs.rerun.steps[input.rerun].summary
+    })
+
+    if is_noisy {
+      expect lines.any(line => line.starts_with("  Earlier: rounding noise"))
+    }
+  }
 }
 
 // One stage of preparing the data. It moves the mean by less than the tolerance or by more, may

@@ -53,6 +53,16 @@ def switched_run(is_rerun):
     return steps
 
 
+def renamed_run(is_rerun):
+    """A long loop under another name, with noise from its first turn. Each fit reads another turn."""
+    turns, fits = MAX_STEPS - 200, 200
+    steps = [dict(name="step" if is_rerun else "turn", inputs=[f"x{n - 1}"] if n else [],
+                  output=f"x{n}", decimals={f"m{i}": f"1.{is_rerun:010}{n}" for i in range(27)})
+             for n in range(turns)]
+    return steps + [dict(name="fit", inputs=[f"x{turns - 1 - 50 * n * is_rerun}"], rows=1 + is_rerun,
+                         iteration=str(n)) for n in range(fits)]
+
+
 def differences(editor, study):
     editor.ok(f"AUTHOR {study} original")
     report = timed(editor, f"REPORT {study} rerun")
@@ -62,7 +72,9 @@ def differences(editor, study):
 with server.running():
     editor = server.Client(server.EDITOR)
     jobs = []
-    for study, make in dict(parted=parted_run, branched=branched_run, switched=switched_run).items():
+    studies = dict(parted=parted_run, branched=branched_run, switched=switched_run,
+                   renamed=renamed_run)
+    for study, make in studies.items():
         editor.ok(f"STUDY {study} 1e-12 1e-9")
         jobs += [(study, "original", make(False)), (study, "rerun", make(True))]
     with ThreadPoolExecutor(4) as machines:
@@ -82,3 +94,7 @@ with server.running():
         last += timed(editor, f"REPORT switched rerun {last[-1].split()[-1]}")
     fits = [int(line.split('"')[-2]) for line in last if "other inputs at" in line]
     assert fits == [0] + list(range(TURNS - READS + 1, TURNS)), fits
+
+    editor.ok("AUTHOR renamed original")
+    hint = '  Earlier: rounding noise on the way to it began at the rerun\'s step 1 "step"'
+    assert timed(editor, "REPORT renamed rerun").count(hint) == 100
