@@ -217,6 +217,9 @@ copy or a renamed step before it isn't blamed. NOTES.md has the whole rule.
 If `clean` becomes `tidy` and its result changes too, it may name both. So scripts should keep their
 steps' names from run to run.
 
+An "Earlier" line says where rounding noise on the way to an origin began. If that's at a renamed step,
+it names the rerun's. A renamed step whose numbers are the same in both runs has no noise.
+
 ## Switches of data
 If an input of two partners differs, the server goes back in each run from the step that made it,
 through the steps that only that run has, to a step that has a partner. If both runs reach one, and

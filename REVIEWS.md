@@ -1,5 +1,7 @@
 # Reviews
 
+Bugs 1 to 6 have since been fixed, and so has the owner's point 2. The other points still stand.
+
 ## 2027-01-09, at b34e795
 All on the built server. I tried malformed and odd JSON, numbers and lines; strangers and the wrong
 role; repeats; CLOSE and kills while a script was sending; a data file cut short or reached through a
