@@ -92,6 +92,11 @@ fn exact_change<T: Equal>(
   rerun: T?,
   show: pure fn(T) -> Text,
 ) -> List<Change> {
+  claim result.size == Int(author != rerun)
+  claim every change in result {
+    change.kind == if clash(author, rerun) { kind } else { Kind.one_sided }
+  }
+
   if author == rerun { return [] }
   change = Change {
     kind: if author is none or rerun is none { :one_sided } else { kind },
