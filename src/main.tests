@@ -4,6 +4,8 @@ import server/scenarios { close, kill, power_loss, start, wait, write_bytes, wri
 
 with scenarios
 
+// ## Helpers
+
 fn with_server(scenario: fn()) {
   settings = [
     "--listen",
@@ -35,20 +37,104 @@ fn sign_in_runner(connection: Str, name: Str) {
   expect send(connection, "RUNNER token-of-{name}-0123456789") == "OK {name}"
 }
 
+// Returns the first two words of eve's reply, such as "ERR missing".
+fn code_for(request: Str) -> Text { send("eve", request).words_n(3)[..2].join(" ") }
+
+// Has eve and max each send a request at the same time, and returns their replies.
+fn at_once(by_eve: Str, by_max: Str) -> (Text, Text) {
+  simulate(only: [], () => tasks.all(() => send("eve", by_eve), () => send("max", by_max)))
+}
+
+const editor_names: List<Text> = ["eve", "max"]
+
+// Signs each editor in, on a connection that has their name.
+fn sign_in_editors() {
+  for name in editor_names { sign_in_editor(name, name) }
+}
+
+type Failure = kill | power_loss
+
+// The editors connect and sign in again.
+fn restart_after(failure: Failure) {
+  match failure {
+    :kill => kill()
+    :power_loss => power_loss()
+  }
+
+  start([])
+  for name in editor_names { close(name) }
+  sign_in_editors()
+}
+
+// The editors are signed in, and have added the study "s".
+fn with_study(scenario: fn()) {
+  with_server(() => {
+    sign_in_editors()
+    expect send("eve", "STUDY s 0.01 0") == "OK"
+    scenario()
+  })
+}
+
+// The study also has the author's run, "a".
+fn with_author_run(steps: [Text], ends: Bool = true, scenario: fn()) {
+  with_study(() => {
+    send_run("a", steps, ends)
+    expect send("eve", "AUTHOR s a") == "OK"
+    scenario()
+  })
+}
+
+// Signs in as a runner, opens a run of the study, and returns the reply.
+fn open_run(connection: Str, runner: Str, run: Str) -> Text {
+  sign_in_runner(connection, runner)
+  send(connection, "RUN s {run}")
+}
+
+// Sends a new run, on a connection that has the run's name.
+fn send_run(run: Str, steps: [Text], ends: Bool = true, runner: Str = "ann") {
+  sign_in_runner(run, runner)
+  var request = "RUN s {run}\n", expected = "OK 0\n"
+  for i, step in steps {
+    request.add("STEP {i + 1} {step}\n")
+    expected.add("OK {i + 1}\n")
+  }
+
+  // The server holds its replies back while it has more steps to save.
+  replies = write_bytes_until(run, request, 1m, it => it.bytes().size >= expected.size)
+  expect replies.bytes().utf8_lossy() == expected
+  if ends { expect send(run, "END {steps.size}") == "OK" }
+}
+
+// Returns the lines of a report, from its verdict on.
+fn report_of(arguments: Str) -> List<Text> {
+  send("eve", "REPORT s {arguments}").lines()[3..].map(line => Text(line))
+}
+
+// Returns a run's line in RUNS.
+fn line_of(run: Str) -> Text {
+  listed = send("eve", "RUNS s")
+  Text(listed.lines().first_where(it => it.starts_with("{run} (")) else panic("it's listed"))
+}
+
+// Returns what RUNS says of a run, after its name and its progress.
+fn outcome_of(run: Str) -> Text {
+  Text(line_of(run).cut_text("): ").1 else panic("it has an outcome"))
+}
+
 // ## Connections
 
 test "nothing runs without a token of the right kind" {
   with_server(() => {
-    for i, first_line in ["STUDY wages 0 0", "EDITOR wrong", "EDITOR token-of-ann-0123456789", ""] {
-      reply = last_reply("stranger-{i}", "{first_line}\nSTUDY wages 0 0")
+    for i, first_line in ["STUDY s 0 0", "EDITOR wrong", "EDITOR token-of-ann-0123456789", ""] {
+      reply = last_reply("stranger-{i}", "{first_line}\nSTUDY s 0 0")
       expect reply.starts_with("ERR denied") and reply.lines().size == 1
     }
 
     sign_in_runner("runner", "ann")
-    expect last_reply("runner", "STUDY wages 0 0") == "ERR denied only an editor may do that"
+    expect last_reply("runner", "STUDY s 0 0") == "ERR denied only an editor may do that"
 
-    sign_in_editor("editor")
-    expect send("editor", "STUDIES") == "OK 0"
+    sign_in_editor("eve")
+    expect send("eve", "STUDIES") == "OK 0"
   })
 }
 
@@ -64,21 +150,21 @@ test "the server doesn't start if a runner's token is also an editor's" {
 
 test "a stranger can't stay silent for long, but someone who has signed in can" {
   with_server(() => {
-    sign_in_editor("editor")
+    sign_in_editor("eve")
     expect write_bytes("stranger", "", 1m).is_closed()
     wait(2h, jumps: 4)
-    expect send("editor", "STUDIES") == "OK 0"
+    expect send("eve", "STUDIES") == "OK 0"
   })
 }
 
 test "a bad argument is explained, and a line that isn't a command closes the connection" {
   with_server(() => {
-    sign_in_editor("editor")
-    expect send("editor", "STUDIES now") == "ERR bad write STUDIES"
-    expect send("editor", "STUDY a/b 0 0").starts_with("ERR bad a name is")
-    expect send("editor", "STUDY wages -1 0").starts_with("ERR bad a tolerance is")
-    expect send("editor", "TOLERANCE wages 0 0") == "ERR missing there is no study wages"
-    expect last_reply("editor", "HELLO\nSTUDY wages 0 0") == "ERR unknown that isn't a command"
+    sign_in_editor("eve")
+    expect send("eve", "STUDIES now") == "ERR bad write STUDIES"
+    expect send("eve", "STUDY a/b 0 0").starts_with("ERR bad a name is")
+    expect send("eve", "STUDY s -1 0").starts_with("ERR bad a tolerance is")
+    expect send("eve", "TOLERANCE s 0 0") == "ERR missing there is no study s"
+    expect last_reply("eve", "HELLO\nSTUDY s 0 0") == "ERR unknown that isn't a command"
 
     sign_in_editor("other")
     expect send("other", "STUDIES") == "OK 0"
@@ -90,22 +176,19 @@ test "a bad argument is explained, and a line that isn't a command closes the co
 
 test "a study is listed, even after a power failure" {
   with_server(() => {
-    sign_in_editor("before")
-    expect send("before", "STUDY wages 0 0") == "OK"
-    expect send("before", "TOLERANCE wages 1e-9 0.001") == "OK"
-    power_loss()
-    start([])
-    sign_in_editor("after")
-    expect send("after", "STUDIES") == "OK 1\nwages: absolute 1e-9, relative 0.001"
+    sign_in_editors()
+    expect send("eve", "STUDY s 0 0") == "OK"
+    expect send("eve", "TOLERANCE s 1e-9 0.001") == "OK"
+    restart_after(:power_loss)
+    expect send("eve", "STUDIES") == "OK 1\ns: absolute 1e-9, relative 0.001"
   })
 }
 
 test "when two editors add the same study at once, only one succeeds" {
   with_server(() => {
-    for i in 0..2 { sign_in_editor("editor-{i}") }
-    replies =
-      simulate(only: [], () => tasks.map_index(2, i => send("editor-{i}", "STUDY wages 0 0")))
-    expect replies.sorted() == ["ERR exists there is already a study wages", "OK"]
+    sign_in_editors()
+    (eve, max) = at_once("STUDY s 0 0", "STUDY s 0 0")
+    expect [eve, max].sorted() == ["ERR exists there is already a study s", "OK"]
   })
 }
 
@@ -113,21 +196,6 @@ test "when two editors add the same study at once, only one succeeds" {
 
 const load = `{"name":"load","rows":100}`
 const clean = `{"name":"clean","inputs":["load"],"rows":90}`
-
-// Signs in as a runner, opens a run of the study "wages", and returns the reply.
-fn open_run(connection: Str, runner: Str, run: Str) -> Text {
-  sign_in_runner(connection, runner)
-  send(connection, "RUN wages {run}")
-}
-
-// The connection "editor" is signed in, and has added the study "wages".
-fn with_study(scenario: fn()) {
-  with_server(() => {
-    sign_in_editor("editor")
-    expect send("editor", "STUDY wages 1e-9 1e-6") == "OK"
-    scenario()
-  })
-}
 
 test "steps have to come in order, and read only what earlier steps made" {
   with_study(() => {
@@ -140,8 +208,8 @@ test "steps have to come in order, and read only what earlier steps made" {
 
 test "an input goes by the name of a result of the same run" {
   with_study(() => {
-    send_steps("ann", "mac", [load])
-    send_steps("ann", "linux", [`{"name":"load","output":"raw","rows":100}`])
+    send_run("mac", [load], ends: false)
+    send_run("linux", [`{"name":"load","output":"raw","rows":100}`], ends: false)
     expect send("linux", "STEP 2 {clean}") == `ERR missing no earlier step made the input "load"`
     expect send("linux", "STEP 2 {clean.replace("load", "raw")}") == "OK 2"
   })
@@ -174,15 +242,14 @@ test "only the runner who began a run can add to it" {
   with_study(() => {
     expect open_run("ann", "ann", "linux") == "OK 0"
     expect open_run("bo", "bo", "linux") == "ERR denied linux is another runner's run"
-    expect last_reply("editor", "RUN wages linux") == "ERR denied only a runner may do that"
+    expect last_reply("eve", "RUN s linux") == "ERR denied only a runner may do that"
   })
 }
 
 test "after a refused RUN, steps don't go to the previous run" {
   with_study(() => {
     expect open_run("script", "ann", "linux") == "OK 0"
-    expect send("script", each("RUN prices linux", "RUN wages my mac", "RUN wages a/b"))
-      .starts_with("ERR")
+    expect send("script", each("RUN prices linux", "RUN s my mac", "RUN s a/b")).starts_with("ERR")
     expect send("script", "STEP 1 {load}") == "ERR order send RUN first"
   })
 }
@@ -213,51 +280,30 @@ test "whatever fails, a confirmed step is kept, and the run can be finished" {
 // ## Reports
 
 const table_one = `{"name":"Table 1","inputs":["clean"],"printed":"0.12"}`
-
-// Sends the steps on a connection that has the run's name, and leaves the run open.
-fn send_steps(runner: Str, run: Str, steps: [Str]) {
-  expect open_run(run, runner, run) == "OK 0"
-  for i, step in steps { expect send(run, "STEP {i + 1} {step}") == "OK {i + 1}" }
-}
-
-fn send_run(runner: Str, run: Str, steps: [Str]) {
-  send_steps(runner, run, steps)
-  expect send(run, "END {steps.size}") == "OK"
-}
-
-// The author's run is "original".
-fn with_author_run(scenario: fn()) {
-  with_study(() => {
-    send_run("ann", "original", [load, clean, table_one])
-    expect send("editor", "AUTHOR wages original") == "OK"
-    scenario()
-  })
-}
-
-fn verdict_of(connection: Str, run: Str) -> Text {
-  send(connection, "REPORT wages {run}").lines()[3]
-}
+const three_steps: List<Text> = [load, clean, table_one]
 
 test "an editor reads where each rerun parted, even after a power failure" {
-  with_author_run(() => {
-    send_run("bo", "linux", [load, clean, table_one])
-    send_run("bo", "mac", [load, clean.replace("90", "88"), table_one.replace("0.12", "0.13")])
-    send_steps("bo", "windows", [load])
-    power_loss()
-    start([])
+  with_author_run(three_steps, () => {
+    send_run("linux", three_steps, runner: "bo")
+    send_run(
+      "mac",
+      [load, clean.replace("90", "88"), table_one.replace("0.12", "0.13")],
+      runner: "bo",
+    )
+    send_run("windows", [load], ends: false, runner: "bo")
+    restart_after(:power_loss)
 
-    sign_in_editor("reader")
-    expect send("reader", "RUNS wages") == """
+    expect send("eve", "RUNS s") == """
       OK 4
+      a (from "ann", 3 steps, ended): the author's run
       linux (from "bo", 3 steps, ended): agrees in full
       mac (from "bo", 3 steps, ended): differs, first by lost rows at step 2 "clean"; 1 figure printed differently
-      original (from "ann", 3 steps, ended): the author's run
       windows (from "bo", 1 step, not ended): incomplete
       """
-    expect send("reader", "REPORT wages mac") == """
+    expect send("eve", "REPORT s mac") == """
       OK 10
-      Study wages: absolute 1e-9, relative 1e-6
-      Rerun mac, against the author's run original
+      Study s: absolute 0.01, relative 0
+      Rerun mac, against the author's run a
       Verdict: differs
       Steps: 3 paired, 0 only the author's, 0 only the rerun's
       Figures: 1 printed differently, 0 printed the same, 0 not produced
@@ -271,83 +317,80 @@ test "an editor reads where each rerun parted, even after a power failure" {
 }
 
 test "each study has its own runs, author and tolerance" {
-  with_author_run(() => {
-    send_run("bo", "linux", [load, clean, table_one])
-    expect send("editor", "STUDY wages2 1 0") == "OK"
+  with_author_run(three_steps, () => {
+    send_run("linux", three_steps, runner: "bo")
+    expect send("eve", "STUDY s2 1 0") == "OK"
     for run, b in Map.of_pairs([("linux", 1), ("mac", 2)]) {
       step = "\{\"name\":\"fit\",\"decimals\":\{\"b\":{b}},\"printed\":\"1\"}"
-      expect send("original", "RUN wages2 {run}\nSTEP 1 {step}\nEND 1") == "OK 0\nOK 1\nOK"
+      expect send("a", "RUN s2 {run}\nSTEP 1 {step}\nEND 1") == "OK 0\nOK 1\nOK"
     }
 
-    expect send("editor", "AUTHOR wages2 linux") == "OK"
-    expect send("editor", "RUNS wages2") == """
+    expect send("eve", "AUTHOR s2 linux") == "OK"
+    expect send("eve", "RUNS s2") == """
       OK 2
       linux (from "ann", 1 step, ended): the author's run
       mac (from "ann", 1 step, ended): agrees in full
       """
-    expect send("editor", "RUNS wages") == """
+    expect send("eve", "RUNS s") == """
       OK 2
+      a (from "ann", 3 steps, ended): the author's run
       linux (from "bo", 3 steps, ended): agrees in full
-      original (from "ann", 3 steps, ended): the author's run
       """
   })
 }
 
 test "a runner can't read results, or choose the author's run" {
-  with_author_run(() => {
-    request = each("REPORT wages original", "RUNS wages", "AUTHOR wages original", "STUDIES")
-    expect last_reply("original", request) == "ERR denied only an editor may do that"
+  with_author_run(three_steps, () => {
+    request = each("REPORT s a", "RUNS s", "AUTHOR s a", "STUDIES")
+    expect last_reply("a", request) == "ERR denied only an editor may do that"
   })
 }
 
 test "a script that drops its connection doesn't agree until it comes back and ends" {
-  with_author_run(() => {
-    send_steps("bo", "linux", [load, clean, table_one])
+  with_author_run(three_steps, () => {
+    send_run("linux", three_steps, ends: false, runner: "bo")
     _ = write_bytes("linux", "END 3", 1s)  // The line is cut off before its newline.
     close("linux")
-    expect verdict_of("editor", "linux") == "Verdict: incomplete"
+    expect report_of("linux")[0] == "Verdict: incomplete"
 
     expect open_run("again", "bo", "linux") == "OK 3"
     expect send("again", "END 3") == "OK"
-    expect verdict_of("editor", "linux") == "Verdict: agrees in full"
+    expect report_of("linux")[0] == "Verdict: agrees in full"
   })
 }
 
 test "a report goes by the tolerance that is stated now" {
-  with_study(() => {
-    send_run("ann", "original", [`{"name":"fit","decimals":{"b":1},"printed":"1.0"}`])
-    send_run("bo", "linux", [`{"name":"fit","decimals":{"b":1.001},"printed":"1.0"}`])
-    expect send("editor", "AUTHOR wages original") == "OK"
-    expect verdict_of("editor", "linux") == "Verdict: differs"
-    expect send("editor", "TOLERANCE wages 0 0.001") == "OK"
-    expect verdict_of("editor", "linux") == "Verdict: agrees in full"
+  with_author_run([`{"name":"fit","decimals":{"b":1},"printed":"1.0"}`], () => {
+    send_run("linux", [`{"name":"fit","decimals":{"b":1.1},"printed":"1.0"}`], runner: "bo")
+    expect report_of("linux")[0] == "Verdict: differs"
+    expect send("eve", "TOLERANCE s 0 0.1") == "OK"
+    expect report_of("linux")[0] == "Verdict: agrees in full"
   })
 }
 
 test "a report needs the author's run and a rerun" {
   with_study(() => {
-    send_steps("ann", "original", [])
-    expect send("original", "END 0") == "ERR order a run needs a step before it can end"
-    expect send("editor", "REPORT wages linux")
-      == "ERR order mark the author's run with AUTHOR first"
-    expect send("editor", "RUNS wages").ends_with("no run is marked as the author's")
-    expect send("editor", "AUTHOR wages linux") == "ERR missing there is no run linux of wages"
-    expect send("editor", "AUTHOR wages original") == "OK"
-    expect send("editor", "REPORT wages linux") == "ERR missing there is no run linux of wages"
-    expect send("editor", "REPORT wages original").starts_with("ERR bad original is the author's")
-    expect send("editor", "REPORT wages linux 0") == "ERR bad differences are numbered from 1"
+    send_run("a", [], ends: false)
+    expect send("a", "END 0") == "ERR order a run needs a step before it can end"
+    expect send("eve", "REPORT s linux") == "ERR order mark the author's run with AUTHOR first"
+    expect send("eve", "RUNS s").ends_with("no run is marked as the author's")
+    expect send("eve", "AUTHOR s linux") == "ERR missing there is no run linux of s"
+    expect send("eve", "AUTHOR s a") == "OK"
+    expect send("eve", "REPORT s linux") == "ERR missing there is no run linux of s"
+    expect send("eve", "REPORT s a").starts_with("ERR bad a is the author's")
+    expect send("eve", "REPORT s linux 0") == "ERR bad differences are numbered from 1"
   })
 }
 
 test "editors who read while a script sends never see it agree too soon" {
-  with_author_run(() => {
-    send_steps("bo", "linux", [load])
+  with_author_run(three_steps, () => {
+    send_run("linux", [load], ends: false, runner: "bo")
     for i in 0..3 { sign_in_editor("reader-{i}") }
     (_, reports) = simulate(
       only: [],
       () => tasks.all(
         () => send("linux", "STEP 2 {clean}\nSTEP 3 {table_one}\nEND 3"),
-        () => tasks.map_index(3, i => send("reader-{i}", "REPORT wages linux")),
+        () => tasks.map_index(3, i => send("reader-{i}", "REPORT s linux")),
       ),
     )
     for report in reports {
@@ -360,28 +403,22 @@ test "editors who read while a script sends never see it agree too soon" {
 }
 
 test "a rerun doesn't agree with an author's run that said END too soon" {
-  with_study(() => {
-    counted = `{"name":"load","rows":100,"printed":"100"}`
-    send_run("ann", "original", [counted])
-    send_run("bo", "linux", [counted, clean, table_one])
-    expect send("editor", "AUTHOR wages original") == "OK"
-    expect send("editor", "RUNS wages").contains(`linux (from "bo", 3 steps, ended): incomplete`)
-    expect send("editor", "REPORT wages linux").ends_with("0 not produced, 1 only the rerun's")
+  counted = `{"name":"load","rows":100,"printed":"100"}`
+  with_author_run([counted], () => {
+    send_run("linux", [counted, clean, table_one], runner: "bo")
+    expect send("eve", "RUNS s").contains(`linux (from "bo", 3 steps, ended): incomplete`)
+    expect send("eve", "REPORT s linux").ends_with("0 not produced, 1 only the rerun's")
   })
 }
 
 test "nor with a saved one that gave up before any figure, and ran its closing step" {
-  with_study(() => {
-    closing = `{"name":"close","rows":0}`
-    send_run("ann", "original", [load, closing])
-    send_run("bo", "linux", [load, clean, closing])
-    expect send("editor", "AUTHOR wages original") == "OK"
-    power_loss()
-    start([])
+  closing = `{"name":"close","rows":0}`
+  with_author_run([load, closing], () => {
+    send_run("linux", [load, clean, closing], runner: "bo")
+    restart_after(:power_loss)
 
-    sign_in_editor("reader")
-    expect send("reader", "RUNS wages").contains(`linux (from "bo", 3 steps, ended): incomplete`)
-    expect send("reader", "REPORT wages linux").contains("""
+    expect send("eve", "RUNS s").contains(`linux (from "bo", 3 steps, ended): incomplete`)
+    expect send("eve", "REPORT s linux").contains("""
       Verdict: incomplete
       The author's run has no published figure, so it may have stopped short
       """)
@@ -393,11 +430,11 @@ test "when two runners begin the same run at once, only one can add to it" {
     names = ["ann", "bo"]
     for name in names { sign_in_runner(name, name) }
     replies =
-      simulate(only: [], () => tasks.map(names, name => send(name, "RUN wages x\nSTEP 1 {load}")))
+      simulate(only: [], () => tasks.map(names, name => send(name, "RUN s x\nSTEP 1 {load}")))
     expect replies.sorted() == ["ERR denied x is another runner's run", "OK 0\nOK 1"]
 
     winner = if replies[0].starts_with("OK") { "ann" } else { "bo" }
-    expect send("editor", "RUNS wages").contains("x (from \"{winner}\", 1 step, not ended)")
+    expect send("eve", "RUNS s").contains("x (from \"{winner}\", 1 step, not ended)")
   })
 }
 
@@ -423,55 +460,15 @@ fn reprinted_rerun() -> List<Text> {
   plain_rerun().map(step => step.replace("0.41", "0.46").replace(`"0.4"`, `"0.5"`))
 }
 
-// Sends a run of the study "s", on a connection that has the run's name.
-fn send_to_s(run: Str, steps: [Text], ends: Bool = true) {
-  sign_in_runner(run, "ann")
-  lines = List.filled_by(steps.size, i => "STEP {i + 1} {steps[i]}")
-
-  // The server holds its replies back while it has more steps to save.
-  (request, last) = ("RUN s {run}\n{lines.join("\n")}\n", "OK {steps.size}\n")
-  expect write_bytes_until(run, request, 1m, it => it.bytes().ends_with(last))
-    .bytes()
-    .ends_with(last)
-  if ends { expect send(run, "END {steps.size}") == "OK" }
-}
-
-// The study "s" has the author's run "a", and the editors are signed in as "eve" and "max".
-fn with_s(author: [Text], ends: Bool = true, scenario: fn()) {
-  with_server(() => {
-    for name in ["eve", "max"] { sign_in_editor(name, name) }
-    expect send("eve", "STUDY s 0.01 0") == "OK"
-    send_to_s("a", author, ends)
-    expect send("eve", "AUTHOR s a") == "OK"
-    scenario()
-  })
-}
-
 fn with_rerun(steps: [Text], scenario: fn()) {
-  with_s(bootstrap(""), () => {
-    send_to_s("r", steps)
+  with_author_run(bootstrap(""), () => {
+    send_run("r", steps)
     scenario()
   })
-}
-
-// Returns the lines of a report of "s" that come after its heading.
-fn report_of(arguments: Str) -> List<Text> {
-  send("eve", "REPORT s {arguments}").lines()[3..].map(line => Text(line))
 }
 
 fn headings(report: [Text]) -> List<Text> {
   report.filter(line => line.starts_with("Difference") or line.starts_with("More"))
-}
-
-// Returns a run's line in RUNS.
-fn line_of(run: Str) -> Text {
-  listed = send("eve", "RUNS s")
-  Text(listed.lines().first_where(it => it.starts_with("{run} (")) else panic("it's listed"))
-}
-
-// Returns what RUNS says of a run, after its name and its progress.
-fn outcome_of(run: Str) -> Text {
-  Text(line_of(run).cut_text("): ").1 else panic("it has an outcome"))
 }
 
 const held_open = "  Open until its changed figures are accepted"
@@ -481,13 +478,8 @@ test "one acceptance covers a bootstrap, in that rerun alone, even after the ser
     before = report_of("r")
     expect report_of("r ALL") == before
     expect send("eve", "ACCEPT s r DIFFERENCE 2 Other seed") == "OK 1: 3 accepted, 0 open"
-    send_to_s("r2", plain_rerun())
-    if each(false, true) {
-      kill()
-      start([])
-      close("eve")
-      sign_in_editor("eve")
-    }
+    send_run("r2", plain_rerun())
+    if each(false, true) { restart_after(:kill) }
 
     expect report_of("r").join("\n") == """
       Verdict: accepted with differences
@@ -528,8 +520,8 @@ test "accepting a lost row doesn't accept a fit on data that wasn't cleaned" {
     `{"name":"fit","inputs":["d"],"decimals":{"b":1.5}}`,
     `{"name":"T","inputs":["fit"],"printed":"1.5"}`,
   ]
-  with_s(author, () => {
-    send_to_s("r", [
+  with_author_run(author, () => {
+    send_run("r", [
       author[0].replace("1000", "999"),
       author[2].replace("1.5", "1.52"),
       author[1].replace("500", "499"),
@@ -568,7 +560,7 @@ test "an acceptance is suspended while the tolerance or the author's run is anot
   with_rerun(plain_rerun(), () => {
     before = report_of("r")
     expect send("eve", "ACCEPT s r DIFFERENCE 2 Other seed") == "OK 1: 3 accepted, 0 open"
-    send_to_s("a2", bootstrap(""))
+    send_run("a2", bootstrap(""))
     for (away, back) in [
       ("TOLERANCE s 0.02 0", "TOLERANCE s 1e-2 0.0"),
       ("AUTHOR s a2", "AUTHOR s a"),
@@ -605,11 +597,9 @@ test "nor can one whose step printed nothing" {
   })
 }
 
-fn code_for(request: Str) -> Text { send("eve", request).words_n(3)[..2].join(" ") }
-
 test "ACCEPT needs two ended runs, something to accept and a reason" {
-  with_s(bootstrap(""), () => {
-    send_to_s("r", plain_rerun(), ends: false)
+  with_author_run(bootstrap(""), () => {
+    send_run("r", plain_rerun(), ends: false)
     expect code_for("ACCEPT s r DIFFERENCE 1 x") == "ERR order"
     expect send("eve", "AUTHOR s r") == "OK"
       and code_for("ACCEPT s a DIFFERENCE 1 x") == "ERR order"
@@ -678,8 +668,8 @@ test "a runner can't accept anything, or read what was accepted" {
 
 test "998 accepted draws don't bury the difference that matters" {
   trim = `{"name":"trim","inputs":["load"],"rows":95}`
-  with_s(bootstrap("", 998) + [Text(trim)], () => {
-    send_to_s("r", bootstrap(".5", 998) + [trim.replace("95", "94")])
+  with_author_run(bootstrap("", 998) + [Text(trim)], () => {
+    send_run("r", bootstrap(".5", 998) + [trim.replace("95", "94")])
     expect send("eve", "ACCEPT s r DIFFERENCE 1 Other seed") == "OK 1: 998 accepted, 1 open"
     last = `Difference 999 of 999: lost rows at step 1003 "trim"`
     expect headings(report_of("r")) == [last]
@@ -692,11 +682,6 @@ test "998 accepted draws don't bury the difference that matters" {
       last,
     ]
   })
-}
-
-// Has eve and max each send a request at the same time, and returns their replies.
-fn at_once(by_eve: Str, by_max: Str) -> (Text, Text) {
-  simulate(only: [], () => tasks.all(() => send("eve", by_eve), () => send("max", by_max)))
 }
 
 test "when two editors accept the same differences at once, only one succeeds" {
@@ -747,8 +732,8 @@ test "whatever fails, a confirmed acceptance or withdrawal is kept" {
 // ## Closing a run
 
 const five_steps: List<Text> = [
-  `{"name":"load","rows":100}`,
-  `{"name":"clean","inputs":["load"],"rows":90}`,
+  load,
+  clean,
   `{"name":"T1","inputs":["clean"],"printed":"90"}`,
   `{"name":"fit","inputs":["clean"],"decimals":{"b":1.5}}`,
   `{"name":"T2","inputs":["fit"],"printed":"1.5"}`,
@@ -756,8 +741,8 @@ const five_steps: List<Text> = [
 
 // The author's run has the five steps, and the rerun "r" has sent these and no END.
 fn with_open_rerun(steps: [Text], scenario: fn()) {
-  with_s(five_steps, () => {
-    send_to_s("r", steps, ends: false)
+  with_author_run(five_steps, () => {
+    send_run("r", steps, ends: false)
     scenario()
   })
 }
@@ -768,15 +753,7 @@ test "a run is closed at its saved steps by the first editor, even after the ser
   with_open_rerun(five_steps[..3], () => {
     expect send("eve", "CLOSE s r") == "OK 3"
     for is_restarted in [false, true] {
-      if is_restarted {
-        kill()
-        start([])
-        for name in ["eve", "max"] {
-          close(name)
-          sign_in_editor(name, name)
-        }
-      }
-
+      if is_restarted { restart_after(:kill) }
       expect line_of("r") == closed_after_three
       expect report_of("r").join("\n") == """
         Verdict: incomplete
@@ -828,8 +805,8 @@ test "a run that has ended is left as it is" {
 }
 
 test "the author's run can be closed" {
-  with_s(five_steps[..3], ends: false, () => {
-    send_to_s("r", five_steps)
+  with_author_run(five_steps[..3], ends: false, () => {
+    send_run("r", five_steps)
     expect send("eve", "CLOSE s a") == "OK 3"
     expect line_of("a") == `a (from "ann", 3 steps, closed by "eve"): the author's run`
     report = report_of("r")
@@ -839,7 +816,7 @@ test "the author's run can be closed" {
 }
 
 test "CLOSE needs an editor and a run, which may have no steps" {
-  with_s(five_steps, () => {
+  with_author_run(five_steps, () => {
     sign_in_runner("r", "ann")
     expect send("r", "RUN s r") == "OK 0"
     for request in ["CLOSE s nope", "CLOSE nope r"] { expect code_for(request) == "ERR missing" }
@@ -857,8 +834,8 @@ test "CLOSE needs an editor and a run, which may have no steps" {
 test "closing runs whose scripts died never makes them agree in full" {
   steps = five_steps[..each(3, 5)]
   (author_ends, rerun_ends) = each((true, false), (false, true), (false, false))
-  with_s(steps, ends: author_ends, () => {
-    send_to_s("r", steps, ends: rerun_ends)
+  with_author_run(steps, ends: author_ends, () => {
+    send_run("r", steps, ends: rerun_ends)
     for run in ["a", "r"] { expect send("eve", "CLOSE s {run}") == "OK {steps.size}" }
     expect report_of("r")[0] == "Verdict: incomplete" and outcome_of("r") == "incomplete"
   })
@@ -867,8 +844,8 @@ test "closing runs whose scripts died never makes them agree in full" {
 test "accepting leaves a rerun incomplete if either run was closed, even after its last figure" {
   (author_ends, rerun_ends) = (each(false, true), each(false, true))
   steps = five_steps[..3]
-  with_s(steps, ends: author_ends, () => {
-    send_to_s("r", [steps[0], steps[1].replace("90", "88"), steps[2]], ends: rerun_ends)
+  with_author_run(steps, ends: author_ends, () => {
+    send_run("r", [steps[0], steps[1].replace("90", "88"), steps[2]], ends: rerun_ends)
     for run in ["a", "r"] { expect send("eve", "CLOSE s {run}") == "OK 3" }
     expect send("eve", "ACCEPT s r DIFFERENCE 1 ok") == "OK 1: 1 accepted, 0 open"
 
@@ -882,8 +859,8 @@ test "accepting leaves a rerun incomplete if either run was closed, even after i
 
 test "closing changes no other run, and no acceptance" {
   with_rerun(plain_rerun(), () => {
-    send_to_s("r2", plain_rerun()[..2], ends: false)
-    send_to_s("r22", plain_rerun()[..2], ends: false)
+    send_run("r2", plain_rerun()[..2], ends: false)
+    send_run("r22", plain_rerun()[..2], ends: false)
     expect send("eve", "STUDY t 0 0") == "OK" and send("a", "RUN t r2") == "OK 0"
     expect send("eve", "ACCEPT s r DIFFERENCE 1 x") == "OK 1: 3 accepted, 0 open"
     requests = ["ACCEPTANCES s r", "REPORT s r ALL", "REPORT s r22", "RUNS t"]
@@ -1023,7 +1000,7 @@ fn Model.verdict(self, name: RunName) -> Text {
 }
 
 fn Model.expect_listed(self) {
-  lines = send("editor", "RUNS wages").lines().map(line => Text(line))
+  lines = send("eve", "RUNS s").lines().map(line => Text(line))
   for name in RunName.all {
     run = @runs[Int(name)]
     steps = run.values.size.with_noun("step", "steps")
@@ -1040,7 +1017,7 @@ fn Model.act(edit self, action: Action) {
       var run = copy @runs[Int(name)]
       (request, replies) = run.receive(sent)
       sign_in_runner("script", sender.name)
-      found = send("script", "RUN wages {name.name}\n{request}")
+      found = send("script", "RUN s {name.name}\n{request}")
       close("script")
       if sender == run.sender {
         expect found == replies
@@ -1051,23 +1028,18 @@ fn Model.act(edit self, action: Action) {
     }
     :close_run(name) => {
       edit run = @runs[Int(name)]
-      expect send("editor", "CLOSE wages {name.name}") == "OK {run.values.size}"
+      expect send("eve", "CLOSE s {name.name}") == "OK {run.values.size}"
       if not run.is_ended { run.is_closed = true }
     }
     :mark_author(name) => {
-      expect send("editor", "AUTHOR wages {name.name}") == "OK"
+      expect send("eve", "AUTHOR s {name.name}") == "OK"
       @author = name
     }
     :tolerate(is_tolerant) => {
-      expect send("editor", "TOLERANCE wages 0 {if is_tolerant { "0.5" } else { "0" }}") == "OK"
+      expect send("eve", "TOLERANCE s 0 {if is_tolerant { "0.5" } else { "0" }}") == "OK"
       @is_tolerant = is_tolerant
     }
-    :lose_power => {
-      power_loss()
-      start([])
-      close("editor")
-      sign_in_editor("editor")
-    }
+    :lose_power => restart_after(:power_loss)
   }
 }
 
@@ -1167,14 +1139,7 @@ fn Ledger.decide(edit self, decision: Decision) {
       expect send("eve", "AUTHOR s {author.name}") == "OK"
       @terms = (author, @terms.1)
     }
-    :lose_power => {
-      power_loss()
-      start([])
-      for editor in EditorName.all {
-        close(editor.name)
-        sign_in_editor(editor.name, editor.name)
-      }
-    }
+    :lose_power => restart_after(:power_loss)
   }
 }
 
@@ -1211,9 +1176,9 @@ fn small_run(value: Int) -> List<Text> {
 }
 
 test "the server agrees with a plain list of acceptances" (before: Decisions, after: Decisions) {
-  with_s(small_run(2), () => {
-    send_to_s("a2", small_run(2))
-    for rerun in Rerun.all { send_to_s(rerun.name, small_run(1)) }
+  with_author_run(small_run(2), () => {
+    send_run("a2", small_run(2))
+    for rerun in Rerun.all { send_run(rerun.name, small_run(1)) }
 
     // Chance alone would seldom accept all of a rerun.
     everything: List<Decision> = Topic.all.map(topic => Decision.accept(:eve, :r, topic))
