@@ -1,3 +1,4 @@
+import ./samples
 import ./step
 
 fn one_percent() -> Tolerance { Tolerance.of("0", "0.01") else panic("that's a tolerance") }
@@ -73,7 +74,7 @@ fn Summary.apply(edit self, setting: Setting) {
     :printed => @printed = text
     :count => @counts[name] = setting.choice
     :text => @texts[name] = text
-    :decimal => @decimals[name] = Number.read(text) else panic("that's a number")
+    :decimal => @decimals[name] = samples.number_of(text)
   }
 }
 

@@ -1,6 +1,7 @@
 // These tests run the real main on a simulated network, disk and clock.
 import tasks
 import server/scenarios { close, kill, power_loss, start, wait, write_bytes, write_bytes_until }
+import ./samples { headings }
 
 with scenarios
 
@@ -465,10 +466,6 @@ fn with_rerun(steps: [Text], scenario: fn()) {
     send_run("r", steps)
     scenario()
   })
-}
-
-fn headings(report: [Text]) -> List<Text> {
-  report.filter(line => line.starts_with("Difference") or line.starts_with("More"))
 }
 
 const held_open = "  Open until its changed figures are accepted"

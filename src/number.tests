@@ -1,9 +1,9 @@
+import ./samples { number_of }
+
 fn closeness(author: Str, rerun: Str, absolute: Str, relative: Str) -> Closeness {
   tolerance = Tolerance.of(absolute, relative) else panic("that's a tolerance")
-  tolerance.closeness(number(author), number(rerun))
+  tolerance.closeness(number_of(author), number_of(rerun))
 }
-
-fn number(text: Str) -> Number { Number.read(text) else panic("that's a number") }
 
 test "a value is equal to itself, however it's written" {
   expect closeness("0.5", each(".5", "+0.50", "5e-1", "0.05E+01"), "0", "0") == :equal

@@ -1,8 +1,7 @@
 import ./comparison { Side }
-import ./number { Number }
 import ./review { Subject }
 import ./run { Run }
-import ./samples { compare, drawn, Few, figure }
+import ./samples { compare, drawn, Few, figure, headings, number_of }
 import ./step { Step }
 import ./summary { Label, Summary }
 
@@ -225,9 +224,7 @@ test "many differences come in pages" {
   runs = compare("a rows=1;".repeat(101), "a rows=2;".repeat(101))
   expect plain_page(runs, 1).count(line => line.starts_with("Difference")) == 100
   expect plain_page(runs, 1).last() == "More: ask again from difference 101"
-  expect plain_page(runs, 101)
-      .filter(line => line.starts_with("Difference") or line.starts_with("More"))
-    == [`Difference 101 of 101: added rows at step 101 "a"`]
+  expect headings(plain_page(runs, 101)) == [`Difference 101 of 101: added rows at step 101 "a"`]
   expect plain_page(runs, 102) == overview(Review(runs, Set()))
 }
 
@@ -753,10 +750,6 @@ fn reviewed(script: Str, covered: [Subject]) -> Review {
   Review(compare(script.replace("N", "1"), script.replace("N", "2")), Set.of(covered))
 }
 
-fn headings(lines: [Text]) -> List<Text> {
-  lines.filter(line => line.starts_with("Difference") or line.starts_with("More"))
-}
-
 test "an accepted difference is left out, and one that a figure holds open says so" {
   review = reviewed("draw>a mean=N; draw>b mean=N; t1(b) printed=N", [drawn])
   expect page(review, :open, 1).join("\n") == """
@@ -829,7 +822,7 @@ fn steps_with_text(text: Label, other: Text, rows: Size) -> Frozen<Run> {
     members: other,
     counts: Map.of_pairs([(text, Int(rows))]),
     texts: Map.of_pairs([(text, other)]),
-    decimals: Map.of_pairs([(text, Number.read("{rows}") else panic("that's a number"))]),
+    decimals: Map.of_pairs([(text, number_of("{rows}"))]),
     printed: other,
   }
 

@@ -45,7 +45,7 @@ fn step_of(line: Str) -> Step {
       "rows" => step.summary.rows = value.to_int() else panic("that's a count")
       "members" => step.summary.members = value
       "order" => step.summary.order = value
-      "mean" => step.summary.decimals["mean"] = Number.read(value) else panic("that's a number")
+      "mean" => step.summary.decimals["mean"] = number_of(value)
       "printed" => step.summary.printed = value
       "turn" => step.iteration = value
       else => panic("there's no such field")
@@ -60,6 +60,13 @@ pub fn tolerance() -> Tolerance { Tolerance.of("0.01", "0") else panic("that's a
 
 pub fn compare(author: Str, rerun: Str) -> Comparison {
   Comparison(run_of(author), run_of(rerun), tolerance())
+}
+
+pub fn number_of(text: Str) -> Number { Number.read(text) else panic("that's a number") }
+
+// Returns a report's heading for each difference, and its line on where the next page begins.
+pub fn headings(lines: [Text]) -> List<Text> {
+  lines.filter(line => line.starts_with("Difference") or line.starts_with("More"))
 }
 
 pub const drawn: Subject = :difference(:changed(:value), "draw")

@@ -1,5 +1,5 @@
 import ./number { Tolerance }
-import ./samples { Few }
+import ./samples { Few, number_of }
 import ./step { Step }
 
 fn compare(author: Summary, rerun: Summary, tolerance: Tolerance) -> Comparison {
@@ -17,10 +17,8 @@ fn is_ruled_out(runs: Comparison) -> Bool {
 
 fn is_match(runs: Comparison) -> Bool { runs.author_standings[0].likeness is not :different }
 
-fn number(text: Str) -> Number { Number.read(text) else panic("that's a number") }
-
 fn decimals(author: Str, rerun: Str, absolute: Str, relative: Str) -> Comparison {
-  results = [author, rerun].map(it => Summary { decimals: Map.of_pairs([("b", number(it))]) })
+  results = [author, rerun].map(it => Summary { decimals: Map.of_pairs([("b", number_of(it))]) })
   compare(results[0], results[1], Tolerance.of(absolute, relative) else panic("that's a tolerance"))
 }
 
@@ -77,8 +75,8 @@ fn summary_of(parts: [(Part, Few, Few)]) -> Summary {
       :printed => result.printed = "{value}"
       :count => result.counts["{name}"] = value
       :text => result.texts["{name}"] = "{value}"
-      :decimal => result.decimals["{name}"] = number("{name}.0{value}")
-      :special => result.decimals["{name}"] = number(["NaN", "Inf", "NA"][value])
+      :decimal => result.decimals["{name}"] = number_of("{name}.0{value}")
+      :special => result.decimals["{name}"] = number_of(["NaN", "Inf", "NA"][value])
     }
   }
 
