@@ -412,7 +412,7 @@ test "a rerun doesn't agree with an author's run that said END too soon" {
   })
 }
 
-test "nor with a saved one that gave up before any figure, and ran its closing step" {
+test "a rerun doesn't agree with a saved author's run that ran its closing step but no figure" {
   closing = `{"name":"close","rows":0}`
   with_author_run([load, closing], () => {
     send_run("linux", [load, clean, closing], runner: "bo")
@@ -581,7 +581,7 @@ test "a figure that the rerun left out can't be accepted" {
   })
 }
 
-test "nor can one whose step printed nothing" {
+test "a figure whose step printed nothing in the rerun can't be accepted" {
   var steps = plain_rerun()
   steps[6] = `{"name":"T2","inputs":["load"],"rows":1}`
   with_rerun(steps, () => {
@@ -792,7 +792,7 @@ test "a closed run's differences can be accepted" {
   })
 }
 
-test "a run that has ended is left as it is" {
+test "CLOSE leaves a run that has ended as it is" {
   with_open_rerun(five_steps, () => {
     expect send("r", "END 5") == "OK"
     expect send("eve", "CLOSE s r") == "OK 5"

@@ -107,7 +107,7 @@ test "a step that left the other run's data isn't an origin if another of its in
   expect beginnings("keys rows=2; load>d rows=9; fit(d) rows=1", rerun) == "changed keys 1"
 }
 
-test "nor is the author's step blamed in its place" {
+test "the author's step isn't blamed in place of a rerun's step whose other input differs" {
   author = "keys rows=2; {cleaned}; pad(d)>d rows=9; fit(d) rows=1"
   rerun = "keys rows=3; load>d rows=9; tidy(d,keys)>d rows=8; fit(d) rows=1"
   expect beginnings(author, rerun) == "changed keys 1"
@@ -167,7 +167,7 @@ test "a difference in one input doesn't explain why another was switched" {
     == "changed a 1, rerouted fit 4"
 }
 
-test "nor does a difference in the dataset that a step was switched to" {
+test "a difference in the dataset that a step was switched to doesn't explain the switch" {
   author = "full rows=9; sample rows=3; fit(full) mean=1"
   expect beginnings(author, "full rows=9; sample rows=4; fit(sample) mean=2")
     == "changed sample 2, rerouted fit 3"
@@ -185,7 +185,7 @@ test "temporary names that have shifted don't mix up a step's inputs" {
   expect beginnings(author, rerun) == ""
 }
 
-test "nor do they make an origin of a step whose inputs differ" {
+test "temporary names that have shifted don't make an origin of a step whose inputs differ" {
   author = "x>t1 rows=1; y>t2 rows=2; join(t1,t2) rows=3"
   rerun = "peek>t1 rows=1; x>t2 rows=2; y>t3 rows=1; join(t2,t3) rows=4"
   expect beginnings(author, rerun) == "changed x 1, changed y 2"

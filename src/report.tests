@@ -40,7 +40,7 @@ test "a difference has its origin, its changes and its figures" {
     """
 }
 
-test "a rerun that was cut off says so" {
+test "a report says that the rerun was cut off" {
   expect report(study, "load>d rows=9; drop(d)>d rows=5; clean(d)>d rows=5 mean=1…") == """
     Verdict: differs
     The rerun ended early or is still going, after 3 steps
@@ -57,7 +57,7 @@ test "a rerun that was cut off says so" {
     """
 }
 
-test "an author's run that was cut off says so, and each of its figures is counted" {
+test "a report says that the author's run was cut off, and counts each of its figures" {
   expect report("t1 printed=1; t2 printed=2…", "t1 printed=1; t2 printed=2") == """
     Verdict: incomplete
     The author's run ended early or is still going, after 2 steps
@@ -66,7 +66,7 @@ test "an author's run that was cut off says so, and each of its figures is count
     """
 }
 
-test "each run that was closed says so" {
+test "a report says of each closed run that it was closed" {
   expect report("t1 printed=1†", "†") == """
     Verdict: incomplete
     The author's run was closed after 1 step
@@ -347,7 +347,7 @@ test "a step that adds noise after a renamed one is named, in either run" {
     .ends_with(`began at the rerun's step 2 "cast"`)
 }
 
-test "the rerun's step is named even if it's the author's that moved the number" {
+test "noise at a renamed step is put at the rerun's, even if the author's moved the number" {
   expect noise_lines(
     fitted("load mean=5; clean(load)>d mean=5.001", "d", 1),
     fitted("load mean=5; tidy(load)>d mean=5", "d", 2),
@@ -512,7 +512,7 @@ test "a renamed step isn't blamed for a later drop" {
     """
 }
 
-test "nor is reading the same data from another kind of file" {
+test "reading the same data from another kind of file isn't blamed for a later drop" {
   rerun = "read_csv>d rows=100; drop(d)>d rows=90"
   expect sole_difference(fitted("read_dta>d rows=100", "d", 1), fitted(rerun, "d", 2)) == """
     Difference 1 of 1: extra work at the rerun's step 2 "drop"
@@ -625,7 +625,7 @@ test "a lost row doesn't hide that the rerun fitted before it cleaned" {
 const of_men = "men rows=100; women rows=200; fit(men) #"
 const other_inputs = `Difference 2 of 2: other inputs at step 3 "fit"`
 
-test "nor that it fitted on a copy of another dataset" {
+test "a lost row doesn't hide that the rerun fitted on a copy of another dataset" {
   both = "men rows=99; women rows=200"
   expect headings(switch_report(of_men, "{both}; copy(women) rows=200; fit(copy) #"))
     == [`Difference 1 of 2: lost rows at step 1 "men"`, other_inputs]
@@ -633,14 +633,14 @@ test "nor that it fitted on a copy of another dataset" {
     == [`Difference 1 of 1: lost rows at step 1 "men"`]
 }
 
-test "nor does a row that the copy itself lost" {
+test "a row that a copy lost doesn't hide that it's a copy of another dataset" {
   found = switch_report(of_men, "men rows=100; women rows=200; copy(women) rows=199; fit(copy) #")
   expect headings(found)
     == [`Difference 1 of 2: extra work at the rerun's step 3 "copy"`, other_inputs]
   expect found.has(`  Origin: the rerun's step 3 "copy", set against step 2 "women"`)
 }
 
-test "nor that another turn was the last to write a name" {
+test "a lost row doesn't hide that another turn was the last to write a name" {
   found = switch_report(
     "load>d turn=men rows=100; load>d turn=women rows=200; fit(d) #",
     "load>d turn=women rows=200; load>d turn=men rows=99; fit(d) #",

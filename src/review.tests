@@ -31,7 +31,7 @@ test "a difference is held open by each changed figure that it reaches, and by n
   expect statuses(author, rerun, [figure(3), figure(4)]) == "uncovered uncovered"
 }
 
-test "a figure holds it open even through steps that match, unless it isn't produced" {
+test "a figure holds a difference open even through steps that match, unless it isn't produced" {
   author = "draw mean=1; keep(draw) rows=1; t1(keep) printed=1"
   expect statuses(author, author.replace("=1;", "=2;"), [drawn]) == "accepted"
   expect statuses(author, "draw mean=2; keep(draw) rows=1; t1(keep) printed=2", [drawn])

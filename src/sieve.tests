@@ -49,7 +49,11 @@ test "a decimal that's only one float too far is ruled out" {
 
 type Exponent = Int where -345 <= it <= 310
 
-test "nor is a decimal that's right on either bound" (digits: i32, gap: u16, exponent: Exponent) {
+test "a decimal that's right on either bound isn't ruled out" (
+  digits: i32,
+  gap: u16,
+  exponent: Exponent,
+) {
   scale = each(1, 1_000_000_007)
   (author, bound) = (Int(digits) * scale, Int(gap))
   sign = each(-1, 1)

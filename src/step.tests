@@ -1,4 +1,4 @@
-test "every field is read" {
+test "every field of a step is read" {
   found = parse("""
     \{"name":"clean","iteration":"1990","inputs":["raw"],"output":"panel","rows":9,"members":"m",
     "order":"o","counts":\{"wage.missing":2},"texts":\{"state.mode":"NY"},"printed":"0.12**"}
@@ -46,7 +46,7 @@ test "a malformed step is refused" {
   expect parse(text) fails Refusal { code: :bad, .. }
 }
 
-test "an explanation is one line, whatever was sent" {
+test "a refused step's explanation is one line, whatever was sent" {
   _ = parse(`{"name":"x","a\nb":1}`) catch refusal {
     expect refusal.explanation.lines().size == 1
     return

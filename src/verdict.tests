@@ -43,7 +43,7 @@ test "a run that says it has finished doesn't agree if it stopped short" {
     == :incomplete
 }
 
-test "nor does a rerun that goes on after the author's run says it has finished" {
+test "a rerun doesn't agree if it goes on after the author's run says it has finished" {
   (loaded, fitted) = (after_figure("load mean=1"), after_figure("load mean=1; fit(load) mean=2"))
   expect verdict(each(loaded, fitted), after_figure(study)) == :incomplete
   expect verdict(loaded, fitted) == :incomplete
