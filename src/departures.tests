@@ -1,8 +1,129 @@
 import ./alignment { Pair }
 import ./comparison { Side }
 import ./origins
-import ./samples { Few }
+import ./samples { compare, Copies, Few, fitted, peeked, plain_page }
 import ./summary
+
+// ## Harmless steps before a difference
+
+// Expects one difference, which changes T1. Returns its title, its origin and what changed there.
+fn sole_difference(author: Str, rerun: Str, digits: Str = `"1" -> "2"`) -> Text {
+  lines = plain_page(compare(author, rerun), 1)
+  expect lines[0] == "Verdict: differs"
+  expect lines[lines.size - 1].ends_with("\"T1\": printed digits change, {digits}")
+  first = lines.find_where(line => line.starts_with("Difference")) else panic("they differ")
+  lines[first..first + 3].join("\n")
+}
+
+const cleaned = "load>d rows=100; clean(d)>d rows=90"
+
+test "a copy into a reused name isn't blamed for a later drop, in either run" {
+  plain = fitted(peeked, "d", 1)
+  longer = fitted("{peeked}; copy(d)>tmp rows=100; drop(tmp)>d rows=90", "d", 2)
+  expect sole_difference(plain, longer) == """
+    Difference 1 of 1: extra work at the rerun's step 4 "drop"
+      Origin: the rerun's step 4 "drop", set against step 1 "load"
+        lost rows: rows 100 -> 90
+    """
+  expect sole_difference(longer, plain, `"2" -> "1"`) == """
+    Difference 1 of 1: skipped work at step 4 "drop"
+      Origin: step 4 "drop", set against the rerun's step 1 "load"
+        added rows: rows 90 -> 100
+    """
+}
+
+test "a renamed step isn't blamed for a later drop" {
+  rerun = "load>d rows=100; tidy(d)>d rows=90; drop(d)>d rows=85"
+  expect sole_difference(fitted(cleaned, "d", 1), fitted(rerun, "d", 2)) == """
+    Difference 1 of 1: extra work at the rerun's step 3 "drop"
+      Origin: the rerun's step 3 "drop", set against step 2 "clean"
+        lost rows: rows 90 -> 85
+    """
+}
+
+test "reading the same data from another kind of file isn't blamed for a later drop" {
+  rerun = "read_csv>d rows=100; drop(d)>d rows=90"
+  expect sole_difference(fitted("read_dta>d rows=100", "d", 1), fitted(rerun, "d", 2)) == """
+    Difference 1 of 1: extra work at the rerun's step 2 "drop"
+      Origin: the rerun's step 2 "drop", set against step 1 "read_dta"
+        lost rows: rows 100 -> 90
+    """
+}
+
+test "a filter into a reused name is set against what the author's step read" {
+  rerun = "{peeked}; filter(d)>tmp rows=90"
+  expect sole_difference(fitted(peeked, "d", 1), fitted(rerun, "tmp", 2)) == """
+    Difference 1 of 1: extra work at the rerun's step 3 "filter"
+      Origin: the rerun's step 3 "filter", set against step 1 "load"
+        lost rows: rows 100 -> 90
+    """
+}
+
+test "a copy is the origin if it overwrites what the author's step read" {
+  rerun = "{peeked}; copy(d)>tmp rows=100"
+  expect sole_difference(fitted(peeked, "tmp", 1), fitted(rerun, "tmp", 2)) == """
+    Difference 1 of 1: extra work at the rerun's step 3 "copy"
+      Origin: the rerun's step 3 "copy", set against step 2 "peek"
+        added rows: rows 5 -> 100
+    """
+}
+
+test "a step that differs from its partner stays the origin, whatever else it matches" {
+  rerun = "load>d rows=90; drop(d)>d rows=85"
+  expect sole_difference(fitted(cleaned, "d", 1), fitted(rerun, "d", 2)) == """
+    Difference 1 of 1: lost rows at step 1 "load"
+      Origin: step 1 "load", which is the rerun's step 1
+        lost rows: rows 100 -> 90
+    """
+}
+
+// Each of these leaves both runs with the same data, and writes it to one of a few names.
+type Harmless = shared(Few) | renamed(Few) | copied(Side, Few)
+type Preparation = List<Harmless> where it.size <= 6
+
+// One run's script so far, with the step that made its data, that data's name and its row count.
+data Draft { script: Text, maker: Text, name: Text = "t0", rows: Int = 100 }
+
+fn Draft.add(edit self, step: Str, output: Few, lost_rows: Int) {
+  @rows -= lost_rows
+  @script.add("; {step}({@name})>t{output} rows={@rows}")
+  @maker = step
+  @name = "t{output}"
+}
+
+fn prepared(side: Side, is_read_renamed: Bool, preparation: Preparation) -> Draft {
+  maker: Text = if is_read_renamed { "read_{side.name}" } else { "read" }
+  var draft = Draft { script: "{maker}>t0 rows=100; peek(t0)>t1 rows=5", maker }
+  for i, step in preparation {
+    match step {
+      :shared(output) => draft.add("clean{i}", output, 1)
+      :renamed(output) => draft.add("clean{i}_{side.name}", output, 1)
+      :copied(owner, output) => if owner == side { draft.add("copy{i}", output, 0) }
+    }
+  }
+
+  draft
+}
+
+test "whatever is copied or renamed around a drop, only the drop is blamed" (
+  is_read_renamed: Bool,
+  preparation: Preparation,
+  dropper: Side,
+  output: Few,
+  copies: Copies,
+) {
+  var drafts = Side.all.map(side => prepared(side, is_read_renamed, preparation))
+  drafts[Int(dropper)].add("drop", output, 10)
+  for i, (side, name) in copies { drafts[Int(side)].add("save{i}", name, 0) }
+
+  (author, rerun) = (drafts[0], drafts[1])
+  found =
+    sole_difference(fitted(author.script, author.name, 1), fitted(rerun.script, rerun.name, 2))
+  [title, origin, change] = found.lines() else panic("there are three lines")
+  expect title.starts_with("Difference 1 of 1") and title.ends_with(`"drop"`)
+  expect origin.ends_with("\"{drafts[1 - Int(dropper)].maker}\"")
+  expect change.ends_with("rows {author.rows} -> {rerun.rows}")
+}
 
 // ## A plain model, which takes only the pairing from the comparison
 
@@ -67,7 +188,7 @@ test "each input's origin is the plain model's, and nothing else is blamed for i
   branches: (Branches, Branches),
   readers: Readers,
 ) {
-  runs = samples.compare(
+  runs = compare(
     script(:author, loaded.0, branches.0, readers),
     script(:rerun, loaded.1, branches.1, readers),
   )

@@ -1,9 +1,10 @@
-// Short ways for tests to write runs.
+// Short ways for tests to write runs, and to read their reports.
 import ./acceptance { Acceptance, Terms }
 import ./comparison { Comparison, Side }
 import ./number { Number, Tolerance }
 import ./origins
-import ./review { Subject }
+import ./report
+import ./review { Review, Subject }
 import ./run { Ending, Run }
 import ./state { Name }
 import ./step { Step }
@@ -64,11 +65,6 @@ pub fn compare(author: Str, rerun: Str) -> Comparison {
 
 pub fn number_of(text: Str) -> Number { Number.read(text) else panic("that's a number") }
 
-// Returns a report's heading for each difference, and its line on where the next page begins.
-pub fn headings(lines: [Text]) -> List<Text> {
-  lines.filter(line => line.starts_with("Difference") or line.starts_with("More"))
-}
-
 pub const drawn: Subject = :difference(:changed(:value), "draw")
 
 pub fn figure(number: Size) -> Subject { :figure(number) }
@@ -81,6 +77,30 @@ pub fn accepted(subject: Subject) -> Acceptance {
   Acceptance { subject, terms: terms("a", "0.01", "0"), editor: "eve", reason: "Seed" }
 }
 
+// Fits a model to `input`, and publishes the estimate.
+pub fn fitted(script: Str, input: Str, estimate: Int) -> Text {
+  "{script}; fit({input}) mean={estimate}; T1(fit) printed={estimate}"
+}
+
+// Leaves a small result under a name that a later step can reuse.
+pub const peeked = "load>d rows=100; peek(d)>tmp rows=5"
+
+// ## Reports
+
+// A page of a rerun that has no acceptances.
+pub fn plain_page(runs: Comparison, first: Size) -> List<Text> {
+  report.page(Review(runs, Set()), :open, first)
+}
+
+pub fn report_text(author: Str, rerun: Str) -> Text {
+  plain_page(compare(author, rerun), 1).join("\n")
+}
+
+// Returns a report's heading for each difference, and its line on where the next page begins.
+pub fn headings(lines: [Text]) -> List<Text> {
+  lines.filter(line => line.starts_with("Difference") or line.starts_with("More"))
+}
+
 // ## Generated runs
 
 // There are few names and values, so that loops, extra steps and matching results are all common.
@@ -88,6 +108,9 @@ pub type Few = Int where 0 <= it <= 2
 pub data SampleStep { name: Few, inputs: (Few?, Few?), output: Few, rows: Few, is_figure: Bool }
 pub type SampleLine = both(SampleStep) | changed(SampleStep, rows: Few) | only(Side, SampleStep)
 pub data Sample { lines: List<SampleLine> }
+
+// Steps that hand their input on unchanged. Each has the run that makes it, and its output's name.
+pub type Copies = List<(Side, Few)> where it.size <= 3
 
 pub fn Sample.script(self, side: Side) -> Text {
   var script = "", made = Set<Int>()

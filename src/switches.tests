@@ -1,5 +1,63 @@
 import ./origins { Beginning }
-import ./samples { Few }
+import ./samples { compare, Few, headings, peeked, plain_page }
+
+// ## What a report says
+
+// The estimates differ, and the figures don't.
+fn switch_report(author: Str, rerun: Str) -> List<Text> {
+  scripts = [author.replace("#", "mean=1.5"), rerun.replace("#", "mean=1.52")]
+  plain_page(compare("{scripts[0]}; T(fit) printed=1.5", "{scripts[1]}; T(fit) printed=1.5"), 1)
+}
+
+test "a lost row doesn't hide that the rerun fitted before it cleaned" {
+  author = "load>d rows=1000; clean(d)>d rows=500; fit(d) #"
+  found = switch_report(author, "load>d rows=999; fit(d) #; clean(d)>d rows=499")
+  expect headings(found)[0] == `Difference 1 of 2: lost rows at step 1 "load"`
+  expect found.join("\n").ends_with("""
+    Difference 2 of 2: other inputs at step 3 "fit"
+      No step is the origin. These inputs differ, and no earlier difference explains it:
+        step 2 "clean"
+        the rerun's step 1 "load"
+        beyond tolerance: "mean" 1.5 -> 1.52
+      Reaches 1 published figure
+        step 4 "T": printed digits don't change, "1.5"
+    """)
+  expect headings(switch_report(author, "load>d rows=999; clean(d)>d rows=499; fit(d) #"))
+    == [`Difference 1 of 1: lost rows at step 1 "load"`]
+}
+
+const of_men = "men rows=100; women rows=200; fit(men) #"
+const other_inputs = `Difference 2 of 2: other inputs at step 3 "fit"`
+
+test "a lost row doesn't hide that the rerun fitted on a copy of another dataset" {
+  both = "men rows=99; women rows=200"
+  expect headings(switch_report(of_men, "{both}; copy(women) rows=200; fit(copy) #"))
+    == [`Difference 1 of 2: lost rows at step 1 "men"`, other_inputs]
+  expect headings(switch_report(of_men, "{both}; copy(men) rows=99; fit(copy) #"))
+    == [`Difference 1 of 1: lost rows at step 1 "men"`]
+}
+
+test "a row that a copy lost doesn't hide that it's a copy of another dataset" {
+  found = switch_report(of_men, "men rows=100; women rows=200; copy(women) rows=199; fit(copy) #")
+  expect headings(found)
+    == [`Difference 1 of 2: extra work at the rerun's step 3 "copy"`, other_inputs]
+  expect found.has(`  Origin: the rerun's step 3 "copy", set against step 2 "women"`)
+}
+
+test "a lost row doesn't hide that another turn was the last to write a name" {
+  found = switch_report(
+    "load>d turn=men rows=100; load>d turn=women rows=200; fit(d) #",
+    "load>d turn=women rows=200; load>d turn=men rows=99; fit(d) #",
+  )
+  expect headings(found)
+    == [`Difference 1 of 2: lost rows at step 1 "load" (iteration "men")`, other_inputs]
+}
+
+test "a switch isn't reported twice, if its origin is set against what the other partner read" {
+  found = switch_report("{peeked}; fit(tmp) #", "{peeked}; copy(d)>tmp rows=100; fit(tmp) #")
+  expect headings(found) == [`Difference 1 of 1: extra work at the rerun's step 3 "copy"`]
+  expect found.has(`  Origin: the rerun's step 3 "copy", set against step 2 "peek"`)
+}
 
 // ## A plain model, which takes the pairing, the differing inputs and the origins as they're found
 
@@ -55,6 +113,6 @@ test "each switch that the plain model finds is reported, and the search finds n
   reads: (Reads, Reads),
   sample: samples.Sample,
 ) {
-  expect_switches_found(samples.compare(author.text(:author, reads.0), rerun.text(:rerun, reads.1)))
+  expect_switches_found(compare(author.text(:author, reads.0), rerun.text(:rerun, reads.1)))
   expect_switches_found(sample.compare())
 }
