@@ -38,6 +38,12 @@ test "shifted names are passed over, even where extra steps have copied the inpu
   expect differing(author, rerun) == "" and differing(rerun, author) == ""
 }
 
+test "the same inputs differ if their names have shifted and they're listed in another order" {
+  author = "x>t1 rows=1; y>t2 rows=2; join(t1,t2) rows=3"
+  expect differing(author, "peek>t1 rows=1; x>t2 rows=1; y>t3 rows=2; join(t3,t2) rows=3")
+    == "author:y rerun:x author:x rerun:y"
+}
+
 test "results that trade values differ, even if they're listed the other way round" {
   author = "a rows=1; b rows=2; join(a,b) rows=3"
   expect differing(author, "a rows=2; b rows=1; join(b,a) rows=3")

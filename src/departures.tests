@@ -1,7 +1,7 @@
 import ./alignment { Pair }
 import ./comparison { Side }
 import ./origins
-import ./samples { compare, Copies, Few, fitted, peeked, plain_page }
+import ./samples { compare, Copies, Few, fitted, peeked, plain_page, report_text }
 import ./summary
 
 // ## Harmless steps before a difference
@@ -74,6 +74,21 @@ test "a step that differs from its partner stays the origin, whatever else it ma
     Difference 1 of 1: lost rows at step 1 "load"
       Origin: step 1 "load", which is the rerun's step 1
         lost rows: rows 100 -> 90
+    """
+}
+
+test "a skipped step goes unnamed after an earlier difference in its data" {
+  author = "load>d rows=1000; clean(d)>d rows=500; fit(d) mean=1; T(fit) printed=1"
+  expect report_text(author, "load>d rows=999; fit(d) mean=2; T(fit) printed=1") == """
+    Verdict: differs
+    Steps: 3 paired, 1 only the author's, 0 only the rerun's
+    Figures: 0 printed differently, 1 printed the same, 0 not produced
+    Difference 1 of 1: lost rows at step 1 "load"
+      Origin: step 1 "load", which is the rerun's step 1
+        lost rows: rows 1000 -> 999
+      Later: beyond tolerance at step 3 "fit"
+      Reaches 1 published figure
+        step 4 "T": printed digits don't change, "1"
     """
 }
 

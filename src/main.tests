@@ -173,7 +173,32 @@ test "a bad argument is explained, and a line that isn't a command closes the co
   })
 }
 
+test "a negative number is a bad argument, and a line that isn't UTF-8 closes the connection" {
+  with_server(() => {
+    sign_in_editor("eve")
+    expect send("eve", "STUDY a 0.01 0") == "OK"
+    expect send("eve", "WITHDRAW a r -1") == "ERR bad a number is written in digits"
+
+    reply = write_bytes("eve", concat(["STUDIES", [0xff], "\n"]), 10s)
+    expect reply.bytes().utf8_lossy() == "ERR unknown a line has to be UTF-8\n"
+      and reply.is_closed()
+  })
+}
+
 // ## Studies
+
+test "studies are listed by name, with capitals first" {
+  with_server(() => {
+    sign_in_editor("eve")
+    for name in ["b", "a", "B"] { expect send("eve", "STUDY {name} 0.01 0") == "OK" }
+    expect send("eve", "STUDIES") == """
+      OK 3
+      B: absolute 0.01, relative 0
+      a: absolute 0.01, relative 0
+      b: absolute 0.01, relative 0
+      """
+  })
+}
 
 test "a study is listed, even after a power failure" {
   with_server(() => {
@@ -313,6 +338,28 @@ test "an editor reads where each rerun parted, even after a power failure" {
           lost rows: rows 90 -> 88
         Reaches 1 published figure
           step 3 "Table 1": printed digits change, "0.12" -> "0.13"
+      """
+  })
+}
+
+test "a report lists a step's changes by their kinds, and has the first in its heading" {
+  author = `{"name":"T","counts":{"n":3},"texts":{"s":"NY"},`
+    + `"decimals":{"b":"NaN","m":1},"printed":"1"}`
+  rerun = `{"name":"T","rows":5,"counts":{"n":4},"texts":{"s":"ny"},`
+    + `"decimals":{"b":null,"m":1.005},"printed":"2"}`
+  with_author_run([author], () => {
+    send_run("r", [rerun])
+    expect report_of("r")[3..].join("\n") == """
+      Difference 1 of 1: changed count at step 1 "T"
+        Origin: step 1 "T", which is the rerun's step 1
+          changed count: "n" 3 -> 4
+          changed text: "s" "NY" -> "ny"
+          beyond tolerance: "b" NaN -> NA
+          changed printed digits: printed "1" -> "2"
+          reported by one run only: rows (absent) -> 5
+          rounding noise: "m" 1 -> 1.005
+        Reaches 1 published figure
+          step 1 "T": printed digits change, "1" -> "2"
       """
   })
 }
@@ -526,6 +573,43 @@ test "accepting a lost row doesn't accept a fit on data that wasn't cleaned" {
     ])
     expect send("eve", "ACCEPT s r DIFFERENCE 1 ok") == "OK 1: 1 accepted, 1 open"
     expect outcome_of("r") == `differs, first by other inputs at step 3 "fit"`
+  })
+}
+
+test "accepting a small loss also accepts a large one that follows it, which has no Later line" {
+  author: List<Text> = [
+    `{"name":"load","rows":1000}`,
+    `{"name":"merge","inputs":["load"],"rows":1000}`,
+    `{"name":"T","inputs":["merge"],"printed":"1"}`,
+  ]
+  with_author_run(author, () => {
+    send_run("r", [author[0].replace("1000", "998"), author[1].replace("1000", "500"), author[2]])
+    report = report_of("r")
+    expect headings(report) == [`Difference 1 of 1: lost rows at step 1 "load"`]
+    expect not report.any(line => line.contains("Later"))
+    expect send("eve", "ACCEPT s r DIFFERENCE 1 ok") == "OK 1: 1 accepted, 0 open"
+    expect outcome_of("r") == "accepted with differences"
+  })
+}
+
+// Each turn has a step that nothing reads.
+fn solver(turns: Size) -> List<Text> {
+  var steps: List<Text> = [`{"name":"load","output":"x","decimals":{"b":1}}`]
+  for _ in 0..turns {
+    steps.push(`{"name":"iter","inputs":["x"],"output":"x","decimals":{"b":1}}`)
+    steps.push(`{"name":"ll","inputs":["x"],"decimals":{"v":5}}`)
+  }
+
+  steps.push(`{"name":"T","inputs":["x"],"printed":"1"}`)
+  steps
+}
+
+test "a solver that converges a turn sooner is incomplete, and has no difference to accept" {
+  with_author_run(solver(3), () => {
+    send_run("r", solver(2))
+    report = report_of("r")
+    expect report[0] == "Verdict: incomplete" and report.has(`Not rerun: 1 step, first step 7 "ll"`)
+    expect send("eve", "ACCEPT s r DIFFERENCE 1 ok") == "ERR missing there is no difference 1"
   })
 }
 

@@ -120,6 +120,17 @@ test "a skipped step is set against what the rerun read instead" {
     """)
 }
 
+test "an extra step with data of its own is set against nothing" {
+  rerun = "load>d rows=100; lookup rows=7; merge(d,lookup)>d rows=90; fit(d) mean=2"
+  found =
+    report_text("load>d rows=100; fit(d) mean=1; T(fit) printed=1", "{rerun}; T(fit) printed=1")
+  expect found.contains("""
+    Difference 1 of 1: extra work at the rerun's step 2 "lookup"
+      Origin: the rerun's step 2 "lookup", whose data the other run doesn't have
+      Later: beyond tolerance at step 2 "fit"
+    """)
+}
+
 test "a step that was given other inputs isn't called an origin" {
   found = report_text("a rows=9; b rows=3; fit(a) mean=1", "a rows=9; b rows=3; fit(b) mean=2")
   expect found.ends_with("""
@@ -145,6 +156,19 @@ test "changed ordering stays the origin when it leads to lost rows" {
       Later: beyond tolerance at step 3 "fit"
       Reaches 0 published figures
     """)
+}
+
+test "Later lines stop at a step that matches, even a copy that only one run has" {
+  author = "load>d rows=100; clean(d)>d rows=90; fit(d) mean=1"
+  padded = "load>d rows=100; tidy(d)>d rows=90; pad(d)>d rows=100"
+  origin = `Difference 1 of 1: extra work at the rerun's step 3 "pad"`
+
+  direct = report_text(author, "{padded}; fit(d) mean=2")
+  expect direct.contains(origin) and direct.contains(`Later: beyond tolerance at step 3 "fit"`)
+
+  // The copy has as many rows as its counterpart, "load".
+  copied = report_text(author, "{padded}; copy(d)>d rows=100; fit(d) mean=2")
+  expect copied.contains(origin) and not copied.contains("Later")
 }
 
 // Returns the heading and the changes of the one difference between two loads.

@@ -59,6 +59,13 @@ test "a switch isn't reported twice, if its origin is set against what the other
   expect found.has(`  Origin: the rerun's step 3 "copy", set against step 2 "peek"`)
 }
 
+test "a switch between datasets with the same summary isn't mentioned" {
+  author = "men rows=100; women rows=100; fit(men) mean=1; T(fit) printed=1"
+  rerun = "men rows=100; women rows=100; fit(women) mean=2; T(fit) printed=1"
+  expect headings(plain_page(compare(author, rerun), 1))
+    == [`Difference 1 of 1: beyond tolerance at step 3 "fit"`]
+}
+
 // ## A plain model, which takes the pairing, the differing inputs and the origins as they're found
 
 fn plain_way(runs: Comparison, from: Place) -> List<Place> {
