@@ -13,7 +13,7 @@ from concurrent.futures import ThreadPoolExecutor
 sys.dont_write_bytecode = True
 sys.path.insert(0, os.path.join(os.path.dirname(os.path.abspath(__file__)), "..", "test"))
 import server
-from server import MAX_STEPS
+from server import MAX_STEPS, means
 
 RERUNS = 20
 SCRIPTS = 8
@@ -23,7 +23,7 @@ MAX_SENT_RUNS = 12  # by each script
 def long_run(fraction):
     steps = [dict(name="load", output="x", rows=100)]
     for turn in range(1, MAX_STEPS):
-        decimals = {f"column{i}.mean": f"{turn}.{fraction}" for i in range(20)}
+        decimals = means(20, f"{turn}.{fraction}")
         steps.append(dict(name="turn", inputs=["x"], output="x", decimals=decimals, printed="1"))
     return steps
 

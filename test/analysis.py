@@ -115,8 +115,7 @@ with server.running() as process:
     check_faults(editor)
     check_tolerance(editor)
     before = editor.listing("REPORT wages sort")
-    process.kill()
-    process.wait()
+    server.kill(process)
 
 with server.running():
     assert server.Client(server.EDITOR).listing("REPORT wages sort") == before

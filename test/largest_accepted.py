@@ -1,11 +1,10 @@
 #!/usr/bin/env python3
 """Accepts the most differences that a rerun can have, and uses up a rerun's acceptances."""
 import sys
-from concurrent.futures import ThreadPoolExecutor
 
 sys.dont_write_bytecode = True
 import server
-from server import MAX_STEPS, timed, timed_reply
+from server import MAX_STEPS, means, timed, timed_reply
 
 DRAWS = MAX_STEPS // 2
 MAX_ACCEPTANCES = 1_000
@@ -13,7 +12,7 @@ MAX_ACCEPTANCES = 1_000
 
 def drawn_run(is_rerun):
     """Every draw differs, and reaches each of a long chain of figures, whose last changes."""
-    same = {f"column{i}.mean": "1.0" for i in range(27)}
+    same = means(27)
     steps = [dict(name="draw", iteration=str(n), output=f"b{n}",
                   decimals=same | dict(last=n + is_rerun)) for n in range(DRAWS)]
     draws = [step["output"] for step in steps]
@@ -31,14 +30,8 @@ def named_run(is_rerun):
 
 with server.running() as process:
     editor = server.Client(server.EDITOR)
-    jobs = []
-    for study, make in dict(drawn=drawn_run, named=named_run).items():
-        editor.ok(f"STUDY {study} 1e-12 1e-9")
-        jobs += [(study, "original", make(False)), (study, "rerun", make(True))]
-    with ThreadPoolExecutor(4) as machines:
-        list(machines.map(lambda job: server.Client(server.RUNNER).send_run(*job), jobs))
+    server.send_studies(editor, dict(drawn=drawn_run, named=named_run))
 
-    editor.ok("AUTHOR drawn original")
     reply = timed_reply(editor, "ACCEPT drawn rerun DIFFERENCE 1 Other seed")
     assert reply == f"OK 1: 0 accepted, {DRAWS} open"
     assert "  Open until its changed figures are accepted" in timed(editor, "REPORT drawn rerun")
@@ -48,7 +41,6 @@ with server.running() as process:
     assert report[-1] == "Accepted: 10,000 of 10,000 differences, 1 of 1 changed figure"
     assert timed(editor, "REPORT drawn rerun ALL")[-1] == "More: ask again from difference 2"
 
-    editor.ok("AUTHOR named original")
     for n in range(1, MAX_ACCEPTANCES + 1):
         reply = editor.ask(f"ACCEPT named rerun DIFFERENCE {n} {'r' * 500}")
         assert reply == f"OK {n}: {n} accepted, {MAX_ACCEPTANCES + 1 - n} open"
@@ -56,8 +48,7 @@ with server.running() as process:
     assert editor.ask("ACCEPT named rerun DIFFERENCE 1 One more").startswith("ERR full")
     listed = timed(editor, "ACCEPTANCES named rerun")
     assert [int(line.split(":")[0]) for line in listed] == list(range(1, MAX_ACCEPTANCES + 1))
-    process.kill()
-    process.wait()
+    server.kill(process)
 
 with server.running():
     editor = server.Client(server.EDITOR)

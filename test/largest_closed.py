@@ -5,10 +5,18 @@ from concurrent.futures import ThreadPoolExecutor
 
 sys.dont_write_bytecode = True
 import server
-from server import MAX_STEPS, timed, timed_reply
+from server import MAX_STEPS, means, timed, timed_reply
 
 SCRIPTS = 8
-STEP = dict(name="turn", decimals={f"column{i}.mean": "1.0" for i in range(36)}, printed="1")
+STEP = dict(name="turn", decimals=means(36), printed="1")
+
+
+def long_run(_is_rerun):
+    return [STEP] * MAX_STEPS
+
+
+def end_only_original(client, study, run, steps):
+    client.send_run(study, run, steps, ends=run == "original")
 
 
 def close_while_sending(n):
@@ -27,20 +35,14 @@ def close_while_sending(n):
 
 with server.running() as process:
     editor = server.Client(server.EDITOR)
-    for study in ["long", "racing"]:
-        editor.ok(f"STUDY {study} 0 0")
-    with ThreadPoolExecutor(SCRIPTS + 2) as machines:
-        sending = [machines.submit(server.Client(server.RUNNER).send_run,
-                                   "long", run, [STEP] * MAX_STEPS, ends=run == "original")
-                   for run in ["original", "rerun"]]
+    editor.ok("STUDY racing 0 0")
+    with ThreadPoolExecutor(SCRIPTS + 1) as machines:
+        sending = machines.submit(server.send_studies, editor, dict(long=long_run), end_only_original)
         counts = list(machines.map(close_while_sending, range(SCRIPTS)))
-        for run in sending:
-            run.result()
+        sending.result()
 
-    editor.ok("AUTHOR long original")
     assert timed_reply(editor, "CLOSE long rerun") == f"OK {MAX_STEPS}"
-    process.kill()
-    process.wait()
+    server.kill(process)
 
 with server.running():
     editor, script = server.Client(server.EDITOR), server.Client(server.RUNNER)

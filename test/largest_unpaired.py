@@ -1,11 +1,10 @@
 #!/usr/bin/env python3
 """Compares the longest runs, in which thousands of inputs lead into steps that only one run has."""
 import sys
-from concurrent.futures import ThreadPoolExecutor
 
 sys.dont_write_bytecode = True
 import server
-from server import MAX_STEPS, timed
+from server import MAX_STEPS, means, timed
 
 TURNS = MAX_STEPS // 3 - 1
 READS = 90
@@ -17,7 +16,7 @@ def parted_run(is_rerun):
     No turn matches any of the other run's, and only its last decimal shows that.
     """
     turns, fits = MAX_STEPS - 200, 200
-    same = {f"column{i}.mean": "1.0" for i in range(27)}
+    same = means(27)
     steps = [dict(name="step" if is_rerun else "turn", inputs=[f"x{n - 1}"] if n else [],
                   output=f"x{n}", decimals=same | dict(last=-1 - n if is_rerun else n))
              for n in range(turns)]
@@ -64,21 +63,15 @@ def renamed_run(is_rerun):
 
 
 def differences(editor, study):
-    editor.ok(f"AUTHOR {study} original")
     report = timed(editor, f"REPORT {study} rerun")
     return [line for line in report if line.startswith("Difference")]
 
 
 with server.running():
     editor = server.Client(server.EDITOR)
-    jobs = []
     studies = dict(parted=parted_run, branched=branched_run, switched=switched_run,
                    renamed=renamed_run)
-    for study, make in studies.items():
-        editor.ok(f"STUDY {study} 1e-12 1e-9")
-        jobs += [(study, "original", make(False)), (study, "rerun", make(True))]
-    with ThreadPoolExecutor(4) as machines:
-        list(machines.map(lambda job: server.Client(server.RUNNER).send_run(*job), jobs))
+    server.send_studies(editor, studies)
 
     assert differences(editor, "parted") == [
         'Difference 1 of 2: extra work at the rerun\'s step 1 "step"',
@@ -95,6 +88,5 @@ with server.running():
     fits = [int(line.split('"')[-2]) for line in last if "other inputs at" in line]
     assert fits == [0] + list(range(TURNS - READS + 1, TURNS)), fits
 
-    editor.ok("AUTHOR renamed original")
     hint = '  Earlier: rounding noise on the way to it began at the rerun\'s step 1 "step"'
     assert timed(editor, "REPORT renamed rerun").count(hint) == 100

@@ -6,6 +6,7 @@ import socket
 import subprocess
 import threading
 import time
+from concurrent.futures import ThreadPoolExecutor
 
 EDITOR = "EDITOR editor-token-0123456789"
 RUNNER = "RUNNER runner-token-0123456789"
@@ -29,8 +30,12 @@ def running():
             process.terminate()
             assert process.wait(20) == 0, "the server didn't stop cleanly"
     finally:
-        process.kill()
-        process.wait()
+        kill(process)
+
+
+def kill(process):
+    process.kill()
+    process.wait()
 
 
 class Client:
@@ -66,6 +71,26 @@ class Client:
         writer.join()
         if ends:
             self.ok(f"END {len(steps)}")
+
+
+def send_studies(editor, studies, send=Client.send_run):
+    """Adds each study, with the author's run "original" and the rerun "rerun".
+
+    `studies` has a function for each name, which takes `is_rerun` and returns that run's steps.
+    """
+    jobs = []
+    for study, make in studies.items():
+        editor.ok(f"STUDY {study} 1e-12 1e-9")
+        jobs += [(study, "original", make(False)), (study, "rerun", make(True))]
+    with ThreadPoolExecutor(4) as machines:
+        list(machines.map(lambda job: send(Client(RUNNER), *job), jobs))
+    for study in studies:
+        editor.ok(f"AUTHOR {study} original")
+
+
+def means(count, value="1.0"):
+    """Returns that many decimals, to fill a step."""
+    return {f"column{i}.mean": value for i in range(count)}
 
 
 def timed_reply(editor, request):
