@@ -5,12 +5,10 @@
 // leaves a choice, as in a loop whose turns aren't labeled, the pairs keep both runs' order and
 // have the greatest total weight. Of equally good choices, the earliest steps are paired.
 import ./number { Tolerance }
+import ./places { Pair }
 import ./step { Step }
 import ./summary { Summary }
 import ./ties { are_namesakes, are_tied }
-
-// Positions count from 0.
-pub data Pair { author: Size, rerun: Size }
 
 // Whether no step is in two pairs.
 spec fn are_disjoint(pairs: [Pair]) -> Bool {

@@ -1,29 +1,13 @@
 // A rerun set beside the author's run: which steps are partners, and whose results and inputs
 // match.
-import ./alignment { are_in_step, Pair }
+import ./alignment { are_in_step }
 import ./changes { Change }
 import ./number { Tolerance }
+import ./places { Pair, Place, Side }
 import ./run { Run }
 import ./step { Step }
 import ./summary { Label, Likeness }
 import ./ties { are_namesakes, are_tied }
-
-pub type Side = author | rerun
-
-pub fn Side.other(self) -> Side {
-  if self is :author { :rerun } else { :author }
-}
-
-// One step of one of the two runs.
-pub data Place { side: Side, at: Size }
-
-// This step and the other run's step at `other`.
-pub fn Place.beside(self, other: Size) -> Pair {
-  match @side {
-    :author => Pair { author: @at, rerun: other }
-    :rerun => Pair { author: other, rerun: @at }
-  }
-}
 
 // How a step stands to the other run.
 pub data Standing {
@@ -269,7 +253,7 @@ pub fn Comparison.pair_at(self, place: Place) -> Pair? {
 // Returns the step and its partner, with the author's first, or just the step if it has none.
 pub fn Comparison.with_partner(self, place: Place) -> List<Place> {
   pair = @pair_at(place) else return [place]
-  [Place { side: :author, at: pair.author }, Place { side: :rerun, at: pair.rerun }]
+  pair.places()
 }
 
 // In the rerun's order.
@@ -296,7 +280,7 @@ pub fn Comparison.pairs(self) -> List<Pair> {
 
 // Whether two partners differ, in their results or in their inputs.
 pub fn Comparison.pair_differs(self, pair: Pair) -> Bool {
-  @differs_at(Place { side: :rerun, at: pair.rerun }) or not @differing_inputs(pair).is_empty()
+  @differs_at(pair.place(:rerun)) or not @differing_inputs(pair).is_empty()
 }
 
 pub fn Comparison.changes_of(self, pair: Pair) -> List<Change> {
@@ -330,7 +314,12 @@ pub fn Comparison.differing_inputs(self, pair: Pair) -> List<Input> {
         and every j in 0..i { @same_result(expected[j], actual[j]) }
     }
 
-    if i < expected.size and i < actual.size and @results_match(expected[i], actual[i]) { continue }
+    if i < expected.size
+        and i < actual.size
+        and @results_match(Pair { author: expected[i], rerun: actual[i] }) {
+      continue
+    }
+
     differing.push(Input { author: expected.get(i), rerun: actual.get(i) })
   }
 
@@ -410,16 +399,10 @@ fn Comparison.remember_inputs(edit self, pair: Pair) {
   for input in @lined_up_inputs(pair) { @input_likenesses[input] = @likeness(input) }
 }
 
-pub fn Comparison.matches_across(self, place: Place, other: Size) -> Bool {
-  claim result == @same_across(place, other)
+pub fn Comparison.results_match(self, pair: Pair) -> Bool {
+  claim result == @same_result(pair.author, pair.rerun)
 
-  @likeness(place.beside(other)) is not :different
-}
-
-fn Comparison.results_match(self, author: Size, rerun: Size) -> Bool {
-  claim result == @same_result(author, rerun)
-
-  @likeness(Pair { author, rerun }) is not :different
+  @likeness(pair) is not :different
 }
 
 // Of any two steps' results. This uses what's already known where it can.

@@ -1,6 +1,7 @@
 // Follows an input that differs back through the steps that only its run has, to the one at which
 // it departed from what the other partner read. Copies and renamed steps before that are harmless.
-import ./comparison { Comparison, Input, Place, Side }
+import ./comparison { Comparison, Input }
+import ./places { Place, Side }
 import ./sieve { Sieve }
 
 // `against` is the step of the other run that made what the other partner read.
@@ -110,8 +111,8 @@ fn go_back(
       }
 
       visits[at] = Visit { against, number }
-      tried = Place { side, at }
-      if not sieve.rules_out(runs, tried.beside(against)) and runs.matches_across(tried, against) {
+      tried = Place { side, at }.beside(against)
+      if not sieve.rules_out(runs, tried) and runs.results_match(tried) {
         found[input] = Departure { place: Place { side, at: from }, against }
         break
       }

@@ -1,6 +1,5 @@
-import ./alignment { Pair }
-import ./comparison { Side }
 import ./origins
+import ./places { Pair }
 import ./samples { compare, Copies, Few, fitted, peeked, plain_page, report_text }
 import ./summary
 

@@ -2,8 +2,9 @@
 // what came before it. A step that has a partner is returned as the author's.
 part proofs/lineage
 
-import ./comparison { Comparison, Place }
+import ./comparison { Comparison }
 import ./origins { Beginning }
+import ./places { Place }
 
 // ## The rule
 

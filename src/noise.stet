@@ -1,9 +1,9 @@
 // Finds where rounding noise began on the way to an origin. A step that only one run has may be
 // another's under a new name, so it can't just be measured against its counterpart.
-import ./alignment { Pair }
-import ./comparison { Comparison, Place, Side }
+import ./comparison { Comparison }
 import ./lineage
 import ./origins { Beginning }
+import ./places { Pair, Place, Side }
 import ./step { Step }
 
 // Each step at which noise shows, with the step that a report names for it.
@@ -40,7 +40,7 @@ pub fn Noise.start(self, runs: Comparison, origin: Beginning, upstreams: [List<P
   if departed_input(runs, origin) is some(input)
       and runs.likeness(input) is :noisy
       and not is_renamed(runs, origin) {
-    other = place_in(input, origin.place().side.other())
+    other = input.place(origin.place().side.other())
     ways.push(lineage.upstream(runs, other) + [other])
   }
 
@@ -79,11 +79,11 @@ fn mark_ways_back(runs: Comparison, inputs: [Pair], edit marks: Marks) {
   var waiting = Deque<Pair>(), passed = Set<Place>()
   for input in inputs { waiting.push_back(input) }
   while waiting.pop_front() is some(pair) {
-    open = places(pair).filter(it => runs.standing(it).partner is none and not passed.has(it))
+    open = pair.places().filter(it => runs.standing(it).partner is none and not passed.has(it))
     if open.is_empty() { continue }
 
     earlier = step_back(runs, pair, open)
-    left = open.filter(place => earlier.map(it => place_in(it, place.side)) != place)
+    left = open.filter(place => earlier.map(it => it.place(place.side)) != place)
     passed.extend(left)
     if runs.likeness(pair) is :noisy {
       for place in left { marks[place] = left[left.size - 1] }
@@ -128,7 +128,7 @@ fn step_back(runs: Comparison, pair: Pair, open: [Place]) -> Pair? {
 
 fn has_same_results(runs: Comparison, a: Pair, b: Pair) -> Bool {
   Side.all.all(side => {
-    (steps, one, other) = (runs.run(side).steps, place_in(a, side).at, place_in(b, side).at)
+    (steps, one, other) = (runs.run(side).steps, a.at(side), b.at(side))
     one == other or steps[one].summary == steps[other].summary
   })
 }
@@ -156,20 +156,14 @@ fn numbers(step: Step) -> List<u64> {
 // both. The noise then shows at those partners, and is put down to one of the two results.
 fn mark_readers(runs: Comparison, inputs: [Pair], edit marks: Marks) {
   unmarked = Set.of(inputs.filter(input => {
-    runs.likeness(input) is :noisy and not places(input).any(place => marks.has(place))
+    runs.likeness(input) is :noisy and not input.places().any(place => marks.has(place))
   }))
 
   if unmarked.is_empty() { return }
   for pair in runs.pairs() {
     input = runs.lined_up_inputs(pair).first_where(it => unmarked.has(it)) else continue
-    named = places(input).last_where(it => runs.standing(it).partner is none)
-      else runs.with_partner(place_in(input, :rerun))[0]
-    marks[place_in(pair, :author)] = named
+    named = input.places().last_where(it => runs.standing(it).partner is none)
+      else runs.with_partner(input.place(:rerun))[0]
+    marks[pair.place(:author)] = named
   }
 }
-
-fn place_in(pair: Pair, side: Side) -> Place {
-  Place { side, at: if side is :author { pair.author } else { pair.rerun } }
-}
-
-fn places(pair: Pair) -> List<Place> { Side.all.map(side => place_in(pair, side)) }

@@ -1,8 +1,8 @@
 // Finds where each difference began.
-import ./alignment { Pair }
 import ./changes { Kind }
-import ./comparison { Comparison, Input, Place, Side }
+import ./comparison { Comparison, Input }
 import ./departures { Departure }
+import ./places { Pair, Place, Side }
 import ./switches
 
 pub type Beginning =
@@ -111,7 +111,10 @@ fn unexplained(runs: Comparison) -> List<Beginning> {
     invariant found.is_empty() == named.is_empty()
 
     if not named.add(it.place) { continue }
-    if runs.matches_across(it.place, it.against) { panic("the search stops at the first match") }
+    if runs.results_match(it.place.beside(it.against)) {
+      panic("the search stops at the first match")
+    }
+
     found.push(:unpaired(it.place, it.against))
   }
 
@@ -127,7 +130,7 @@ fn unexplained(runs: Comparison) -> List<Beginning> {
 
     inputs = runs.differing_inputs(pair)
     if inputs.is_empty() {
-      if runs.differs_at(Place { side: :rerun, at: pair.rerun }) { found.push(:changed(pair)) }
+      if runs.differs_at(pair.place(:rerun)) { found.push(:changed(pair)) }
       continue
     }
 
@@ -278,7 +281,7 @@ pub fn position(runs: Comparison, place: Place) -> (Int, Int) {
 // The step at which it began. For partners, that's the author's.
 pub fn Beginning.place(self) -> Place {
   match self {
-    :changed(pair) | :rerouted(pair) => Place { side: :author, at: pair.author }
+    :changed(pair) | :rerouted(pair) => pair.place(:author)
     :unpaired(place, _) => place
   }
 }

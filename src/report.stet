@@ -1,12 +1,12 @@
 // Words a comparison for an editor. Steps go by their numbers in the author's run, and any text
 // from a script is quoted, so that it can't pass for a line of the report.
-import ./alignment { Pair }
 import ./changes { Change, Kind }
-import ./comparison { Comparison, Place }
+import ./comparison { Comparison }
 import ./figures { Fate, fate, fates, reprinted }
 import ./lineage
 import ./noise { Noise }
 import ./origins { Beginning }
+import ./places { Pair, Place }
 import ./quoting { quote }
 import ./review { Review }
 import ./run { Run }

@@ -1,4 +1,4 @@
-import ./comparison { Side }
+import ./places { Side }
 import ./review { Subject }
 import ./run { Run }
 import ./samples { compare, drawn, Few, figure, headings, number_of, plain_page, report_text }

@@ -1,8 +1,9 @@
 // Sets a rerun's differences against what its acceptances cover.
-import ./comparison { Comparison, Place }
+import ./comparison { Comparison }
 import ./figures { fate }
 import ./lineage
 import ./origins { Beginning, Form }
+import ./places { Place }
 import ./summary { Label }
 
 // What an acceptance covers.

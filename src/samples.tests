@@ -1,8 +1,9 @@
 // Short ways for tests to write runs, and to read their reports.
 import ./acceptance { Acceptance, Terms }
-import ./comparison { Comparison, Side }
+import ./comparison { Comparison }
 import ./number { Number, Tolerance }
 import ./origins
+import ./places { Side }
 import ./report
 import ./review { Review, Subject }
 import ./run { Ending, Run }

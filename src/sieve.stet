@@ -1,8 +1,8 @@
 // Tells in a few nanoseconds that two results don't match, for a search that may try every step of
 // one run against every step of the other. It never decides that two results do match.
-import ./alignment { Pair }
 import ./comparison { Comparison }
 import ./number { Number }
+import ./places { Pair }
 import ./summary { Label, Summary }
 
 // What has to be exactly the same: rows, digests and printed digits, counts, texts, and the

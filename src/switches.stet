@@ -1,9 +1,9 @@
 // Finds the partners that worked on different data, whatever else happened to that data. From the
 // step that made an input, the *way back* leads through the steps that only its run has, and ends
 // at a step that has a partner.
-import ./alignment { Pair }
-import ./comparison { Comparison, Input, Place, Side }
+import ./comparison { Comparison, Input }
 import ./departures { Departure }
+import ./places { Pair, Place, Side }
 
 // ## The rule
 

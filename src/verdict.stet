@@ -1,7 +1,8 @@
 // Decides whether a rerun agrees with the author's run.
-import ./alignment { are_in_step, Pair }
+import ./alignment { are_in_step }
 import ./comparison { Comparison }
 import ./figures { fates }
+import ./places { Pair }
 import ./review { Review }
 import ./ties { are_tied }
 
