@@ -1,5 +1,6 @@
-// A rerun set beside the author's run: which steps are partners, and whose results and inputs
-// match.
+// A rerun set beside the author's run: which steps are partners, and whose results match.
+part inputs
+
 import ./alignment { are_in_step }
 import ./changes { Change }
 import ./number { Tolerance }
@@ -107,38 +108,6 @@ pub spec fn Comparison.same_as_counterpart(self, place: Place) -> Bool {
   place.at < standings.size
     and standings[place.at].counterpart is some(other)
     and @same_across(place, other)
-}
-
-// Whether everything that either step read has a match in what the other read.
-pub spec fn Comparison.same_inputs(self, pair: Pair) -> Bool {
-  if pair.author >= @author.links.size or pair.rerun >= @rerun.links.size { return false }
-  expected = @author.links[pair.author].sources
-  actual = @rerun.links[pair.rerun].sources
-  expected.size == actual.size
-    and every author in expected {
-      any rerun in actual { @same_result(author, rerun) }
-    }
-    and every rerun in actual {
-      any author in expected { @same_result(author, rerun) }
-    }
-}
-
-// Whether there's no doubt about which input goes with which: the two steps list the same names, or
-// else the results of partners, in the same order.
-pub spec fn Comparison.list_alike(self, pair: Pair) -> Bool {
-  if pair.author >= @author.links.size or pair.rerun >= @rerun.links.size { return false }
-  expected = @author.links[pair.author].sources
-  actual = @rerun.links[pair.rerun].sources
-  expected.size == actual.size
-    and (@author.steps[pair.author].inputs == @rerun.steps[pair.rerun].inputs
-      or every i, source in expected { @author_standings[source].partner == actual[i] })
-}
-
-// Whether the two steps list their inputs alike, and each of those has matching results.
-pub spec fn Comparison.read_alike(self, pair: Pair) -> Bool {
-  @list_alike(pair) and every i, source in @author.links[pair.author].sources {
-    @same_result(source, @rerun.links[pair.rerun].sources[i])
-  }
 }
 
 pub fn Comparison.new(
@@ -278,127 +247,6 @@ pub fn Comparison.pairs(self) -> List<Pair> {
   pairs
 }
 
-// Whether two partners differ, in their results or in their inputs.
-pub fn Comparison.pair_differs(self, pair: Pair) -> Bool {
-  @differs_at(pair.place(:rerun)) or not @differing_inputs(pair).is_empty()
-}
-
-pub fn Comparison.changes_of(self, pair: Pair) -> List<Change> {
-  changes.between(@author.steps[pair.author].summary, @rerun.steps[pair.rerun].summary, @tolerance)
-}
-
-// ## Inputs
-
-// The steps that made one input of two partners. It's none for a partner that has no such input.
-pub data Input { author: Size?, rerun: Size? }
-
-pub fn Input.places(self) -> List<Place> {
-  var places = List<Place>()
-  if @author is some(at) { places.push(Place { side: :author, at }) }
-  if @rerun is some(at) { places.push(Place { side: :rerun, at }) }
-  places
-}
-
-// Returns the inputs that differ between two partners. This compares what each of them really read,
-// so it sees through extra steps and extra turns of a loop.
-pub fn Comparison.differing_inputs(self, pair: Pair) -> List<Input> {
-  claim if result.is_empty() { @same_inputs(pair) }
-  claim if @list_alike(pair) { result.is_empty() == @read_alike(pair) }
-
-  (expected, actual) = @lined_up_sources(pair)
-  var differing = List<Input>()
-  for i in 0..max(expected.size, actual.size) {
-    invariant if differing.is_empty() {
-      i <= expected.size
-        and i <= actual.size
-        and every j in 0..i { @same_result(expected[j], actual[j]) }
-    }
-
-    if i < expected.size
-        and i < actual.size
-        and @results_match(Pair { author: expected[i], rerun: actual[i] }) {
-      continue
-    }
-
-    differing.push(Input { author: expected.get(i), rerun: actual.get(i) })
-  }
-
-  differing
-}
-
-// Returns the steps that made each partner's inputs, in the order in which they're compared.
-fn Comparison.lined_up_sources(self, pair: Pair) -> (List<Size>, List<Size>) {
-  claim pair.author < @author.links.size and pair.rerun < @rerun.links.size
-  claim has_same_items(result.0, @author.links[pair.author].sources)
-  claim has_same_items(result.1, @rerun.links[pair.rerun].sources)
-  claim if @list_alike(pair) {
-    @read_alike(pair) == every i, source in result.0 { @same_result(source, result.1[i]) }
-  }
-
-  (ours, theirs) = (@author.steps[pair.author].inputs, @rerun.steps[pair.rerun].inputs)
-  (expected, actual) = (@author.links[pair.author].sources, @rerun.links[pair.rerun].sources)
-  in_place = List.filled_by(min(ours.size, theirs.size), i => {
-    @author_standings[expected[i]].stands_for(actual[i])
-      or @rerun_standings[actual[i]].stands_for(expected[i])
-  })
-
-  (
-    input_order(ours, theirs, in_place).map(i => expected[i]),
-    input_order(theirs, ours, in_place).map(i => actual[i]),
-  )
-}
-
-// Whether a step is the partner of `other`, or has none and just passes that result on.
-fn Standing.stands_for(self, other: Size) -> Bool {
-  @partner == other or (@counterpart == other and @likeness is not :different)
-}
-
-spec fn has_same_items(a: [Size], b: [Size]) -> Bool {
-  a.size == b.size and (every item in a { b.has(item) }) and (every item in b { a.has(item) })
-}
-
-// First come the inputs that are `in_place`, since the partner has the same step's result at that
-// position. Their names don't count, as they may be numbers that have shifted. Then come those that
-// the partner also has, by name. The rest keep the order that the script gave them.
-fn input_order(inputs: [Label], partner_inputs: [Label], in_place: [Bool]) -> List<Size> {
-  claim result.size == inputs.size
-  claim every i in result { i < inputs.size }
-  claim every i in 0..inputs.size { result.has(i) }
-  claim if in_place.size == inputs.size and in_place.all(it => it) {
-    every at, i in result { i == at }
-  }
-
-  var shared = Set<Label>()
-  for i, name in partner_inputs {
-    if in_place.get(i) != true { shared.add(name) }
-  }
-
-  positions: List<Size> = List.filled_by(inputs.size, i => i)
-  positions.sorted_by(i => {
-    if in_place.get(i) == true {
-      (0, Text(""), i)
-    } else if shared.has(inputs[i]) {
-      (1, Text(inputs[i]), i)
-    } else {
-      (2, Text(""), i)
-    }
-  })
-}
-
-// Returns the steps that made each input that both partners have.
-pub fn Comparison.lined_up_inputs(self, pair: Pair) -> List<Pair> {
-  (expected, actual) = @lined_up_sources(pair)
-  List.filled_by(min(expected.size, actual.size), i => Pair {
-    author: expected[i],
-    rerun: actual[i],
-  })
-}
-
-// Thousands of steps may read two large results that aren't partners, so those are compared once.
-fn Comparison.remember_inputs(edit self, pair: Pair) {
-  for input in @lined_up_inputs(pair) { @input_likenesses[input] = @likeness(input) }
-}
-
 pub fn Comparison.results_match(self, pair: Pair) -> Bool {
   claim result == @same_result(pair.author, pair.rerun)
 
@@ -418,4 +266,13 @@ pub fn Comparison.likeness(self, pair: Pair) -> Likeness {
   } else {
     summary.likeness(@author.steps[author].summary, @rerun.steps[rerun].summary, @tolerance)
   }
+}
+
+// Whether two partners differ, in their results or in their inputs.
+pub fn Comparison.pair_differs(self, pair: Pair) -> Bool {
+  @differs_at(pair.place(:rerun)) or not @differing_inputs(pair).is_empty()
+}
+
+pub fn Comparison.changes_of(self, pair: Pair) -> List<Change> {
+  changes.between(@author.steps[pair.author].summary, @rerun.steps[pair.rerun].summary, @tolerance)
 }
