@@ -1,7 +1,7 @@
 // Follows an input that differs back through the steps that only its run has, to the one at which
 // it departed from what the other partner read. Copies and renamed steps before that are harmless.
-import ./comparison { Comparison, Input }
-import ./places { Place, Side }
+import ./comparison { Comparison }
+import ./places { Pair, Place, Side }
 import ./sieve { Sieve }
 
 // `against` is the step of the other run that made what the other partner read.
@@ -30,12 +30,13 @@ pub spec fn has_matched_inputs(runs: Comparison, place: Place, against: Size) ->
 }
 
 // Returns the origin of each differing input that has one of this kind, in the rerun's order.
-pub fn find(runs: Comparison) -> Map<Input, Departure> {
+pub fn find(runs: Comparison) -> Map<Pair, Departure> {
   claim every _, it in result { has_matched_inputs(runs, it.place, it.against) }
 
-  var inputs = Set<Input>()
+  var inputs = Set<Pair>()
   for pair in runs.pairs() {
-    inputs.extend(runs.differing_inputs(pair).filter(input => has_way_back(runs, input)))
+    shared = runs.differing_inputs(pair).filter_map(input => input.pair())
+    inputs.extend(shared.filter(input => has_way_back(runs, input)))
   }
 
   var sieve = Sieve(runs)
@@ -44,7 +45,7 @@ pub fn find(runs: Comparison) -> Map<Input, Departure> {
   by_author = go_back(runs, :author, unmatched, edit sieve)
 
   // One step may have thousands of inputs, and be the origin of thousands, so it's checked once.
-  var found = Map<Input, Departure>(), is_spoiled = Map<Place, Bool>()
+  var found = Map<Pair, Departure>(), is_spoiled = Map<Place, Bool>()
   for input in inputs {
     invariant every _, it in found { has_matched_inputs(runs, it.place, it.against) }
     invariant every place, it in is_spoiled { it or has_other_inputs_matched(runs, place) }
@@ -58,16 +59,10 @@ pub fn find(runs: Comparison) -> Map<Input, Departure> {
   found
 }
 
-// Whether both partners have this input, and a step that only one run has made either's.
-fn has_way_back(runs: Comparison, input: Input) -> Bool {
-  (some(author), some(rerun)) = (input.author, input.rerun) else return false
-  runs.author_standings[author].partner is none or runs.rerun_standings[rerun].partner is none
-}
-
-// Returns the step that made one run's side of an input, and the step that made the other's.
-pub fn ends(input: Input, side: Side) -> (Size, Size) {
-  (some(author), some(rerun)) = (input.author, input.rerun) else panic("both partners have it")
-  if side is :author { (author, rerun) } else { (rerun, author) }
+// Whether a step that only one run has made either partner's input.
+fn has_way_back(runs: Comparison, input: Pair) -> Bool {
+  runs.author_standings[input.author].partner is none
+    or runs.rerun_standings[input.rerun].partner is none
 }
 
 // Returns the result to try after this step's, or none if the search ends here.
@@ -85,20 +80,20 @@ data Visit { against: Size, number: Size }
 fn go_back(
   runs: Comparison,
   side: Side,
-  take inputs: List<Input>,
+  take inputs: List<Pair>,
   edit sieve: Sieve,
-) -> Map<Input, Departure> {
+) -> Map<Pair, Departure> {
   claim every _, it in result { begins_from_match(runs, it.place, it.against) }
 
-  inputs.sort_by_int(input => ends(input, side).1)
+  inputs.sort_by_int(input => input.at(side.other()))
   back = List.filled_by(runs.run(side).steps.size, at => step_back(runs, Place { side, at }))
-  var found = Map<Input, Departure>(), visits = List<Visit?>.filled(back.size, none)
+  var found = Map<Pair, Departure>(), visits = List<Visit?>.filled(back.size, none)
   for number, input in inputs {
     invariant every _, it in found {
       it.place.side == side and begins_from_match(runs, it.place, it.against)
     }
 
-    (start, against) = ends(input, side)
+    (start, against) = (input.at(side), input.at(side.other()))
     var from = start
     while back[from] is some(at) {
       if visits[at] is some(visit) and visit.against == against {

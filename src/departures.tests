@@ -1,5 +1,4 @@
 import ./origins
-import ./places { Pair }
 import ./samples { compare, Copies, Few, fitted, peeked, plain_page, report_text }
 import ./summary
 
@@ -156,8 +155,8 @@ fn plain_match(runs: Comparison, place: Place, target: Size) -> (Place, Place)? 
   plain_match(runs, earlier, target)
 }
 
-fn plain_departure(runs: Comparison, input: Input) -> Departure? {
-  (author, rerun) = (try input.author, try input.rerun)
+fn plain_departure(runs: Comparison, input: Pair) -> Departure? {
+  Pair { author, rerun } = input
   (place, matched) = try (plain_match(runs, Place { side: :rerun, at: rerun }, author)
     else plain_match(runs, Place { side: :author, at: author }, rerun))
   if runs.sources(place).any(source => source != matched and runs.differs_at(source)) {
@@ -207,7 +206,7 @@ test "each input's origin is the plain model's, and nothing else is blamed for i
     script(:rerun, loaded.1, branches.1, readers),
   )
   (found, beginnings) = (find(runs), origins.find(runs))
-  inputs = runs.pairs().flat_map(pair => runs.differing_inputs(pair))
+  inputs = runs.pairs().flat_map(pair => runs.differing_inputs(pair)).filter_map(it => it.pair())
   for input in inputs { expect found.get(input) == plain_departure(runs, input) }
 
   expected = Set.of(inputs.filter_map(input => plain_departure(runs, input)?.place))

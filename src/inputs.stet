@@ -38,14 +38,21 @@ pub spec fn Comparison.read_alike(self, pair: Pair) -> Bool {
 
 // ## Lining them up
 
-// The steps that made one input of two partners. It's none for a partner that has no such input.
-pub data Input { author: Size?, rerun: Size? }
+// One input of two partners, given by the steps that made it.
+pub type Input =
+  | both(Pair)   // Each partner has it.
+  | only(Place)  // The other partner has no such input.
 
 pub fn Input.places(self) -> List<Place> {
-  var places = List<Place>()
-  if @author is some(at) { places.push(Place { side: :author, at }) }
-  if @rerun is some(at) { places.push(Place { side: :rerun, at }) }
-  places
+  match self {
+    :both(pair) => pair.places()
+    :only(place) => [place]
+  }
+}
+
+// Returns none unless both partners have it.
+pub fn Input.pair(self) -> Pair? {
+  if self is :both(pair) { pair } else { none }
 }
 
 // Returns the inputs that differ between two partners. This compares what each of them really read,
@@ -55,23 +62,17 @@ pub fn Comparison.differing_inputs(self, pair: Pair) -> List<Input> {
   claim if @list_alike(pair) { result.is_empty() == @read_alike(pair) }
 
   (expected, actual) = @lined_up_sources(pair)
+  shared = min(expected.size, actual.size)
   var differing = List<Input>()
-  for i in 0..max(expected.size, actual.size) {
-    invariant if differing.is_empty() {
-      i <= expected.size
-        and i <= actual.size
-        and every j in 0..i { @same_result(expected[j], actual[j]) }
-    }
+  for i in 0..shared {
+    invariant differing.is_empty() == every j in 0..i { @same_result(expected[j], actual[j]) }
 
-    if i < expected.size
-        and i < actual.size
-        and @results_match(Pair { author: expected[i], rerun: actual[i] }) {
-      continue
-    }
-
-    differing.push(Input { author: expected.get(i), rerun: actual.get(i) })
+    input = Pair { author: expected[i], rerun: actual[i] }
+    if not @results_match(input) { differing.push(:both(input)) }
   }
 
+  for at in expected[shared..] { differing.push(:only(Place { side: :author, at })) }
+  for at in actual[shared..] { differing.push(:only(Place { side: :rerun, at })) }
   differing
 }
 

@@ -135,7 +135,7 @@ fn unexplained(runs: Comparison) -> List<Beginning> {
     }
 
     // Nothing else is blamed for an input that has its origin.
-    untraced = inputs.filter(input => not departed.has(input))
+    untraced = inputs.filter(input => not (input is :both(made) and departed.has(made)))
 
     // Only an earlier cause counts, or two steps that ran in opposite orders could each be
     // explained by the other.
@@ -168,7 +168,7 @@ fn unexplained(runs: Comparison) -> List<Beginning> {
 // Whether just one of the partners read a result that both runs have. Nothing that happened to that
 // result explains that.
 fn is_added_or_dropped(runs: Comparison, input: Input) -> Bool {
-  input.places() is [place] and runs.standing(place).partner is not none
+  input is :only(place) and runs.standing(place).partner is not none
 }
 
 // If a step's result is just an input that already differed, this returns the step that made that.

@@ -38,7 +38,7 @@ spec fn is_on_way(runs: Comparison, place: Place, from: Int) -> Bool {
 
 // Whether an input's ways back end at two steps that aren't each other's partners.
 pub spec fn is_switched(runs: Comparison, input: Input) -> Bool {
-  (input.author, input.rerun) is (some(author), some(rerun))
+  input is :both(Pair { author, rerun })
     and way_end(runs, :author, author) is some(ours)
     and way_end(runs, :rerun, rerun) is some(theirs)
     and 0 <= ours < runs.author_standings.size
@@ -47,7 +47,7 @@ pub spec fn is_switched(runs: Comparison, input: Input) -> Bool {
 
 // Whether an origin is on an input's way back, and is set against what the other partner read.
 pub spec fn accounts_for(runs: Comparison, origin: Place, against: Size, input: Input) -> Bool {
-  (input.author, input.rerun) is (some(author), some(rerun)) and match origin.side {
+  input is :both(Pair { author, rerun }) and match origin.side {
     :author => against == rerun and is_on_way(runs, origin, author)
     :rerun => against == author and is_on_way(runs, origin, rerun)
   }
@@ -73,18 +73,17 @@ pub fn find(runs: Comparison, origins: [Departure]) -> List<Pair> {
 
   (author_ends, rerun_ends) = (way_ends(runs, :author), way_ends(runs, :rerun))
   pairs = runs.pairs()
-  var switched = Set<Input>()
+  var switched = Set<Pair>()
   for done, pair in pairs {
     invariant every it in pairs[..done] {
       every input in runs.differing_inputs(it) {
-        switched.has(input) or not is_switched(runs, input)
+        (input is :both(made) and switched.has(made)) or not is_switched(runs, input)
       }
     }
 
-    switched.extend(runs.differing_inputs(pair).filter(input => {
-      (input.author, input.rerun) is (some(author), some(rerun))
-        and author_ends[author] is some(ours)
-        and rerun_ends[rerun] is some(theirs)
+    switched.extend(runs.differing_inputs(pair).filter_map(it => it.pair()).filter(input => {
+      author_ends[input.author] is some(ours)
+        and rerun_ends[input.rerun] is some(theirs)
         and runs.author_standings[ours].partner != theirs
     }))
   }
@@ -93,8 +92,11 @@ pub fn find(runs: Comparison, origins: [Departure]) -> List<Pair> {
 
   by_author = accounted_for(runs, :author, origins, switched.keys())
   by_rerun = accounted_for(runs, :rerun, origins, switched.keys())
-  pairs.filter(pair => runs.differing_inputs(pair).any(input => {
-    switched.has(input) and not by_author.has(input) and not by_rerun.has(input)
+  pairs.filter(pair => runs.differing_inputs(pair).any(it => {
+    it is :both(input)
+      and switched.has(input)
+      and not by_author.has(input)
+      and not by_rerun.has(input)
   }))
 }
 
@@ -124,19 +126,14 @@ fn way_ends(runs: Comparison, side: Side) -> List<Size?> {
 
 // Returns the inputs for which one run's origins account. A million inputs may lead into one long
 // chain of steps, so those that the other partner read from one step are settled together.
-fn accounted_for(
-  runs: Comparison,
-  side: Side,
-  origins: [Departure],
-  inputs: [Input],
-) -> Set<Input> {
-  claim every input in result { is_accounted_for(runs, origins, input) }
+fn accounted_for(runs: Comparison, side: Side, origins: [Departure], inputs: [Pair]) -> Set<Pair> {
+  claim every input in result { is_accounted_for(runs, origins, :both(input)) }
 
   back = List.filled_by(runs.run(side).steps.size, at => step_back(runs, Place { side, at }))
   set_against = origins.filter(it => it.place.side == side).group_by(it => it.against)
-  var found = Set<Input>()
-  for against, group in inputs.group_by(input => departures.ends(input, side).1) {
-    invariant every input in found { is_accounted_for(runs, origins, input) }
+  var found = Set<Pair>()
+  for against, group in inputs.group_by(input => input.at(side.other())) {
+    invariant every input in found { is_accounted_for(runs, origins, :both(input)) }
 
     named = set_against.get(against) else continue
     var meets_one = List.filled(back.size, false)
@@ -152,7 +149,7 @@ fn accounted_for(
       if earlier is some(next) and meets_one[next] { meets_one[at] = true }
     }
 
-    found.extend(group.filter(input => meets_one[departures.ends(input, side).0]))
+    found.extend(group.filter(input => meets_one[input.at(side)]))
   }
 
   found
