@@ -14,7 +14,7 @@ import ./ties { are_namesakes, are_tied }
 pub data Standing {
   partner: Size?,
   // The step whose result the other run has in place of this one's. For a step with no partner,
-  // that's the counterpart of the result that it replaces, or else of its first input.
+  // that's the counterpart of its predecessor.
   counterpart: Size?,
   // Of its result and its counterpart's. It's :different if there's no counterpart.
   likeness: Likeness,
@@ -185,7 +185,7 @@ fn standings(run: Run, partners: [Size?], compare: fn(Size, Size) -> Likeness) -
 
   var found = List<Standing>()
   for at, partner in partners {
-    earlier = run.links[at].replaces else run.links[at].sources.first()
+    earlier = run.links[at].predecessor()
     counterpart = partner else if earlier is some(step) { found[step].counterpart } else { none }
     likeness: Likeness = if counterpart is some(other) { compare(at, other) } else { :different }
     found.push(Standing { partner, counterpart, likeness })
@@ -209,6 +209,10 @@ pub fn Comparison.standing(self, place: Place) -> Standing {
 }
 
 pub fn Comparison.differs_at(self, place: Place) -> Bool { @standing(place).likeness is :different }
+
+pub fn Comparison.differs_from_partner(self, place: Place) -> Bool {
+  @standing(place).partner is not none and @differs_at(place)
+}
 
 pub fn Comparison.sources(self, place: Place) -> List<Place> {
   @run(place.side).links[place.at].sources.map(at => Place { side: place.side, at })

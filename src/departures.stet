@@ -3,6 +3,7 @@
 import ./comparison { Comparison }
 import ./places { Pair, Place, Side }
 import ./sieve { Sieve }
+import ./ways
 
 // `against` is the step of the other run that made what the other partner read.
 pub data Departure { place: Place, against: Size }
@@ -65,11 +66,11 @@ fn has_way_back(runs: Comparison, input: Pair) -> Bool {
     or runs.rerun_standings[input.rerun].partner is none
 }
 
-// Returns the result to try after this step's, or none if the search ends here.
-fn step_back(runs: Comparison, place: Place) -> Size? {
-  if runs.standing(place).partner is not none { return none }
-  basis = Place { side: place.side, at: try runs.run(place.side).links[place.at].basis() }
-  if runs.standing(basis).partner is not none and runs.differs_at(basis) { none } else { basis.at }
+// Returns the result to try after this step's, or none if the search ends here. A step that differs
+// from its own partner never counts as a match, so the search stops short of it.
+fn next_to_try(runs: Comparison, place: Place) -> Size? {
+  next = try ways.step_back(runs, place)
+  if runs.differs_from_partner(Place { ..place, at: next }) { none } else { next }
 }
 
 // A result was tried against this step of the other run, for the input with this number.
@@ -86,7 +87,7 @@ fn go_back(
   claim every _, it in result { begins_from_match(runs, it.place, it.against) }
 
   inputs.sort_by_int(input => input.at(side.other()))
-  back = List.filled_by(runs.run(side).steps.size, at => step_back(runs, Place { side, at }))
+  back = List.filled_by(runs.run(side).steps.size, at => next_to_try(runs, Place { side, at }))
   var found = Map<Pair, Departure>(), visits = List<Visit?>.filled(back.size, none)
   for number, input in inputs {
     invariant every _, it in found {

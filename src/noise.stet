@@ -5,6 +5,7 @@ import ./lineage
 import ./origins { Beginning }
 import ./places { Pair, Place, Side }
 import ./step { Step }
+import ./ways
 
 // Each step at which noise shows, with the step that a report names for it.
 type Marks = Map<Place, Place>
@@ -35,21 +36,21 @@ pub fn Noise.new(runs: Comparison, beginnings: [Beginning]) -> Noise {
 
 // `upstreams` has the steps from which the origin is computed, in each run that has it.
 pub fn Noise.start(self, runs: Comparison, origin: Beginning, upstreams: [List<Place>]) -> Place? {
-  var ways = copy upstreams
-  if origin is :changed(_) { ways.push([origin.place()]) }
+  var paths = copy upstreams
+  if origin is :changed(_) { paths.push([origin.place()]) }
   if departed_input(runs, origin) is some(input)
       and runs.likeness(input) is :noisy
       and not is_renamed(runs, origin) {
     other = input.place(origin.place().side.other())
-    ways.push(lineage.upstream(runs, other) + [other])
+    paths.push(lineage.upstream(runs, other) + [other])
   }
 
-  starts = ways.filter_map(way => {
-    first = try way.first_where(place => @marks.has(place))
+  starts = paths.filter_map(path => {
+    first = try path.first_where(place => @marks.has(place))
 
     // The step that it was lined up with may lead to some other origin.
     named = @marks.get(first) else panic("it's marked")
-    if ways.any(it => it.has(named)) { named } else { first }
+    if paths.any(it => it.has(named)) { named } else { first }
   })
 
   starts.min_by(place => origins.position(runs, place))
@@ -82,7 +83,7 @@ fn mark_ways_back(runs: Comparison, inputs: [Pair], edit marks: Marks) {
     open = pair.places().filter(it => runs.standing(it).partner is none and not passed.has(it))
     if open.is_empty() { continue }
 
-    earlier = step_back(runs, pair, open)
+    earlier = closest_earlier_match(runs, pair, open)
     left = open.filter(place => earlier.map(it => it.place(place.side)) != place)
     passed.extend(left)
     if runs.likeness(pair) is :noisy {
@@ -102,19 +103,8 @@ fn mark_ways_back(runs: Comparison, inputs: [Pair], edit marks: Marks) {
 
 // Returns the closest match that's one step back, from either or both of the `open` steps. Of those
 // that are as close, it prefers to pass only copies, and then to pass both steps.
-fn step_back(runs: Comparison, pair: Pair, open: [Place]) -> Pair? {
-  author = if open.any(it => it.side is :author) {
-    runs.author.links[pair.author].basis()
-  } else {
-    none
-  }
-
-  rerun = if open.any(it => it.side is :rerun) {
-    runs.rerun.links[pair.rerun].basis()
-  } else {
-    none
-  }
-
+fn closest_earlier_match(runs: Comparison, pair: Pair, open: [Place]) -> Pair? {
+  (author, rerun) = (before_open(runs, open, :author), before_open(runs, open, :rerun))
   matches = [(author, rerun), (pair.author, rerun), (author, pair.rerun)]
     .filter_map(it => Pair { author: try it.0, rerun: try it.1 })
     .map(it => (it, runs.likeness(it)))
@@ -124,6 +114,11 @@ fn step_back(runs: Comparison, pair: Pair, open: [Place]) -> Pair? {
   })
 
   closest
+}
+
+// Returns the step before this run's open one, if it has one.
+fn before_open(runs: Comparison, open: [Place], side: Side) -> Size? {
+  ways.step_back(runs, try open.first_where(it => it.side == side))
 }
 
 fn has_same_results(runs: Comparison, a: Pair, b: Pair) -> Bool {

@@ -231,9 +231,8 @@ fn earlier_lines(
   upstreams = runs.with_partner(origin.place()).map(place => lineage.upstream(runs, place))
 
   // Most steps that only one run has are harmless, so one counts only if it's an origin.
-  differing = earliest(runs, upstreams, place => {
-    begun.has(place) or (runs.standing(place).partner is not none and runs.differs_at(place))
-  })
+  differing =
+    earliest(runs, upstreams, place => { begun.has(place) or runs.differs_from_partner(place) })
 
   var lines = List<Text>()
   if differing is some(place) {

@@ -14,6 +14,11 @@ pub fn Links.basis(self) -> Size? {
   @sources.first_where(it => it == @replaces) else @sources.first()
 }
 
+// The result whose place a step's own takes: the one that it replaces, or else its first input.
+// Unlike the basis, the step needn't have read it. If only one run overwrites a name, the other
+// run's later steps still read the old result, whatever the new one was made from.
+pub fn Links.predecessor(self) -> Size? { @replaces else @sources.first() }
+
 pub type Ending =
   | open      // The script is still going, or has died.
   | finished  // The script said that it had finished.

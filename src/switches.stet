@@ -1,40 +1,11 @@
-// Finds the partners that worked on different data, whatever else happened to that data. From the
-// step that made an input, the *way back* leads through the steps that only its run has, and ends
-// at a step that has a partner.
+// Finds the partners that worked on different data, whatever else happened to that data. It follows
+// each input's two ways back to their ends.
 import ./comparison { Comparison, Input }
 import ./departures { Departure }
 import ./places { Pair, Place, Side }
+import ./ways { is_on_way, way_end }
 
 // ## The rule
-
-// The step after `at` on a way back, or none if the way ends there.
-spec fn next_back(runs: Comparison, side: Side, at: Int) -> Int? {
-  if not (0 <= at < runs.run(side).links.size) { return none }
-  if runs.standing(Place { side, at }).partner is not none { return none }
-  runs.run(side).links[at].basis()
-}
-
-// The step with a partner that's reached from `at`, if there is one.
-spec fn way_end(runs: Comparison, side: Side, at: Int) -> Int? {
-  decreases at
-
-  if not (0 <= at < runs.run(side).links.size) { return none }
-  if runs.standing(Place { side, at }).partner is not none { return at }
-  if next_back(runs, side, at) is some(next) and next < at {
-    way_end(runs, side, next)
-  } else {
-    none
-  }
-}
-
-spec fn is_on_way(runs: Comparison, place: Place, from: Int) -> Bool {
-  decreases from
-
-  from == place.at
-    or (next_back(runs, place.side, from) is some(next)
-      and next < from
-      and is_on_way(runs, place, next))
-}
 
 // Whether an input's ways back end at two steps that aren't each other's partners.
 pub spec fn is_switched(runs: Comparison, input: Input) -> Bool {
@@ -71,7 +42,7 @@ pub fn find(runs: Comparison, origins: [Departure]) -> List<Pair> {
     }
   }
 
-  (author_ends, rerun_ends) = (way_ends(runs, :author), way_ends(runs, :rerun))
+  (author_ends, rerun_ends) = (ways.ends(runs, :author), ways.ends(runs, :rerun))
   pairs = runs.pairs()
   var switched = Set<Pair>()
   for done, pair in pairs {
@@ -100,36 +71,12 @@ pub fn find(runs: Comparison, origins: [Departure]) -> List<Pair> {
   }))
 }
 
-fn step_back(runs: Comparison, place: Place) -> Size? {
-  claim result == next_back(runs, place.side, place.at)
-
-  if runs.standing(place).partner is not none { return none }
-  runs.run(place.side).links[place.at].basis()
-}
-
-// Returns where the way back from each step ends.
-fn way_ends(runs: Comparison, side: Side) -> List<Size?> {
-  claim result.size == runs.run(side).steps.size
-  claim every at, end in result { end == way_end(runs, side, at) }
-
-  var ends = List<Size?>()
-  for at in 0..runs.run(side).steps.size {
-    if step_back(runs, Place { side, at }) is some(next) {
-      ends.push(ends[next])
-    } else {
-      ends.push(if runs.standing(Place { side, at }).partner is none { none } else { at })
-    }
-  }
-
-  ends
-}
-
 // Returns the inputs for which one run's origins account. A million inputs may lead into one long
 // chain of steps, so those that the other partner read from one step are settled together.
 fn accounted_for(runs: Comparison, side: Side, origins: [Departure], inputs: [Pair]) -> Set<Pair> {
   claim every input in result { is_accounted_for(runs, origins, :both(input)) }
 
-  back = List.filled_by(runs.run(side).steps.size, at => step_back(runs, Place { side, at }))
+  back = List.filled_by(runs.run(side).steps.size, at => ways.step_back(runs, Place { side, at }))
   set_against = origins.filter(it => it.place.side == side).group_by(it => it.against)
   var found = Set<Pair>()
   for against, group in inputs.group_by(input => input.at(side.other())) {
