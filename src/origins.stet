@@ -11,9 +11,10 @@ pub type Beginning =
   // An origin: only one run has this step, and it changed what a partner read. It's set against a
   // step of the other run, if that has such data.
   | unpaired(Place, against: Size?)
-  // Not an origin. These partners read different inputs, and no earlier difference explains it, as
-  // when a script picks another dataset.
-  | rerouted(Pair)
+  // Not an origin. These partners read different inputs, and no earlier difference explains it.
+  // One way for that to happen is a *switch* of data, which switches.stet finds. The other is an
+  // input that has no earlier cause, such as one that a script has added or dropped.
+  | other_inputs(Pair)
 
 spec fn is_sound(runs: Comparison, beginning: Beginning) -> Bool {
   opaque
@@ -25,7 +26,7 @@ spec fn is_sound(runs: Comparison, beginning: Beginning) -> Bool {
     :unpaired(place, against) => has_matched_inputs(runs, place, against)
       and runs.standing(place).partner is none
       and not (against is some(other) and runs.same_across(place, other))
-    :rerouted(pair) => are_partners(runs, pair) and not runs.read_alike(pair)
+    :other_inputs(pair) => are_partners(runs, pair) and not runs.read_alike(pair)
   }
 }
 
@@ -70,7 +71,7 @@ pub fn find(runs: Comparison) -> List<Beginning> {
 
   // An earlier difference never hides a switch of data.
   claim every pair in runs.pairs() {
-    result.has(:rerouted(pair)) or every input in runs.differing_inputs(pair) {
+    result.has(:other_inputs(pair)) or every input in runs.differing_inputs(pair) {
       not switches.is_switched(runs, input) or is_accounted_for(runs, result, input)
     }
   }
@@ -79,14 +80,14 @@ pub fn find(runs: Comparison) -> List<Beginning> {
   found = unexplained(runs)
   departed = found.filter_map(beginning => beginning.departure())
   switched = switches.find(runs, departed)
-  distinct = Set.of(found + switched.map(pair => Beginning.rerouted(pair)))
+  distinct = Set.of(found + switched.map(pair => Beginning.other_inputs(pair)))
   all = distinct.keys().sorted_by(beginning => position(runs, beginning.place()))
   prove every it in departed { all.has(:unpaired(it.place, it.against)) }
   prove every input: Input {
     is_accounted_for(runs, all, input) or not switches.is_accounted_for(runs, departed, input)
   }
 
-  prove every pair in switched { all.has(:rerouted(pair)) }
+  prove every pair in switched { all.has(:other_inputs(pair)) }
   all
 }
 
@@ -146,7 +147,7 @@ fn unexplained(runs: Comparison) -> List<Beginning> {
       })
     })
 
-    if not is_explained { found.push(:rerouted(pair)) }
+    if not is_explained { found.push(:other_inputs(pair)) }
     suspects.extend(untraced.flat_map(input => input.places()))
     prove if found.is_empty() {
       untraced == inputs and every place in inputs[0].places() { suspects.has(place) }
@@ -281,7 +282,7 @@ pub fn position(runs: Comparison, place: Place) -> (Int, Int) {
 // The step at which it began. For partners, that's the author's.
 pub fn Beginning.place(self) -> Place {
   match self {
-    :changed(pair) | :rerouted(pair) => pair.place(:author)
+    :changed(pair) | :other_inputs(pair) => pair.place(:author)
     :unpaired(place, _) => place
   }
 }
@@ -302,7 +303,7 @@ pub fn Beginning.form(self, runs: Comparison) -> Form {
       :changed(first.kind)
     }
     :unpaired(place, _) => if place.side is :author { :skipped_work } else { :extra_work }
-    :rerouted(_) => :other_inputs
+    :other_inputs(_) => :other_inputs
   }
 }
 

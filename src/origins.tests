@@ -9,7 +9,7 @@ fn beginnings(author: Str, rerun: Str) -> Text {
     place = beginning.place()
     kind = match beginning {
       :changed(_) => "changed"
-      :rerouted(_) => "rerouted"
+      :other_inputs(_) => "other inputs"
       :unpaired(_, _) => if place.side is :author { "missing" } else { "extra" }
     }
 
@@ -37,7 +37,7 @@ test "no kind of beginning hides another" {
   rerun = "a rows=2; b rows=9; c rows=9; drop(c)>c rows=7; x(b) rows=1; y(c) rows=1; z rows=1"
   expect beginnings(author, rerun) == "changed a 1, missing trim 3, extra drop 4"
   expect beginnings("{author}; w(x) rows=1", "{rerun}; w rows=1")
-    == "changed a 1, missing trim 3, extra drop 4, rerouted w 8"
+    == "changed a 1, missing trim 3, extra drop 4, other inputs w 8"
 }
 
 test "noise isn't a difference until a step takes it past the tolerance" {
@@ -89,7 +89,7 @@ test "an input is followed back through the result that a step replaces, or else
   expect beginnings(author, "{both}; drop(keys,d)>d rows=7; fit(d) rows=1") == "extra drop 4"
   expect beginnings(author, "{both}; drop(d,keys,d)>e rows=7; fit(e) rows=1") == "extra drop 4"
   expect beginnings(author, "{both}; drop(keys,d)>e rows=7; fit(e) rows=1")
-    == "extra tidy 3, missing clean 3, rerouted fit 4"
+    == "extra tidy 3, missing clean 3, other inputs fit 4"
 }
 
 test "it's the last step to leave the other run's data that's blamed" {
@@ -125,7 +125,7 @@ test "an origin for one input doesn't explain another, or hide its origin" {
   (author, rerun) =
     ("a rows=1; b rows=2; {cleaned}", "a rows=1; b rows=2; {tidied}; drop(d)>d rows=7")
   expect beginnings("{author}; fit(d,a) rows=1", "{rerun}; fit(d,b) rows=1")
-    == "extra drop 5, rerouted fit 5"
+    == "extra drop 5, other inputs fit 5"
   expect beginnings("{author}; fit(d,a) rows=1", "{rerun}; new>a rows=5; fit(d,a) rows=1")
     == "extra drop 5, extra new 6"
 }
@@ -144,7 +144,7 @@ test "a step that's the origin of several inputs is named once" {
 
   // It's set against "keep", so it doesn't account for the plot's not reading "peek".
   expect find(runs)
-    == [:unpaired(Place { side: :rerun, at: 3 }, 1), :rerouted(Pair { author: 3, rerun: 4 })]
+    == [:unpaired(Place { side: :rerun, at: 3 }, 1), :other_inputs(Pair { author: 3, rerun: 4 })]
 }
 
 test "extra turns of a loop matter only if they move its result" {
@@ -157,26 +157,27 @@ test "extra turns of a loop matter only if they move its result" {
 
 test "a step that read another dataset isn't an origin, but is reported" {
   both = "full rows=9; sample rows=3"
-  expect beginnings("{both}; fit(full) mean=1", "{both}; fit(sample) mean=2") == "rerouted fit 3"
+  expect beginnings("{both}; fit(full) mean=1", "{both}; fit(sample) mean=2")
+    == "other inputs fit 3"
 }
 
 test "a difference in one input doesn't explain why another was switched" {
   both = "full rows=9; sample rows=3"
   author = "a rows=1; {both}; fit(a,full) mean=1"
   expect beginnings(author, "a rows=2; {both}; fit(a,sample) mean=2")
-    == "changed a 1, rerouted fit 4"
+    == "changed a 1, other inputs fit 4"
 }
 
 test "a difference in the dataset that a step was switched to doesn't explain the switch" {
   author = "full rows=9; sample rows=3; fit(full) mean=1"
   expect beginnings(author, "full rows=9; sample rows=4; fit(sample) mean=2")
-    == "changed sample 2, rerouted fit 3"
+    == "changed sample 2, other inputs fit 3"
 }
 
 test "turns that append in opposite orders don't explain each other" {
   author = "new>all rows=0; add(all)>all turn=a rows=1; add(all)>all turn=b rows=3"
   rerun = "new>all rows=0; add(all)>all turn=b rows=2; add(all)>all turn=a rows=3"
-  expect beginnings(author, rerun) == "rerouted add 2, rerouted add 3"
+  expect beginnings(author, rerun) == "other inputs add 2, other inputs add 3"
 }
 
 test "temporary names that have shifted don't mix up a step's inputs" {
@@ -193,7 +194,7 @@ test "temporary names that have shifted don't make an origin of a step whose inp
 
 test "an input that's read twice doesn't explain itself" {
   author = "a>d rows=1; a(d)>d rows=1; b(d,d) rows=1"
-  expect beginnings(author, "b rows=0; a(b) rows=0").contains("rerouted b 3")
+  expect beginnings(author, "b rows=0; a(b) rows=0").contains("other inputs b 3")
 }
 
 // This reads the two runs themselves, and uses nothing that the comparison worked out.
@@ -265,7 +266,7 @@ test "a changed result and a switched input never hide each other" (
     is_spoiled = links.sources.any(source => steps[source] != author.steps[source])
     if at == switched or at == planted or is_spoiled { steps[at].summary.rows = 1000 + at }
     if at == switched {
-      expected.push(:rerouted(pair))
+      expected.push(:other_inputs(pair))
     } else if at == planted and not is_spoiled {
       expected.push(:changed(pair))
     }

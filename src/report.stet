@@ -189,10 +189,10 @@ fn details(
   var lines = match beginning {
     :changed(pair) => changed_lines(runs, pair)
     :unpaired(place, against) => unpaired_lines(runs, place, against)
-    :rerouted(pair) => rerouted_lines(runs, pair)
+    :other_inputs(pair) => other_inputs_lines(runs, pair)
   }
 
-  if beginning is not :rerouted(_) { lines += earlier_lines(runs, begun, noise, beginning) }
+  if beginning is not :other_inputs(_) { lines += earlier_lines(runs, begun, noise, beginning) }
   lines += later_lines(runs, kinds, beginning)
   reached = lineage.figures_reached(runs, beginning)
   lines.push("Reaches {reached.size.with_noun("published figure", "published figures")}")
@@ -212,7 +212,7 @@ fn unpaired_lines(runs: Comparison, place: Place, against: Size?) -> List<Text> 
     + runs.changes_of(place.beside(other)).map(change => change_line(change))
 }
 
-fn rerouted_lines(runs: Comparison, pair: Pair) -> List<Text> {
+fn other_inputs_lines(runs: Comparison, pair: Pair) -> List<Text> {
   places = Set.of(runs.differing_inputs(pair).flat_map(input => input.places()))
   inputs = places.map(place => "  {step_name(runs, place)}")
   notice =
@@ -256,7 +256,7 @@ fn earliest(runs: Comparison, upstreams: [List<Place>], is_wanted: fn(Place) -> 
 // Says where the difference first takes each new form, as when changed ordering leads to lost rows.
 fn later_lines(runs: Comparison, kinds: [List<Kind>], beginning: Beginning) -> List<Text> {
   var seen = Set.of([Kind.noise, Kind.printed_digits]), lines = List<Text>()
-  if beginning is :changed(pair) | :rerouted(pair) { seen.extend(kinds[pair.author]) }
+  if beginning is :changed(pair) | :other_inputs(pair) { seen.extend(kinds[pair.author]) }
   for at in lineage.spread(runs, beginning) {
     for kind in kinds[at] {
       if seen.add(kind) { lines.push("Later: {kind.title} at {author_step(runs, at)}") }

@@ -110,7 +110,7 @@ fn Script.text(self, side: Side, reads: [Few]) -> Text {
 fn expect_switches_found(runs: Comparison) {
   found = origins.find(runs)
   due = runs.pairs().filter(pair => runs.differing_inputs(pair).any(it => is_due(runs, found, it)))
-  for pair in due { expect found.count(it => it == :rerouted(pair)) == 1 }
+  for pair in due { expect found.count(it => it == :other_inputs(pair)) == 1 }
   expect find(runs, found.filter_map(it => it.departure())) == due
 }
 
