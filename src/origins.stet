@@ -1,4 +1,5 @@
 // Finds where each difference began.
+import ./causes { Causes, has_unpaired_cause }
 import ./changes { Kind }
 import ./comparison { Comparison, Input }
 import ./departures { Departure }
@@ -119,7 +120,7 @@ fn unexplained(runs: Comparison) -> List<Beginning> {
     found.push(:unpaired(it.place, it.against))
   }
 
-  (author_causes, rerun_causes) = (earliest_causes(runs, :author), earliest_causes(runs, :rerun))
+  earliest = Causes(runs)
   var suspects = Set<Place>()
   pairs = runs.pairs()
   for done, pair in pairs {
@@ -138,13 +139,8 @@ fn unexplained(runs: Comparison) -> List<Beginning> {
     // Nothing else is blamed for an input that has its origin.
     untraced = inputs.filter(input => not (input is :both(made) and departed.has(made)))
 
-    // Only an earlier cause counts, or two steps that ran in opposite orders could each be
-    // explained by the other.
     is_explained = untraced.all(input => {
-      not is_added_or_dropped(runs, input) and input.places().any(place => {
-        cause = if place.side is :author { author_causes[place.at] } else { rerun_causes[place.at] }
-        cause is some(at) and at < pair.rerun
-      })
+      not is_added_or_dropped(runs, input) and input.places().any(it => earliest.explain(it, pair))
     })
 
     if not is_explained { found.push(:other_inputs(pair)) }
@@ -161,114 +157,16 @@ fn unexplained(runs: Comparison) -> List<Beginning> {
     }
   }
 
-  var others = unpaired_origins(runs, :author, edit suspects)
-  others += unpaired_origins(runs, :rerun, edit suspects)
-  found + others.filter(beginning => not named.has(beginning.place()))
+  others = Side.all.flat_map(side => causes.unpaired_steps(runs, side, suspects))
+  found + others
+    .filter(it => not named.has(it))
+    .map(it => { Beginning.unpaired(it, runs.standing(it).counterpart) })
 }
 
 // Whether just one of the partners read a result that both runs have. Nothing that happened to that
 // result explains that.
 fn is_added_or_dropped(runs: Comparison, input: Input) -> Bool {
   input is :only(place) and runs.standing(place).partner is not none
-}
-
-// If a step's result is just an input that already differed, this returns the step that made that.
-// The step's other inputs then played no part. Only its basis is tried, since a step may have
-// thousands.
-fn passed_on(runs: Comparison, place: Place) -> Size? {
-  run = runs.run(place.side)
-  source = try run.links[place.at].basis()
-  is_copy = run.steps[source].summary == run.steps[place.at].summary
-  if is_copy and runs.differs_at(Place { side: place.side, at: source }) { source } else { none }
-}
-
-// Whether a step has no partner and differs, and that goes back through such steps to one whose
-// inputs don't differ.
-spec fn has_unpaired_cause(runs: Comparison, side: Side, at: Int) -> Bool {
-  decreases at
-
-  if not (0 <= at < runs.run(side).steps.size) { return false }
-  sources = runs.run(side).links[at].sources
-  runs.standing(Place { side, at }).partner is none
-    and runs.differs_at(Place { side, at })
-    and ((every source in sources { not runs.differs_at(Place { side, at: source }) })
-      or any source in sources {
-        source < at
-          and (passed_on(runs, Place { side, at }) else source) == source
-          and has_unpaired_cause(runs, side, source)
-      })
-}
-
-spec fn is_cause(runs: Comparison, place: Place, cause: Int?) -> Bool {
-  at = cause else return not runs.differs_at(place)
-  if at == -1 { return has_unpaired_cause(runs, place.side, place.at) }
-  0 <= at < runs.rerun_standings.size
-    and runs.rerun_standings[at].partner is not none
-    and runs.rerun_standings[at].likeness is :different
-}
-
-// For each step whose result differs, returns the rerun's position of the earliest pair that
-// accounts for it. For a step that has a partner, that's its own pair. Any other step takes it from
-// its inputs, and if none of those differs, it's a cause itself and gets -1.
-fn earliest_causes(runs: Comparison, side: Side) -> List<Int?> {
-  claim result.size == runs.run(side).steps.size
-  claim every at, cause in result { is_cause(runs, Place { side, at }, cause) }
-
-  var causes = List<Int?>()
-  for at, links in runs.run(side).links {
-    invariant causes.size == at
-    invariant every i, cause in causes { is_cause(runs, Place { side, at: i }, cause) }
-
-    place = Place { side, at }
-    if not runs.differs_at(place) {
-      causes.push(none)
-    } else if runs.pair_at(place) is some(pair) {
-      causes.push(pair.rerun)
-    } else if passed_on(runs, place) is some(source) {
-      causes.push(causes[source])
-    } else {
-      causes.push(links.sources.filter_map(source => causes[source]).min() else -1)
-    }
-  }
-
-  causes
-}
-
-// `suspects` made the inputs that differ between partners. This follows them back through steps
-// that have no partner, to the first that changed anything.
-fn unpaired_origins(runs: Comparison, side: Side, edit suspects: Set<Place>) -> List<Beginning> {
-  claim every beginning in result { is_sound(runs, beginning) }
-  claim every place in old suspects {
-    suspects.has(place)
-      and (place.side != side or not has_unpaired_cause(runs, side, place.at) or result.size > 0)
-  }
-
-  var found = List<Beginning>()
-  for at in reverse 0..runs.run(side).steps.size {
-    invariant every place in old suspects { suspects.has(place) }
-    invariant found.size > 0 or every place in suspects {
-      if place.side == side and place.at >= at and has_unpaired_cause(runs, side, place.at) {
-        any earlier in suspects {
-          earlier.side == side and earlier.at < at and has_unpaired_cause(runs, side, earlier.at)
-        }
-      }
-    }
-
-    place = Place { side, at }
-    if not suspects.has(place) or not runs.differs_at(place) { continue }
-    if runs.standing(place).partner is not none { continue }
-
-    sources = runs.sources(place)
-    if passed_on(runs, place) is some(source) {
-      suspects.add(Place { side, at: source })
-    } else if sources.any(source => runs.differs_at(source)) {
-      suspects.extend(sources)
-    } else {
-      found.push(:unpaired(place, runs.standing(place).counterpart))
-    }
-  }
-
-  found
 }
 
 // Puts the author's steps and the rerun's extra ones in one order. An extra step comes just after
