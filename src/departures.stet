@@ -5,8 +5,7 @@ import ./places { Pair, Place, Side }
 import ./sieve { Sieve }
 import ./ways
 
-// `against` is the step of the other run that made what the other partner read.
-pub data Departure { place: Place, against: Size }
+// ## The rule
 
 // Whether a step of only one run began from a match of the other run's result.
 spec fn begins_from_match(runs: Comparison, place: Place, against: Size) -> Bool {
@@ -30,30 +29,34 @@ pub spec fn has_matched_inputs(runs: Comparison, place: Place, against: Size) ->
   begins_from_match(runs, place, against) and has_other_inputs_matched(runs, place)
 }
 
-// Returns the origin of each differing input that has one of this kind, in the rerun's order.
-pub fn find(runs: Comparison) -> Map<Pair, Departure> {
-  claim every _, it in result { has_matched_inputs(runs, it.place, it.against) }
-
-  var inputs = Set<Pair>()
-  for pair in runs.pairs() {
-    shared = runs.differing_inputs(pair).filter_map(input => input.pair())
-    inputs.extend(shared.filter(input => has_way_back(runs, input)))
+// Whether each input departed at a step that began from a match of what the other partner read.
+pub spec fn are_sound(runs: Comparison, departed: Map<Pair, Place>) -> Bool {
+  every input, place in departed {
+    has_matched_inputs(runs, place, input.at(place.side.other()))
   }
+}
 
+// ## The search
+
+// Returns the step at which each of these inputs departed, if there is one, in the same order.
+pub fn find(runs: Comparison, differing: [Pair]) -> Map<Pair, Place> {
+  claim are_sound(runs, result)
+
+  inputs = differing.filter(input => has_way_back(runs, input))
   var sieve = Sieve(runs)
-  by_rerun = go_back(runs, :rerun, inputs.keys(), edit sieve)
-  unmatched = inputs.keys().filter(input => not by_rerun.has(input))
+  by_rerun = go_back(runs, :rerun, copy inputs, edit sieve)
+  unmatched = inputs.filter(input => not by_rerun.has(input))
   by_author = go_back(runs, :author, unmatched, edit sieve)
 
   // One step may have thousands of inputs, and be the origin of thousands, so it's checked once.
-  var found = Map<Pair, Departure>(), is_spoiled = Map<Place, Bool>()
+  var found = Map<Pair, Place>(), is_spoiled = Map<Place, Bool>()
   for input in inputs {
-    invariant every _, it in found { has_matched_inputs(runs, it.place, it.against) }
+    invariant are_sound(runs, found)
     invariant every place, it in is_spoiled { it or has_other_inputs_matched(runs, place) }
 
-    it = by_rerun.get(input) else by_author.get(input) else continue
-    if not is_spoiled.get_or_insert_by(it.place, () => other_input_differs(runs, it.place)) {
-      found[input] = it
+    place = by_rerun.get(input) else by_author.get(input) else continue
+    if not is_spoiled.get_or_insert_by(place, () => other_input_differs(runs, place)) {
+      found[input] = place
     }
   }
 
@@ -73,9 +76,6 @@ fn next_to_try(runs: Comparison, place: Place) -> Size? {
   if runs.differs_from_partner(Place { ..place, at: next }) { none } else { next }
 }
 
-// A result was tried against this step of the other run, for the input with this number.
-data Visit { against: Size, number: Size }
-
 // Follows each input back through one run. Thousands may lead into one long chain of steps, so
 // those that look for the same result take their turns together, and none tries a step again.
 fn go_back(
@@ -83,33 +83,35 @@ fn go_back(
   side: Side,
   take inputs: List<Pair>,
   edit sieve: Sieve,
-) -> Map<Pair, Departure> {
-  claim every _, it in result { begins_from_match(runs, it.place, it.against) }
+) -> Map<Pair, Place> {
+  claim every input, place in result {
+    place.side == side and begins_from_match(runs, place, input.at(side.other()))
+  }
 
   inputs.sort_by_int(input => input.at(side.other()))
   back = List.filled_by(runs.run(side).steps.size, at => next_to_try(runs, Place { side, at }))
-  var found = Map<Pair, Departure>(), visits = List<Visit?>.filled(back.size, none)
-  for number, input in inputs {
-    invariant every _, it in found {
-      it.place.side == side and begins_from_match(runs, it.place, it.against)
+  var found = Map<Pair, Place>()
+  var visitors = List<Pair?>.filled(back.size, none)  // The last input that tried each step.
+  for input in inputs {
+    invariant every done, place in found {
+      place.side == side and begins_from_match(runs, place, done.at(side.other()))
     }
 
-    (start, against) = (input.at(side), input.at(side.other()))
-    var from = start
+    against = input.at(side.other())
+    var from = input.at(side)
     while back[from] is some(at) {
-      if visits[at] is some(visit) and visit.against == against {
-        known = found.get(inputs[visit.number]) else break
+      if visitors[at] is some(visitor) and visitor.at(side.other()) == against {
+        known = found.get(visitor) else break
 
         // If this result is the match itself, that input may have come to it from another step.
-        place = if back[known.place.at] == at { Place { side, at: from } } else { known.place }
-        found[input] = Departure { ..known, place }
+        found[input] = if back[known.at] == at { Place { side, at: from } } else { known }
         break
       }
 
-      visits[at] = Visit { against, number }
+      visitors[at] = input
       tried = Place { side, at }.beside(against)
       if not sieve.rules_out(runs, tried) and runs.results_match(tried) {
-        found[input] = Departure { place: Place { side, at: from }, against }
+        found[input] = Place { side, at: from }
         break
       }
 

@@ -1,6 +1,7 @@
 import ./origins
 import ./samples { compare, Copies, Few, fitted, peeked, plain_page, report_text }
 import ./summary
+import ./unpaired { UnpairedOrigin }
 
 // ## Harmless steps before a difference
 
@@ -155,7 +156,7 @@ fn plain_match(runs: Comparison, place: Place, target: Size) -> (Place, Place)? 
   plain_match(runs, earlier, target)
 }
 
-fn plain_departure(runs: Comparison, input: Pair) -> Departure? {
+fn plain_departure(runs: Comparison, input: Pair) -> UnpairedOrigin? {
   Pair { author, rerun } = input
   (place, matched) = try (plain_match(runs, Place { side: :rerun, at: rerun }, author)
     else plain_match(runs, Place { side: :author, at: author }, rerun))
@@ -163,7 +164,7 @@ fn plain_departure(runs: Comparison, input: Pair) -> Departure? {
     return none
   }
 
-  Departure { place, against: if place.side is :rerun { author } else { rerun } }
+  UnpairedOrigin { place, against: if place.side is :rerun { author } else { rerun } }
 }
 
 // ## Generated runs
@@ -205,12 +206,20 @@ test "each input's origin is the plain model's, and nothing else is blamed for i
     script(:author, loaded.0, branches.0, readers),
     script(:rerun, loaded.1, branches.1, readers),
   )
-  (found, beginnings) = (find(runs), origins.find(runs))
   inputs = runs.pairs().flat_map(pair => runs.differing_inputs(pair)).filter_map(it => it.pair())
-  for input in inputs { expect found.get(input) == plain_departure(runs, input) }
+  (found, beginnings) = (find(runs, Set.of(inputs).keys()), origins.find(runs))
+  for input in inputs {
+    expect found.get(input) == plain_departure(runs, input)?.place
+  }
 
-  expected = Set.of(inputs.filter_map(input => plain_departure(runs, input)?.place))
+  // Each is named once, and set against what the other partner read in the first of its inputs.
+  var named = Set<Place>()
+  for origin in inputs.filter_map(input => plain_departure(runs, input)) {
+    expect beginnings.has(:unpaired(origin)) or named.has(origin.place)
+    named.add(origin.place)
+  }
+
   blamed = Set.of(beginnings.filter(it => it is not :changed(_)).map(it => it.place()))
-  expect blamed.has_all(expected)
-  if inputs.all(input => found.has(input)) { expect blamed == expected }
+  expect blamed.has_all(named)
+  if inputs.all(input => found.has(input)) { expect blamed == named }
 }

@@ -76,6 +76,17 @@ pub fn Comparison.differing_inputs(self, pair: Pair) -> List<Input> {
   differing
 }
 
+// Returns each input that differs between any partners, once, in the rerun's order.
+pub fn Comparison.all_differing_inputs(self) -> List<Input> {
+  claim every pair in @pairs() {
+    every input in @differing_inputs(pair) { result.has(input) }
+  }
+
+  var found = Set<Input>()
+  for pair in @pairs() { found.extend(@differing_inputs(pair)) }
+  found.keys()
+}
+
 // Returns the steps that made each partner's inputs, in the order in which they're compared.
 fn Comparison.lined_up_sources(self, pair: Pair) -> (List<Size>, List<Size>) {
   claim pair.author < @author.links.size and pair.rerun < @rerun.links.size

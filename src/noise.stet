@@ -58,16 +58,16 @@ pub fn Noise.start(self, runs: Comparison, origin: Beginning, upstreams: [List<P
 
 // For an origin that only one run has, returns what it works on and what it's set against.
 fn departed_input(runs: Comparison, beginning: Beginning) -> Pair? {
-  origin = try beginning.departure()
+  :unpaired(origin) = beginning else return none
   basis = try runs.run(origin.place.side).links[origin.place.at].basis()
-  Place { ..origin.place, at: basis }.beside(origin.against)
+  Place { ..origin.place, at: basis }.beside(try origin.against)
 }
 
 // Whether an origin looks like the step that it's set against, under a new name: they work on just
 // the same data, and only their decimals differ. That step then isn't on the way to it.
 fn is_renamed(runs: Comparison, beginning: Beginning) -> Bool {
-  origin = beginning.departure() else return false
-  pair = origin.place.beside(origin.against)
+  :unpaired(origin) = beginning else return false
+  pair = origin.pair() else return false
   author = runs.author.links[pair.author].basis() else return false
   rerun = runs.rerun.links[pair.rerun].basis() else return false
   runs.likeness(Pair { author, rerun }) is :same

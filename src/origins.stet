@@ -1,21 +1,23 @@
 // Finds where each difference began.
-import ./causes { Causes, has_unpaired_cause }
+import ./causes { Causes }
 import ./changes { Kind }
 import ./comparison { Comparison, Input }
-import ./departures { Departure }
-import ./places { Pair, Place, Side }
+import ./departures
+import ./places { Pair, Place }
 import ./switches
+import ./unpaired { UnpairedOrigin }
 
 pub type Beginning =
   // An origin: these partners read matching inputs, and their results differ.
   | changed(Pair)
-  // An origin: only one run has this step, and it changed what a partner read. It's set against a
-  // step of the other run, if that has such data.
-  | unpaired(Place, against: Size?)
+  // An origin: only one run has this step, and it changed what a partner read.
+  | unpaired(UnpairedOrigin)
   // Not an origin. These partners read different inputs, and no earlier difference explains it.
   // One way for that to happen is a *switch* of data, which switches.stet finds. The other is an
   // input that has no earlier cause, such as one that a script has added or dropped.
   | other_inputs(Pair)
+
+// ## The rule
 
 spec fn is_sound(runs: Comparison, beginning: Beginning) -> Bool {
   opaque
@@ -24,9 +26,7 @@ spec fn is_sound(runs: Comparison, beginning: Beginning) -> Bool {
       and runs.same_inputs(pair)
       and (runs.read_alike(pair) or not runs.list_alike(pair))
       and not runs.same_result(pair.author, pair.rerun)
-    :unpaired(place, against) => has_matched_inputs(runs, place, against)
-      and runs.standing(place).partner is none
-      and not (against is some(other) and runs.same_across(place, other))
+    :unpaired(origin) => unpaired.is_sound(runs, origin)
     :other_inputs(pair) => are_partners(runs, pair) and not runs.read_alike(pair)
   }
 }
@@ -35,23 +35,13 @@ spec fn are_partners(runs: Comparison, pair: Pair) -> Bool {
   pair.rerun < runs.rerun_standings.size and runs.rerun_standings[pair.rerun].partner == pair.author
 }
 
-// Whether each input of a step matches its counterpart in the other run. The one that it works on
-// may instead match the result that the step is set against.
-spec fn has_matched_inputs(runs: Comparison, place: Place, against: Size?) -> Bool {
-  (against is some(other) and departures.has_matched_inputs(runs, place, other))
-    or (place.at < runs.run(place.side).links.size
-      and runs.standing(place).counterpart == against
-      and every at in runs.run(place.side).links[place.at].sources {
-        runs.same_as_counterpart(Place { side: place.side, at })
-      })
-}
-
-spec fn is_accounted_for(runs: Comparison, beginnings: [Beginning], input: Input) -> Bool {
+spec fn is_accounted_for(runs: Comparison, beginnings: [Beginning], input: Pair) -> Bool {
   any beginning in beginnings {
-    beginning is :unpaired(origin, some(against))
-      and switches.accounts_for(runs, origin, against, input)
+    beginning is :unpaired(origin) and switches.accounts_for(runs, origin, input)
   }
 }
+
+// ## Finding them
 
 // Returns them in the order of the author's run.
 pub fn find(runs: Comparison) -> List<Beginning> {
@@ -73,80 +63,62 @@ pub fn find(runs: Comparison) -> List<Beginning> {
   // An earlier difference never hides a switch of data.
   claim every pair in runs.pairs() {
     result.has(:other_inputs(pair)) or every input in runs.differing_inputs(pair) {
-      not switches.is_switched(runs, input) or is_accounted_for(runs, result, input)
+      if input is :both(made) and switches.is_switched(runs, made) {
+        is_accounted_for(runs, result, made)
+      }
     }
   }
 
-  // An earlier cause explains why an input differs, but not why it's other data.
-  found = unexplained(runs)
-  departed = found.filter_map(beginning => beginning.departure())
-  switched = switches.find(runs, departed)
-  distinct = Set.of(found + switched.map(pair => Beginning.other_inputs(pair)))
-  all = distinct.keys().sorted_by(beginning => position(runs, beginning.place()))
-  prove every it in departed { all.has(:unpaired(it.place, it.against)) }
-  prove every input: Input {
-    is_accounted_for(runs, all, input) or not switches.is_accounted_for(runs, departed, input)
-  }
+  inputs = runs.all_differing_inputs()
+  shared = inputs.filter_map(input => input.pair())
+  departed = departures.find(runs, shared)
+  origins = unpaired.find(runs, inputs, departed)
+  switched = switches.find(runs, shared, origins)
 
-  prove every pair in switched { all.has(:other_inputs(pair)) }
-  all
+  found = at_partners(runs, departed, switched) + origins.map(it => Beginning.unpaired(it))
+  found.sorted_by(beginning => position(runs, beginning.place()))
 }
 
-// Returns the differences that no earlier one explains.
-fn unexplained(runs: Comparison) -> List<Beginning> {
+// Returns the differences that begin at a step of both runs.
+fn at_partners(
+  runs: Comparison,
+  departed: Map<Pair, Place>,
+  switched: Set<Pair>,
+) -> List<Beginning> {
   claim every beginning in result { is_sound(runs, beginning) }
-  claim if result.is_empty() {
-    every pair in runs.pairs() { not runs.pair_differs(pair) }
-  }
-
   claim every pair in runs.pairs() {
     if runs.read_alike(pair) and not runs.same_result(pair.author, pair.rerun) {
       result.has(:changed(pair))
     }
   }
 
-  // A step may be the origin of several inputs, and is named for the first.
-  departed = departures.find(runs)
-  var found = List<Beginning>(), named = Set<Place>()
-  for _, it in departed {
-    invariant every beginning in found { is_sound(runs, beginning) }
-    invariant found.is_empty() == named.is_empty()
-
-    if not named.add(it.place) { continue }
-    if runs.results_match(it.place.beside(it.against)) {
-      panic("the search stops at the first match")
+  claim every pair in runs.pairs() {
+    result.has(:other_inputs(pair)) or every input in runs.differing_inputs(pair) {
+      not (input is :both(made) and switched.has(made))
     }
-
-    found.push(:unpaired(it.place, it.against))
   }
 
-  earliest = Causes(runs)
-  var suspects = Set<Place>()
+  // The first partners that differ have no earlier ones to explain it.
+  spec has_no_unpaired_origin = departed.is_empty()
+    and every pair in runs.pairs() { unpaired.have_no_cause(runs, runs.differing_inputs(pair)) }
+  claim if result.is_empty() and has_no_unpaired_origin {
+    every pair in runs.pairs() { not runs.pair_differs(pair) }
+  }
+
+  explanations = Explanations { departed, switched, causes: Causes(runs) }
   pairs = runs.pairs()
+  var found = List<Beginning>()
   for done, pair in pairs {
     invariant every beginning in found { is_sound(runs, beginning) }
-    invariant not found.is_empty() or (departed.is_empty() and named.is_empty())
-    invariant not found.is_empty()
-      or (any place in suspects { has_unpaired_cause(runs, place.side, place.at) })
-      or every it in pairs[..done] { not runs.pair_differs(it) }
+    invariant if found.is_empty() and has_no_unpaired_origin {
+      every it in pairs[..done] { not runs.pair_differs(it) }
+    }
 
     inputs = runs.differing_inputs(pair)
     if inputs.is_empty() {
       if runs.differs_at(pair.place(:rerun)) { found.push(:changed(pair)) }
-      continue
-    }
-
-    // Nothing else is blamed for an input that has its origin.
-    untraced = inputs.filter(input => not (input is :both(made) and departed.has(made)))
-
-    is_explained = untraced.all(input => {
-      not is_added_or_dropped(runs, input) and input.places().any(it => earliest.explain(it, pair))
-    })
-
-    if not is_explained { found.push(:other_inputs(pair)) }
-    suspects.extend(untraced.flat_map(input => input.places()))
-    prove if found.is_empty() {
-      untraced == inputs and every place in inputs[0].places() { suspects.has(place) }
+    } else if not inputs.all(input => explanations.cover(runs, input, pair)) {
+      found.push(:other_inputs(pair))
     }
 
     prove every at in 0..pair.rerun {
@@ -157,17 +129,26 @@ fn unexplained(runs: Comparison) -> List<Beginning> {
     }
   }
 
-  others = Side.all.flat_map(side => causes.unpaired_steps(runs, side, suspects))
-  found + others
-    .filter(it => not named.has(it))
-    .map(it => { Beginning.unpaired(it, runs.standing(it).counterpart) })
+  found
 }
 
-// Whether just one of the partners read a result that both runs have. Nothing that happened to that
-// result explains that.
-fn is_added_or_dropped(runs: Comparison, input: Input) -> Bool {
-  input is :only(place) and runs.standing(place).partner is not none
+// What's known of why inputs differ.
+type Explanations { departed: read Map<Pair, Place>, switched: read Set<Pair>, causes: Causes }
+
+// Whether an earlier difference explains why this input of the partners `readers` differs.
+fn Explanations.cover(self, runs: Comparison, input: Input, readers: Pair) -> Bool {
+  match input {
+    // A cause explains why the data differs, but not why it's other data.
+    :both(made) if @switched.has(made) => false
+    :both(made) =>
+      @departed.has(made) or made.places().any(place => @causes.explain(place, readers))
+
+    // Nothing that happened to a result of both runs explains why just one partner read it.
+    :only(place) => runs.standing(place).partner is none and @causes.explain(place, readers)
+  }
 }
+
+// ## Naming them
 
 // Puts the author's steps and the rerun's extra ones in one order. An extra step comes just after
 // the last step before it that has a partner.
@@ -181,14 +162,8 @@ pub fn position(runs: Comparison, place: Place) -> (Int, Int) {
 pub fn Beginning.place(self) -> Place {
   match self {
     :changed(pair) | :other_inputs(pair) => pair.place(:author)
-    :unpaired(place, _) => place
+    :unpaired(origin) => origin.place
   }
-}
-
-// Returns none unless it's a step of only one run, and is set against one of the other's.
-pub fn Beginning.departure(self) -> Departure? {
-  :unpaired(place, some(against)) = self else return none
-  Departure { place, against }
 }
 
 // The kind of difference that a heading names.
@@ -200,7 +175,7 @@ pub fn Beginning.form(self, runs: Comparison) -> Form {
       first = runs.changes_of(pair).first() else panic("results that differ have a change")
       :changed(first.kind)
     }
-    :unpaired(place, _) => if place.side is :author { :skipped_work } else { :extra_work }
+    :unpaired(origin) => if origin.place.side is :author { :skipped_work } else { :extra_work }
     :other_inputs(_) => :other_inputs
   }
 }

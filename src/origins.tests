@@ -10,7 +10,7 @@ fn beginnings(author: Str, rerun: Str) -> Text {
     kind = match beginning {
       :changed(_) => "changed"
       :other_inputs(_) => "other inputs"
-      :unpaired(_, _) => if place.side is :author { "missing" } else { "extra" }
+      :unpaired(_) => if place.side is :author { "missing" } else { "extra" }
     }
 
     "{kind} {runs.run(place.side).steps[place.at].name} {place.at + 1}"
@@ -143,8 +143,8 @@ test "a step that's the origin of several inputs is named once" {
   )
 
   // It's set against "keep", so it doesn't account for the plot's not reading "peek".
-  expect find(runs)
-    == [:unpaired(Place { side: :rerun, at: 3 }, 1), :other_inputs(Pair { author: 3, rerun: 4 })]
+  drop = UnpairedOrigin { place: Place { side: :rerun, at: 3 }, against: 1 }
+  expect find(runs) == [:unpaired(drop), :other_inputs(Pair { author: 3, rerun: 4 })]
 }
 
 test "extra turns of a loop matter only if they move its result" {

@@ -10,6 +10,7 @@ import ./places { Pair, Place }
 import ./quoting { quote }
 import ./review { Review }
 import ./run { Run }
+import ./unpaired { UnpairedOrigin }
 import ./verdict
 
 // A page has whole differences, and ends with the one that reaches any of these.
@@ -188,7 +189,7 @@ fn details(
 ) -> List<Text> {
   var lines = match beginning {
     :changed(pair) => changed_lines(runs, pair)
-    :unpaired(place, against) => unpaired_lines(runs, place, against)
+    :unpaired(origin) => unpaired_lines(runs, origin)
     :other_inputs(pair) => other_inputs_lines(runs, pair)
   }
 
@@ -204,12 +205,12 @@ fn changed_lines(runs: Comparison, pair: Pair) -> List<Text> {
   [origin] + runs.changes_of(pair).map(change => change_line(change))
 }
 
-fn unpaired_lines(runs: Comparison, place: Place, against: Size?) -> List<Text> {
-  origin = "Origin: {step_name(runs, place)}"
-  other = against else return ["{origin}, whose data the other run doesn't have"]
-  other_place = Place { side: place.side.other(), at: other }
-  ["{origin}, set against {step_name(runs, other_place)}"]
-    + runs.changes_of(place.beside(other)).map(change => change_line(change))
+fn unpaired_lines(runs: Comparison, origin: UnpairedOrigin) -> List<Text> {
+  named = "Origin: {step_name(runs, origin.place)}"
+  pair = origin.pair() else return ["{named}, whose data the other run doesn't have"]
+  other = pair.place(origin.place.side.other())
+  ["{named}, set against {step_name(runs, other)}"]
+    + runs.changes_of(pair).map(change => change_line(change))
 }
 
 fn other_inputs_lines(runs: Comparison, pair: Pair) -> List<Text> {

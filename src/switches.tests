@@ -1,3 +1,4 @@
+import ./comparison { Input }
 import ./origins { Beginning }
 import ./samples { compare, Few, headings, peeked, plain_page }
 
@@ -81,8 +82,8 @@ fn is_due(runs: Comparison, found: [Beginning], input: Input) -> Bool {
   (some(our_end), some(their_end)) =
     (runs.pair_at(ours[ours.size - 1]), runs.pair_at(theirs[theirs.size - 1])) else return false
   our_end != their_end
-    and not ours.any(place => found.has(:unpaired(place, rerun.at)))
-    and not theirs.any(place => found.has(:unpaired(place, author.at)))
+    and not ours.any(place => found.has(:unpaired(UnpairedOrigin { place, against: rerun.at })))
+    and not theirs.any(place => found.has(:unpaired(UnpairedOrigin { place, against: author.at })))
 }
 
 // ## Generated runs
@@ -111,7 +112,10 @@ fn expect_switches_found(runs: Comparison) {
   found = origins.find(runs)
   due = runs.pairs().filter(pair => runs.differing_inputs(pair).any(it => is_due(runs, found, it)))
   for pair in due { expect found.count(it => it == :other_inputs(pair)) == 1 }
-  expect find(runs, found.filter_map(it => it.departure())) == due
+
+  inputs = runs.pairs().flat_map(pair => runs.differing_inputs(pair)).filter_map(it => it.pair())
+  named = found.filter_map(it => if it is :unpaired(origin) { origin } else { none })
+  expect find(runs, inputs, named) == Set.of(inputs.filter(it => is_due(runs, found, :both(it))))
 }
 
 test "each switch that the plain model finds is reported, and the search finds no other" (
