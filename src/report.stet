@@ -1,10 +1,10 @@
 // Words a comparison for an editor. Steps go by their numbers in the author's run, and any text
 // from a script is quoted, so that it can't pass for a line of the report.
-import ./changes { Change, Kind }
+import ./changes { Change }
 import ./comparison { Comparison }
+import ./context { Context, Earlier, Later }
 import ./figures { Fate, fate, fates, reprinted }
 import ./lineage
-import ./noise { Noise }
 import ./origins { Beginning }
 import ./places { Pair, Place }
 import ./quoting { quote }
@@ -36,9 +36,7 @@ pub fn page(review: Review, scope: Scope, first: Size) -> List<Text> {
   }
 
   runs = review.runs
-  begun = Set.of(review.beginnings.map(beginning => beginning.place()))
-  kinds = kinds_by_step(runs)
-  noise = Noise(runs, review.beginnings)
+  context = Context(runs, review.beginnings)
   var lines = overview(review), shown = 0
   for at in first - 1..review.beginnings.size {
     invariant if first == 1 and scope is :open and review.first_open() is some(open) {
@@ -60,7 +58,7 @@ pub fn page(review: Review, scope: Scope, first: Size) -> List<Text> {
 
     lines.push(heading(review, at))
     if status is :held_open { lines.push("  Open until its changed figures are accepted") }
-    lines += details(runs, kinds, begun, noise, review.beginnings[at]).map(line => "  {line}")
+    lines += details(runs, context, review.beginnings[at]).map(line => "  {line}")
     shown += 1
   }
 
@@ -179,22 +177,15 @@ fn title(runs: Comparison, beginning: Beginning) -> Text {
   "{beginning.form(runs).title()} at {step_name(runs, beginning.place())}"
 }
 
-// `begun` has the step at which each of the differences began.
-fn details(
-  runs: Comparison,
-  kinds: [List<Kind>],
-  begun: Set<Place>,
-  noise: Noise,
-  beginning: Beginning,
-) -> List<Text> {
+fn details(runs: Comparison, context: Context, beginning: Beginning) -> List<Text> {
   var lines = match beginning {
     :changed(pair) => changed_lines(runs, pair)
     :unpaired(origin) => unpaired_lines(runs, origin)
     :other_inputs(pair) => other_inputs_lines(runs, pair)
   }
 
-  if beginning is not :other_inputs(_) { lines += earlier_lines(runs, begun, noise, beginning) }
-  lines += later_lines(runs, kinds, beginning)
+  lines += earlier_lines(runs, context.earlier(runs, beginning))
+  lines += context.later(runs, beginning).map(later => later_line(runs, later))
   reached = lineage.figures_reached(runs, beginning)
   lines.push("Reaches {reached.size.with_noun("published figure", "published figures")}")
   lines + reached.map(figure => "  {figure_line(runs, figure)}")
@@ -221,61 +212,23 @@ fn other_inputs_lines(runs: Comparison, pair: Pair) -> List<Text> {
   [notice] + inputs + runs.changes_of(pair).map(change => change_line(change))
 }
 
-// An origin's inputs match, but an editor should know if something had moved before them: a step
-// can magnify noise, and a summary can miss a difference.
-fn earlier_lines(
-  runs: Comparison,
-  begun: Set<Place>,
-  noise: Noise,
-  origin: Beginning,
-) -> List<Text> {
-  upstreams = runs.with_partner(origin.place()).map(place => lineage.upstream(runs, place))
-
-  // Most steps that only one run has are harmless, so one counts only if it's an origin.
-  differing =
-    earliest(runs, upstreams, place => { begun.has(place) or runs.differs_from_partner(place) })
-
+fn earlier_lines(runs: Comparison, earlier: Earlier) -> List<Text> {
   var lines = List<Text>()
-  if differing is some(place) {
+  if earlier.difference is some(place) {
     lines.push(
       "Earlier: its inputs match, but are computed from {step_name(runs, place)}, which differs"
     )
   }
 
-  if noise.start(runs, origin, upstreams) is some(place) {
+  if earlier.noise is some(place) {
     lines.push("Earlier: rounding noise on the way to it began at {step_name(runs, place)}")
   }
 
   lines
 }
 
-fn earliest(runs: Comparison, upstreams: [List<Place>], is_wanted: fn(Place) -> Bool) -> Place? {
-  firsts = upstreams.filter_map(places => places.first_where(place => is_wanted(place)))
-  firsts.min_by(place => origins.position(runs, place))
-}
-
-// Says where the difference first takes each new form, as when changed ordering leads to lost rows.
-fn later_lines(runs: Comparison, kinds: [List<Kind>], beginning: Beginning) -> List<Text> {
-  var seen = Set.of([Kind.noise, Kind.printed_digits]), lines = List<Text>()
-  if beginning is :changed(pair) | :other_inputs(pair) { seen.extend(kinds[pair.author]) }
-  for at in lineage.spread(runs, beginning) {
-    for kind in kinds[at] {
-      if seen.add(kind) { lines.push("Later: {kind.title} at {author_step(runs, at)}") }
-    }
-  }
-
-  lines
-}
-
-// For each of the author's steps, the ways in which it differs from its partner.
-fn kinds_by_step(runs: Comparison) -> List<List<Kind>> {
-  var kinds = List.filled(runs.author.steps.size, List<Kind>())
-  for pair in runs.pairs() {
-    if runs.author_standings[pair.author].likeness is not :different { continue }
-    for change in runs.changes_of(pair) { kinds[pair.author].push_unique(change.kind) }
-  }
-
-  kinds
+fn later_line(runs: Comparison, later: Later) -> Text {
+  "Later: {later.kind.title} at {author_step(runs, later.at)}"
 }
 
 fn change_line(change: Change) -> Text {
