@@ -1,28 +1,14 @@
 // Carries out the editors' commands.
-import backoff
-import cores
 import server/rules
-import server/saved_state
-import server/slots
-import server/store
 import ./acceptance { Acceptance, Reason }
 import ./access { Editor }
-import ./comparison { Comparison }
+import ./comparison_queue { compute, with_review }
 import ./protocol { EditorCommand }
 import ./quoting { quote }
 import ./refusal { Refusal }
 import ./report { Scope }
-import ./review { Review, Target }
-import ./run { Run }
+import ./review { Target }
 import ./state { database, Name, RunHeader, RunKey, State, Study }
-import ./step { Step }
-
-// Each comparison holds two whole runs in memory.
-const max_comparisons_at_once = 2
-const comparison_queue_timeout = 2m
-
-// While it compacts, the store gives a read only seconds. This many steps are 8 MiB at most.
-const steps_per_read = 32
 
 // Returns the reply.
 pub fn run(editor: Editor, command: EditorCommand) -> Text {
@@ -168,91 +154,3 @@ fn acceptance_lines(state: State, key: RunKey) -> List<Text> {
   _ = state.header(key)
   state.acceptances_of(key).map(((number, it)) => "{number}: {it.describe(state.terms(key.0))}")
 }
-
-// Compares a rerun with the author's run, and holds its turn for as long as `respond` has them.
-fn with_review<T: Owned, E>(
-  snapshot: Frozen<State>,
-  study: Name,
-  run: Name,
-  respond: fn(Frozen<Review>) -> T fails E,
-) -> T {
-  claim before Comparison.new(author, rerun, tolerance) {
-    any State.terms(_, _) returned terms {
-      snapshot.has_terms(study, terms)
-        and tolerance == terms.tolerance
-        and is_run(snapshot, (study, terms.author_run), author)
-        and is_run(snapshot, (study, run), rerun)
-    }
-  }
-
-  // Just this rerun's acceptances count, and just those that are in force.
-  claim before Review.new(_, covered) {
-    any State.terms(_, _) returned terms {
-      snapshot.has_terms(study, terms) and snapshot.covers_just((study, run), terms, covered)
-    }
-  }
-
-  response = slots.run_when_free(
-    "comparisons",
-    () => max_comparisons_at_once,
-    comparison_queue_timeout,
-    () => {
-      terms = snapshot.terms(study)
-      author = read_run(snapshot, (study, terms.author_run))
-      rerun = read_run(snapshot, (study, run))
-      covered = snapshot.covered((study, run), terms)
-      respond(compute(() => Frozen.of(Review(Comparison(author, rerun, terms.tolerance), covered))))
-    },
-  )
-  response else fail busy()
-}
-
-// Returns a run as it was in the snapshot. Its steps are read from later states, which have the
-// same ones, since a step never changes. A run can be large, so it's shared from here on and not
-// copied.
-fn read_run(snapshot: State, key: RunKey) -> Frozen<Run> {
-  claim if succeeds { is_run(snapshot, key, result) }
-
-  header = snapshot.header(key)
-  var steps = List<Step>()
-  while steps.size < header.step_count {
-    invariant steps.size <= header.step_count and are_saved(key, steps)
-
-    count = min(header.step_count - steps.size, steps_per_read)
-
-    // Even the latest state can be dropped before it's read, if the process is held up.
-    more = backoff.retry(() => read_steps(key, steps.size, count))
-    steps.append(more)
-  }
-
-  Frozen.of(Run(steps, header.ending()))
-}
-
-// Whether `run` has the ending and the count of steps that the snapshot has, and the saved steps.
-spec fn is_run(snapshot: State, key: RunKey, run: Run) -> Bool {
-  snapshot.has_header_of(key, run) and are_saved(key, run.steps)
-}
-
-// Whether the store has had each of these steps, in its place in the run.
-spec fn are_saved(key: RunKey, steps: [Step]) -> Bool {
-  every at, step in steps {
-    any saved_state.Database<State>.state returned saved { saved.has_step(key, at + 1, step) }
-  }
-}
-
-fn read_steps(key: RunKey, skipped: Size, count: Size) -> List<Step> {
-  // The store soon stops reading the disk for a state that has been replaced. So each read takes
-  // the latest, and not one that its caller may have held for minutes.
-  claim before store.read_state<State>(state, _) {
-    last saved_state.Database<State>.state returned latest and identical(state, latest)
-  }
-
-  store.read_state(database.state(), state => state.steps_after(key, skipped, count))
-}
-
-// Does long work on another thread, so that scripts can go on sending.
-fn compute<T: Copy + Owned>(work: pure fn() -> T uses nothing) -> T {
-  cores.compute(() => work()) else fail busy()
-}
-
-fn busy() -> Refusal { Refusal(:down, "the server is busy, so connect again later") }

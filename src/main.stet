@@ -12,9 +12,11 @@ import server/saved_state_disk
 import server/store
 import ./access
 import ./comparison
+import ./comparison_queue
 import ./editors
 import ./review
 import ./runners
+import ./saved_runs
 import ./state { database }
 import ./talk
 
@@ -23,11 +25,11 @@ claim never uses saved_state.Database.state except [editors.run]
 claim never uses saved_state.Database.change except [editors.save, runners.run]
 
 // Outside a change, the disk is only read through the latest state, by the claim on this function.
-claim never uses store.read_state except [editors.read_steps]
+claim never uses store.read_state except [saved_runs.read_steps]
 
 // Every comparison is of saved runs, by the claim on this function.
-claim never uses comparison.Comparison.new except [editors.with_review]
-claim never uses review.Review.new except [editors.with_review]
+claim never uses comparison.Comparison.new except [comparison_queue.with_review]
+claim never uses review.Review.new except [comparison_queue.with_review]
 
 // Only ACCEPT makes an acceptance, or counts by acceptances that are newer than its snapshot.
 claim never uses state.State.accept except [editors.accept]
