@@ -3,12 +3,12 @@ import server/rules
 import ./acceptance { Acceptance, Reason }
 import ./access { Editor }
 import ./comparison_queue { compute, with_review }
+import ./listings { Outcome }
 import ./protocol { EditorCommand }
-import ./quoting { quote }
 import ./refusal { Refusal }
 import ./report { Scope }
 import ./review { Target }
-import ./state { database, Name, RunHeader, RunKey, State, Study }
+import ./state { database, Name, RunKey, State }
 
 // Returns the reply.
 pub fn run(editor: Editor, command: EditorCommand) -> Text {
@@ -36,8 +36,7 @@ pub fn run(editor: Editor, command: EditorCommand) -> Text {
     :set_tolerance(study, tolerance) => change(state => state.set_tolerance(study, tolerance))
     :set_author(key) => change(state => state.set_author(key))
     :close_run(key) => "OK {save(state => state.close_run(key, editor.name))}"
-    :list_studies =>
-      protocol.listing(database.state().all_studies().map(((name, it)) => study_line(name, it)))
+    :list_studies => protocol.listing(study_lines(database.state()))
     :list_runs(study) => protocol.listing(run_lines(database.state(), study))
     :report((study, run), scope, first) =>
       protocol.listing(report_lines(database.state(), study, run, scope, first))
@@ -56,30 +55,25 @@ fn save<T: Copy + Owned>(apply: pure fn(edit State) -> T fails Refusal uses noth
   database.change(rules.no_caller(), (state, _) => apply(edit state))
 }
 
-fn study_line(name: Name, study: Study) -> Text {
-  "{name}: absolute {study.tolerance.absolute}, relative {study.tolerance.relative}"
+fn study_lines(state: State) -> List<Text> {
+  state.all_studies().map(((name, study)) => listings.study_line(name, study))
 }
 
 fn run_lines(snapshot: Frozen<State>, study: Name) -> List<Text> {
   author_run = snapshot.study(study).author_run
   var lines = List<Text>()
   for (run, header) in snapshot.runs_of(study) {
-    outcome = match author_run {
-      none => "not compared, since no run is marked as the author's"
-      some(name) if name == run => "the author's run"
-      some(_) => with_review(snapshot, study, run, it => compute(() => report.headline(it)))
+    outcome: Outcome = match author_run {
+      none => :no_author_run
+      some(name) if name == run => :is_author_run
+      some(_) =>
+        :compared(with_review(snapshot, study, run, it => compute(() => report.headline(it))))
     }
 
-    steps = header.step_count.with_noun("step", "steps")
-    lines.push("{run} (from {quote(header.sender)}, {steps}, {progress(header)}): {outcome}")
+    lines.push(listings.run_line(run, header, outcome))
   }
 
   lines
-}
-
-fn progress(header: RunHeader) -> Text {
-  if header.closed_by is some(editor) { return "closed by {quote(editor)}" }
-  if header.is_ended { "ended" } else { "not ended" }
 }
 
 fn report_lines(
@@ -90,10 +84,7 @@ fn report_lines(
   first: Size,
 ) -> List<Text> {
   author_run = author_run_for(snapshot, study, run)
-  heading: List<Text> = [
-    "Study {study_line(study, snapshot.study(study))}",
-    "Rerun {run}, against the author's run {author_run}",
-  ]
+  heading = listings.report_heading(study, snapshot.study(study), run, author_run)
   heading + with_review(snapshot, study, run, it => compute(() => report.page(it, scope, first)))
 }
 
@@ -152,5 +143,6 @@ fn no_such(target: Target) -> Refusal {
 
 fn acceptance_lines(state: State, key: RunKey) -> List<Text> {
   _ = state.header(key)
-  state.acceptances_of(key).map(((number, it)) => "{number}: {it.describe(state.terms(key.0))}")
+  state.acceptances_of(key)
+    .map(((number, it)) => listings.acceptance_line(number, it, state.terms(key.0)))
 }
