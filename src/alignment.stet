@@ -25,6 +25,8 @@ pub spec fn are_in_step(author: [Step], rerun: [Step], tolerance: Tolerance) -> 
   }
 }
 
+// The claims about a copy of a run, such as that it agrees in full, are stated for runs that are in
+// step. Nothing calls this, but it proves that every copy is one of those.
 pub proof fn copy_is_in_step(author: [Step], rerun: [Step], tolerance: Tolerance) {
   require every at in 0..min(author.size, rerun.size) { identical(author[at], rerun[at]) }
   claim are_in_step(author, rerun, tolerance)

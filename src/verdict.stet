@@ -17,6 +17,8 @@ pub table Verdict | title: Str {
   incomplete      | "incomplete"
 }
 
+// ## The rule
+
 spec fn is_reproduced(runs: Comparison, at: Int) -> Bool {
   0 <= at < runs.author_standings.size
     and runs.author_standings[at].partner is some(partner)
@@ -38,41 +40,58 @@ spec fn is_surplus(runs: Comparison, at: Int) -> Bool {
     and (at == runs.rerun.steps.size - 1 or runs.rerun.steps[at].summary.printed is not none)
 }
 
+spec fn are_all_paired(runs: Comparison) -> Bool {
+  (every it in runs.author_standings { it.partner is not none })
+    and every it in runs.rerun_standings { it.partner is not none }
+}
+
+spec fn have_finished(runs: Comparison) -> Bool {
+  runs.author.ending is :finished and runs.rerun.ending is :finished
+}
+
+spec fn has_figure(runs: Comparison) -> Bool {
+  any step in runs.author.steps { step.summary.printed is not none }
+}
+
+// Whether there's no sign that either run ended early. Both scripts said that they had finished,
+// the author's got as far as a figure, and neither lacks a step that it has to have.
+spec fn have_run_through(runs: Comparison) -> Bool {
+  have_finished(runs)
+    and has_figure(runs)
+    and (every at in 0..runs.author.steps.size { not is_lacking(runs, at) })
+    and every at in 0..runs.rerun.steps.size { not is_surplus(runs, at) }
+}
+
+// If one run is just the beginning of the other, the longer one's last step has no partner.
+proof fn beginning_has_not_run_through(runs: Comparison) {
+  claim if are_in_step(runs.author.steps, runs.rerun.steps, runs.tolerance)
+      and have_run_through(runs) {
+    runs.author.steps.size == runs.rerun.steps.size
+  }
+
+  (ours, theirs) = (runs.author.steps.size, runs.rerun.steps.size)
+  if are_in_step(runs.author.steps, runs.rerun.steps, runs.tolerance) {
+    if ours > theirs {
+      prove runs.author_standings[ours - 1].partner is none
+      prove runs.author.links[ours - 1].readers.is_empty()
+      prove is_lacking(runs, ours - 1)
+    }
+
+    if theirs > ours { prove is_surplus(runs, theirs - 1) }
+  }
+}
+
+// ## Deciding
+
 // The verdict before anything is accepted.
 pub fn of(runs: Comparison) -> Verdict {
   claim result is not :accepted
 
   // A run that ended early never agrees in full, even if it was closed or says that it has
   // finished.
-  claim if result is :agrees {
-    runs.author.ending is :finished and runs.rerun.ending is :finished
-  }
+  claim if result is :agrees { have_run_through(runs) }
 
-  claim if result is :agrees and runs.author.steps.size > 0 {
-    is_reproduced(runs, runs.author.steps.size - 1)
-  }
-
-  // Every paper has a figure, so a rerun agrees only if it has reproduced at least one.
-  claim if result is :agrees {
-    any at, step in runs.author.steps {
-      step.summary.printed is not none and is_reproduced(runs, at)
-    }
-  }
-
-  // The rerun has each of the author's steps whose result nothing reads.
-  claim if result is :agrees {
-    every at, standing in runs.author_standings {
-      standing.partner is not none or not runs.author.links[at].readers.is_empty()
-    }
-  }
-
-  // Nor may the author's run have ended early: it has the rerun's last step, and each of its
-  // figures.
-  claim if result is :agrees {
-    every at in 0..runs.rerun.steps.size { not is_surplus(runs, at) }
-  }
-
-  // A rerun never agrees if it changes or leaves out a figure, or changes any other result.
+  // A rerun never agrees in full if it changes or leaves out a figure.
   claim if result is :agrees {
     every at, step in runs.author.steps {
       if step.summary.printed is not none {
@@ -83,16 +102,22 @@ pub fn of(runs: Comparison) -> Verdict {
     }
   }
 
-  claim if result is :agrees {
-    every at, standing in runs.author_standings {
+  // A rerun differs if any partners' results don't match, or their inputs don't.
+  claim if result is not :differs {
+    (every at, standing in runs.author_standings {
       standing.partner is none or is_reproduced(runs, at)
-    }
+    })
+      and every at, standing in runs.rerun_standings {
+        if standing.partner is some(author) { runs.same_inputs(Pair { author, rerun: at }) }
+      }
   }
 
-  // A rerun differs if partners read inputs that don't match.
-  claim if result is not :differs {
-    every at, standing in runs.rerun_standings {
-      if standing.partner is some(author) { runs.same_inputs(Pair { author, rerun: at }) }
+  // Steps that their outputs tie together are always compared, in whatever order they ran.
+  claim every at in 0..runs.author.steps.size {
+    every other in 0..runs.rerun.steps.size {
+      if are_tied(runs.author.steps, at, runs.rerun.steps, other) {
+        runs.same_result(at, other) or result is :differs
+      }
     }
   }
 
@@ -108,17 +133,10 @@ pub fn of(runs: Comparison) -> Verdict {
   // incomplete.
   claim if are_in_step(runs.author.steps, runs.rerun.steps, runs.tolerance) {
     is_whole = runs.author.steps.size == runs.rerun.steps.size
-    has_figure = any step in runs.author.steps { step.summary.printed is not none }
-    are_finished = runs.author.ending is :finished and runs.rerun.ending is :finished
-    if is_whole and has_figure and are_finished { result is :agrees } else { result is :incomplete }
-  }
-
-  // Steps that their outputs tie together are always compared, in whatever order they ran.
-  claim every at in 0..runs.author.steps.size {
-    every other in 0..runs.rerun.steps.size {
-      if are_tied(runs.author.steps, at, runs.rerun.steps, other) {
-        runs.same_result(at, other) or result is :differs
-      }
+    if is_whole and has_figure(runs) and have_finished(runs) {
+      result is :agrees
+    } else {
+      result is :incomplete
     }
   }
 
@@ -126,6 +144,8 @@ pub fn of(runs: Comparison) -> Verdict {
   claim (result is :differs) == runs.pairs().any(pair => runs.pair_differs(pair))
 
   if runs.pairs().any(pair => runs.pair_differs(pair)) { return :differs }
+
+  proof beginning_has_not_run_through(runs)
   if is_complete(runs) { :agrees } else { :incomplete }
 }
 
@@ -141,10 +161,8 @@ pub fn reviewed(review: Review) -> Verdict {
   claim (result is :differs)
     == (of(review.runs) is :differs and any it in review.statuses { it is not :accepted })
 
-  // A rerun passes only if both scripts said that they had finished.
-  claim if result is :agrees | :accepted {
-    review.runs.author.ending is :finished and review.runs.rerun.ending is :finished
-  }
+  // A rerun never passes if either run ended early.
+  claim if result is :agrees | :accepted { have_run_through(review.runs) }
 
   // No figure has changed or gone missing without an editor's knowing.
   claim if result is :accepted {
@@ -155,13 +173,6 @@ pub fn reviewed(review: Review) -> Verdict {
           and (actual == expected or review.covered.has(:figure(at + 1)))
       }
     }
-  }
-
-  // Neither run stopped short, by the same signs as for a rerun that agrees.
-  claim if result is :accepted {
-    (any step in review.runs.author.steps { step.summary.printed is not none })
-      and (every at in 0..review.runs.author.steps.size { not is_lacking(review.runs, at) })
-      and every at in 0..review.runs.rerun.steps.size { not is_surplus(review.runs, at) }
   }
 
   plain = of(review.runs)
@@ -181,28 +192,12 @@ pub fn reviewed(review: Review) -> Verdict {
 }
 
 fn is_complete(runs: Comparison) -> Bool {
-  claim if result {
-    runs.author.ending is :finished
-      and runs.rerun.ending is :finished
-      and (any step in runs.author.steps { step.summary.printed is not none })
-      and (every at in 0..runs.author.steps.size { not is_lacking(runs, at) })
-      and every at in 0..runs.rerun.steps.size { not is_surplus(runs, at) }
-  }
-
-  claim if are_in_step(runs.author.steps, runs.rerun.steps, runs.tolerance) {
-    is_whole = runs.author.steps.size == runs.rerun.steps.size
-    has_figure = any step in runs.author.steps { step.summary.printed is not none }
-    are_finished = runs.author.ending is :finished and runs.rerun.ending is :finished
-    result == (is_whole and has_figure and are_finished)
-  }
+  claim if result { have_run_through(runs) }
+  claim if have_finished(runs) and has_figure(runs) and are_all_paired(runs) { result }
 
   // A closed run ended early, however many steps it has.
   both_finished = runs.author.ending is :finished and runs.rerun.ending is :finished
   is_all_checked = unchecked_steps(runs).is_empty() and steps_beyond(runs).is_empty()
-  prove if is_all_checked and are_in_step(runs.author.steps, runs.rerun.steps, runs.tolerance) {
-    runs.author.steps.size == runs.rerun.steps.size
-  }
-
   both_finished and is_all_checked and runs.author.has_figure()
 }
 
