@@ -76,7 +76,13 @@ pub fn find(runs: Comparison) -> List<Beginning> {
   switched = switches.find(runs, shared, origins)
 
   found = at_partners(runs, departed, switched) + origins.map(it => Beginning.unpaired(it))
-  found.sorted_by(beginning => position(runs, beginning.place()))
+  all = found.sorted_by(beginning => position(runs, beginning.place()))
+  prove every origin in origins { all.has(:unpaired(origin)) }
+  prove every input: Pair {
+    is_accounted_for(runs, all, input) or not switches.is_accounted_for(runs, origins, input)
+  }
+
+  all
 }
 
 // Returns the differences that begin at a step of both runs.
