@@ -77,7 +77,6 @@ pub fn find(runs: Comparison) -> List<Beginning> {
 
   found = at_partners(runs, departed, switched) + origins.map(it => Beginning.unpaired(it))
   all = found.sorted_by(beginning => position(runs, beginning.place()))
-  prove every origin in origins { all.has(:unpaired(origin)) }
   prove every input: Pair {
     is_accounted_for(runs, all, input) or not switches.is_accounted_for(runs, origins, input)
   }

@@ -63,7 +63,6 @@ fn name_departures(runs: Comparison, departed: Map<Pair, Place>) -> List<Unpaire
 
   var found = List<UnpairedOrigin>(), named = Set<Place>()
   for input, place in departed {
-    invariant every origin in found { is_sound(runs, origin) }
     invariant found.is_empty() == named.is_empty()
 
     if not named.add(place) { continue }

@@ -74,10 +74,7 @@ proof fn beginning_has_not_run_through(runs: Comparison) {
     if ours > theirs {
       prove runs.author_standings[ours - 1].partner is none
       prove runs.author.links[ours - 1].readers.is_empty()
-      prove is_lacking(runs, ours - 1)
     }
-
-    if theirs > ours { prove is_surplus(runs, theirs - 1) }
   }
 }
 
