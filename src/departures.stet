@@ -76,6 +76,17 @@ fn next_to_try(runs: Comparison, place: Place) -> Size? {
   if runs.differs_from_partner(Place { ..place, at: next }) { none } else { next }
 }
 
+// A result was tried against this step of the other run, for the input with this number.
+data Visit { against: Size, number: Size }
+
+spec fn are_numbered(visits: [Visit?], inputs: [Pair], side: Side) -> Bool {
+  every visit in visits {
+    if visit is some(it) {
+      it.number < inputs.size and inputs[it.number].at(side.other()) == it.against
+    }
+  }
+}
+
 // Follows each input back through one run. Thousands may lead into one long chain of steps, so
 // those that look for the same result take their turns together, and none tries a step again.
 fn go_back(
@@ -90,25 +101,28 @@ fn go_back(
 
   inputs.sort_by_int(input => input.at(side.other()))
   back = List.filled_by(runs.run(side).steps.size, at => next_to_try(runs, Place { side, at }))
-  var found = Map<Pair, Place>()
-  var visitors = List<Pair?>.filled(back.size, none)  // The last input that tried each step.
-  for input in inputs {
+  var found = Map<Pair, Place>(), visits = List<Visit?>.filled(back.size, none)
+  for number, input in inputs {
     invariant every done, place in found {
       place.side == side and begins_from_match(runs, place, done.at(side.other()))
     }
 
+    invariant are_numbered(visits, inputs, side)
+
     against = input.at(side.other())
     var from = input.at(side)
     while back[from] is some(at) {
-      if visitors[at] is some(visitor) and visitor.at(side.other()) == against {
-        known = found.get(visitor) else break
+      invariant are_numbered(visits, inputs, side)
+
+      if visits[at] is some(visit) and visit.against == against {
+        known = found.get(inputs[visit.number]) else break
 
         // If this result is the match itself, that input may have come to it from another step.
         found[input] = if back[known.at] == at { Place { side, at: from } } else { known }
         break
       }
 
-      visitors[at] = input
+      visits[at] = Visit { against, number }
       tried = Place { side, at }.beside(against)
       if not sieve.rules_out(runs, tried) and runs.results_match(tried) {
         found[input] = Place { side, at: from }
