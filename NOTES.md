@@ -81,7 +81,6 @@ README.md explains the words that are used here, such as partner, origin and swi
   - The "Rounding noise" line counts only partners.
 
 ### Verdicts
-- A rerun with an open difference differs, even if something else would make it incomplete.
 - An author's step that the rerun lacks is unchecked, unless the rerun has a later step that's
   computed from it. A figure that it lacks is always unchecked. Either holds even after `END`.
 - The rerun's figures that have no partner, and its steps after the last that has one, are "beyond
@@ -112,13 +111,3 @@ README.md explains the words that are used here, such as partner, origin and swi
 - A comparison that waits 2 minutes for its turn is refused as `down`, with "the server is busy".
 - A client has 30 seconds to sign in, and may then be silent for 24 hours. A line has to arrive
   within a minute of its first byte, so a script should flush each one.
-
-### To move to README.md
-- Changed ordering is a meaningful difference. The report says whether it got as far as the printed
-  digits.
-- A step whose inputs match can be an origin, even if they came from a step that differed. The
-  report names the earlier step too.
-- A difference at a figure whose digits change is accepted only once both it and the figure are
-  covered.
-- Say the author loads 100 rows and cleans them to 90. A rerun that loads 90 and drops 5 has only its
-  load named. If it copies the 90 rows first, the drop is named as well.

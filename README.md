@@ -1,19 +1,29 @@
 # Where Two Analyses Part
 
-A TCP server for a journal that reruns its papers' analyses. Instrumented scripts stream a summary of
-each step. The server aligns each rerun with the author's run, and tells editors where each
-difference began, which published figures it reaches and whether the printed digits change.
+An economics journal reruns each paper's analysis on several machines, and often gets slightly
+different tables. This server finds out why. As a script runs, it sends the server a summary of each
+step over TCP, such as how many rows were left after cleaning. The server compares each rerun with the
+author's run. It tells editors where each difference began, which published figures it reaches and
+whether their printed digits change.
 
-## Running it
-Build it with `stet build`. Each list of tokens is `name:token,name:token`. Make real tokens from 16
-random bytes, and put a TLS tunnel in front of the server on a network that you don't trust.
+Editors should read [Reading a report](#reading-a-report) and [Limits](#limits). People who instrument
+a script also need [The protocol](#the-protocol).
+
+## Comparing two runs
+Build the server with `stet build`, and start it with a token for each editor and each *runner*, who is
+someone that sends runs. It keeps the studies in the folder `data`.
 
 ```bash
 export EDITOR_TOKENS=eve:example-editor-token RUNNER_TOKENS=ann:example-runner-token
 tmp/main --listen 127.0.0.1:9000 --data data
 ```
 
-Then, in another Bash shell:
+To let more people in, write `name:token,name:token`. Make real tokens from 16 random bytes, and put a
+TLS tunnel in front of the server on a network that you don't trust.
+
+Paste the rest of this example into another Bash shell. First, an editor adds a study and states its
+*tolerance*, which is how far a decimal may move and still match. Then a runner sends the author's run
+and a rerun. The server answers each line with `OK`.
 
 ```bash
 talk() { exec 3<> /dev/tcp/127.0.0.1/9000; { cat; echo QUIT; } >&3; cat <&3; }
@@ -27,17 +37,23 @@ talk <<'DONE'
 RUNNER example-runner-token
 RUN wages original
 STEP 1 {"name":"load","rows":1000}
-STEP 2 {"name":"clean","inputs":["load"],"rows":950,"decimals":{"wage.mean":21.374}}
-STEP 3 {"name":"Table 1, mean wage","inputs":["clean"],"printed":"21.37"}
-END 3
+STEP 2 {"name":"clean","inputs":["load"],"rows":950}
+STEP 3 {"name":"average","inputs":["clean"],"decimals":{"wage.mean":21.374}}
+STEP 4 {"name":"Table 1, mean wage","inputs":["average"],"printed":"21.37"}
+END 4
 RUN wages linux
 STEP 1 {"name":"load","rows":1000}
 STEP 2 {"name":"recode","inputs":["load"],"rows":1000}
-STEP 3 {"name":"clean","inputs":["recode"],"rows":948,"decimals":{"wage.mean":21.391}}
-STEP 4 {"name":"Table 1, mean wage","inputs":["clean"],"printed":"21.39"}
-END 4
+STEP 3 {"name":"clean","inputs":["recode"],"rows":948}
+STEP 4 {"name":"average","inputs":["clean"],"decimals":{"wage.mean":21.391}}
+STEP 5 {"name":"Table 1, mean wage","inputs":["average"],"printed":"21.39"}
+END 5
 DONE
+```
 
+The editor marks which run is the author's, and asks for a report on the other.
+
+```bash
 talk <<'DONE'
 EDITOR example-editor-token
 AUTHOR wages original
@@ -45,23 +61,193 @@ REPORT wages linux
 DONE
 ```
 
-The report is:
-
 ```text
+OK eve
+OK
+OK 11
 Study wages: absolute 1e-12, relative 1e-6
 Rerun linux, against the author's run original
 Verdict: differs
-Steps: 3 paired, 0 only the author's, 1 only the rerun's
+Steps: 4 paired, 0 only the author's, 1 only the rerun's
 Figures: 1 printed differently, 0 printed the same, 0 not produced
 Difference 1 of 1: lost rows at step 2 "clean"
   Origin: step 2 "clean", which is the rerun's step 3
     lost rows: rows 950 -> 948
-    beyond tolerance: "wage.mean" 21.374 -> 21.391
+  Later: beyond tolerance at step 3 "average"
   Reaches 1 published figure
-    step 3 "Table 1, mean wage": printed digits change, "21.37" -> "21.39"
+    step 4 "Table 1, mean wage": printed digits change, "21.37" -> "21.39"
+OK
 ```
 
-test/analysis.py instruments a small real analysis in Python.
+So the rerun lost two rows in cleaning, which moved the mean and changed a digit in Table 1. Its extra
+step, "recode", did no harm and isn't blamed. test/analysis.py instruments a small real analysis in
+Python in the same way.
+
+## Reading a report
+A *step* reads earlier results, which are its *inputs*, and makes a result of its own. A step that says
+what the paper prints is a *published figure*. The server pairs each of the author's steps with the
+same step in the rerun, and calls the two *partners*. A step's number is from the author's run, unless
+the report says that it's the rerun's.
+
+Two decimals *match* if they're at most `absolute` apart, or at most `relative` times the size of the
+author's value. A gap within that is *rounding noise*. Everything else has to be exactly the same,
+including the order of the rows.
+
+Each difference is listed once, under a heading that names its kind and the step where it began.
+
+| The report says | It means |
+|-|-|
+| `Origin` | The difference began at this step: its inputs match the other run's, and its result doesn't. A step whose inputs already differ is never an origin. |
+| `extra work` or `skipped work` | The origin is a step that only the rerun has, or only the author's run. It has no partner, so it's *set against* the result that the other run had in its place, if there is one. |
+| `other inputs` | Two partners read different data, and no earlier difference explains it. The report lists those inputs, and names no origin. |
+| `Earlier` | The origin's inputs match, but they're computed from a step that differs, or there's rounding noise on the way to it. A summary can miss a difference, and a step can magnify noise. |
+| `Later` | As it was handed on, the difference first took a new kind at this step, as when changed ordering leads to lost rows. |
+| `Reaches` | These figures are computed from that step, even if through steps that match. Each line says whether the printed digits change. |
+
+A rerun gets one of four verdicts.
+- It **differs** if any partners have different results or different inputs, until editors have
+  accepted each difference.
+- If not, it's **incomplete** unless both scripts sent `END`, or if it left some of the author's results
+  unchecked. It's also incomplete if the author's run has no figure at all, or lacks the rerun's last
+  step or one of its figures, since that run may have stopped short.
+- Otherwise it **agrees in full** if it had no differences.
+- It's **accepted with differences** if it had some, they're all accepted, and it produced every figure.
+
+## Accepting differences
+Once both runs have ended or been closed, an editor can record that a difference is harmless. This goes
+on from the example above.
+
+```bash
+talk <<'DONE'
+EDITOR example-editor-token
+ACCEPT wages linux DIFFERENCE 1 Two duplicates, which the author confirmed
+ACCEPT wages linux FIGURE 4 The paper will be corrected
+ACCEPTANCES wages linux
+REPORT wages linux
+DONE
+```
+
+```text
+OK eve
+OK 1: 0 accepted, 1 open
+OK 2: 1 accepted, 0 open
+OK 2
+1: lost rows at "clean", by "eve", in force: "Two duplicates, which the author confirmed"
+2: figure at step 4, by "eve", in force: "The paper will be corrected"
+OK 6
+Study wages: absolute 1e-12, relative 1e-6
+Rerun linux, against the author's run original
+Verdict: accepted with differences
+Steps: 4 paired, 0 only the author's, 1 only the rerun's
+Figures: 1 printed differently, 0 printed the same, 0 not produced
+Accepted: 1 of 1 difference, 1 of 1 changed figure
+OK
+```
+
+An acceptance *covers* either one figure's changed digits, or every difference whose heading has the
+same kind and step name, in any turn of a loop. A difference is *accepted* if it's covered, and so is
+each figure that it reaches whose digits change, even if that figure is its origin. Otherwise it's
+*open*. A report leaves accepted differences out unless it's asked for `ALL`, and the others keep their
+numbers. Accepting can cover more than a report shows, so read [Limits](#limits) first.
+
+An acceptance covers only its own rerun, and only while it's *in force*: it isn't withdrawn, and the
+study has the author's run and the tolerance, by value, under which it was made. If either changes,
+it's *suspended* until both are back. Acceptances and withdrawals are on disk before the reply.
+
+## Closing a run
+If a script crashes or its machine is lost, an editor can `CLOSE` its run, even the author's or one
+with no steps. That's on disk before the reply, and **can't be undone**. A run that has already ended
+or been closed is left as it is. If the script turns out to be alive, it can still return to the run
+and send a saved step again, but a new step or an `END` is refused.
+
+A closed run counts as ended, with one exception: **if either run was closed, a rerun never agrees in
+full and is never accepted with differences,** since that script may have had more to do. If nothing
+differs, or its differences are all accepted, it's incomplete. So if a script has sent every step,
+have it come back and send `END` where you can.
+
+## How the runs are compared
+This is the outline, and NOTES.md has the exact rules.
+
+**Pairing.** Partners have the same name, and the same label if they're turns of a loop. No label is
+required. Where several steps share a name and a label, the server looks at the names of the results
+that they write. If all of those names in one run, either one, are among those in the other, then each
+name that's written just once in each run *ties* its two steps. Tied steps are partners, in whatever
+order they ran and whatever their results are. The others are paired in order.
+
+**Steps that only one run has.** If partners read different data, the server follows it back through
+the steps that only one run has, to the last result that matched what the other partner read. The step
+after that is the origin, so a copy or a renamed step before it isn't blamed.
+
+**Switches of data.** If an input of two partners differs, the server also goes back in each run from
+the step that made it, through the steps that only that run has, to a step that has a partner. If both
+runs reach one, and those two aren't each other's partners, the scripts worked on different data. That's
+a *switch*, and the report has `other inputs` at the step that read it, whatever else differs and
+whatever the results are named. The exception is where a step on the way is already an origin, set
+against what the other partner read.
+
+## Limits
+### What a report can miss
+- **Accepting a difference also accepts whatever follows from it, short of the figures.** A step whose
+  inputs already differ is never an origin, so if it goes wrong too, it has no difference of its own.
+  Accept a bootstrap's draws, and rows that are lost in pooling them are accepted as well. So are the
+  other changes under a covered heading. Check that all the differences of that kind and name are
+  harmless. Only a changed figure needs an acceptance of its own.
+- **A large loss can hide behind a small one,** since a "Later" line shows only a new kind. If a load
+  loses 2 rows and the merge that reads it loses 500, the report shows just the 2. So read the "Later"
+  lines before accepting, but know that reading them isn't enough.
+- **"Later" lines stop at a step that matches,** even a copy that only one run has.
+- **A skipped step goes unnamed after an earlier difference in its data.** If a rerun loads one row too
+  few and then skips the cleaning, only the load is named. The sign of the skip is the count of steps
+  that are "only the author's". It's the same if a step loses a whole input that only the author
+  computed, from data that already differs.
+- **A switch between datasets with the same summary isn't mentioned.** If "men" and "women" each send
+  only their 100 rows, and the rerun fits on the other one, the fit is the origin as if it had read the
+  same data. Digests of the rows' keys tell such datasets apart.
+- **The server can't know that an author's script gave up after a figure, if the rerun prints no
+  further one.** The steps that only the rerun has are then taken for extra ones, and it can agree in
+  full. So check the report's count of figures against the paper.
+
+### Where a good rerun doesn't pass
+- **A harmless last step makes a rerun incomplete,** since the server can't tell it from one that the
+  author's script never got to. That happens if a rerun ends by logging its versions, and the author's
+  run doesn't.
+- **A solver that converges a turn sooner stays incomplete, if each turn has a step that nothing
+  reads,** such as its log-likelihood. There's no difference to accept.
+- **A good rerun can differ if its temporary names shift and it also lists inputs in another order,** as
+  when the author joins `t1` and `t2`, and the rerun joins the same two results as `t3` and `t2`.
+- **A harmless change can be flagged as a switch of data.** Two steps that each rewrite a dataset may
+  trade places without harm, or an extra step may list a lookup table before its data. Editors can
+  accept that like any other difference.
+
+### Where the wrong steps can be compared or blamed
+- **The server can't know that a loop's turns ran in another order if they have neither labels nor
+  result names of their own.** It may then compare the wrong turns or leave some out, and so report a
+  difference that isn't there, or miss one that is. To avoid that, give each turn an `iteration` or an
+  `output` that says what it works on, such as its file's name. Don't use a counter, which gives the
+  same name to different data when the order changes.
+- **Unlabeled turns are paired by their results.** Cells that print `1 2 3` and then `2 3 4` are
+  reported as one missing, two unchanged and one new. A loop that skips a turn can be said to differ if
+  its noise is above about 1 part in 10,000.
+- **Numbered names are tied like any others, even if they've shifted.** If an extra turn makes `t1 t2`
+  into `t1 t2 t3`, or a rerun that's still going has only `t2`, each name is compared with itself. A
+  good rerun can then be said to differ.
+- **The server can't always tell a renamed step from one that was skipped and another that was added.**
+  If `clean` becomes `tidy` and its result changes too, it may name both, or blame a renamed step for a
+  loss that came before or after it. So scripts should keep their steps' names from run to run.
+- **A copy can let a step be an origin, though its data had differed.** Say the author loads 100 rows
+  and cleans them to 90. A rerun that loads 90 and drops 5 has only its load named. If it copies the 90
+  rows first, that copy matches the author's clean data, and the drop is named as well.
+
+### Size and time
+- A line may have 256 KiB, and a run 20,000 steps and 16 MiB. Each runner may send 100 runs of a study.
+  A rerun may have 1,000 acceptances, counting withdrawn ones, and a reason has 1 to 500 bytes.
+- Comparing the largest runs takes a few seconds and about 700 MB, and two comparisons run at a time.
+  It can take 20 seconds if nearly all of each run is a chain of steps that the other lacks. `ACCEPT`
+  takes about as long as a report, and `RUNS` compares each rerun in turn.
+- **There's no limit on inputs, so some comparisons take minutes,** and two of those hold up all the
+  others. If both runs have 600 wide results, and 600 steps that each read them all in another order,
+  it takes 80 seconds, and that grows with the square of the number. It's also slow if thousands of
+  steps that only one run has miss thousands of the other's results by less than a double can show.
 
 ## The protocol
 A request is one line of UTF-8, and the first is `EDITOR token` or `RUNNER token`. The reply is `OK …`
@@ -82,7 +268,7 @@ or `ERR code explanation` (src/refusal.stet lists the codes). A listing is `OK n
 | `CLOSE study run` | End a run whose script has died, at the steps that are saved. The reply says how many |
 | `STUDIES`, `RUNS study` | List the studies, or a study's runs with their verdicts |
 | `REPORT study run [ALL] [n]` | Read a report, with the accepted differences too if it says `ALL`. A long one says from which difference n to go on |
-| `ACCEPT study run DIFFERENCE n reason` | Cover difference n, and every other whose heading has the same kind and step name, in any iteration |
+| `ACCEPT study run DIFFERENCE n reason` | Cover difference n, and every other whose heading has the same kind and step name. The reason is the rest of the line |
 | `ACCEPT study run FIGURE n reason` | Cover the changed digits of the figure at the author's step n |
 | `WITHDRAW study run k` | Withdraw acceptance k. A repeat changes nothing |
 | `ACCEPTANCES study run` | List a rerun's acceptances, oldest first |
@@ -100,244 +286,92 @@ A step has a name, and at least one of the fields from `rows` down.
 | `counts`, `texts`, `decimals` | Column summaries by name, as in `{"wage.missing":3}`. A decimal may also be a string, `"NaN"`, `"Inf"`, `"-Inf"` or null |
 | `printed` | Exactly what the paper shows. This makes the step a published figure |
 
-Two decimals match if they're at most `absolute` apart, or at most `relative` times the size of the
-author's value. A gap within that is rounding noise. Everything else has to be exactly the same.
+## What's proved, and what's only tested
+What's *proved* here has been checked by Stet's prover for every possible input. What's *only tested*
+has been tried on chosen and generated cases. The proofs cover what's saved, and the verdict and the
+differences that are worked out from it. They trust Stet's libraries, including the store and the
+check of a token, and they don't show that every comparison finishes.
 
-A rerun **differs** if a step that both runs have has a different result or different inputs. If
-not, it's **incomplete** unless both scripts sent `END`, or if it left some of the author's results
-unchecked. It's also incomplete if the author's run has no figure at all, or lacks the rerun's last
-step or one of its figures, since that run may have stopped short. Otherwise it **agrees in full**.
-Editors can accept a rerun's differences, as below, and it's then **accepted with differences**.
+All of them rest on the two ends being right, and those are only tested. One is that a line is read
+into the command or the step that was meant, and that an editor's command then asks for just that
+change. The other is that an editor is sent the verdict that was worked out, beside the right run.
 
-**The server can't know that an author's script gave up after a figure, if the rerun prints no
-further one.** The steps that only the rerun has are then taken for extra ones. So editors should
-check the report's count of figures against the paper.
+**Matching results.** It's proved that two results match just when their decimals are within the
+tolerance and all else is the same, and that this arithmetic adds no rounding of its own. How lost
+rows, different rows and changed ordering are told apart is proved too. It's only tested which
+spellings of a number are accepted, and that a report lists every other change in a result.
 
-Nor can it tell a harmless last step from one that the author's script never got to. So a rerun that
-ends by logging its versions is incomplete, unless the author's run has that step too.
+**Pairing steps.** It's proved that partners have the same name and label, that no step has two, and
+that tied steps are always partners. Each input is proved to come from the latest earlier result of
+its name. How the other steps are paired is only tested, unless one run is a copy of the other or of
+its beginning.
 
-A line may have 256 KiB, and a run 20,000 steps and 16 MiB. Each runner may send 100 runs of a study.
-Comparing the largest runs takes a few seconds and about 700 MB, and two comparisons run at a time.
-It can take 20 seconds if nearly all of each run is a chain of steps that the other lacks.
+**Reruns that mustn't pass.** It's proved that a rerun with no acceptances differs if partners'
+results don't match, or if one read an input that matches none of the other's. It never agrees in full
+if a figure is changed or left out. It neither agrees nor is accepted with differences if either run
+shows a sign of ending early: it didn't send `END`, the author's has no figure, or a run's last step
+or one of its figures has no partner. The author's steps whose results nothing reads need partners
+too.
 
-**There's no limit on inputs, so some comparisons take minutes,** and two of those hold up all the
-others. If both runs have 600 wide results, and 600 steps that each read them all in another order,
-it takes 80 seconds, and that grows with the square of the number. It's also slow if thousands of
-steps that only one run has miss thousands of the other's results by less than a double can show.
+**Reruns that should pass.** It's proved that a copy of a finished run that has a figure agrees in
+full, even with rounding noise, and that a run which is just the beginning of the other is incomplete.
+Nor is a rerun said to differ if all partners have matching results, and list matching inputs in the
+same order, under the same names or from partners. How other lists of inputs are lined up is only
+tested, and so is that a rerun with harmless extra steps agrees.
 
-## Closing a run
-If a script crashes or its machine is lost, an editor can `CLOSE` its run, even the author's or one
-with no steps. That's on disk before the reply, and **can't be undone**. A run that has already ended
-or been closed is left as it is. RUNS then says who closed the run, and a report after how many steps.
+**Naming an origin.** It's proved that a step whose inputs already differ is never named: each input
+of an origin matches a result of the other run. If the origin has a partner, that's an input of the
+partner, and the one in the same place if their lists line up as above. If it has none, that's the
+result that the other run had in the input's place, or the one that the origin is set against, and an
+input that differs from its own partner never counts. An origin's own result is proved not to match,
+except that where an input was followed back, this is checked on every call. That it was followed back
+to the right step is only tested, and so is that a harmless extra step isn't named.
 
-If the script turns out to be alive, it can still return to the run and send a saved step again. A
-new step or an `END` is refused as `conflict`.
+**Finding the differences.** It's proved that the first page of its report shows an open difference,
+and that partners whose inputs line up and match, but whose results differ, are always named. A switch
+of data is proved to be reported for each input that was found to differ. Finding those inputs is only
+tested, and so is finding no switch where there's none. **It isn't proved that every other difference
+is found,** and [Limits](#limits) has some that are missed. It's proved that a difference reaches just
+the author's figures that are computed from it, through either run, and that their digits count as
+unchanged just when the rerun printed the same.
 
-A closed run counts as ended, with one exception: **if either run was closed, a rerun never agrees in
-full and is never accepted with differences,** since that script may have had more to do. If nothing
-differs, or its differences are all accepted, it's incomplete. So if a script has sent every step,
-have it come back and send `END` where you can.
+**Accepting.** It's proved that only a rerun's own acceptances count, and only while they're in force.
+A difference is accepted just when it's covered, and so is each changed figure that it reaches.
+Accepting changes no verdict but "differs", which stays for as long as a difference is open, and it
+never makes a rerun agree in full. A rerun is accepted with differences only if each figure is printed
+the same or has its own acceptance, though that no changed figure was passed over is checked on every
+call. An acceptance is proved to be saved only once both runs have ended, under its editor's name and
+with the author's run and the tolerance that were compared, and never if it's covered already. It's
+only tested that `ACCEPT` looks up the right difference, tells its kind and counts correctly, and that
+a rerun does get "accepted with differences" when that's due.
 
-## Accepting differences
-Once both runs have ended or been closed, an editor can record that a difference is harmless. For the
-rerun above:
+**What's saved.** It's proved that a step or an ending is confirmed only after it's saved, and that a
+valid next step or `END` is accepted. No command changes or removes a saved step, a run that has ended
+or a run's sender, and an acceptance changes only by being withdrawn, once. Those rules are also
+checked at each write. Each change to a study or an acceptance is proved to leave everything else
+alone. Only `END` or `CLOSE` ends a run, and `CLOSE` ends just the one that it names, under its
+editor's name, and replies with its count of steps. No runner's command changes a closed run. It's
+only tested that what was confirmed survives a crash, that a saved step can be sent again, and that
+refusals have the right codes.
 
-```bash
-talk <<'DONE'
-EDITOR example-editor-token
-ACCEPT wages linux DIFFERENCE 1 Two duplicates, which the author confirmed
-ACCEPT wages linux FIGURE 3 The paper will be corrected
-ACCEPTANCES wages linux
-REPORT wages linux
-DONE
-```
+**What's compared.** It's proved that each comparison gets the right two runs, with their saved steps
+in order, and with their lengths, their endings and the tolerance as they were at one moment. A run
+has just the steps that it counts, if that was so when the server started. The steps are proved to be
+read from the store's latest state. That a command which takes minutes therefore gets its reply is
+only tested.
 
-```text
-OK eve
-OK 1: 0 accepted, 1 open
-OK 2: 1 accepted, 0 open
-OK 2
-1: lost rows at "clean", by "eve", in force: "Two duplicates, which the author confirmed"
-2: figure at step 3, by "eve", in force: "The paper will be corrected"
-OK 6
-Study wages: absolute 1e-12, relative 1e-6
-Rerun linux, against the author's run original
-Verdict: accepted with differences
-Steps: 3 paired, 0 only the author's, 1 only the rerun's
-Figures: 1 printed differently, 0 printed the same, 0 not produced
-Accepted: 1 of 1 difference, 1 of 1 changed figure
-OK
-```
+**Who may do what.** It's proved that a connection reaches the store only in the role, and under the
+name, that go with its token. A runner's command changes just one run, which that runner began. Its
+reply never depends on another runner's steps or on any acceptance, though a runner can tell that a
+study exists or that a run's name is taken. It's only tested that a step goes to the run that the last
+`RUN` named, and that a runner can't see how far another's run has got. How long a reply takes isn't
+covered.
 
-A difference is **accepted** if it's covered, and so is each figure that it reaches whose digits
-change. Otherwise it's **open**, and the rerun differs. A report leaves accepted differences out
-unless it's asked for `ALL`, and the others keep their numbers. A rerun whose differences are all
-accepted is still incomplete if a figure isn't produced, or for any of the reasons above, such as that
-either run was closed.
+**Everything else is only tested.** That includes reading the lists of tokens, the quotas, and a
+report's wording, counts, order, quoting and pages. It also includes the "Earlier" and "Later" lines,
+and all that a report says of rounding noise. src/main.tests runs the whole server beside plain
+models, through power failures, and has callers act at the same time. The scripts in test/ run the
+built server on this page's example, on a real analysis and on the largest runs, and the one in slow/
+on a `RUNS` that takes minutes.
 
-**Accepting a difference also accepts whatever follows from it, short of the figures.** A step whose
-inputs already differ is never an origin, so if it goes wrong too, it has no difference of its own.
-Accept a bootstrap's draws, and rows that are lost in pooling them are accepted as well. So are the
-other changes under a covered heading. Read the "Later" lines first, and check that the differences
-of that kind and name are all harmless. Only a changed figure needs an acceptance of its own.
-
-An acceptance covers only its own rerun, and only while it's **in force**: it isn't withdrawn, and
-the study has the author's run and the tolerance, by value, under which it was made. If either
-changes, it's **suspended** until both are back.
-
-A reason is the rest of the line, trimmed, and has 1 to 500 bytes. A rerun may have 1,000
-acceptances, counting withdrawn ones. They and their withdrawals are on disk before the reply.
-ACCEPT compares the runs, so it takes about as long as a report.
-
-## Steps that share a name
-Take the steps of one name and iteration, and the names of the results that they write. If all of
-those names in one run, either one, are among those in the other, then each name that's written just
-once in each run *ties* its two steps. Tied steps are partners, in whatever order they ran and
-whatever their results are. Other steps of one name and iteration are paired in order.
-
-**The server can't know that a loop's turns ran in another order if they have neither labels nor
-result names of their own.** It may then compare the wrong turns or leave some out, and so report a
-difference that isn't there, or miss one that is. To avoid that, give each turn an `iteration` or an
-`output` that says what it works on, such as its file's name. Don't use a counter, which gives the
-same name to different data when the order changes.
-
-No label is required, though, and numbered names are tied like any others:
-- Unlabeled turns are paired by their results. Cells that print `1 2 3` and then `2 3 4` are reported
-  as one missing, two unchanged and one new. A loop that skips a turn can be said to differ if its
-  noise is above about 1 part in 10,000.
-- If an extra turn makes `t1 t2` into `t1 t2 t3`, or a rerun that's still going has only `t2`, each
-  name is compared with itself. A good rerun can then be said to differ.
-
-## Steps that only one run has
-If partners read different data, the server follows it back through the steps that only one run has,
-to the last result that matched what the other partner read. The step after that is the origin, so a
-copy or a renamed step before it isn't blamed. NOTES.md has the whole rule.
-
-**The server can't always tell a renamed step from one that was skipped and another that was added.**
-If `clean` becomes `tidy` and its result changes too, it may name both. So scripts should keep their
-steps' names from run to run.
-
-An "Earlier" line says where rounding noise on the way to an origin began. If that's at a renamed step,
-it names the rerun's. A renamed step whose numbers are the same in both runs has no noise.
-
-## Switches of data
-If an input of two partners differs, the server goes back in each run from the step that made it,
-through the steps that only that run has, to a step that has a partner. If both runs reach one, and
-those two aren't each other's partners, the scripts worked on different data. The report then has
-`other inputs` at the step that read it, whatever else differs and whatever the results are named.
-The exception is where a step on the way is already an origin, set against what the other partner read.
-
-**This can flag a harmless change.** Two steps that each rewrite a dataset may trade places without
-harm, or an extra step may list a lookup table before its data. Editors can accept that like any other
-difference.
-
-## What's proved
-The proofs cover what's saved, and the verdict and the differences that are worked out from it. They
-trust Stet's libraries, including the store and the check of a token. They don't show that every
-comparison finishes. A run that was closed counts as ended.
-
-Two links are only tested, and the rules below depend on them:
-- that `STUDY`, `TOLERANCE`, `AUTHOR`, `ACCEPT` and `WITHDRAW` make the change that was asked for, and
-  no other. What each kind of change does to the saved data is proved.
-- that an editor is sent the verdict that was worked out, and that each line of `RUNS` has its own
-  run's.
-
-**Matching**
-- Two results match exactly when their row counts, digests, counts, texts and printed digits are the
-  same, and they have the same decimals, each within the tolerance.
-- A decimal has the value that its text spells, and the tolerance's arithmetic is exact. Which texts
-  are accepted, and the spellings of NaN, the infinities and a missing value, are only tested.
-- Rows are called lost exactly when the rerun's count is lower. They're called different exactly when
-  the runs sent different `members`, and didn't send different counts. Ordering is called changed
-  exactly when they sent a different `order`, and neither different counts nor different `members`. A
-  field that only one run sent isn't "different" here. That the other changes in a result are found,
-  and that a report prints them all, is only tested.
-
-**Pairing**
-- Partners have the same name and iteration, and no step has two. Tied steps are always partners.
-  Which of the other steps are paired is only tested, unless one run is a copy of the other or of its
-  beginning, with or without rounding noise.
-- Each input is traced to the latest earlier step that made a result of that name.
-
-**Verdicts,** for a rerun with no acceptance in force
-- A rerun differs if two partners' results don't match, or if one read an input that matches none of
-  the other's. It doesn't differ if all partners *list their inputs alike*, and those and their
-  results match. Two lists are alike if they have the same names, or the results of partners, in the
-  same order. How other lists are lined up is only tested.
-- A rerun agrees in full only if both runs ended and neither was closed, the author's run has a
-  figure, and each run's last step and every figure of either have partners. So must each of the
-  author's steps whose result nothing reads.
-- A copy of a run agrees in full if both were ended by `END` and it has a figure, even with rounding
-  noise. Otherwise, or if either run is just the beginning of the other, with or without noise, the
-  rerun is incomplete. That a rerun with extra steps agrees is only tested.
-
-**Differences**
-- A step with a partner is named as an origin only if each of its inputs matches one that its partner
-  read, and the other way round. If they list their inputs alike, each matches the one in its place.
-- A step that only one run has is named only if each of its inputs matches a result of the other run.
-  That's the input's counterpart (see NOTES.md), or for one input the result that the report sets the
-  step against. An input that differs from its own partner never counts as a match.
-- Such an origin's own result never matches the one that it's set against. If it was found by following
-  an input back, that's checked on every call. Following an input back to the right step is only tested.
-- Partners whose results differ are always origins if they list their inputs alike and those match.
-  **It isn't proved that every other difference is found,** and REVIEWS.md has cases that are missed,
-  such as a step that's skipped after an earlier difference. That a harmless extra step isn't named is
-  only tested.
-- Each switch of data, as defined above, is reported for an input that was found to differ. Finding
-  each such input is only tested, and so is finding no switch where there's none.
-- If a rerun differs, the first page of its report shows an open difference, or with `ALL` one
-  that may be accepted. That differences come in the order of the author's run is only tested.
-- A difference reaches exactly the author's figures to which a chain of inputs leads from it, through
-  either run. A figure's digits count as unchanged exactly when its partner printed the same.
-
-**Acceptances**
-- A comparison goes by just that rerun's acceptances that are in force.
-- An acceptance is saved only if both runs have ended and it isn't covered already. It has its editor's
-  name, and the author's run and the tolerance of the comparison in which its number was looked up.
-  Looking that number up, and the reply's counts, are only tested.
-- A difference is accepted exactly when it's covered, and so is each changed figure that it reaches.
-  Telling a difference's kind and its step's name, by which it's covered, is only tested.
-- Accepting never makes a rerun agree in full, and changes no verdict but "differs". That one stays
-  for just as long as a difference that was found is open.
-- A rerun is accepted with differences only if both runs ended and neither was closed, the author's
-  run has a figure, and each of its figures is printed the same or has its own acceptance in force.
-  That no changed figure was passed over is checked on every call. The same steps need partners as
-  for agreeing in full. That a rerun does get this verdict when it's due, and isn't called
-  incomplete, is only tested.
-- No command removes an acceptance, or changes one except to withdraw it, once. That's also checked at
-  each write. Accepting or withdrawing changes nothing else, and a runner's command neither changes
-  acceptances nor gets a reply that depends on them.
-
-**Saved runs**
-- Each comparison gets the author's run and the rerun, each in its own place, with their saved steps
-  in order. Their counts of steps, their endings and their study's tolerance are from one snapshot.
-- Each read of those steps takes the store's latest state, and never one that a command has been
-  holding. That a long command therefore gets its reply is only tested.
-- A step or an ending is confirmed only after it's saved, and only `END` or `CLOSE` ends a run. A
-  sender's next step is accepted if the run is open, there's room and its inputs were made. So is an
-  `END` with the right count, unless the run was closed.
-- `CLOSE` ends just the run that it names, under its editor's name, and leaves one that has ended as it
-  is. It replies with the count of that run's saved steps, and changes no step, study or acceptance.
-  No runner's command changes a closed run, and its `END` is refused. The refusals' codes, and that a
-  saved step can still be sent again, are only tested.
-- No command changes or removes a saved step, a run that has ended or a run's sender. These three are
-  also checked at each write.
-- Each run has just the steps that it counts, if that was so when the server started.
-
-**Access**
-- An editor's command runs only on a connection that gave an editor's token, and a runner's only
-  under the name that goes with its token. A connection has no other way to the store.
-- A runner's command changes just one run, and only if that runner began it. That it's the run which
-  the last `RUN` named is only tested.
-- Adding a study, or setting its tolerance or its author's run, changes nothing else.
-- No reply or refusal that a runner gets depends on what's in another runner's steps. A runner can
-  tell that a study exists, or that a run's name is taken. That it can't see how far another's run
-  has got is only tested, and how long a reply takes isn't covered.
-
-## What's only tested
-Besides what's named above, that's reading a line into a command and a step, reading the lists of
-tokens, the quotas, the wording, counts, quoting and paging of reports, what they say of rounding
-noise, the "Earlier" and "Later" lines, and that confirmed steps, closings, acceptances and
-withdrawals survive a crash. src/main.tests runs the whole server beside plain models, through power
-failures, and has callers act at the same time. The scripts in test/ run the built server on a real
-analysis and on the largest runs, and the one in slow/ on a RUNS that takes minutes.
+To run the proofs and the tests, use `stet prove --thorough` and `stet test --thorough --scripts`.
